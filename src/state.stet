@@ -1,0 +1,38 @@
+// The stored data, and the rules that every change to it follows. Points are never stored: they're
+// recounted from these rows whenever they're asked for.
+import time { Date }
+import server/saved_state { Tx }
+import server/store
+import ./terms { Terms }
+
+// A support agent's role is 0, and each higher role can do all that the lower ones can.
+pub const manager_role = 1
+
+const max_terms = 200
+
+pub type State {
+  pub terms: store.Table<Date, Terms> = store.Table(),  // by their first day
+}
+
+pub State is store.Tables
+
+pub const database = saved_state.Database<State>.new()
+
+pub State is saved_state.Stored {
+  keeps_members = true  // The library's "members" are our staff, and not the shoppers.
+
+  // This runs after every change, whichever route made it. If a rule is broken, nothing is saved.
+  fn rules(before: State, after: State, edit tx: Tx) {
+    State { terms } = after  // A new table won't compile until it's listed here.
+
+    is_manager = tx.role >= manager_role
+    only_managers = terms.all_changes(before.terms, (_, _, _) => is_manager)
+    tx.guard_rule("only a manager changes the program", only_managers)
+
+    tx.guard_rule(
+      "the terms are within their quota",
+      terms.size() <= max_terms,
+      message: "The program has too many terms.",
+    )
+  }
+}
