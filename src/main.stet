@@ -11,10 +11,7 @@ import server/members
 import server/saved_state
 import ./accounts
 import ./program_routes
-import ./state { database, manager_role }
-
-// The first account outranks managers, so that it can add and remove them.
-const admin_role = manager_role + 1
+import ./state { database, Role }
 
 fn add_routes(edit router: http.Router<Text>) {
   accounts.add_routes(edit router)
@@ -33,13 +30,13 @@ fn main() {
 
   http_config = http.Config {
     max_body: 1 << 20,  // The largest body is terms with full lists of exclusions.
-    staff_role: manager_role,
+    staff_role: Role.manager.rank,
   }
 
   // Check the settings first, since opening the data may upgrade it, and that can't be undone.
   http_config.validate(host)
   with saved_state.Store = database.open() {
-    members.add_admin_from_env("ADMIN_NAME", "ADMIN_PASSWORD", database, role: admin_role)
+    members.add_admin_from_env("ADMIN_NAME", "ADMIN_PASSWORD", database, role: Role.admin.rank)
     cores.each(config.core_count(port), _ => {
       http.serve(
         host,

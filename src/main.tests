@@ -1,29 +1,27 @@
-// These tests run the real server on a simulated network, disk and clock. It starts on Monday
-// 2027-03-01.
-import server/scenarios { TestClient, anonymous, as_user, kill, start }
+// These tests find each route by themselves, including any that's added later.
+import server/access_test { Customer }
+import server/request_search
+import server/scenarios
+import ./scenes { hire, logged_in, with_server }
 
-fn with_server(scene: fn()) {
-  scenarios.run(main, settings: ["ADMIN_NAME=admin", "ADMIN_PASSWORD=admin password"], scene)
+with scenarios
+
+fn set_up_staff(name: Str) -> Customer {
+  (manager, agent) = (hire("{name}-manager", "manager"), hire("{name}-agent", "agent"))
+  _ = manager.put("/program/terms/2027-01-01", `{"rate":1}`)
+
+  Customer {
+    people: [manager, agent],
+    refused: [(agent, "PUT POST DELETE /program/*"), (agent, "/staff/*")],
+  }
 }
 
-fn log_in(name: Str) -> TestClient {
-  as_user(name)
-    .with_login(anonymous().post("/login", "name={name}&password={name}+password", :form))
+// All of the staff serve one supermarket, so they share everything.
+test "each route refuses guests, and a manager's routes refuse agents" {
+  set_time_limit(5m)
+  access_test.run(with_server, set_up_staff, [:shared("/*")])
 }
 
-test "terms are checked, and survive a crash" with scenarios {
-  with_server(() => {
-    (admin, path) = (log_in("admin"), "/program/terms/2027-01-01")
-    expect anonymous().put(path, `{"rate":1}`).status() == 401
-    expect admin.put(path, `{"rate":-1}`).status() == 400
-    expect admin.put(path, `{"rate":1,"excluded":["tobacco"]}`).status() == 400
-    expect admin.put(path, `{"rate":1,"department_rates":{"Deli":2,"deli":3}}`).status() == 400
-
-    saved = admin.put(path, `{"rate":1,"excluded_departments":["Tobacco"]}`)
-    expect saved.status() == 201 and saved.text_at("excluded_departments.0") == "tobacco"
-
-    kill()
-    start([])
-    expect admin.put(path, `{"rate":2}`).status() == 200
-  })
+test "no sequence of requests breaks a rule or panics" (seed: request_search.Seed) {
+  request_search.run(with_server, seed, set_up_staff)
 }

@@ -5,8 +5,12 @@ import server/saved_state { Tx }
 import server/store
 import ./terms { Terms }
 
-// A support agent's role is 0, and each higher role can do all that the lower ones can.
-pub const manager_role = 1
+// Each role can do all that the lower ones can, and can add and remove their accounts.
+pub table Role | rank: Int {
+  agent        | 0
+  manager      | 1
+  admin        | 2
+}
 
 const max_terms = 200
 
@@ -25,7 +29,7 @@ pub State is saved_state.Stored {
   fn rules(before: State, after: State, edit tx: Tx) {
     State { terms } = after  // A new table won't compile until it's listed here.
 
-    is_manager = tx.role >= manager_role
+    is_manager = tx.role >= Role.manager.rank
     only_managers = terms.all_changes(before.terms, (_, _, _) => is_manager)
     tx.guard_rule("only a manager changes the program", only_managers)
 

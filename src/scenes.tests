@@ -1,0 +1,24 @@
+// Helpers for the tests that run the real server, on a simulated network, disk and clock. It starts
+// on Monday 2027-03-01.
+import json
+import server/scenarios { TestClient, anonymous, as_user }
+import ./main
+
+pub fn with_server(scene: fn()) {
+  scenarios.run(main.main, settings: ["ADMIN_NAME=admin", "ADMIN_PASSWORD=admin password"], scene)
+}
+
+pub fn logged_in(name: Str) -> TestClient {
+  as_user(name)
+    .with_login(anonymous().post("/login", "name={name}&password={name}+password", :form))
+}
+
+pub fn new_account(name: Str, role: Str) -> Text {
+  json.object().put("name", name).put("password", "{name} password").put("role", role).finish()
+}
+
+// Has the admin add an account, and logs in with it.
+pub fn hire(name: Str, role: Str) -> TestClient {
+  expect logged_in("admin").post("/staff", new_account(name, role)).status() == 201
+  logged_in(name)
+}
