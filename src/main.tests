@@ -8,6 +8,7 @@ with scenarios
 
 fn set_up_staff(name: Str) -> Customer {
   (manager, agent) = (hire("{name}-manager", "manager"), hire("{name}-agent", "agent"))
+  _ = manager.put("/program/time-zone", `{"name":"Europe/London"}`)
   _ = manager.put("/program/terms/2027-01-01", `{"rate":1}`)
 
   Customer {

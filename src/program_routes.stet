@@ -1,13 +1,33 @@
-// The routes by which managers keep the program.
+// The routes by which managers keep the program, and agents read it.
+import error
+import json { Json }
 import time { Date }
-import server/http { Request, Response, Staff }
+import server/http { Request, Response, SignedIn, Staff }
 import server/verbs { Verbs }
+import ./program { ZoneName }
 import ./state { database }
 import ./terms { Terms }
 
 pub fn add_routes(edit router: http.Router<Text>) {
+  router.read("GET /program", show_program)
+  router.write("PUT /program/time-zone", put_time_zone)
+
   // allow(mass-assignment): a manager sets every field.
   router.write("PUT /program/terms/:from", put_terms)
+  router.write("DELETE /program/terms/:from", delete_terms)
+}
+
+fn show_program(_: SignedIn<Text>, request: Request) -> Response {
+  database.read(request, state => http.json_of(200, state.program()))
+}
+
+data TimeZone is Json { name: ZoneName }
+
+fn put_time_zone(manager: Staff<Text>, request: Request, sent: TimeZone) -> Response {
+  database.write(request, manager, (state, _) => {
+    state.time_zone = sent.name
+    http.json_of(200, sent)
+  })
 }
 
 fn put_terms(manager: Staff<Text>, request: Request, from: Date, terms: Terms) -> Response {
@@ -15,5 +35,13 @@ fn put_terms(manager: Staff<Text>, request: Request, from: Date, terms: Terms) -
     status: u16 = if state.terms.has(from) { 200 } else { 201 }
     state.terms.put(from, terms)
     http.json_of(status, terms)
+  })
+}
+
+fn delete_terms(manager: Staff<Text>, request: Request, from: Date) -> Response {
+  database.write(request, manager, (state, _) => {
+    if not state.terms.has(from) { fail error.not_found() }
+    state.terms.remove(from)
+    http.empty(204)
   })
 }

@@ -15,7 +15,9 @@ fn add_terms(edit state: State, count: Int) {
   }
 }
 
-test "only a manager changes the terms" {
+test "only a manager changes the program" {
+  expect is_allowed(:manager, State {}, state => state.time_zone = "Asia/Tokyo")
+  expect not is_allowed(:agent, State {}, state => state.time_zone = "Asia/Tokyo")
   expect is_allowed(:manager, State {}, state => add_terms(edit state, 1))
   expect not is_allowed(:agent, State {}, state => add_terms(edit state, 1))
 }

@@ -1,0 +1,15 @@
+// All of the rules that managers have set, as one value.
+import json { Json }
+import time { Date }
+import tzdata
+import zone { Zone }
+import ./terms { Terms }
+
+pub type ZoneName = Text where tzdata.load(it) is not none, "must be a name such as Europe/London"
+
+// Every day and week in a program is one in its time zone.
+pub data Program is Json { time_zone: ZoneName, terms: Map<Date, Terms> }
+
+pub fn Program.zone(self) -> Zone {
+  tzdata.load(@time_zone) else panic("a ZoneName is in the database")
+}
