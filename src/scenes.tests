@@ -22,3 +22,15 @@ pub fn hire(name: Str, role: Str) -> TestClient {
   expect logged_in("admin").post("/staff", new_account(name, role)).status() == 201
   logged_in(name)
 }
+
+// The JSON of a receipt from noon on a day in 2027, such as "01-05". Each line is a department, a
+// price and perhaps a quantity, as in "bakery 2.50 2".
+pub fn receipt(day: Str, lines: [Str]) -> Text {
+  objects = lines.map(line => {
+    words = line.words().list()
+    names = "\"sku\":\"{words[0]}-item\",\"department\":\"{words[0]}\""
+    "\{{names},\"price\":{words[1]},\"quantity\":{words.get(2) else "1"}}"
+  })
+
+  "\{\"at\":\"2027-{day}T12:00:00Z\",\"lines\":[{objects.join(",")}]}"
+}

@@ -4,7 +4,9 @@ import time { Date }
 import server/saved_state { Tx }
 import server/store
 import ./program { Program, ZoneName }
+import ./records { Receipt }
 import ./terms { Terms }
+import ./values { Code }
 
 // Each role can do all that the lower ones can, and can add and remove their accounts.
 pub table Role | rank: Int {
@@ -15,9 +17,31 @@ pub table Role | rank: Int {
 
 const max_terms = 200
 
+// These quotas are for each member, and keep a recount quick.
+const max_receipts = 5_000
+const max_lines = 100_000
+
+// A record, with when it was entered and the id of the account that did so. Neither affects points.
+pub data Entered<T> { record: T, entered_at: Moment, entered_by: Text }
+
+// A member, and the id of one of their records.
+pub type RecordKey = (Code, Code)
+
+pub data ReceiptIndexes { id: store.Index<Code>, lines_of_member: store.Index<Code> }
+
+pub ReceiptIndexes is store.Indexes<RecordKey, Entered<Receipt>> {
+  fn add_keys(edit self, key: RecordKey, row: Entered<Receipt>) {
+    (member, id) = key
+    @id.add_unique(id)  // So no receipt counts for two members.
+    @lines_of_member.add_amount(member, row.record.lines.size)
+  }
+}
+
 pub type State {
   pub time_zone: ZoneName = "UTC",
   pub terms: store.Table<Date, Terms> = store.Table(),  // by their first day
+  pub receipts: store.Table<RecordKey, Entered<Receipt>, store.InMemory, ReceiptIndexes> =
+    store.Table(),
 }
 
 pub State is store.Tables
@@ -33,7 +57,8 @@ pub State is saved_state.Stored {
 
   // This runs after every change, whichever route made it. If a rule is broken, nothing is saved.
   fn rules(before: State, after: State, edit tx: Tx) {
-    State { time_zone, terms } = after  // A new table won't compile until it's listed here.
+    // A new table won't compile until it's listed here.
+    State { time_zone, terms, receipts } = after
 
     is_manager = tx.role >= Role.manager.rank
     only_managers = (is_manager or time_zone == before.time_zone)
@@ -44,6 +69,20 @@ pub State is saved_state.Stored {
       "the terms are within their quota",
       terms.size() <= max_terms,
       message: "The program has too many terms.",
+    )
+
+    only_added = receipts.all_changes(before.receipts, (_, saved, _) => saved is none)
+    tx.guard_rule("a saved record doesn't change", only_added)
+
+    has_room = receipts.all_changes(before.receipts, ((member, _), _, _) => {
+      receipts.count_under(member) <= max_receipts
+        and receipts.sum_by(it => it.lines_of_member, member) <= max_lines
+    })
+
+    tx.guard_rule(
+      "a member is within their quota",
+      has_room,
+      message: "This member has too many records.",
     )
   }
 }

@@ -1,5 +1,6 @@
 // These tests break each rule in `State.rules` on purpose. The routes never do, so nothing else
 // would notice if a rule were weakened or removed.
+import ./records { Line }
 
 // Returns whether the rules let someone with this role make the edit.
 fn is_allowed(role: Role, before: State, make_edit: fn(edit State)) -> Bool {
@@ -25,4 +26,36 @@ test "only a manager changes the program" {
 test "the program has at most 200 terms" {
   expect is_allowed(:manager, State {}, state => add_terms(edit state, 200))
   expect not is_allowed(:manager, State {}, state => add_terms(edit state, 201))
+}
+
+const ann = Code { spelling: "ann" }
+
+fn key(number: Int) -> RecordKey { (ann, Code { spelling: "{number}" }) }
+
+fn entered<T>(take record: T) -> Entered<T> {
+  Entered { record, entered_at: Moment.epoch(), entered_by: "staff" }
+}
+
+const noon = Moment.from_seconds(1_800_000_000)
+
+fn add_receipts(edit state: State, count: Int, lines: Size) {
+  line = Line { sku: ann, department: ann, price: 1, quantity: 2 }
+  receipt = Receipt { at: noon, lines: List.filled(lines, line) }
+  for number in 0..count { state.receipts.put(key(number), entered(receipt)) }
+}
+
+fn with_one_receipt() -> State {
+  var state = State {}
+  add_receipts(edit state, 1, lines: 1)
+  state
+}
+
+test "a saved record doesn't change" {
+  expect not is_allowed(:admin, with_one_receipt(), state => add_receipts(edit state, 1, lines: 2))
+}
+
+test "a member has at most 5,000 receipts and 100,000 lines" {
+  expect is_allowed(:agent, State {}, state => add_receipts(edit state, 5_000, lines: 20))
+  expect not is_allowed(:agent, State {}, state => add_receipts(edit state, 5_001, lines: 1))
+  expect not is_allowed(:agent, State {}, state => add_receipts(edit state, 201, lines: 500))
 }

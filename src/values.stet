@@ -1,7 +1,13 @@
 // The small values that the rest of the program is written in.
 
+import time
+
 // An amount in the supermarket's one currency.
 pub type Money = Decimal(2)
+
+// When something happened. The recount needs local dates never to run backward, and before 2012 a
+// few places set their clocks back across midnight.
+pub type Instant = Moment where 2012 <= time.date(it).year <= 2999, "must be from 2012 to 2999"
 
 // Identifies a member, a receipt, a return, a challenge, a department or a product. It's lowered as
 // it's read, so that "R-1" can't count beside "r-1", nor "Tobacco" slip past a ban on "tobacco".

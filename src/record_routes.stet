@@ -1,0 +1,71 @@
+// The routes by which agents submit a member's records. A record has the id that's printed on it,
+// so sending it again is harmless.
+import error
+import format { Flat }
+import json { Json }
+import server/http { Request, Response, SignedIn }
+import server/saved_state { Tx }
+import server/verbs { Verbs }
+import ./records { Receipt }
+import ./state { database, Entered }
+import ./values { Code }
+
+pub fn add_routes(edit router: http.Router<Text>) {
+  // allow(mass-assignment): an agent sets every field of a record.
+  router.write("PUT /members/:member/receipts/:id", put_receipt)
+  router.read("GET /members/:member/receipts/:id", show_receipt)
+}
+
+data RecordReply<T> { id: Code, record: Flat<T>, entered_at: Moment, entered_by: Text }
+RecordReply<T: Json> is Json
+
+fn reply_for<T: Copy + Owned>(id: Code, row: Entered<T>) -> RecordReply<T> {
+  RecordReply {
+    id,
+    record: Flat(row.record),
+    entered_at: row.entered_at,
+    entered_by: row.entered_by,
+  }
+}
+
+fn entered_now<T>(take record: T, tx: Tx) -> Entered<T> {
+  Entered { record, entered_at: tx.now, entered_by: tx.user_id }
+}
+
+fn refuse_future(at: Moment, tx: Tx) {
+  if at > tx.now {
+    fail error.bad_request("`at` is in the future", code: "in_the_future")
+  }
+}
+
+fn id_in_use() -> error.Error {
+  error.conflict("a different record already has this id", code: "id_in_use")
+}
+
+fn put_receipt(
+  agent: SignedIn<Text>,
+  request: Request,
+  member: Code,
+  id: Code,
+  receipt: Receipt,
+) -> Response {
+  database.write(request, agent, (state, tx) => {
+    if state.receipts.get((member, id)) is some(saved) {
+      if saved.record != receipt { fail id_in_use() }
+      return http.json_of(200, reply_for(id, saved))
+    }
+
+    refuse_future(receipt.at, tx)
+    row = entered_now(receipt, tx)
+    if state.receipts.has_conflict((member, id), row) {
+      fail error.conflict("this receipt counts for another member", code: "other_member")
+    }
+
+    state.receipts.insert((member, id), row)
+    http.json_of(201, reply_for(id, row))
+  })
+}
+
+fn show_receipt(_: SignedIn<Text>, member: Code, id: Code) -> RecordReply<Receipt> {
+  reply_for(id, error.found(database.state().receipts.get((member, id))))
+}

@@ -1,0 +1,17 @@
+// What support agents submit about a member.
+import json { Json }
+import ./values { Code, Instant, Money }
+
+pub type Price = Money where 0 <= it <= 100_000
+pub type Quantity = Int where 0 <= it <= 1_000
+
+// `price` is what was paid for one unit, after any discount.
+pub data Line { sku: Code, department: Code, price: Price, quantity: Quantity = 1 }
+
+pub fn Line.amount(self) -> Money { @price * @quantity }
+
+pub type Lines = List<Line>
+  where 1 <= it.size <= 500 and it.all(line => line.quantity > 0),
+    "must be 1 to 500 lines, each with a quantity of at least 1"
+
+pub data Receipt is Json { at: Instant, lines: Lines }
