@@ -13,3 +13,8 @@ pub data Program is Json { time_zone: ZoneName, terms: Map<Date, Terms> }
 pub fn Program.zone(self) -> Zone {
   tzdata.load(@time_zone) else panic("a ZoneName is in the database")
 }
+
+// Returns the first day of the terms that are in force on `day`, if there are any.
+pub fn Program.start_of_terms_on(self, day: Date) -> Date? {
+  @terms.keys().filter(from => from <= day).max()
+}

@@ -15,3 +15,6 @@ pub type Lines = List<Line>
     "must be 1 to 500 lines, each with a quantity of at least 1"
 
 pub data Receipt is Json { at: Instant, lines: Lines }
+
+// All of one member's records, by id.
+pub data History { receipts: Map<Code, Receipt> = Map() }

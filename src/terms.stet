@@ -1,5 +1,6 @@
 // What a purchase earns: the rates and the excluded goods.
 import json { Json }
+import ./records { Line }
 import ./values { Code }
 
 // Points for each 1.00 that's spent.
@@ -14,4 +15,12 @@ pub data Terms is Json {
   department_rates: DepartmentRates = Map(),
   excluded_departments: Exclusions = Set(),
   excluded_skus: Exclusions = Set(),
+}
+
+pub fn Terms.excludes(self, line: Line) -> Bool {
+  @excluded_departments.has(line.department) or @excluded_skus.has(line.sku)
+}
+
+pub fn Terms.rate_for(self, line: Line) -> Rate {
+  @department_rates.get(line.department) else @rate
 }

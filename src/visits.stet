@@ -1,0 +1,27 @@
+// A member's receipts in time order, each reduced to what counts.
+import time { Date }
+import ./basket { Basket }
+import ./program { Program }
+import ./records { History, Line }
+import ./values { Code, Instant }
+
+// `terms_from` names the terms that were in force. If there were none, the basket is empty.
+pub data Visit { receipt: Code, at: Instant, day: Date, terms_from: Date?, basket: Basket }
+
+// Receipts from the same moment go by id, so the order in which they were entered never matters.
+pub fn as_bought(program: Program, history: History) -> List<Visit> {
+  zone = program.zone()
+  var visits = history.receipts.map((id, receipt) => {
+    day = zone.to_local(receipt.at).date
+    terms_from = program.start_of_terms_on(day)
+    basket = basket_under(program, terms_from, receipt.lines)
+    Visit { receipt: id, at: receipt.at, day, terms_from, basket }
+  })
+
+  visits.sort_by(visit => (visit.at, visit.receipt))
+  visits
+}
+
+fn basket_under(program: Program, terms_from: Date?, lines: [Line]) -> Basket {
+  if terms_from is some(from) { Basket.of(program.terms[from], lines) } else { Basket {} }
+}
