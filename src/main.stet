@@ -12,12 +12,14 @@ import server/saved_state
 import ./accounts
 import ./program_routes
 import ./record_routes
+import ./recount_routes
 import ./state { database, Role }
 
 fn add_routes(edit router: http.Router<Text>) {
   accounts.add_routes(edit router)
   program_routes.add_routes(edit router)
   record_routes.add_routes(edit router)
+  recount_routes.add_routes(edit router)
   router.health("/healthz", () => true)
 }
 

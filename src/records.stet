@@ -18,3 +18,10 @@ pub data Receipt is Json { at: Instant, lines: Lines }
 
 // All of one member's records, by id.
 pub data History { receipts: Map<Code, Receipt> = Map() }
+
+// Returns the records from `end` or earlier.
+pub fn History.until(self, end: Moment) -> History {
+  var earlier = copy self
+  earlier.receipts.retain((_, receipt) => receipt.at <= end)
+  earlier
+}

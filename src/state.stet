@@ -4,7 +4,7 @@ import time { Date }
 import server/saved_state { Tx }
 import server/store
 import ./program { Program, ZoneName }
-import ./records { Receipt }
+import ./records { History, Receipt }
 import ./terms { Terms }
 import ./values { Code }
 
@@ -50,6 +50,12 @@ pub const database = saved_state.Database<State>.new()
 
 pub fn State.program(self) -> Program {
   Program { time_zone: @time_zone, terms: @terms.all().to_map() }
+}
+
+pub fn State.history_of(self, member: Code) -> History {
+  var history = History {}
+  for row in @receipts.all().under(member) { history.receipts[row.key().1] = row.value().record }
+  history
 }
 
 pub State is saved_state.Stored {

@@ -1,0 +1,66 @@
+// A member's points as an agent sees them, with a reason for each.
+import json { Json }
+import ./awards { Award }
+import ./ledger { Entry }
+import ./program { Program }
+import ./records { History }
+import ./values { Code, Instant }
+import ./wording
+
+pub data Statement is Json { as_of: Moment, balance: Int, timeline: List<TimelineEntry> }
+
+pub type RecordKind = receipt
+
+// `balance` is the member's once this record has been replayed.
+pub data TimelineEntry {
+  at: Instant,
+  record: RecordKind,
+  id: Code,
+  summary: Text,
+  points: Int,
+  balance: Int,
+  awards: List<Explanation>,
+}
+
+pub type AwardKind = purchase
+
+pub data Explanation { kind: AwardKind, receipt: Code, points: Int, why: Text }
+
+pub fn explain_award(award: Award) -> Explanation {
+  kind: AwardKind = match award.basis {
+    :purchase(_) => :purchase
+  }
+
+  Explanation { kind, receipt: award.receipt, points: award.points, why: "{wording.award(award)}." }
+}
+
+fn explain_entry(program: Program, history: History, entry: Entry, balance: Int) -> TimelineEntry {
+  (at, points) = (entry.at, entry.points())
+  match entry.event {
+    :purchase(visit, earned) => {
+      summary = wording.purchase(program, visit, history.receipts[visit.receipt].lines)
+      TimelineEntry {
+        at,
+        record: :receipt,
+        id: visit.receipt,
+        summary,
+        points,
+        balance,
+        awards: earned.map(explain_award),
+      }
+    }
+  }
+}
+
+pub fn Statement.of(program: Program, all_records: History, as_of: Moment) -> Statement {
+  history = all_records.until(as_of)
+  replayed = ledger.replay(program, history)
+
+  var timeline = List<TimelineEntry>(), balance = 0
+  for entry in replayed.entries {
+    balance += entry.points()
+    timeline.push(explain_entry(program, history, entry, balance))
+  }
+
+  Statement { as_of, balance, timeline }
+}

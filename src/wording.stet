@@ -1,0 +1,36 @@
+// The sentences that an agent can read out to a shopper.
+import ./awards { Award }
+import ./program { Program }
+import ./records { Line }
+import ./terms { Rate }
+import ./values { Money }
+import ./visits { Visit }
+
+fn points(count: Int) -> Text { count.with_noun("point", "points") }
+
+pub fn award(earned: Award) -> Text {
+  match earned.basis {
+    :purchase(spend) => "{points(earned.points)} for {spend} of eligible goods"
+  }
+}
+
+// Says which rate each part of a receipt earned, and which lines were excluded.
+pub fn purchase(program: Program, visit: Visit, lines: [Line]) -> Text {
+  from = visit.terms_from else return "No terms were in force on {visit.day}, so nothing counts."
+  terms = program.terms[from]
+
+  var spend_by_rate = Map<Rate, Money>(), excluded = List<Text>()
+  for index, line in lines {
+    if terms.excludes(line) {
+      excluded.push("line {index + 1} ({line.sku}, {line.amount()})")
+    } else {
+      spend_by_rate.get_or_insert(terms.rate_for(line), 0) += line.amount()
+    }
+  }
+
+  rates =
+    spend_by_rate.map((rate, spend) => "{spend} at {rate.text().without_trailing_zeros()} per 1.00")
+  counted = if rates.is_empty() { "nothing counts" } else { "{rates.join(" and ")}, rounded down" }
+  left_out = if excluded.is_empty() { "" } else { " Excluded: {excluded.join(", ")}." }
+  "By the terms of {from}, {counted}.{left_out}"
+}
