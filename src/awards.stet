@@ -1,20 +1,42 @@
 // Everything that a list of visits earns.
+import ./program { Program }
+import ./status { Spending }
+import ./terms { Tier }
 import ./values { Code, Money }
 import ./visits { Visit }
 
 // What an award is for, with the facts that explain it.
-pub type Basis = purchase(spend: Money)
+pub type Basis =
+  | purchase(spend: Money)
+  | tier_bonus(tier: Tier, base_points: Int, status_spend: Money)
 
 // `receipt` is the one that earned it.
 pub data Award { receipt: Code, points: Int, basis: Basis }
 
 // Returns the awards of each visit. They never depend on the visits after it.
-pub fn earned_by(visits: [Visit]) -> List<List<Award>> {
-  visits.map(visit => [
-    Award {
-      receipt: visit.receipt,
-      points: visit.basket.base_points,
-      basis: :purchase(visit.basket.spend),
-    },
-  ])
+pub fn earned_by(program: Program, visits: [Visit]) -> List<List<Award>> {
+  spending = Spending.of(visits)
+  visits.map(visit => {
+    var earned: List<Award> = [base_award(visit)]
+    if tier_award(program, spending, visit) is some(award) { earned.push(award) }
+    earned
+  })
+}
+
+fn base_award(visit: Visit) -> Award {
+  basket = visit.basket
+  Award { receipt: visit.receipt, points: basket.base_points, basis: :purchase(basket.spend) }
+}
+
+fn tier_award(program: Program, spending: Spending, visit: Visit) -> Award? {
+  terms = program.terms[try visit.terms_from]
+  status_spend = spending.before(visit, terms)
+  tier = try terms.tier_for(status_spend)
+  base_points = visit.basket.base_points
+
+  Award {
+    receipt: visit.receipt,
+    points: tier.bonus_on(base_points),
+    basis: :tier_bonus(tier, base_points, status_spend),
+  }
 }

@@ -15,18 +15,18 @@ pub fn Entry.points(self) -> Int {
   }
 }
 
-pub data Ledger { entries: List<Entry> }
+pub data Ledger { entries: List<Entry>, visits: List<Visit> }
 
 pub fn Ledger.balance(self) -> Int { @entries.sum(entry => entry.points()) }
 
 pub fn replay(program: Program, history: History) -> Ledger {
   bought = visits.as_bought(program, history)
-  earned = awards.earned_by(bought)
+  earned = awards.earned_by(program, bought)
 
   var entries = List<Entry>()
   for position, visit in bought {
     entries.push(Entry { at: visit.at, event: :purchase(visit, earned[position]) })
   }
 
-  Ledger { entries }
+  Ledger { entries, visits: bought }
 }

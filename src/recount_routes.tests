@@ -43,3 +43,29 @@ test "a statement as of an earlier time leaves out what came later" {
     expect agent.get("/members/ann/statement?as_of=yesterday").status() == 400
   })
 }
+
+test "a statement explains a tier's bonus, and how far off the next tier is" {
+  with_server(() => {
+    manager = open_program()
+    terms = """
+      \{"rate":1,"tiers":[
+        \{"name":"Silver","spend":100,"bonus_percent":25},
+        \{"name":"Gold","spend":500,"bonus_percent":50}]}
+      """
+    expect manager.put("/program/terms/2027-01-01", terms.replace(":50}", ":10}")).status() == 400
+    expect manager.put("/program/terms/2027-01-01", terms.replace("500", "100")).status() == 400
+    expect manager.put("/program/terms/2027-01-01", terms).status() == 200
+    submit(manager, "a", "01-05", ["bakery 120"])
+    submit(manager, "b", "01-12", ["bakery 42"])
+
+    shown = manager.get("/members/ann/statement")
+    expect shown.text_at("timeline.1.awards.1.why")
+      == "10 points for Silver status (25% of 42), held with 120.00 of recent spend."
+
+    expect shown.json_at("status")
+      == `{"tier":"Silver","spend":162.00,"next_tier":"Gold","short_by":338.00}`
+
+    a_year_on = manager.get("/members/ann/statement?as_of=2028-01-05T00:00:00Z")
+    expect a_year_on.json_at("status") == `{"spend":42.00,"next_tier":"Silver","short_by":58.00}`
+  })
+}

@@ -4,10 +4,34 @@ import ./awards { Award }
 import ./ledger { Entry }
 import ./program { Program }
 import ./records { History }
-import ./values { Code, Instant }
+import ./status { Spending }
+import ./values { Code, Instant, Money, Title }
+import ./visits { Visit }
 import ./wording
 
-pub data Statement is Json { as_of: Moment, balance: Int, timeline: List<TimelineEntry> }
+pub data Statement is Json {
+  as_of: Moment,
+  balance: Int,
+  status: Status?,
+  timeline: List<TimelineEntry>,
+}
+
+// The tier that the member's next receipt would get. There's no Status while no terms are in force.
+pub data Status { tier: Title?, spend: Money, next_tier: Title?, short_by: Money? }
+
+fn status_at(program: Program, visits: [Visit], as_of: Moment) -> Status? {
+  today = program.zone().to_local(as_of).date
+  terms = program.terms[try program.start_of_terms_on(today)]
+  spend = Spending.of(visits).on(today, terms)
+  next = terms.tier_above(spend)
+
+  Status {
+    tier: terms.tier_for(spend)?.name,
+    spend,
+    next_tier: next?.name,
+    short_by: next.map(tier => tier.spend - spend),
+  }
+}
 
 pub type RecordKind = receipt
 
@@ -22,13 +46,14 @@ pub data TimelineEntry {
   awards: List<Explanation>,
 }
 
-pub type AwardKind = purchase
+pub type AwardKind = purchase | tier_bonus
 
 pub data Explanation { kind: AwardKind, receipt: Code, points: Int, why: Text }
 
 pub fn explain_award(award: Award) -> Explanation {
   kind: AwardKind = match award.basis {
     :purchase(_) => :purchase
+    :tier_bonus(_, _, _) => :tier_bonus
   }
 
   Explanation { kind, receipt: award.receipt, points: award.points, why: "{wording.award(award)}." }
@@ -62,5 +87,5 @@ pub fn Statement.of(program: Program, all_records: History, as_of: Moment) -> St
     timeline.push(explain_entry(program, history, entry, balance))
   }
 
-  Statement { as_of, balance, timeline }
+  Statement { as_of, balance, status: status_at(program, replayed.visits, as_of), timeline }
 }

@@ -1,7 +1,7 @@
-// What a purchase earns: the rates and the excluded goods.
+// What a purchase earns: the rates, the excluded goods and the status tiers.
 import json { Json }
 import ./records { Line }
-import ./values { Code }
+import ./values { Code, Money, Title }
 
 // Points for each 1.00 that's spent.
 pub type Rate = Decimal(2) where 0 <= it <= 100
@@ -9,12 +9,36 @@ pub type Rate = Decimal(2) where 0 <= it <= 100
 pub type DepartmentRates = Map<Code, Rate> where it.size <= 200, "may have at most 200 departments"
 pub type Exclusions = Set<Code> where it.size <= 5_000, "may have at most 5,000 codes"
 
+pub type Threshold = Money where 0 < it <= 100_000_000
+pub type Percent = Int where 0 <= it <= 1_000
+pub type StatusDays = Int where 1 <= it <= 3_660
+
+// A member whose eligible spend in the last `status_days` is `spend` or more has this tier.
+pub data Tier { name: Title, spend: Threshold, bonus_percent: Percent }
+
+pub fn Tier.bonus_on(self, base_points: Int) -> Int { base_points * @bonus_percent / 100 }
+
+// If a higher tier could pay less, then a late receipt could cost a member points.
+pub type Tiers = List<Tier>
+  where it.size <= 20 and are_rising(it),
+    "must be at most 20 tiers, each with a higher spend than the last and no lower a bonus"
+
+fn are_rising(tiers: [Tier]) -> Bool {
+  every high in 0..tiers.size {
+    every low in 0..high {
+      tiers[low].spend < tiers[high].spend and tiers[low].bonus_percent <= tiers[high].bonus_percent
+    }
+  }
+}
+
 // Terms are in force from the day that they're saved under, until the next ones begin.
 pub data Terms is Json {
   rate: Rate,
   department_rates: DepartmentRates = Map(),
   excluded_departments: Exclusions = Set(),
   excluded_skus: Exclusions = Set(),
+  tiers: Tiers = [],
+  status_days: StatusDays = 365,
 }
 
 pub fn Terms.excludes(self, line: Line) -> Bool {
@@ -23,4 +47,12 @@ pub fn Terms.excludes(self, line: Line) -> Bool {
 
 pub fn Terms.rate_for(self, line: Line) -> Rate {
   @department_rates.get(line.department) else @rate
+}
+
+pub fn Terms.tier_for(self, status_spend: Money) -> Tier? {
+  @tiers.last_where(tier => tier.spend <= status_spend)
+}
+
+pub fn Terms.tier_above(self, status_spend: Money) -> Tier? {
+  @tiers.first_where(tier => tier.spend > status_spend)
 }

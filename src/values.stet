@@ -5,6 +5,8 @@ import time
 // An amount in the supermarket's one currency.
 pub type Money = Decimal(2)
 
+pub type Title = Text where not it.is_blank() and it.size <= 200, "must be 1 to 200 bytes"
+
 // When something happened. The recount needs local dates never to run backward, and before 2012 a
 // few places set their clocks back across midnight.
 pub type Instant = Moment where 2012 <= time.date(it).year <= 2999, "must be from 2012 to 2999"

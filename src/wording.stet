@@ -11,6 +11,10 @@ fn points(count: Int) -> Text { count.with_noun("point", "points") }
 pub fn award(earned: Award) -> Text {
   match earned.basis {
     :purchase(spend) => "{points(earned.points)} for {spend} of eligible goods"
+    :tier_bonus(tier, base_points, status_spend) => {
+      share = "{tier.bonus_percent}% of {base_points}"
+      "{points(earned.points)} for {tier.name} status ({share}), held with {status_spend} of recent spend"
+    }
   }
 }
 
