@@ -2,7 +2,7 @@
 import server/access_test { Customer }
 import server/request_search
 import server/scenarios
-import ./scenes { hire, receipt, with_server }
+import ./scenes { challenge, hire, receipt, with_server }
 
 with scenarios
 
@@ -10,6 +10,7 @@ fn set_up_staff(name: Str) -> Customer {
   (manager, agent) = (hire("{name}-manager", "manager"), hire("{name}-agent", "agent"))
   _ = manager.put("/program/time-zone", `{"name":"Europe/London"}`)
   _ = manager.put("/program/terms/2027-01-01", `{"rate":1}`)
+  _ = manager.put("/program/challenges/{name}", challenge(`"goal":{"visits":1}`))
   _ = agent.put("/members/{name}/receipts/{name}-1", receipt("01-05", ["bakery 2.50 2"]))
 
   Customer {

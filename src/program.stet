@@ -3,12 +3,18 @@ import json { Json }
 import time { Date }
 import tzdata
 import zone { Zone }
+import ./challenges { Challenge }
 import ./terms { Terms }
+import ./values { Code }
 
 pub type ZoneName = Text where tzdata.load(it) is not none, "must be a name such as Europe/London"
 
 // Every day and week in a program is one in its time zone.
-pub data Program is Json { time_zone: ZoneName, terms: Map<Date, Terms> }
+pub data Program is Json {
+  time_zone: ZoneName,
+  terms: Map<Date, Terms>,
+  challenges: Map<Code, Challenge> = Map(),
+}
 
 pub fn Program.zone(self) -> Zone {
   tzdata.load(@time_zone) else panic("a ZoneName is in the database")

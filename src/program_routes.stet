@@ -4,9 +4,11 @@ import json { Json }
 import time { Date }
 import server/http { Request, Response, SignedIn, Staff }
 import server/verbs { Verbs }
+import ./challenges { Challenge }
 import ./program { ZoneName }
 import ./state { database }
 import ./terms { Terms }
+import ./values { Code }
 
 pub fn add_routes(edit router: http.Router<Text>) {
   router.read("GET /program", show_program)
@@ -15,6 +17,10 @@ pub fn add_routes(edit router: http.Router<Text>) {
   // allow(mass-assignment): a manager sets every field.
   router.write("PUT /program/terms/:from", put_terms)
   router.write("DELETE /program/terms/:from", delete_terms)
+
+  // allow(mass-assignment): a manager sets every field.
+  router.write("PUT /program/challenges/:id", put_challenge)
+  router.write("DELETE /program/challenges/:id", delete_challenge)
 }
 
 fn show_program(_: SignedIn<Text>, request: Request) -> Response {
@@ -42,6 +48,27 @@ fn delete_terms(manager: Staff<Text>, request: Request, from: Date) -> Response 
   database.write(request, manager, (state, _) => {
     if not state.terms.has(from) { fail error.not_found() }
     state.terms.remove(from)
+    http.empty(204)
+  })
+}
+
+fn put_challenge(
+  manager: Staff<Text>,
+  request: Request,
+  id: Code,
+  challenge: Challenge,
+) -> Response {
+  database.write(request, manager, (state, _) => {
+    status: u16 = if state.challenges.has(id) { 200 } else { 201 }
+    state.challenges.put(id, challenge)
+    http.json_of(status, challenge)
+  })
+}
+
+fn delete_challenge(manager: Staff<Text>, request: Request, id: Code) -> Response {
+  database.write(request, manager, (state, _) => {
+    if not state.challenges.has(id) { fail error.not_found() }
+    state.challenges.remove(id)
     http.empty(204)
   })
 }

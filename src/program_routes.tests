@@ -1,5 +1,5 @@
 import server/scenarios { anonymous, kill, start }
-import ./scenes { hire, logged_in, with_server }
+import ./scenes { challenge, hire, logged_in, with_server }
 
 test "terms are checked, and survive a crash" with scenarios {
   with_server(() => {
@@ -31,5 +31,23 @@ test "an agent reads the program as the manager left it" with scenarios {
     shown = agent.get("/program")
     expect shown.text_at("time_zone") == "Europe/London"
     expect shown.json_at("terms.2027-02-01.rate") == "2.50" and not shown.contains("2027-01-01")
+  })
+}
+
+test "a challenge is only saved if it can be won" with scenarios {
+  with_server(() => {
+    (manager, path) = (hire("meg", "manager"), "/program/challenges/january")
+    for goal in [`{"weeks_running":5}`, `{"visits":29}`, `{"departments":0}`, `{"spend":0}`] {
+      expect manager.put(path, challenge(`"goal":` + goal)).status() == 400
+    }
+
+    backward = challenge(`"goal":{"spend":50}`).replace("01-31", "01-03")
+    expect manager.put(path, backward).status() == 400
+
+    expect manager.put(path, challenge(`"goal":{"visits":28}`)).status() == 201
+    expect manager.put(path, challenge(`"goal":{"weeks_running":4}`)).status() == 200
+    expect manager.get("/program").int_at("challenges.january.goal.weeks_running") == 4
+    expect manager.delete(path).status() == 204
+    expect manager.delete(path).status() == 404
   })
 }

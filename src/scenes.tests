@@ -34,3 +34,9 @@ pub fn receipt(day: Str, lines: [Str]) -> Text {
 
   "\{\"at\":\"2027-{day}T12:00:00Z\",\"lines\":[{objects.join(",")}]}"
 }
+
+// The JSON of a challenge that pays 500 points in the four weeks from Monday 2027-01-04. `members`
+// has its goal, and any other fields.
+pub fn challenge(members: Str) -> Text {
+  `{"title":"January","from":"2027-01-04","through":"2027-01-31","bonus":500,` + members + `}`
+}

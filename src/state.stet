@@ -3,6 +3,7 @@
 import time { Date }
 import server/saved_state { Tx }
 import server/store
+import ./challenges { Challenge, most_at_once }
 import ./program { Program, ZoneName }
 import ./records { History, Receipt }
 import ./terms { Terms }
@@ -16,6 +17,8 @@ pub table Role | rank: Int {
 }
 
 const max_terms = 200
+const max_challenges = 2_000
+const max_challenges_at_once = 50
 
 // These quotas are for each member, and keep a recount quick.
 const max_receipts = 5_000
@@ -40,6 +43,7 @@ pub ReceiptIndexes is store.Indexes<RecordKey, Entered<Receipt>> {
 pub type State {
   pub time_zone: ZoneName = "UTC",
   pub terms: store.Table<Date, Terms> = store.Table(),  // by their first day
+  pub challenges: store.Table<Code, Challenge> = store.Table(),
   pub receipts: store.Table<RecordKey, Entered<Receipt>, store.InMemory, ReceiptIndexes> =
     store.Table(),
 }
@@ -49,7 +53,11 @@ pub State is store.Tables
 pub const database = saved_state.Database<State>.new()
 
 pub fn State.program(self) -> Program {
-  Program { time_zone: @time_zone, terms: @terms.all().to_map() }
+  Program {
+    time_zone: @time_zone,
+    terms: @terms.all().to_map(),
+    challenges: @challenges.all().to_map(),
+  }
 }
 
 pub fn State.history_of(self, member: Code) -> History {
@@ -64,17 +72,29 @@ pub State is saved_state.Stored {
   // This runs after every change, whichever route made it. If a rule is broken, nothing is saved.
   fn rules(before: State, after: State, edit tx: Tx) {
     // A new table won't compile until it's listed here.
-    State { time_zone, terms, receipts } = after
+    State { time_zone, terms, challenges, receipts } = after
 
     is_manager = tx.role >= Role.manager.rank
     only_managers = (is_manager or time_zone == before.time_zone)
       and terms.all_changes(before.terms, (_, _, _) => is_manager)
+      and challenges.all_changes(before.challenges, (_, _, _) => is_manager)
     tx.guard_rule("only a manager changes the program", only_managers)
 
     tx.guard_rule(
       "the terms are within their quota",
       terms.size() <= max_terms,
       message: "The program has too many terms.",
+    )
+
+    challenges_fit = challenges.all_changes(before.challenges, (_, _, _) => {
+      challenges.size() <= max_challenges
+        and most_at_once(challenges.all().values()) <= max_challenges_at_once
+    })
+
+    tx.guard_rule(
+      "the challenges are within their quota",
+      challenges_fit,
+      message: "The program has too many challenges, in all or on one day.",
     )
 
     only_added = receipts.all_changes(before.receipts, (_, saved, _) => saved is none)

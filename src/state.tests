@@ -16,11 +16,33 @@ fn add_terms(edit state: State, count: Int) {
   }
 }
 
+// Adds challenges that each last a day, of which `at_once` share each day.
+fn add_challenges(edit state: State, count: Int, at_once: Int) {
+  for number in 0..count {
+    day = Date.from_day_number(20_000 + number / at_once)
+    challenge = Challenge { title: "Visit", from: day, through: day, goal: :visits(1), bonus: 1 }
+    state.challenges.put(Code { spelling: "{number}" }, challenge)
+  }
+}
+
 test "only a manager changes the program" {
   expect is_allowed(:manager, State {}, state => state.time_zone = "Asia/Tokyo")
   expect not is_allowed(:agent, State {}, state => state.time_zone = "Asia/Tokyo")
   expect is_allowed(:manager, State {}, state => add_terms(edit state, 1))
   expect not is_allowed(:agent, State {}, state => add_terms(edit state, 1))
+  expect not is_allowed(:agent, State {}, state => add_challenges(edit state, 1, at_once: 1))
+}
+
+test "the program has at most 2,000 challenges, and 50 on one day" {
+  var nearly_full = State {}
+  add_challenges(edit nearly_full, 1_999, at_once: 50)
+  expect is_allowed(:manager, nearly_full, state => add_challenges(edit state, 2_000, at_once: 50))
+  expect not is_allowed(
+    :manager,
+    nearly_full,
+    state => add_challenges(edit state, 2_001, at_once: 50),
+  )
+  expect not is_allowed(:manager, State {}, state => add_challenges(edit state, 51, at_once: 51))
 }
 
 test "the program has at most 200 terms" {
