@@ -1,14 +1,17 @@
 // Everything that a list of visits earns.
+import ./attempts { Attempt }
+import ./challenges { Goal }
 import ./program { Program }
 import ./status { Spending }
 import ./terms { Tier }
-import ./values { Code, Money }
+import ./values { Code, Money, Title }
 import ./visits { Visit }
 
 // What an award is for, with the facts that explain it.
 pub type Basis =
   | purchase(spend: Money)
   | tier_bonus(tier: Tier, base_points: Int, status_spend: Money)
+  | challenge(id: Code, title: Title, goal: Goal)
 
 // `receipt` is the one that earned it.
 pub data Award { receipt: Code, points: Int, basis: Basis }
@@ -16,11 +19,19 @@ pub data Award { receipt: Code, points: Int, basis: Basis }
 // Returns the awards of each visit. They never depend on the visits after it.
 pub fn earned_by(program: Program, visits: [Visit]) -> List<List<Award>> {
   spending = Spending.of(visits)
-  visits.map(visit => {
-    var earned: List<Award> = [base_award(visit)]
-    if tier_award(program, spending, visit) is some(award) { earned.push(award) }
-    earned
-  })
+  var earned = List<List<Award>>()
+  for position, visit in visits {
+    earned.push([base_award(visit)])
+    if tier_award(program, spending, visit) is some(award) { earned[position].push(award) }
+  }
+
+  for id, challenge in program.challenges {
+    winner = Attempt.of(challenge, visits).won_by else continue
+    basis = Basis.challenge(id, challenge.title, challenge.goal)
+    earned[winner].push(Award { receipt: visits[winner].receipt, points: challenge.bonus, basis })
+  }
+
+  earned
 }
 
 fn base_award(visit: Visit) -> Award {

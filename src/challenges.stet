@@ -11,6 +11,14 @@ pub type MinimumSpend = Money where 0 <= it <= 100_000_000
 // `visits` are on different days, so splitting a shop into two receipts doesn't make it two visits.
 pub type Goal = visits(Count) | weeks_running(Count) | departments(Count) | spend(Threshold)
 
+// The number to reach, which for a spend is in hundredths.
+pub fn Goal.target(self) -> Int {
+  match self {
+    :visits(count) | :weeks_running(count) | :departments(count) => count
+    :spend(amount) => amount.units
+  }
+}
+
 // A receipt only counts if its eligible goods come to `min_spend`.
 pub data Challenge {
   title: Title,

@@ -1,15 +1,5 @@
-import ./samples { code, plain_terms, program_with, receipt }
+import ./samples { challenge, code, history_of, plain_terms, program_with }
 import ./terms { Terms, Tier }
-
-// Each receipt is a day and its lines, and the first has the id "r1".
-fn history_of(receipts: [(Str, Str)]) -> History {
-  var history = History {}
-  for index, (on, lines) in receipts {
-    history.receipts[code("r{index + 1}")] = receipt(on, lines.split_text(", ").list())
-  }
-
-  history
-}
 
 fn points_by_entry(program: Program, history: History) -> List<Int> {
   replay(program, history).entries.map(entry => entry.points())
@@ -40,4 +30,16 @@ test "spend stops counting toward a tier when it leaves the window" {
 test "receipts from the same moment don't raise each other's tier" {
   history = history_of([("01-04", "deli 100"), ("01-04", "deli 100")])
   expect points_by_entry(with_tiers(), history) == [100, 100]
+}
+
+test "a challenge pays once, on the receipt that wins it, and no tier adds to it" {
+  var program = with_tiers()
+  program.challenges[code("twice")] = challenge(:visits(2))
+  history = history_of([
+    ("01-04", "deli 200"),
+    ("01-05", "deli 1"),
+    ("01-06", "deli 1"),
+    ("01-07", "deli 1"),
+  ])
+  expect points_by_entry(program, history) == [200, 502, 2, 2]
 }

@@ -1,5 +1,5 @@
 import server/scenarios { TestClient }
-import ./scenes { hire, receipt, with_server }
+import ./scenes { challenge, hire, receipt, with_server }
 
 with scenarios
 
@@ -9,6 +9,10 @@ fn open_program() -> TestClient {
   terms = `{"rate":1,"department_rates":{"deli":2.5},"excluded_departments":["tobacco"]}`
   expect manager.put("/program/terms/2027-01-01", terms).status() == 201
   manager
+}
+
+fn offer(manager: TestClient, id: Str, members: Str) {
+  expect manager.put("/program/challenges/{id}", challenge(members)).status() == 201
 }
 
 // Submits one of Ann's receipts.
@@ -67,5 +71,21 @@ test "a statement explains a tier's bonus, and how far off the next tier is" {
 
     a_year_on = manager.get("/members/ann/statement?as_of=2028-01-05T00:00:00Z")
     expect a_year_on.json_at("status") == `{"spend":42.00,"next_tier":"Silver","short_by":58.00}`
+  })
+}
+
+test "a late receipt completes a streak, which is paid on its last week's receipt" {
+  with_server(() => {
+    manager = open_program()
+    offer(manager, "streak", `"goal":{"weeks_running":4}`)
+    for day in ["01-05", "01-12", "01-26"] { submit(manager, day, day, ["bakery 10"]) }
+    expect manager.get("/members/ann/statement").int_at("balance") == 30
+
+    submit(manager, "late", "01-19", ["bakery 10"])
+    shown = manager.get("/members/ann/statement")
+    expect shown.int_at("balance") == 540
+    expect shown.json_at("timeline.3.awards.1")
+      == `{"kind":"challenge","challenge":"streak","receipt":"01-26","points":500,`
+        + `"why":"500 points for January (shop 4 weeks running)."}`
   })
 }

@@ -1,7 +1,8 @@
 // Short ways to write the values that tests need.
 import time { Date }
+import ./challenges { Challenge, Goal }
 import ./program { Program }
-import ./records { Line, Receipt }
+import ./records { History, Line, Receipt }
 import ./terms { Terms }
 import ./values { Code, Instant, Money }
 
@@ -34,4 +35,19 @@ pub fn plain_terms() -> Terms {
 
 pub fn program_with(terms: Terms) -> Program {
   Program { time_zone: "UTC", terms: Map.of_pairs([(day("01-01"), terms)]) }
+}
+
+// Each receipt is a day and its lines, and the first has the id "r1".
+pub fn history_of(receipts: [(Str, Str)]) -> History {
+  var history = History {}
+  for index, (on, lines) in receipts {
+    history.receipts[code("r{index + 1}")] = receipt(on, lines.split_text(", ").list())
+  }
+
+  history
+}
+
+// Pays 500 points in the eight weeks from Monday 01-04.
+pub fn challenge(goal: Goal) -> Challenge {
+  Challenge { title: "Winter", from: day("01-04"), through: day("02-28"), goal, bonus: 500 }
 }

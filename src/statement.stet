@@ -46,17 +46,19 @@ pub data TimelineEntry {
   awards: List<Explanation>,
 }
 
-pub type AwardKind = purchase | tier_bonus
+pub type AwardKind = purchase | tier_bonus | challenge
 
-pub data Explanation { kind: AwardKind, receipt: Code, points: Int, why: Text }
+pub data Explanation { kind: AwardKind, challenge: Code?, receipt: Code, points: Int, why: Text }
 
-pub fn explain_award(award: Award) -> Explanation {
-  kind: AwardKind = match award.basis {
-    :purchase(_) => :purchase
-    :tier_bonus(_, _, _) => :tier_bonus
+fn explain_award(award: Award) -> Explanation {
+  (kind, challenge): (AwardKind, Code?) = match award.basis {
+    :purchase(_) => (:purchase, none)
+    :tier_bonus(_, _, _) => (:tier_bonus, none)
+    :challenge(id, _, _) => (:challenge, id)
   }
 
-  Explanation { kind, receipt: award.receipt, points: award.points, why: "{wording.award(award)}." }
+  why = "{wording.award(award)}."
+  Explanation { kind, challenge, receipt: award.receipt, points: award.points, why }
 }
 
 fn explain_entry(program: Program, history: History, entry: Entry, balance: Int) -> TimelineEntry {

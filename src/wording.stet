@@ -1,5 +1,6 @@
 // The sentences that an agent can read out to a shopper.
 import ./awards { Award }
+import ./challenges { Goal }
 import ./program { Program }
 import ./records { Line }
 import ./terms { Rate }
@@ -8,6 +9,15 @@ import ./visits { Visit }
 
 fn points(count: Int) -> Text { count.with_noun("point", "points") }
 
+fn goal(aim: Goal) -> Text {
+  match aim {
+    :visits(days) => "shop on {days.with_noun("day", "days")}"
+    :weeks_running(weeks) => "shop {weeks.with_noun("week", "weeks")} running"
+    :departments(count) => "buy from {count.with_noun("department", "departments")}"
+    :spend(amount) => "spend {amount}"
+  }
+}
+
 pub fn award(earned: Award) -> Text {
   match earned.basis {
     :purchase(spend) => "{points(earned.points)} for {spend} of eligible goods"
@@ -15,6 +25,7 @@ pub fn award(earned: Award) -> Text {
       share = "{tier.bonus_percent}% of {base_points}"
       "{points(earned.points)} for {tier.name} status ({share}), held with {status_spend} of recent spend"
     }
+    :challenge(_, title, aim) => "{points(earned.points)} for {title} ({goal(aim)})"
   }
 }
 
