@@ -1,14 +1,17 @@
 // How far a member's visits get toward one challenge.
 import ./challenges { Challenge, Goal, week_of }
-import ./values { Code }
+import ./values { Code, Instant }
 import ./visits { Visit }
 
 // Why a visit can't count toward a challenge.
-pub type Obstacle = before_start | after_end | nothing_eligible | below_minimum
+pub type Obstacle = before_start | after_end | not_activated | nothing_eligible | below_minimum
 
-pub fn obstacle(challenge: Challenge, visit: Visit) -> Obstacle? {
+pub fn obstacle(challenge: Challenge, activated_at: Instant?, visit: Visit) -> Obstacle? {
   if visit.day < challenge.from { return :before_start }
   if visit.day > challenge.through { return :after_end }
+
+  is_activated = activated_at is some(at) and at <= visit.at
+  if challenge.needs_activation and not is_activated { return :not_activated }
   if visit.basket.spend <= 0 { return :nothing_eligible }
   if visit.basket.spend < challenge.min_spend { return :below_minimum }
   none
@@ -48,14 +51,13 @@ fn Progress.add(edit self, goal: Goal, visit: Visit) -> Bool {
 pub data Attempt { reached: Int, counted: List<Size>, won_by: Size? }
 
 // `visits` are in time order.
-pub fn Attempt.of(challenge: Challenge, visits: [Visit]) -> Attempt {
+pub fn Attempt.of(challenge: Challenge, activated_at: Instant?, visits: [Visit]) -> Attempt {
   var progress = Progress {}, counted = List<Size>()
   for position in visits.partition_point(visit => visit.day < challenge.from)..visits.size {
     visit = visits[position]
     if visit.day > challenge.through { break }
-    if obstacle(challenge, visit) is not none or not progress.add(challenge.goal, visit) {
-      continue
-    }
+    if obstacle(challenge, activated_at, visit) is not none { continue }
+    if not progress.add(challenge.goal, visit) { continue }
 
     counted.push(position)
     if progress.reached >= challenge.goal.target() {

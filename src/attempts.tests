@@ -1,10 +1,10 @@
-import ./samples { challenge, history_of, plain_terms, program_with }
+import ./samples { challenge, history_of, noon, plain_terms, program_with }
 import ./visits { as_bought }
 
 // Returns the id of the receipt that wins, or "" if none does.
 fn winner(offered: Challenge, receipts: [(Str, Str)]) -> Text {
   bought = as_bought(program_with(plain_terms()), history_of(receipts))
-  if Attempt.of(offered, bought).won_by is some(position) {
+  if Attempt.of(offered, none, bought).won_by is some(position) {
     "{bought[position].receipt}"
   } else {
     ""
@@ -42,4 +42,12 @@ test "excluded goods make no visit, and don't help toward a spend or a minimum" 
   receipts = [("01-04", "deli 19.99, tobacco 9"), ("01-05", "deli 0.01"), ("01-06", "deli 20")]
   expect winner(challenge(:spend(20)), receipts) == "r2"
   expect winner(Challenge { ..challenge(:visits(1)), min_spend: 20 }, receipts) == "r3"
+}
+
+test "an offer counts receipts from the moment that it's activated" {
+  offer = Challenge { ..challenge(:visits(1)), needs_activation: true }
+  bought = as_bought(program_with(plain_terms()), history_of([("01-05", "deli 5")]))
+  expect Attempt.of(offer, noon("01-05"), bought).won_by == 0
+  expect Attempt.of(offer, noon("01-05") + 1ms, bought).won_by is none
+  expect Attempt.of(offer, none, bought).won_by is none
 }

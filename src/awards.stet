@@ -2,6 +2,7 @@
 import ./attempts { Attempt }
 import ./challenges { Goal }
 import ./program { Program }
+import ./records { History }
 import ./status { Spending }
 import ./terms { Tier }
 import ./values { Code, Money, Title }
@@ -17,7 +18,7 @@ pub type Basis =
 pub data Award { receipt: Code, points: Int, basis: Basis }
 
 // Returns the awards of each visit. They never depend on the visits after it.
-pub fn earned_by(program: Program, visits: [Visit]) -> List<List<Award>> {
+pub fn earned_by(program: Program, history: History, visits: [Visit]) -> List<List<Award>> {
   spending = Spending.of(visits)
   var earned = List<List<Award>>()
   for position, visit in visits {
@@ -26,7 +27,7 @@ pub fn earned_by(program: Program, visits: [Visit]) -> List<List<Award>> {
   }
 
   for id, challenge in program.challenges {
-    winner = Attempt.of(challenge, visits).won_by else continue
+    winner = Attempt.of(challenge, history.activated_at(id), visits).won_by else continue
     basis = Basis.challenge(id, challenge.title, challenge.goal)
     earned[winner].push(Award { receipt: visits[winner].receipt, points: challenge.bonus, basis })
   }

@@ -19,7 +19,8 @@ pub fn Goal.target(self) -> Int {
   }
 }
 
-// A receipt only counts if its eligible goods come to `min_spend`.
+// A receipt only counts if its eligible goods come to `min_spend`. If the challenge
+// `needs_activation`, it also has to be from no earlier than when the member activated it.
 pub data Challenge {
   title: Title,
   from: Date,
@@ -27,6 +28,7 @@ pub data Challenge {
   goal: Goal,
   bonus: Bonus,
   min_spend: MinimumSpend = 0,
+  needs_activation: Bool = false,
 }
   where from.year >= 2012 and has_time_for(goal, from, through),
     "must run from 2012 or later, for long enough to reach its goal"

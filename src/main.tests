@@ -2,15 +2,17 @@
 import server/access_test { Customer }
 import server/request_search
 import server/scenarios
-import ./scenes { challenge, hire, receipt, with_server }
+import ./scenes { activation, challenge, hire, receipt, with_server }
 
 with scenarios
 
 fn set_up_staff(name: Str) -> Customer {
   (manager, agent) = (hire("{name}-manager", "manager"), hire("{name}-agent", "agent"))
+  _ = manager.put("/program/time-zone", `{"name":"Asia/Tokyo"}`)
   _ = manager.put("/program/time-zone", `{"name":"Europe/London"}`)
   _ = manager.put("/program/terms/2027-01-01", `{"rate":1}`)
   _ = manager.put("/program/challenges/{name}", challenge(`"goal":{"visits":1}`))
+  _ = agent.put("/members/{name}/activations/{name}", activation("01-04"))
   _ = agent.put("/members/{name}/receipts/{name}-1", receipt("01-05", ["bakery 2.50 2"]))
 
   Customer {

@@ -6,7 +6,7 @@ import json { Json }
 import server/http { Request, Response, SignedIn }
 import server/saved_state { Tx }
 import server/verbs { Verbs }
-import ./records { Receipt }
+import ./records { Activation, Receipt }
 import ./state { database, Entered }
 import ./values { Code }
 
@@ -14,6 +14,9 @@ pub fn add_routes(edit router: http.Router<Text>) {
   // allow(mass-assignment): an agent sets every field of a record.
   router.write("PUT /members/:member/receipts/:id", put_receipt)
   router.read("GET /members/:member/receipts/:id", show_receipt)
+
+  // allow(mass-assignment): an agent sets every field of a record.
+  router.write("PUT /members/:member/activations/:challenge", put_activation)
 }
 
 data RecordReply<T> { id: Code, record: Flat<T>, entered_at: Moment, entered_by: Text }
@@ -68,4 +71,28 @@ fn put_receipt(
 
 fn show_receipt(_: SignedIn<Text>, member: Code, id: Code) -> RecordReply<Receipt> {
   reply_for(id, error.found(database.state().receipts.get((member, id))))
+}
+
+// A member may activate an offer more than once. The earliest time counts, whichever is entered
+// first.
+fn put_activation(
+  agent: SignedIn<Text>,
+  request: Request,
+  member: Code,
+  challenge: Code,
+  activation: Activation,
+) -> Response {
+  database.write(request, agent, (state, tx) => {
+    if not state.challenges.has(challenge) { fail error.not_found("there's no such challenge") }
+    refuse_future(activation.at, tx)
+
+    saved = state.activations.get((member, challenge))
+    if saved is some(first) and first.record.at <= activation.at {
+      return http.json_of(200, reply_for(challenge, first))
+    }
+
+    row = entered_now(activation, tx)
+    state.activations.put((member, challenge), row)
+    http.json_of(if saved is none { 201 } else { 200 }, reply_for(challenge, row))
+  })
 }

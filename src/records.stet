@@ -16,12 +16,20 @@ pub type Lines = List<Line>
 
 pub data Receipt is Json { at: Instant, lines: Lines }
 
-// All of one member's records, by id.
-pub data History { receipts: Map<Code, Receipt> = Map() }
+pub data Activation is Json { at: Instant }
+
+// All of one member's records, by id. An activation has its challenge's id.
+pub data History {
+  receipts: Map<Code, Receipt> = Map(),
+  activations: Map<Code, Activation> = Map(),
+}
+
+pub fn History.activated_at(self, challenge: Code) -> Instant? { @activations.get(challenge)?.at }
 
 // Returns the records from `end` or earlier.
 pub fn History.until(self, end: Moment) -> History {
   var earlier = copy self
   earlier.receipts.retain((_, receipt) => receipt.at <= end)
+  earlier.activations.retain((_, activation) => activation.at <= end)
   earlier
 }

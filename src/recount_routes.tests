@@ -1,5 +1,5 @@
 import server/scenarios { TestClient }
-import ./scenes { challenge, hire, receipt, with_server }
+import ./scenes { activation, challenge, hire, receipt, with_server }
 
 with scenarios
 
@@ -87,5 +87,23 @@ test "a late receipt completes a streak, which is paid on its last week's receip
     expect shown.json_at("timeline.3.awards.1")
       == `{"kind":"challenge","challenge":"streak","receipt":"01-26","points":500,`
         + `"why":"500 points for January (shop 4 weeks running)."}`
+  })
+}
+
+test "the earliest activation counts, whichever is entered first" {
+  with_server(() => {
+    (manager, path) = (open_program(), "/members/ann/activations/offer")
+    expect manager.put(path, activation("01-06")).status() == 404
+    offer(manager, "offer", `"goal":{"visits":1},"needs_activation":true`)
+    submit(manager, "a", "01-05", ["bakery 10"])
+
+    expect manager.put(path, activation("03-02")).status() == 400
+    expect manager.put(path, activation("01-06")).status() == 201
+    expect manager.get("/members/ann/statement").int_at("balance") == 10
+
+    expect manager.put(path, activation("01-05")).status() == 200
+    expect manager.put(path, activation("01-07")).text_at("at").starts_with("2027-01-05")
+    shown = manager.get("/members/ann/statement")
+    expect shown.int_at("balance") == 510 and shown.text_at("timeline.0.record") == "activation"
   })
 }

@@ -40,3 +40,6 @@ pub fn receipt(day: Str, lines: [Str]) -> Text {
 pub fn challenge(members: Str) -> Text {
   `{"title":"January","from":"2027-01-04","through":"2027-01-31","bonus":500,` + members + `}`
 }
+
+// The JSON of an activation at nine in the morning.
+pub fn activation(day: Str) -> Text { json.object().put("at", "2027-{day}T09:00:00Z").finish() }

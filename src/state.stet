@@ -5,7 +5,7 @@ import server/saved_state { Tx }
 import server/store
 import ./challenges { Challenge, most_at_once }
 import ./program { Program, ZoneName }
-import ./records { History, Receipt }
+import ./records { Activation, History, Receipt }
 import ./terms { Terms }
 import ./values { Code }
 
@@ -46,6 +46,7 @@ pub type State {
   pub challenges: store.Table<Code, Challenge> = store.Table(),
   pub receipts: store.Table<RecordKey, Entered<Receipt>, store.InMemory, ReceiptIndexes> =
     store.Table(),
+  pub activations: store.Table<RecordKey, Entered<Activation>> = store.Table(),
 }
 
 pub State is store.Tables
@@ -63,6 +64,10 @@ pub fn State.program(self) -> Program {
 pub fn State.history_of(self, member: Code) -> History {
   var history = History {}
   for row in @receipts.all().under(member) { history.receipts[row.key().1] = row.value().record }
+  for row in @activations.all().under(member) {
+    history.activations[row.key().1] = row.value().record
+  }
+
   history
 }
 
@@ -72,7 +77,7 @@ pub State is saved_state.Stored {
   // This runs after every change, whichever route made it. If a rule is broken, nothing is saved.
   fn rules(before: State, after: State, edit tx: Tx) {
     // A new table won't compile until it's listed here.
-    State { time_zone, terms, challenges, receipts } = after
+    State { time_zone, terms, challenges, receipts, activations } = after
 
     is_manager = tx.role >= Role.manager.rank
     only_managers = (is_manager or time_zone == before.time_zone)
@@ -99,6 +104,12 @@ pub State is saved_state.Stored {
 
     only_added = receipts.all_changes(before.receipts, (_, saved, _) => saved is none)
     tx.guard_rule("a saved record doesn't change", only_added)
+
+    only_earlier = activations.all_changes(before.activations, (_, saved, new) => {
+      saved is not some(first) or (new is some(second) and second.record.at < first.record.at)
+    })
+
+    tx.guard_rule("an activation only gives way to an earlier one", only_earlier)
 
     has_room = receipts.all_changes(before.receipts, ((member, _), _, _) => {
       receipts.count_under(member) <= max_receipts

@@ -81,3 +81,12 @@ test "a member has at most 5,000 receipts and 100,000 lines" {
   expect not is_allowed(:agent, State {}, state => add_receipts(edit state, 5_001, lines: 1))
   expect not is_allowed(:agent, State {}, state => add_receipts(edit state, 201, lines: 500))
 }
+
+test "an activation only gives way to an earlier one" {
+  var before = State {}
+  before.activations.put(key(0), entered(Activation { at: noon }))
+
+  (earlier, later) = (entered(Activation { at: noon - 1s }), entered(Activation { at: noon + 1s }))
+  expect is_allowed(:agent, before, state => state.activations.put(key(0), earlier))
+  expect not is_allowed(:agent, before, state => state.activations.put(key(0), later))
+}

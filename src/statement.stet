@@ -33,7 +33,7 @@ fn status_at(program: Program, visits: [Visit], as_of: Moment) -> Status? {
   }
 }
 
-pub type RecordKind = receipt
+pub type RecordKind = activation | receipt
 
 // `balance` is the member's once this record has been replayed.
 pub data TimelineEntry {
@@ -62,20 +62,29 @@ fn explain_award(award: Award) -> Explanation {
 }
 
 fn explain_entry(program: Program, history: History, entry: Entry, balance: Int) -> TimelineEntry {
-  (at, points) = (entry.at, entry.points())
-  match entry.event {
-    :purchase(visit, earned) => {
-      summary = wording.purchase(program, visit, history.receipts[visit.receipt].lines)
-      TimelineEntry {
-        at,
-        record: :receipt,
-        id: visit.receipt,
-        summary,
-        points,
-        balance,
-        awards: earned.map(explain_award),
-      }
-    }
+  (record, id, summary, explained): (
+    RecordKind,
+    Code,
+    Text,
+    List<Explanation>,
+  ) = match entry.event {
+    :activation(challenge) => (:activation, challenge, "The member activated {challenge}.", [])
+    :purchase(visit, earned) => (
+      :receipt,
+      visit.receipt,
+      wording.purchase(program, visit, history.receipts[visit.receipt].lines),
+      earned.map(explain_award),
+    )
+  }
+
+  TimelineEntry {
+    at: entry.at,
+    record,
+    id,
+    summary,
+    points: entry.points(),
+    balance,
+    awards: explained,
   }
 }
 
