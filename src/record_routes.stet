@@ -6,7 +6,8 @@ import json { Json }
 import server/http { Request, Response, SignedIn }
 import server/saved_state { Tx }
 import server/verbs { Verbs }
-import ./records { Activation, Receipt }
+import ./records { Activation, Receipt, Return }
+import ./returns { Refusal }
 import ./state { database, Entered }
 import ./values { Code }
 
@@ -14,6 +15,10 @@ pub fn add_routes(edit router: http.Router<Text>) {
   // allow(mass-assignment): an agent sets every field of a record.
   router.write("PUT /members/:member/receipts/:id", put_receipt)
   router.read("GET /members/:member/receipts/:id", show_receipt)
+
+  // allow(mass-assignment): an agent sets every field of a record.
+  router.write("PUT /members/:member/returns/:id", put_return)
+  router.read("GET /members/:member/returns/:id", show_return)
 
   // allow(mass-assignment): an agent sets every field of a record.
   router.write("PUT /members/:member/activations/:challenge", put_activation)
@@ -71,6 +76,46 @@ fn put_receipt(
 
 fn show_receipt(_: SignedIn<Text>, member: Code, id: Code) -> RecordReply<Receipt> {
   reply_for(id, error.found(database.state().receipts.get((member, id))))
+}
+
+fn put_return(
+  agent: SignedIn<Text>,
+  request: Request,
+  member: Code,
+  id: Code,
+  returned: Return,
+) -> Response {
+  database.write(request, agent, (state, tx) => {
+    if state.returns.get((member, id)) is some(saved) {
+      if saved.record != returned { fail id_in_use() }
+      return http.json_of(200, reply_for(id, saved))
+    }
+
+    refuse_future(returned.at, tx)
+    receipt = state.receipts.get((member, returned.receipt))
+      else fail error.conflict("submit the member's receipt first", code: "no_such_receipt")
+
+    all_returns = state.returns_of(member, returned.receipt) + [returned]
+    if returns.refusal(receipt.record, all_returns) is some(why) { fail error_for(why) }
+
+    row = entered_now(returned, tx)
+    state.returns.insert((member, id), row)
+    http.json_of(201, reply_for(id, row))
+  })
+}
+
+fn error_for(why: Refusal) -> error.Error {
+  match why {
+    :before_purchase =>
+      error.conflict("the return is earlier than its receipt", code: "before_purchase")
+    :no_such_line => error.conflict("the receipt has no such line", code: "no_such_line")
+    :more_than_bought =>
+      error.conflict("that's more than the member has left", code: "more_than_bought")
+  }
+}
+
+fn show_return(_: SignedIn<Text>, member: Code, id: Code) -> RecordReply<Return> {
+  reply_for(id, error.found(database.state().returns.get((member, id))))
 }
 
 // A member may activate an offer more than once. The earliest time counts, whichever is entered

@@ -1,6 +1,6 @@
 import tasks
 import server/scenarios { anonymous }
-import ./scenes { hire, receipt, with_server }
+import ./scenes { hire, receipt, returned, with_server }
 
 with scenarios
 
@@ -44,5 +44,40 @@ test "when agents submit one receipt for two members at once, only one member ge
     }))
 
     expect statuses.sorted() == [200, 201, 409, 409]
+  })
+}
+
+test "a return is saved once, and only for goods that the member has" {
+  with_server(() => {
+    (agent, path) = (hire("al", "agent"), "/members/ann/returns/t1")
+    expect agent.put("/members/ann/receipts/r1", receipt("01-05", ["deli 4 2"])).status() == 201
+
+    for (body, why) in [
+      (returned("r2", "01-06", line: 1), "no_such_receipt"),
+      (returned("r1", "01-06", line: 2), "no_such_line"),
+      (returned("r1", "01-06", line: 1, quantity: 3), "more_than_bought"),
+      (returned("r1", "01-04", line: 1), "before_purchase"),
+      (returned("r1", "03-02", line: 1), "in_the_future"),
+    ] {
+      expect agent.put(path, body).text_at("error") == why
+    }
+
+    both = returned("r1", "01-06", line: 1, quantity: 2)
+    expect agent.put("/members/bo/returns/t1", both).text_at("error") == "no_such_receipt"
+    expect agent.put(path, both).status() == 201 and agent.put(path, both).status() == 200
+    expect agent.put(path, returned("r1", "01-06", line: 1)).text_at("error") == "id_in_use"
+    expect agent.get(path).int_at("items.0.quantity") == 2
+  })
+}
+
+test "when three agents return from a line of two at once, one is refused" {
+  with_server(() => {
+    agent = hire("al", "agent")
+    expect agent.put("/members/ann/receipts/r1", receipt("01-05", ["deli 4 2"])).status() == 201
+    statuses = simulate(only: [], () => tasks.map_index(3, i => {
+      agent.put("/members/ann/returns/t{i}", returned("r1", "01-06", line: 1)).status()
+    }))
+
+    expect statuses.sorted() == [201, 201, 409]
   })
 }

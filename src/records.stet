@@ -16,6 +16,16 @@ pub type Lines = List<Line>
 
 pub data Receipt is Json { at: Instant, lines: Lines }
 
+pub type LineNumber = Int where 1 <= it <= 500
+pub type ReturnedQuantity = Quantity where it >= 1
+
+// A receipt's first line is line 1.
+pub data ReturnedItem { line: LineNumber, quantity: ReturnedQuantity = 1 }
+
+pub type ReturnedItems = List<ReturnedItem> where 1 <= it.size <= 500, "must be 1 to 500 items"
+
+pub data Return is Json { at: Instant, receipt: Code, items: ReturnedItems }
+
 pub data Activation is Json { at: Instant }
 
 // All of one member's records, by id. An activation has its challenge's id.

@@ -2,7 +2,7 @@
 import time { Date }
 import ./challenges { Challenge, Goal }
 import ./program { Program }
-import ./records { History, Line, Receipt }
+import ./records { History, Line, Receipt, Return, ReturnedItem }
 import ./terms { Terms }
 import ./values { Code, Instant, Money }
 
@@ -26,6 +26,12 @@ pub fn line(text: Str) -> Line {
 
 pub fn receipt(on: Str, lines: [Str]) -> Receipt {
   Receipt { at: noon(on), lines: lines.map(line) }
+}
+
+// Each item is a line's number and a quantity.
+pub fn return_of(receipt_id: Str, on: Str, items: [(Int, Int)]) -> Return {
+  returned = items.map(((number, quantity)) => ReturnedItem { line: number, quantity })
+  Return { at: noon(on), receipt: code(receipt_id), items: returned }
 }
 
 // A point for each 1.00, and nothing for tobacco.

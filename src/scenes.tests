@@ -43,3 +43,9 @@ pub fn challenge(members: Str) -> Text {
 
 // The JSON of an activation at nine in the morning.
 pub fn activation(day: Str) -> Text { json.object().put("at", "2027-{day}T09:00:00Z").finish() }
+
+// The JSON of a return of part of one line, at three in the afternoon.
+pub fn returned(receipt_id: Str, day: Str, line: Int, quantity: Int = 1) -> Text {
+  items = "[\{\"line\":{line},\"quantity\":{quantity}}]"
+  "\{\"at\":\"2027-{day}T15:00:00Z\",\"receipt\":\"{receipt_id}\",\"items\":{items}}"
+}

@@ -5,7 +5,8 @@ import server/saved_state { Tx }
 import server/store
 import ./challenges { Challenge, most_at_once }
 import ./program { Program, ZoneName }
-import ./records { Activation, History, Receipt }
+import ./records { Activation, History, Receipt, Return }
+import ./returns { refusal }
 import ./terms { Terms }
 import ./values { Code }
 
@@ -23,6 +24,7 @@ const max_challenges_at_once = 50
 // These quotas are for each member, and keep a recount quick.
 const max_receipts = 5_000
 const max_lines = 100_000
+const max_returns = 500
 
 // A record, with when it was entered and the id of the account that did so. Neither affects points.
 pub data Entered<T> { record: T, entered_at: Moment, entered_by: Text }
@@ -46,6 +48,7 @@ pub type State {
   pub challenges: store.Table<Code, Challenge> = store.Table(),
   pub receipts: store.Table<RecordKey, Entered<Receipt>, store.InMemory, ReceiptIndexes> =
     store.Table(),
+  pub returns: store.Table<RecordKey, Entered<Return>> = store.Table(),
   pub activations: store.Table<RecordKey, Entered<Activation>> = store.Table(),
 }
 
@@ -71,13 +74,19 @@ pub fn State.history_of(self, member: Code) -> History {
   history
 }
 
+pub fn State.returns_of(self, member: Code, receipt: Code) -> List<Return> {
+  @returns.all().under(member).values().filter_map(row => {
+    if row.record.receipt == receipt { some(row.record) } else { none }
+  })
+}
+
 pub State is saved_state.Stored {
   keeps_members = true  // The library's "members" are our staff, and not the shoppers.
 
   // This runs after every change, whichever route made it. If a rule is broken, nothing is saved.
   fn rules(before: State, after: State, edit tx: Tx) {
     // A new table won't compile until it's listed here.
-    State { time_zone, terms, challenges, receipts, activations } = after
+    State { time_zone, terms, challenges, receipts, returns, activations } = after
 
     is_manager = tx.role >= Role.manager.rank
     only_managers = (is_manager or time_zone == before.time_zone)
@@ -103,7 +112,16 @@ pub State is saved_state.Stored {
     )
 
     only_added = receipts.all_changes(before.receipts, (_, saved, _) => saved is none)
+      and returns.all_changes(before.returns, (_, saved, _) => saved is none)
     tx.guard_rule("a saved record doesn't change", only_added)
+
+    were_bought = returns.all_changes(before.returns, ((member, _), _, new) => {
+      id = new?.record.receipt else return true
+      receipts.get((member, id)) is some(row)
+        and refusal(row.record, after.returns_of(member, id)) is none
+    })
+
+    tx.guard_rule("nobody returns more than they bought", were_bought)
 
     only_earlier = activations.all_changes(before.activations, (_, saved, new) => {
       saved is not some(first) or (new is some(second) and second.record.at < first.record.at)
@@ -115,6 +133,10 @@ pub State is saved_state.Stored {
       receipts.count_under(member) <= max_receipts
         and receipts.sum_by(it => it.lines_of_member, member) <= max_lines
     })
+      and returns.all_changes(
+        before.returns,
+        ((member, _), _, _) => returns.count_under(member) <= max_returns,
+      )
 
     tx.guard_rule(
       "a member is within their quota",

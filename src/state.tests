@@ -1,6 +1,6 @@
 // These tests break each rule in `State.rules` on purpose. The routes never do, so nothing else
 // would notice if a rule were weakened or removed.
-import ./records { Line }
+import ./records { Line, ReturnedItem }
 
 // Returns whether the rules let someone with this role make the edit.
 fn is_allowed(role: Role, before: State, make_edit: fn(edit State)) -> Bool {
@@ -61,7 +61,7 @@ fn entered<T>(take record: T) -> Entered<T> {
 const noon = Moment.from_seconds(1_800_000_000)
 
 fn add_receipts(edit state: State, count: Int, lines: Size) {
-  line = Line { sku: ann, department: ann, price: 1, quantity: 2 }
+  line = Line { sku: ann, department: ann, price: 1, quantity: 1_000 }
   receipt = Receipt { at: noon, lines: List.filled(lines, line) }
   for number in 0..count { state.receipts.put(key(number), entered(receipt)) }
 }
@@ -72,7 +72,35 @@ fn with_one_receipt() -> State {
   state
 }
 
+// Adds returns from the first line of the first receipt.
+fn add_returns(edit state: State, count: Int, quantity: Int) {
+  returned = Return { at: noon, receipt: key(0).1, items: [ReturnedItem { line: 1, quantity }] }
+  for number in 0..count { state.returns.put(key(number), entered(returned)) }
+}
+
+test "nobody returns more than they bought" {
+  expect is_allowed(:agent, with_one_receipt(), state => add_returns(edit state, 2, quantity: 500))
+  expect not is_allowed(
+    :agent,
+    with_one_receipt(),
+    state => add_returns(edit state, 2, quantity: 501),
+  )
+  expect not is_allowed(:agent, State {}, state => add_returns(edit state, 1, quantity: 1))
+}
+
+test "a member has at most 500 returns" {
+  expect is_allowed(:agent, with_one_receipt(), state => add_returns(edit state, 500, quantity: 1))
+  expect not is_allowed(
+    :agent,
+    with_one_receipt(),
+    state => add_returns(edit state, 501, quantity: 1),
+  )
+}
+
 test "a saved record doesn't change" {
+  var before = with_one_receipt()
+  add_returns(edit before, 1, quantity: 1)
+  expect not is_allowed(:admin, before, state => add_returns(edit state, 1, quantity: 2))
   expect not is_allowed(:admin, with_one_receipt(), state => add_receipts(edit state, 1, lines: 2))
 }
 
