@@ -1,4 +1,5 @@
-import ./samples { challenge, code, history_of, plain_terms, program_with }
+import ./challenges { Goal }
+import ./samples { challenge, code, history_of, plain_terms, program_with, return_of }
 import ./terms { Terms, Tier }
 
 fn points_by_entry(program: Program, history: History) -> List<Int> {
@@ -42,4 +43,42 @@ test "a challenge pays once, on the receipt that wins it, and no tier adds to it
     ("01-07", "deli 1"),
   ])
   expect points_by_entry(program, history) == [200, 502, 2, 2]
+}
+
+fn with_challenge(goal: Goal) -> Program {
+  Program {
+    ..program_with(plain_terms()),
+    challenges: Map.of_pairs([(code("c"), challenge(goal))]),
+  }
+}
+
+test "a return takes back only what the rounded receipt loses, and nothing for excluded goods" {
+  var history = history_of([("01-04", "deli 0.70 4, tobacco 12")])
+  history.returns[code("t1")] = return_of("r1", "01-04", [(1, 1), (2, 1)])
+  history.returns[code("t2")] = return_of("r1", "01-05", [(1, 1)])
+  expect points_by_entry(program_with(plain_terms()), history) == [2, 0, -1]
+}
+
+test "a return keeps a bonus that other goods have earned by then" {
+  var history = history_of([("01-04", "deli 5, fish 5"), ("01-05", "fish 1")])
+  history.returns[code("t")] = return_of("r1", "01-06", [(2, 1)])
+  expect points_by_entry(with_challenge(:departments(2)), history) == [510, 1, -5]
+}
+
+test "a bonus that a return took back can be won again" {
+  var history = history_of([("01-04", "deli 5, fish 5"), ("01-07", "fish 1")])
+  history.returns[code("t")] = return_of("r1", "01-06", [(2, 1)])
+  expect points_by_entry(with_challenge(:departments(2)), history) == [510, -505, 501]
+}
+
+test "a return after a challenge has ended still takes back a streak that needed those goods" {
+  var history = history_of([("01-04", "deli 5"), ("01-11", "deli 5, tobacco 9")])
+  history.returns[code("t")] = return_of("r2", "03-15", [(1, 1)])
+  expect points_by_entry(with_challenge(:weeks_running(2)), history) == [5, 505, -505]
+}
+
+test "a return takes back the tier bonuses that its goods made possible on later receipts" {
+  var history = history_of([("01-04", "deli 100 2"), ("01-05", "deli 40"), ("01-07", "deli 40")])
+  history.returns[code("t")] = return_of("r1", "01-06", [(1, 1)])
+  expect points_by_entry(with_tiers(), history) == [200, 80, -130, 50]
 }

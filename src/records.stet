@@ -31,6 +31,7 @@ pub data Activation is Json { at: Instant }
 // All of one member's records, by id. An activation has its challenge's id.
 pub data History {
   receipts: Map<Code, Receipt> = Map(),
+  returns: Map<Code, Return> = Map(),
   activations: Map<Code, Activation> = Map(),
 }
 
@@ -40,6 +41,7 @@ pub fn History.activated_at(self, challenge: Code) -> Instant? { @activations.ge
 pub fn History.until(self, end: Moment) -> History {
   var earlier = copy self
   earlier.receipts.retain((_, receipt) => receipt.at <= end)
+  earlier.returns.retain((_, returned) => returned.at <= end)
   earlier.activations.retain((_, activation) => activation.at <= end)
   earlier
 }

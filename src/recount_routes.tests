@@ -1,5 +1,5 @@
 import server/scenarios { TestClient }
-import ./scenes { activation, challenge, hire, receipt, with_server }
+import ./scenes { activation, challenge, hire, receipt, returned, with_server }
 
 with scenarios
 
@@ -105,5 +105,27 @@ test "the earliest activation counts, whichever is entered first" {
     expect manager.put(path, activation("01-07")).text_at("at").starts_with("2027-01-05")
     shown = manager.get("/members/ann/statement")
     expect shown.int_at("balance") == 510 and shown.text_at("timeline.0.record") == "activation"
+  })
+}
+
+test "a statement explains each award that a return takes back" {
+  with_server(() => {
+    manager = open_program()
+    offer(manager, "variety", `"goal":{"departments":2}`)
+    submit(manager, "a", "01-05", ["bakery 10", "fish 4"])
+    expect manager.put("/members/ann/returns/t", returned("a", "01-06", line: 2)).status() == 201
+
+    shown = manager.get("/members/ann/statement")
+    expect shown.int_at("balance") == 10 and shown.int_at("timeline.1.points") == -504
+    expect shown.text_at("timeline.1.record") == "return"
+    expect shown.text_at("timeline.1.summary")
+      == "Returned from receipt a: 1 of line 2 (fish-item, 4.00)."
+    expect shown.text_at("timeline.1.awards.0.why")
+      == "Was 14 points for 14.00 of eligible goods. Now 10 points for 10.00 of eligible goods."
+
+    expect shown.text_at("timeline.1.awards.1.why")
+      == "No longer earned: 500 points for January (buy from 2 departments)."
+
+    expect manager.get("/members/ann/statement?as_of=2027-01-06T00:00:00Z").int_at("balance") == 514
   })
 }

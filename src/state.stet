@@ -67,6 +67,7 @@ pub fn State.program(self) -> Program {
 pub fn State.history_of(self, member: Code) -> History {
   var history = History {}
   for row in @receipts.all().under(member) { history.receipts[row.key().1] = row.value().record }
+  for row in @returns.all().under(member) { history.returns[row.key().1] = row.value().record }
   for row in @activations.all().under(member) {
     history.activations[row.key().1] = row.value().record
   }

@@ -1,6 +1,7 @@
 // A member's points as an agent sees them, with a reason for each.
 import json { Json }
 import ./awards { Award }
+import ./changes { Change }
 import ./ledger { Entry }
 import ./program { Program }
 import ./records { History }
@@ -33,7 +34,8 @@ fn status_at(program: Program, visits: [Visit], as_of: Moment) -> Status? {
   }
 }
 
-pub type RecordKind = activation | receipt
+pub type RecordKind = activation | receipt | goods_returned
+pub RecordKind is Json { goods_returned as "return" }
 
 // `balance` is the member's once this record has been replayed.
 pub data TimelineEntry {
@@ -61,30 +63,31 @@ fn explain_award(award: Award) -> Explanation {
   Explanation { kind, challenge, receipt: award.receipt, points: award.points, why }
 }
 
-fn explain_entry(program: Program, history: History, entry: Entry, balance: Int) -> TimelineEntry {
-  (record, id, summary, explained): (
-    RecordKind,
-    Code,
-    Text,
-    List<Explanation>,
-  ) = match entry.event {
-    :activation(challenge) => (:activation, challenge, "The member activated {challenge}.", [])
-    :purchase(visit, earned) => (
-      :receipt,
-      visit.receipt,
-      wording.purchase(program, visit, history.receipts[visit.receipt].lines),
-      earned.map(explain_award),
-    )
+fn explain_change(change: Change) -> Explanation {
+  award = match change {
+    :gained(award) | :lost(award) | :resized(_, award) => award
   }
 
-  TimelineEntry {
-    at: entry.at,
-    record,
-    id,
-    summary,
-    points: entry.points(),
-    balance,
-    awards: explained,
+  Explanation { ..explain_award(award), points: change.points(), why: wording.change(change) }
+}
+
+fn explain_entry(program: Program, history: History, entry: Entry, balance: Int) -> TimelineEntry {
+  (at, points) = (entry.at, entry.points())
+  match entry.event {
+    :activation(id) => {
+      summary = "The member activated {id}."
+      TimelineEntry { at, record: :activation, id, summary, points, balance, awards: [] }
+    }
+    :purchase(visit, earned) => {
+      (id, awards) = (visit.receipt, earned.map(explain_award))
+      summary = wording.purchase(program, visit, history.receipts[id].lines)
+      TimelineEntry { at, record: :receipt, id, summary, points, balance, awards }
+    }
+    :goods_returned(id, taken_back) => {
+      (returned, awards) = (history.returns[id], taken_back.map(explain_change))
+      summary = wording.goods_returned(returned, history.receipts[returned.receipt].lines)
+      TimelineEntry { at, record: :goods_returned, id, summary, points, balance, awards }
+    }
   }
 }
 

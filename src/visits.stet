@@ -22,6 +22,6 @@ pub fn as_bought(program: Program, history: History) -> List<Visit> {
   visits
 }
 
-fn basket_under(program: Program, terms_from: Date?, lines: [Line]) -> Basket {
+pub fn basket_under(program: Program, terms_from: Date?, lines: [Line]) -> Basket {
   if terms_from is some(from) { Basket.of(program.terms[from], lines) } else { Basket {} }
 }

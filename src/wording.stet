@@ -1,8 +1,9 @@
 // The sentences that an agent can read out to a shopper.
 import ./awards { Award }
 import ./challenges { Goal }
+import ./changes { Change }
 import ./program { Program }
-import ./records { Line }
+import ./records { Line, Return }
 import ./terms { Rate }
 import ./values { Money }
 import ./visits { Visit }
@@ -29,6 +30,14 @@ pub fn award(earned: Award) -> Text {
   }
 }
 
+pub fn change(changed: Change) -> Text {
+  match changed {
+    :gained(after) => "Now earned: {award(after)}."
+    :lost(before) => "No longer earned: {award(before)}."
+    :resized(before, after) => "Was {award(before)}. Now {award(after)}."
+  }
+}
+
 // Says which rate each part of a receipt earned, and which lines were excluded.
 pub fn purchase(program: Program, visit: Visit, lines: [Line]) -> Text {
   from = visit.terms_from else return "No terms were in force on {visit.day}, so nothing counts."
@@ -48,4 +57,13 @@ pub fn purchase(program: Program, visit: Visit, lines: [Line]) -> Text {
   counted = if rates.is_empty() { "nothing counts" } else { "{rates.join(" and ")}, rounded down" }
   left_out = if excluded.is_empty() { "" } else { " Excluded: {excluded.join(", ")}." }
   "By the terms of {from}, {counted}.{left_out}"
+}
+
+pub fn goods_returned(returned: Return, lines: [Line]) -> Text {
+  goods = returned.items.map(item => {
+    line = lines[item.line - 1]
+    "{item.quantity} of line {item.line} ({line.sku}, {line.price * item.quantity})"
+  })
+
+  "Returned from receipt {returned.receipt}: {goods.join(", ")}."
 }
