@@ -46,6 +46,8 @@ fn has_time_for(goal: Goal, from: Date, through: Date) -> Bool {
 // Numbers the weeks, which run from Monday to Sunday. Day 0 was a Thursday.
 pub fn week_of(day: Date) -> Int { (day.day_number() + 3).floor_div(7) }
 
+pub fn monday_of(week: Int) -> Date { Date.from_day_number(week * 7 - 3) }
+
 pub fn Challenge.runs_on(self, day: Date) -> Bool { @from <= day <= @through }
 
 // Returns the most challenges that run on any one day.
@@ -56,4 +58,5 @@ pub fn most_at_once(all: [Challenge]) -> Int {
 test "a week begins on a Monday" (day: Date) {
   next = day.plus_days(1) else return
   expect week_of(next) - week_of(day) == if next.weekday() == 1 { 1 } else { 0 }
+  if next.weekday() == 1 { expect monday_of(week_of(next)) == next }
 }

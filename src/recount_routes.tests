@@ -129,3 +129,32 @@ test "a statement explains each award that a return takes back" {
     expect manager.get("/members/ann/statement?as_of=2027-01-06T00:00:00Z").int_at("balance") == 514
   })
 }
+
+test "a statement shows how near the member came to each bonus" {
+  with_server(() => {
+    manager = open_program()
+    offer(manager, "a-streak", `"goal":{"weeks_running":4}`)
+    offer(manager, "b-spend", `"goal":{"spend":31.50}`)
+    offer(manager, "c-variety", `"goal":{"departments":5}`)
+    offer(manager, "d-visits", `"goal":{"visits":2}`)
+    for day in ["01-05", "01-19", "01-26"] { submit(manager, day, day, ["bakery 10", "tobacco 9"]) }
+
+    shown = manager.get("/members/ann/statement")
+    expect List.filled_by(4, index => shown.text_at("challenges.{index}.summary")) == [
+      "Ended on 2027-01-31, 1 week short of 4 running: nothing counts in the week of 2027-01-11.",
+      "Ended on 2027-01-31, 1.50 short of 31.50.",
+      "Ended on 2027-01-31, 4 departments short of 5.",
+      "Won with receipt 01-19.",
+    ]
+
+    expect shown.int_at("challenges.0.reached.weeks") == 3
+      and shown.text_at("challenges.0.outcome") == "missed"
+    expect shown.json_at("challenges.1.short_by.spend") == "1.50"
+
+    last_day = manager.get("/members/ann/statement?as_of=2027-01-31T23:59:59Z")
+    expect last_day.text_at("challenges.0.outcome") == "open"
+    expect manager.get("/members/ann/statement?as_of=2027-01-03T23:59:59Z")
+        .int_at("challenges.size")
+      == 0
+  })
+}

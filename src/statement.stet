@@ -1,10 +1,12 @@
 // A member's points as an agent sees them, with a reason for each.
 import json { Json }
+import time { Date }
 import ./awards { Award }
 import ./changes { Change }
 import ./ledger { Entry }
 import ./program { Program }
 import ./records { History }
+import ./standings { Standing }
 import ./status { Spending }
 import ./values { Code, Instant, Money, Title }
 import ./visits { Visit }
@@ -14,14 +16,14 @@ pub data Statement is Json {
   as_of: Moment,
   balance: Int,
   status: Status?,
+  challenges: List<Standing>,
   timeline: List<TimelineEntry>,
 }
 
 // The tier that the member's next receipt would get. There's no Status while no terms are in force.
 pub data Status { tier: Title?, spend: Money, next_tier: Title?, short_by: Money? }
 
-fn status_at(program: Program, visits: [Visit], as_of: Moment) -> Status? {
-  today = program.zone().to_local(as_of).date
+fn status_on(program: Program, visits: [Visit], today: Date) -> Status? {
   terms = program.terms[try program.start_of_terms_on(today)]
   spend = Spending.of(visits).on(today, terms)
   next = terms.tier_above(spend)
@@ -101,5 +103,8 @@ pub fn Statement.of(program: Program, all_records: History, as_of: Moment) -> St
     timeline.push(explain_entry(program, history, entry, balance))
   }
 
-  Statement { as_of, balance, status: status_at(program, replayed.visits, as_of), timeline }
+  today = program.zone().to_local(as_of).date
+  status = status_on(program, replayed.visits, today)
+  challenges = standings.of_member(program, history, replayed, today)
+  Statement { as_of, balance, status, challenges, timeline }
 }

@@ -81,3 +81,22 @@ test "a late receipt never costs points" (seed: u64) {
     expect statement_of(program, earlier).balance <= balance
   }
 }
+
+test "a challenge is shown as won if its bonus is held, and otherwise as short" (seed: u64) {
+  (program, history) = any_case(seed)
+  shown = Statement.of(program, history, noon("01-01") + 24h * Int(seed % 45))
+  explained = shown.timeline.flat_map(entry => entry.awards)
+
+  for standing in shown.challenges {
+    held =
+      explained.filter(award => award.challenge == standing.challenge).sum(award => award.points)
+    expect held == if standing.outcome is :won { standing.bonus } else { 0 }
+
+    is_short = match standing.short_by {
+      :days(count) | :weeks(count) | :departments(count) => count > 0
+      :spend(amount) => amount > 0
+    }
+
+    expect is_short == (standing.outcome is not :won)
+  }
+}

@@ -1,4 +1,5 @@
 // The sentences that an agent can read out to a shopper.
+import time { Date }
 import ./awards { Award }
 import ./challenges { Goal }
 import ./changes { Change }
@@ -16,6 +17,19 @@ fn goal(aim: Goal) -> Text {
     :weeks_running(weeks) => "shop {weeks.with_noun("week", "weeks")} running"
     :departments(count) => "buy from {count.with_noun("department", "departments")}"
     :spend(amount) => "spend {amount}"
+  }
+}
+
+// `short_by` is in the units of the goal's target.
+pub fn shortfall(aim: Goal, short_by: Int, weeks_needed: [Date]) -> Text {
+  match aim {
+    :visits(days) => "{short_by.with_noun("day", "days")} short of {days}"
+    :weeks_running(weeks) => {
+      gaps = weeks_needed.map(monday => "the week of {monday}").join(" or ")
+      "{short_by.with_noun("week", "weeks")} short of {weeks} running: nothing counts in {gaps}"
+    }
+    :departments(count) => "{short_by.with_noun("department", "departments")} short of {count}"
+    :spend(amount) => "{Money.units(short_by)} short of {amount}"
   }
 }
 
