@@ -25,8 +25,9 @@ pub fn Entry.points(self) -> Int {
   }
 }
 
-// `visits` have only the goods that were kept.
-pub data Ledger { entries: List<Entry>, visits: List<Visit> }
+// `visits` have only the goods that were kept, and `as_bought` are the same visits with all of
+// theirs.
+pub data Ledger { entries: List<Entry>, visits: List<Visit>, as_bought: List<Visit> }
 
 pub fn Ledger.balance(self) -> Int { @entries.sum(entry => entry.points()) }
 
@@ -87,5 +88,5 @@ pub fn replay(program: Program, history: History) -> Ledger {
     entries.push(Entry { at, event })
   }
 
-  Ledger { entries, visits: count.visits }
+  Ledger { entries, visits: count.visits, as_bought: bought }
 }

@@ -99,7 +99,10 @@ test "the earliest activation counts, whichever is entered first" {
 
     expect manager.put(path, activation("03-02")).status() == 400
     expect manager.put(path, activation("01-06")).status() == 201
-    expect manager.get("/members/ann/statement").int_at("balance") == 10
+    too_late = manager.get("/members/ann/statement")
+    expect too_late.int_at("balance") == 10
+    expect too_late.json_at("challenges.0.would_have_won_if") == `["activated_in_time"]`
+    expect too_late.json_at("challenges.0.receipts.0.counted") == "false"
 
     expect manager.put(path, activation("01-05")).status() == 200
     expect manager.put(path, activation("01-07")).text_at("at").starts_with("2027-01-05")

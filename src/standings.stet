@@ -7,6 +7,7 @@ import ./program { Program }
 import ./records { History }
 import ./streaks
 import ./values { Code, Money, Title }
+import ./verdicts { Condition, Verdict }
 import ./wording
 
 pub type Outcome = won | open | missed
@@ -33,6 +34,8 @@ pub data Standing {
   short_by: Measure,
   weeks_needed: List<Date>?,
   summary: Text,
+  would_have_won_if: List<Condition>,
+  receipts: List<Verdict>,
 }
 
 // Covers every challenge that has begun by `today`.
@@ -55,8 +58,8 @@ fn standing(
   replayed: Ledger,
   today: Date,
 ) -> Standing {
-  (goal, visits) = (challenge.goal, replayed.visits)
-  attempt = Attempt.of(challenge, history.activated_at(id), visits)
+  (goal, visits, activated_at) = (challenge.goal, replayed.visits, history.activated_at(id))
+  attempt = Attempt.of(challenge, activated_at, visits)
   won_by = attempt.won_by.map(position => visits[position].receipt)
 
   var weeks_needed: List<Date>? = none, reached = attempt.reached
@@ -93,5 +96,11 @@ fn standing(
     short_by: measure(goal, short_by),
     weeks_needed,
     summary,
+    would_have_won_if: if won_by is none {
+      verdicts.would_have_won_if(challenge, activated_at, replayed)
+    } else {
+      []
+    },
+    receipts: verdicts.of_receipts(challenge, activated_at, replayed, attempt),
   }
 }

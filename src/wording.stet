@@ -1,12 +1,13 @@
 // The sentences that an agent can read out to a shopper.
 import time { Date }
+import ./attempts { Obstacle }
 import ./awards { Award }
-import ./challenges { Goal }
+import ./challenges { Challenge, Goal }
 import ./changes { Change }
 import ./program { Program }
 import ./records { Line, Return }
 import ./terms { Rate }
-import ./values { Money }
+import ./values { Instant, Money }
 import ./visits { Visit }
 
 fn points(count: Int) -> Text { count.with_noun("point", "points") }
@@ -80,4 +81,43 @@ pub fn goods_returned(returned: Return, lines: [Line]) -> Text {
   })
 
   "Returned from receipt {returned.receipt}: {goods.join(", ")}."
+}
+
+pub fn obstacle(
+  reason: Obstacle,
+  challenge: Challenge,
+  activated_at: Instant?,
+  visit: Visit,
+) -> Text {
+  spend = visit.basket.spend
+  match reason {
+    :before_start => "It's from before the challenge began on {challenge.from}."
+    :after_end => "It's from after the challenge ended on {challenge.through}."
+    :not_activated => match activated_at {
+      some(at) => "It's from before the member activated the offer, at {at}."
+      none => "The member hasn't activated the offer."
+    }
+    :nothing_eligible => "It has no eligible goods."
+    :below_minimum =>
+      "Its {spend} of eligible goods is {challenge.min_spend - spend} short of the minimum."
+  }
+}
+
+pub fn advance(aim: Goal, visit: Visit) -> Text {
+  match aim {
+    :visits(_) => "It counts for {visit.day}."
+    :weeks_running(_) => "It counts for the week of {visit.day.monday()}."
+    :departments(_) =>
+      "It counts for {Set.of(visit.basket.departments).map(name => name.spelling).join(", ")}."
+    :spend(_) => "It counts for {visit.basket.spend}."
+  }
+}
+
+pub fn nothing_new(aim: Goal) -> Text {
+  match aim {
+    :visits(_) => "Its day had already counted."
+    :weeks_running(_) => "Its week had already counted."
+    :departments(_) => "Its departments had already counted."
+    :spend(_) => panic("all eligible spend is new")
+  }
 }

@@ -1,0 +1,63 @@
+import ./records { History }
+import ./samples { challenge, code, history_of, noon, plain_terms, program_with, return_of }
+
+fn replay(history: History) -> Ledger { ledger.replay(program_with(plain_terms()), history) }
+
+fn reasons(offer: Challenge, activated_at: Instant?, history: History) -> List<Text> {
+  replayed = replay(history)
+  attempt = Attempt.of(offer, activated_at, replayed.visits)
+  of_receipts(offer, activated_at, replayed, attempt).map(verdict => verdict.why)
+}
+
+test "each receipt from near a challenge's dates has a reason" {
+  var history = history_of([
+    ("01-03", "deli 20"),
+    ("01-04", "deli 20"),
+    ("01-05", "deli 20"),
+    ("01-06", "deli 20"),
+    ("01-12", "tobacco 20"),
+    ("01-13", "deli 19, fish 5"),
+    ("03-07", "deli 20"),
+    ("03-08", "deli 20"),
+  ])
+
+  history.returns[code("t")] = return_of("r6", "01-14", [(2, 1)])
+  offer = Challenge { ..challenge(:weeks_running(2)), min_spend: 20, needs_activation: true }
+  expect reasons(offer, noon("01-05"), history) == [
+    "It's from before the challenge began on 2027-01-04.",
+    "It's from before the member activated the offer, at 2027-01-05T12:00:00.000Z.",
+    "It counts for the week of 2027-01-04.",
+    "Its week had already counted.",
+    "It has no eligible goods.",
+    "Its 19.00 of eligible goods is 1.00 short of the minimum. 5.00 of its eligible goods went back.",
+    "It's from after the challenge ended on 2027-02-28.",
+  ]
+
+  expect reasons(offer, none, history)[2] == "The member hasn't activated the offer."
+}
+
+test "the reasons stop at the receipt that won" {
+  history = history_of([
+    ("01-04", "deli 1, deli 2, fish 1"),
+    ("01-05", "deli 1"),
+    ("01-06", "dairy 1"),
+    ("01-07", "bakery 1"),
+  ])
+  expect reasons(challenge(:departments(3)), none, history)
+    == ["It counts for deli, fish.", "Its departments had already counted.", "It counts for dairy."]
+}
+
+test "a missed bonus is put down to activation, returns, both or neither" {
+  var history = history_of([("01-05", "deli 10"), ("01-07", "deli 10 2")])
+  history.returns[code("t")] = return_of("r2", "01-08", [(1, 1)])
+  replayed = replay(history)
+
+  offer = Challenge { ..challenge(:spend(20)), needs_activation: true }
+  expect would_have_won_if(offer, none, replayed) == [:activated_in_time]
+
+  harder = Challenge { ..offer, goal: :spend(30) }
+  expect would_have_won_if(harder, noon("01-04"), replayed) == [:nothing_returned]
+  expect would_have_won_if(harder, noon("01-06"), replayed)
+    == [:activated_in_time, :nothing_returned]
+  expect would_have_won_if(Challenge { ..offer, goal: :spend(31) }, none, replayed) == []
+}
