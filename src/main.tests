@@ -14,6 +14,7 @@ fn set_up_staff(name: Str) -> Customer {
   _ = manager.put("/program/challenges/{name}", challenge(`"goal":{"visits":1}`))
   _ = agent.put("/members/{name}/activations/{name}", activation("01-04"))
   _ = agent.put("/members/{name}/receipts/{name}-1", receipt("01-05", ["bakery 2.50 2"]))
+  _ = agent.post("/members/{name}/receipts/unsaved/comparison", receipt("01-06", ["fish 4"]))
   _ = agent.put("/members/{name}/returns/{name}-2", returned("{name}-1", "01-06", line: 1))
 
   Customer {

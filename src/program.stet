@@ -20,6 +20,8 @@ pub fn Program.zone(self) -> Zone {
   tzdata.load(@time_zone) else panic("a ZoneName is in the database")
 }
 
+pub fn Program.day_of(self, at: Moment) -> Date { @zone().to_local(at).date }
+
 // Returns the first day of the terms that are in force on `day`, if there are any.
 pub fn Program.start_of_terms_on(self, day: Date) -> Date? {
   @terms.keys().filter(from => from <= day).max()

@@ -45,3 +45,17 @@ pub fn History.until(self, end: Moment) -> History {
   earlier.activations.retain((_, activation) => activation.at <= end)
   earlier
 }
+
+// The receipt's returns go with it.
+pub fn History.without_receipt(self, id: Code) -> History {
+  var rest = copy self
+  rest.receipts.retain((other, _) => other != id)
+  rest.returns.retain((_, returned) => returned.receipt != id)
+  rest
+}
+
+pub fn History.without_return(self, id: Code) -> History {
+  var rest = copy self
+  rest.returns.retain((other, _) => other != id)
+  rest
+}

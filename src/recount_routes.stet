@@ -2,13 +2,19 @@
 import error
 import server/http { Request, Response, SignedIn }
 import server/verbs { Verbs }
-import ./records { History }
+import ./comparison { Comparison }
+import ./records { History, Receipt }
 import ./state { database }
 import ./statement { Statement }
 import ./values { Code, Instant }
 
 pub fn add_routes(edit router: http.Router<Text>) {
   router.read("GET /members/:member/statement", show_statement)
+  router.read("GET /members/:member/receipts/:id/comparison", compare_receipt)
+  router.read("GET /members/:member/returns/:id/comparison", compare_return)
+
+  // allow(mass-assignment): this receipt isn't saved.
+  router.read("POST /members/:member/receipts/:id/comparison", compare_unsaved_receipt)
 }
 
 data Wanted is http.Query { as_of: Instant? }
@@ -25,5 +31,61 @@ fn show_statement(_: SignedIn<Text>, request: Request, member: Code, wanted: Wan
     // A mistyped number mustn't look like a member who has no points.
     if history == History {} { fail error.not_found("this member has no records") }
     http.json_of(200, Statement.of(state.program(), history, as_of))
+  })
+}
+
+fn compare_receipt(
+  _: SignedIn<Text>,
+  request: Request,
+  member: Code,
+  id: Code,
+  wanted: Wanted,
+) -> Response {
+  as_of = wanted.moment()
+  database.read(request, state => {
+    history = state.history_of(member)
+    if not history.receipts.has(id) { fail error.not_found() }
+    http.json_of(200, Comparison.of(state.program(), history.without_receipt(id), history, as_of))
+  })
+}
+
+fn compare_return(
+  _: SignedIn<Text>,
+  request: Request,
+  member: Code,
+  id: Code,
+  wanted: Wanted,
+) -> Response {
+  as_of = wanted.moment()
+  database.read(request, state => {
+    history = state.history_of(member)
+    if not history.returns.has(id) { fail error.not_found() }
+    http.json_of(200, Comparison.of(state.program(), history.without_return(id), history, as_of))
+  })
+}
+
+// Lets an agent see what a receipt would do before they accept it.
+fn compare_unsaved_receipt(
+  _: SignedIn<Text>,
+  request: Request,
+  member: Code,
+  id: Code,
+  wanted: Wanted,
+  receipt: Receipt,
+) -> Response {
+  as_of = wanted.moment()
+  if receipt.at > as_of {
+    fail error.bad_request("`at` is later than `as_of`", code: "in_the_future")
+  }
+
+  database.read(request, state => {
+    if state.receipts.count_by(it => it.id, id) > 0 {
+      fail error.conflict("this receipt already counts for a member", code: "id_in_use")
+    }
+
+    history = state.history_of(member)
+    var including = copy history
+    including.receipts[id] = receipt
+    http.json_of(200, Comparison.of(state.program(), history, including, as_of))
   })
 }

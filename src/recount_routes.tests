@@ -161,3 +161,45 @@ test "a statement shows how near the member came to each bonus" {
       == 0
   })
 }
+
+test "a disputed receipt is compared in the same way before and after it's saved" {
+  with_server(() => {
+    (manager, path) =
+      (open_program(), "/members/ann/receipts/late/comparison?as_of=2027-02-01T00:00:00Z")
+    offer(manager, "streak", `"goal":{"weeks_running":4}`)
+    offer(manager, "unmoved", `"goal":{"departments":2}`)
+    for day in ["01-05", "01-12", "01-26"] { submit(manager, day, day, ["bakery 10"]) }
+
+    preview = manager.post(path, receipt("01-19", ["bakery 7"]))
+    expect preview.int_at("without.balance") == 30 and preview.int_at("with.balance") == 537
+    expect preview.int_at("difference") == 507
+    expect preview.text_at("changes.1.why")
+      == "Now earned: 500 points for January (shop 4 weeks running)."
+    expect preview.int_at("with.challenges.size") == 1
+    expect preview.text_at("without.challenges.0.weeks_needed.0") == "2027-01-18"
+    expect preview.text_at("with.challenges.0.won_by") == "01-26"
+
+    expect manager.get(path).status() == 404
+    expect manager.post(path, receipt("02-02", ["bakery 7"])).status() == 400
+
+    submit(manager, "late", "01-19", ["bakery 7"])
+    expect manager.get(path).body == preview.body
+    expect manager.post(path, receipt("01-19", ["bakery 7"])).status() == 409
+    expect manager.post(path.replace("ann", "bo"), receipt("01-19", ["bakery 7"])).status() == 409
+  })
+}
+
+test "a return's comparison leaves out a bonus that has since been won again" {
+  with_server(() => {
+    (manager, path) = (open_program(), "/members/ann/returns/t/comparison")
+    offer(manager, "variety", `"goal":{"departments":2}`)
+    submit(manager, "a", "01-05", ["bakery 10", "fish 4"])
+    expect manager.get(path).status() == 404
+    expect manager.put("/members/ann/returns/t", returned("a", "01-06", line: 2)).status() == 201
+    expect manager.get(path).int_at("difference") == -504
+
+    submit(manager, "b", "01-07", ["dairy 1"])
+    expect manager.get(path).int_at("difference") == -4
+    expect manager.get("/members/ann/receipts/a/comparison").int_at("difference") == 510
+  })
+}

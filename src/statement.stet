@@ -23,7 +23,7 @@ pub data Statement is Json {
 // The tier that the member's next receipt would get. There's no Status while no terms are in force.
 pub data Status { tier: Title?, spend: Money, next_tier: Title?, short_by: Money? }
 
-fn status_on(program: Program, visits: [Visit], today: Date) -> Status? {
+pub fn status_on(program: Program, visits: [Visit], today: Date) -> Status? {
   terms = program.terms[try program.start_of_terms_on(today)]
   spend = Spending.of(visits).on(today, terms)
   next = terms.tier_above(spend)
@@ -65,7 +65,7 @@ fn explain_award(award: Award) -> Explanation {
   Explanation { kind, challenge, receipt: award.receipt, points: award.points, why }
 }
 
-fn explain_change(change: Change) -> Explanation {
+pub fn explain_change(change: Change) -> Explanation {
   award = match change {
     :gained(award) | :lost(award) | :resized(_, award) => award
   }
@@ -103,7 +103,7 @@ pub fn Statement.of(program: Program, all_records: History, as_of: Moment) -> St
     timeline.push(explain_entry(program, history, entry, balance))
   }
 
-  today = program.zone().to_local(as_of).date
+  today = program.day_of(as_of)
   status = status_on(program, replayed.visits, today)
   challenges = standings.of_member(program, history, replayed, today)
   Statement { as_of, balance, status, challenges, timeline }
