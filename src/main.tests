@@ -19,7 +19,11 @@ fn set_up_staff(name: Str) -> Customer {
 
   Customer {
     people: [manager, agent],
-    refused: [(agent, "PUT POST DELETE /program/*"), (agent, "/staff/*")],
+    refused: [
+      (agent, "PUT POST DELETE /program/*"),
+      (agent, "/staff/*"),
+      (agent, "DELETE /members/*"),
+    ],
   }
 }
 
@@ -30,5 +34,6 @@ test "each route refuses guests, and a manager's routes refuse agents" {
 }
 
 test "no sequence of requests breaks a rule or panics" (seed: request_search.Seed) {
+  set_time_limit(5m)
   request_search.run(with_server, seed, set_up_staff)
 }

@@ -3,7 +3,7 @@
 import error
 import format { Flat }
 import json { Json }
-import server/http { Request, Response, SignedIn }
+import server/http { Request, Response, SignedIn, Staff }
 import server/saved_state { Tx }
 import server/verbs { Verbs }
 import ./records { Activation, Receipt, Return }
@@ -15,13 +15,16 @@ pub fn add_routes(edit router: http.Router<Text>) {
   // allow(mass-assignment): an agent sets every field of a record.
   router.write("PUT /members/:member/receipts/:id", put_receipt)
   router.read("GET /members/:member/receipts/:id", show_receipt)
+  router.write("DELETE /members/:member/receipts/:id", withdraw_receipt)
 
   // allow(mass-assignment): an agent sets every field of a record.
   router.write("PUT /members/:member/returns/:id", put_return)
   router.read("GET /members/:member/returns/:id", show_return)
+  router.write("DELETE /members/:member/returns/:id", withdraw_return)
 
   // allow(mass-assignment): an agent sets every field of a record.
   router.write("PUT /members/:member/activations/:challenge", put_activation)
+  router.write("DELETE /members/:member/activations/:challenge", withdraw_activation)
 }
 
 data RecordReply<T> { id: Code, record: Flat<T>, entered_at: Moment, entered_by: Text }
@@ -78,6 +81,18 @@ fn show_receipt(_: SignedIn<Text>, member: Code, id: Code) -> RecordReply<Receip
   reply_for(id, error.found(database.state().receipts.get((member, id))))
 }
 
+fn withdraw_receipt(manager: Staff<Text>, request: Request, member: Code, id: Code) -> Response {
+  database.write(request, manager, (state, _) => {
+    if not state.receipts.has((member, id)) { fail error.not_found() }
+    if not state.returns_of(member, id).is_empty() {
+      fail error.conflict("withdraw the receipt's returns first", code: "has_returns")
+    }
+
+    state.receipts.remove((member, id))
+    http.empty(204)
+  })
+}
+
 fn put_return(
   agent: SignedIn<Text>,
   request: Request,
@@ -118,6 +133,14 @@ fn show_return(_: SignedIn<Text>, member: Code, id: Code) -> RecordReply<Return>
   reply_for(id, error.found(database.state().returns.get((member, id))))
 }
 
+fn withdraw_return(manager: Staff<Text>, request: Request, member: Code, id: Code) -> Response {
+  database.write(request, manager, (state, _) => {
+    if not state.returns.has((member, id)) { fail error.not_found() }
+    state.returns.remove((member, id))
+    http.empty(204)
+  })
+}
+
 // A member may activate an offer more than once. The earliest time counts, whichever is entered
 // first.
 fn put_activation(
@@ -139,5 +162,18 @@ fn put_activation(
     row = entered_now(activation, tx)
     state.activations.put((member, challenge), row)
     http.json_of(if saved is none { 201 } else { 200 }, reply_for(challenge, row))
+  })
+}
+
+fn withdraw_activation(
+  manager: Staff<Text>,
+  request: Request,
+  member: Code,
+  challenge: Code,
+) -> Response {
+  database.write(request, manager, (state, _) => {
+    if not state.activations.has((member, challenge)) { fail error.not_found() }
+    state.activations.remove((member, challenge))
+    http.empty(204)
   })
 }

@@ -1,6 +1,6 @@
 import tasks
 import server/scenarios { anonymous }
-import ./scenes { hire, receipt, returned, with_server }
+import ./scenes { activation, challenge, hire, receipt, returned, with_server }
 
 with scenarios
 
@@ -79,5 +79,38 @@ test "when three agents return from a line of two at once, one is refused" {
     }))
 
     expect statuses.sorted() == [201, 201, 409]
+  })
+}
+
+test "a manager withdraws records that were entered by mistake, a receipt after its returns" {
+  with_server(() => {
+    (manager, agent) = (hire("meg", "manager"), hire("al", "agent"))
+    expect manager.put("/program/challenges/c", challenge(`"goal":{"visits":1}`)).status() == 201
+    expect agent.put("/members/ann/activations/c", activation("01-04")).status() == 201
+    expect agent.put("/members/ann/receipts/r", receipt("01-05", ["deli 4"])).status() == 201
+    expect agent.put("/members/ann/returns/t", returned("r", "01-06", line: 1)).status() == 201
+    expect manager.delete("/members/ann/receipts/r").text_at("error") == "has_returns"
+
+    for record in ["activations/c", "returns/t", "receipts/r"] {
+      expect agent.delete("/members/ann/{record}").status() == 403
+      expect manager.delete("/members/ann/{record}").status() == 204
+      expect manager.delete("/members/ann/{record}").status() == 404
+    }
+
+    expect agent.get("/members/ann/statement").status() == 404
+    expect agent.put("/members/bo/receipts/r", receipt("01-05", ["deli 4"])).status() == 201
+  })
+}
+
+test "when a receipt is withdrawn as a return from it arrives, only one of them succeeds" {
+  with_server(() => {
+    manager = hire("meg", "manager")
+    expect manager.put("/members/ann/receipts/r", receipt("01-05", ["deli 4"])).status() == 201
+    statuses = simulate(only: [], () => tasks.map_index(2, i => {
+      if i == 0 { return manager.delete("/members/ann/receipts/r").status() }
+      manager.put("/members/ann/returns/t", returned("r", "01-06", line: 1)).status()
+    }))
+
+    expect statuses == [204, 409] or statuses == [409, 201]
   })
 }

@@ -81,6 +81,12 @@ pub fn State.returns_of(self, member: Code, receipt: Code) -> List<Return> {
   })
 }
 
+fn State.has_possible_returns(self, member: Code, receipt: Code) -> Bool {
+  its_returns = @returns_of(member, receipt)
+  row = @receipts.get((member, receipt)) else return its_returns.is_empty()
+  refusal(row.record, its_returns) is none
+}
+
 pub State is saved_state.Stored {
   keeps_members = true  // The library's "members" are our staff, and not the shoppers.
 
@@ -94,6 +100,40 @@ pub State is saved_state.Stored {
       and terms.all_changes(before.terms, (_, _, _) => is_manager)
       and challenges.all_changes(before.challenges, (_, _, _) => is_manager)
     tx.guard_rule("only a manager changes the program", only_managers)
+
+    managers_withdraw = receipts.all_changes(
+      before.receipts,
+      (_, _, new) => new is not none or is_manager,
+    )
+      and returns.all_changes(before.returns, (_, _, new) => new is not none or is_manager)
+      and activations.all_changes(before.activations, (_, _, new) => new is not none or is_manager)
+    tx.guard_rule("only a manager withdraws a record", managers_withdraw)
+
+    never_edited = receipts.all_changes(
+      before.receipts,
+      (_, saved, new) => saved is none or new is none,
+    ) and returns.all_changes(before.returns, (_, saved, new) => saved is none or new is none)
+    tx.guard_rule("a saved record doesn't change", never_edited)
+
+    only_earlier = activations.all_changes(
+      before.activations,
+      (_, saved, new) => match (saved, new) {
+        (some(first), some(second)) => second.record.at < first.record.at
+        else => true
+      },
+    )
+
+    tx.guard_rule("an activation only gives way to an earlier one", only_earlier)
+
+    were_bought = receipts.all_changes(
+      before.receipts,
+      ((member, id), _, _) => after.has_possible_returns(member, id),
+    )
+      and returns.all_changes(before.returns, ((member, _), _, new) => {
+        new is not some(row) or after.has_possible_returns(member, row.record.receipt)
+      })
+
+    tx.guard_rule("nobody returns more than they bought", were_bought)
 
     tx.guard_rule(
       "the terms are within their quota",
@@ -111,24 +151,6 @@ pub State is saved_state.Stored {
       challenges_fit,
       message: "The program has too many challenges, in all or on one day.",
     )
-
-    only_added = receipts.all_changes(before.receipts, (_, saved, _) => saved is none)
-      and returns.all_changes(before.returns, (_, saved, _) => saved is none)
-    tx.guard_rule("a saved record doesn't change", only_added)
-
-    were_bought = returns.all_changes(before.returns, ((member, _), _, new) => {
-      id = new?.record.receipt else return true
-      receipts.get((member, id)) is some(row)
-        and refusal(row.record, after.returns_of(member, id)) is none
-    })
-
-    tx.guard_rule("nobody returns more than they bought", were_bought)
-
-    only_earlier = activations.all_changes(before.activations, (_, saved, new) => {
-      saved is not some(first) or (new is some(second) and second.record.at < first.record.at)
-    })
-
-    tx.guard_rule("an activation only gives way to an earlier one", only_earlier)
 
     has_room = receipts.all_changes(before.receipts, ((member, _), _, _) => {
       receipts.count_under(member) <= max_receipts

@@ -118,3 +118,15 @@ test "an activation only gives way to an earlier one" {
   expect is_allowed(:agent, before, state => state.activations.put(key(0), earlier))
   expect not is_allowed(:agent, before, state => state.activations.put(key(0), later))
 }
+
+test "only a manager withdraws a record, and never a receipt that has returns" {
+  var before = with_one_receipt()
+  role = each(Role.agent, Role.manager)
+  expect is_allowed(role, before, state => state.receipts.remove(key(0))) == (role is :manager)
+
+  add_returns(edit before, 1, quantity: 1)
+  before.activations.put(key(0), entered(Activation { at: noon }))
+  expect is_allowed(role, before, state => state.returns.remove(key(0))) == (role is :manager)
+  expect is_allowed(role, before, state => state.activations.remove(key(0))) == (role is :manager)
+  expect not is_allowed(role, before, state => state.receipts.remove(key(0)))
+}
