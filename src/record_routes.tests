@@ -114,3 +114,26 @@ test "when a receipt is withdrawn as a return from it arrives, only one of them 
     expect statuses == [204, 409] or statuses == [409, 201]
   })
 }
+
+// This runs many times, each with a different crash, power loss or disk fault.
+test "whatever fails, an acknowledged record is kept and a retry doesn't count it twice" {
+  with_server(() => {
+    manager = hire("meg", "manager")
+    expect manager.put("/program/terms/2027-01-01", `{"rate":1}`).status() == 201
+    expect manager.put("/members/ann/receipts/r1", receipt("01-05", ["deli 4 3"])).status() == 201
+    records = [
+      ("/members/ann/receipts/r2", receipt("01-06", ["deli 100"])),
+      ("/members/ann/returns/t", returned("r1", "01-07", line: 1)),
+    ]
+
+    replies = simulate(() => tasks.map_index(2, i => manager.put(records[i].0, records[i].1)))
+    for index, (path, body) in records {
+      if replies[index].end is :status(201) { expect manager.get(path).status() == 200 }
+
+      was_kept = manager.get(path).status() == 200
+      expect manager.put(path, body).status() == if was_kept { 200 } else { 201 }
+    }
+
+    expect manager.get("/members/ann/statement").int_at("balance") == 108
+  })
+}
