@@ -2,7 +2,6 @@
 import ./attempts { Attempt }
 import ./challenges { Goal }
 import ./program { Program }
-import ./records { History }
 import ./status { Spending }
 import ./terms { Tier }
 import ./values { Code, Money, Title }
@@ -18,7 +17,11 @@ pub type Basis =
 pub data Award { receipt: Code, points: Int, basis: Basis }
 
 // Returns the awards of each visit. They never depend on the visits after it.
-pub fn earned_by(program: Program, history: History, visits: [Visit]) -> List<List<Award>> {
+pub fn earned_by(
+  program: Program,
+  visits: [Visit],
+  attempts: Map<Code, Attempt>,
+) -> List<List<Award>> {
   spending = Spending.of(visits)
   var earned = List<List<Award>>()
   for position, visit in visits {
@@ -26,8 +29,9 @@ pub fn earned_by(program: Program, history: History, visits: [Visit]) -> List<Li
     if tier_award(program, spending, visit) is some(award) { earned[position].push(award) }
   }
 
-  for id, challenge in program.challenges {
-    winner = Attempt.of(challenge, history.activated_at(id), visits).won_by else continue
+  for id, attempt in attempts {
+    winner = attempt.won_by else continue
+    challenge = program.challenges[id]
     basis = Basis.challenge(id, challenge.title, challenge.goal)
     earned[winner].push(Award { receipt: visits[winner].receipt, points: challenge.bonus, basis })
   }

@@ -2,7 +2,7 @@
 import json { Json }
 import ./awards { Award }
 import ./changes
-import ./ledger
+import ./count { Count }
 import ./program { Program }
 import ./records { History }
 import ./standings { Standing }
@@ -48,15 +48,15 @@ pub fn Comparison.of(
 }
 
 fn recount(program: Program, history: History, as_of: Moment) -> (Side, List<List<Award>>) {
-  replayed = ledger.replay(program, history)
+  count = Count.of(program, history, history.returns.values())
   today = program.day_of(as_of)
   side = Side {
-    balance: replayed.balance(),
-    status: statement.status_on(program, replayed.visits, today),
-    challenges: standings.of_member(program, history, replayed, today),
+    balance: count.points(),
+    status: statement.status_on(program, count.visits, today),
+    challenges: standings.of_member(program, history, count, today),
   }
 
-  (side, awards.earned_by(program, history, replayed.visits))
+  (side, count.earned)
 }
 
 // Going further past a goal that's won either way isn't worth showing.

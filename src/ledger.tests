@@ -3,7 +3,7 @@ import ./samples { challenge, code, history_of, plain_terms, program_with, retur
 import ./terms { Terms, Tier }
 
 fn points_by_entry(program: Program, history: History) -> List<Int> {
-  replay(program, history).entries.map(entry => entry.points())
+  replay(program, history).map(entry => entry.points())
 }
 
 fn with_tiers() -> Program {

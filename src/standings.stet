@@ -2,7 +2,7 @@
 import time { Date }
 import ./attempts { Attempt }
 import ./challenges { Challenge, Goal }
-import ./ledger { Ledger }
+import ./count { Count }
 import ./program { Program }
 import ./records { History }
 import ./streaks
@@ -39,15 +39,10 @@ pub data Standing {
 }
 
 // Covers every challenge that has begun by `today`.
-pub fn of_member(
-  program: Program,
-  history: History,
-  replayed: Ledger,
-  today: Date,
-) -> List<Standing> {
+pub fn of_member(program: Program, history: History, count: Count, today: Date) -> List<Standing> {
   program.challenges.filter_map((id, challenge) => {
     if challenge.from > today { return none }
-    standing(id, challenge, history, replayed, today)
+    standing(id, challenge, history, count, today)
   })
 }
 
@@ -55,10 +50,10 @@ fn standing(
   id: Code,
   challenge: Challenge,
   history: History,
-  replayed: Ledger,
+  count: Count,
   today: Date,
 ) -> Standing {
-  (goal, visits, activated_at) = (challenge.goal, replayed.visits, history.activated_at(id))
+  (goal, visits, activated_at) = (challenge.goal, count.visits, history.activated_at(id))
   attempt = Attempt.of(challenge, activated_at, visits)
   won_by = attempt.won_by.map(position => visits[position].receipt)
 
@@ -97,10 +92,10 @@ fn standing(
     weeks_needed,
     summary,
     would_have_won_if: if won_by is none {
-      verdicts.would_have_won_if(challenge, activated_at, replayed)
+      verdicts.would_have_won_if(challenge, activated_at, count)
     } else {
       []
     },
-    receipts: verdicts.of_receipts(challenge, activated_at, replayed, attempt),
+    receipts: verdicts.of_receipts(challenge, activated_at, count, attempt),
   }
 }

@@ -3,6 +3,7 @@ import json { Json }
 import time { Date }
 import ./awards { Award }
 import ./changes { Change }
+import ./count { Count }
 import ./ledger { Entry }
 import ./program { Program }
 import ./records { History }
@@ -95,16 +96,22 @@ fn explain_entry(program: Program, history: History, entry: Entry, balance: Int)
 
 pub fn Statement.of(program: Program, all_records: History, as_of: Moment) -> Statement {
   history = all_records.until(as_of)
-  replayed = ledger.replay(program, history)
+  count = Count.of(program, history, history.returns.values())
 
   var timeline = List<TimelineEntry>(), balance = 0
-  for entry in replayed.entries {
+  for entry in ledger.replay(program, history) {
     balance += entry.points()
     timeline.push(explain_entry(program, history, entry, balance))
   }
 
+  // The replay takes returns back one at a time, and the count leaves their goods out from the
+  // start.
+  if balance != count.points() {
+    panic("the timeline doesn't add up to what the kept goods earn")
+  }
+
   today = program.day_of(as_of)
-  status = status_on(program, replayed.visits, today)
-  challenges = standings.of_member(program, history, replayed, today)
+  status = status_on(program, count.visits, today)
+  challenges = standings.of_member(program, history, count, today)
   Statement { as_of, balance, status, challenges, timeline }
 }

@@ -2,7 +2,7 @@
 import time { Date }
 import ./attempts { Attempt }
 import ./challenges { Challenge }
-import ./ledger { Ledger }
+import ./count { Count }
 import ./values { Code, Instant }
 import ./wording
 
@@ -15,10 +15,10 @@ pub data Verdict { receipt: Code, day: Date, counted: Bool, why: Text }
 pub fn of_receipts(
   challenge: Challenge,
   activated_at: Instant?,
-  replayed: Ledger,
+  count: Count,
   attempt: Attempt,
 ) -> List<Verdict> {
-  visits = replayed.visits
+  visits = count.visits
   start =
     visits.partition_point(visit => time.days_between(visit.day, challenge.from) > nearby_days)
   end = attempt.won_by.map(winner => winner + 1) else visits.partition_point(
@@ -38,7 +38,7 @@ pub fn of_receipts(
       }
     }
 
-    returned = replayed.as_bought[position].basket.spend - visit.basket.spend
+    returned = count.as_bought[position].basket.spend - visit.basket.spend
     if returned > 0 { why.add(" {returned} of its eligible goods went back.") }
     verdicts.push(Verdict { receipt: visit.receipt, day: visit.day, counted, why })
   }
@@ -53,18 +53,16 @@ pub type Condition = activated_in_time | nothing_returned
 pub fn would_have_won_if(
   challenge: Challenge,
   activated_at: Instant?,
-  replayed: Ledger,
+  count: Count,
 ) -> List<Condition> {
   open_to_all = Challenge { ..challenge, needs_activation: false }
-  if Attempt.of(open_to_all, none, replayed.visits).won_by is not none {
-    return [:activated_in_time]
-  }
+  if Attempt.of(open_to_all, none, count.visits).won_by is not none { return [:activated_in_time] }
 
-  if Attempt.of(challenge, activated_at, replayed.as_bought).won_by is not none {
+  if Attempt.of(challenge, activated_at, count.as_bought).won_by is not none {
     return [:nothing_returned]
   }
 
-  if Attempt.of(open_to_all, none, replayed.as_bought).won_by is not none {
+  if Attempt.of(open_to_all, none, count.as_bought).won_by is not none {
     return [:activated_in_time, :nothing_returned]
   }
 

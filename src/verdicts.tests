@@ -1,12 +1,14 @@
 import ./records { History }
 import ./samples { challenge, code, history_of, noon, plain_terms, program_with, return_of }
 
-fn replay(history: History) -> Ledger { ledger.replay(program_with(plain_terms()), history) }
+fn count_of(history: History) -> Count {
+  Count.of(program_with(plain_terms()), history, history.returns.values())
+}
 
 fn reasons(offer: Challenge, activated_at: Instant?, history: History) -> List<Text> {
-  replayed = replay(history)
-  attempt = Attempt.of(offer, activated_at, replayed.visits)
-  of_receipts(offer, activated_at, replayed, attempt).map(verdict => verdict.why)
+  count = count_of(history)
+  attempt = Attempt.of(offer, activated_at, count.visits)
+  of_receipts(offer, activated_at, count, attempt).map(verdict => verdict.why)
 }
 
 test "each receipt from near a challenge's dates has a reason" {
@@ -50,14 +52,13 @@ test "the reasons stop at the receipt that won" {
 test "a missed bonus is put down to activation, returns, both or neither" {
   var history = history_of([("01-05", "deli 10"), ("01-07", "deli 10 2")])
   history.returns[code("t")] = return_of("r2", "01-08", [(1, 1)])
-  replayed = replay(history)
+  count = count_of(history)
 
   offer = Challenge { ..challenge(:spend(20)), needs_activation: true }
-  expect would_have_won_if(offer, none, replayed) == [:activated_in_time]
+  expect would_have_won_if(offer, none, count) == [:activated_in_time]
 
   harder = Challenge { ..offer, goal: :spend(30) }
-  expect would_have_won_if(harder, noon("01-04"), replayed) == [:nothing_returned]
-  expect would_have_won_if(harder, noon("01-06"), replayed)
-    == [:activated_in_time, :nothing_returned]
-  expect would_have_won_if(Challenge { ..offer, goal: :spend(31) }, none, replayed) == []
+  expect would_have_won_if(harder, noon("01-04"), count) == [:nothing_returned]
+  expect would_have_won_if(harder, noon("01-06"), count) == [:activated_in_time, :nothing_returned]
+  expect would_have_won_if(Challenge { ..offer, goal: :spend(31) }, none, count) == []
 }
