@@ -9,7 +9,11 @@ import ./statement { Statement }
 import ./values { Code, Instant }
 
 pub fn add_routes(edit router: http.Router<Text>) {
-  router.read("GET /members/:member/statement", show_statement)
+  // A member who is at every quota can take far longer than a request usually may.
+  router.with(http.Options { time_limit: 120s }, group => {
+    group.read("GET /members/:member/statement", show_statement)
+  })
+
   router.read("GET /members/:member/receipts/:id/comparison", compare_receipt)
   router.read("GET /members/:member/returns/:id/comparison", compare_return)
 

@@ -7,7 +7,8 @@ import ./values { Code, Money, Title }
 pub type Rate = Decimal(2) where 0 <= it <= 100
 
 pub type DepartmentRates = Map<Code, Rate> where it.size <= 200, "may have at most 200 departments"
-pub type Exclusions = Set<Code> where it.size <= 5_000, "may have at most 5,000 codes"
+pub type Departments = Set<Code> where it.size <= 200, "may have at most 200 departments"
+pub type Skus = Set<Code> where it.size <= 5_000, "may have at most 5,000 products"
 
 pub type Threshold = Money where 0 < it <= 100_000_000
 pub type Percent = Int where 0 <= it <= 1_000
@@ -35,8 +36,8 @@ fn are_rising(tiers: [Tier]) -> Bool {
 pub data Terms is Json {
   rate: Rate,
   department_rates: DepartmentRates = Map(),
-  excluded_departments: Exclusions = Set(),
-  excluded_skus: Exclusions = Set(),
+  excluded_departments: Departments = Set(),
+  excluded_skus: Skus = Set(),
   tiers: Tiers = [],
   status_days: StatusDays = 365,
 }

@@ -1,0 +1,142 @@
+// Fills the built server to its quotas, kills it, and recounts its largest member.
+//
+// It runs in an empty folder, with the program's path in PROGRAM and its address in URL.
+import exec
+import json { Json }
+import settings
+import tasks
+import time { Date }
+import web
+
+const receipts = 5_000
+const lines_each = 20
+const returns = 500
+const challenges_at_once = 50
+const challenges = 2_000
+const terms = 200
+
+data Login is Json { token: Text }
+data Program is Json { time_zone: Text }
+data Statement is Json { balance: Int }
+data Comparison is Json { difference: Int }
+
+// Starts the server, and waits until it says that it's ready.
+fn start() -> exec.Child {
+  program = settings.program("PROGRAM") else panic("PROGRAM isn't set")
+  options = exec.Start {
+    output: :pipe,
+    overrides: exec.any_environment(),
+    settings: [
+      exec.EnvVar { name: "ADMIN_NAME", value: "admin" },
+      exec.EnvVar { name: "ADMIN_PASSWORD", value: "a long password" },
+    ],
+  }
+
+  :started(server) = exec.start(program, options) else panic("the server didn't start")
+  if Exec.stream(server, :output)?.next() is none { panic("the server didn't start") }
+  server
+}
+
+// Sends JSON that's written with single quotes.
+fn put(api: web.Client, path: Url, body: Str) {
+  sent = body.replace("'", "\"")
+  _ = api.request(path, web.Request { method: "PUT", body: :bytes("application/json", sent) })
+}
+
+// Counts days from 2020-01-01.
+fn day(offset: Int) -> Date { Date.from_day_number(18_262 + offset) }
+
+// The last terms, which the receipts earn by, pay a point for each 1.00 and double that for a tier.
+fn add_terms(api: web.Client) {
+  skus = List.filled_by(5_000, number => "'{number.zero_pad(64)}'").join(",")
+  tiers = "[\{'name':'Gold','spend':1,'bonus_percent':100}]"
+  for number in 0..terms {
+    put(
+      api,
+      "/program/terms/{day(-number)}",
+      "\{'rate':1,'excluded_skus':[{skus}],'tiers':{tiers}}",
+    )
+  }
+}
+
+// The first `won` are won by the very last receipt, with the help of each that has a return.
+fn add_challenges(api: web.Client, won: Int) {
+  for number in 0..challenges {
+    (from, through) = if number < challenges_at_once { (0, 2_000) } else { (-number, -number) }
+    departments = if number < won { lines_each + 1 } else { 99 }
+    dates = "'from':'{day(from)}','through':'{day(through)}'"
+    put(
+      api,
+      "/program/challenges/c{number}",
+      "\{'title':'All',{dates},'bonus':1,'goal':\{'departments':{departments}}}",
+    )
+  }
+}
+
+fn lines_from(first_department: Int) -> Text {
+  lines = List.filled_by(
+    lines_each,
+    number => "\{'sku':'s','department':'department-{first_department + number}','price':1}",
+  )
+  "'lines':[{lines.join(",")}]"
+}
+
+fn add_records(api: web.Client) {
+  for number in 0..receipts {
+    lines = lines_from(if number == receipts - 1 { 1 } else { 0 })
+    put(
+      api,
+      "/members/ann/receipts/r{number.zero_pad(4)}",
+      "\{'at':'{day(number / 3)}T12:00:00Z',{lines}}",
+    )
+  }
+
+  for number in 0..returns {
+    returned = "'receipt':'r{number.zero_pad(4)}','items':[\{'line':1}]"
+    put(
+      api,
+      "/members/ann/returns/t{number.zero_pad(3)}",
+      "\{'at':'{day(2_000)}T12:00:00Z',{returned}}",
+    )
+  }
+}
+
+fn timed_get<T: Json + Owned>(api: web.Client, path: Url) -> T {
+  started = Clock.monotonic()
+  response = api.request(path, web.Request { max_body: 256 << 20, timeout: 120s })
+  Console.print("{response.body.size} bytes in {Clock.monotonic() - started}")
+  response.parse_json<T>()
+}
+
+pub fn fill_and_recount(won_challenges: Int) {
+  url = settings.url("URL") else panic("URL isn't set")
+  var api = web.Client { site: web.site(url) }, server = start()
+  login = json.object().put("name", "admin").put("password", "a long password").finish()
+  api.auth = web.bearer_from_secret(api.post_json<Login>("/login", login).token, url)
+
+  add_terms(api)
+  add_challenges(api, won_challenges)
+  add_records(api)
+
+  // Everything is really on the disk.
+  _ = exec.stop(server, :kill, 0s)
+  server = start()
+
+  _ = timed_get<Program>(api, "/program")
+
+  // The first day's three receipts have no tier, and one line of each is returned.
+  expected = 2 * (receipts * lines_each - returns) - 3 * (lines_each - 1) + won_challenges
+  if timed_get<Statement>(api, "/members/ann/statement").balance != expected {
+    panic("wrong balance")
+  }
+
+  of_receipt = timed_get<Comparison>(api, "/members/ann/receipts/r1000/comparison")
+  of_return = timed_get<Comparison>(api, "/members/ann/returns/t100/comparison")
+  if of_receipt.difference != 2 * lines_each or of_return.difference != -2 {
+    panic("wrong comparison")
+  }
+
+  if exec.stop(server, :term, 10s) is not :exited(0) { panic("the server didn't stop cleanly") }
+}
+
+fn main() { fill_and_recount(won_challenges: 2) }
