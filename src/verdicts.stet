@@ -4,6 +4,7 @@ import ./attempts { Attempt }
 import ./challenges { Challenge }
 import ./count { Count }
 import ./values { Code, Instant }
+import ./visits { Visit }
 import ./wording
 
 // A shopper who has mistaken the dates will ask about a receipt from just outside them.
@@ -11,7 +12,23 @@ const nearby_days = 7
 
 pub data Verdict { receipt: Code, day: Date, counted: Bool, why: Text }
 
-// Covers the receipts from the challenge's dates or near them, up to the one that won it.
+// Returns the start and end of the visits within the challenge's dates, along with the nearest one
+// on each side if it's nearby.
+fn around(challenge: Challenge, visits: [Visit]) -> (Size, Size) {
+  var start: Size = visits.partition_point(visit => visit.day < challenge.from)
+  var end: Size = visits.partition_point(visit => visit.day <= challenge.through)
+  if start > 0 and time.days_between(visits[start - 1].day, challenge.from) <= nearby_days {
+    start -= 1
+  }
+
+  if end < visits.size and time.days_between(challenge.through, visits[end].day) <= nearby_days {
+    end += 1
+  }
+
+  (start, end)
+}
+
+// Covers the receipts from around the challenge's dates, up to the one that won it.
 pub fn of_receipts(
   challenge: Challenge,
   activated_at: Instant?,
@@ -19,11 +36,8 @@ pub fn of_receipts(
   attempt: Attempt,
 ) -> List<Verdict> {
   visits = count.visits
-  start =
-    visits.partition_point(visit => time.days_between(visit.day, challenge.from) > nearby_days)
-  end = attempt.won_by.map(winner => winner + 1) else visits.partition_point(
-    visit => time.days_between(challenge.through, visit.day) <= nearby_days
-  )
+  (start, end_if_not_won) = around(challenge, visits)
+  end = attempt.won_by.map(winner => winner + 1) else end_if_not_won
 
   var verdicts = List<Verdict>()
   counted_positions = Set.of(attempt.counted)

@@ -38,6 +38,12 @@ test "each receipt from near a challenge's dates has a reason" {
   expect reasons(offer, none, history)[2] == "The member hasn't activated the offer."
 }
 
+test "outside a challenge's dates, only the nearest receipt within a week has a reason" {
+  offer = challenge(:visits(1))
+  expect reasons(offer, none, history_of([("03-01", "deli 1"), ("03-02", "deli 1")])).size == 1
+  expect reasons(offer, none, history_of([("03-08", "deli 1")])).is_empty()
+}
+
 test "the reasons stop at the receipt that won" {
   history = history_of([
     ("01-04", "deli 1, deli 2, fish 1"),
