@@ -52,6 +52,21 @@ pub data Attempt { reached: Int, counted: List<Size>, won_by: Size? }
 
 // `visits` are in time order.
 pub fn Attempt.of(challenge: Challenge, activated_at: Instant?, visits: [Visit]) -> Attempt {
+  // Only a visit with eligible goods, from the challenge's dates and after any activation, counts.
+  claim every position in result.counted {
+    visits.get(position) is some(visit)
+      and visit.basket.spend > 0
+      and visit.basket.spend >= challenge.min_spend
+      and challenge.from <= visit.day <= challenge.through
+      and (not challenge.needs_activation or (activated_at is some(at) and at <= visit.at))
+  }
+
+  // None counts twice, and without one there's no progress.
+  claim every at in 1..result.counted.size { result.counted[at - 1] < result.counted[at] }
+  claim if result.counted.is_empty() { result.reached == 0 }
+  claim (result.won_by is not none) == (result.reached >= challenge.goal.target())
+  claim if result.won_by is not none { result.won_by == result.counted.last() }
+
   var progress = Progress {}, counted = List<Size>()
   for position in visits.partition_point(visit => visit.day < challenge.from)..visits.size {
     visit = visits[position]

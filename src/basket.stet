@@ -10,6 +10,14 @@ const parts_per_point = 10_000
 pub data Basket { spend: Money = 0, base_points: Int = 0, departments: List<Code> = [] }
 
 pub fn Basket.of(terms: Terms, lines: [Line]) -> Basket {
+  claim result.spend.units == lines.sum(line => eligible_cents(terms, line))
+  claim result.base_points == lines.sum(line => exact_parts(terms, line)) / 10_000
+  claim every department: Code {
+    result.departments.has(department) == any line in lines {
+      line.department == department and eligible_cents(terms, line) > 0
+    }
+  }
+
   // Goods that were free, or have all been returned, weren't bought from their department.
   eligible = lines.filter(line => line.amount() > 0 and not terms.excludes(line))
   parts = eligible.sum(line => line.amount().units * terms.rate_for(line).units)
@@ -18,5 +26,43 @@ pub fn Basket.of(terms: Terms, lines: [Line]) -> Basket {
     spend: eligible.sum(line => line.amount()),
     base_points: parts / parts_per_point,  // A receipt is rounded down once, and not line by line.
     departments: eligible.map(line => line.department),
+  }
+}
+
+spec fn eligible_cents(terms: Terms, line: Line) -> Int {
+  is_excluded = terms.excluded_departments.has(line.department) or terms.excluded_skus.has(line.sku)
+  if is_excluded { 0 } else { line.price.units * line.quantity }
+}
+
+spec fn exact_parts(terms: Terms, line: Line) -> Int {
+  claim result >= 0
+
+  eligible_cents(terms, line) * (terms.department_rates.get(line.department) else terms.rate).units
+}
+
+// `kept` has the same lines as `bought`, with no more of any.
+spec fn is_part_of(kept: [Line], bought: [Line]) -> Bool {
+  kept.size == bought.size and every at in 0..kept.size {
+    kept[at] == Line { ..bought[at], quantity: kept[at].quantity }
+      and kept[at].quantity <= bought[at].quantity
+  }
+}
+
+// Returning goods never makes a receipt count for more, or for less than nothing.
+pub proof fn fewer_goods_never_count_for_more(terms: Terms, bought: [Line], kept: [Line]) {
+  require is_part_of(kept, bought)
+
+  claim 0 <= Basket.of(terms, kept).base_points <= Basket.of(terms, bought).base_points
+  claim Basket.of(terms, kept).spend <= Basket.of(terms, bought).spend
+  claim every department in Basket.of(terms, kept).departments {
+    Basket.of(terms, bought).departments.has(department)
+  }
+
+  prove every at in 0..kept.size {
+    eligible_cents(terms, kept[at]) <= eligible_cents(terms, bought[at])
+  }
+
+  prove every at in 0..kept.size {
+    exact_parts(terms, kept[at]) <= exact_parts(terms, bought[at])
   }
 }

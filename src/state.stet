@@ -99,7 +99,8 @@ pub State is saved_state.Stored {
     only_managers = (is_manager or time_zone == before.time_zone)
       and terms.all_changes(before.terms, (_, _, _) => is_manager)
       and challenges.all_changes(before.challenges, (_, _, _) => is_manager)
-    tx.guard_rule("only a manager changes the program", only_managers)
+    kept_only_managers = tx.keeps_rule("only a manager changes the program", only_managers)
+    proved require kept_only_managers
 
     managers_withdraw = receipts.all_changes(
       before.receipts,
@@ -107,13 +108,15 @@ pub State is saved_state.Stored {
     )
       and returns.all_changes(before.returns, (_, _, new) => new is not none or is_manager)
       and activations.all_changes(before.activations, (_, _, new) => new is not none or is_manager)
-    tx.guard_rule("only a manager withdraws a record", managers_withdraw)
+    kept_managers_withdraw = tx.keeps_rule("only a manager withdraws a record", managers_withdraw)
+    proved require kept_managers_withdraw
 
     never_edited = receipts.all_changes(
       before.receipts,
       (_, saved, new) => saved is none or new is none,
     ) and returns.all_changes(before.returns, (_, saved, new) => saved is none or new is none)
-    tx.guard_rule("a saved record doesn't change", never_edited)
+    kept_never_edited = tx.keeps_rule("a saved record doesn't change", never_edited)
+    proved require kept_never_edited
 
     only_earlier = activations.all_changes(
       before.activations,
@@ -123,7 +126,9 @@ pub State is saved_state.Stored {
       },
     )
 
-    tx.guard_rule("an activation only gives way to an earlier one", only_earlier)
+    kept_only_earlier =
+      tx.keeps_rule("an activation only gives way to an earlier one", only_earlier)
+    proved require kept_only_earlier
 
     were_bought = receipts.all_changes(
       before.receipts,

@@ -57,3 +57,19 @@ pub fn Terms.tier_for(self, status_spend: Money) -> Tier? {
 pub fn Terms.tier_above(self, status_spend: Money) -> Tier? {
   @tiers.first_where(tier => tier.spend > status_spend)
 }
+
+// A member who has spent more, on this receipt or before it, never gets a smaller tier bonus.
+pub proof fn more_spend_never_pays_less(
+  terms: Terms,
+  less: Money,
+  more: Money,
+  fewer_points: Size,
+  points: Size,
+) {
+  require less <= more and fewer_points <= points
+
+  claim if terms.tier_for(less) is some(lower) {
+    terms.tier_for(more) is some(higher)
+      and 0 <= lower.bonus_on(fewer_points) <= higher.bonus_on(points)
+  }
+}
