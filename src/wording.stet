@@ -26,8 +26,8 @@ pub fn shortfall(aim: Goal, short_by: Int, weeks_needed: [Date]) -> Text {
   match aim {
     :visits(days) => "{short_by.with_noun("day", "days")} short of {days}"
     :weeks_running(weeks) => {
-      gaps = weeks_needed.map(monday => "the week of {monday}").join(" or ")
-      "{short_by.with_noun("week", "weeks")} short of {weeks} running: nothing counts in {gaps}"
+      gaps = weeks_needed.map(monday => "{monday}").join(" or ")
+      "{short_by.with_noun("week", "weeks")} short of {weeks} running: nothing counts in the week of {gaps}"
     }
     :departments(count) => "{short_by.with_noun("department", "departments")} short of {count}"
     :spend(amount) => "{Money.units(short_by)} short of {amount}"
