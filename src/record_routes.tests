@@ -1,5 +1,5 @@
 import tasks
-import server/scenarios { anonymous }
+import server/scenarios { anonymous, kill, start }
 import ./scenes { activation, challenge, hire, receipt, returned, with_server }
 
 with scenarios
@@ -135,5 +135,17 @@ test "whatever fails, an acknowledged record is kept and a retry doesn't count i
     }
 
     expect manager.get("/members/ann/statement").int_at("balance") == 108
+  })
+}
+
+test "a receipt with a very exact time is still recognized after a restart" {
+  with_server(() => {
+    agent = hire("al", "agent")
+    exact = receipt("01-05", ["deli 4"]).replace(":00Z", ":00.123456789+01:00")
+    expect agent.put("/members/ann/receipts/r", exact).status() == 201
+
+    kill()
+    start([])
+    expect agent.put("/members/ann/receipts/r", exact).status() == 200
   })
 }
