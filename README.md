@@ -1,4 +1,119 @@
 # Loyalty Points Recount
 
-An HTTP service that works out supermarket points, and explains how a late receipt or a return
-changes them.
+An HTTP service that works out a supermarket's points from earning rates, status tiers and
+multi-visit challenges. Managers store the program, and support agents submit a member's receipts,
+offer activations and returns. The service replays them in time order, explains every award, shows
+how near the member came to each missed bonus, and compares the result with and without a disputed
+receipt or return.
+
+## Running it
+
+    stet build
+    ADMIN_NAME=admin ADMIN_PASSWORD='a long password' tmp/main
+
+It listens on `HOST` and `PORT` (127.0.0.1:8080), and keeps its data in the folder `DATA` (data/).
+The two `ADMIN_` settings make the first account. To build it for shipping, use `stet release`.
+
+## An example: a missing bonus
+
+```sh
+URL=http://127.0.0.1:8080
+TOKEN=$(curl -s $URL/login --json '{"name": "admin", "password": "a long password"}' |
+  sed 's/.*"token":"\([^"]*\)".*/\1/')
+api() { curl -s -X "$1" "$URL$2" -H "Authorization: Bearer $TOKEN" ${3:+--json "$3"}; echo; }
+
+# A manager sets up the program.
+api PUT /program/time-zone '{"name": "Europe/London"}'
+api PUT /program/terms/2026-01-01 '{"rate": 1, "department_rates": {"deli": 2.5},
+  "excluded_departments": ["tobacco"], "excluded_skus": ["gift-card"], "status_days": 365,
+  "tiers": [{"name": "Silver", "spend": 100, "bonus_percent": 25}]}'
+api PUT /program/challenges/november '{"title": "November regular", "bonus": 500,
+  "from": "2026-11-02", "through": "2026-11-29", "goal": {"weeks_running": 4},
+  "min_spend": 20, "needs_activation": true}'
+
+# An agent enters what Ann did. She has 120 points, and the statement says
+# "1 week short of 4 running: nothing counts in the week of 2026-11-16".
+api PUT /members/ann/activations/november '{"at": "2026-11-01T09:00:00Z"}'
+LINES='"lines": [{"sku": "loaf", "department": "bakery", "price": 10.00, "quantity": 4}]'
+for DAY in 03 10 24; do
+  api PUT /members/ann/receipts/r$DAY '{"at": "2026-11-'$DAY'T12:00:00Z", '"$LINES"'}'
+done
+api GET /members/ann/statement
+
+# She finds a receipt. It would add 550 points: 40 of its own, 10 for Silver and the bonus.
+LATE='{"at": "2026-11-17T12:00:00Z", '"$LINES"'}'
+api POST /members/ann/receipts/r17/comparison "$LATE"
+api PUT /members/ann/receipts/r17 "$LATE"
+
+# She returns one loaf. That costs 10 points, since the week still has its minimum spend.
+api PUT /members/ann/returns/t1 '{"at": "2026-12-01T12:00:00Z", "receipt": "r17",
+  "items": [{"line": 1, "quantity": 1}]}'
+api GET /members/ann/returns/t1/comparison
+```
+
+## Routes
+
+| Route | Who | What it does |
+|-|-|-|
+| `POST /login` | anyone | Takes `name` and `password`, and gives a bearer `token` |
+| `POST /logout`, `PUT /me/password` | agent | The second takes `old_password` and `new_password` |
+| `GET`, `POST /staff`, `DELETE /staff/:id` | manager | Lists, adds and removes accounts. A new one has a `name`, a `password` and a `role` below the caller's |
+| `GET /program` | agent | Shows the time zone, the terms and the challenges |
+| `PUT /program/time-zone` | manager | Sets the zone that days and weeks are in, which starts as UTC |
+| `PUT`, `DELETE /program/terms/:from` | manager | Rates, exclusions and tiers, in force from that date until the next terms |
+| `PUT`, `DELETE /program/challenges/:id` | manager | A challenge |
+| `PUT`, `GET /members/:member/receipts/:id` | agent | A receipt. Sending it again gets 200, and a different one with its id gets 409 |
+| `PUT`, `GET /members/:member/returns/:id` | agent | A return, likewise. A receipt's first line is line 1 |
+| `PUT /members/:member/activations/:challenge` | agent | An activation. The earliest counts |
+| `DELETE` on any of those three | manager | Withdraws a record that was entered by mistake |
+| `GET /members/:member/statement` | agent | The `balance`, the `status`, where the member stands in the `challenges`, and a `timeline` of explained awards |
+| `GET /members/:member/receipts/:id/comparison` | agent | The result `with` and `without` a receipt, and the `changes` between them |
+| `POST` to the same path | agent | The same for a receipt in the body, which isn't saved |
+| `GET /members/:member/returns/:id/comparison` | agent | The same for a return |
+| `GET /healthz` | anyone | A readiness check |
+
+The roles are `agent`, `manager` and `admin`, and each can do all that the one before it can. A
+statement or a comparison takes `?as_of=2026-11-20T00:00:00Z`, and is otherwise as of now. An error
+is `{"error": code, "message": text}`.
+
+## How points are counted
+
+- **Base points.** Each eligible line earns its department's rate, or else the usual `rate`, for
+  each 1.00. A receipt's total is rounded down. `price` is what was paid for one unit.
+- **Tiers.** A receipt gets the highest tier that the member's earlier eligible spend reaches, over
+  the `status_days` that end on its day. The tier adds a percentage of its base points, rounded down.
+- **Challenges.** A `goal` is one of `{"visits": 3}` (different days), `{"weeks_running": 4}` (Monday
+  to Sunday), `{"departments": 5}` and `{"spend": 100.00}`. A receipt counts if it's within the
+  dates, has eligible goods that come to any `min_spend`, and isn't from before a needed activation.
+  The bonus is paid once, on the receipt that reaches the goal.
+- **Returns.** The receipts so far are counted again as if the goods had never been bought, and the
+  member loses the difference. That can include a bonus, or a tier on later receipts. A bonus that's
+  lost can be won again within its dates.
+
+## What's proved, checked and tested
+
+**Proved,** for every input:
+- A receipt's eligible spend, departments and base points are exactly those of its goods that aren't
+  excluded. Only a receipt with some eligible spend, from within the dates and after any needed
+  activation, is counted toward a challenge.
+- Returning goods never raises that receipt's eligible spend or base points, or adds a department.
+- With a higher spend toward status, or more base points, a tier's bonus is never smaller.
+- The lines that are kept are exactly those that were bought less those returned, and working them
+  out is refused just when a return is for more than was bought, or for a line that isn't there.
+- Only a manager or an admin changes the program or withdraws a record. A saved receipt or return is
+  never edited, and an activation is only replaced by an earlier one.
+
+**Checked as it runs:**
+- Each change is refused if it would give a receipt to two members, leave a receipt with returns of
+  more than was bought, or go over a quota.
+- Each statement checks that its timeline adds up to a fresh count of the goods that were kept.
+
+**Only tested:**
+- Which terms apply to a day, the spend that sets a tier, and when a goal is reached.
+- That whole balances are right, don't depend on the order of entry, never fall for a late receipt
+  and never rise for a return. Random members are compared with a plain model for these.
+- The wording, the near misses and the comparisons.
+- Who may read what, agents working at once, and recovery from crashes and disk faults.
+
+test/largest.stet fills the built server to its quotas, which NOTES.md lists. That member's statement
+takes about 4 seconds. In slow/costliest.stet, the worst case that we know of, it takes about 30.
