@@ -1,11 +1,9 @@
-import random
-import ./model { any_history, any_program, balance_at }
-import ./samples { noon }
+import ./model { balance_at }
+import ./random_members { any_member }
 
 test "a comparison agrees with the model, and its changes add up" (seed: u64) {
-  var rng = random.new(seed)
-  (program, history) = (any_program(edit rng), any_history(edit rng))
-  as_of = noon("01-20") + 24h * rng.below(30)
+  member = any_member(seed)
+  (program, history, as_of) = (member.program, member.history, member.midway)
 
   for without in history.receipts.keys().map(id => history.without_receipt(id))
       + history.returns.keys().map(id => history.without_return(id)) {
