@@ -1,43 +1,44 @@
-// A slow, plain count of a member's points. It's written from the rules in README.md, and calls none
-// of the code that it checks.
+// A slow, plain count of a member's points. It's written from the rules in README.md, and calls
+// none of the code that it checks.
 import time { Date }
-import ./challenges { Challenge }
+import ./challenges { Challenge, Goal }
 import ./program { Program }
 import ./records { Activation, History }
 import ./seasons { local_day }
-import ./terms { Terms }
-import ./values { Code }
+import ./statement { Status }
+import ./terms { Terms, Tier }
+import ./values { Code, Money }
 
 // One unit that's eligible, was paid for and hasn't been returned.
-data Good { department: Code, cents: Int, rate_in_hundredths: Int }
-data Shop { at: Moment, day: Date, terms: Terms, goods: List<Good> }
+pub data Good { department: Code, cents: Int, rate_in_hundredths: Int }
+pub data Shop { id: Code, at: Moment, day: Date, goods: List<Good> }
 
 fn Shop.cents(self) -> Int { @goods.sum(good => good.cents) }
 
-fn shops_until(program: Program, history: History, end: Moment) -> List<Shop> {
+fn terms_on(program: Program, day: Date) -> Terms? {
+  program.terms[try program.terms.keys().sorted().last_where(from => from <= day)]
+}
+
+// The shops of a member who never bought the goods that this one had returned by `end`.
+pub fn shops_until(program: Program, history: History, end: Moment) -> List<Shop> {
   var shops = List<Shop>()
   for id, receipt in history.receipts {
-    on = local_day(program.time_zone, receipt.at)
-    from = program.terms.keys().sorted().last_where(from => from <= on) else continue
     if receipt.at > end { continue }
-
-    terms = program.terms[from]
+    day = local_day(program.time_zone, receipt.at)
     items = history.returns.values()
       .filter(back => back.receipt == id and back.at <= end)
       .flat_map(back => back.items)
 
     var goods = List<Good>()
     for index, line in receipt.lines {
+      terms = terms_on(program, day) else break
       is_excluded =
         terms.excluded_departments.has(line.department) or terms.excluded_skus.has(line.sku)
       if is_excluded or line.price == 0 { continue }
 
       rate = terms.department_rates.get(line.department) else terms.rate
-      for _ in items.sum(item => if item.line == index + 1 {
-        item.quantity
-      } else {
-        0
-      })..line.quantity {
+      returned = items.filter(item => item.line == index + 1).sum(item => item.quantity)
+      for _ in returned..line.quantity {
         goods.push(Good {
           department: line.department,
           cents: line.price.units,
@@ -46,49 +47,96 @@ fn shops_until(program: Program, history: History, end: Moment) -> List<Shop> {
       }
     }
 
-    shops.push(Shop { at: receipt.at, day: on, terms, goods })
+    shops.push(Shop { id, at: receipt.at, day, goods })
   }
 
-  shops
+  shops.sorted_by(shop => (shop.at, shop.id.spelling))
 }
 
-fn is_won(challenge: Challenge, activation: Activation?, all_shops: [Shop]) -> Bool {
-  shops = all_shops.filter(shop => {
+pub fn qualifying(challenge: Challenge, activation: Activation?, shops: [Shop]) -> List<Shop> {
+  shops.filter(shop => {
     challenge.from <= shop.day <= challenge.through
       and not shop.goods.is_empty()
       and shop.cents() >= challenge.min_spend.units
       and (not challenge.needs_activation or (activation is some(first) and first.at <= shop.at))
   })
+}
 
-  mondays = Set.of(shops.map(shop => Int(shop.day.monday().day_number())))
-  match challenge.goal {
-    :visits(count) => Set.of(shops.map(shop => shop.day)).size >= count
-    :weeks_running(count) =>
-      mondays.any(first => every week in 0..count { mondays.has(first + 7 * week) })
-    :departments(count) =>
-      Set.of(shops.flat_map(shop => shop.goods.map(good => good.department))).size >= count
-    :spend(amount) => shops.sum(shop => shop.cents()) >= amount.units
+// How many days, weeks, departments or cents these shops have between them.
+pub fn total_toward(goal: Goal, shops: [Shop]) -> Int {
+  match goal {
+    :visits(_) => Set.of(shops.map(shop => shop.day)).size
+    :weeks_running(_) => Set.of(shops.map(shop => shop.day.monday())).size
+    :departments(_) => Set.of(shops.flat_map(shop => shop.goods.map(good => good.department))).size
+    :spend(_) => shops.sum(shop => shop.cents())
   }
 }
 
-// The points of a member who never bought the goods that this one had returned by `end`.
-pub fn balance_at(program: Program, history: History, end: Moment) -> Int {
+fn is_reached(goal: Goal, shops: [Shop]) -> Bool {
+  mondays = Set.of(shops.map(shop => Int(shop.day.monday().day_number())))
+  match goal {
+    :visits(count) | :departments(count) => total_toward(goal, shops) >= count
+    :weeks_running(count) =>
+      mondays.any(first => every week in 0..count { mondays.has(first + 7 * week) })
+    :spend(amount) => total_toward(goal, shops) >= amount.units
+  }
+}
+
+pub fn winner(challenge: Challenge, activation: Activation?, shops: [Shop]) -> Code? {
+  counting = qualifying(challenge, activation, shops)
+  for position, shop in counting {
+    if is_reached(challenge.goal, counting[..position + 1]) { return shop.id }
+  }
+
+  none
+}
+
+fn recent_cents(shops: [Shop], day: Date, terms: Terms) -> Int {
+  shops
+    .filter(shop => time.days_between(shop.day, day) < terms.status_days)
+    .sum(shop => shop.cents())
+}
+
+fn tier_held(terms: Terms, cents: Int) -> Tier? {
+  terms.tiers.filter(tier => cents >= tier.spend.units).max_by(tier => tier.spend)
+}
+
+pub fn status_at(program: Program, history: History, end: Moment) -> Status? {
+  today = local_day(program.time_zone, end)
+  terms = try terms_on(program, today)
+  cents = recent_cents(shops_until(program, history, end), today, terms)
+  next = terms.tiers.filter(tier => cents < tier.spend.units).min_by(tier => tier.spend)
+
+  Status {
+    tier: tier_held(terms, cents)?.name,
+    spend: Money.units(cents),
+    next_tier: next?.name,
+    short_by: next.map(tier => Money.units(tier.spend.units - cents)),
+  }
+}
+
+// The points that are held for each receipt, tier bonus and challenge.
+pub fn awards_at(program: Program, history: History, end: Moment) -> Map<Text, Int> {
   shops = shops_until(program, history, end)
 
-  var points = 0
+  var awards = Map<Text, Int>()
   for shop in shops {
+    terms = terms_on(program, shop.day) else continue
     base = shop.goods.sum(good => good.cents * good.rate_in_hundredths) / 100 / 100
-    recent = shops.filter(
-      other => other.at < shop.at
-        and time.days_between(other.day, shop.day) < shop.terms.status_days
-    )
-    held = shop.terms.tiers.filter(tier => recent.sum(other => other.cents()) >= tier.spend.units)
-    points += base + base * (held.map(tier => tier.bonus_percent).max() else 0) / 100
+    recent = recent_cents(shops.filter(other => other.at < shop.at), shop.day, terms)
+    awards["purchase {shop.id}"] = base
+    awards["tier_bonus {shop.id}"] = base * (tier_held(terms, recent)?.bonus_percent else 0) / 100
   }
 
   for id, challenge in program.challenges {
-    if is_won(challenge, history.activations.get(id), shops) { points += challenge.bonus }
+    if winner(challenge, history.activations.get(id), shops) is not none {
+      awards["challenge {id}"] = challenge.bonus
+    }
   }
 
-  points
+  awards
+}
+
+pub fn balance_at(program: Program, history: History, end: Moment) -> Int {
+  awards_at(program, history, end).values().sum()
 }

@@ -1,8 +1,10 @@
 // The rules in NOTES.md, tried on random members and programs.
 import random { Rng }
-import ./model { balance_at }
+import ./against_model { expect_standing }
+import ./model { balance_at, status_at }
 import ./random_members { Member, any_member, fixed_seeds }
 import ./samples { line }
+import ./seasons { local_day }
 
 fn Member.statement(self) -> Statement { Statement.of(@program, @history, @end) }
 
@@ -23,6 +25,45 @@ test "at each moment, the balance is that of a member who never bought what's be
 
 test "the fixed members' balances agree with the model" {
   expect_balances(any_member(u64(each(0..fixed_seeds))))
+}
+
+fn expect_status_and_standings(member: Member) {
+  (program, history) = (member.program, member.history)
+  for as_of in [member.midway, member.end] {
+    (shown, today) = (Statement.of(program, history, as_of), local_day(program.time_zone, as_of))
+    expect shown.status == status_at(program, history, as_of)
+    expect shown.challenges.map(standing => standing.challenge)
+      == program.challenges.keys().filter(id => program.challenges[id].from <= today)
+    for standing in shown.challenges { expect_standing(standing, program, history, as_of) }
+  }
+}
+
+test "the status, and how near the member came to each bonus, agree with the model" (seed: u64) {
+  expect_status_and_standings(any_member(seed))
+}
+
+test "the fixed members' statuses and near misses agree with the model" {
+  expect_status_and_standings(any_member(u64(each(0..fixed_seeds))))
+}
+
+// Otherwise a change to the random members could leave the tests above with little to compare.
+test "the fixed members have each kind of near miss, and returns that cost each kind of award" {
+  var seen = Map<Text, Int>()
+  for seed in 0..fixed_seeds {
+    member = any_member(u64(seed))
+    shown = Statement.of(member.program, member.history, member.midway)
+    for standing in shown.challenges {
+      seen.increment("{standing.outcome} {"{standing.reached}".cut('(').0}")
+      seen.increment("would have won if {standing.would_have_won_if}")
+    }
+
+    for entry in shown.timeline.filter(entry => entry.record is :goods_returned) {
+      for award in entry.awards { seen.increment("lost {award.kind}") }
+    }
+  }
+
+  // There are 3 outcomes for each of 4 goals, 4 lists of conditions and 3 kinds of award.
+  expect seen.size == 19 and seen.values().all(times => times >= 5)
 }
 
 test "each record is replayed once, and the explained awards add up to the balance" (seed: u64) {

@@ -1,0 +1,98 @@
+// Expects each number that an agent reads out to be the model's.
+import time { Date }
+import ./challenges { Challenge }
+import ./model { Shop, qualifying, shops_until, total_toward, winner }
+import ./program { Program }
+import ./records { Activation, History }
+import ./seasons { local_day }
+import ./standings { Measure, Outcome, Standing }
+import ./values { Code, Money }
+import ./verdicts { Condition }
+
+pub fn expect_standing(shown: Standing, program: Program, history: History, end: Moment) {
+  (challenge, today) = (program.challenges[shown.challenge], local_day(program.time_zone, end))
+  activation = history.activations.get(shown.challenge)
+  shops = shops_until(program, history, end)
+  won_by = winner(challenge, activation, shops)
+
+  outcome: Outcome =
+    if won_by is not none { :won } else if today <= challenge.through { :open } else { :missed }
+  expect shown.outcome == outcome and shown.won_by == won_by and shown.bonus == challenge.bonus
+
+  // Nothing after the winning receipt is counted or explained.
+  so_far = shops[..shops.find_where(shop => shop.id == won_by).map(at => at + 1) else shops.size]
+  counting = qualifying(challenge, activation, so_far)
+  expect_progress(shown, challenge, counting, today)
+  expect_receipts(shown, challenge, so_far, counting)
+
+  as_bought = shops_until(program, History { ..history, returns: Map() }, end)
+  expect shown.would_have_won_if
+    == if won_by is none { fewest_conditions(challenge, activation, shops, as_bought) } else { [] }
+}
+
+fn expect_progress(shown: Standing, challenge: Challenge, counting: [Shop], today: Date) {
+  total = total_toward(challenge.goal, counting)
+  expected: (Measure, Measure) = match challenge.goal {
+    :visits(count) => (:days(total), :days(max(count - total, 0)))
+    :departments(count) => (:departments(total), :departments(max(count - total, 0)))
+    :spend(amount) => (:spend(Money.units(total)), :spend(max(amount - Money.units(total), 0)))
+    :weeks_running(count) => {
+      best = best_gaps(challenge, count, counting, today, is_won: shown.outcome is :won)
+      expect best.has(shown.weeks_needed else [])
+      (:weeks(count - best[0].size), :weeks(best[0].size))
+    }
+  }
+
+  expect (shown.reached, shown.short_by) == expected
+  expect (shown.weeks_needed is not none)
+    == (challenge.goal is :weeks_running(_) and shown.outcome is not :won)
+}
+
+// Tries every run of weeks in the challenge, and returns the Mondays that each of the best lacks.
+fn best_gaps(
+  challenge: Challenge,
+  length: Int,
+  counting: [Shop],
+  today: Date,
+  is_won: Bool,
+) -> List<List<Date>> {
+  mondays = challenge.from.through(challenge.through).map(day => day.monday())
+  weeks = Set.of(mondays).keys()
+  all = List.filled_by(weeks.size - length + 1, first => {
+    weeks[first..first + length].filter(week => not counting.any(shop => shop.day.monday() == week))
+  })
+
+  in_time = all.filter(gaps => gaps.all(week => week >= today.monday()))
+  choices = if is_won or today > challenge.through or in_time.is_empty() { all } else { in_time }
+  choices.filter(gaps => choices.all(other => gaps.size <= other.size))
+}
+
+fn expect_receipts(shown: Standing, challenge: Challenge, shops: [Shop], counting: [Shop]) {
+  before = shops.filter(shop => 0 < time.days_between(shop.day, challenge.from) <= 7)
+  during = shops.filter(shop => challenge.from <= shop.day <= challenge.through)
+  after = shops.filter(shop => 0 < time.days_between(challenge.through, shop.day) <= 7)
+
+  var advancing = Set<Code>()
+  for at, shop in counting {
+    if total_toward(challenge.goal, counting[..at + 1]) > total_toward(challenge.goal, counting[..at]) {
+      advancing.add(shop.id)
+    }
+  }
+
+  explained = before.last_items(1) + during + after.first_items(1)
+  expect shown.receipts.map(verdict => (verdict.receipt, verdict.day, verdict.counted))
+    == explained.map(shop => (shop.id, shop.day, advancing.has(shop.id)))
+}
+
+fn fewest_conditions(
+  challenge: Challenge,
+  activation: Activation?,
+  kept: [Shop],
+  as_bought: [Shop],
+) -> List<Condition> {
+  in_time = Activation { at: challenge.from.start_of_day() - 48h }
+  if winner(challenge, in_time, kept) is not none { return [:activated_in_time] }
+  if winner(challenge, activation, as_bought) is not none { return [:nothing_returned] }
+  if winner(challenge, in_time, as_bought) is none { return [] }
+  [:activated_in_time, :nothing_returned]
+}
