@@ -6,8 +6,21 @@ import ./program { Program }
 import ./records { Activation, History }
 import ./seasons { local_day }
 import ./standings { Measure, Outcome, Standing }
+import ./statement { Explanation }
 import ./values { Code, Money }
 import ./verdicts { Condition }
+
+// `before` and `after` are the model's awards. Each that differs has to be explained just once.
+pub fn expect_changes(shown: [Explanation], before: Map<Text, Int>, after: Map<Text, Int>) {
+  expected = Set.of(before.keys() + after.keys())
+    .map(award => (award, (after.get(award) else 0) - (before.get(award) else 0)))
+  explained = shown.map(each_award => {
+    ("{each_award.kind.name} {each_award.challenge else each_award.receipt}", each_award.points)
+  })
+
+  expect explained.filter(change => change.1 != 0).sorted()
+    == expected.filter(change => change.1 != 0).sorted()
+}
 
 pub fn expect_standing(shown: Standing, program: Program, history: History, end: Moment) {
   (challenge, today) = (program.challenges[shown.challenge], local_day(program.time_zone, end))

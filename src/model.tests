@@ -140,3 +140,17 @@ pub fn awards_at(program: Program, history: History, end: Moment) -> Map<Text, I
 pub fn balance_at(program: Program, history: History, end: Moment) -> Int {
   awards_at(program, history, end).values().sum()
 }
+
+// The records of a member who never had the receipt or the return with this id.
+pub fn never_had(history: History, id: Code) -> History {
+  var rest = History { activations: history.activations }
+  for other, receipt in history.receipts {
+    if other != id { rest.receipts[other] = receipt }
+  }
+
+  for other, returned in history.returns {
+    if other != id and rest.receipts.has(returned.receipt) { rest.returns[other] = returned }
+  }
+
+  rest
+}

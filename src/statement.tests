@@ -1,20 +1,36 @@
 // The rules in NOTES.md, tried on random members and programs.
 import random { Rng }
-import ./against_model { expect_standing }
-import ./model { balance_at, status_at }
+import ./against_model { expect_changes, expect_standing }
+import ./model { awards_at, balance_at, status_at }
 import ./random_members { Member, any_member, fixed_seeds }
 import ./samples { line }
 import ./seasons { local_day }
 
 fn Member.statement(self) -> Statement { Statement.of(@program, @history, @end) }
 
+// Gives the model one record at a time, in the order that NOTES.md says they're replayed in.
 fn expect_balances(member: Member) {
   (program, history, timeline) = (member.program, member.history, member.statement().timeline)
+  expect timeline.map(entry => (entry.at, Int(entry.record), entry.id.spelling)).is_sorted()
+
+  var so_far = History {}
   for index, entry in timeline {
+    before = awards_at(program, so_far, entry.at)
+    match entry.record {
+      :activation => so_far.activations[entry.id] = history.activations[entry.id]
+      :receipt => so_far.receipts[entry.id] = history.receipts[entry.id]
+      :goods_returned => so_far.returns[entry.id] = history.returns[entry.id]
+    }
+
+    expect_changes(entry.awards, before, awards_at(program, so_far, entry.at))
+    expect entry.balance == balance_at(program, so_far, entry.at)
+
     if timeline.get(index + 1)?.at == entry.at { continue }
     expect entry.balance == balance_at(program, history, entry.at)
     expect entry.balance == Statement.of(program, history, entry.at).balance
   }
+
+  expect so_far == history
 }
 
 test "at each moment, the balance is that of a member who never bought what's been returned" (
