@@ -28,8 +28,14 @@ pub fn expect_standing(shown: Standing, program: Program, history: History, end:
   shops = shops_until(program, history, end)
   won_by = winner(challenge, activation, shops)
 
-  outcome: Outcome =
-    if won_by is not none { :won } else if today <= challenge.through { :open } else { :missed }
+  outcome: Outcome = if won_by is not none {
+    :won
+  } else if today <= challenge.through {
+    :open
+  } else {
+    :missed
+  }
+
   expect shown.outcome == outcome and shown.won_by == won_by and shown.bonus == challenge.bonus
 
   // Nothing after the winning receipt is counted or explained.
@@ -87,7 +93,8 @@ fn expect_receipts(shown: Standing, challenge: Challenge, shops: [Shop], countin
 
   var advancing = Set<Code>()
   for at, shop in counting {
-    if total_toward(challenge.goal, counting[..at + 1]) > total_toward(challenge.goal, counting[..at]) {
+    if total_toward(challenge.goal, counting[..at + 1])
+        > total_toward(challenge.goal, counting[..at]) {
       advancing.add(shop.id)
     }
   }

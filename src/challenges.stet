@@ -44,7 +44,11 @@ fn has_time_for(goal: Goal, from: Date, through: Date) -> Bool {
 }
 
 // Numbers the weeks, which run from Monday to Sunday. Day 0 was a Thursday.
-pub fn week_of(day: Date) -> Int { (day.day_number() + 3).floor_div(7) }
+pub fn week_of(day: Date) -> Int {
+  claim day.day_number() == 7 * result - 3 + (day.weekday() - 1)
+
+  (day.day_number() + 3).floor_div(7)
+}
 
 pub fn monday_of(week: Int) -> Date { Date.from_day_number(week * 7 - 3) }
 

@@ -5,7 +5,7 @@ import ./program { Program }
 import ./records { History, Line, Return }
 import ./returns
 import ./values { Code }
-import ./visits { Visit }
+import ./visits { Visit, are_in_order }
 
 pub type Count {
   pub readonly as_bought: List<Visit>,
@@ -14,6 +14,7 @@ pub type Count {
   kept: Map<Code, List<Line>> = Map(),          // for each receipt that has had a return
   wins: Map<Code, Attempt> = Map(),             // for each challenge that's won
 }
+  claim are_in_order(@as_bought) and are_in_order(@visits)
 
 // Counts with only these of the member's returns.
 pub fn Count.of(program: Program, history: History, taken_back: [Return]) -> Count {

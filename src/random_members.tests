@@ -81,7 +81,9 @@ fn any_challenge(edit rng: Rng, season: Season) -> Challenge {
   Challenge {
     title: "Challenge",
     from: season.day(start),
-    through: season.day(start + max(fewest_days - 1, [rng.below(21), 21 + rng.below(9)][rng.below(2)])),
+    through: season.day(
+      start + max(fewest_days - 1, [rng.below(21), 21 + rng.below(9)][rng.below(2)])
+    ),
     goal,
     bonus: 1_000 + rng.below(1_000),
     min_spend: Money(5 * rng.below(3)),

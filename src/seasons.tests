@@ -14,7 +14,13 @@ pub data Season {
 
 pub const season_days = 35
 
-fn season(time_zone: Str, first_day: Str, before: Duration, change: Str, after: Duration) -> Season {
+fn season(
+  time_zone: Str,
+  first_day: Str,
+  before: Duration,
+  change: Str,
+  after: Duration,
+) -> Season {
   Season {
     time_zone,
     first_day: Date.read(first_day) else panic("not a date"),
