@@ -5,7 +5,7 @@ import ./program { Program }
 import ./status { Spending }
 import ./terms { Tier }
 import ./values { Code, Money, Title }
-import ./visits { Visit }
+import ./visits { Visit, are_in_order }
 
 // What an award is for, with the facts that explain it.
 pub type Basis =
@@ -22,6 +22,8 @@ pub fn earned_by(
   visits: [Visit],
   attempts: Map<Code, Attempt>,
 ) -> List<List<Award>> {
+  proved require are_in_order(visits)
+
   spending = Spending.of(visits)
   var earned = List<List<Award>>()
   for position, visit in visits {

@@ -22,7 +22,17 @@ pub fn Program.zone(self) -> Zone {
 
 pub fn Program.day_of(self, at: Moment) -> Date { @zone().to_local(at).date }
 
+// Whether `from` is the first day of the latest terms that have begun by `day`.
+pub spec fn Program.is_in_force(self, from: Date?, day: Date) -> Bool {
+  latest = from else return every start, _ in @terms { day < start }
+  @terms.has(latest)
+    and latest <= day
+    and every start, _ in @terms { start <= latest or day < start }
+}
+
 // Returns the first day of the terms that are in force on `day`, if there are any.
 pub fn Program.start_of_terms_on(self, day: Date) -> Date? {
+  claim @is_in_force(result, day)
+
   @terms.keys().filter(from => from <= day).max()
 }

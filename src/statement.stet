@@ -8,9 +8,10 @@ import ./ledger { Entry }
 import ./program { Program }
 import ./records { History }
 import ./standings { Standing }
-import ./status { Spending }
+import ./status { Spending, recent_cents }
+import ./terms { Terms, Tier }
 import ./values { Code, Instant, Money, Title }
-import ./visits { Visit }
+import ./visits { Visit, are_in_order }
 import ./wording
 
 pub data Statement is Json {
@@ -24,7 +25,24 @@ pub data Statement is Json {
 // The tier that the member's next receipt would get. There's no Status while no terms are in force.
 pub data Status { tier: Title?, spend: Money, next_tier: Title?, short_by: Money? }
 
+spec fn Status.is_for(self, terms: Terms, cents: Int) -> Bool {
+  @spend.units == cents
+    and (any held: Tier? { terms.is_highest(held, cents) and @tier == held?.name })
+    and any next: Tier? {
+      terms.is_next(next, cents)
+        and @next_tier == next?.name
+        and @short_by?.units == next.map(tier => tier.spend.units - cents)
+    }
+}
+
 pub fn status_on(program: Program, visits: [Visit], today: Date) -> Status? {
+  proved require are_in_order(visits)
+  claim match program.start_of_terms_on(today) {
+    none => result is none
+    some(from) => result is some(status)
+      and status.is_for(program.terms[from], recent_cents(visits, today, program.terms[from]))
+  }
+
   terms = program.terms[try program.start_of_terms_on(today)]
   spend = Spending.of(visits).on(today, terms)
   next = terms.tier_above(spend)

@@ -50,11 +50,35 @@ pub fn Terms.rate_for(self, line: Line) -> Rate {
   @department_rates.get(line.department) else @rate
 }
 
+// Whether `held` is the highest tier that this spend reaches.
+pub spec fn Terms.is_highest(self, held: Tier?, cents: Int) -> Bool {
+  reached = @tiers.filter(tier => tier.spend.units <= cents)
+  tier = held else return reached.is_empty()
+  reached.has(tier) and every other in reached { other.spend <= tier.spend }
+}
+
+// Whether `next` is the lowest tier that this spend doesn't reach.
+pub spec fn Terms.is_next(self, next: Tier?, cents: Int) -> Bool {
+  beyond = @tiers.filter(tier => tier.spend.units > cents)
+  tier = next else return beyond.is_empty()
+  beyond.has(tier) and every other in beyond { tier.spend <= other.spend }
+}
+
+// The best bonus of the tiers that this spend reaches.
+pub spec fn Terms.percent_for(self, cents: Int) -> Int {
+  @tiers.filter(tier => tier.spend.units <= cents).map(tier => Int(tier.bonus_percent)).max() else 0
+}
+
 pub fn Terms.tier_for(self, status_spend: Money) -> Tier? {
+  claim @is_highest(result, status_spend.units)
+  claim (result?.bonus_percent else 0) == @percent_for(status_spend.units)
+
   @tiers.last_where(tier => tier.spend <= status_spend)
 }
 
 pub fn Terms.tier_above(self, status_spend: Money) -> Tier? {
+  claim @is_next(result, status_spend.units)
+
   @tiers.first_where(tier => tier.spend > status_spend)
 }
 
