@@ -9,14 +9,24 @@ const parts_per_point = 10_000
 
 pub data Basket { spend: Money = 0, base_points: Int = 0, departments: List<Code> = [] }
 
-pub fn Basket.of(terms: Terms, lines: [Line]) -> Basket {
-  claim result.spend.units == lines.sum(line => eligible_cents(terms, line))
-  claim result.base_points == lines.sum(line => exact_parts(terms, line)) / 10_000
-  claim every department: Code {
-    result.departments.has(department) == any line in lines {
-      line.department == department and eligible_cents(terms, line) > 0
+pub spec fn Basket.is_of(self, terms: Terms, lines: [Line]) -> Bool {
+  @spend.units == lines.sum(line => eligible_cents(terms, line))
+    and @base_points == lines.sum(line => exact_parts(terms, line)) / 10_000
+    and every department: Code {
+      @departments.has(department) == any line in lines {
+        line.department == department and eligible_cents(terms, line) > 0
+      }
     }
-  }
+}
+
+pub spec fn Basket.is_within(self, other: Basket) -> Bool {
+  0 <= @spend <= other.spend
+    and 0 <= @base_points <= other.base_points
+    and every department in @departments { other.departments.has(department) }
+}
+
+pub fn Basket.of(terms: Terms, lines: [Line]) -> Basket {
+  claim result.is_of(terms, lines)
 
   // Goods that were free, or have all been returned, weren't bought from their department.
   eligible = lines.filter(line => line.amount() > 0 and not terms.excludes(line))
@@ -41,7 +51,7 @@ spec fn exact_parts(terms: Terms, line: Line) -> Int {
 }
 
 // `kept` has the same lines as `bought`, with no more of any.
-spec fn is_part_of(kept: [Line], bought: [Line]) -> Bool {
+pub spec fn is_part_of(kept: [Line], bought: [Line]) -> Bool {
   kept.size == bought.size and every at in 0..kept.size {
     kept[at] == Line { ..bought[at], quantity: kept[at].quantity }
       and kept[at].quantity <= bought[at].quantity
@@ -49,14 +59,16 @@ spec fn is_part_of(kept: [Line], bought: [Line]) -> Bool {
 }
 
 // Returning goods never makes a receipt count for more, or for less than nothing.
-pub proof fn fewer_goods_never_count_for_more(terms: Terms, bought: [Line], kept: [Line]) {
-  require is_part_of(kept, bought)
+pub proof fn fewer_goods_never_count_for_more(
+  terms: Terms,
+  bought: [Line],
+  kept: [Line],
+  before: Basket,
+  after: Basket,
+) {
+  require is_part_of(kept, bought) and before.is_of(terms, bought) and after.is_of(terms, kept)
 
-  claim 0 <= Basket.of(terms, kept).base_points <= Basket.of(terms, bought).base_points
-  claim Basket.of(terms, kept).spend <= Basket.of(terms, bought).spend
-  claim every department in Basket.of(terms, kept).departments {
-    Basket.of(terms, bought).departments.has(department)
-  }
+  claim after.is_within(before)
 
   prove every at in 0..kept.size {
     eligible_cents(terms, kept[at]) <= eligible_cents(terms, bought[at])

@@ -3,9 +3,9 @@ import ./attempts { Attempt }
 import ./awards { Award }
 import ./program { Program }
 import ./records { History, Line, Return }
-import ./returns
+import ./returns { kept_lines }
 import ./values { Code }
-import ./visits { Visit, are_in_order }
+import ./visits { Visit, are_in_order, are_visits_of }
 
 pub type Count {
   pub readonly as_bought: List<Visit>,
@@ -13,20 +13,46 @@ pub type Count {
   pub readonly earned: List<List<Award>> = [],  // for each visit
   kept: Map<Code, List<Line>> = Map(),          // for each receipt that has had a return
   wins: Map<Code, Attempt> = Map(),             // for each challenge that's won
+  pub readonly taken_back: ProofOnly<List<Return>> = proof_only([]),
 }
   claim are_in_order(@as_bought) and are_in_order(@visits)
 
+// Whether the visits are the member's receipts, as they were bought and as they've been kept.
+pub spec fn Count.has_right_goods(self, program: Program, history: History) -> Bool {
+  are_visits_of(program, history, [], @as_bought)
+    and are_visits_of(program, history, @taken_back, @visits)
+    and @as_bought.map(visit => visit.receipt) == @visits.map(visit => visit.receipt)
+    and every id, receipt in history.receipts {
+      (@kept.get(id) else receipt.lines) == kept_lines(id, receipt.lines, @taken_back)
+    }
+}
+
 // Counts with only these of the member's returns.
 pub fn Count.of(program: Program, history: History, taken_back: [Return]) -> Count {
+  claim result.taken_back == taken_back and result.has_right_goods(program, history)
+
   as_bought = visits.as_bought(program, history)
   var count = Count { as_bought, visits: as_bought }
-  for returned in taken_back { _ = count.remove_goods(program, history, returned) }
+  prove every id, receipt in history.receipts {
+    kept_lines(id, receipt.lines, []) == receipt.lines
+  } by {
+    returns.nothing_returned(id, receipt.lines)
+  }
+
+  for done, returned in taken_back {
+    invariant count.taken_back == taken_back[..done] and count.has_right_goods(program, history)
+
+    _ = count.remove_goods(program, history, returned)
+  }
 
   count.recount(program, history, program.challenges.keys())
   count
 }
 
 pub fn Count.take_back(edit self, program: Program, history: History, returned: Return) {
+  proved require @has_right_goods(program, history)
+  claim @taken_back == old @taken_back + [returned] and @has_right_goods(program, history)
+
   position = @remove_goods(program, history, returned)
 
   // Fewer goods can't win anything new, so the only challenges to try again are those that this
@@ -39,6 +65,12 @@ pub fn Count.points(self) -> Int { @earned.sum(awards => awards.sum(award => awa
 
 // Returns the position of the visit that the goods came from.
 fn Count.remove_goods(edit self, program: Program, history: History, returned: Return) -> Size {
+  proved require @has_right_goods(program, history)
+  claim @taken_back == old @taken_back + [returned] and @has_right_goods(program, history)
+  claim result < @visits.size == (old @visits).size
+    and @visits == (old @visits).with_item_at(result, @visits[result])
+  claim @visits[result].is_within((old @visits)[result])
+
   edit lines = @kept.get_or_insert(returned.receipt, history.receipts[returned.receipt].lines)
   lines = returns.kept_after(lines, returned.items) catch _ {
     panic("the store checks each return")
@@ -47,6 +79,29 @@ fn Count.remove_goods(edit self, program: Program, history: History, returned: R
   position = @visits.find_where(visit => visit.receipt == returned.receipt)
     else panic("each receipt has a visit")
   @visits[position].basket = visits.basket_under(program, @visits[position].terms_from, lines)
+
+  spec earlier = @taken_back
+  spec was = (old @visits)[position]
+  spec had = kept_lines(returned.receipt, history.receipts[returned.receipt].lines, earlier)
+  @taken_back = proof_only(earlier + [returned])
+  prove every id, receipt in history.receipts {
+    kept_lines(id, receipt.lines, @taken_back)
+      == if id == returned.receipt { lines[..] } else { kept_lines(id, receipt.lines, earlier) }
+  } by {
+    returns.one_more_return(id, receipt.lines, earlier, returned)
+  }
+
+  prove every at in 0..@visits.size { @visits[at].is_of(program, history, @taken_back) }
+  proof distinct_with(old @visits, position, @visits[position], visit => visit.receipt)
+  prove are_visits_of(program, history, @taken_back, @visits)
+  proof visits.fewer_goods(
+    program,
+    was.terms_from,
+    had,
+    lines,
+    was.basket,
+    @visits[position].basket,
+  )
   position
 }
 

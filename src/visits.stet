@@ -1,8 +1,10 @@
 // A member's receipts in time order, each reduced to what counts.
 import time { Date }
-import ./basket { Basket }
+import zone { Zone }
+import ./basket { Basket, is_part_of }
 import ./program { Program }
-import ./records { History, Line }
+import ./records { History, Line, Receipt, Return }
+import ./returns { kept_lines }
 import ./values { Code, Instant }
 
 // `terms_from` names the terms that were in force. If there were none, the basket is empty.
@@ -16,19 +18,66 @@ pub spec fn are_in_order(visits: [Visit]) -> Bool {
   }
 }
 
+pub spec fn is_basket_under(
+  program: Program,
+  terms_from: Date?,
+  lines: [Line],
+  basket: Basket,
+) -> Bool {
+  from = terms_from else return basket == Basket {}
+  program.terms.get(from) is some(terms) and basket.is_of(terms, lines)
+}
+
+// Whether this is one of the member's receipts, with just the goods that they kept.
+pub spec fn Visit.is_of(self, program: Program, history: History, taken_back: [Return]) -> Bool {
+  receipt = history.receipts.get(@receipt) else return false
+  kept = kept_lines(@receipt, receipt.lines, taken_back)
+
+  @at == receipt.at
+    and @day == program.day_of(receipt.at)
+    and program.is_in_force(@terms_from, @day)
+    and is_basket_under(program, @terms_from, kept, @basket)
+}
+
+// Whether these are all of the member's receipts, each just once.
+pub spec fn are_visits_of(
+  program: Program,
+  history: History,
+  taken_back: [Return],
+  visits: [Visit],
+) -> Bool {
+  visits.all_distinct(visit => visit.receipt)
+    and (every visit in visits { visit.is_of(program, history, taken_back) })
+    and every id, _ in history.receipts {
+      any visit in visits { visit.receipt == id }
+    }
+}
+
+// Whether this is the same receipt as `other`, and counts for no more.
+pub spec fn Visit.is_within(self, other: Visit) -> Bool {
+  (@receipt, @at, @day, @terms_from) == (other.receipt, other.at, other.day, other.terms_from)
+    and @basket.is_within(other.basket)
+}
+
 // Receipts from the same moment go by id, so the order in which they were entered never matters.
 pub fn as_bought(program: Program, history: History) -> List<Visit> {
   claim are_in_order(result)
+  claim are_visits_of(program, history, [], result)
 
   zone = program.zone()
-  var visits = history.receipts.map((id, receipt) => {
-    day = zone.to_local(receipt.at).date
-    terms_from = program.start_of_terms_on(day)
-    basket = basket_under(program, terms_from, receipt.lines)
-    Visit { receipt: id, at: receipt.at, day, terms_from, basket }
-  })
+  var visits = history.receipts.map((id, receipt) => visit_for(program, zone, id, receipt))
+  spec unsorted = visits
+  spec entries = history.receipts.entry_list()
+  prove every at in 0..entries.size { unsorted[at].receipt == entries[at].key }
+  prove unsorted.all_distinct(visit => visit.receipt)
+  prove every at in 0..entries.size { unsorted[at].is_of(program, history, []) } by {
+    returns.nothing_returned(entries[at].key, entries[at].value.lines)
+  }
+
+  prove are_visits_of(program, history, [], unsorted)
 
   visits.sort_by(visit => (visit.at, visit.receipt))
+  proof permutation_distinct(visits, unsorted, visit => visit.receipt)
 
   // The searches by day rely on this, which is up to the database of time zones.
   if any at in 1..visits.size { visits[at].day < visits[at - 1].day } {
@@ -38,6 +87,39 @@ pub fn as_bought(program: Program, history: History) -> List<Visit> {
   visits
 }
 
+fn visit_for(program: Program, zone: Zone, id: Code, receipt: Receipt) -> Visit {
+  claim result.receipt == id
+    and result.at == receipt.at
+    and result.day == zone.to_local(receipt.at).date
+  claim program.is_in_force(result.terms_from, result.day)
+  claim is_basket_under(program, result.terms_from, receipt.lines, result.basket)
+
+  day = zone.to_local(receipt.at).date
+  terms_from = program.start_of_terms_on(day)
+  basket = basket_under(program, terms_from, receipt.lines)
+  Visit { receipt: id, at: receipt.at, day, terms_from, basket }
+}
+
 pub fn basket_under(program: Program, terms_from: Date?, lines: [Line]) -> Basket {
+  claim is_basket_under(program, terms_from, lines, result)
+
   if terms_from is some(from) { Basket.of(program.terms[from], lines) } else { Basket {} }
+}
+
+pub proof fn fewer_goods(
+  program: Program,
+  terms_from: Date?,
+  bought: [Line],
+  kept: [Line],
+  before: Basket,
+  after: Basket,
+) {
+  require is_part_of(kept, bought)
+  require is_basket_under(program, terms_from, bought, before)
+    and is_basket_under(program, terms_from, kept, after)
+  claim after.is_within(before)
+
+  if terms_from is some(from) {
+    basket.fewer_goods_never_count_for_more(program.terms[from], bought, kept, before, after)
+  }
 }
