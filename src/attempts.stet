@@ -1,4 +1,6 @@
 // How far a member's visits get toward one challenge.
+part proofs/attempts
+
 import ./challenges { Challenge, Goal, week_of }
 import ./goals {
   advances, come_to, departments_of, days_of, weeks_of, is_new, is_reached, is_won, qualifies,

@@ -1,6 +1,9 @@
 // All of a member's visits and awards, given the returns that have been taken back so far.
+part proofs/count
+
 import ./attempts { Attempt }
 import ./awards { Award }
+import ./goals { is_won }
 import ./program { Program }
 import ./records { History, Line, Return }
 import ./returns { kept_lines }
@@ -27,9 +30,20 @@ pub spec fn Count.has_right_goods(self, program: Program, history: History) -> B
     }
 }
 
+// Whether `wins` says what trying this challenge afresh would.
+spec fn Count.knows(self, program: Program, history: History, id: Code) -> Bool {
+  challenge = program.challenges.get(id) else return not @wins.has(id)
+  attempt = @wins.get(id) else return not is_won(challenge, history.activated_at(id), @visits)
+  attempt.won_by is not none and attempt.is_of(challenge, history.activated_at(id), @visits)
+}
+
+pub spec fn Count.is_right(self, program: Program, history: History) -> Bool {
+  @has_right_goods(program, history) and every id: Code { @knows(program, history, id) }
+}
+
 // Counts with only these of the member's returns.
 pub fn Count.of(program: Program, history: History, taken_back: [Return]) -> Count {
-  claim result.taken_back == taken_back and result.has_right_goods(program, history)
+  claim result.taken_back == taken_back and result.is_right(program, history)
 
   as_bought = visits.as_bought(program, history)
   var count = Count { as_bought, visits: as_bought }
@@ -41,6 +55,7 @@ pub fn Count.of(program: Program, history: History, taken_back: [Return]) -> Cou
 
   for done, returned in taken_back {
     invariant count.taken_back == taken_back[..done] and count.has_right_goods(program, history)
+    invariant count.wins.is_empty()
 
     _ = count.remove_goods(program, history, returned)
   }
@@ -50,14 +65,15 @@ pub fn Count.of(program: Program, history: History, taken_back: [Return]) -> Cou
 }
 
 pub fn Count.take_back(edit self, program: Program, history: History, returned: Return) {
-  proved require @has_right_goods(program, history)
-  claim @taken_back == old @taken_back + [returned] and @has_right_goods(program, history)
+  proved require @is_right(program, history)
+  claim @taken_back == old @taken_back + [returned] and @is_right(program, history)
 
   position = @remove_goods(program, history, returned)
 
   // Fewer goods can't win anything new, so the only challenges to try again are those that this
   // visit helped to win. Trying them all would take minutes for the largest members.
   in_doubt = @wins.keys().filter(id => @wins[id].counted.has(position))
+  proof others_are_settled(program, history, old self, self, position, in_doubt)
   @recount(program, history, in_doubt)
 }
 
@@ -107,7 +123,20 @@ fn Count.remove_goods(edit self, program: Program, history: History, returned: R
 
 // Tries these challenges again, and then works out every award.
 fn Count.recount(edit self, program: Program, history: History, challenges: [Code]) {
-  for id in challenges {
+  proved require every id: Code { challenges.has(id) or @knows(program, history, id) }
+  claim every id: Code { @knows(program, history, id) }
+
+  for done, id in challenges {
+    invariant every other: Code {
+      if challenges[..done].has(other) {
+        program.challenges.get(other) is some(challenge)
+          and @wins.get(other) is some(attempt)
+          and attempt.is_of(challenge, history.activated_at(other), @visits)
+      } else {
+        @wins.get(other) == (old @wins).get(other)
+      }
+    }
+
     @wins[id] = Attempt.of(program.challenges[id], history.activated_at(id), @visits)
   }
 

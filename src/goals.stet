@@ -4,8 +4,9 @@ part proofs/goals
 
 import time { Date }
 import ./challenges { Challenge, Goal, week_of }
+import ./sums
 import ./values { Code, Instant }
-import ./visits { Visit, are_in_order }
+import ./visits { Visit, are_in_order, has_all_of }
 
 pub spec fn qualifies(challenge: Challenge, activated_at: Instant?, visit: Visit) -> Bool {
   visit.basket.spend > 0

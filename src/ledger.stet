@@ -48,7 +48,7 @@ fn steps_in_order(history: History, bought: [Visit]) -> List<(Instant, Step)> {
 pub fn replay(program: Program, history: History) -> List<Entry> {
   var count = Count.of(program, history, taken_back: []), entries = List<Entry>()
   for (at, step) in steps_in_order(history, count.as_bought) {
-    invariant count.has_right_goods(program, history)
+    invariant count.is_right(program, history)
 
     event: Event = match step {
       :activation(challenge) => :activation(challenge)

@@ -1,4 +1,6 @@
 // A member's receipts in time order, each reduced to what counts.
+part proofs/visits
+
 import time { Date }
 import zone { Zone }
 import ./basket { Basket, is_part_of }
@@ -59,6 +61,16 @@ pub spec fn Visit.is_within(self, other: Visit) -> Bool {
     and @basket.is_within(other.basket)
 }
 
+// Whether every visit in `less` that counts for anything is within one in `more`.
+pub spec fn has_all_of(more: [Visit], less: [Visit]) -> Bool {
+  less.all_distinct(visit => visit.receipt)
+    and (every visit in more { visit.basket.spend >= 0 and visit.basket.base_points >= 0 })
+    and every visit in less {
+      (visit.basket.spend == 0 and visit.basket.base_points == 0)
+        or any other in more { visit.is_within(other) }
+    }
+}
+
 // Receipts from the same moment go by id, so the order in which they were entered never matters.
 pub fn as_bought(program: Program, history: History) -> List<Visit> {
   claim are_in_order(result)
@@ -104,22 +116,4 @@ pub fn basket_under(program: Program, terms_from: Date?, lines: [Line]) -> Baske
   claim is_basket_under(program, terms_from, lines, result)
 
   if terms_from is some(from) { Basket.of(program.terms[from], lines) } else { Basket {} }
-}
-
-pub proof fn fewer_goods(
-  program: Program,
-  terms_from: Date?,
-  bought: [Line],
-  kept: [Line],
-  before: Basket,
-  after: Basket,
-) {
-  require is_part_of(kept, bought)
-  require is_basket_under(program, terms_from, bought, before)
-    and is_basket_under(program, terms_from, kept, after)
-  claim after.is_within(before)
-
-  if terms_from is some(from) {
-    basket.fewer_goods_never_count_for_more(program.terms[from], bought, kept, before, after)
-  }
 }

@@ -145,3 +145,80 @@ pub proof fn stays_won(challenge: Challenge, activated_at: Instant?, visits: [Vi
   prove qualifying(challenge, activated_at, visits) == first + rest
   more_still_reaches(challenge.goal, first + rest, first)
 }
+
+pub spec fn are_alike(goal: Goal, some_visits: [Visit], others: [Visit]) -> Bool {
+  covers(goal, some_visits, others) and covers(goal, others, some_visits)
+}
+
+pub proof fn alike_reach_the_same(goal: Goal, some_visits: [Visit], others: [Visit]) {
+  require are_alike(goal, some_visits, others)
+  claim is_reached(goal, some_visits) == is_reached(goal, others)
+
+  more_still_reaches(goal, some_visits, others)
+  more_still_reaches(goal, others, some_visits)
+}
+
+// Returning goods from a visit that brought nothing new leaves the member with as much toward the
+// goal.
+pub proof fn alike_so_far(
+  challenge: Challenge,
+  activated_at: Instant?,
+  visits: [Visit],
+  position: Int,
+  kept: Visit,
+  end: Int,
+) {
+  require 0 <= position < visits.size
+    and kept.is_within(visits[position])
+    and 0 <= end <= visits.size
+  require end <= position or not advances(challenge, activated_at, visits, position)
+
+  spec after = visits.with_item_at(position, kept)
+  claim are_alike(
+    challenge.goal,
+    qualifying(challenge, activated_at, visits[..end]),
+    qualifying(challenge, activated_at, after[..end]),
+  )
+
+  decreases end
+
+  if end > 0 {
+    alike_so_far(challenge, activated_at, visits, position, kept, end - 1)
+    next_qualifying(challenge, activated_at, visits, end - 1)
+    next_qualifying(challenge, activated_at, after, end - 1)
+    one_more_visit(qualifying(challenge, activated_at, visits[..end - 1]), visits[end - 1])
+    one_more_visit(qualifying(challenge, activated_at, after[..end - 1]), after[end - 1])
+  }
+}
+
+pub proof fn more_goods_win_no_less(
+  challenge: Challenge,
+  activated_at: Instant?,
+  more: [Visit],
+  less: [Visit],
+) {
+  require has_all_of(more, less)
+  claim if is_won(challenge, activated_at, less) { is_won(challenge, activated_at, more) }
+
+  spec many = qualifying(challenge, activated_at, more)
+  spec few = qualifying(challenge, activated_at, less)
+  prove every visit in few {
+    any other in many { visit.is_within(other) }
+  }
+
+  prove few.all_distinct(visit => visit.receipt)
+  sums.matched_sum(
+    few,
+    many,
+    visit => visit.receipt,
+    visit => visit.receipt,
+    visit => visit.basket.spend.units,
+    visit => visit.basket.spend.units,
+  )
+  prove every visit in few {
+    every name in visit.basket.departments { departments_of(many).has(name) }
+  }
+
+  prove covers(challenge.goal, many, few)
+  more_still_reaches(challenge.goal, many, few)
+}

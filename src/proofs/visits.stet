@@ -1,0 +1,32 @@
+part of visits
+
+pub proof fn fewer_goods(
+  program: Program,
+  terms_from: Date?,
+  bought: [Line],
+  kept: [Line],
+  before: Basket,
+  after: Basket,
+) {
+  require is_part_of(kept, bought)
+  require is_basket_under(program, terms_from, bought, before)
+    and is_basket_under(program, terms_from, kept, after)
+  claim after.is_within(before)
+
+  if terms_from is some(from) {
+    basket.fewer_goods_never_count_for_more(program.terms[from], bought, kept, before, after)
+  }
+}
+
+pub proof fn none_is_negative(
+  program: Program,
+  history: History,
+  taken_back: [Return],
+  visits: [Visit],
+) {
+  require are_visits_of(program, history, taken_back, visits)
+  claim every visit in visits { visit.is_within(visit) } by {
+    spec kept = kept_lines(visit.receipt, history.receipts[visit.receipt].lines, taken_back)
+    fewer_goods(program, visit.terms_from, kept, kept, visit.basket, visit.basket)
+  }
+}

@@ -1,0 +1,33 @@
+// A fact about sums, for proofs.
+
+// A sum is no more than another if each item that adds to it has a match there that's no smaller.
+// The items' keys differ, so no two share a match.
+pub proof fn matched_sum<A: Exact, B: Exact, K: Exact + Equal>(
+  few: [A],
+  many: [B],
+  key: fn(A) -> K,
+  its_key: fn(B) -> K,
+  amount: fn(A) -> Int,
+  its_amount: fn(B) -> Int,
+) {
+  require few.all_distinct(key) and every other in many { its_amount(other) >= 0 }
+  require every item in few {
+    amount(item) <= 0 or any other in many {
+      its_key(other) == key(item) and amount(item) <= its_amount(other)
+    }
+  }
+
+  claim few.sum(amount) <= many.sum(its_amount)
+  decreases few.size
+
+  if few.last() is some(item) {
+    spec rest = few[..few.size - 1]
+    if many.find_where(other => its_key(other) == key(item) and amount(item) <= its_amount(other))
+        is some(at) {
+      sum_without(many, at, its_amount)
+      matched_sum(rest, many.without(at), key, its_key, amount, its_amount)
+    } else {
+      matched_sum(rest, many, key, its_key, amount, its_amount)
+    }
+  }
+}
