@@ -1,6 +1,7 @@
 // Everything that a list of visits earns.
 import ./attempts { Attempt }
 import ./challenges { Goal }
+import ./due { receipt_points }
 import ./program { Program }
 import ./status { Spending }
 import ./terms { Tier }
@@ -16,6 +17,20 @@ pub type Basis =
 // `receipt` is the one that earned it.
 pub data Award { receipt: Code, points: Int, basis: Basis }
 
+pub spec fn points_in(earned: [List<Award>]) -> Int {
+  earned.sum(awards => awards.sum(award => award.points))
+}
+
+// What an attempt has won within the first `end` visits.
+pub spec fn bonus_by(program: Program, id: Code, attempt: Attempt, end: Int) -> Int {
+  challenge = program.challenges.get(id) else return 0
+  if attempt.won_by is some(winner) and winner < end { challenge.bonus } else { 0 }
+}
+
+pub spec fn bonuses_by(program: Program, attempts: [MapEntry<Code, Attempt>], end: Int) -> Int {
+  attempts.sum(entry => bonus_by(program, entry.key, entry.value, end))
+}
+
 // Returns the awards of each visit. They never depend on the visits after it.
 pub fn earned_by(
   program: Program,
@@ -23,22 +38,54 @@ pub fn earned_by(
   attempts: Map<Code, Attempt>,
 ) -> List<List<Award>> {
   proved require are_in_order(visits)
+  claim result.size == visits.size
+  claim every end in 0..=visits.size {
+    points_in(result[..end])
+      == visits[..end].sum(visit => receipt_points(program, visits, visit))
+        + bonuses_by(program, attempts.entry_list(), end)
+  }
 
   spending = Spending.of(visits)
   var earned = List<List<Award>>()
   for position, visit in visits {
+    invariant earned.size == position
+    invariant every at in 0..position {
+      earned[at].sum(award => award.points) == receipt_points(program, visits, visits[at])
+    }
+
     earned.push([base_award(visit)])
     if tier_award(program, spending, visit) is some(award) { earned[position].push(award) }
   }
 
   for id, attempt in attempts {
+    invariant earned.size == visits.size
+    invariant every end in 0..=visits.size {
+      points_in(earned[..end]) + bonuses_by(program, _rest.entry_list(), end)
+        == visits[..end].sum(visit => receipt_points(program, visits, visit))
+          + bonuses_by(program, attempts.entry_list(), end)
+    }
+
     winner = attempt.won_by else continue
     challenge = program.challenges[id]
     basis = Basis.challenge(id, challenge.title, challenge.goal)
-    earned[winner].push(Award { receipt: visits[winner].receipt, points: challenge.bonus, basis })
+    add_award(edit earned, winner, Award {
+      receipt: visits[winner].receipt,
+      points: challenge.bonus,
+      basis,
+    })
   }
 
   earned
+}
+
+fn add_award(edit earned: List<List<Award>>, position: Size, take award: Award) {
+  claim earned == (old earned).with_item_at(position, (old earned)[position] + [award])
+  claim every end in 0..=earned.size {
+    points_in(earned[..end])
+      == points_in((old earned)[..end]) + if position < end { award.points } else { 0 }
+  }
+
+  earned[position].push(award)
 }
 
 fn base_award(visit: Visit) -> Award {
@@ -47,6 +94,9 @@ fn base_award(visit: Visit) -> Award {
 }
 
 fn tier_award(program: Program, spending: Spending, visit: Visit) -> Award? {
+  claim visit.basket.base_points + (result?.points else 0)
+    == receipt_points(program, spending.visits, visit)
+
   terms = program.terms[try visit.terms_from]
   status_spend = spending.before(visit, terms)
   tier = try terms.tier_for(status_spend)

@@ -3,6 +3,7 @@ import json { Json }
 import ./awards { Award }
 import ./changes
 import ./count { Count }
+import ./due { is_due }
 import ./program { Program }
 import ./records { History }
 import ./standings { Standing }
@@ -28,6 +29,10 @@ pub fn Comparison.of(
   including: History,
   as_of: Moment,
 ) -> Comparison {
+  claim is_due(program, without.until(as_of), result.without.balance)
+  claim is_due(program, including.until(as_of), result.including.balance)
+  claim result.difference == result.including.balance - result.without.balance
+
   var (before, earned_before) = recount(program, without.until(as_of), as_of)
   var (after, earned_after) = recount(program, including.until(as_of), as_of)
 
@@ -48,7 +53,9 @@ pub fn Comparison.of(
 }
 
 fn recount(program: Program, history: History, as_of: Moment) -> (Side, List<List<Award>>) {
-  count = Count.of(program, history, history.returns.values())
+  claim is_due(program, history, result.0.balance)
+
+  count = Count.of_kept_goods(program, history)
   today = program.day_of(as_of)
   side = Side {
     balance: count.points(),

@@ -2,11 +2,13 @@
 part proofs/count
 
 import ./attempts { Attempt }
-import ./awards { Award }
+import ./awards { Award, bonus_by, points_in }
+import ./due { Visits, challenge_points, is_due, points_for }
 import ./goals { is_won }
 import ./program { Program }
 import ./records { History, Line, Return }
 import ./returns { kept_lines }
+import ./sums
 import ./values { Code }
 import ./visits { Visit, are_in_order, are_visits_of }
 
@@ -37,8 +39,17 @@ spec fn Count.knows(self, program: Program, history: History, id: Code) -> Bool 
   attempt.won_by is not none and attempt.is_of(challenge, history.activated_at(id), @visits)
 }
 
+// Whether the awards, up to any visit, are what's due for the visits so far.
+pub spec fn Count.has_right_awards(self, program: Program, history: History) -> Bool {
+  @earned.size == @visits.size and every end in 0..=@visits.size {
+    points_in(@earned[..end]) == points_for(program, history, @visits[..end])
+  }
+}
+
 pub spec fn Count.is_right(self, program: Program, history: History) -> Bool {
-  @has_right_goods(program, history) and every id: Code { @knows(program, history, id) }
+  @has_right_goods(program, history)
+    and @has_right_awards(program, history)
+    and every id: Code { @knows(program, history, id) }
 }
 
 // Counts with only these of the member's returns.
@@ -64,6 +75,16 @@ pub fn Count.of(program: Program, history: History, taken_back: [Return]) -> Cou
   count
 }
 
+// Counts with all of the member's returns.
+pub fn Count.of_kept_goods(program: Program, history: History) -> Count {
+  claim result.is_right(program, history) and result.taken_back == history.returns.values()
+  claim is_due(program, history, points_in(result.earned))
+
+  count = Count.of(program, history, history.returns.values())
+  proof due.shown_by(program, history, Visits { all: count.visits })
+  count
+}
+
 pub fn Count.take_back(edit self, program: Program, history: History, returned: Return) {
   proved require @is_right(program, history)
   claim @taken_back == old @taken_back + [returned] and @is_right(program, history)
@@ -77,7 +98,11 @@ pub fn Count.take_back(edit self, program: Program, history: History, returned: 
   @recount(program, history, in_doubt)
 }
 
-pub fn Count.points(self) -> Int { @earned.sum(awards => awards.sum(award => award.points)) }
+pub fn Count.points(self) -> Int {
+  claim result == points_in(@earned)
+
+  @earned.sum(awards => awards.sum(award => award.points))
+}
 
 // Returns the position of the visit that the goods came from.
 fn Count.remove_goods(edit self, program: Program, history: History, returned: Return) -> Size {
@@ -125,6 +150,7 @@ fn Count.remove_goods(edit self, program: Program, history: History, returned: R
 fn Count.recount(edit self, program: Program, history: History, challenges: [Code]) {
   proved require every id: Code { challenges.has(id) or @knows(program, history, id) }
   claim every id: Code { @knows(program, history, id) }
+  claim @has_right_awards(program, history)
 
   for done, id in challenges {
     invariant every other: Code {
@@ -142,4 +168,12 @@ fn Count.recount(edit self, program: Program, history: History, challenges: [Cod
 
   @wins.retain((_, attempt) => attempt.won_by is not none)
   @earned = awards.earned_by(program, @visits, @wins)
+
+  prove every id: Code { @knows(program, history, id) }
+  prove every end in 0..=@visits.size {
+    points_in(@earned[..end]) == points_for(program, history, @visits[..end])
+  } by {
+    due.later_visits_change_no_tier(program, @visits, end)
+    wins_pay_what_is_due(program, history, self, @visits[..end])
+  }
 }

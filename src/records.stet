@@ -39,6 +39,21 @@ pub fn History.activated_at(self, challenge: Code) -> Instant? { @activations.ge
 
 // Returns the records from `end` or earlier.
 pub fn History.until(self, end: Moment) -> History {
+  claim every id: Code {
+    result.receipts.get(id)
+      == if @receipts.get(id) is some(receipt) and receipt.at <= end { some(receipt) } else { none }
+  }
+
+  claim every id: Code {
+    result.returns.get(id)
+      == if @returns.get(id) is some(back) and back.at <= end { some(back) } else { none }
+  }
+
+  claim every id: Code {
+    result.activations.get(id)
+      == if @activations.get(id) is some(first) and first.at <= end { some(first) } else { none }
+  }
+
   var earlier = copy self
   earlier.receipts.retain((_, receipt) => receipt.at <= end)
   earlier.returns.retain((_, returned) => returned.at <= end)

@@ -4,6 +4,7 @@ import time { Date }
 import ./awards { Award }
 import ./changes { Change }
 import ./count { Count }
+import ./due { is_due }
 import ./ledger { Entry }
 import ./program { Program }
 import ./records { History }
@@ -113,8 +114,10 @@ fn explain_entry(program: Program, history: History, entry: Entry, balance: Int)
 }
 
 pub fn Statement.of(program: Program, all_records: History, as_of: Moment) -> Statement {
+  claim is_due(program, all_records.until(as_of), result.balance)
+
   history = all_records.until(as_of)
-  count = Count.of(program, history, history.returns.values())
+  count = Count.of_kept_goods(program, history)
 
   var timeline = List<TimelineEntry>(), balance = 0
   for entry in ledger.replay(program, history) {

@@ -47,3 +47,24 @@ pub proof fn uncounted_goods_change_nothing(
     cases at == position
   }
 }
+
+pub proof fn won_from_its_winner_on(
+  attempt: Attempt,
+  challenge: Challenge,
+  activated_at: Instant?,
+  visits: [Visit],
+  end: Int,
+) {
+  require attempt.is_of(challenge, activated_at, visits) and 0 <= end <= visits.size
+  claim is_won(challenge, activated_at, visits[..end])
+    == (attempt.won_by is some(winner) and winner < end)
+
+  goals.stays_won(challenge, activated_at, visits, end)
+  if attempt.won_by is some(winner) {
+    if winner < end {
+      goals.stays_won(challenge, activated_at, visits[..end], winner + 1)
+    } else {
+      goals.stays_won(challenge, activated_at, visits[..winner], end)
+    }
+  }
+}

@@ -38,3 +38,48 @@ proof fn others_are_settled(
   prove every at, visit in after.visits { visit.is_within(before.visits[at]) }
   prove visits.has_all_of(before.visits, after.visits)
 }
+
+proof fn wins_pay_what_is_due(program: Program, history: History, count: Count, first: [Visit]) {
+  spec end = first.size
+
+  require first.is_prefix_of(count.visits) and every id: Code { count.knows(program, history, id) }
+
+  spec wins = count.wins.entry_list()
+  spec offers = program.challenges.entry_list()
+  claim wins.sum(win => bonus_by(program, win.key, win.value, first.size))
+    == offers.sum(offer => challenge_points(history, first, offer.key, offer.value))
+
+  prove every id, challenge in program.challenges {
+    challenge_points(history, first, id, challenge)
+      == if count.wins.get(id) is some(attempt) { bonus_by(program, id, attempt, end) } else { 0 }
+  } by {
+    prove count.knows(program, history, id)
+    goals.stays_won(challenge, history.activated_at(id), count.visits, end)
+    if count.wins.get(id) is some(attempt) {
+      attempts.won_from_its_winner_on(
+        attempt,
+        challenge,
+        history.activated_at(id),
+        count.visits,
+        end,
+      )
+    }
+  }
+
+  sums.matched_sum(
+    wins,
+    offers,
+    win => win.key,
+    offer => offer.key,
+    win => bonus_by(program, win.key, win.value, first.size),
+    offer => challenge_points(history, first, offer.key, offer.value),
+  )
+  sums.matched_sum(
+    offers,
+    wins,
+    offer => offer.key,
+    win => win.key,
+    offer => challenge_points(history, first, offer.key, offer.value),
+    win => bonus_by(program, win.key, win.value, first.size),
+  )
+}
