@@ -58,6 +58,17 @@ pub spec fn is_part_of(kept: [Line], bought: [Line]) -> Bool {
   }
 }
 
+// The same, or they have just the same goods once the empty lines are left out.
+pub spec fn is_among(kept: [Line], bought: [Line]) -> Bool {
+  is_part_of(kept, bought)
+    or kept.filter(line => line.quantity > 0) == bought.filter(line => line.quantity > 0)
+}
+
+proof fn empty_lines_count_for_nothing(terms: Terms, lines: [Line], basket: Basket) {
+  require basket.is_of(terms, lines)
+  claim basket.is_of(terms, lines.filter(line => line.quantity > 0))
+}
+
 // Returning goods never makes a receipt count for more, or for less than nothing.
 pub proof fn fewer_goods_never_count_for_more(
   terms: Terms,
@@ -66,15 +77,20 @@ pub proof fn fewer_goods_never_count_for_more(
   before: Basket,
   after: Basket,
 ) {
-  require is_part_of(kept, bought) and before.is_of(terms, bought) and after.is_of(terms, kept)
+  require is_among(kept, bought) and before.is_of(terms, bought) and after.is_of(terms, kept)
 
   claim after.is_within(before)
 
-  prove every at in 0..kept.size {
-    eligible_cents(terms, kept[at]) <= eligible_cents(terms, bought[at])
-  }
+  if is_part_of(kept, bought) {
+    prove every at in 0..kept.size {
+      eligible_cents(terms, kept[at]) <= eligible_cents(terms, bought[at])
+    }
 
-  prove every at in 0..kept.size {
-    exact_parts(terms, kept[at]) <= exact_parts(terms, bought[at])
+    prove every at in 0..kept.size {
+      exact_parts(terms, kept[at]) <= exact_parts(terms, bought[at])
+    }
+  } else {
+    empty_lines_count_for_nothing(terms, kept, after)
+    empty_lines_count_for_nothing(terms, bought, before)
   }
 }

@@ -6,9 +6,11 @@ import ./challenges { Challenge }
 import ./goals { is_won }
 import ./program { Program }
 import ./records { History }
-import ./status { cents_before }
+import ./status { cents_before, cents_toward }
+import ./sums
+import ./terms { Terms }
 import ./values { Code }
-import ./visits { Visit, are_in_order, are_visits_of }
+import ./visits { Visit, are_in_order, are_visits_of, has_all_of }
 
 // A visit's base points, and its tier's bonus on them.
 pub spec fn receipt_points(program: Program, visits: [Visit], visit: Visit) -> Int {

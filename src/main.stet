@@ -10,6 +10,7 @@ import server/http
 import server/members
 import server/saved_state
 import ./accounts
+import ./guarantees  // so that a release proves them
 import ./program_routes
 import ./record_routes
 import ./recount_routes

@@ -37,22 +37,18 @@ pub data History {
 
 pub fn History.activated_at(self, challenge: Code) -> Instant? { @activations.get(challenge)?.at }
 
+pub spec fn History.is_until(self, all: History, end: Moment) -> Bool {
+  every id: Code {
+    (receipt, back, first) = (all.receipts.get(id), all.returns.get(id), all.activations.get(id))
+    @receipts.get(id) == (if receipt?.at is some(at) and at <= end { receipt } else { none })
+      and @returns.get(id) == (if back?.at is some(at) and at <= end { back } else { none })
+      and @activations.get(id) == (if first?.at is some(at) and at <= end { first } else { none })
+  }
+}
+
 // Returns the records from `end` or earlier.
 pub fn History.until(self, end: Moment) -> History {
-  claim every id: Code {
-    result.receipts.get(id)
-      == if @receipts.get(id) is some(receipt) and receipt.at <= end { some(receipt) } else { none }
-  }
-
-  claim every id: Code {
-    result.returns.get(id)
-      == if @returns.get(id) is some(back) and back.at <= end { some(back) } else { none }
-  }
-
-  claim every id: Code {
-    result.activations.get(id)
-      == if @activations.get(id) is some(first) and first.at <= end { some(first) } else { none }
-  }
+  claim result.is_until(self, end)
 
   var earlier = copy self
   earlier.receipts.retain((_, receipt) => receipt.at <= end)
@@ -63,6 +59,12 @@ pub fn History.until(self, end: Moment) -> History {
 
 // The receipt's returns go with it.
 pub fn History.without_receipt(self, id: Code) -> History {
+  claim result.activations == @activations and every other: Code {
+    result.receipts.get(other) == (if other == id { none } else { @receipts.get(other) })
+      and result.returns.get(other)
+        == (if @returns.get(other)?.receipt == id { none } else { @returns.get(other) })
+  }
+
   var rest = copy self
   rest.receipts.retain((other, _) => other != id)
   rest.returns.retain((_, returned) => returned.receipt != id)
@@ -70,6 +72,10 @@ pub fn History.without_receipt(self, id: Code) -> History {
 }
 
 pub fn History.without_return(self, id: Code) -> History {
+  claim result.receipts == @receipts and result.activations == @activations and every other: Code {
+    result.returns.get(other) == if other == id { none } else { @returns.get(other) }
+  }
+
   var rest = copy self
   rest.returns.retain((other, _) => other != id)
   rest

@@ -1,5 +1,8 @@
 // Which returns are possible, and what the member has kept after them.
+part proofs/returns
+
 import ./records { Line, Quantity, Receipt, Return, ReturnedItem }
+import ./sums
 import ./values { Code }
 
 pub type Refusal = before_purchase | no_such_line | more_than_bought
@@ -22,24 +25,6 @@ pub spec fn kept_lines(receipt: Code, lines: [Line], taken_back: [Return]) -> [L
     left = max(lines[at].quantity - units_returned(taken_back, receipt, at + 1), 0)
     Line { ..lines[at], quantity: left }
   })
-}
-
-pub proof fn nothing_returned(receipt: Code, lines: [Line]) {
-  claim kept_lines(receipt, lines, []) == lines
-}
-
-pub proof fn one_more_return(receipt: Code, lines: [Line], earlier: [Return], returned: Return) {
-  spec before = kept_lines(receipt, lines, earlier)
-  spec after = kept_lines(receipt, lines, earlier + [returned])
-  claim if returned.receipt != receipt { after == before }
-  claim if returned.receipt == receipt {
-    every at in 0..lines.size {
-      after[at] == Line {
-        ..before[at],
-        quantity: max(before[at].quantity - units_of(returned.items, at + 1), 0),
-      }
-    }
-  }
 }
 
 // Returns the lines with the items taken off them. A line stays in its place even if none of it is

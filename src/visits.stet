@@ -3,7 +3,7 @@ part proofs/visits
 
 import time { Date }
 import zone { Zone }
-import ./basket { Basket, is_part_of }
+import ./basket { Basket, is_among }
 import ./program { Program }
 import ./records { History, Line, Receipt, Return }
 import ./returns { kept_lines }

@@ -8,7 +8,7 @@ pub proof fn fewer_goods(
   before: Basket,
   after: Basket,
 ) {
-  require is_part_of(kept, bought)
+  require is_among(kept, bought)
   require is_basket_under(program, terms_from, bought, before)
     and is_basket_under(program, terms_from, kept, after)
   claim after.is_within(before)

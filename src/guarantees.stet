@@ -1,0 +1,97 @@
+// What a shopper can rely on, proved of the statements that agents see. None of this runs.
+part proofs/guarantees
+
+import ./basket { Basket, is_part_of }
+import ./due { Visits, is_due, points_for }
+import ./program { Program }
+import ./records { History, Line }
+import ./returns { kept_lines, units_returned }
+import ./statement { Statement }
+import ./values { Code }
+import ./visits { Visit, are_visits_of, has_all_of }
+
+// Whether `plain` is a member who returned nothing, and only ever bought what `history` has kept.
+spec fn never_bought_them(plain: History, history: History) -> Bool {
+  plain.returns.is_empty() and plain.activations == history.activations and every id: Code {
+    kept = kept_from(history, id).filter(line => line.quantity > 0)
+    if plain.receipts.get(id) is some(theirs) {
+      theirs.lines == kept and theirs.at == history.receipts.get(id)?.at
+    } else {
+      kept.is_empty()
+    }
+  }
+}
+
+spec fn kept_from(history: History, id: Code) -> [Line] {
+  receipt = history.receipts.get(id) else return []
+  kept_lines(id, receipt.lines, history.returns.values())
+}
+
+pub proof fn a_return_removes_only_what_its_goods_made_possible(
+  program: Program,
+  history: History,
+  plain: History,
+  as_of: Moment,
+) {
+  require never_bought_them(plain, history)
+    and every _, back in history.returns { back.at <= as_of }
+
+  claim if Statement.of(program, history, as_of) returns mine
+      and Statement.of(program, plain, as_of) returns theirs {
+    mine.balance == theirs.balance
+  }
+
+  spec early = history.until(as_of)
+  spec early_plain = plain.until(as_of)
+  same_goods_as_of(plain, history, early_plain, early, as_of)
+  more_goods_never_earn_less(program, early, early_plain)
+  more_goods_never_earn_less(program, early_plain, early)
+}
+
+pub proof fn a_return_never_gains_points(
+  program: Program,
+  history: History,
+  id: Code,
+  as_of: Moment,
+) {
+  spec rest = history.without_return(id)
+
+  claim if Statement.of(program, rest, as_of) returns before
+      and Statement.of(program, history, as_of) returns after {
+    after.balance <= before.balance
+  }
+
+  fewer_purchases_never_earn_more(program, history.until(as_of), rest.until(as_of))
+}
+
+pub proof fn a_late_receipt_never_costs_points(
+  program: Program,
+  history: History,
+  id: Code,
+  as_of: Moment,
+) {
+  spec rest = history.without_receipt(id)
+
+  claim if Statement.of(program, rest, as_of) returns before
+      and Statement.of(program, history, as_of) returns after {
+    before.balance <= after.balance
+  }
+
+  fewer_purchases_never_earn_more(program, rest.until(as_of), history.until(as_of))
+}
+
+pub proof fn the_order_of_entry_changes_no_balance(
+  program: Program,
+  first: History,
+  second: History,
+  as_of: Moment,
+) {
+  require first == second  // They have the same records, in any order.
+
+  claim if Statement.of(program, first, as_of) returns one
+      and Statement.of(program, second, as_of) returns other {
+    one.balance == other.balance
+  }
+
+  same_records_earn_the_same(program, first, second, first.until(as_of), second.until(as_of), as_of)
+}

@@ -1,0 +1,177 @@
+part of guarantees
+
+// Whether `less` has kept nothing that `more` hasn't, and activated the same offers.
+spec fn has_goods_of(more: History, less: History) -> Bool {
+  (every id: Code { less.activations.get(id) == more.activations.get(id) })
+    and every id, receipt in less.receipts {
+      if more.receipts.get(id) is some(other) {
+        other.at == receipt.at and basket.is_among(kept_from(less, id), kept_from(more, id))
+      } else {
+        every line in kept_from(less, id) { line.quantity == 0 }
+      }
+    }
+}
+
+spec fn earns_no_more(program: Program, less: History, more: History) -> Bool {
+  every few: Int {
+    every many: Int {
+      if is_due(program, less, few) and is_due(program, more, many) { few <= many }
+    }
+  }
+}
+
+proof fn more_goods_never_earn_less(program: Program, less: History, more: History) {
+  require has_goods_of(more, less)
+  claim earns_no_more(program, less, more)
+
+  prove every fewer: Visits {
+    every others: Visits {
+      if are_visits_of(program, less, less.returns.values(), fewer.all)
+          and are_visits_of(program, more, more.returns.values(), others.all) {
+        points_for(program, less, fewer.all) <= points_for(program, more, others.all)
+      }
+    }
+  } by {
+    visits_are_within(program, less, more, fewer.all, others.all)
+    due.more_visits_earn_no_less(program, less, more, fewer.all, others.all)
+  }
+}
+
+proof fn visits_are_within(
+  program: Program,
+  less: History,
+  more: History,
+  few: [Visit],
+  many: [Visit],
+) {
+  require has_goods_of(more, less)
+  require are_visits_of(program, less, less.returns.values(), few)
+    and are_visits_of(program, more, more.returns.values(), many)
+  claim has_all_of(many, few)
+
+  visits.none_is_negative(program, more, more.returns.values(), many)
+  prove every visit in few {
+    (visit.basket.spend == 0 and visit.basket.base_points == 0)
+      or any other in many { visit.is_within(other) }
+  } by {
+    spec id = visit.receipt
+    if many.first_where(other => other.receipt == id) is some(other) {
+      prove visit.terms_from == other.terms_from
+      visits.fewer_goods(
+        program,
+        visit.terms_from,
+        kept_from(more, id),
+        kept_from(less, id),
+        other.basket,
+        visit.basket,
+      )
+      prove visit.is_within(other)
+    } else {
+      prove not more.receipts.has(id)
+      visits.fewer_goods(
+        program,
+        visit.terms_from,
+        [],
+        kept_from(less, id),
+        Basket {},
+        visit.basket,
+      )
+    }
+  }
+}
+
+// `less` may lack some of the receipts that `more` has, and have more returns from the rest.
+proof fn fewer_purchases_never_earn_more(program: Program, less: History, more: History) {
+  require every id: Code { less.activations.get(id) == more.activations.get(id) }
+  require every id, receipt in less.receipts { more.receipts.get(id) == receipt }
+  require every id, back in more.returns {
+    less.returns.get(id) == back or not less.receipts.has(back.receipt)
+  }
+
+  claim earns_no_more(program, less, more)
+
+  prove every id, receipt in less.receipts {
+    is_part_of(kept_from(less, id), kept_from(more, id))
+  } by {
+    prove every line in 1..=receipt.lines.size {
+      units_returned(more.returns.values(), id, line)
+        <= units_returned(less.returns.values(), id, line)
+    } by {
+      returns.more_returns_take_no_less(more.returns, less.returns, id, line)
+    }
+  }
+
+  more_goods_never_earn_less(program, less, more)
+}
+
+proof fn same_goods_as_of(
+  plain: History,
+  history: History,
+  early_plain: History,
+  early: History,
+  as_of: Moment,
+) {
+  require never_bought_them(plain, history)
+    and every _, back in history.returns { back.at <= as_of }
+  require early_plain.is_until(plain, as_of) and early.is_until(history, as_of)
+  claim has_goods_of(early_plain, early) and has_goods_of(early, early_plain)
+
+  prove early_plain.returns.is_empty()
+  prove every id, receipt in early.receipts { kept_from(early, id) == kept_from(history, id) } by {
+    prove every line in 1..=receipt.lines.size {
+      units_returned(early.returns.values(), id, line)
+        == units_returned(history.returns.values(), id, line)
+    } by {
+      returns.more_returns_take_no_less(early.returns, history.returns, id, line)
+      returns.more_returns_take_no_less(history.returns, early.returns, id, line)
+    }
+  }
+
+  prove every id, receipt in early_plain.receipts {
+    kept_from(early_plain, id) == receipt.lines
+  } by {
+    returns.nothing_returned(id, receipt.lines)
+  }
+
+  prove every id: Code { early.activations.get(id) == early_plain.activations.get(id) }
+  prove every id, theirs in early_plain.receipts {
+    early.receipts.get(id)?.at == theirs.at
+      and kept_from(early_plain, id) == kept_from(early, id).filter(line => line.quantity > 0)
+  }
+
+  prove every id, _ in early_plain.receipts {
+    basket.is_among(kept_from(early_plain, id), kept_from(early, id))
+      and basket.is_among(kept_from(early, id), kept_from(early_plain, id))
+  }
+
+  prove every id, _ in early.receipts {
+    if not early_plain.receipts.has(id) {
+      kept_from(early, id).filter(line => line.quantity > 0).is_empty()
+    }
+  }
+}
+
+proof fn same_records_earn_the_same(
+  program: Program,
+  first: History,
+  second: History,
+  early_first: History,
+  early_second: History,
+  as_of: Moment,
+) {
+  require first == second
+    and early_first.is_until(first, as_of)
+    and early_second.is_until(second, as_of)
+  claim earns_no_more(program, early_first, early_second)
+    and earns_no_more(program, early_second, early_first)
+
+  prove every id: Code { first.returns.get(id) == second.returns.get(id) }
+  prove every id: Code { first.receipts.get(id) == second.receipts.get(id) }
+  prove every id: Code { early_first.returns.get(id) == early_second.returns.get(id) }
+  prove every id: Code {
+    early_first.receipts.get(id) == early_second.receipts.get(id)
+  }
+
+  fewer_purchases_never_earn_more(program, early_first, early_second)
+  fewer_purchases_never_earn_more(program, early_second, early_first)
+}
