@@ -17,6 +17,29 @@ pub type Basis =
 // `receipt` is the one that earned it.
 pub data Award { receipt: Code, points: Int, basis: Basis }
 
+// What makes an award in one count the same award in another. A challenge that's won by another
+// receipt is still the same bonus.
+pub type Source = purchase(receipt: Code) | tier_bonus(receipt: Code) | challenge(id: Code)
+
+pub fn source_of(award: Award) -> Source {
+  match award.basis {
+    :purchase(_) => :purchase(award.receipt)
+    :tier_bonus(_, _, _) => :tier_bonus(award.receipt)
+    :challenge(id, _, _) => :challenge(id)
+  }
+}
+
+// Whether nothing is awarded twice.
+pub spec fn has_no_repeats(earned: [List<Award>]) -> Bool {
+  every at in 0..earned.size {
+    earned[at].all_distinct(award => source_of(award)) and every earlier in 0..at {
+      every award in earned[at] {
+        every other in earned[earlier] { source_of(award) != source_of(other) }
+      }
+    }
+  }
+}
+
 pub spec fn points_in(earned: [List<Award>]) -> Int {
   earned.sum(awards => awards.sum(award => award.points))
 }
@@ -37,8 +60,8 @@ pub fn earned_by(
   visits: [Visit],
   attempts: Map<Code, Attempt>,
 ) -> List<List<Award>> {
-  proved require are_in_order(visits)
-  claim result.size == visits.size
+  proved require are_in_order(visits) and visits.all_distinct(visit => visit.receipt)
+  claim result.size == visits.size and has_no_repeats(result)
   claim every end in 0..=visits.size {
     points_in(result[..end])
       == visits[..end].sum(visit => receipt_points(program, visits, visit))
@@ -50,6 +73,12 @@ pub fn earned_by(
   for position, visit in visits {
     invariant earned.size == position
     invariant every at in 0..position {
+      earned[at].all_distinct(award => source_of(award)) and every award in earned[at] {
+        award.receipt == visits[at].receipt and award.basis is not :challenge(_, _, _)
+      }
+    }
+
+    invariant every at in 0..position {
       earned[at].sum(award => award.points) == receipt_points(program, visits, visits[at])
     }
 
@@ -58,7 +87,13 @@ pub fn earned_by(
   }
 
   for id, attempt in attempts {
-    invariant earned.size == visits.size
+    invariant earned.size == visits.size and has_no_repeats(earned)
+    invariant every awards in earned {
+      every award in awards {
+        if award.basis is :challenge(paid, _, _) { not _rest.has(paid) }
+      }
+    }
+
     invariant every end in 0..=visits.size {
       points_in(earned[..end]) + bonuses_by(program, _rest.entry_list(), end)
         == visits[..end].sum(visit => receipt_points(program, visits, visit))
@@ -79,6 +114,11 @@ pub fn earned_by(
 }
 
 fn add_award(edit earned: List<List<Award>>, position: Size, take award: Award) {
+  proved require has_no_repeats(earned) and every awards in earned {
+    every other in awards { source_of(other) != source_of(award) }
+  }
+
+  claim has_no_repeats(earned)
   claim earned == (old earned).with_item_at(position, (old earned)[position] + [award])
   claim every end in 0..=earned.size {
     points_in(earned[..end])
@@ -94,6 +134,7 @@ fn base_award(visit: Visit) -> Award {
 }
 
 fn tier_award(program: Program, spending: Spending, visit: Visit) -> Award? {
+  claim if result is some(award) { source_of(award) == :tier_bonus(visit.receipt) }
   claim visit.basket.base_points + (result?.points else 0)
     == receipt_points(program, spending.visits, visit)
 

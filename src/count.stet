@@ -2,7 +2,7 @@
 part proofs/count
 
 import ./attempts { Attempt }
-import ./awards { Award, bonus_by, points_in }
+import ./awards { Award, bonus_by, has_no_repeats, points_in }
 import ./due { Visits, challenge_points, is_due, points_for }
 import ./goals { is_won }
 import ./program { Program }
@@ -41,7 +41,7 @@ spec fn Count.knows(self, program: Program, history: History, id: Code) -> Bool 
 
 // Whether the awards, up to any visit, are what's due for the visits so far.
 pub spec fn Count.has_right_awards(self, program: Program, history: History) -> Bool {
-  @earned.size == @visits.size and every end in 0..=@visits.size {
+  @earned.size == @visits.size and has_no_repeats(@earned) and every end in 0..=@visits.size {
     points_in(@earned[..end]) == points_for(program, history, @visits[..end])
   }
 }
@@ -148,6 +148,7 @@ fn Count.remove_goods(edit self, program: Program, history: History, returned: R
 
 // Tries these challenges again, and then works out every award.
 fn Count.recount(edit self, program: Program, history: History, challenges: [Code]) {
+  proved require @has_right_goods(program, history)
   proved require every id: Code { challenges.has(id) or @knows(program, history, id) }
   claim every id: Code { @knows(program, history, id) }
   claim @has_right_awards(program, history)
