@@ -7,7 +7,7 @@ pub type Change = gained(Award) | lost(Award) | resized(before: Award, after: Aw
 
 pub spec fn net_points(changes: [Change]) -> Int { changes.sum(change => worth(change)) }
 
-spec fn worth(change: Change) -> Int {
+pub spec fn worth(change: Change) -> Int {
   match change {
     :gained(award) => award.points
     :lost(award) => -award.points

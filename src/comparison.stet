@@ -1,6 +1,6 @@
 // A member's points with and without a disputed receipt or return.
 import json { Json }
-import ./awards { Award }
+import ./awards { Award, has_no_repeats, points_in }
 import ./changes
 import ./count { Count }
 import ./due { is_due }
@@ -32,6 +32,7 @@ pub fn Comparison.of(
   claim is_due(program, without.until(as_of), result.without.balance)
   claim is_due(program, including.until(as_of), result.including.balance)
   claim result.difference == result.including.balance - result.without.balance
+  claim result.difference == result.changes.sum(change => change.points)
 
   var (before, earned_before) = recount(program, without.until(as_of), as_of)
   var (after, earned_after) = recount(program, including.until(as_of), as_of)
@@ -54,6 +55,7 @@ pub fn Comparison.of(
 
 fn recount(program: Program, history: History, as_of: Moment) -> (Side, List<List<Award>>) {
   claim is_due(program, history, result.0.balance)
+  claim result.0.balance == points_in(result.1) and has_no_repeats(result.1)
 
   count = Count.of_kept_goods(program, history)
   today = program.day_of(as_of)

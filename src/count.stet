@@ -88,12 +88,15 @@ pub fn Count.of_kept_goods(program: Program, history: History) -> Count {
 pub fn Count.take_back(edit self, program: Program, history: History, returned: Return) {
   proved require @is_right(program, history)
   claim @taken_back == old @taken_back + [returned] and @is_right(program, history)
+  claim @visits.size == (old @visits).size
+    and every at, visit in @visits { visit.is_within((old @visits)[at]) }
 
   position = @remove_goods(program, history, returned)
 
   // Fewer goods can't win anything new, so the only challenges to try again are those that this
   // visit helped to win. Trying them all would take minutes for the largest members.
   in_doubt = @wins.keys().filter(id => @wins[id].counted.has(position))
+  proof visits.none_is_negative(program, history, old @taken_back, old @visits)
   proof others_are_settled(program, history, old self, self, position, in_doubt)
   @recount(program, history, in_doubt)
 }

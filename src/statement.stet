@@ -5,7 +5,7 @@ import ./awards { Award }
 import ./changes { Change }
 import ./count { Count }
 import ./due { is_due }
-import ./ledger { Entry }
+import ./ledger { Entry, worth }
 import ./program { Program }
 import ./records { History }
 import ./standings { Standing }
@@ -75,6 +75,8 @@ pub type AwardKind = purchase | tier_bonus | challenge
 pub data Explanation { kind: AwardKind, challenge: Code?, receipt: Code, points: Int, why: Text }
 
 fn explain_award(award: Award) -> Explanation {
+  claim result.points == award.points
+
   (kind, challenge): (AwardKind, Code?) = match award.basis {
     :purchase(_) => (:purchase, none)
     :tier_bonus(_, _, _) => (:tier_bonus, none)
@@ -86,6 +88,8 @@ fn explain_award(award: Award) -> Explanation {
 }
 
 pub fn explain_change(change: Change) -> Explanation {
+  claim result.points == changes.worth(change)
+
   award = match change {
     :gained(award) | :lost(award) | :resized(_, award) => award
   }
@@ -93,7 +97,14 @@ pub fn explain_change(change: Change) -> Explanation {
   Explanation { ..explain_award(award), points: change.points(), why: wording.change(change) }
 }
 
+spec fn TimelineEntry.is_for(self, entry: Entry) -> Bool {
+  @points == worth(entry) == @awards.sum(award => award.points)
+    and (@record is :goods_returned) == (entry.event is :goods_returned(_, _))
+}
+
 fn explain_entry(program: Program, history: History, entry: Entry, balance: Int) -> TimelineEntry {
+  claim result.is_for(entry) and result.balance == balance
+
   (at, points) = (entry.at, entry.points())
   match entry.event {
     :activation(id) => {
@@ -116,11 +127,30 @@ fn explain_entry(program: Program, history: History, entry: Entry, balance: Int)
 pub fn Statement.of(program: Program, all_records: History, as_of: Moment) -> Statement {
   claim is_due(program, all_records.until(as_of), result.balance)
 
+  // The explained awards add up to each balance along the way, which is the replay's.
+  claim result.balance == result.timeline.sum(entry => entry.points)
+  claim every at, entry in result.timeline {
+    entry.points == entry.awards.sum(award => award.points)
+      and entry.balance == result.timeline[..at + 1].sum(earlier => earlier.points)
+      and (entry.record is not :goods_returned or entry.points <= 0)
+  }
+
+  claim if ledger.replay(program, all_records.until(as_of)) returns entries {
+    result.timeline.map(entry => entry.points) == entries.map(entry => worth(entry))
+  }
+
   history = all_records.until(as_of)
   count = Count.of_kept_goods(program, history)
 
   var timeline = List<TimelineEntry>(), balance = 0
-  for entry in ledger.replay(program, history) {
+  entries = ledger.replay(program, history)
+  for done, entry in entries {
+    invariant timeline.size == done and balance == timeline.sum(shown => shown.points)
+    invariant every at, shown in timeline {
+      shown.is_for(entries[at])
+        and shown.balance == timeline[..at + 1].sum(earlier => earlier.points)
+    }
+
     balance += entry.points()
     timeline.push(explain_entry(program, history, entry, balance))
   }

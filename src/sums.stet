@@ -1,4 +1,4 @@
-// A fact about sums, for proofs.
+// Facts about sums and lists, for proofs.
 
 // A sum is no more than another if each item that adds to it has a match there that's no smaller.
 // The items' keys differ, so no two share a match.
@@ -30,4 +30,25 @@ pub proof fn matched_sum<A: Exact, B: Exact, K: Exact + Equal>(
       matched_sum(rest, many, key, its_key, amount, its_amount)
     }
   }
+}
+
+pub proof fn reordered_parts<T: Exact, U: Exact + Equal>(
+  items: [T],
+  reordered: [T],
+  part: fn(T) -> [U],
+) {
+  require is_permutation(items, reordered)
+  claim is_permutation(items.flat_map(part), reordered.flat_map(part))
+
+  prove every piece in items.flat_map(part) + reordered.flat_map(part) {
+    items.flat_map(part).count_of(piece) == reordered.flat_map(part).count_of(piece)
+  } by {
+    count_in_parts(items, part, piece)
+    count_in_parts(reordered, part, piece)
+    permutation_sum(items, reordered, item => part(item).count_of(piece))
+  }
+}
+
+proof fn count_in_parts<T: Exact, U: Exact + Equal>(items: [T], part: fn(T) -> [U], piece: U) {
+  claim items.flat_map(part).count_of(piece) == items.sum(item => part(item).count_of(piece))
 }

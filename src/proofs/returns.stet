@@ -36,3 +36,8 @@ pub proof fn more_returns_take_no_less(
     entry => if entry.value.receipt == receipt { units_of(entry.value.items, line) } else { 0 },
   )
 }
+
+pub proof fn in_any_order(receipt: Code, lines: [Line], taken_back: [Return], reordered: [Return]) {
+  require is_permutation(taken_back, reordered)
+  claim kept_lines(receipt, lines, taken_back) == kept_lines(receipt, lines, reordered)
+}
