@@ -50,7 +50,11 @@ pub fn week_of(day: Date) -> Int {
   (day.day_number() + 3).floor_div(7)
 }
 
-pub fn monday_of(week: Int) -> Date { Date.from_day_number(week * 7 - 3) }
+pub fn monday_of(week: Int) -> Date {
+  claim week_of(result) == week and result.weekday() == 1
+
+  Date.from_day_number(week * 7 - 3)
+}
 
 pub fn Challenge.runs_on(self, day: Date) -> Bool { @from <= day <= @through }
 

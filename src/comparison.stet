@@ -23,14 +23,19 @@ pub Comparison is Json { including as "with" }
 // `challenges` has only those in which the record changes how far the member has got.
 pub data Side { balance: Int, status: Status?, challenges: List<Standing> }
 
+spec fn Side.is_of(self, program: Program, history: History, as_of: Moment) -> Bool {
+  is_due(program, history, @balance)
+    and statement.shows_progress(program, history, program.day_of(as_of), @status, @challenges)
+}
+
 pub fn Comparison.of(
   program: Program,
   without: History,
   including: History,
   as_of: Moment,
 ) -> Comparison {
-  claim is_due(program, without.until(as_of), result.without.balance)
-  claim is_due(program, including.until(as_of), result.including.balance)
+  claim result.without.is_of(program, without.until(as_of), as_of)
+  claim result.including.is_of(program, including.until(as_of), as_of)
   claim result.difference == result.including.balance - result.without.balance
   claim result.difference == result.changes.sum(change => change.points)
 
@@ -54,7 +59,7 @@ pub fn Comparison.of(
 }
 
 fn recount(program: Program, history: History, as_of: Moment) -> (Side, List<List<Award>>) {
-  claim is_due(program, history, result.0.balance)
+  claim result.0.is_of(program, history, as_of)
   claim result.0.balance == points_in(result.1) and has_no_repeats(result.1)
 
   count = Count.of_kept_goods(program, history)

@@ -30,19 +30,39 @@ spec fn Status.is_for(self, terms: Terms, cents: Int) -> Bool {
   @spend.units == cents
     and (any held: Tier? { terms.is_highest(held, cents) and @tier == held?.name })
     and any next: Tier? {
-      terms.is_next(next, cents)
-        and @next_tier == next?.name
-        and @short_by?.units == next.map(tier => tier.spend.units - cents)
+      terms.is_next(next, cents) and @next_tier == next?.name and match next {
+        some(tier) => @short_by is some(gap) and gap.units + cents == tier.spend.units
+        none => @short_by is none
+      }
     }
+}
+
+spec fn is_status_on(program: Program, visits: [Visit], today: Date, shown: Status?) -> Bool {
+  status = shown else return program.is_in_force(none, today)
+  any from, terms in program.terms {
+    program.is_in_force(from, today) and status.is_for(terms, recent_cents(visits, today, terms))
+  }
+}
+
+// Whether the status and these standings are those of the goods that the member kept.
+pub spec fn shows_progress(
+  program: Program,
+  history: History,
+  today: Date,
+  status: Status?,
+  challenges: [Standing],
+) -> Bool {
+  any count: Count {
+    count.is_right(program, history)
+      and count.taken_back == history.returns.values()
+      and is_status_on(program, count.visits, today, status)
+      and every shown in challenges { shown.is_right(program, history, count, today) }
+  }
 }
 
 pub fn status_on(program: Program, visits: [Visit], today: Date) -> Status? {
   proved require are_in_order(visits)
-  claim match program.start_of_terms_on(today) {
-    none => result is none
-    some(from) => result is some(status)
-      and status.is_for(program.terms[from], recent_cents(visits, today, program.terms[from]))
-  }
+  claim is_status_on(program, visits, today, result)
 
   terms = program.terms[try program.start_of_terms_on(today)]
   spend = Spending.of(visits).on(today, terms)
@@ -137,6 +157,18 @@ pub fn Statement.of(program: Program, all_records: History, as_of: Moment) -> St
 
   claim if ledger.replay(program, all_records.until(as_of)) returns entries {
     result.timeline.map(entry => entry.points) == entries.map(entry => worth(entry))
+  }
+
+  claim shows_progress(
+    program,
+    all_records.until(as_of),
+    program.day_of(as_of),
+    result.status,
+    result.challenges,
+  )
+  claim every id, challenge in program.challenges {
+    result.challenges.any(shown => shown.challenge == id)
+      == (challenge.from <= program.day_of(as_of))
   }
 
   history = all_records.until(as_of)

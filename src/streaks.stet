@@ -1,7 +1,41 @@
 // How near a member is to a streak. Their longest run would be a poor guide, since someone who
 // missed the second of four weeks has a run of two, but is only one receipt short.
+part proofs/streaks
+
 import time { Date }
 import ./challenges { Challenge, monday_of, week_of }
+import ./goals
+
+// The weeks that lack a visit, of the `length` from `start`.
+pub spec fn gaps_from(start: Int, length: Int, shopped: [Int]) -> [Int] {
+  range_list(start, start + length).filter(week => not shopped.has(week))
+}
+
+spec fn can_be_filled(gaps: [Int], challenge: Challenge, today: Date) -> Bool {
+  today <= challenge.through and every week in gaps { week >= week_of(today) }
+}
+
+spec fn is_no_worse(gaps: [Int], others: [Int], challenge: Challenge, today: Date) -> Bool {
+  (in_time, others_in_time) =
+    (can_be_filled(gaps, challenge, today), can_be_filled(others, challenge, today))
+  if in_time == others_in_time { gaps.size <= others.size } else { in_time }
+}
+
+// Whether filling these gaps would complete a run within the challenge's dates, and no run is
+// nearer.
+pub spec fn are_best_gaps(
+  gaps: [Int],
+  challenge: Challenge,
+  length: Int,
+  shopped: [Int],
+  today: Date,
+) -> Bool {
+  (first, end) = (week_of(challenge.from), week_of(challenge.through) - length + 2)
+  (any start in first..end { gaps == gaps_from(start, length, shopped) })
+    and every start in first..end {
+      is_no_worse(gaps, gaps_from(start, length, shopped), challenge, today)
+    }
+}
 
 // Returns the Mondays of the weeks that lack a visit, in the `length` weeks running that lack
 // fewest. While the challenge is open, weeks that the member can still complete come first.
@@ -11,20 +45,46 @@ pub fn weeks_needed(
   days_shopped: [Date],
   today: Date,
 ) -> List<Date> {
+  proved require challenge.goal is :weeks_running(weeks) and weeks == length
+  proved require challenge.from <= today and every day in days_shopped { challenge.from <= day }
+  claim are_best_gaps(result.map(week_of), challenge, length, days_shopped.map(week_of), today)
+  claim every day in result { day.weekday() == 1 }
+
   shopped = Set.of(days_shopped.map(week_of))
   this_week = week_of(today)
   last_start = week_of(challenge.through) - length + 1
 
   // Any other run of weeks could begin later, or this week, and be no worse.
-  choices = (shopped.keys() + [this_week]).map(week => {
-    start = min(week, last_start)
-    List.filled_by(length, offset => start + offset).filter(each_week => not shopped.has(each_week))
-  })
+  starts = (shopped.keys() + [this_week]).map(week => min(week, last_start))
+  choices = starts.map(start => weeks_missing(start, length, shopped))
 
   best = choices.min_by(gaps => {
     is_too_late = today > challenge.through or gaps.any(week => week < this_week)
     (is_too_late, gaps.size)
   }) else panic("this week is a choice")
 
-  best.map(monday_of)
+  spec weeks = days_shopped.map(week_of)
+  prove every at, start in starts { choices[at] == gaps_from(start, length, weeks) }
+  prove every start in starts { week_of(challenge.from) <= start <= last_start }
+  prove any start in starts { best == gaps_from(start, length, weeks) }
+  prove every start in starts {
+    is_no_worse(best, gaps_from(start, length, weeks), challenge, today)
+  }
+
+  prove every week in weeks + [this_week] { starts.has(min(week, last_start)) }
+  prove every start in week_of(challenge.from)..last_start + 1 {
+    is_no_worse(best, gaps_from(start, length, weeks), challenge, today)
+  } by {
+    no_other_run_is_better(best, challenge, length, weeks, today, start)
+  }
+
+  mondays = best.map(monday_of)
+  prove mondays.map(week_of) == best
+  mondays
+}
+
+fn weeks_missing(start: Int, length: Int, shopped: Set<Int>) -> List<Int> {
+  claim result == range_list(start, start + length).filter(week => not shopped.has(week))
+
+  List.filled_by(length, offset => start + offset).filter(week => not shopped.has(week))
 }

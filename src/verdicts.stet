@@ -3,6 +3,7 @@ import time { Date }
 import ./attempts { Attempt }
 import ./challenges { Challenge }
 import ./count { Count }
+import ./goals { is_reached, is_won }
 import ./values { Code, Instant }
 import ./visits { Visit }
 import ./wording
@@ -62,6 +63,25 @@ pub fn of_receipts(
 
 pub type Condition = activated_in_time | nothing_returned
 
+pub spec fn fewest_conditions(
+  challenge: Challenge,
+  activated_at: Instant?,
+  kept: [Visit],
+  as_bought: [Visit],
+) -> [Condition] {
+  if is_won_if_activated(challenge, kept) { return [:activated_in_time] }
+  if is_won(challenge, activated_at, as_bought) { return [:nothing_returned] }
+  if is_won_if_activated(challenge, as_bought) {
+    [:activated_in_time, :nothing_returned]
+  } else {
+    []
+  }
+}
+
+spec fn is_won_if_activated(challenge: Challenge, visits: [Visit]) -> Bool {
+  is_reached(challenge.goal, visits.filter(visit => goals.qualifies(challenge, visit.at, visit)))
+}
+
 // For a challenge that wasn't won, returns the fewest conditions that together would have won it.
 // The list is empty if none would.
 pub fn would_have_won_if(
@@ -69,6 +89,8 @@ pub fn would_have_won_if(
   activated_at: Instant?,
   count: Count,
 ) -> List<Condition> {
+  claim result == fewest_conditions(challenge, activated_at, count.visits, count.as_bought)
+
   open_to_all = Challenge { ..challenge, needs_activation: false }
   if Attempt.of(open_to_all, none, count.visits).won_by is not none { return [:activated_in_time] }
 
