@@ -51,11 +51,20 @@ pub fn kept_after(lines: [Line], items: [ReturnedItem]) -> List<Line> {
   kept
 }
 
+pub spec fn are_possible(receipt: Receipt, taken_back: [Return]) -> Bool {
+  items = taken_back.flat_map(back => back.items)
+  (every back in taken_back { receipt.at <= back.at })
+    and (every item in items { item.line <= receipt.lines.size })
+    and every at, line in receipt.lines { units_of(items, at + 1) <= line.quantity }
+}
+
 // Says why a receipt can't have all of these returns. Their order makes no difference to whether it
 // can.
-pub fn refusal(receipt: Receipt, returns: [Return]) -> Refusal? {
-  if returns.any(returned => returned.at < receipt.at) { return :before_purchase }
-  _ = kept_after(receipt.lines, returns.flat_map(returned => returned.items)) catch why {
+pub fn refusal(receipt: Receipt, taken_back: [Return]) -> Refusal? {
+  claim (result is none) == are_possible(receipt, taken_back)
+
+  if taken_back.any(returned => returned.at < receipt.at) { return :before_purchase }
+  _ = kept_after(receipt.lines, taken_back.flat_map(returned => returned.items)) catch why {
     return why
   }
 

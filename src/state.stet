@@ -57,6 +57,10 @@ pub State is store.Tables
 pub const database = saved_state.Database<State>.new()
 
 pub fn State.program(self) -> Program {
+  claim result.time_zone == @time_zone
+  claim every from: Date { result.terms.get(from) == @terms.row(from) }
+  claim every id: Code { result.challenges.get(id) == @challenges.row(id) }
+
   Program {
     time_zone: @time_zone,
     terms: @terms.all().to_map(),
@@ -65,17 +69,48 @@ pub fn State.program(self) -> Program {
 }
 
 pub fn State.history_of(self, member: Code) -> History {
-  var history = History {}
-  for row in @receipts.all().under(member) { history.receipts[row.key().1] = row.value().record }
-  for row in @returns.all().under(member) { history.returns[row.key().1] = row.value().record }
-  for row in @activations.all().under(member) {
-    history.activations[row.key().1] = row.value().record
+  // A recount has all of this member's records, and nobody else's.
+  claim every id: Code {
+    result.receipts.get(id) == @receipts.row((member, id))?.record
   }
 
-  history
+  claim every id: Code { result.returns.get(id) == @returns.row((member, id))?.record }
+  claim every id: Code {
+    result.activations.get(id) == @activations.row((member, id))?.record
+  }
+
+  History {
+    receipts: by_id(member, @receipts.all().under(member).to_map()),
+    returns: by_id(member, @returns.all().under(member).to_map()),
+    activations: by_id(member, @activations.all().under(member).to_map()),
+  }
+}
+
+fn by_id<T: Copy + Owned + Equal>(member: Code, rows: Map<RecordKey, Entered<T>>) -> Map<Code, T> {
+  proved require every key, _ in rows { key.0 == member }
+  claim every id: Code { result.get(id) == rows.get((member, id))?.record }
+
+  var records = Map<Code, T>()
+  for (_, id), row in rows {
+    invariant every other: Code {
+      records.get(other)
+        == if _rest.has((member, other)) { none } else { rows.get((member, other))?.record }
+    }
+
+    records[id] = row.record
+  }
+
+  records
 }
 
 pub fn State.returns_of(self, member: Code, receipt: Code) -> List<Return> {
+  claim every returned in result { returned.receipt == receipt }
+  claim every id: Code {
+    if @returns.row((member, id)) is some(row) and row.record.receipt == receipt {
+      result.has(row.record)
+    }
+  }
+
   @returns.all().under(member).values().filter_map(row => {
     if row.record.receipt == receipt { some(row.record) } else { none }
   })
