@@ -1,4 +1,9 @@
-import server/scenarios { TestClient }
+import json
+import random
+import server/scenarios { TestClient, kill, start }
+import ./model { balance_at, never_had }
+import ./random_members { any_member }
+import ./samples { code }
 import ./scenes { activation, challenge, hire, receipt, returned, with_server }
 
 with scenarios
@@ -201,5 +206,62 @@ test "a return's comparison leaves out a bonus that has since been won again" {
     submit(manager, "b", "01-07", ["dairy 1"])
     expect manager.get(path).int_at("difference") == -4
     expect manager.get("/members/ann/receipts/a/comparison").int_at("difference") == 510
+  })
+}
+
+// Submits the records in a random order, except that a return has to follow its receipt.
+fn submit_all(agent: TestClient, member: Str, history: History, seed: u64) {
+  var first = history.receipts.map((id, sent) => ("receipts/{id}", json.encode(sent)))
+    + history.activations.map((id, sent) => ("activations/{id}", json.encode(sent)))
+  var last = history.returns.map((id, sent) => ("returns/{id}", json.encode(sent)))
+  var rng = random.new(seed)
+  rng.shuffle(edit first)
+  rng.shuffle(edit last)
+  for (path, body) in first + last {
+    expect agent.put("/members/{member}/{path}", body).status() == 201
+  }
+}
+
+test "the routes recount a random member's own saved records" (seed: u64) {
+  set_time_limit(120s)
+  member = any_member(seed)
+  (program, as_of) = (member.program, member.midway)
+  var history = copy member.history
+  history.activations.retain((id, _) => program.challenges.has(id))
+  if history.receipts.is_empty() { return }
+
+  with_server(() => {
+    manager = hire("meg", "manager")
+    zone = json.object().put("name", program.time_zone).finish()
+    expect manager.put("/program/time-zone", zone).status() == 200
+    for from, terms in program.terms {
+      expect manager.put("/program/terms/{from}", json.encode(terms)).status() == 201
+    }
+
+    for id, offered in program.challenges {
+      expect manager.put("/program/challenges/{id}", json.encode(offered)).status() == 201
+    }
+
+    // These members' rows are on either side of Ann's.
+    for other in ["an", "ann-2"] {
+      receipts = Map.of(history.receipts.keys(), id => (code("{other}-{id}"), history.receipts[id]))
+      submit_all(manager, other, History { receipts }, seed)
+    }
+
+    submit_all(manager, "ann", history, seed)
+    kill()
+    start([])
+
+    shown = manager.get("/members/ann/statement?as_of={as_of}")
+    expect shown.int_at("balance") == balance_at(program, history, as_of)
+    expect shown.body == json.encode(Statement.of(program, history, as_of))
+
+    for id in history.receipts.keys() + history.returns.keys() {
+      kind = if history.receipts.has(id) { "receipts" } else { "returns" }
+      compared = manager.get("/members/ann/{kind}/{id}/comparison?as_of={as_of}")
+      expect compared.int_at("without.balance")
+        == balance_at(program, never_had(history, id), as_of)
+      expect compared.int_at("with.balance") == shown.int_at("balance")
+    }
   })
 }
