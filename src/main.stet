@@ -17,6 +17,13 @@ import ./recount_routes
 import ./state { database, Role }
 
 fn add_routes(edit router: http.Router<Text>) {
+  // Only staff see anyone's shopping.
+  claim before http.Router.adds(_, route, _) {
+    route.entry is :credential | :staff
+      or route.text == "POST /login"
+      or route.text == "GET /healthz"
+  }
+
   accounts.add_routes(edit router)
   program_routes.add_routes(edit router)
   record_routes.add_routes(edit router)

@@ -1,7 +1,8 @@
 // These tests find each route by themselves, including any that's added later.
 import server/access_test { Customer }
 import server/request_search
-import server/scenarios
+import server/scenarios { anonymous }
+import server/two_worlds
 import ./scenes { activation, challenge, hire, receipt, returned, with_server }
 
 with scenarios
@@ -11,6 +12,8 @@ fn set_up_staff(name: Str) -> Customer {
   _ = manager.put("/program/time-zone", `{"name":"Asia/Tokyo"}`)
   _ = manager.put("/program/time-zone", `{"name":"Europe/London"}`)
   _ = manager.put("/program/terms/2027-01-01", `{"rate":1}`)
+  tiers = `[{"name":"A","spend":1,"bonus_percent":5},{"name":"B","spend":9,"bonus_percent":50}]`
+  _ = manager.put("/program/terms/2027-01-05", `{"rate":1,"tiers":` + tiers + `}`)
   _ = manager.put("/program/challenges/{name}", challenge(`"goal":{"visits":1}`))
   _ = agent.put("/members/{name}/activations/{name}", activation("01-04"))
   _ = agent.put("/members/{name}/receipts/{name}-1", receipt("01-05", ["bakery 2.50 2"]))
@@ -36,4 +39,21 @@ test "each route refuses guests, and a manager's routes refuse agents" {
 test "no sequence of requests breaks a rule or panics" (seed: request_search.Seed) {
   set_time_limit(5m)
   request_search.run(with_server, seed, set_up_staff)
+}
+
+test "a guest, or an agent who has logged out, can't tell that a member has shopped" {
+  set_time_limit(5m)
+  two_worlds.run(with_server, worlds => {
+    (agent, former) = (hire("al", "agent"), hire("bo", "agent"))
+    expect former.post("/logout", "").status() == 204
+    _ = worlds.secretly(
+      owner: agent,
+      outsiders: [former, anonymous()],
+      () => agent.put("/members/ann/receipts/r1", receipt("01-05", ["bakery 2.50"])),
+    )
+
+    worlds.also_get([
+      "/members/ann/statement", "/members/ann/receipts/r1", "/members/ann/receipts/r1/comparison",
+    ])
+  })
 }
