@@ -1,7 +1,9 @@
 // Expects each number that an agent reads out to be the model's.
 import time { Date }
 import ./challenges { Challenge }
-import ./model { Shop, qualifying, shops_until, total_toward, winner }
+import ./model {
+  Shop, cents_for_tier, qualifying, shops_until, terms_on, tier_held, total_toward, winner,
+}
 import ./program { Program }
 import ./records { Activation, History }
 import ./seasons { local_day }
@@ -20,6 +22,19 @@ pub fn expect_changes(shown: [Explanation], before: Map<Text, Int>, after: Map<T
 
   expect explained.filter(change => change.1 != 0).sorted()
     == expected.filter(change => change.1 != 0).sorted()
+}
+
+// `so_far` has the records up to this receipt, whose awards are `shown`.
+pub fn expect_reasons(shown: [Explanation], program: Program, so_far: History, id: Code) {
+  shops = shops_until(program, so_far, so_far.receipts[id].at)
+  shop = shops.first_where(each_shop => each_shop.id == id) else panic("that's one of them")
+  expect shown[0].why.contains(" for {Money.units(shop.cents())} of eligible goods")
+
+  terms = terms_on(program, shop.day) else return
+  cents = cents_for_tier(shops, shop, terms)
+  tier = tier_held(terms, cents) else return
+  expect shown[1].why.contains("{tier.name} status ({tier.bonus_percent}% of {shown[0].points})")
+  expect shown[1].why.contains("held with {Money.units(cents)} of")
 }
 
 pub fn expect_standing(shown: Standing, program: Program, history: History, end: Moment) {
@@ -47,6 +62,26 @@ pub fn expect_standing(shown: Standing, program: Program, history: History, end:
   as_bought = shops_until(program, History { ..history, returns: Map() }, end)
   expect shown.would_have_won_if
     == if won_by is none { fewest_conditions(challenge, activation, shops, as_bought) } else { [] }
+  expect_sentences(shown, shops, as_bought)
+}
+
+// The sentences have the same numbers as the fields, and say how much of each receipt went back.
+fn expect_sentences(shown: Standing, kept: [Shop], as_bought: [Shop]) {
+  expect shown.summary.contains(match (shown.won_by, shown.short_by) {
+    (some(receipt), _) => "receipt {receipt}."
+    (none, :days(count)) => " {count} day"
+    (none, :weeks(count)) => " {count} week"
+    (none, :departments(count)) => " {count} department"
+    (none, :spend(amount)) => " {amount} short"
+  })
+
+  for monday in shown.weeks_needed else [] { expect shown.summary.contains("{monday}") }
+
+  for verdict in shown.receipts {
+    at = kept.find_where(shop => shop.id == verdict.receipt) else panic("that's one of them")
+    returned = Money.units(as_bought[at].cents() - kept[at].cents())
+    expect verdict.why.contains(" {returned} of its eligible goods went back") == (returned > 0)
+  }
 }
 
 fn expect_progress(shown: Standing, challenge: Challenge, counting: [Shop], today: Date) {

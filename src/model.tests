@@ -13,9 +13,9 @@ import ./values { Code, Money }
 pub data Good { department: Code, cents: Int, rate_in_hundredths: Int }
 pub data Shop { id: Code, at: Moment, day: Date, goods: List<Good> }
 
-fn Shop.cents(self) -> Int { @goods.sum(good => good.cents) }
+pub fn Shop.cents(self) -> Int { @goods.sum(good => good.cents) }
 
-fn terms_on(program: Program, day: Date) -> Terms? {
+pub fn terms_on(program: Program, day: Date) -> Terms? {
   program.terms[try program.terms.keys().sorted().last_where(from => from <= day)]
 }
 
@@ -97,7 +97,11 @@ fn recent_cents(shops: [Shop], day: Date, terms: Terms) -> Int {
     .sum(shop => shop.cents())
 }
 
-fn tier_held(terms: Terms, cents: Int) -> Tier? {
+pub fn cents_for_tier(shops: [Shop], shop: Shop, terms: Terms) -> Int {
+  recent_cents(shops.filter(other => other.at < shop.at), shop.day, terms)
+}
+
+pub fn tier_held(terms: Terms, cents: Int) -> Tier? {
   terms.tiers.filter(tier => cents >= tier.spend.units).max_by(tier => tier.spend)
 }
 
@@ -123,7 +127,7 @@ pub fn awards_at(program: Program, history: History, end: Moment) -> Map<Text, I
   for shop in shops {
     terms = terms_on(program, shop.day) else continue
     base = shop.goods.sum(good => good.cents * good.rate_in_hundredths) / 100 / 100
-    recent = recent_cents(shops.filter(other => other.at < shop.at), shop.day, terms)
+    recent = cents_for_tier(shops, shop, terms)
     awards["purchase {shop.id}"] = base
     awards["tier_bonus {shop.id}"] = base * (tier_held(terms, recent)?.bonus_percent else 0) / 100
   }

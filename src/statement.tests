@@ -1,6 +1,6 @@
 // The rules in NOTES.md, tried on random members and programs.
 import random { Rng }
-import ./against_model { expect_changes, expect_standing }
+import ./against_model { expect_changes, expect_reasons, expect_standing }
 import ./model { awards_at, balance_at, status_at }
 import ./random_members { Member, any_member, fixed_seeds }
 import ./samples { line }
@@ -24,6 +24,7 @@ fn expect_balances(member: Member) {
 
     expect_changes(entry.awards, before, awards_at(program, so_far, entry.at))
     expect entry.balance == balance_at(program, so_far, entry.at)
+    if entry.record is :receipt { expect_reasons(entry.awards, program, so_far, entry.id) }
 
     if timeline.get(index + 1)?.at == entry.at { continue }
     expect entry.balance == balance_at(program, history, entry.at)

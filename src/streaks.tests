@@ -17,3 +17,9 @@ test "an open streak names weeks that the member can still shop in, if that woul
   expect needed(["01-05", "01-12", "01-19"], today: "02-01") == ["02-01", "02-08", "02-15", "02-22"]
   expect needed(["01-05", "01-12", "01-19"], today: "02-08") == ["01-25"]
 }
+
+test "on its last day, a streak still prefers the week that the member can shop in" {
+  days = ["01-05", "01-12", "01-19", "02-02", "02-09", "02-16"]
+  expect needed(days, today: "02-28") == ["02-22"]
+  expect needed(days, today: "03-01") == ["01-25"]
+}
