@@ -59,7 +59,6 @@ fn Progress.add(edit self, goal: Goal, visit: Visit, earlier: ProofOnly<[Visit]>
     }
     :weeks_running(length) => {
       week = week_of(visit.day)
-      proof goals.weeks_rise(earlier, visit)
       proof goals.one_more_week(weeks_of(earlier), @reached, week, length)
       if @last_period == week { return false }
       @reached = if @last_period == week - 1 { @reached + 1 } else { 1 }
@@ -137,12 +136,10 @@ pub fn Attempt.of(challenge: Challenge, activated_at: Instant?, visits: [Visit])
 
   var progress = Progress {}, counted = List<Size>()
   start = visits.partition_point(visit => visit.day < challenge.from)
-  proof goals.outside_the_dates(challenge, activated_at, visits, start)
   for position in start..visits.size {
     spec earlier = qualifying(challenge, activated_at, visits[..position])
 
     invariant progress.is_of(challenge.goal, earlier) and not is_reached(challenge.goal, earlier)
-    invariant progress.reached < challenge.goal.target()
     invariant every at in 0..visits.size {
       counted.has(at) == (at < position and advances(challenge, activated_at, visits, at))
     }

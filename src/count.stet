@@ -58,18 +58,9 @@ pub fn Count.of(program: Program, history: History, taken_back: [Return]) -> Cou
 
   as_bought = visits.as_bought(program, history)
   var count = Count { as_bought, visits: as_bought }
-  prove every id, receipt in history.receipts {
-    kept_lines(id, receipt.lines, []) == receipt.lines
-  } by {
-    returns.nothing_returned(id, receipt.lines)
-  }
+  prove every id, receipt in history.receipts { kept_lines(id, receipt.lines, []) == receipt.lines }
 
-  for done, returned in taken_back {
-    invariant count.taken_back == taken_back[..done] and count.has_right_goods(program, history)
-    invariant count.wins.is_empty()
-
-    _ = count.remove_goods(program, history, returned)
-  }
+  for returned in taken_back { _ = count.remove_goods(program, history, returned) }
 
   count.recount(program, history, program.challenges.keys())
   count

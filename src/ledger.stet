@@ -168,7 +168,6 @@ fn take_back(
 
   paid = copy count.earned[..so_far]
   count.take_back(program, history, returned)
-  prove visits.has_all_of((old count.visits)[..so_far], count.visits[..so_far])
   proof due.more_visits_earn_no_less(
     program,
     history,
@@ -176,6 +175,5 @@ fn take_back(
     count.visits[..so_far],
     (old count.visits)[..so_far],
   )
-  prove has_no_repeats(paid) and has_no_repeats(count.earned[..so_far])
   changes.between(paid, count.earned[..so_far])
 }

@@ -41,8 +41,6 @@ pub fn Spending.before(self, visit: Visit, terms: Terms) -> Money {
 
   earlier = @visits.partition_point(other => other.at < visit.at)
   prove cents_before(@visits[earlier..], visit, terms) == 0
-  prove cents_before(@visits[..earlier], visit, terms)
-    == recent_cents(@visits[..earlier], visit.day, terms)
   @recent(earlier, visit.day, terms)
 }
 
@@ -60,7 +58,6 @@ fn Spending.recent(self, count: Size, day: Date, terms: Terms) -> Money {
   too_old = @visits[..count].partition_point(
     visit => time.days_between(visit.day, day) >= terms.status_days
   )
-  prove recent_cents(@visits[..too_old], day, terms) == 0
   prove recent_cents(@visits[too_old..count], day, terms) == cents_of(@visits[too_old..count])
   @totals[count] - @totals[too_old]
 }

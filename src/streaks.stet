@@ -64,7 +64,6 @@ pub fn weeks_needed(
   }) else panic("this week is a choice")
 
   spec weeks = days_shopped.map(week_of)
-  prove every at, start in starts { choices[at] == gaps_from(start, length, weeks) }
   prove every start in starts { week_of(challenge.from) <= start <= last_start }
   prove any start in starts { best == gaps_from(start, length, weeks) }
   prove every start in starts {
@@ -78,9 +77,7 @@ pub fn weeks_needed(
     no_other_run_is_better(best, challenge, length, weeks, today, start)
   }
 
-  mondays = best.map(monday_of)
-  prove mondays.map(week_of) == best
-  mondays
+  best.map(monday_of)
 }
 
 fn weeks_missing(start: Int, length: Int, shopped: Set<Int>) -> List<Int> {

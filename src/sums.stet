@@ -40,6 +40,7 @@ pub proof fn reordered_parts<T: Exact, U: Exact + Equal>(
   require is_permutation(items, reordered)
   claim is_permutation(items.flat_map(part), reordered.flat_map(part))
 
+  // How often a piece comes is a sum over the items, which their order doesn't change.
   prove every piece in items.flat_map(part) + reordered.flat_map(part) {
     items.flat_map(part).count_of(piece) == reordered.flat_map(part).count_of(piece)
   } by {

@@ -44,7 +44,6 @@ pub proof fn uncounted_goods_change_nothing(
       qualifying(challenge, activated_at, visits[..at]),
       qualifying(challenge, activated_at, after[..at]),
     )
-    cases at == position
   }
 }
 
@@ -59,7 +58,6 @@ pub proof fn won_from_its_winner_on(
   claim is_won(challenge, activated_at, visits[..end])
     == (attempt.won_by is some(winner) and winner < end)
 
-  goals.stays_won(challenge, activated_at, visits, end)
   if attempt.won_by is some(winner) {
     if winner < end {
       goals.stays_won(challenge, activated_at, visits[..end], winner + 1)

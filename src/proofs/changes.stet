@@ -11,11 +11,6 @@ proof fn all_together(earned: [List<Award>]) {
     spec rest = earned[..earned.size - 1]
     all_together(rest)
     prove all == rest.flat_map(awards => awards) + last
-    prove if has_no_repeats(earned) {
-      every other in rest.flat_map(awards => awards) {
-        every award in last { source_of(award) != source_of(other) }
-      }
-    }
   }
 }
 
@@ -38,14 +33,6 @@ proof fn looked_up(sources: [Source], awards: Map<Source, Award>) {
   if sources.last() is some(last) {
     spec rest = sources[..sources.size - 1]
     looked_up(rest, awards)
-    if awards.entry_list().find_where(award => award.key == last) is some(at) {
-      sum_differs_at(
-        awards.entry_list(),
-        at,
-        award => if sources.has(award.key) { award.value.points } else { 0 },
-        award => if rest.has(award.key) { award.value.points } else { 0 },
-      )
-    }
   }
 }
 

@@ -21,7 +21,6 @@ proof fn others_are_settled(
   claim every id: Code {
     if not in_doubt.has(id) { after.knows(program, history, id) }
   } by {
-    prove before.knows(program, history, id)
     if program.challenges.get(id) is some(challenge) {
       spec activated_at = history.activated_at(id)
       if before.wins.get(id) is some(attempt) {
@@ -35,7 +34,8 @@ proof fn others_are_settled(
   }
 
   visits.none_is_negative(program, history, before.taken_back, before.visits)
-  prove every at, visit in after.visits { visit.is_within(before.visits[at]) }
+
+  // This is why a challenge that wasn't won can't be now.
   prove visits.has_all_of(before.visits, after.visits)
 }
 

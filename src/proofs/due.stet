@@ -12,7 +12,6 @@ pub proof fn later_visits_change_no_tier(program: Program, visits: [Visit], end:
   } by {
     if visits[at].terms_from is some(from) and program.terms.get(from) is some(terms) {
       prove cents_before(visits[end..], visits[at], terms) == 0
-      prove cents_before(visits, visits[at], terms) == cents_before(first, visits[at], terms)
     }
   }
 }
@@ -31,8 +30,6 @@ proof fn more_spend_earns_no_less(
 ) {
   require less <= more and 0 <= fewer_points <= points
   claim 0 <= fewer_points * terms.percent_for(less) / 100 <= points * terms.percent_for(more) / 100
-
-  prove 0 <= terms.percent_for(less) <= terms.percent_for(more)
 }
 
 proof fn a_larger_visit_earns_no_less(

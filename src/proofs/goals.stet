@@ -35,13 +35,6 @@ pub proof fn more_items<T: Exact + Equal>(items: [T], more: [T]) {
   }
 }
 
-pub proof fn weeks_rise(visits: [Visit], visit: Visit) {
-  require are_in_order(visits + [visit])
-  claim every week in weeks_of(visits) {
-    week <= weeks_of(visits)[visits.size - 1] <= week_of(visit.day)
-  }
-}
-
 pub proof fn one_more_week(weeks: [Int], run: Int, week: Int, length: Int) {
   require every earlier in weeks { earlier <= weeks[weeks.size - 1] <= week }
   require is_latest_run(weeks, run) and length >= 1 and not has_streak(weeks, length)
@@ -56,18 +49,6 @@ pub proof fn one_more_week(weeks: [Int], run: Int, week: Int, length: Int) {
 
   claim is_latest_run(weeks + [week], next)
   claim has_streak(weeks + [week], length) == (next >= length)
-
-  prove every other: Int {
-    (weeks + [week]).has(other) == (other == week or weeks.has(other))
-  }
-
-  prove is_latest_run(weeks + [week], next)
-  prove has_run(weeks + [week], week, length) == (next >= length)
-  prove every last in weeks {
-    if last != week { not has_run(weeks + [week], last, length) }
-  } by {
-    prove not has_run(weeks, last, length)
-  }
 }
 
 pub proof fn next_qualifying(
@@ -124,12 +105,7 @@ pub proof fn more_still_reaches(goal: Goal, more: [Visit], less: [Visit]) {
   match goal {
     :visits(_) => fewer_are_different(days_of(less), days_of(more))
     :departments(_) => fewer_are_different(departments_of(less), departments_of(more))
-    :weeks_running(length) => {
-      prove every last in weeks_of(less) {
-        if has_run(weeks_of(less), last, length) { has_run(weeks_of(more), last, length) }
-      }
-    }
-    :spend(_) => {}
+    :weeks_running(_) | :spend(_) => {}
   }
 }
 
@@ -155,7 +131,7 @@ pub proof fn alike_reach_the_same(goal: Goal, some_visits: [Visit], others: [Vis
   claim is_reached(goal, some_visits) == is_reached(goal, others)
 
   more_still_reaches(goal, some_visits, others)
-  more_still_reaches(goal, others, some_visits)
+  more_still_reaches(goal, others, some_visits)  // and the other way round
 }
 
 // Returning goods from a visit that brought nothing new leaves the member with as much toward the

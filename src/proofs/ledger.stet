@@ -73,15 +73,6 @@ proof fn purchases_before(steps: [(Instant, Step)], bought: [Visit], done: Int) 
   decreases done
 
   if done > 0 { purchases_before(steps, bought, done - 1) }
-  prove every at, step in steps {
-    if step.1 is :purchase(position) { (position < so_far) == (at < done) }
-  }
-
-  if so_far < bought.size {
-    prove any at in done..steps.size {
-      steps[at].1 is :purchase(position) and position == so_far and steps[at].0 == bought[so_far].at
-    }
-  }
 }
 
 // Whether the entries are the first `replayed` of a count's visits, and the returns it has taken
@@ -134,9 +125,6 @@ proof fn is_due_now(
   claim is_due_so_far(program, history, entries)
 
   same_receipts(program, history, count)
-  spec kept = Visits { all: count.visits }
-  prove kept.all.first_items(receipts_in(entries).size) == count.visits[..replayed]
-  prove kept.all[..replayed].map(visit => visit.receipt) == receipts_in(entries)
 }
 
 proof fn nothing_yet(program: Program, history: History, count: Count) {
@@ -152,8 +140,8 @@ proof fn all_is_due(program: Program, history: History, entries: [Entry], count:
   require is_permutation(returns_in(entries), history.returns.keys())
   claim is_due(program, history, total(entries))
 
-  same_receipts(program, history, count)
   prove returns_with(history, history.returns.keys()) == history.returns.values()
+
   sums.reordered_parts(
     returns_in(entries),
     history.returns.keys(),

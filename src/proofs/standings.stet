@@ -18,7 +18,6 @@ proof fn counted_weeks(
       visit => goals.qualifies(challenge, activated_at, visit) and week_of(visit.day) == week
     ) is some(first) {
       prove goals.advances(challenge, activated_at, visits, first)
-      prove attempt.counted.has(first)
     }
   }
 }

@@ -24,17 +24,14 @@ proof fn no_other_run_is_better(
     prove (shopped + [week_of(today)]).has(start)
   } else if start < last_start {
     no_other_run_is_better(best, challenge, length, shopped, today, start + 1)
-    spec between = gaps_from(start + 1, length - 1, shopped)
+
+    // A week later, the run loses one gap and gains at most one.
     range_list_join(start, start + 1, start + length)
     range_list_join(start + 1, start + length, start + length + 1)
-    prove range_list(start, start + 1) == [start]
-    prove gaps == [start] + between
-    prove gaps_from(start + 1, length, shopped) == between + gaps_from(start + length, 1, shopped)
     prove is_no_worse(gaps_from(start + 1, length, shopped), gaps, challenge, today)
   } else if not (shopped + [week_of(today)]).any(week => week >= start) {
     prove gaps.size == length
     prove is_no_worse(best, gaps_from(week_of(today), length, shopped), challenge, today)
-    prove is_no_worse(gaps_from(week_of(today), length, shopped), gaps, challenge, today)
   }
 }
 
@@ -74,7 +71,5 @@ pub proof fn same_weeks(
 proof fn no_gaps(start: Int, length: Int, shopped: [Int]) {
   claim every week in start..start + length {
     shopped.has(week) or gaps_from(start, length, shopped).has(week)
-  } by {
-    prove range_list(start, start + length)[week - start] == week
   }
 }
