@@ -92,28 +92,51 @@ is `{"error": code, "message": text}`.
 
 ## What's proved, checked and tested
 
-**Proved,** for every input:
-- A receipt's eligible spend, departments and base points are exactly those of its goods that aren't
-  excluded. Only a receipt with some eligible spend, from within the dates and after any needed
-  activation, is counted toward a challenge.
-- Returning goods never raises that receipt's eligible spend or base points, or adds a department.
-- With a higher spend toward status, or more base points, a tier's bonus is never smaller.
-- The lines that are kept are exactly those that were bought less those returned, and working them
-  out is refused just when a return is for more than was bought, or for a line that isn't there.
+**Proved,** of every statement and comparison that the recount finishes. src/due.stet and
+src/goals.stet spell out the points that are due, and src/guarantees.stet compares statements.
+- A balance is exactly what the rules above give for the goods that the member kept, with each
+  receipt counted once and nothing for excluded goods. That covers which terms apply, the spend that
+  sets a tier, and when a goal is reached.
+- After returns, a member has the same balance as one who never bought those goods. That holds
+  although only some challenges are tried again after each return.
+- A return never raises a balance, a late receipt never lowers one, and the order of entry changes
+  none.
+- Each balance along a timeline is what's due for the receipts and returns listed so far. An entry's
+  awards add up to its points, and a comparison's changes add up to its difference.
+- A statement has each challenge that has begun. One is shown as won just when its goal is reached,
+  and by the first receipt that reaches it. Its `outcome`, `reached`, `short_by` and
+  `would_have_won_if` are right, and `weeks_needed` is a nearest way to complete a streak. So are
+  those of the challenges that a comparison lists.
+- The `status` has the right spend, tier and next tier, and how far off that is.
+
+**Proved** of the server:
+- A recount is given all of the saved program and of that member's saved records, and nobody else's.
+- The test of a receipt's returns refuses them just when one is earlier than the receipt or for a
+  line that isn't there, or together they're for more than was bought.
+- Every route that we add needs a login, apart from `POST /login` and `GET /healthz`.
 - Only a manager or an admin changes the program or withdraws a record. A saved receipt or return is
   never edited, and an activation is only replaced by an earlier one.
+
+The proofs take the time zone library's word for which day a moment is in, and the store's for its
+rows. They stop short of the JSON, and don't say that a recount never panics or runs out of time.
 
 **Checked as it runs:**
 - Each change is refused if it would give a receipt to two members, leave a receipt with returns of
   more than was bought, or go over a quota.
-- Each statement checks that its timeline adds up to a fresh count of the goods that were kept.
+- Each recount checks that the days of a member's receipts never run backward, and each statement
+  that its timeline adds up to a fresh count of the goods that were kept.
 
-**Only tested:**
-- Which terms apply to a day, the spend that sets a tier, and when a goal is reached.
-- That whole balances are right, don't depend on the order of entry, never fall for a late receipt
-  and never rise for a return. Random members are compared with a plain model for these.
-- The wording, the near misses and the comparisons.
-- Who may read what, agents working at once, and recovery from crashes and disk faults.
+**Only tested,** against a plain model of random members in six time zones, five of them across a
+clock change:
+- Which day a moment is in, and the order of a timeline.
+- How an entry's points or a comparison's difference is split among its awards.
+- Which receipts a challenge explains and marks as `counted`, and which challenges a comparison lists.
+- That each route hands the recount the right member, record and `as_of`.
+
+**Only tested** in other ways:
+- The wording. Most of the numbers in it are also checked against the model.
+- That valid records are accepted, and that guests and agents who have logged out learn nothing.
+- Agents working at once, and recovery from crashes and disk faults.
 
 test/largest.stet fills the built server to its quotas, which NOTES.md lists. That member's statement
 takes about 4 seconds. In slow/costliest.stet, the worst case that we know of, it takes about 30.
