@@ -118,8 +118,13 @@ pub fn explain_change(change: Change) -> Explanation {
 }
 
 spec fn TimelineEntry.is_for(self, entry: Entry) -> Bool {
-  @points == worth(entry) == @awards.sum(award => award.points)
-    and (@record is :goods_returned) == (entry.event is :goods_returned(_, _))
+  @at == entry.at
+    and @points == worth(entry) == @awards.sum(award => award.points)
+    and match entry.event {
+      :activation(challenge) => @record is :activation and @id == challenge
+      :purchase(visit, _) => @record is :receipt and @id == visit.receipt
+      :goods_returned(id, _) => @record is :goods_returned and @id == id
+    }
 }
 
 fn explain_entry(program: Program, history: History, entry: Entry, balance: Int) -> TimelineEntry {
@@ -156,7 +161,8 @@ pub fn Statement.of(program: Program, all_records: History, as_of: Moment) -> St
   }
 
   claim if ledger.replay(program, all_records.until(as_of)) returns entries {
-    result.timeline.map(entry => entry.points) == entries.map(entry => worth(entry))
+    result.timeline.size == entries.size
+      and every at, shown in result.timeline { shown.is_for(entries[at]) }
   }
 
   claim shows_progress(
