@@ -105,8 +105,8 @@ src/goals.stet spell out the points that are due, and src/guarantees.stet compar
   awards add up to its points, and a comparison's changes add up to its difference.
 - A statement has each challenge that has begun. One is shown as won just when its goal is reached,
   and by the first receipt that reaches it. Its `outcome`, `reached`, `short_by` and
-  `would_have_won_if` are right, and `weeks_needed` is a nearest way to complete a streak. So are
-  those of the challenges that a comparison lists.
+  `would_have_won_if` are right, and `weeks_needed` is a nearest way to complete a streak. The same
+  goes for the challenges that a comparison lists.
 - The `status` has the right spend, tier and next tier, and how far off that is.
 
 **Proved** of the server:
