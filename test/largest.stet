@@ -1,12 +1,8 @@
 // Fills the built server to its quotas, kills it, and recounts its largest member.
-//
-// It runs in an empty folder, with the program's path in PROGRAM and its address in URL.
 import exec
 import json { Json }
-import settings
-import tasks
-import time { Date }
 import web
+import ./built_server { Comparison, Statement, day, log_in, put, start, timed_get }
 
 const receipts = 5_000
 const lines_each = 20
@@ -15,36 +11,7 @@ const challenges_at_once = 50
 const challenges = 2_000
 const terms = 200
 
-data Login is Json { token: Text }
 data Program is Json { time_zone: Text }
-data Statement is Json { balance: Int }
-data Comparison is Json { difference: Int }
-
-// Starts the server, and waits until it says that it's ready.
-fn start() -> exec.Child {
-  program = settings.program("PROGRAM") else panic("PROGRAM isn't set")
-  options = exec.Start {
-    output: :pipe,
-    overrides: exec.any_environment(),
-    settings: [
-      exec.EnvVar { name: "ADMIN_NAME", value: "admin" },
-      exec.EnvVar { name: "ADMIN_PASSWORD", value: "a long password" },
-    ],
-  }
-
-  :started(server) = exec.start(program, options) else panic("the server didn't start")
-  if Exec.stream(server, :output)?.next() is none { panic("the server didn't start") }
-  server
-}
-
-// Sends JSON that's written with single quotes.
-fn put(api: web.Client, path: Url, body: Str) {
-  sent = body.replace("'", "\"")
-  _ = api.request(path, web.Request { method: "PUT", body: :bytes("application/json", sent) })
-}
-
-// Counts days from 2020-01-01.
-fn day(offset: Int) -> Date { Date.from_day_number(18_262 + offset) }
 
 // The last terms, which the receipts earn by, pay a point for each 1.00 and double that for a tier.
 fn add_terms(api: web.Client) {
@@ -101,18 +68,9 @@ fn add_records(api: web.Client) {
   }
 }
 
-fn timed_get<T: Json + Owned>(api: web.Client, path: Url) -> T {
-  started = Clock.monotonic()
-  response = api.request(path, web.Request { max_body: 256 << 20, timeout: 120s })
-  Console.print("{response.body.size} bytes in {Clock.monotonic() - started}")
-  response.parse_json<T>()
-}
-
 pub fn fill_and_recount(won_challenges: Int) {
-  url = settings.url("URL") else panic("URL isn't set")
-  var api = web.Client { site: web.site(url) }, server = start()
-  login = json.object().put("name", "admin").put("password", "a long password").finish()
-  api.auth = web.bearer_from_secret(api.post_json<Login>("/login", login).token, url)
+  var server = start()
+  api = log_in()
 
   add_terms(api)
   add_challenges(api, won_challenges)

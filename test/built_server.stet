@@ -1,0 +1,57 @@
+// Helpers for the scripts that run the built server. A script runs in an empty folder, with the
+// program's path in PROGRAM and its address in URL.
+import exec
+import json { Json }
+import settings
+import tasks
+import time { Date }
+import web
+
+data Login is Json { token: Text }
+
+pub data Statement { balance: Int }
+pub data Comparison { difference: Int }
+pub Statement is Json
+pub Comparison is Json
+
+// Starts the server, and waits until it says that it's ready.
+pub fn start() -> exec.Child {
+  program = settings.program("PROGRAM") else panic("PROGRAM isn't set")
+  options = exec.Start {
+    output: :pipe,
+    overrides: exec.any_environment(),
+    settings: [
+      exec.EnvVar { name: "ADMIN_NAME", value: "admin" },
+      exec.EnvVar { name: "ADMIN_PASSWORD", value: "a long password" },
+    ],
+  }
+
+  :started(server) = exec.start(program, options) else panic("the server didn't start")
+  if Exec.stream(server, :output)?.next() is none { panic("the server didn't start") }
+  server
+}
+
+// Returns a client for the admin.
+pub fn log_in() -> web.Client {
+  url = settings.url("URL") else panic("URL isn't set")
+  var api = web.Client { site: web.site(url) }
+  login = json.object().put("name", "admin").put("password", "a long password").finish()
+  api.auth = web.bearer_from_secret(api.post_json<Login>("/login", login).token, url)
+  api
+}
+
+// Sends JSON that's written with single quotes.
+pub fn put(api: web.Client, path: Url, body: Str) {
+  sent = body.replace("'", "\"")
+  _ = api.request(path, web.Request { method: "PUT", body: :bytes("application/json", sent) })
+}
+
+// Counts days from 2020-01-01.
+pub fn day(offset: Int) -> Date { Date.from_day_number(18_262 + offset) }
+
+pub fn timed_get<T: Json + Owned>(api: web.Client, path: Url) -> T {
+  started = Clock.monotonic()
+  response = api.request(path, web.Request { max_body: 256 << 20, timeout: 120s })
+  Console.print("{response.body.size} bytes in {Clock.monotonic() - started}")
+  response.parse_json<T>()
+}
