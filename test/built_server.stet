@@ -46,6 +46,9 @@ pub fn put(api: web.Client, path: Url, body: Str) {
   _ = api.request(path, web.Request { method: "PUT", body: :bytes("application/json", sent) })
 }
 
+// An id that's as long as one can be.
+pub fn long_id(number: Int) -> Text { number.zero_pad(64) }
+
 // Counts days from 2020-01-01.
 pub fn day(offset: Int) -> Date { Date.from_day_number(18_262 + offset) }
 
