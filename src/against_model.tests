@@ -58,6 +58,7 @@ pub fn expect_standing(shown: Standing, program: Program, history: History, end:
   counting = qualifying(challenge, activation, so_far)
   expect_progress(shown, challenge, counting, today)
   expect_receipts(shown, challenge, so_far, counting)
+  if challenge.goal is :departments(_) { expect_departments(shown, counting) }
 
   as_bought = shops_until(program, History { ..history, returns: Map() }, end)
   expect shown.would_have_won_if
@@ -137,6 +138,20 @@ fn expect_receipts(shown: Standing, challenge: Challenge, shops: [Shop], countin
   explained = before.last_items(1) + during + after.first_items(1)
   expect shown.receipts.map(verdict => (verdict.receipt, verdict.day, verdict.counted))
     == explained.map(shop => (shop.id, shop.day, advancing.has(shop.id)))
+}
+
+// Each department is named once, for the first receipt that had it. So the reasons add up to what
+// was reached, and don't grow with the goods that a member buys again.
+fn expect_departments(shown: Standing, counting: [Shop]) {
+  named = shown.receipts.filter(verdict => verdict.counted).flat_map(verdict => {
+    names = verdict.why.cut('.').0.trim_prefix("It counts for ").split_text(", ")
+    names.map(name => "{verdict.receipt} {name}")
+  })
+
+  bought = counting.flat_map(shop => shop.goods.map(good => (shop.id, good.department)))
+  firsts =
+    Set.of(bought).keys().filter(pair => bought.first_where(other => other.1 == pair.1) == pair)
+  expect named == firsts.map(((receipt, department)) => "{receipt} {department}")
 }
 
 fn fewest_conditions(

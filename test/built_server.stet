@@ -53,8 +53,18 @@ pub fn long_id(number: Int) -> Text { number.zero_pad(64) }
 pub fn day(offset: Int) -> Date { Date.from_day_number(18_262 + offset) }
 
 pub fn timed_get<T: Json + Owned>(api: web.Client, path: Url) -> T {
+  timed<T>(api, path, web.Request {})
+}
+
+// The body has single quotes, as for `put`.
+pub fn timed_post<T: Json + Owned>(api: web.Client, path: Url, body: Str) -> T {
+  sent = body.replace("'", "\"")
+  timed<T>(api, path, web.Request { method: "POST", body: :bytes("application/json", sent) })
+}
+
+fn timed<T: Json + Owned>(api: web.Client, path: Url, request: web.Request) -> T {
   started = Clock.monotonic()
-  response = api.request(path, web.Request { max_body: 256 << 20, timeout: 120s })
+  response = api.request(path, web.Request { ..request, max_body: 512 << 20, timeout: 120s })
   Console.print("{response.body.size} bytes in {Clock.monotonic() - started}")
   response.parse_json<T>()
 }

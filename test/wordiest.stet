@@ -1,66 +1,137 @@
-// Recounts members whose explanations are very long, on the built server.
+// Whatever the quotas let in, each recount has to fit in its request's memory. So this gives the
+// built server the most of everything that a recount holds or explains, with the longest text.
 import exec
 import web
-import ./built_server { Comparison, Statement, day, log_in, long_id, put, start, timed_get }
+import ./built_server {
+  Comparison, Statement, day, log_in, long_id, put, start, timed_get, timed_post,
+}
 
 const receipts = 5_000
 const lines_each = 20
+const returns = 500
 const challenges_at_once = 50
+const challenges = 2_000
 const terms = 200
+const tiers = 20
 
-// The last terms, which the receipts earn by, pay a point for each 1.00.
+// The spend between one tier and the next. Each tier adds another 10%.
+const tier_step = 100_000
+
+// A receipt needs this much to count toward Ann's challenges.
+const min_spend = 50
+
+// JSON takes six bytes for each of these.
+fn long_title() -> Text { `\u0001`.repeat(200) }
+
+fn list_of(count: Size, item: fn(Int) -> Text) -> Text {
+  List.filled_by(count, number => item(number)).join(",")
+}
+
+// These pay a point for each 1.00, and exclude the departments from 1,000 on.
 fn add_terms(api: web.Client) {
-  skus = List.filled_by(5_000, number => "'{long_id(number)}'").join(",")
+  skus = list_of(5_000, number => "'{long_id(1_000 + number)}'")
+  departments = list_of(200, number => "'{long_id(1_000 + number)}'")
+  rates = list_of(200, number => "'{long_id(number)}':1")
+  ladder = list_of(tiers, below => {
+    "\{'name':'{long_title()}','spend':{tier_step * (below + 1)},'bonus_percent':{10 * (below + 1)}}"
+  })
+
+  earning = "'rate':1,'department_rates':\{{rates}},'tiers':[{ladder}],'status_days':3660"
+  excluded = "'excluded_skus':[{skus}],'excluded_departments':[{departments}]"
   for number in 0..terms {
-    put(api, "/program/terms/{day(-number)}", "\{'rate':1,'excluded_skus':[{skus}]}")
+    put(api, "/program/terms/{day(-number)}", "\{{earning},{excluded}}")
   }
+}
+
+fn add_challenge(api: web.Client, number: Int, from: Int, through: Int, goal: Str) {
+  dates = "'from':'{day(from)}','through':'{day(through)}'"
+  body = "\{'title':'{long_title()}',{dates},'bonus':1,{goal}}"
+  put(api, "/program/challenges/{long_id(number)}", body)
 }
 
 // Sets the challenges that run while the members shop.
 fn offer(api: web.Client, goal: Str) {
-  for number in 0..challenges_at_once {
-    dates = "'from':'{day(0)}','through':'{day(2_000)}'"
-    put(api, "/program/challenges/{long_id(number)}", "\{'title':'All',{dates},'bonus':1,{goal}}")
+  for number in 0..challenges_at_once { add_challenge(api, number, 0, 2_000, goal) }
+}
+
+fn line(department: Int, price: Int, quantity: Int = 1) -> Text {
+  "\{'sku':'{long_id(0)}','department':'{long_id(department)}','price':{price},'quantity':{quantity}}"
+}
+
+fn receipt(on: Int, lines: Str) -> Text { "\{'at':'{day(on)}T12:00:00Z','lines':[{lines}]}" }
+
+// Ann's first receipt gives her the top tier. The others are each short of the minimum, and the
+// statement lists all of their excluded goods.
+fn add_anns_receipts(api: web.Client) {
+  first = "{line(0, min_spend)},{line(0, tier_step, quantity: tiers)}"
+  put(api, "/members/ann/receipts/{long_id(0)}", receipt(0, first))
+
+  others = line(0, 10) + "," + list_of(lines_each - 1, _ => line(1_000, 100_000, quantity: 500))
+  for number in 1..receipts {
+    put(api, "/members/ann/receipts/{long_id(number)}", receipt(1 + number / 3, others))
   }
 }
 
-fn line_from(department: Int) -> Text {
-  "\{'sku':'s','department':'{long_id(department)}','price':1}"
+// Each of the first returns takes a tier from every later receipt. The rest list 500 items each.
+fn add_anns_returns(api: web.Client) {
+  for number in 0..returns {
+    (from, count) = if number < tiers { (0, 1) } else { (number, 500) }
+    returned = "'receipt':'{long_id(from)}','items':[{list_of(count, _ => "\{'line':2}")}]"
+    put(
+      api,
+      "/members/ann/returns/{long_id(number)}",
+      "\{'at':'{day(2_000)}T12:00:00Z',{returned}}",
+    )
+  }
 }
 
-fn add_receipt(api: web.Client, member: Str, id: Str, on: Int, lines: [Text]) {
-  body = "\{'at':'{day(on)}T12:00:00Z','lines':[{lines.join(",")}]}"
-  put(api, "/members/{member}/receipts/{id}", body)
+// Each comparison moves all of the running challenges, so both sides explain all of her receipts.
+fn recount_ann(api: web.Client) {
+  offer(api, "'goal':\{'spend':100000000},'min_spend':{min_spend}")
+  add_anns_receipts(api)
+  add_anns_returns(api)
+
+  if timed_get<Statement>(api, "/members/ann/statement").balance
+      != min_spend + 10 * (receipts - 1) {
+    panic("wrong balance")
+  }
+
+  of_receipt = timed_get<Comparison>(api, "/members/ann/receipts/{long_id(0)}/comparison")
+  of_return = timed_get<Comparison>(api, "/members/ann/returns/{long_id(0)}/comparison")
+  unsaved = receipt(5, line(0, min_spend))
+  of_unsaved = timed_post<Comparison>(api, "/members/ann/receipts/new/comparison", unsaved)
+  if [of_receipt.difference, of_return.difference, of_unsaved.difference]
+      != [min_spend, -(tier_step + receipts - 1), min_spend] {
+    panic("wrong comparison")
+  }
 }
 
 // Each of Bo's receipts has one new department, and all of those that came before.
-fn recount_repeated_departments(api: web.Client) {
+fn recount_bo(api: web.Client) {
   offer(api, "'goal':\{'departments':366}")
   for count in 1..=365 {
-    add_receipt(api, "bo", "b{count}", count, List.filled_by(count, line_from))
+    lines = list_of(count, department => line(department, 1))
+    put(api, "/members/bo/receipts/b{count}", receipt(count, lines))
   }
 
   if timed_get<Statement>(api, "/members/bo/statement").balance != 365 * 366 / 2 {
     panic("wrong balance")
   }
-}
 
-// Each side of Ann's comparison explains each of her receipts for each challenge.
-fn compare_every_challenge(api: web.Client) {
-  offer(api, "'goal':\{'spend':1000000}")
-  for number in 0..receipts {
-    add_receipt(api, "ann", long_id(number), number / 3, List.filled_by(lines_each, line_from))
+  if timed_get<Comparison>(api, "/members/bo/receipts/b365/comparison").difference != 365 {
+    panic("wrong comparison")
   }
-
-  path: Url = "/members/ann/receipts/{long_id(0)}/comparison"
-  if timed_get<Comparison>(api, path).difference != lines_each { panic("wrong comparison") }
 }
 
 fn main() {
   server = start()
   api = log_in()
   add_terms(api)
-  recount_repeated_departments(api)
-  compare_every_challenge(api)
+  for number in challenges_at_once..challenges {
+    add_challenge(api, number, -number, -number, "'goal':\{'visits':1}")
+  }
+
+  recount_ann(api)
+  recount_bo(api)
   if exec.stop(server, :term, 10s) is not :exited(0) { panic("the server didn't stop cleanly") }
 }
