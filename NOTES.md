@@ -42,7 +42,7 @@
 - A streak's shortfall is the fewest weeks that would complete it, and not the longest run's. While
   it's open, weeks that the member can still shop in are preferred.
 - A challenge explains each receipt within its dates, up to the one that won it, and the nearest on
-  each side if that's within a week.
+  each side if that's within a week. A department is named only for the first receipt that had it.
 - Sizes: a receipt has up to 500 lines, each of up to 1,000 units at up to 100,000.00. Terms have up
   to 200 department rates, 200 excluded departments, 5,000 excluded SKUs and 20 tiers. A rate is at
   most 100, a tier's bonus 1,000%, `status_days` 3,660, a goal's count 366, and a challenge's bonus a

@@ -140,3 +140,5 @@ clock change:
 
 test/largest.stet fills the built server to its quotas, which NOTES.md lists. That member's statement
 takes about 4 seconds. In slow/costliest.stet, the worst case that we know of, it takes about 30.
+test/wordiest.stet adds the longest ids, titles and explanations. The server then needs about 1.2 GB
+for one statement, and a recount may use up to 2 GiB.

@@ -9,16 +9,16 @@ import ./statement { Statement }
 import ./values { Code, Instant }
 
 pub fn add_routes(edit router: http.Router<Text>) {
-  // A member who is at every quota can take far longer than a request usually may.
-  router.with(http.Options { time_limit: 120s }, group => {
+  // A member who is at every quota can take far more than a request usually may. test/wordiest.stet
+  // has the one who needs the most memory.
+  router.with(http.Options { time_limit: 120s, memory: 2 << 30 }, group => {
     group.read("GET /members/:member/statement", show_statement)
+    group.read("GET /members/:member/receipts/:id/comparison", compare_receipt)
+    group.read("GET /members/:member/returns/:id/comparison", compare_return)
+
+    // allow(mass-assignment): this receipt isn't saved.
+    group.read("POST /members/:member/receipts/:id/comparison", compare_unsaved_receipt)
   })
-
-  router.read("GET /members/:member/receipts/:id/comparison", compare_receipt)
-  router.read("GET /members/:member/returns/:id/comparison", compare_return)
-
-  // allow(mass-assignment): this receipt isn't saved.
-  router.read("POST /members/:member/receipts/:id/comparison", compare_unsaved_receipt)
 }
 
 data Wanted is http.Query { as_of: Instant? }

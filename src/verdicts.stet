@@ -40,14 +40,14 @@ pub fn of_receipts(
   (start, end_if_not_won) = around(challenge, visits)
   end = attempt.won_by.map(winner => winner + 1) else end_if_not_won
 
-  var verdicts = List<Verdict>()
+  var verdicts = List<Verdict>(), departments = Set<Code>()
   counted_positions = Set.of(attempt.counted)
   for position in start..end {
     (visit, counted) = (visits[position], counted_positions.has(position))
     var why = match attempts.obstacle(challenge, activated_at, visit) {
       some(obstacle) => wording.obstacle(obstacle, challenge, activated_at, visit)
       none => if counted {
-        wording.advance(challenge.goal, visit)
+        wording.advance(challenge.goal, visit, departments)
       } else {
         wording.nothing_new(challenge.goal)
       }
@@ -56,6 +56,9 @@ pub fn of_receipts(
     returned = count.as_bought[position].basket.spend - visit.basket.spend
     if returned > 0 { why.add(" {returned} of its eligible goods went back.") }
     verdicts.push(Verdict { receipt: visit.receipt, day: visit.day, counted, why })
+    if counted and challenge.goal is :departments(_) {
+      departments.extend(visit.basket.departments)
+    }
   }
 
   verdicts

@@ -48,7 +48,7 @@ test "the reasons stop at the receipt that won" {
   history = history_of([
     ("01-04", "deli 1, deli 2, fish 1"),
     ("01-05", "deli 1"),
-    ("01-06", "dairy 1"),
+    ("01-06", "fish 1, dairy 1"),
     ("01-07", "bakery 1"),
   ])
   expect reasons(challenge(:departments(3)), none, history)

@@ -7,7 +7,7 @@ import ./changes { Change }
 import ./program { Program }
 import ./records { Line, Return }
 import ./terms { Rate }
-import ./values { Instant, Money }
+import ./values { Code, Instant, Money }
 import ./visits { Visit }
 
 fn points(count: Int) -> Text { count.with_noun("point", "points") }
@@ -103,12 +103,15 @@ pub fn obstacle(
   }
 }
 
-pub fn advance(aim: Goal, visit: Visit) -> Text {
+// `earlier` has the departments that had already counted.
+pub fn advance(aim: Goal, visit: Visit, earlier: Set<Code>) -> Text {
   match aim {
     :visits(_) => "It counts for {visit.day}."
     :weeks_running(_) => "It counts for the week of {visit.day.monday()}."
-    :departments(_) =>
-      "It counts for {Set.of(visit.basket.departments).map(name => name.spelling).join(", ")}."
+    :departments(_) => {
+      added = Set.of(visit.basket.departments).difference(earlier)
+      "It counts for {added.map(name => name.spelling).join(", ")}."
+    }
     :spend(_) => "It counts for {visit.basket.spend}."
   }
 }

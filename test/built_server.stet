@@ -9,8 +9,10 @@ import web
 
 data Login is Json { token: Text }
 
+pub data Program { time_zone: Text }
 pub data Statement { balance: Int }
 pub data Comparison { difference: Int }
+pub Program is Json
 pub Statement is Json
 pub Comparison is Json
 

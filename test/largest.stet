@@ -1,8 +1,7 @@
 // Fills the built server to its quotas, kills it, and recounts its largest member.
 import exec
-import json { Json }
 import web
-import ./built_server { Comparison, Statement, day, log_in, put, start, timed_get }
+import ./built_server { Comparison, Program, Statement, day, log_in, put, start, timed_get }
 
 const receipts = 5_000
 const lines_each = 20
@@ -10,8 +9,6 @@ const returns = 500
 const challenges_at_once = 50
 const challenges = 2_000
 const terms = 200
-
-data Program is Json { time_zone: Text }
 
 // The last terms, which the receipts earn by, pay a point for each 1.00 and double that for a tier.
 fn add_terms(api: web.Client) {

@@ -1,9 +1,9 @@
-// Whatever the quotas let in, each recount has to fit in its request's memory. So this gives the
+// Whatever the quotas let in, each read has to fit in its request's memory. So this gives the
 // built server the most of everything that a recount holds or explains, with the longest text.
 import exec
 import web
 import ./built_server {
-  Comparison, Statement, day, log_in, long_id, put, start, timed_get, timed_post,
+  Comparison, Program, Statement, day, log_in, long_id, put, start, timed_get, timed_post,
 }
 
 const receipts = 5_000
@@ -133,5 +133,6 @@ fn main() {
 
   recount_ann(api)
   recount_bo(api)
+  _ = timed_get<Program>(api, "/program")
   if exec.stop(server, :term, 10s) is not :exited(0) { panic("the server didn't stop cleanly") }
 }
