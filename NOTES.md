@@ -4,6 +4,12 @@
 - **May a manager change the rules for days that have passed?** Here they may, so that a mistake can
   be put right, and every statement is then recounted. To leave the past alone, add new terms from a
   later date, or a new challenge.
+- **How is an admin removed?** Here nobody can remove one. Starting with a new `ADMIN_NAME` adds a
+  second admin, and the first keeps their access.
+- **What should happen at a quota?** Here the write is refused. So a member's 501st return takes back
+  no points, and the only way past 2,000 challenges is to delete old ones, along with their bonuses.
+- **Should a timeline say when a return moves a bonus to a later receipt?** Here it doesn't, since no
+  points change. The timeline then shows the bonus on one receipt, and `won_by` names another.
 - **Do excluded goods earn base points, or count toward status?** The spec only says that they never
   advance a challenge. Here they count for nothing at all.
 - **What wins a tier?** Here it's eligible spend in a rolling window of days, and a tier adds a
@@ -36,11 +42,13 @@
 - A return needs its receipt to be saved first, and can't be earlier than it. There's no deadline.
 - A receipt can only be withdrawn once its returns have been. Comparing without a receipt leaves out
   its returns too.
+- As of a time before a saved record, its comparison shows no difference.
+- New terms take nothing from the last ones, so they have to list the exclusions again.
 - Activations outlast their challenge's deletion, and apply again if its id is used again.
 - A higher tier can't have a lower bonus. A challenge must last long enough to reach its goal.
 - A challenge is `open` through its last day, even if it can no longer be won.
 - A streak's shortfall is the fewest weeks that would complete it, and not the longest run's. While
-  it's open, weeks that the member can still shop in are preferred.
+  it's open, weeks that the member can still shop in are preferred, even if there are more of them.
 - A challenge explains each receipt within its dates, up to the one that won it, and the nearest on
   each side if that's within a week. A department is named only for the first receipt that had it.
 - Sizes: a receipt has up to 500 lines, each of up to 1,000 units at up to 100,000.00. Terms have up

@@ -97,16 +97,16 @@ src/goals.stet spell out the points that are due, and src/guarantees.stet compar
 - A balance is exactly what the rules above give for the goods that the member kept, with each
   receipt counted once and nothing for excluded goods. That covers which terms apply, the spend that
   sets a tier, and when a goal is reached.
-- After returns, a member has the same balance as one who never bought those goods. That holds
-  although only some challenges are tried again after each return.
+- After returns, a member has the same balance as one who never bought those goods.
 - A return never raises a balance, a late receipt never lowers one, and the order of entry changes
   none.
 - Each balance along a timeline is what's due for the receipts and returns listed so far. An entry's
   awards add up to its points, and a comparison's changes add up to its difference.
 - A statement has each challenge that has begun. One is shown as won just when its goal is reached,
   and by the first receipt that reaches it. Its `outcome`, `reached`, `short_by` and
-  `would_have_won_if` are right, and `weeks_needed` is a nearest way to complete a streak. The same
-  goes for the challenges that a comparison lists.
+  `would_have_won_if` are right. The same goes for the challenges that a comparison lists.
+- A streak's `weeks_needed` are the fewest that the member can still shop in to complete it. If it
+  can no longer be won, they're the fewest that would have completed it.
 - The `status` has the right spend, tier and next tier, and how far off that is.
 
 **Proved** of the server:
@@ -118,7 +118,9 @@ src/goals.stet spell out the points that are due, and src/guarantees.stet compar
   never edited, and an activation is only replaced by an earlier one.
 
 The proofs take the time zone library's word for which day a moment is in, and the store's for its
-rows. They stop short of the JSON, and don't say that a recount never panics or runs out of time.
+rows. They stop short of the JSON, and don't say that a recount never panics or runs out of time or
+memory. They're about the program as it's saved now, so a manager who edits or deletes old terms or
+challenges can still lower a balance.
 
 **Checked as it runs:**
 - Each change is refused if it would give a receipt to two members, leave a receipt with returns of
@@ -139,6 +141,6 @@ clock change:
 - Agents working at once, and recovery from crashes and disk faults.
 
 test/largest.stet fills the built server to its quotas, which NOTES.md lists. That member's statement
-takes about 4 seconds. In slow/costliest.stet, the worst case that we know of, it takes about 30.
-test/wordiest.stet adds the longest ids, titles and explanations. The server then needs about 1.2 GB
-for one statement, and a recount may use up to 2 GiB.
+takes about 4 seconds. In slow/costliest.stet it takes about 30, and with long department names it
+can take a minute. test/wordiest.stet has the longest ids, titles and explanations, for which the
+server needs about 1.2 GB. A recount is stopped at 2 minutes or 2 GiB.

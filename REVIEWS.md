@@ -1,0 +1,43 @@
+# Reviews
+
+## 2027-01-07: independent review
+
+**Tried,** on the built server: 3,124 comparisons and 300 statements of random members against a new
+model that shares no code with the project, in six zones and across kills; odd times, amounts, ids,
+zones and names; each role against its own and higher accounts; 131 staff; 100,000 receipts for
+20,000 members; the largest members, alone, eight at once and with little memory; and each gap that
+README.md or NOTES.md names. No balance was wrong, and no record was lost.
+
+**One bug, now fixed.** Records that the quotas accept could make a recount fail with 507 every time,
+where it should have answered. With 64-character ids, either of these did it:
+- 50 challenges for 366 departments, and 365 receipts that each add one to those of the last. The
+  statement and every comparison failed.
+- 200 terms with 5,000 excluded SKUs each, 5,000 receipts, and a comparison that moves all 50 running
+  challenges.
+
+**For the owner to decide.** Each of these was seen, and is left as it is, since the spec is silent.
+1. **An admin who leaves keeps their access.** `DELETE /staff/:id` on an admin gets 403, even from a
+   second admin. The alternative is a higher role that only the server's settings can give.
+2. **Past bonuses can vanish without a trace.** Saving this year's challenge under last year's id took
+   a balance from 520 to 20, and deleting a challenge or editing old terms also recounts everyone. The
+   alternative is to refuse changes to days that have passed, unless the manager confirms them.
+3. **The quotas are for all time.** At 50 new offers a week, the 2,000 challenges last 40 weeks, and
+   deleting one takes its bonus back. A member's 501st return is refused, so they keep its points. The
+   alternative is to close old periods, and carry a balance forward.
+4. **Excluded goods count if they're misspelled, or left out of new terms.** "tobaco" won a challenge,
+   and so did "tobacco" after terms of just `{"rate": 2}`. The alternatives are a list of departments,
+   and terms that have to state their exclusions.
+5. **A shop can count twice, or again.** Receipts `1` and `01` both count, and an agent can resubmit
+   one that a manager withdrew. The alternatives are to warn of a receipt with the same time and lines
+   as another, and to remember withdrawn ids.
+6. **A bonus can move unexplained.** If r1 won it and a return leaves r2 as the winner, the timeline
+   shows it on r1, `won_by` is r2, and the return doesn't mention it. The points are right. The
+   alternative is an explanation that's worth 0 points.
+7. **A receipt can make an open streak look further off.** One went from "1 week short", of a past
+   week, to "2 weeks short", of weeks to come, which hides that one lost receipt would win it. The
+   alternative is to show both.
+8. **A comparison doesn't say why a receipt didn't help.** It leaves out a challenge that didn't move,
+   as when the offer wasn't activated. The statement gives the reason, but only for a saved receipt.
+9. **One contrived statement takes 40 to 65 seconds,** of the 120 allowed. It has 500 returns from a
+   receipt that helped to win 50 challenges, and 100,000 lines with long department names. The
+   alternative is a lower quota.
