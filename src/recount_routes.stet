@@ -10,8 +10,9 @@ import ./values { Code, Instant }
 
 pub fn add_routes(edit router: http.Router<Text>) {
   // A member who is at every quota can take far more than a request usually may. test/wordiest.stet
-  // has the one who needs the most memory.
-  router.with(http.Options { time_limit: 120s, memory: 2 << 30 }, group => {
+  // has the one who needs the most memory. `cpu` only limits a step that can't be interrupted, and
+  // the longest is copying that member's reply.
+  router.with(http.Options { time_limit: 120s, memory: 2 << 30, cpu: 10s }, group => {
     group.read("GET /members/:member/statement", show_statement)
     group.read("GET /members/:member/receipts/:id/comparison", compare_receipt)
     group.read("GET /members/:member/returns/:id/comparison", compare_return)
