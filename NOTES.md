@@ -1,22 +1,22 @@
 # Notes
 
 ## Open questions about the spec
-- **May a manager change the rules for days that have passed?** Here they may, so that a mistake can
-  be put right, and every statement is then recounted. To leave the past alone, add new terms from a
-  later date, or a new challenge.
-- **How is an admin removed?** Here nobody can remove one. Starting with a new `ADMIN_NAME` adds a
-  second admin, and the first keeps their access.
-- **What should happen at a quota?** Here the write is refused. So a member's 501st return takes back
-  no points, and the only way past 2,000 challenges is to delete old ones, along with their bonuses.
-- **Should a timeline say when a return moves a bonus to a later receipt?** Here it doesn't, since no
-  points change. The timeline then shows the bonus on one receipt, and `won_by` names another.
-- **Do excluded goods earn base points, or count toward status?** The spec only says that they never
-  advance a challenge. Here they count for nothing at all.
-- **What wins a tier?** Here it's eligible spend in a rolling window of days, and a tier adds a
-  percentage to a receipt's base points.
-- **Can a challenge be won more than once?** Here it can't. A monthly offer is a challenge for each
-  month.
-- **Are points spent, or do they expire?** The spec has neither, so a balance is all that was earned.
+- **What does an unsaved receipt's comparison show as of a time before it?** A saved receipt's has no
+  verdicts then. An unsaved one still gets 400, as it always has, since it could show nothing.
+- **Should the accounts that an admin added go when that admin is removed?** Here they stay. Whoever
+  adds an account chooses its first password, so look through `GET /staff` after removing someone.
+
+### Settled by the owner
+These stay as they were built. README.md gives the limits.
+- The quotas are for all time, and a write past one is refused.
+- A receipt is known by its id alone.
+- There's no list of departments, so a misspelled one is a new one.
+- The slowest statement may take about a minute.
+- Excluded goods count for nothing at all: no base points, no status and no challenge.
+- A tier is won by eligible spend in a rolling window of days, and adds a percentage to a receipt's
+  base points.
+- A challenge is won at most once. A monthly offer is a challenge for each month.
+- Points aren't spent and don't expire, so a balance is all that was earned.
 
 ## Rules that must always hold
 1. A receipt counts once, for one member, and the order in which records are entered changes nothing.
@@ -26,11 +26,14 @@
 5. Nobody returns more than they bought.
 6. Points are whole numbers, and the explained awards add up to my balance.
 7. Only staff see my shopping, and only managers change the program or withdraw a record.
+8. Without `backdate=true`, no change to the program lowers my balance.
+9. A comparison and a statement never disagree on whether my receipt counted.
+10. At least one admin always remains, and one who is removed stays out.
 
 ## Other rules
 - One server has one program, in one currency with two decimal places.
 - Ids, departments and SKUs are 1 to 64 ASCII letters, digits, hyphens or underscores. Case is
-  ignored. There's no list of departments, so a misspelled one is a new one.
+  ignored.
 - A receipt is known by its id alone, across all members. The same shop under two ids counts twice,
   so a chain whose tills reuse numbers has to put the store and the till in the id.
 - A member needs no registering. One who has no records gets 404 for a statement.
@@ -43,12 +46,27 @@
 - A receipt can only be withdrawn once its returns have been. Comparing without a receipt leaves out
   its returns too.
 - As of a time before a saved record, its comparison shows no difference.
-- New terms take nothing from the last ones, so they have to list the exclusions again.
+- Without `?backdate=true`, these get 409 `changes_the_past`: replacing or deleting a challenge once
+  any member has a receipt on or after its saved first day, saving or deleting terms once any has one
+  on or after theirs, and changing the time zone once any receipt is saved. A new challenge, or just
+  what's already saved, never needs it. A `backdate` other than `true` or `false` gets 400.
+- New terms take nothing from the last ones, and get 400 unless they state both
+  `excluded_departments` and `excluded_skus`. Either may be empty.
+- An admin may remove any other admin, but not their own account. Only the server's settings add an
+  admin, and they don't add a removed one again.
 - Activations outlast their challenge's deletion, and apply again if its id is used again.
 - A higher tier can't have a lower bonus. A challenge must last long enough to reach its goal.
 - A challenge is `open` through its last day, even if it can no longer be won.
 - A streak's shortfall is the fewest weeks that would complete it, and not the longest run's. While
   it's open, weeks that the member can still shop in are preferred, even if there are more of them.
+- An open streak's `past_weeks_needed` has the Mondays of the weeks in which nothing counts, in the
+  run that has fewest among those whose weeks have all begun. The earliest run wins a tie. If that's
+  fewer than `weeks_needed`, the summary names them too.
+- A receipt's comparison has a verdict for each challenge that has begun and is within seven days of
+  the receipt's day, in order of id. A receipt from within the dates but after the winning one isn't
+  counted, and its verdict names the winner. As of a time before the receipt, there are no verdicts.
+- A return that leaves a challenge won by another receipt names the challenge and both receipts in
+  its summary.
 - A challenge explains each receipt within its dates, up to the one that won it, and the nearest on
   each side if that's within a week. A department is named only for the first receipt that had it.
 - Sizes: a receipt has up to 500 lines, each of up to 1,000 units at up to 100,000.00. Terms have up
