@@ -7,7 +7,7 @@ test "a receipt is rounded down once" {
 
 test "a department's rate replaces the usual one" {
   terms = Terms {
-    rate: 1,
+    ..plain_terms(),
     department_rates: Map.of_pairs([(code("deli"), 2.5), (code("fuel"), 0)]),
   }
 

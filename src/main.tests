@@ -3,7 +3,7 @@ import server/access_test { Customer }
 import server/request_search
 import server/scenarios { anonymous }
 import server/two_worlds
-import ./scenes { activation, challenge, hire, receipt, returned, with_server }
+import ./scenes { activation, challenge, hire, receipt, returned, terms, with_server }
 
 with scenarios
 
@@ -11,9 +11,9 @@ fn set_up_staff(name: Str) -> Customer {
   (manager, agent) = (hire("{name}-manager", "manager"), hire("{name}-agent", "agent"))
   _ = manager.put("/program/time-zone", `{"name":"Asia/Tokyo"}`)
   _ = manager.put("/program/time-zone", `{"name":"Europe/London"}`)
-  _ = manager.put("/program/terms/2027-01-01", `{"rate":1}`)
+  _ = manager.put("/program/terms/2027-01-01", terms(`"rate":1`))
   tiers = `[{"name":"A","spend":1,"bonus_percent":5},{"name":"B","spend":9,"bonus_percent":50}]`
-  _ = manager.put("/program/terms/2027-01-05", `{"rate":1,"tiers":` + tiers + `}`)
+  _ = manager.put("/program/terms/2027-01-05", terms(`"rate":1,"tiers":` + tiers))
   _ = manager.put("/program/challenges/{name}", challenge(`"goal":{"visits":1}`))
   _ = agent.put("/members/{name}/activations/{name}", activation("01-04"))
   _ = agent.put("/members/{name}/receipts/{name}-1", receipt("01-05", ["bakery 2.50 2"]))

@@ -1,20 +1,38 @@
 import server/scenarios { anonymous, kill, start }
-import ./scenes { challenge, hire, logged_in, with_server }
+import ./scenes { challenge, hire, logged_in, terms, with_server }
 
 test "terms are checked, and survive a crash" with scenarios {
   with_server(() => {
     (admin, path) = (logged_in("admin"), "/program/terms/2027-01-01")
-    expect anonymous().put(path, `{"rate":1}`).status() == 401
-    expect admin.put(path, `{"rate":-1}`).status() == 400
-    expect admin.put(path, `{"rate":1,"excluded":["tobacco"]}`).status() == 400
-    expect admin.put(path, `{"rate":1,"department_rates":{"Deli":2,"deli":3}}`).status() == 400
+    expect anonymous().put(path, terms(`"rate":1`)).status() == 401
+    expect admin.put(path, terms(`"rate":-1`)).status() == 400
+    expect admin.put(path, terms(`"rate":1,"excluded":["tobacco"]`)).status() == 400
+    expect admin.put(path, terms(`"rate":1,"department_rates":{"Deli":2,"deli":3}`)).status() == 400
 
-    saved = admin.put(path, `{"rate":1,"excluded_departments":["Tobacco"]}`)
+    saved = admin.put(path, terms(`"rate":1`).replace("tobacco", "Tobacco"))
     expect saved.status() == 201 and saved.text_at("excluded_departments.0") == "tobacco"
 
     kill()
     start([])
-    expect admin.put(path, `{"rate":2}`).status() == 200
+    expect admin.put(path, terms(`"rate":2`)).status() == 200
+  })
+}
+
+test "terms have to state both kinds of exclusion, though either may be empty" with scenarios {
+  with_server(() => {
+    (manager, path) = (hire("meg", "manager"), "/program/terms/2026-06-01")
+    for (body, missing) in [
+      (`{"rate":2}`, "excluded_departments"),
+      (`{"rate":2,"excluded_departments":["tobacco"]}`, "excluded_skus"),
+      (`{"rate":2,"excluded_skus":[]}`, "excluded_departments"),
+      (`{"rate":2,"excluded_departments":[],"excluded_skus":null}`, "excluded_skus"),
+    ] {
+      refused = manager.put(path, body)
+      expect refused.status() == 400 and refused.text_at("message").contains(missing)
+    }
+
+    expect manager.put(path, terms(`"rate":2`)).status() == 201
+    expect manager.put(path, terms(`"rate":2`).replace(`"tobacco"`, "")).status() == 200
   })
 }
 
@@ -23,8 +41,8 @@ test "an agent reads the program as the manager left it" with scenarios {
     (manager, agent) = (hire("meg", "manager"), hire("al", "agent"))
     expect manager.put("/program/time-zone", `{"name":"Mars/Olympus"}`).status() == 400
     expect manager.put("/program/time-zone", `{"name":"Europe/London"}`).status() == 200
-    expect manager.put("/program/terms/2027-01-01", `{"rate":1}`).status() == 201
-    expect manager.put("/program/terms/2027-02-01", `{"rate":2.5}`).status() == 201
+    expect manager.put("/program/terms/2027-01-01", terms(`"rate":1`)).status() == 201
+    expect manager.put("/program/terms/2027-02-01", terms(`"rate":2.5`)).status() == 201
     expect manager.delete("/program/terms/2027-01-01").status() == 204
     expect manager.delete("/program/terms/2027-01-01").status() == 404
 

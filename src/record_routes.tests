@@ -1,6 +1,6 @@
 import tasks
 import server/scenarios { anonymous, kill, start }
-import ./scenes { activation, challenge, hire, receipt, returned, with_server }
+import ./scenes { activation, challenge, hire, receipt, returned, terms, with_server }
 
 with scenarios
 
@@ -119,7 +119,7 @@ test "when a receipt is withdrawn as a return from it arrives, only one of them 
 test "whatever fails, an acknowledged record is kept and a retry doesn't count it twice" {
   with_server(() => {
     manager = hire("meg", "manager")
-    expect manager.put("/program/terms/2027-01-01", `{"rate":1}`).status() == 201
+    expect manager.put("/program/terms/2027-01-01", terms(`"rate":1`)).status() == 201
     expect manager.put("/members/ann/receipts/r1", receipt("01-05", ["deli 4 3"])).status() == 201
     records = [
       ("/members/ann/receipts/r2", receipt("01-06", ["deli 100"])),

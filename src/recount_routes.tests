@@ -4,15 +4,15 @@ import server/scenarios { TestClient, kill, start }
 import ./model { balance_at, never_had }
 import ./random_members { any_member }
 import ./samples { code }
-import ./scenes { activation, challenge, hire, receipt, returned, with_server }
+import ./scenes { activation, challenge, hire, receipt, returned, terms, with_server }
 
 with scenarios
 
 // Sets up a program, and returns the manager who did.
 fn open_program() -> TestClient {
   manager = hire("meg", "manager")
-  terms = `{"rate":1,"department_rates":{"deli":2.5},"excluded_departments":["tobacco"]}`
-  expect manager.put("/program/terms/2027-01-01", terms).status() == 201
+  sent = terms(`"rate":1,"department_rates":{"deli":2.5}`)
+  expect manager.put("/program/terms/2027-01-01", sent).status() == 201
   manager
 }
 
@@ -56,14 +56,14 @@ test "a statement as of an earlier time leaves out what came later" {
 test "a statement explains a tier's bonus, and how far off the next tier is" {
   with_server(() => {
     manager = open_program()
-    terms = """
-      \{"rate":1,"tiers":[
+    tiered = terms("""
+      "rate":1,"tiers":[
         \{"name":"Silver","spend":100,"bonus_percent":25},
-        \{"name":"Gold","spend":500,"bonus_percent":50}]}
-      """
-    expect manager.put("/program/terms/2027-01-01", terms.replace(":50}", ":10}")).status() == 400
-    expect manager.put("/program/terms/2027-01-01", terms.replace("500", "100")).status() == 400
-    expect manager.put("/program/terms/2027-01-01", terms).status() == 200
+        \{"name":"Gold","spend":500,"bonus_percent":50}]
+      """)
+    expect manager.put("/program/terms/2027-01-01", tiered.replace(":50}", ":10}")).status() == 400
+    expect manager.put("/program/terms/2027-01-01", tiered.replace("500", "100")).status() == 400
+    expect manager.put("/program/terms/2027-01-01", tiered).status() == 200
     submit(manager, "a", "01-05", ["bakery 120"])
     submit(manager, "b", "01-12", ["bakery 42"])
 
@@ -234,8 +234,8 @@ test "the routes recount a random member's own saved records" (seed: u64) {
     manager = hire("meg", "manager")
     zone = json.object().put("name", program.time_zone).finish()
     expect manager.put("/program/time-zone", zone).status() == 200
-    for from, terms in program.terms {
-      expect manager.put("/program/terms/{from}", json.encode(terms)).status() == 201
+    for from, sent in program.terms {
+      expect manager.put("/program/terms/{from}", json.encode(sent)).status() == 201
     }
 
     for id, offered in program.challenges {

@@ -36,7 +36,7 @@ pub fn return_of(receipt_id: Str, on: Str, items: [(Int, Int)]) -> Return {
 
 // A point for each 1.00, and nothing for tobacco.
 pub fn plain_terms() -> Terms {
-  Terms { rate: 1, excluded_departments: Set.of([code("tobacco")]) }
+  Terms { rate: 1, excluded_departments: Set.of([code("tobacco")]), excluded_skus: Set() }
 }
 
 pub fn program_with(terms: Terms) -> Program {

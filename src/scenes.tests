@@ -35,6 +35,11 @@ pub fn receipt(day: Str, lines: [Str]) -> Text {
   "\{\"at\":\"2027-{day}T12:00:00Z\",\"lines\":[{objects.join(",")}]}"
 }
 
+// The JSON of terms that exclude tobacco. `members` has their rate, and any other fields.
+pub fn terms(members: Str) -> Text {
+  `{"excluded_departments":["tobacco"],"excluded_skus":[],` + members + `}`
+}
+
 // The JSON of a challenge that pays 500 points in the four weeks from Monday 2027-01-04. `members`
 // has its goal, and any other fields.
 pub fn challenge(members: Str) -> Text {

@@ -1,6 +1,7 @@
 // These tests break each rule in `State.rules` on purpose. The routes never do, so nothing else
 // would notice if a rule were weakened or removed.
 import ./records { Line, ReturnedItem }
+import ./samples { plain_terms }
 
 // Returns whether the rules let someone with this role make the edit.
 fn is_allowed(role: Role, before: State, make_edit: fn(edit State)) -> Bool {
@@ -11,9 +12,7 @@ fn is_allowed(role: Role, before: State, make_edit: fn(edit State)) -> Bool {
 }
 
 fn add_terms(edit state: State, count: Int) {
-  for day in 0..count {
-    state.terms.put(Date.from_day_number(day), Terms { rate: 1 })
-  }
+  for day in 0..count { state.terms.put(Date.from_day_number(day), plain_terms()) }
 }
 
 // Adds challenges that each last a day, of which `at_once` share each day.

@@ -32,12 +32,13 @@ fn are_rising(tiers: [Tier]) -> Bool {
   }
 }
 
-// Terms are in force from the day that they're saved under, until the next ones begin.
+// Terms are in force from the day that they're saved under, until the next ones begin. They take
+// nothing from the last ones, so the exclusions have no default that could drop them by mistake.
 pub data Terms is Json {
   rate: Rate,
   department_rates: DepartmentRates = Map(),
-  excluded_departments: Departments = Set(),
-  excluded_skus: Skus = Set(),
+  excluded_departments: Departments,
+  excluded_skus: Skus,
   tiers: Tiers = [],
   status_days: StatusDays = 365,
 }

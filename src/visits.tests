@@ -4,9 +4,9 @@ import ./samples { code, day, line, plain_terms, program_with, receipt }
 import ./terms { Terms }
 
 test "a receipt earns by the terms of its own day, and nothing before the first" {
-  var program = program_with(Terms { rate: 3 }), history = History {}
-  program.terms[day("03-01")] = Terms { rate: 5 }
-  program.terms[day("02-01")] = Terms { rate: 4 }
+  var program = program_with(Terms { ..plain_terms(), rate: 3 }), history = History {}
+  program.terms[day("03-01")] = Terms { ..plain_terms(), rate: 5 }
+  program.terms[day("02-01")] = Terms { ..plain_terms(), rate: 4 }
   for on in ["03-01", "01-31", "02-28"] { history.receipts[code(on)] = receipt(on, ["deli 1"]) }
   expect as_bought(program, history).map(visit => visit.basket.base_points) == [3, 4, 5]
 

@@ -18,7 +18,7 @@ fn add_terms(api: web.Client) {
     put(
       api,
       "/program/terms/{day(-number)}",
-      "\{'rate':1,'excluded_skus':[{skus}],'tiers':{tiers}}",
+      "\{'rate':1,'excluded_departments':[],'excluded_skus':[{skus}],'tiers':{tiers}}",
     )
   }
 }
