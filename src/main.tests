@@ -9,12 +9,22 @@ with scenarios
 
 fn set_up_staff(name: Str) -> Customer {
   (manager, agent) = (hire("{name}-manager", "manager"), hire("{name}-agent", "agent"))
-  _ = manager.put("/program/time-zone", `{"name":"Asia/Tokyo"}`)
-  _ = manager.put("/program/time-zone", `{"name":"Europe/London"}`)
-  _ = manager.put("/program/terms/2027-01-01", terms(`"rate":1`))
+  _ = manager.put("/program/time-zone?backdate=true", `{"name":"Asia/Tokyo"}`)
+  _ = manager.put("/program/time-zone?backdate=true", `{"name":"Europe/London"}`)
+  _ = manager.put("/program/terms/2027-01-01?backdate=true", terms(`"rate":1`))
   tiers = `[{"name":"A","spend":1,"bonus_percent":5},{"name":"B","spend":9,"bonus_percent":50}]`
-  _ = manager.put("/program/terms/2027-01-05", terms(`"rate":1,"tiers":` + tiers))
-  _ = manager.put("/program/challenges/{name}", challenge(`"goal":{"visits":1}`))
+  earning = `{"rate":1,"department_rates":{"deli":2,"fish":3},"status_days":30,"tiers":` + tiers
+  excluded = `,"excluded_departments":["tobacco","fuel"],"excluded_skus":["gift","stamp"]}`
+  _ = manager.put("/program/terms/2027-01-05?backdate=true", earning + excluded)
+  for goal in [
+    `{"spend":5},"needs_activation":true`,
+    `{"departments":2},"min_spend":1`,
+    `{"weeks_running":2}`,
+    `{"visits":1}`,
+  ] {
+    _ = manager.put("/program/challenges/{name}?backdate=true", challenge(`"goal":` + goal))
+  }
+
   _ = agent.put("/members/{name}/activations/{name}", activation("01-04"))
   _ = agent.put("/members/{name}/receipts/{name}-1", receipt("01-05", ["bakery 2.50 2"]))
   _ = agent.post("/members/{name}/receipts/unsaved/comparison", receipt("01-06", ["fish 4"]))

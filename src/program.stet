@@ -16,9 +16,11 @@ pub data Program is Json {
   challenges: Map<Code, Challenge> = Map(),
 }
 
-pub fn Program.zone(self) -> Zone {
-  tzdata.load(@time_zone) else panic("a ZoneName is in the database")
+pub fn zone_named(name: ZoneName) -> Zone {
+  tzdata.load(name) else panic("a ZoneName is in the database")
 }
+
+pub fn Program.zone(self) -> Zone { zone_named(@time_zone) }
 
 pub fn Program.day_of(self, at: Moment) -> Date { @zone().to_local(at).date }
 

@@ -1,5 +1,9 @@
-import server/scenarios { anonymous, kill, start }
-import ./scenes { challenge, hire, logged_in, terms, with_server }
+import tasks
+import server/scenarios { TestClient, anonymous, kill, start }
+import ./scenes {
+  challenge, challenge_between, hire, logged_in, open_for_spring, receipt, spring, terms,
+  with_server,
+}
 
 test "terms are checked, and survive a crash" with scenarios {
   with_server(() => {
@@ -67,5 +71,112 @@ test "a challenge is only saved if it can be won" with scenarios {
     expect manager.get("/program").int_at("challenges.january.goal.weeks_running") == 4
     expect manager.delete(path).status() == 204
     expect manager.delete(path).status() == 404
+  })
+}
+
+// Ann wins `spring` on 2026-03-03, and has 520 points.
+fn open_with_a_winner() -> TestClient {
+  manager = open_for_spring()
+  bread = receipt("2026-03-03", ["bakery 20"])
+  expect manager.put("/members/ann/receipts/r1", bread).status() == 201
+  manager
+}
+
+fn anns_balance(agent: TestClient) -> Int { agent.get("/members/ann/statement").int_at("balance") }
+
+test "a change to the past is refused, until the manager confirms it" with scenarios {
+  (method, path, body, status, balance) = each(
+    ("PUT", "challenges/spring", spring().replace("2026", "2027"), 200, 20),
+    ("DELETE", "challenges/spring", "", 204, 20),
+    ("PUT", "terms/2026-03-03", terms(`"rate":0.5`), 201, 510),
+    ("PUT", "terms/2026-01-01", terms(`"rate":0.5`), 200, 510),
+    ("DELETE", "terms/2026-01-01", "", 204, 0),
+    ("PUT", "time-zone", `{"name":"Asia/Tokyo"}`, 200, 520),
+  )
+
+  with_server(() => {
+    manager = open_with_a_winner()
+    program = manager.get("/program").body
+    for query in ["", "?backdate=false"] {
+      refused = manager.call(method, "/program/{path}{query}", body)
+      expect refused.status() == 409 and refused.text_at("error") == "changes_the_past"
+      expect refused.text_at("message").contains("?backdate=true")
+    }
+
+    for value in ["=yes", "=1", "=on", "=TRUE", "=", "", "=true&backdate=false"] {
+      expect manager.call(method, "/program/{path}?backdate{value}", body).status() == 400
+    }
+
+    expect manager.get("/program").body == program and anns_balance(manager) == 520
+    expect manager.call(method, "/program/{path}?backdate=true", body).status() == status
+    expect manager.get("/program").body != program and anns_balance(manager) == balance
+  })
+}
+
+test "what's already saved, later terms and a new challenge need no confirming" with scenarios {
+  with_server(() => {
+    manager = open_with_a_winner()
+    expect manager.put("/program/challenges/spring", spring()).status() == 200
+    expect manager.put("/program/time-zone", `{"name":"UTC"}`).status() == 200
+    expect manager.put("/program/terms/2026-01-01", terms(`"rate":1.00`)).status() == 200
+    expect manager.put("/program/terms/2026-03-04", terms(`"rate":2`)).status() == 201
+    expect manager.delete("/program/terms/2026-03-04").status() == 204
+    expect manager.delete("/program/terms/2026-02-01").status() == 404
+
+    march = challenge_between("2026-03-01", "2026-03-31", `"goal":{"visits":1}`)
+    expect manager.put("/program/challenges/march", march.replace("500", "100")).status() == 201
+    expect anns_balance(manager) == 620
+  })
+}
+
+test "the same terms in another order are what's already saved" with scenarios {
+  with_server(() => {
+    (manager, path) = (open_with_a_winner(), "/program/terms/2026-01-01")
+    first = terms(`"rate":1,"department_rates":{"a":2,"b":3}`).replace("[]", `["x","y"]`)
+    second = terms(`"department_rates":{"b":3,"A":2},"rate":1`).replace("[]", `["Y","x"]`)
+    expect manager.put("{path}?backdate=true", first).status() == 200
+    expect manager.put(path, second).status() == 200
+  })
+}
+
+test "the past ends on the local day of the latest receipt that anyone has" with scenarios {
+  with_server(() => {
+    (manager, path) = (open_for_spring(), "/program/challenges/spring")
+    expect manager.put("/program/time-zone", `{"name":"Pacific/Auckland"}`).status() == 200
+
+    // Noon in UTC is the next day there. Bo's receipt is neither the first nor the last entered.
+    for (member, day) in [("ann", "2026-02-27"), ("bo", "2026-03-01"), ("cy", "2026-02-28")] {
+      bread = receipt(day, ["bakery 20"])
+      expect manager.put("/members/{member}/receipts/{member}", bread).status() == 201
+    }
+
+    kill()
+    start([])
+    expect manager.delete(path).status() == 409
+    expect manager.put("/program/terms/2026-03-02", terms(`"rate":2`)).status() == 409
+    expect manager.put("/program/terms/2026-03-03", terms(`"rate":2`)).status() == 201
+
+    // Only the saved challenge's first day matters.
+    expect manager.delete("/members/bo/receipts/bo").status() == 204
+    expect manager.put(path, spring().replace("03-02", "02-01")).status() == 200
+    expect manager.put(path, spring()).status() == 409
+  })
+}
+
+test "when a challenge is deleted as its winning receipt arrives, no bonus is taken back"
+    with scenarios {
+  with_server(() => {
+    manager = open_for_spring()
+    seen = simulate(only: [], () => tasks.map_index(2, i => {
+      if i == 0 {
+        return Int(manager.delete("/program/challenges/spring").status())
+      }
+
+      _ = manager.put("/members/ann/receipts/r1", receipt("2026-03-03", ["bakery 20"]))
+      anns_balance(manager)
+    }))
+
+    expect seen == [204, 20] or seen == [409, 520]
+    expect anns_balance(manager) == seen[1]
   })
 }

@@ -23,8 +23,13 @@ pub fn hire(name: Str, role: Str) -> TestClient {
   logged_in(name)
 }
 
-// The JSON of a receipt from noon on a day in 2027, such as "01-05". Each line is a department, a
-// price and perhaps a quantity, as in "bakery 2.50 2".
+// A day is in 2027, as "01-05" is, unless it has its year.
+fn date(day: Str) -> Text {
+  if day.size == 5 { "2027-{day}" } else { day }
+}
+
+// The JSON of a receipt from noon. Each line is a department, a price and perhaps a quantity, as in
+// "bakery 2.50 2".
 pub fn receipt(day: Str, lines: [Str]) -> Text {
   objects = lines.map(line => {
     words = line.words().list()
@@ -32,7 +37,7 @@ pub fn receipt(day: Str, lines: [Str]) -> Text {
     "\{{names},\"price\":{words[1]},\"quantity\":{words.get(2) else "1"}}"
   })
 
-  "\{\"at\":\"2027-{day}T12:00:00Z\",\"lines\":[{objects.join(",")}]}"
+  "\{\"at\":\"{date(day)}T12:00:00Z\",\"lines\":[{objects.join(",")}]}"
 }
 
 // The JSON of terms that exclude tobacco. `members` has their rate, and any other fields.
@@ -46,11 +51,29 @@ pub fn challenge(members: Str) -> Text {
   `{"title":"January","from":"2027-01-04","through":"2027-01-31","bonus":500,` + members + `}`
 }
 
+// The same between other dates.
+pub fn challenge_between(from: Str, through: Str, members: Str) -> Text {
+  challenge(members).replace("2027-01-04", from).replace("2027-01-31", through)
+}
+
+// The JSON of a challenge that pays 500 points for one visit in March 2026.
+pub fn spring() -> Text {
+  challenge_between("2026-03-02", "2026-03-29", `"goal":{"visits":1}`)
+}
+
+// Saves terms from the start of 2026 and the challenge `spring`, and returns the manager who did.
+pub fn open_for_spring() -> TestClient {
+  manager = hire("meg", "manager")
+  expect manager.put("/program/terms/2026-01-01", terms(`"rate":1`)).status() == 201
+  expect manager.put("/program/challenges/spring", spring()).status() == 201
+  manager
+}
+
 // The JSON of an activation at nine in the morning.
-pub fn activation(day: Str) -> Text { json.object().put("at", "2027-{day}T09:00:00Z").finish() }
+pub fn activation(day: Str) -> Text { json.object().put("at", "{date(day)}T09:00:00Z").finish() }
 
 // The JSON of a return of part of one line, at three in the afternoon.
 pub fn returned(receipt_id: Str, day: Str, line: Int, quantity: Int = 1) -> Text {
   items = "[\{\"line\":{line},\"quantity\":{quantity}}]"
-  "\{\"at\":\"2027-{day}T15:00:00Z\",\"receipt\":\"{receipt_id}\",\"items\":{items}}"
+  "\{\"at\":\"{date(day)}T15:00:00Z\",\"receipt\":\"{receipt_id}\",\"items\":{items}}"
 }

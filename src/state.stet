@@ -4,7 +4,7 @@ import time { Date }
 import server/saved_state { Tx }
 import server/store
 import ./challenges { Challenge, most_at_once }
-import ./program { Program, ZoneName }
+import ./program { Program, ZoneName, zone_named }
 import ./records { Activation, History, Receipt, Return }
 import ./returns { refusal }
 import ./terms { Terms }
@@ -32,13 +32,18 @@ pub data Entered<T> { record: T, entered_at: Moment, entered_by: Text }
 // A member, and the id of one of their records.
 pub type RecordKey = (Code, Code)
 
-pub data ReceiptIndexes { id: store.Index<Code>, lines_of_member: store.Index<Code> }
+pub data ReceiptIndexes {
+  id: store.Index<Code>,
+  lines_of_member: store.Index<Code>,
+  at: store.Index<Moment>,
+}
 
 pub ReceiptIndexes is store.Indexes<RecordKey, Entered<Receipt>> {
   fn add_keys(edit self, key: RecordKey, row: Entered<Receipt>) {
     (member, id) = key
     @id.add_unique(id)  // So no receipt counts for two members.
     @lines_of_member.add_amount(member, row.record.lines.size)
+    @at.add(row.record.at)
   }
 }
 
@@ -66,6 +71,25 @@ pub fn State.program(self) -> Program {
     terms: @terms.all().to_map(),
     challenges: @challenges.all().to_map(),
   }
+}
+
+// The last day on which any member has a receipt.
+fn State.last_day_shopped(self) -> Date? {
+  latest = @receipts.all_by(it => it.at).reversed().limit(1).values()
+  zone_named(@time_zone).to_local(try latest.first()?.record.at).date
+}
+
+// Whether the edits to the program since `before` could take points from a saved receipt. A new
+// challenge can't, whatever its dates.
+pub fn State.changes_the_past(self, before: State) -> Bool {
+  last_day = before.last_day_shopped() else return false
+  keeps_terms =
+    @terms.all_changes(before.terms, (from, saved, new) => saved == new or last_day < from)
+  keeps_challenges = @challenges.all_changes(before.challenges, (_, saved, new) => {
+    saved is not some(offered) or saved == new or last_day < offered.from
+  })
+
+  not (@time_zone == before.time_zone and keeps_terms and keeps_challenges)
 }
 
 pub fn State.history_of(self, member: Code) -> History {

@@ -46,7 +46,7 @@ fn add_terms(api: web.Client) {
 fn add_challenge(api: web.Client, number: Int, from: Int, through: Int, goal: Str) {
   dates = "'from':'{day(from)}','through':'{day(through)}'"
   body = "\{'title':'{long_title()}',{dates},'bonus':1,{goal}}"
-  put(api, "/program/challenges/{long_id(number)}", body)
+  put(api, "/program/challenges/{long_id(number)}?backdate=true", body)
 }
 
 // Sets the challenges that run while the members shop.
