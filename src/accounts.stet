@@ -68,9 +68,19 @@ fn list_staff(_: Staff<Text>) -> Accounts {
   Accounts { staff }
 }
 
+// An admin may remove any account but their own. The store refuses a write by someone who has just
+// been removed, so two admins can't remove each other, and one always remains.
 fn remove_staff(manager: Staff<Text>, request: Request, id: Str) -> Response {
   database.write(request, manager, (_, tx) => {
-    members.remove_account(edit tx, id, members.as_staff(manager), database)
+    is_another_admin =
+      tx.members.get(id) is some(other) and other.role == Role.admin.rank and other.id != tx.user_id
+    permission = if tx.role == Role.admin.rank and is_another_admin {
+      members.allowed_by_app()
+    } else {
+      members.as_staff(manager)
+    }
+
+    members.remove_account(edit tx, id, permission, database)
     http.empty(204)
   })
 }

@@ -10,7 +10,8 @@ import ./returns { refusal }
 import ./terms { Terms }
 import ./values { Code }
 
-// Each role can do all that the lower ones can, and can add and remove their accounts.
+// Each role can do all that the lower ones can, and can add and remove their accounts. An admin
+// can also remove another admin.
 pub table Role | rank: Int {
   agent        | 0
   manager      | 1
