@@ -57,6 +57,8 @@ pub fn expect_standing(shown: Standing, program: Program, history: History, end:
   so_far = shops[..shops.find_where(shop => shop.id == won_by).map(at => at + 1) else shops.size]
   counting = qualifying(challenge, activation, so_far)
   expect_progress(shown, challenge, counting, today)
+  expect shown.past_weeks_needed
+    == if outcome is :open { past_gaps(challenge, counting, today) } else { none }
   expect_receipts(shown, challenge, so_far, counting)
   if challenge.goal is :departments(_) { expect_departments(shown, counting) }
 
@@ -77,6 +79,12 @@ fn expect_sentences(shown: Standing, kept: [Shop], as_bought: [Shop]) {
   })
 
   for monday in shown.weeks_needed else [] { expect shown.summary.contains("{monday}") }
+
+  past = shown.past_weeks_needed else []
+  is_nearer = 0 < past.size < (shown.weeks_needed?.size else 0)
+  named = shown.summary.cut_text("already be won").1
+  expect (named is not none) == is_nearer
+  if named is some(rest) { expect past.all(monday => rest.contains("{monday}")) }
 
   for verdict in shown.receipts {
     at = kept.find_where(shop => shop.id == verdict.receipt) else panic("that's one of them")
@@ -120,6 +128,21 @@ fn best_gaps(
   in_time = all.filter(gaps => gaps.all(week => week >= today.monday()))
   choices = if is_won or today > challenge.through or in_time.is_empty() { all } else { in_time }
   choices.filter(gaps => choices.all(other => gaps.size <= other.size))
+}
+
+// Tries every run of weeks that have all begun, from the earliest on.
+fn past_gaps(challenge: Challenge, counting: [Shop], today: Date) -> List<Date>? {
+  :weeks_running(length) = challenge.goal else return none
+  weeks = Set.of(challenge.from.through(today).map(day => day.monday())).keys()
+
+  var best: List<Date>? = none
+  for end in length..=weeks.size {
+    gaps =
+      weeks[end - length..end].filter(week => not counting.any(shop => shop.day.monday() == week))
+    if best is not some(earlier) or gaps.size < earlier.size { best = gaps }
+  }
+
+  best
 }
 
 fn expect_receipts(shown: Standing, challenge: Challenge, shops: [Shop], counting: [Shop]) {

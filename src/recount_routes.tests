@@ -1,10 +1,13 @@
 import json
 import random
-import server/scenarios { TestClient, kill, start }
+import server/scenarios { Reply, TestClient, kill, start }
 import ./model { balance_at, never_had }
 import ./random_members { any_member }
 import ./samples { code }
-import ./scenes { activation, challenge, hire, receipt, returned, terms, with_server }
+import ./scenes {
+  activation, challenge, challenge_between, hire, open_for_spring, receipt, returned, terms,
+  with_server,
+}
 
 with scenarios
 
@@ -23,6 +26,11 @@ fn offer(manager: TestClient, id: Str, members: Str) {
 // Submits one of Ann's receipts.
 fn submit(agent: TestClient, id: Str, day: Str, lines: [Str]) {
   expect agent.put("/members/ann/receipts/{id}", receipt(day, lines)).status() == 201
+}
+
+// Ann's statement as of noon.
+fn statement_on(agent: TestClient, day: Str) -> Reply {
+  agent.get("/members/ann/statement?as_of={day}T12:00:00Z")
 }
 
 test "a statement replays receipts in time order, and explains each" {
@@ -164,6 +172,32 @@ test "a statement shows how near the member came to each bonus" {
     expect manager.get("/members/ann/statement?as_of=2027-01-03T23:59:59Z")
         .int_at("challenges.size")
       == 0
+  })
+}
+
+test "an open streak shows the past weeks that would win it" {
+  with_server(() => {
+    manager = open_for_spring()
+    autumn = challenge_between("2026-09-07", "2026-11-01", `"goal":{"weeks_running":4}`)
+    expect manager.put("/program/challenges/autumn", autumn).status() == 201
+    for day in ["09-08", "09-15", "09-29"] { submit(manager, day, "2026-{day}", ["bakery 20"]) }
+
+    expect not statement_on(manager, "2026-09-27").contains("past_weeks_needed")
+    expect statement_on(manager, "2026-09-28").json_at("challenges.0.past_weeks_needed")
+      == `["2026-09-21","2026-09-28"]`
+
+    shown = statement_on(manager, "2026-09-30")
+    expect shown.json_at("challenges.0.past_weeks_needed") == `["2026-09-21"]`
+    expect shown.json_at("challenges.0.weeks_needed") == `["2026-10-05","2026-10-12","2026-10-19"]`
+    expect shown.text_at("challenges.0.summary")
+      == "Runs through 2026-11-01, and is 3 weeks short of 4 running: nothing counts in the week "
+        + "of 2026-10-05 or 2026-10-12 or 2026-10-19. "
+        + "It would already be won if a receipt counted in the week of 2026-09-21."
+
+    expect statement_on(manager, "2026-11-01").contains("past_weeks_needed")
+    ended = statement_on(manager, "2026-11-02")
+    expect ended.text_at("challenges.0.outcome") == "missed"
+    expect not ended.contains("past_weeks_needed")
   })
 }
 

@@ -27,7 +27,7 @@ fn measure(goal: Goal, units: Int) -> Measure {
   }
 }
 
-// `weeks_needed` is for a streak, and has Mondays.
+// `weeks_needed` is for a streak, and `past_weeks_needed` for one that's open. Both have Mondays.
 pub data Standing {
   challenge: Code,
   title: Title,
@@ -37,6 +37,7 @@ pub data Standing {
   reached: Measure,
   short_by: Measure,
   weeks_needed: List<Date>?,
+  past_weeks_needed: List<Date>?,
   summary: Text,
   would_have_won_if: List<Condition>,
   receipts: List<Verdict>,
@@ -158,25 +159,25 @@ fn standing(
   attempt = Attempt.of(challenge, activated_at, visits)
   won_by = attempt.won_by.map(position => visits[position].receipt)
 
-  var weeks_needed: List<Date>? = none, reached = attempt.reached
+  var weeks_needed: List<Date>? = none, past_weeks_needed: List<Date>? = none
+  var reached = attempt.reached
   if goal is :weeks_running(length) and won_by is none {
-    gaps = streaks.weeks_needed(
-      challenge,
-      length,
-      attempt.counted.map(position => visits[position].day),
-      today,
-    )
+    days_shopped = attempt.counted.map(position => visits[position].day)
+    gaps = streaks.weeks_needed(challenge, length, days_shopped, today)
     proof counted_weeks(attempt, challenge, activated_at, visits)
     proof streaks.same_weeks(
       gaps.map(week_of),
       challenge,
       length,
-      attempt.counted.map(position => visits[position].day).map(week_of),
+      days_shopped.map(week_of),
       weeks_of(qualifying(challenge, activated_at, visits)),
       today,
     )
     reached = length - gaps.size
     weeks_needed = gaps
+    if today <= challenge.through {
+      past_weeks_needed = streaks.past_weeks_needed(challenge, length, days_shopped, today)
+    }
   }
 
   short_by = if won_by is none { goal.target() - reached } else { 0 }
@@ -186,6 +187,8 @@ fn standing(
     shortfall = wording.shortfall(goal, short_by, weeks_needed else [])
     if today > challenge.through {
       (:missed, "Ended on {challenge.through}, {shortfall}.")
+    } else if past_weeks_needed is some(mondays) and mondays.size < short_by {
+      (:open, "Runs through {challenge.through}, and is {shortfall}. {wording.past_weeks(mondays)}")
     } else {
       (:open, "Runs through {challenge.through}, and is {shortfall}.")
     }
@@ -200,6 +203,7 @@ fn standing(
     reached: measure(goal, reached),
     short_by: measure(goal, short_by),
     weeks_needed,
+    past_weeks_needed,
     summary,
     would_have_won_if: if won_by is none {
       verdicts.would_have_won_if(challenge, activated_at, count)

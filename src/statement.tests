@@ -3,7 +3,8 @@ import random { Rng }
 import ./against_model { expect_changes, expect_reasons, expect_standing }
 import ./model { awards_at, balance_at, status_at }
 import ./random_members { Member, any_member, fixed_seeds }
-import ./samples { line }
+import ./records { Receipt }
+import ./samples { challenge, code, line, noon, plain_terms, program_with }
 import ./seasons { local_day }
 
 fn Member.statement(self) -> Statement { Statement.of(@program, @history, @end) }
@@ -61,6 +62,25 @@ test "the status, and how near the member came to each bonus, agree with the mod
 
 test "the fixed members' statuses and near misses agree with the model" {
   expect_status_and_standings(any_member(u64(each(0..fixed_seeds))))
+}
+
+// A random member's streaks are too short for a past week to be nearer than those to come.
+test "each way to shop in eight weeks has the model's streak, in each of them" {
+  var program = Program { ..program_with(plain_terms()), time_zone: "Asia/Tokyo" }
+  program.challenges[code("c")] = challenge(:weeks_running(each(1, 2, 4, 8)))
+  (weeks_shopped, week) = (each(0..256), 24h * 7)
+
+  var history = History {}
+  for number in 0..8 {
+    if ((weeks_shopped >> number) & 1) == 0 { continue }
+    at = noon("01-05") + week * number
+    history.receipts[code("r{number}")] = Receipt { at, lines: [line("deli 1")] }
+  }
+
+  for number in 0..=8 {
+    as_of = noon("01-06") + week * number
+    expect_standing(Statement.of(program, history, as_of).challenges[0], program, history, as_of)
+  }
 }
 
 // Otherwise a change to the random members could leave the tests above with little to compare.

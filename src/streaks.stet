@@ -80,6 +80,27 @@ pub fn weeks_needed(
   best.map(monday_of)
 }
 
+// The same for an open challenge, among just the runs whose weeks have all begun, if there are any.
+// Lost receipts from these weeks would win it now. The earliest run wins a tie.
+pub fn past_weeks_needed(
+  challenge: Challenge,
+  length: Int,
+  days_shopped: [Date],
+  today: Date,
+) -> List<Date>? {
+  (first_start, last_start) = (week_of(challenge.from), week_of(today) - length + 1)
+  if last_start < first_start { return none }
+
+  // A run that doesn't end with a visit could begin a week earlier, and be no worse.
+  shopped = Set.of(days_shopped.map(week_of))
+  ending_with_a_visit = shopped.keys().map(week => week - length + 1)
+  starts = [first_start] + ending_with_a_visit.filter(start => first_start < start <= last_start)
+  best = starts.min_by(start => (weeks_missing(start, length, shopped).size, start))
+    else panic("the first run is a choice")
+
+  weeks_missing(best, length, shopped).map(monday_of)
+}
+
 fn weeks_missing(start: Int, length: Int, shopped: Set<Int>) -> List<Int> {
   claim result == range_list(start, start + length).filter(week => not shopped.has(week))
 

@@ -34,6 +34,11 @@ pub fn shortfall(aim: Goal, short_by: Int, weeks_needed: [Date]) -> Text {
   }
 }
 
+pub fn past_weeks(mondays: [Date]) -> Text {
+  gaps = mondays.map(monday => "{monday}").join(" and of ")
+  "It would already be won if a receipt counted in the week of {gaps}."
+}
+
 pub fn award(earned: Award) -> Text {
   match earned.basis {
     :purchase(spend) => "{points(earned.points)} for {spend} of eligible goods"
