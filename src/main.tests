@@ -16,15 +16,18 @@ fn set_up_staff(name: Str) -> Customer {
   earning = `{"rate":1,"department_rates":{"deli":2,"fish":3},"status_days":30,"tiers":` + tiers
   excluded = `,"excluded_departments":["tobacco","fuel"],"excluded_skus":["gift","stamp"]}`
   _ = manager.put("/program/terms/2027-01-05?backdate=true", earning + excluded)
-  for goal in [
+  for number, goal in [
     `{"spend":5},"needs_activation":true`,
     `{"departments":2},"min_spend":1`,
     `{"weeks_running":2}`,
-    `{"visits":1}`,
   ] {
-    _ = manager.put("/program/challenges/{name}?backdate=true", challenge(`"goal":` + goal))
+    _ = manager.put("/program/challenges/{name}-{number}", challenge(`"goal":` + goal))
   }
 
+  _ = manager.delete("/program/challenges/{name}-0?backdate=true")
+  _ = manager.put("/program/terms/2027-02-01", terms(`"rate":2`))
+  _ = manager.delete("/program/terms/2027-02-01")
+  _ = manager.put("/program/challenges/{name}", challenge(`"goal":{"visits":1}`))
   _ = agent.put("/members/{name}/activations/{name}", activation("01-04"))
   _ = agent.put("/members/{name}/receipts/{name}-1", receipt("01-05", ["bakery 2.50 2"]))
   _ = agent.post("/members/{name}/receipts/unsaved/comparison", receipt("01-06", ["fish 4"]))
