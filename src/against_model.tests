@@ -1,6 +1,7 @@
 // Expects each number that an agent reads out to be the model's.
 import time { Date }
 import ./challenges { Challenge }
+import ./comparison { ChallengeVerdict }
 import ./model {
   Shop, cents_for_tier, qualifying, shops_until, terms_on, tier_held, total_toward, winner,
 }
@@ -145,11 +146,7 @@ fn past_gaps(challenge: Challenge, counting: [Shop], today: Date) -> List<Date>?
   best
 }
 
-fn expect_receipts(shown: Standing, challenge: Challenge, shops: [Shop], counting: [Shop]) {
-  before = shops.filter(shop => 0 < time.days_between(shop.day, challenge.from) <= 7)
-  during = shops.filter(shop => challenge.from <= shop.day <= challenge.through)
-  after = shops.filter(shop => 0 < time.days_between(challenge.through, shop.day) <= 7)
-
+fn ids_advancing(challenge: Challenge, counting: [Shop]) -> Set<Code> {
   var advancing = Set<Code>()
   for at, shop in counting {
     if total_toward(challenge.goal, counting[..at + 1])
@@ -158,6 +155,15 @@ fn expect_receipts(shown: Standing, challenge: Challenge, shops: [Shop], countin
     }
   }
 
+  advancing
+}
+
+fn expect_receipts(shown: Standing, challenge: Challenge, shops: [Shop], counting: [Shop]) {
+  before = shops.filter(shop => 0 < time.days_between(shop.day, challenge.from) <= 7)
+  during = shops.filter(shop => challenge.from <= shop.day <= challenge.through)
+  after = shops.filter(shop => 0 < time.days_between(challenge.through, shop.day) <= 7)
+
+  advancing = ids_advancing(challenge, counting)
   explained = before.last_items(1) + during + after.first_items(1)
   expect shown.receipts.map(verdict => (verdict.receipt, verdict.day, verdict.counted))
     == explained.map(shop => (shop.id, shop.day, advancing.has(shop.id)))
@@ -188,4 +194,43 @@ fn fewest_conditions(
   if winner(challenge, activation, as_bought) is not none { return [:nothing_returned] }
   if winner(challenge, in_time, as_bought) is none { return [] }
   [:activated_in_time, :nothing_returned]
+}
+
+// `shown` is from the comparison of the receipt `id`.
+pub fn expect_verdicts(
+  shown: [ChallengeVerdict],
+  id: Code,
+  program: Program,
+  history: History,
+  end: Moment,
+) {
+  (shops, today) = (shops_until(program, history, end), local_day(program.time_zone, end))
+  at = shops.find_where(shop => shop.id == id) else {
+    expect shown.is_empty()
+    return
+  }
+
+  day = shops[at].day
+  expect shown.map(verdict => verdict.challenge)
+    == program.challenges.keys().sorted().filter(name => {
+      its = program.challenges[name]
+      its.from <= today
+        and its.from.through(its.through).any(other => time.days_between(other, day).abs() <= 7)
+    })
+
+  for verdict in shown {
+    challenge = program.challenges[verdict.challenge]
+    activation = history.activations.get(verdict.challenge)
+    earlier_winner = winner(challenge, activation, shops[..at])
+    advancing = ids_advancing(challenge, qualifying(challenge, activation, shops))
+    expect verdict.counted == (earlier_winner is none and advancing.has(id))
+
+    if day < challenge.from {
+      expect verdict.why.contains("began on {challenge.from}")
+    } else if day > challenge.through {
+      expect verdict.why.contains("ended on {challenge.through}")
+    } else if earlier_winner is some(other) {
+      expect verdict.why.contains("Receipt {other} had already won")
+    }
+  }
 }

@@ -1,6 +1,8 @@
 // A member's points with and without a disputed receipt or return.
 import json { Json }
+import time { Date }
 import ./awards { Award, has_no_repeats, points_in }
+import ./challenges { Challenge }
 import ./changes
 import ./count { Count }
 import ./due { is_due }
@@ -8,12 +10,17 @@ import ./program { Program }
 import ./records { History }
 import ./standings { Standing }
 import ./statement { Explanation, Status }
+import ./values { Code }
+import ./verdicts { is_near }
+import ./wording
 
-// `changes` are what the record does, and they add up to `difference`.
+// `changes` are what the record does, and they add up to `difference`. Only a receipt has
+// `verdicts`.
 pub data Comparison {
   as_of: Moment,
   difference: Int,
   changes: List<Explanation>,
+  verdicts: List<ChallengeVerdict>?,
   without: Side,
   including: Side,
 }
@@ -23,16 +30,21 @@ pub Comparison is Json { including as "with" }
 // `challenges` has only those in which the record changes how far the member has got.
 pub data Side { balance: Int, status: Status?, challenges: List<Standing> }
 
+// Whether the disputed receipt counted toward a challenge.
+pub data ChallengeVerdict { challenge: Code, counted: Bool, why: Text }
+
 spec fn Side.is_of(self, program: Program, history: History, as_of: Moment) -> Bool {
   is_due(program, history, @balance)
     and statement.shows_progress(program, history, program.day_of(as_of), @status, @challenges)
 }
 
+// If the record is a receipt, `receipt` is its id.
 pub fn Comparison.of(
   program: Program,
   without: History,
   including: History,
   as_of: Moment,
+  receipt: Code? = none,
 ) -> Comparison {
   claim result.without.is_of(program, without.until(as_of), as_of)
   claim result.including.is_of(program, including.until(as_of), as_of)
@@ -41,6 +53,14 @@ pub fn Comparison.of(
 
   var (before, earned_before) = recount(program, without.until(as_of), as_of)
   var (after, earned_after) = recount(program, including.until(as_of), as_of)
+  verdicts = receipt.map(id => {
+    at = including.receipts[id].at
+    if at <= as_of {
+      verdicts_on(id, program.day_of(at), program, after.challenges)
+    } else {
+      []
+    }
+  })
 
   // Both sides have the same challenges, in the same order.
   moved = List
@@ -53,6 +73,7 @@ pub fn Comparison.of(
     as_of,
     difference: after.balance - before.balance,
     changes: changes.between(earned_before, earned_after).map(statement.explain_change),
+    verdicts,
     without: before,
     including: after,
   }
@@ -71,6 +92,39 @@ fn recount(program: Program, history: History, as_of: Moment) -> (Side, List<Lis
   }
 
   (side, count.earned)
+}
+
+// `shown` is where the member stands with the receipt, in each challenge that has begun.
+fn verdicts_on(
+  receipt: Code,
+  day: Date,
+  program: Program,
+  shown: [Standing],
+) -> List<ChallengeVerdict> {
+  nearby = shown.filter_map(standing => {
+    challenge = program.challenges[standing.challenge]
+    if is_near(challenge, day) { verdict_on(receipt, day, challenge, standing) } else { none }
+  })
+
+  nearby.sorted_by(verdict => verdict.challenge)
+}
+
+// This is read from the standing that a statement shows, so the two can't disagree. A receipt that
+// the standing leaves out is from outside the dates, or from after the one that won.
+fn verdict_on(receipt: Code, day: Date, challenge: Challenge, shown: Standing) -> ChallengeVerdict {
+  if shown.receipts.first_where(verdict => verdict.receipt == receipt) is some(listed) {
+    return ChallengeVerdict { challenge: shown.challenge, counted: listed.counted, why: listed.why }
+  }
+
+  why = if day < challenge.from {
+    wording.before_start(challenge)
+  } else if day > challenge.through {
+    wording.after_end(challenge)
+  } else {
+    wording.already_won(shown.won_by else panic("a standing's receipts only stop at its winner"))
+  }
+
+  ChallengeVerdict { challenge: shown.challenge, counted: false, why }
 }
 
 // Going further past a goal that's won either way isn't worth showing.

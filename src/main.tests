@@ -27,7 +27,7 @@ fn set_up_staff(name: Str) -> Customer {
   _ = manager.delete("/program/challenges/{name}-0?backdate=true")
   _ = manager.put("/program/terms/2027-02-01", terms(`"rate":2`))
   _ = manager.delete("/program/terms/2027-02-01")
-  _ = manager.put("/program/challenges/{name}", challenge(`"goal":{"visits":1}`))
+  _ = manager.put("/program/challenges/{name}?backdate=true", challenge(`"goal":{"visits":1}`))
   _ = agent.put("/members/{name}/activations/{name}", activation("01-04"))
   _ = agent.put("/members/{name}/receipts/{name}-1", receipt("01-05", ["bakery 2.50 2"]))
   _ = agent.post("/members/{name}/receipts/unsaved/comparison", receipt("01-06", ["fish 4"]))

@@ -50,7 +50,8 @@ fn compare_receipt(
   database.read(request, state => {
     history = state.history_of(member)
     if not history.receipts.has(id) { fail error.not_found() }
-    http.json_of(200, Comparison.of(state.program(), history.without_receipt(id), history, as_of))
+    without = history.without_receipt(id)
+    http.json_of(200, Comparison.of(state.program(), without, history, as_of, receipt: id))
   })
 }
 
@@ -91,6 +92,6 @@ fn compare_unsaved_receipt(
     history = state.history_of(member)
     var including = copy history
     including.receipts[id] = receipt
-    http.json_of(200, Comparison.of(state.program(), history, including, as_of))
+    http.json_of(200, Comparison.of(state.program(), history, including, as_of, receipt: id))
   })
 }

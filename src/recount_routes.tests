@@ -228,6 +228,49 @@ test "a disputed receipt is compared in the same way before and after it's saved
   })
 }
 
+// Ann has the first of two visits of 25.00 that would pay 300 points in July 2026.
+fn open_for_july() -> TestClient {
+  manager = open_for_spring()
+  july = challenge_between("2026-07-01", "2026-07-31", `"goal":{"visits":2},"min_spend":25`)
+  expect manager.put("/program/challenges/july", july.replace("500", "300")).status() == 201
+  submit(manager, "d1", "2026-07-03", ["bakery 30"])
+  manager
+}
+
+test "a comparison says why a receipt did or didn't count" {
+  with_server(() => {
+    (agent, path) = (open_for_july(), "/members/ann/receipts/d2/comparison")
+    too_small = agent.post(path, receipt("2026-07-10", ["bakery 20", "tobacco 15"]))
+    expect too_small.int_at("difference") == 20
+    expect too_small.json_at("verdicts")
+      == `[{"challenge":"july","counted":false,`
+        + `"why":"Its 20.00 of eligible goods is 5.00 short of the minimum of 25.00."}]`
+
+    enough = agent.post(path, receipt("2026-07-10", ["bakery 30", "tobacco 15"]))
+    expect enough.int_at("difference") == 330
+    expect enough.json_at("verdicts")
+      == `[{"challenge":"july","counted":true,"why":"It counts for 2026-07-10."}]`
+  })
+}
+
+test "a comparison explains a receipt from just outside the dates, or after the winner" {
+  with_server(() => {
+    (agent, path) = (open_for_july(), "/members/ann/receipts/d3/comparison")
+    expect agent.post(path, receipt("2026-08-07", ["bakery 30"])).json_at("verdicts")
+      == `[{"challenge":"july","counted":false,`
+        + `"why":"It's from after the challenge ended on 2026-07-31."}]`
+    expect agent.post(path, receipt("2026-08-08", ["bakery 30"])).json_at("verdicts") == "[]"
+
+    submit(agent, "d2", "2026-07-10", ["bakery 30"])
+    submit(agent, "d3", "2026-07-20", ["bakery 30"])
+    too_late = agent.get(path)
+    expect too_late.int_at("difference") == 30
+    expect too_late.json_at("verdicts")
+      == `[{"challenge":"july","counted":false,"why":"Receipt d2 had already won the challenge."}]`
+    expect agent.get("{path}?as_of=2026-07-19T12:00:00Z").json_at("verdicts") == "[]"
+  })
+}
+
 test "a return's comparison leaves out a bonus that has since been won again" {
   with_server(() => {
     (manager, path) = (open_program(), "/members/ann/returns/t/comparison")
@@ -236,6 +279,7 @@ test "a return's comparison leaves out a bonus that has since been won again" {
     expect manager.get(path).status() == 404
     expect manager.put("/members/ann/returns/t", returned("a", "01-06", line: 2)).status() == 201
     expect manager.get(path).int_at("difference") == -504
+    expect not manager.get(path).contains("verdicts")
 
     submit(manager, "b", "01-07", ["dairy 1"])
     expect manager.get(path).int_at("difference") == -4

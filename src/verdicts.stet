@@ -13,6 +13,11 @@ const nearby_days = 7
 
 pub data Verdict { receipt: Code, day: Date, counted: Bool, why: Text }
 
+pub fn is_near(challenge: Challenge, day: Date) -> Bool {
+  time.days_between(day, challenge.from) <= nearby_days
+    and time.days_between(challenge.through, day) <= nearby_days
+}
+
 // Returns the start and end of the visits within the challenge's dates, along with the nearest one
 // on each side if it's nearby.
 fn around(challenge: Challenge, visits: [Visit]) -> (Size, Size) {

@@ -31,7 +31,7 @@ test "each receipt from near a challenge's dates has a reason" {
     "It counts for the week of 2027-01-04.",
     "Its week had already counted.",
     "It has no eligible goods.",
-    "Its 19.00 of eligible goods is 1.00 short of the minimum. 5.00 of its eligible goods went back.",
+    "Its 19.00 of eligible goods is 1.00 short of the minimum of 20.00. 5.00 of its eligible goods went back.",
     "It's from after the challenge ended on 2027-02-28.",
   ]
 

@@ -88,23 +88,33 @@ pub fn goods_returned(returned: Return, lines: [Line]) -> Text {
   "Returned from receipt {returned.receipt}: {goods.join(", ")}."
 }
 
+pub fn before_start(challenge: Challenge) -> Text {
+  "It's from before the challenge began on {challenge.from}."
+}
+
+pub fn after_end(challenge: Challenge) -> Text {
+  "It's from after the challenge ended on {challenge.through}."
+}
+
+pub fn already_won(winner: Code) -> Text { "Receipt {winner} had already won the challenge." }
+
 pub fn obstacle(
   reason: Obstacle,
   challenge: Challenge,
   activated_at: Instant?,
   visit: Visit,
 ) -> Text {
-  spend = visit.basket.spend
+  (spend, minimum) = (visit.basket.spend, challenge.min_spend)
   match reason {
-    :before_start => "It's from before the challenge began on {challenge.from}."
-    :after_end => "It's from after the challenge ended on {challenge.through}."
+    :before_start => before_start(challenge)
+    :after_end => after_end(challenge)
     :not_activated => match activated_at {
       some(at) => "It's from before the member activated the offer, at {at}."
       none => "The member hasn't activated the offer."
     }
     :nothing_eligible => "It has no eligible goods."
     :below_minimum =>
-      "Its {spend} of eligible goods is {challenge.min_spend - spend} short of the minimum."
+      "Its {spend} of eligible goods is {minimum - spend} short of the minimum of {minimum}."
   }
 }
 
