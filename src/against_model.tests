@@ -3,7 +3,8 @@ import time { Date }
 import ./challenges { Challenge }
 import ./comparison { ChallengeVerdict }
 import ./model {
-  Shop, cents_for_tier, qualifying, shops_until, terms_on, tier_held, total_toward, winner,
+  Shop, cents_for_tier, never_had, qualifying, shops_until, terms_on, tier_held, total_toward,
+  winner,
 }
 import ./program { Program }
 import ./records { Activation, History }
@@ -23,6 +24,22 @@ pub fn expect_changes(shown: [Explanation], before: Map<Text, Int>, after: Map<T
 
   expect explained.filter(change => change.1 != 0).sorted()
     == expected.filter(change => change.1 != 0).sorted()
+}
+
+// `so_far` has the records up to this return, whose entry has `summary`.
+pub fn expect_moves(summary: Str, program: Program, so_far: History, id: Code) {
+  at = so_far.returns[id].at
+  before = shops_until(program, never_had(so_far, id), at)
+  after = shops_until(program, so_far, at)
+  expected = program.challenges.filter_map((name, challenge) => {
+    activation = so_far.activations.get(name)
+    (was, now) =
+      (try winner(challenge, activation, before), try winner(challenge, activation, after))
+    if was == now { none } else { "{name} is now won by {now} in place of {was}." }
+  })
+
+  named = summary.split_text(" The challenge ").map(sentence => copy sentence)
+  expect named[1..].sorted() == expected.sorted()
 }
 
 // `so_far` has the records up to this receipt, whose awards are `shown`.

@@ -2,6 +2,7 @@
 part proofs/changes
 
 import ./awards { Award, Source, has_no_repeats, points_in, source_of }
+import ./values { Code }
 
 pub type Change = gained(Award) | lost(Award) | resized(before: Award, after: Award)
 
@@ -65,4 +66,27 @@ pub fn between(before: [List<Award>], after: [List<Award>]) -> List<Change> {
 
   proof moved_and_added(earlier, later)
   changes
+}
+
+// A challenge that's won in both counts, but by different receipts. That changes no points.
+pub data Move { challenge: Code, from: Code, to: Code }
+
+pub fn moves_between(before: [List<Award>], after: [List<Award>]) -> List<Move> {
+  later = winners(after)
+  winners(before).filter_map((challenge, from) => {
+    to = try later.get(challenge)
+    if to == from { none } else { Move { challenge, from, to } }
+  })
+}
+
+// The receipt that won each challenge.
+fn winners(count: [List<Award>]) -> Map<Code, Code> {
+  var receipts = Map<Code, Code>()
+  for earned in count {
+    for award in earned {
+      if award.basis is :challenge(id, _, _) { receipts[id] = award.receipt }
+    }
+  }
+
+  receipts
 }

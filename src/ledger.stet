@@ -5,7 +5,7 @@
 part proofs/ledger
 
 import ./awards { Award, has_no_repeats, points_in }
-import ./changes { Change, net_points }
+import ./changes { Change, Move, net_points }
 import ./count { Count }
 import ./due { Visits, is_due, points_for }
 import ./program { Program }
@@ -18,7 +18,7 @@ import ./visits { Visit, are_in_order, are_visits_of }
 pub type Event =
   | activation(challenge: Code)
   | purchase(visit: Visit, awards: List<Award>)
-  | goods_returned(id: Code, changes: List<Change>)
+  | goods_returned(id: Code, changes: List<Change>, moves: List<Move>)
 
 pub data Entry { at: Instant, event: Event }
 
@@ -26,7 +26,7 @@ pub spec fn worth(entry: Entry) -> Int {
   match entry.event {
     :activation(_) => 0
     :purchase(_, earned) => earned.sum(award => award.points)
-    :goods_returned(_, taken_back) => net_points(taken_back)
+    :goods_returned(_, taken_back, _) => net_points(taken_back)
   }
 }
 
@@ -36,7 +36,7 @@ pub fn Entry.points(self) -> Int {
   match @event {
     :activation(_) => 0
     :purchase(_, earned) => earned.sum(award => award.points)
-    :goods_returned(_, taken_back) => taken_back.sum(change => change.points())
+    :goods_returned(_, taken_back, _) => taken_back.sum(change => change.points())
   }
 }
 
@@ -84,7 +84,7 @@ spec fn receipts_in(entries: [Entry]) -> [Code] {
 }
 
 spec fn returns_in(entries: [Entry]) -> [Code] {
-  entries.flat_map(entry => if entry.event is :goods_returned(id, _) { [id] } else { [] })
+  entries.flat_map(entry => if entry.event is :goods_returned(id, _, _) { [id] } else { [] })
 }
 
 // Whether these first entries add up to what their receipts would have earned, had the goods in
@@ -106,7 +106,7 @@ pub fn replay(program: Program, history: History) -> List<Entry> {
   claim every end in 0..=result.size { is_due_so_far(program, history, result[..end]) }
   claim is_due(program, history, total(result))
   claim every entry in result {
-    if entry.event is :goods_returned(_, _) { worth(entry) <= 0 }
+    if entry.event is :goods_returned(_, _, _) { worth(entry) <= 0 }
   }
 
   var count = Count.of(program, history, taken_back: []), entries = List<Entry>()
@@ -122,7 +122,7 @@ pub fn replay(program: Program, history: History) -> List<Entry> {
     invariant returns_in(entries) == return_ids(steps[..done])
     invariant every end in 0..=entries.size { is_due_so_far(program, history, entries[..end]) }
     invariant every entry in entries {
-      if entry.event is :goods_returned(_, _) { worth(entry) <= 0 }
+      if entry.event is :goods_returned(_, _, _) { worth(entry) <= 0 }
     }
 
     proof purchases_before(steps, bought, done)
@@ -133,7 +133,8 @@ pub fn replay(program: Program, history: History) -> List<Entry> {
       :goods_returned(id) => {
         so_far = count.visits.partition_point(visit => visit.at <= at)
         prove so_far == replayed
-        :goods_returned(id, take_back(edit count, program, history, history.returns[id], so_far))
+        (taken_back, moves) = take_back(edit count, program, history, history.returns[id], so_far)
+        :goods_returned(id, taken_back, moves)
       }
     }
 
@@ -158,13 +159,13 @@ fn take_back(
   history: History,
   returned: Return,
   so_far: Size,
-) -> List<Change> {
+) -> (List<Change>, List<Move>) {
   proved require count.is_right(program, history) and so_far <= count.visits.size
   claim count.is_right(program, history) and count.taken_back == old count.taken_back + [returned]
   claim count.as_bought == old count.as_bought and count.earned.size == (old count.earned).size
-  claim net_points(result)
+  claim net_points(result.0)
     == points_in(count.earned[..so_far]) - points_in((old count.earned)[..so_far])
-  claim net_points(result) <= 0
+  claim net_points(result.0) <= 0
 
   paid = copy count.earned[..so_far]
   count.take_back(program, history, returned)
@@ -175,5 +176,6 @@ fn take_back(
     count.visits[..so_far],
     (old count.visits)[..so_far],
   )
-  changes.between(paid, count.earned[..so_far])
+  now = count.earned[..so_far]
+  (changes.between(paid, now), changes.moves_between(paid, now))
 }

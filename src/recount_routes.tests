@@ -146,6 +146,28 @@ test "a statement explains each award that a return takes back" {
   })
 }
 
+test "a return's summary says when a bonus moves to another receipt" {
+  with_server(() => {
+    agent = open_for_spring()
+    submit(agent, "r1", "2026-03-03", ["bakery 20"])
+    submit(agent, "r2", "2026-03-05", ["bakery 20"])
+    for (id, day) in [("r1", "2026-03-06"), ("r2", "2026-03-07")] {
+      expect agent.put("/members/ann/returns/{id}", returned(id, day, line: 1)).status() == 201
+    }
+
+    shown = agent.get("/members/ann/statement")
+    expect shown.int_at("timeline.2.points") == -20 and shown.int_at("timeline.2.balance") == 520
+    expect shown.int_at("timeline.2.awards.size") == 1
+    expect shown.text_at("timeline.2.summary")
+      == "Returned from receipt r1: 1 of line 1 (bakery-item, 20.00). "
+        + "The challenge spring is now won by r2 in place of r1."
+
+    expect shown.int_at("timeline.3.points") == -520
+    expect shown.text_at("timeline.3.summary")
+      == "Returned from receipt r2: 1 of line 1 (bakery-item, 20.00)."
+  })
+}
+
 test "a statement shows how near the member came to each bonus" {
   with_server(() => {
     manager = open_program()

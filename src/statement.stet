@@ -123,7 +123,7 @@ spec fn TimelineEntry.is_for(self, entry: Entry) -> Bool {
     and match entry.event {
       :activation(challenge) => @record is :activation and @id == challenge
       :purchase(visit, _) => @record is :receipt and @id == visit.receipt
-      :goods_returned(id, _) => @record is :goods_returned and @id == id
+      :goods_returned(id, _, _) => @record is :goods_returned and @id == id
     }
 }
 
@@ -141,9 +141,10 @@ fn explain_entry(program: Program, history: History, entry: Entry, balance: Int)
       summary = wording.purchase(program, visit, history.receipts[id].lines)
       TimelineEntry { at, record: :receipt, id, summary, points, balance, awards }
     }
-    :goods_returned(id, taken_back) => {
+    :goods_returned(id, taken_back, moves) => {
       (returned, awards) = (history.returns[id], taken_back.map(explain_change))
-      summary = wording.goods_returned(returned, history.receipts[returned.receipt].lines)
+      goods = wording.goods_returned(returned, history.receipts[returned.receipt].lines)
+      summary = ([goods] + moves.map(wording.move)).join(" ")
       TimelineEntry { at, record: :goods_returned, id, summary, points, balance, awards }
     }
   }

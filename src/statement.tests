@@ -1,6 +1,6 @@
 // The rules in NOTES.md, tried on random members and programs.
 import random { Rng }
-import ./against_model { expect_changes, expect_reasons, expect_standing }
+import ./against_model { expect_changes, expect_moves, expect_reasons, expect_standing }
 import ./model { awards_at, balance_at, status_at }
 import ./random_members { Member, any_member, fixed_seeds }
 import ./records { Receipt }
@@ -26,6 +26,7 @@ fn expect_balances(member: Member) {
     expect_changes(entry.awards, before, awards_at(program, so_far, entry.at))
     expect entry.balance == balance_at(program, so_far, entry.at)
     if entry.record is :receipt { expect_reasons(entry.awards, program, so_far, entry.id) }
+    if entry.record is :goods_returned { expect_moves(entry.summary, program, so_far, entry.id) }
 
     if timeline.get(index + 1)?.at == entry.at { continue }
     expect entry.balance == balance_at(program, history, entry.at)
@@ -96,11 +97,12 @@ test "the fixed members have each kind of near miss, and returns that cost each 
 
     for entry in shown.timeline.filter(entry => entry.record is :goods_returned) {
       for award in entry.awards { seen.increment("lost {award.kind}") }
+      if entry.summary.contains("in place of") { seen.increment("moved") }
     }
   }
 
-  // There are 3 outcomes for each of 4 goals, 4 lists of conditions and 3 kinds of award.
-  expect seen.size == 19 and seen.values().all(times => times >= 5)
+  // There are 3 outcomes for each of 4 goals, 4 lists of conditions, 3 kinds of award, and a move.
+  expect seen.size == 20 and seen.values().all(times => times >= 5)
 }
 
 test "each record is replayed once, and the explained awards add up to the balance" (seed: u64) {

@@ -3,7 +3,7 @@ import time { Date }
 import ./attempts { Obstacle }
 import ./awards { Award }
 import ./challenges { Challenge, Goal }
-import ./changes { Change }
+import ./changes { Change, Move }
 import ./program { Program }
 import ./records { Line, Return }
 import ./terms { Rate }
@@ -56,6 +56,10 @@ pub fn change(changed: Change) -> Text {
     :lost(before) => "No longer earned: {award(before)}."
     :resized(before, after) => "Was {award(before)}. Now {award(after)}."
   }
+}
+
+pub fn move(moved: Move) -> Text {
+  "The challenge {moved.challenge} is now won by {moved.to} in place of {moved.from}."
 }
 
 // Says which rate each part of a receipt earned, and which lines were excluded.

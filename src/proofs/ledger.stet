@@ -99,8 +99,8 @@ proof fn one_more_entry(history: History, entries: [Entry], entry: Entry) {
   claim receipts_in(after)
     == receipts_in(entries) + if entry.event is :purchase(visit, _) { [visit.receipt] } else { [] }
   claim returns_in(after)
-    == returns_in(entries) + if entry.event is :goods_returned(id, _) { [id] } else { [] }
-  claim if entry.event is :goods_returned(id, _) and history.returns.get(id) is some(returned) {
+    == returns_in(entries) + if entry.event is :goods_returned(id, _, _) { [id] } else { [] }
+  claim if entry.event is :goods_returned(id, _, _) and history.returns.get(id) is some(returned) {
     returns_with(history, returns_in(after))
       == returns_with(history, returns_in(entries)) + [returned]
   }
