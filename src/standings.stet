@@ -66,6 +66,7 @@ spec fn Standing.shows_win(
     and @short_by.toward(challenge.goal) == 0
     and @would_have_won_if.is_empty()
     and @weeks_needed is none
+    and @past_weeks_needed is none
     and @reached.toward(challenge.goal) is some(reached)
     and any at in 0..visits.size {
       @won_by == visits[at].receipt
@@ -104,6 +105,19 @@ spec fn Standing.shows_shortfall(
     }
 }
 
+spec fn Standing.shows_past_weeks(
+  self,
+  challenge: Challenge,
+  counting: [Visit],
+  today: Date,
+) -> Bool {
+  if challenge.goal is :weeks_running(length) and today <= challenge.through {
+    streaks.are_past_gaps(@past_weeks_needed, challenge, length, weeks_of(counting), today)
+  } else {
+    @past_weeks_needed is none
+  }
+}
+
 spec fn Standing.is_for(
   self,
   challenge: Challenge,
@@ -116,6 +130,7 @@ spec fn Standing.is_for(
       @shows_win(challenge, activated_at, count.visits)
     } else {
       @shows_shortfall(challenge, qualifying(challenge, activated_at, count.visits), today)
+        and @shows_past_weeks(challenge, qualifying(challenge, activated_at, count.visits), today)
         and @would_have_won_if
           == verdicts.fewest_conditions(challenge, activated_at, count.visits, count.as_bought)
     }
@@ -177,6 +192,14 @@ fn standing(
     weeks_needed = gaps
     if today <= challenge.through {
       past_weeks_needed = streaks.past_weeks_needed(challenge, length, days_shopped, today)
+      proof streaks.same_past_weeks(
+        past_weeks_needed,
+        challenge,
+        length,
+        days_shopped.map(week_of),
+        weeks_of(qualifying(challenge, activated_at, visits)),
+        today,
+      )
     }
   }
 

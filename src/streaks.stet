@@ -37,6 +37,28 @@ pub spec fn are_best_gaps(
     }
 }
 
+// Whether these are the gaps of the earliest run that has fewest, among the runs whose weeks have
+// all begun. There are none to give before the first such run.
+pub spec fn are_past_gaps(
+  mondays: List<Date>?,
+  challenge: Challenge,
+  length: Int,
+  shopped: [Int],
+  today: Date,
+) -> Bool {
+  (first, end) = (week_of(challenge.from), week_of(today) - length + 2)
+  days = mondays else return end <= first
+  (every day in days { day.weekday() == 1 }) and any best in first..end {
+    days.map(week_of) == gaps_from(best, length, shopped)
+      and every start in first..end { comes_first(best, start, length, shopped) }
+  }
+}
+
+spec fn comes_first(start: Int, other: Int, length: Int, shopped: [Int]) -> Bool {
+  (gaps, others) = (gaps_from(start, length, shopped).size, gaps_from(other, length, shopped).size)
+  gaps < others or (gaps == others and start <= other)
+}
+
 // Returns the Mondays of the weeks that lack a visit, in the `length` weeks running that lack
 // fewest. While the challenge is open, weeks that the member can still complete come first.
 pub fn weeks_needed(
@@ -88,6 +110,9 @@ pub fn past_weeks_needed(
   days_shopped: [Date],
   today: Date,
 ) -> List<Date>? {
+  proved require length >= 1
+  claim are_past_gaps(result, challenge, length, days_shopped.map(week_of), today)
+
   (first_start, last_start) = (week_of(challenge.from), week_of(today) - length + 1)
   if last_start < first_start { return none }
 
@@ -97,6 +122,16 @@ pub fn past_weeks_needed(
   starts = [first_start] + ending_with_a_visit.filter(start => first_start < start <= last_start)
   best = starts.min_by(start => (weeks_missing(start, length, shopped).size, start))
     else panic("the first run is a choice")
+
+  spec weeks = days_shopped.map(week_of)
+  prove every start in starts { comes_first(best, start, length, weeks) }
+  prove every week in weeks {
+    if first_start < week - length + 1 <= last_start { starts.has(week - length + 1) }
+  }
+
+  prove every start in first_start..last_start + 1 { comes_first(best, start, length, weeks) } by {
+    no_other_run_comes_first(best, first_start, length, weeks, start)
+  }
 
   weeks_missing(best, length, shopped).map(monday_of)
 }

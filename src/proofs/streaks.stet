@@ -73,3 +73,47 @@ proof fn no_gaps(start: Int, length: Int, shopped: [Int]) {
     shopped.has(week) or gaps_from(start, length, shopped).has(week)
   }
 }
+
+proof fn no_other_run_comes_first(best: Int, first: Int, length: Int, shopped: [Int], start: Int) {
+  require length >= 1 and first <= start and comes_first(best, first, length, shopped)
+  require every week in shopped {
+    if first < week - length + 1 <= start { comes_first(best, week - length + 1, length, shopped) }
+  }
+
+  claim comes_first(best, start, length, shopped)
+
+  decreases start - first
+
+  if start > first and not shopped.has(start + length - 1) {
+    no_other_run_comes_first(best, first, length, shopped, start - 1)
+
+    // A week earlier, the run loses one gap and gains at most one.
+    range_list_join(start - 1, start, start + length - 1)
+    range_list_join(start, start + length - 1, start + length)
+    prove comes_first(start - 1, start, length, shopped)
+  }
+}
+
+pub proof fn same_past_weeks(
+  mondays: List<Date>?,
+  challenge: Challenge,
+  length: Int,
+  listed: [Int],
+  shopped: [Int],
+  today: Date,
+) {
+  require are_past_gaps(mondays, challenge, length, listed, today) and length >= 1
+  require (every week in listed { shopped.has(week) })
+    and every week in shopped { listed.has(week) }
+  claim are_past_gaps(mondays, challenge, length, shopped, today)
+
+  prove every start in week_of(challenge.from)..week_of(today) - length + 2 {
+    gaps_from(start, length, listed) == gaps_from(start, length, shopped)
+  } by {
+    filter_same(
+      range_list(start, start + length),
+      week => not listed.has(week),
+      week => not shopped.has(week),
+    )
+  }
+}
