@@ -9,7 +9,7 @@ import ./due { is_due }
 import ./program { Program }
 import ./records { History }
 import ./standings { Standing }
-import ./statement { Explanation, Status }
+import ./statement { Explanation, Statement, Status }
 import ./values { Code }
 import ./verdicts { is_near }
 import ./wording
@@ -38,6 +38,15 @@ spec fn Side.is_of(self, program: Program, history: History, as_of: Moment) -> B
     and statement.shows_progress(program, history, program.day_of(as_of), @status, @challenges)
 }
 
+// Whether each verdict says what its challenge's standing does.
+pub spec fn agree_with(verdicts: [ChallengeVerdict], shown: [Standing], receipt: Code) -> Bool {
+  every verdict in verdicts {
+    any standing in shown {
+      standing.challenge == verdict.challenge and standing.counts(receipt) == verdict.counted
+    }
+  }
+}
+
 // If the record is a receipt, `receipt` is its id.
 pub fn Comparison.of(
   program: Program,
@@ -50,6 +59,12 @@ pub fn Comparison.of(
   claim result.including.is_of(program, including.until(as_of), as_of)
   claim result.difference == result.including.balance - result.without.balance
   claim result.difference == result.changes.sum(change => change.points)
+  claim (result.verdicts is none) == (receipt is none)
+  claim if result.verdicts is some(verdicts)
+      and receipt is some(id)
+      and Statement.of(program, including, as_of) returns shown {
+    agree_with(verdicts, shown.challenges, id)
+  }
 
   var (before, earned_before) = recount(program, without.until(as_of), as_of)
   var (after, earned_after) = recount(program, including.until(as_of), as_of)
@@ -82,6 +97,12 @@ pub fn Comparison.of(
 fn recount(program: Program, history: History, as_of: Moment) -> (Side, List<List<Award>>) {
   claim result.0.is_of(program, history, as_of)
   claim result.0.balance == points_in(result.1) and has_no_repeats(result.1)
+  claim result.0.challenges == standings.of_member(
+    program,
+    history,
+    Count.of_kept_goods(program, history),
+    program.day_of(as_of),
+  )
 
   count = Count.of_kept_goods(program, history)
   today = program.day_of(as_of)
@@ -101,6 +122,8 @@ fn verdicts_on(
   program: Program,
   shown: [Standing],
 ) -> List<ChallengeVerdict> {
+  claim agree_with(result, shown, receipt)
+
   nearby = shown.filter_map(standing => {
     challenge = program.challenges[standing.challenge]
     if is_near(challenge, day) { verdict_on(receipt, day, challenge, standing) } else { none }

@@ -147,6 +147,11 @@ pub spec fn Standing.is_right(
     and @is_for(challenge, history.activations.get(@challenge)?.at, count, today)
 }
 
+// Whether this shows the receipt as one that counted.
+pub spec fn Standing.counts(self, receipt: Code) -> Bool {
+  @receipts.first_where(verdict => verdict.receipt == receipt)?.counted == true
+}
+
 // Covers every challenge that has begun by `today`.
 pub fn of_member(program: Program, history: History, count: Count, today: Date) -> List<Standing> {
   claim every shown in result { shown.is_right(program, history, count, today) }

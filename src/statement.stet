@@ -178,6 +178,14 @@ pub fn Statement.of(program: Program, all_records: History, as_of: Moment) -> St
       == (challenge.from <= program.day_of(as_of))
   }
 
+  // A comparison reads its verdicts from the same standings.
+  claim result.challenges == standings.of_member(
+    program,
+    all_records.until(as_of),
+    Count.of_kept_goods(program, all_records.until(as_of)),
+    program.day_of(as_of),
+  )
+
   history = all_records.until(as_of)
   count = Count.of_kept_goods(program, history)
 
