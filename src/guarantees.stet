@@ -1,12 +1,14 @@
 // What a shopper can rely on, proved of the statements that agents see. None of this runs.
 part proofs/guarantees
 
+import time { Date }
 import ./basket { Basket, is_part_of }
 import ./due { Visits, is_due, points_for }
 import ./program { Program }
 import ./records { History, Line }
 import ./returns { kept_lines, units_returned }
 import ./statement { Statement }
+import ./terms { Terms }
 import ./values { Code }
 import ./visits { Visit, are_visits_of, has_all_of }
 
@@ -94,4 +96,23 @@ pub proof fn the_order_of_entry_changes_no_balance(
   }
 
   same_records_earn_the_same(program, first, second, first.until(as_of), second.until(as_of), as_of)
+}
+
+// This is the kind of change that a manager can make without `backdate=true`.
+pub proof fn a_change_that_keeps_the_past_lowers_no_balance(
+  before: Program,
+  after: Program,
+  last_day: Date,
+  history: History,
+  as_of: Moment,
+) {
+  require after.keeps_past_of(before, last_day)
+  require every _, receipt in history.receipts { before.day_of(receipt.at) <= last_day }
+
+  claim if Statement.of(before, history, as_of) returns was
+      and Statement.of(after, history, as_of) returns now {
+    was.balance <= now.balance
+  }
+
+  the_same_past_earns_no_less(before, after, last_day, history.until(as_of))
 }

@@ -38,3 +38,15 @@ pub fn Program.start_of_terms_on(self, day: Date) -> Date? {
 
   @terms.keys().filter(from => from <= day).max()
 }
+
+// Whether this has all of the rules that `before` had for the days through `last_day`. It may have
+// more challenges.
+pub spec fn Program.keeps_past_of(self, before: Program, last_day: Date) -> Bool {
+  @time_zone == before.time_zone
+    and (every from: Date {
+      from > last_day or @terms.get(from) == before.terms.get(from)
+    })
+    and every id, offered in before.challenges {
+      offered.from > last_day or @challenges.get(id) == offered
+    }
+}

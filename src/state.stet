@@ -8,7 +8,7 @@ import ./program { Program, ZoneName, zone_named }
 import ./records { Activation, History, Receipt, Return }
 import ./returns { refusal }
 import ./terms { Terms }
-import ./values { Code }
+import ./values { Code, Instant }
 
 // Each role can do all that the lower ones can, and can add and remove their accounts. An admin
 // can also remove another admin.
@@ -74,16 +74,20 @@ pub fn State.program(self) -> Program {
   }
 }
 
-// The last day on which any member has a receipt.
-fn State.last_day_shopped(self) -> Date? {
-  latest = @receipts.all_by(it => it.at).reversed().limit(1).values()
-  zone_named(@time_zone).to_local(try latest.first()?.record.at).date
+// The time of the latest receipt that any member has.
+fn State.last_shopped_at(self) -> Instant? {
+  claim every key: RecordKey {
+    if @receipts.row(key) is some(row) { result is some(last) and row.record.at <= last }
+  }
+
+  @receipts.all_by(it => it.at).reversed().limit(1).values().first()?.record.at
 }
 
-// Whether the edits to the program since `before` could take points from a saved receipt. A new
-// challenge can't, whatever its dates.
+// Whether the edits to the program could take points from a saved receipt. A new challenge can't,
+// whatever its dates. `before` has to be a copy from earlier in the same change.
 pub fn State.changes_the_past(self, before: State) -> Bool {
-  last_day = before.last_day_shopped() else return false
+  last_at = before.last_shopped_at() else return false
+  last_day = zone_named(before.time_zone).to_local(last_at).date
   keeps_terms =
     @terms.all_changes(before.terms, (from, saved, new) => saved == new or last_day < from)
   keeps_challenges = @challenges.all_changes(before.challenges, (_, saved, new) => {

@@ -1,5 +1,8 @@
 // These tests break each rule in `State.rules` on purpose. The routes never do, so nothing else
 // would notice if a rule were weakened or removed.
+import ./model { balance_at }
+import ./random_members { any_member, fixed_seeds }
+import ./seasons { local_day }
 import ./records { Line, ReturnedItem }
 import ./samples { plain_terms }
 
@@ -128,4 +131,48 @@ test "only a manager withdraws a record, and never a receipt that has returns" {
   expect is_allowed(role, before, state => state.returns.remove(key(0))) == (role is :manager)
   expect is_allowed(role, before, state => state.activations.remove(key(0))) == (role is :manager)
   expect not is_allowed(role, before, state => state.receipts.remove(key(0)))
+}
+
+// Ann has the first few of a random member's receipts, so that some of the program is still to
+// come.
+fn with_early_receipts(seed: u64) -> State {
+  member = any_member(seed)
+  var state = State { time_zone: member.program.time_zone }
+  for from, terms in member.program.terms { state.terms.put(from, terms) }
+  for id, offered in member.program.challenges { state.challenges.put(id, offered) }
+
+  receipts = member.history.receipts.values().sorted_by(receipt => receipt.at)
+  for number, receipt in receipts.first_items(Size(seed % 6)) {
+    state.receipts.put(key(number), entered(receipt))
+  }
+
+  state
+}
+
+// The edit concerns the days from `from` on.
+fn expect_guarded(before: State, from: Date, make_edit: fn(edit State)) {
+  var after = copy before
+  make_edit(edit after)
+
+  (history, end) = (before.history_of(ann), noon)
+  is_past = history.receipts.any((_, receipt) => local_day(before.time_zone, receipt.at) >= from)
+  expect after.changes_the_past(before) == is_past
+  expect after.changes_the_past(before)
+    or balance_at(after.program(), history, end) >= balance_at(before.program(), history, end)
+}
+
+test "an edit is a change to the past just when it reaches a receipt, and no other lowers a balance" {
+  before = with_early_receipts(u64(each(0..fixed_seeds)))
+  worthless = Terms { ..plain_terms(), rate: 0 }
+  for from in before.terms.all().keys() {
+    expect_guarded(before, from, state => state.terms.remove(from))
+    expect_guarded(before, from, state => state.terms.put(from, worthless))
+  }
+
+  for (id, offered) in before.challenges.all().to_list() {
+    harder = Challenge { ..offered, goal: :departments(99) }
+    expect_guarded(before, offered.from, state => state.challenges.remove(id))
+    expect_guarded(before, offered.from, state => state.challenges.put(id, harder))
+    expect_guarded(before, offered.from, state => state.terms.put(offered.from, worthless))
+  }
 }

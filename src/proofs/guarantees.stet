@@ -1,5 +1,8 @@
 part of guarantees
 
+import ../goals
+import ../sums
+
 // Whether `less` has kept nothing that `more` hasn't, and activated the same offers.
 spec fn has_goods_of(more: History, less: History) -> Bool {
   (every id: Code { less.activations.get(id) == more.activations.get(id) })
@@ -174,4 +177,126 @@ proof fn same_records_earn_the_same(
 
   fewer_purchases_never_earn_more(program, early_first, early_second)
   fewer_purchases_never_earn_more(program, early_second, early_first)
+}
+
+proof fn the_same_past_earns_no_less(
+  before: Program,
+  after: Program,
+  last_day: Date,
+  history: History,
+) {
+  require after.keeps_past_of(before, last_day)
+  require every _, receipt in history.receipts { before.day_of(receipt.at) <= last_day }
+  claim every few: Int {
+    every many: Int {
+      if is_due(before, history, few) and is_due(after, history, many) { few <= many }
+    }
+  }
+
+  more_goods_never_earn_less(after, history, history)
+  prove every earlier: Visits {
+    if are_visits_of(before, history, history.returns.values(), earlier.all) {
+      are_visits_of(after, history, history.returns.values(), earlier.all)
+        and is_due(after, history, points_for(after, history, earlier.all))
+        and points_for(before, history, earlier.all) <= points_for(after, history, earlier.all)
+    }
+  } by {
+    the_same_visits(before, after, last_day, history, earlier.all)
+    due.shown_by(after, history, earlier)
+    the_same_visits_earn_no_less(before, after, last_day, history, earlier.all)
+  }
+
+  prove every earlier: Visits {
+    every later: Visits {
+      if are_visits_of(before, history, history.returns.values(), earlier.all)
+          and are_visits_of(after, history, history.returns.values(), later.all) {
+        points_for(before, history, earlier.all) <= points_for(after, history, later.all)
+      }
+    }
+  } by {
+    visits_are_within(after, history, history, earlier.all, later.all)
+    due.more_visits_earn_no_less(after, history, history, earlier.all, later.all)
+  }
+}
+
+proof fn the_same_visits(
+  before: Program,
+  after: Program,
+  last_day: Date,
+  history: History,
+  shopped: [Visit],
+) {
+  require after.keeps_past_of(before, last_day)
+  require every _, receipt in history.receipts { before.day_of(receipt.at) <= last_day }
+  require are_visits_of(before, history, history.returns.values(), shopped)
+  claim are_visits_of(after, history, history.returns.values(), shopped)
+  claim every visit in shopped {
+    visit.day <= last_day and (visit.terms_from is not some(from) or from <= last_day)
+  }
+
+  prove every visit in shopped { visit.is_of(after, history, history.returns.values()) } by {
+    prove visit.day <= last_day
+    the_same_terms_apply(before, after, last_day, visit, kept_from(history, visit.receipt))
+  }
+}
+
+proof fn the_same_terms_apply(
+  before: Program,
+  after: Program,
+  last_day: Date,
+  visit: Visit,
+  kept: [Line],
+) {
+  require after.keeps_past_of(before, last_day) and visit.day <= last_day
+  require before.is_in_force(visit.terms_from, visit.day)
+  require visits.is_basket_under(before, visit.terms_from, kept, visit.basket)
+  claim after.is_in_force(visit.terms_from, visit.day)
+  claim visits.is_basket_under(after, visit.terms_from, kept, visit.basket)
+
+  prove every from, _ in after.terms { from > last_day or before.terms.has(from) }
+
+  if visit.terms_from is some(from) {
+    prove after.terms.get(from) == before.terms.get(from)
+    equal_terms_make_the_same_basket(before.terms[from], after.terms[from], kept, visit.basket)
+  }
+}
+
+proof fn equal_terms_make_the_same_basket(one: Terms, other: Terms, lines: [Line], made: Basket) {
+  require one == other and made.is_of(one, lines)
+  claim made.is_of(other, lines)
+}
+
+proof fn the_same_visits_earn_no_less(
+  before: Program,
+  after: Program,
+  last_day: Date,
+  history: History,
+  shopped: [Visit],
+) {
+  require after.keeps_past_of(before, last_day)
+  require every visit in shopped {
+    visit.day <= last_day and (visit.terms_from is not some(from) or from <= last_day)
+  }
+
+  claim points_for(before, history, shopped) <= points_for(after, history, shopped)
+
+  prove every visit in shopped {
+    due.receipt_points(before, shopped, visit) == due.receipt_points(after, shopped, visit)
+  }
+
+  prove every id, offered in before.challenges {
+    offered.from <= last_day or due.challenge_points(history, shopped, id, offered) == 0
+  } by {
+    prove offered.from <= last_day
+      or goals.qualifying(offered, history.activations.get(id)?.at, shopped).is_empty()
+  }
+
+  sums.matched_sum(
+    before.challenges.entry_list(),
+    after.challenges.entry_list(),
+    offer => offer.key,
+    offer => offer.key,
+    offer => due.challenge_points(history, shopped, offer.key, offer.value),
+    offer => due.challenge_points(history, shopped, offer.key, offer.value),
+  )
 }
