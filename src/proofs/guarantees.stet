@@ -193,16 +193,13 @@ proof fn the_same_past_earns_no_less(
     }
   }
 
-  more_goods_never_earn_less(after, history, history)
   prove every earlier: Visits {
     if are_visits_of(before, history, history.returns.values(), earlier.all) {
       are_visits_of(after, history, history.returns.values(), earlier.all)
-        and is_due(after, history, points_for(after, history, earlier.all))
         and points_for(before, history, earlier.all) <= points_for(after, history, earlier.all)
     }
   } by {
     the_same_visits(before, after, last_day, history, earlier.all)
-    due.shown_by(after, history, earlier)
     the_same_visits_earn_no_less(before, after, last_day, history, earlier.all)
   }
 
@@ -235,7 +232,6 @@ proof fn the_same_visits(
   }
 
   prove every visit in shopped { visit.is_of(after, history, history.returns.values()) } by {
-    prove visit.day <= last_day
     the_same_terms_apply(before, after, last_day, visit, kept_from(history, visit.receipt))
   }
 }
@@ -256,7 +252,6 @@ proof fn the_same_terms_apply(
   prove every from, _ in after.terms { from > last_day or before.terms.has(from) }
 
   if visit.terms_from is some(from) {
-    prove after.terms.get(from) == before.terms.get(from)
     equal_terms_make_the_same_basket(before.terms[from], after.terms[from], kept, visit.basket)
   }
 }
@@ -279,10 +274,6 @@ proof fn the_same_visits_earn_no_less(
   }
 
   claim points_for(before, history, shopped) <= points_for(after, history, shopped)
-
-  prove every visit in shopped {
-    due.receipt_points(before, shopped, visit) == due.receipt_points(after, shopped, visit)
-  }
 
   prove every id, offered in before.challenges {
     offered.from <= last_day or due.challenge_points(history, shopped, id, offered) == 0

@@ -90,7 +90,6 @@ proof fn no_other_run_comes_first(best: Int, first: Int, length: Int, shopped: [
     // A week earlier, the run loses one gap and gains at most one.
     range_list_join(start - 1, start, start + length - 1)
     range_list_join(start, start + length - 1, start + length)
-    prove comes_first(start - 1, start, length, shopped)
   }
 }
 
