@@ -34,8 +34,6 @@ These stay as they were built. README.md gives the limits.
 - One server has one program, in one currency with two decimal places.
 - Ids, departments and SKUs are 1 to 64 ASCII letters, digits, hyphens or underscores. Case is
   ignored.
-- A receipt is known by its id alone, across all members. The same shop under two ids counts twice,
-  so a chain whose tills reuse numbers has to put the store and the till in the id.
 - A member needs no registering. One who has no records gets 404 for a statement.
 - A record can't be from the future or from before 2012, and a challenge can't begin before 2012.
 - A receipt from before the first terms earns nothing and counts toward nothing.
@@ -69,9 +67,3 @@ These stay as they were built. README.md gives the limits.
   its summary.
 - A challenge explains each receipt within its dates, up to the one that won it, and the nearest on
   each side if that's within a week. A department is named only for the first receipt that had it.
-- Sizes: a receipt has up to 500 lines, each of up to 1,000 units at up to 100,000.00. Terms have up
-  to 200 department rates, 200 excluded departments, 5,000 excluded SKUs and 20 tiers. A rate is at
-  most 100, a tier's bonus 1,000%, `status_days` 3,660, a goal's count 366, and a challenge's bonus a
-  billion. An amount in a tier or a challenge is at most 100,000,000.00.
-- Quotas, past which a write gets 409: 200 terms, 2,000 challenges, 50 challenges on any one day, and
-  for each member 5,000 receipts, 100,000 lines and 500 returns.

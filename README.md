@@ -12,7 +12,8 @@ receipt or return.
     ADMIN_NAME=admin ADMIN_PASSWORD='a long password' tmp/main
 
 It listens on `HOST` and `PORT` (127.0.0.1:8080), and keeps its data in the folder `DATA` (data/).
-The two `ADMIN_` settings make the first account. To build it for shipping, use `stet release`.
+The two `ADMIN_` settings make the first account, and a start with a new name adds another admin. To
+build it for shipping, use `stet release`.
 
 ## An example: a missing bonus
 
@@ -57,24 +58,28 @@ api GET /members/ann/returns/t1/comparison
 |-|-|-|
 | `POST /login` | anyone | Takes `name` and `password`, and gives a bearer `token` |
 | `POST /logout`, `PUT /me/password` | agent | The second takes `old_password` and `new_password` |
-| `GET`, `POST /staff`, `DELETE /staff/:id` | manager | Lists, adds and removes accounts. A new one has a `name`, a `password` and a `role` below the caller's |
+| `GET`, `POST /staff`, `DELETE /staff/:id` | manager | Lists, adds and removes accounts. A new one has a `name`, a `password` and a `role` below the caller's. An admin can also remove any other admin |
 | `GET /program` | agent | Shows the time zone, the terms and the challenges |
 | `PUT /program/time-zone` | manager | Sets the zone that days and weeks are in, which starts as UTC |
-| `PUT`, `DELETE /program/terms/:from` | manager | Rates, exclusions and tiers, in force from that date until the next terms |
+| `PUT`, `DELETE /program/terms/:from` | manager | Rates, exclusions and tiers, in force from that date until the next terms. They must have `excluded_departments` and `excluded_skus` |
 | `PUT`, `DELETE /program/challenges/:id` | manager | A challenge |
 | `PUT`, `GET /members/:member/receipts/:id` | agent | A receipt. Sending it again gets 200, and a different one with its id gets 409 |
 | `PUT`, `GET /members/:member/returns/:id` | agent | A return, likewise. A receipt's first line is line 1 |
 | `PUT /members/:member/activations/:challenge` | agent | An activation. The earliest counts |
 | `DELETE` on any of those three | manager | Withdraws a record that was entered by mistake |
 | `GET /members/:member/statement` | agent | The `balance`, the `status`, where the member stands in the `challenges`, and a `timeline` of explained awards |
-| `GET /members/:member/receipts/:id/comparison` | agent | The result `with` and `without` a receipt, and the `changes` between them |
+| `GET /members/:member/receipts/:id/comparison` | agent | The result `with` and `without` a receipt, the `changes` between them, and `verdicts` on whether it counted toward each nearby challenge, and why |
 | `POST` to the same path | agent | The same for a receipt in the body, which isn't saved |
-| `GET /members/:member/returns/:id/comparison` | agent | The same for a return |
+| `GET /members/:member/returns/:id/comparison` | agent | The same for a return, without `verdicts` |
 | `GET /healthz` | anyone | A readiness check |
 
 The roles are `agent`, `manager` and `admin`, and each can do all that the one before it can. A
 statement or a comparison takes `?as_of=2026-11-20T00:00:00Z`, and is otherwise as of now. An error
 is `{"error": code, "message": text}`.
+
+A change to the program that could take points from a saved receipt gets 409 `changes_the_past`, and
+saves nothing. To put a mistake right, repeat it with `?backdate=true`, and every statement is
+recounted. Terms from after the latest receipt's day never need that, and nor does a new challenge.
 
 ## How points are counted
 
@@ -89,6 +94,26 @@ is `{"error": code, "message": text}`.
 - **Returns.** The receipts so far are counted again as if the goods had never been bought, and the
   member loses the difference. That can include a bonus, or a tier on later receipts. A bonus that's
   lost can be won again within its dates.
+
+## Limits
+
+- Quotas, past which a write gets 409: 200 terms, 2,000 challenges, 50 challenges on any one day, and
+  for each member 5,000 receipts, 100,000 lines and 500 returns.
+- The quotas are for all time. So a member's 501st return takes back no points, and the only way past
+  2,000 challenges is to delete old ones, along with their bonuses.
+- Sizes: a receipt has up to 500 lines, each of up to 1,000 units at up to 100,000.00. Terms have up
+  to 200 department rates, 200 excluded departments, 5,000 excluded SKUs and 20 tiers. A rate is at
+  most 100, a tier's bonus 1,000%, `status_days` 3,660, a goal's count 366, and a challenge's bonus a
+  billion. An amount in a tier or a challenge is at most 100,000,000.00.
+- A receipt is known by its id alone, across all members. The same shop under two ids counts twice,
+  so a chain whose tills reuse numbers has to put the store and the till in the id. A receipt that
+  was withdrawn can be submitted again.
+- There's no list of departments, so a misspelled one is a new one. It isn't excluded, and it counts
+  toward a challenge.
+- The statement of a member who is at every quota takes about 4 seconds (test/largest.stet). At worst
+  it takes about 30 (slow/costliest.stet), or a minute with long department names. With the longest
+  ids, titles and explanations, the server needs about 1.2 GB (test/wordiest.stet). A recount is
+  stopped at 2 minutes or 2 GiB.
 
 ## What's proved, checked and tested
 
@@ -107,6 +132,12 @@ src/goals.stet spell out the points that are due, and src/guarantees.stet compar
   `would_have_won_if` are right. The same goes for the challenges that a comparison lists.
 - A streak's `weeks_needed` are the fewest that the member can still shop in to complete it. If it
   can no longer be won, they're the fewest that would have completed it.
+- An open streak's `past_weeks_needed` are the weeks that are missing from the nearest run whose weeks
+  have all begun, and the earliest on a tie. It's left out just when it should be.
+- Each of a comparison's `verdicts` says that the receipt `counted` just when the statement does.
+- A change to the program lowers none of a member's balances if it keeps the time zone, and the terms
+  and challenges that begin by the day of their last receipt. That only such changes get through
+  without `backdate=true` is only tested.
 - The `status` has the right spend, tier and next tier, and how far off that is.
 
 **Proved** of the server:
@@ -119,8 +150,7 @@ src/goals.stet spell out the points that are due, and src/guarantees.stet compar
 
 The proofs take the time zone library's word for which day a moment is in, and the store's for its
 rows. They stop short of the JSON, and don't say that a recount never panics or runs out of time or
-memory. They're about the program as it's saved now, so a manager who edits or deletes old terms or
-challenges can still lower a balance.
+memory. A manager who sends `backdate=true`, or withdraws a record, can still lower a balance.
 
 **Checked as it runs:**
 - Each change is refused if it would give a receipt to two members, leave a receipt with returns of
@@ -132,15 +162,15 @@ challenges can still lower a balance.
 clock change:
 - Which day a moment is in, and the order of a timeline.
 - How an entry's points or a comparison's difference is split among its awards.
-- Which receipts a challenge explains and marks as `counted`, and which challenges a comparison lists.
+- Which receipts a challenge explains and marks as `counted`, and which challenges a comparison lists
+  or has a verdict for.
+- Which bonuses a return moves to another receipt.
+- Which edits to terms and challenges need `backdate=true`.
 - That each route hands the recount the right member, record and `as_of`.
 
 **Only tested** in other ways:
 - The wording. Most of the numbers in it are also checked against the model.
 - That valid records are accepted, and that guests and agents who have logged out learn nothing.
+- That the routes ask for `backdate=true`, and that terms state their exclusions.
+- Who may remove whom, that a removed admin stays out, and that one admin remains.
 - Agents working at once, and recovery from crashes and disk faults.
-
-test/largest.stet fills the built server to its quotas, which NOTES.md lists. That member's statement
-takes about 4 seconds. In slow/costliest.stet it takes about 30, and with long department names it
-can take a minute. test/wordiest.stet has the longest ids, titles and explanations, for which the
-server needs about 1.2 GB. A recount is stopped at 2 minutes or 2 GiB.

@@ -41,3 +41,6 @@ where it should have answered. With 64-character ids, either of these did it:
 9. **One contrived statement takes 40 to 65 seconds,** of the 120 allowed. It has 500 returns from a
    receipt that helped to win 50 challenges, and 100,000 lines with long department names. The
    alternative is a lower quota.
+
+**The owner's answer.** 1, 2, 6, 7 and 8 have been mended, and so has the part of 4 about new terms.
+The rest stay as they are, and NOTES.md lists them as settled.
