@@ -1,10 +1,15 @@
 # Notes
 
 ## Open questions about the spec
-- **What does an unsaved receipt's comparison show as of a time before it?** A saved receipt's has no
-  verdicts then. An unsaved one still gets 400, as it always has, since it could show nothing.
-- **Should the accounts that an admin added go when that admin is removed?** Here they stay. Whoever
-  adds an account chooses its first password, so look through `GET /staff` after removing someone.
+- **May a credit be from before its receipt?** A return can't be, and a credit's times "work as for
+  returns". Here it may, since its receipt needn't be saved yet, and refusing it would make the order
+  of entry matter.
+- **How is a till's reversal entered once its challenge is deleted?** A new credit for that challenge
+  gets 404, like any unknown one. A manager can take the points back with a correction, or save the
+  challenge again for long enough to enter the credit.
+- **Should a change of time zone move corrections between days?** `GET /corrections` uses the zone as
+  it is now. So a manager who changes it has to check the days on each side for corrections that would
+  be posted twice, or not at all.
 
 ### Settled by the owner
 These stay as they were built. README.md gives the limits.
@@ -17,6 +22,9 @@ These stay as they were built. README.md gives the limits.
   base points.
 - A challenge is won at most once. A monthly offer is a challenge for each month.
 - Points aren't spent and don't expire, so a balance is all that was earned.
+- An unsaved receipt's comparison as of a time before it gets 400.
+- The accounts that an admin added stay when that admin is removed. Whoever adds an account chooses
+  its first password, so look through `GET /staff` after removing someone.
 
 ## Rules that must always hold
 1. A receipt counts once, for one member, and the order in which records are entered changes nothing.
@@ -29,12 +37,20 @@ These stay as they were built. README.md gives the limits.
 8. Without `backdate=true`, no change to the program lowers my balance.
 9. A comparison and a statement never disagree on whether my receipt counted.
 10. At least one admin always remains, and one who is removed stays out.
+11. No correction brings what I've been paid above what the item earns, or for goodwill above the
+    bonus, even when agents act at once. None takes back points that I earned.
+12. A reconciliation's `earned` is my statement's balance, and its items add up to its `owed`.
+13. Only a manager takes points back or gives goodwill, and a correction is never edited or withdrawn.
+14. Credits and corrections change no statement or comparison, and never stop a return, a withdrawal
+    or a change to the program.
 
 ## Other rules
 - One server has one program, in one currency with two decimal places.
 - Ids, departments and SKUs are 1 to 64 ASCII letters, digits, hyphens or underscores. Case is
   ignored.
-- A member needs no registering. One who has no records gets 404 for a statement.
+- A member needs no registering. One who has no receipts, returns or activations gets 404 for a
+  statement. A reconciliation only gets 404 if they have no credits or corrections either, whatever
+  its `as_of`.
 - A record can't be from the future or from before 2012, and a challenge can't begin before 2012.
 - A receipt from before the first terms earns nothing and counts toward nothing.
 - Goods that cost nothing make no visit and add no department. Goods whose rate is 0 still do.
@@ -67,3 +83,14 @@ These stay as they were built. README.md gives the limits.
   its summary.
 - A challenge explains each receipt within its dates, up to the one that won it, and the nearest on
   each side if that's within a week. A department is named only for the first receipt that had it.
+- The ids of credits and corrections are each member's own, as those of returns are. A saved one can
+  be sent again even after its challenge is deleted.
+- A receipt that's saved for another member isn't saved for this one, and earns them 0.
+- Credits and corrections outlast their item's withdrawal or deletion, and apply again if its id is
+  used again.
+- A correction is refused first for its form (400), then for the sender's role (403), even if it's
+  already saved, then for its id (409), an unknown challenge for goodwill (404) and its size (409).
+  One that isn't goodwill never gets 404.
+- A correction is weighed against every saved record, even if the server's clock has been set back.
+- Corrections from the same millisecond are listed in the order that they were entered. An item's
+  `credits` are in order of id, and ids are ordered as text, so r10 comes before r2.
