@@ -3,7 +3,7 @@ import server/access_test { Customer }
 import server/request_search
 import server/scenarios { anonymous }
 import server/two_worlds
-import ./scenes { activation, challenge, hire, receipt, returned, terms, with_server }
+import ./scenes { activation, challenge, credit, hire, receipt, returned, terms, with_server }
 
 with scenarios
 
@@ -32,6 +32,8 @@ fn set_up_staff(name: Str) -> Customer {
   _ = agent.put("/members/{name}/receipts/{name}-1", receipt("01-05", ["bakery 2.50 2"]))
   _ = agent.post("/members/{name}/receipts/unsaved/comparison", receipt("01-06", ["fish 4"]))
   _ = agent.put("/members/{name}/returns/{name}-2", returned("{name}-1", "01-06", line: 1))
+  _ = agent.put("/members/{name}/credits/{name}-3", credit("receipt {name}-1", "01-05", 5))
+  _ = agent.put("/members/{name}/credits/{name}-4", credit("challenge {name}", "01-05", 498))
 
   Customer {
     people: [manager, agent],

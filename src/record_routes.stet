@@ -6,6 +6,7 @@ import json { Json }
 import server/http { Request, Response, SignedIn, Staff }
 import server/saved_state { Tx }
 import server/verbs { Verbs }
+import ./payments { Credit }
 import ./records { Activation, Receipt, Return }
 import ./returns { Refusal }
 import ./state { database, Entered }
@@ -25,6 +26,11 @@ pub fn add_routes(edit router: http.Router<Text>) {
   // allow(mass-assignment): an agent sets every field of a record.
   router.write("PUT /members/:member/activations/:challenge", put_activation)
   router.write("DELETE /members/:member/activations/:challenge", withdraw_activation)
+
+  // allow(mass-assignment): an agent sets every field of a record.
+  router.write("PUT /members/:member/credits/:id", put_credit)
+  router.read("GET /members/:member/credits/:id", show_credit)
+  router.write("DELETE /members/:member/credits/:id", withdraw_credit)
 }
 
 data RecordReply<T> { id: Code, record: Flat<T>, entered_at: Moment, entered_by: Text }
@@ -174,6 +180,43 @@ fn withdraw_activation(
   database.write(request, manager, (state, _) => {
     if not state.activations.has((member, challenge)) { fail error.not_found() }
     state.activations.remove((member, challenge))
+    http.empty(204)
+  })
+}
+
+// A credit has already happened, so it's saved even if it overpays or its receipt isn't saved.
+fn put_credit(
+  agent: SignedIn<Text>,
+  request: Request,
+  member: Code,
+  id: Code,
+  credit: Credit,
+) -> Response {
+  database.write(request, agent, (state, tx) => {
+    if state.credits.get((member, id)) is some(saved) {
+      if saved.record != credit { fail id_in_use() }
+      return http.json_of(200, reply_for(id, saved))
+    }
+
+    refuse_future(credit.at, tx)
+    if credit.challenge is some(challenge) and not state.challenges.has(challenge) {
+      fail error.not_found("there's no such challenge")
+    }
+
+    row = entered_now(credit, tx)
+    state.credits.insert((member, id), row)
+    http.json_of(201, reply_for(id, row))
+  })
+}
+
+fn show_credit(_: SignedIn<Text>, member: Code, id: Code) -> RecordReply<Credit> {
+  reply_for(id, error.found(database.state().credits.get((member, id))))
+}
+
+fn withdraw_credit(manager: Staff<Text>, request: Request, member: Code, id: Code) -> Response {
+  database.write(request, manager, (state, _) => {
+    if not state.credits.has((member, id)) { fail error.not_found() }
+    state.credits.remove((member, id))
     http.empty(204)
   })
 }

@@ -1,6 +1,8 @@
 import tasks
 import server/scenarios { anonymous, kill, start }
-import ./scenes { activation, challenge, hire, receipt, returned, terms, with_server }
+import ./scenes {
+  activation, challenge, credit, hire, open_for_spring, receipt, returned, terms, with_server,
+}
 
 with scenarios
 
@@ -147,5 +149,57 @@ test "a receipt with a very exact time is still recognized after a restart" {
     kill()
     start([])
     expect agent.put("/members/ann/receipts/r", exact).status() == 200
+  })
+}
+
+test "a credit is saved once for its member, and only a manager withdraws it" {
+  with_server(() => {
+    (manager, agent, path) = (open_for_spring(), hire("al", "agent"), "/members/di/credits/k1")
+    unsaved = credit("receipt d1", "01-05", 35)
+    expect agent.get(path).status() == 404
+    expect agent.put(path, unsaved).status() == 201
+    expect agent.put("/members/Di/credits/K1", unsaved.replace("d1", "D1")).status() == 200
+    expect agent.put(path, credit("receipt d1", "01-05", 36)).text_at("error") == "id_in_use"
+    expect agent.put("/members/bo/credits/k1", unsaved).status() == 201
+
+    shown = agent.get(path)
+    expect shown.text_at("receipt") == "d1" and shown.int_at("points") == 35
+    expect agent.get("/members/di/statement").status() == 404
+
+    expect agent.delete(path).status() == 403
+    expect manager.delete(path).status() == 204 and manager.delete(path).status() == 404
+    expect agent.put(path, credit("challenge spring", "01-05", -1_000_000_000)).status() == 201
+  })
+}
+
+test "a credit needs exactly one item, whole points and a time that has come" {
+  with_server(() => {
+    (agent, path) = (open_for_spring(), "/members/di/credits/k1")
+    valid = credit("receipt d1", "01-05", 35)
+    for body in [
+      valid.replace(`"d1"`, `"d1","challenge":"spring"`),
+      valid.replace(`"receipt":"d1",`, ""),
+      valid.replace("35", "0"),
+      valid.replace("35", "1.5"),
+      valid.replace("35", "1000000001"),
+      valid.replace("35", "-1000000001"),
+      valid.replace("01-05", "03-02"),
+      valid.replace("2027", "2011"),
+    ] {
+      expect agent.put(path, body).status() == 400
+    }
+
+    expect agent.put(path, credit("challenge sprng", "01-05", 35)).status() == 404
+    expect agent.put(path, credit("challenge spring", "01-05", 1_000_000_000)).status() == 201
+  })
+}
+
+test "a credit can be sent again after its challenge is deleted" {
+  with_server(() => {
+    (manager, bonus) = (open_for_spring(), credit("challenge spring", "01-05", 500))
+    expect manager.put("/members/di/credits/k1", bonus).status() == 201
+    expect manager.delete("/program/challenges/spring").status() == 204
+    expect manager.put("/members/di/credits/k1", bonus).status() == 200
+    expect manager.put("/members/di/credits/k2", bonus).status() == 404
   })
 }

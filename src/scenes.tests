@@ -77,3 +77,14 @@ pub fn returned(receipt_id: Str, day: Str, line: Int, quantity: Int = 1) -> Text
   items = "[\{\"line\":{line},\"quantity\":{quantity}}]"
   "\{\"at\":\"{date(day)}T15:00:00Z\",\"receipt\":\"{receipt_id}\",\"items\":{items}}"
 }
+
+// An item is written as "receipt r1" or "challenge spring".
+fn naming(item: Str) -> json.Writer {
+  words = item.words().list()
+  json.object().put(words[0], words[1])
+}
+
+// The JSON of a credit at one in the afternoon.
+pub fn credit(item: Str, day: Str, points: Int) -> Text {
+  naming(item).put("at", "{date(day)}T13:00:00Z").put("points", points).finish()
+}

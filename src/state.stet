@@ -4,6 +4,7 @@ import time { Date }
 import server/saved_state { Tx }
 import server/store
 import ./challenges { Challenge, most_at_once }
+import ./payments { Credit }
 import ./program { Program, ZoneName, zone_named }
 import ./records { Activation, History, Receipt, Return }
 import ./returns { refusal }
@@ -26,6 +27,7 @@ const max_challenges_at_once = 50
 const max_receipts = 5_000
 const max_lines = 100_000
 const max_returns = 500
+const max_credits = 20_000
 
 // A record, with when it was entered and the id of the account that did so. Neither affects points.
 pub data Entered<T> { record: T, entered_at: Moment, entered_by: Text }
@@ -56,6 +58,7 @@ pub type State {
     store.Table(),
   pub returns: store.Table<RecordKey, Entered<Return>> = store.Table(),
   pub activations: store.Table<RecordKey, Entered<Activation>> = store.Table(),
+  pub credits: store.Table<RecordKey, Entered<Credit>> = store.Table(),
 }
 
 pub State is store.Tables
@@ -157,7 +160,7 @@ pub State is saved_state.Stored {
   // This runs after every change, whichever route made it. If a rule is broken, nothing is saved.
   fn rules(before: State, after: State, edit tx: Tx) {
     // A new table won't compile until it's listed here.
-    State { time_zone, terms, challenges, receipts, returns, activations } = after
+    State { time_zone, terms, challenges, receipts, returns, activations, credits } = after
 
     is_manager = tx.role >= Role.manager.rank
     only_managers = (is_manager or time_zone == before.time_zone)
@@ -172,13 +175,16 @@ pub State is saved_state.Stored {
     )
       and returns.all_changes(before.returns, (_, _, new) => new is not none or is_manager)
       and activations.all_changes(before.activations, (_, _, new) => new is not none or is_manager)
+      and credits.all_changes(before.credits, (_, _, new) => new is not none or is_manager)
     kept_managers_withdraw = tx.keeps_rule("only a manager withdraws a record", managers_withdraw)
     proved require kept_managers_withdraw
 
     never_edited = receipts.all_changes(
       before.receipts,
       (_, saved, new) => saved is none or new is none,
-    ) and returns.all_changes(before.returns, (_, saved, new) => saved is none or new is none)
+    )
+      and returns.all_changes(before.returns, (_, saved, new) => saved is none or new is none)
+      and credits.all_changes(before.credits, (_, saved, new) => saved is none or new is none)
     kept_never_edited = tx.keeps_rule("a saved record doesn't change", never_edited)
     proved require kept_never_edited
 
@@ -228,6 +234,10 @@ pub State is saved_state.Stored {
       and returns.all_changes(
         before.returns,
         ((member, _), _, _) => returns.count_under(member) <= max_returns,
+      )
+      and credits.all_changes(
+        before.credits,
+        ((member, _), _, _) => credits.count_under(member) <= max_credits,
       )
 
     tx.guard_rule(

@@ -133,6 +133,24 @@ test "only a manager withdraws a record, and never a receipt that has returns" {
   expect not is_allowed(role, before, state => state.receipts.remove(key(0)))
 }
 
+fn add_credits(edit state: State, count: Int, points: Int = 1) {
+  credit = Credit { at: noon, points, receipt: ann, challenge: none }
+  for number in 0..count { state.credits.put(key(number), entered(credit)) }
+}
+
+test "a member has at most 20,000 credits" {
+  expect is_allowed(:agent, State {}, state => add_credits(edit state, 20_000))
+  expect not is_allowed(:agent, State {}, state => add_credits(edit state, 20_001))
+}
+
+test "a credit doesn't change, and only a manager withdraws it" {
+  var before = State {}
+  add_credits(edit before, 1)
+  role = each(Role.agent, Role.manager)
+  expect not is_allowed(role, before, state => add_credits(edit state, 1, points: 2))
+  expect is_allowed(role, before, state => state.credits.remove(key(0))) == (role is :manager)
+}
+
 // Ann has the first few of a random member's receipts, so that some of the program is still to
 // come.
 fn with_early_receipts(seed: u64) -> State {
