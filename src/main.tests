@@ -69,6 +69,7 @@ test "a guest, or an agent who has logged out, can't tell that a member has shop
 
     worlds.also_get([
       "/members/ann/statement", "/members/ann/receipts/r1", "/members/ann/receipts/r1/comparison",
+      "/members/ann/reconciliation",
     ])
   })
 }

@@ -3,6 +3,8 @@ import error
 import server/http { Request, Response, SignedIn }
 import server/verbs { Verbs }
 import ./comparison { Comparison }
+import ./payments { Payments }
+import ./reconciliation { Reconciliation }
 import ./records { History, Receipt }
 import ./state { database }
 import ./statement { Statement }
@@ -14,6 +16,7 @@ pub fn add_routes(edit router: http.Router<Text>) {
   // the longest is copying that member's reply.
   router.with(http.Options { time_limit: 120s, memory: 2 << 30, cpu: 10s }, group => {
     group.read("GET /members/:member/statement", show_statement)
+    group.read("GET /members/:member/reconciliation", show_reconciliation)
     group.read("GET /members/:member/receipts/:id/comparison", compare_receipt)
     group.read("GET /members/:member/returns/:id/comparison", compare_return)
 
@@ -36,6 +39,23 @@ fn show_statement(_: SignedIn<Text>, request: Request, member: Code, wanted: Wan
     // A mistyped number mustn't look like a member who has no points.
     if history == History {} { fail error.not_found("this member has no records") }
     http.json_of(200, Statement.of(state.program(), history, as_of))
+  })
+}
+
+fn show_reconciliation(
+  _: SignedIn<Text>,
+  request: Request,
+  member: Code,
+  wanted: Wanted,
+) -> Response {
+  as_of = wanted.moment()
+  database.read(request, state => {
+    (history, paid) = (state.history_of(member), state.payments_to(member))
+    if history == History {} and paid == Payments {} {
+      fail error.not_found("this member has no records")
+    }
+
+    http.json_of(200, Reconciliation.of(state.program(), history, paid, as_of))
   })
 }
 

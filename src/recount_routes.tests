@@ -5,8 +5,8 @@ import ./model { balance_at, never_had }
 import ./random_members { any_member }
 import ./samples { code }
 import ./scenes {
-  activation, challenge, challenge_between, hire, open_for_spring, receipt, returned, terms,
-  with_server,
+  activation, challenge, challenge_between, credit, hire, items_in, open_for_spring,
+  open_for_two_visits, receipt, returned, shop, terms, with_server,
 }
 
 with scenarios
@@ -306,6 +306,86 @@ test "a return's comparison leaves out a bonus that has since been won again" {
     submit(manager, "b", "01-07", ["dairy 1"])
     expect manager.get(path).int_at("difference") == -4
     expect manager.get("/members/ann/receipts/a/comparison").int_at("difference") == 510
+  })
+}
+
+test "a reconciliation shows a bonus that never reached the card, and points that are owed back" {
+  with_server(() => {
+    (agent, path) = (open_for_two_visits().1, "/members/ann/reconciliation")
+    shop(agent, "ann", "r1", "03-03")
+    shop(agent, "ann", "r2", "03-05")
+
+    shown = agent.get(path)
+    expect ["earned", "credited", "owed"].map(name => shown.int_at(name)) == [540, 40, 500]
+    expect items_in(shown) == ["spring 500"]
+    expect shown.text_at("items.0.why")
+      == "The challenge spring is won by receipt r2, and earns 500 points for January (shop on 2 "
+        + "days). The tills credited 0 points. So the member is owed 500 points."
+
+    bonus = credit("challenge spring", "2026-03-05", 500)
+    expect agent.put("/members/ann/credits/bonus", bonus).status() == 201
+    expect agent.put("/members/ann/returns/t", returned("r2", "2026-03-06", line: 1)).status()
+      == 201
+    after = agent.get(path)
+    expect items_in(after) == ["r2 -20", "spring -500"]
+    expect after.text_at("items.0.why")
+      == "After returns, receipt r2 earns 0 points for 0.00 of eligible goods. "
+        + "The tills credited 20 points. So the member is overpaid by 20 points."
+    expect after.text_at("items.1.why").starts_with("The challenge spring isn't won, so it earns")
+    expect items_in(agent.get("{path}?as_of=2026-03-05T13:00:00Z")).is_empty()
+  })
+}
+
+test "a late receipt is owed its own points, and a later one is owed the tier that it brings" {
+  with_server(() => {
+    (manager, agent) = open_for_two_visits()
+    tiered = terms(`"rate":1,"tiers":[{"name":"Silver","spend":30,"bonus_percent":50}]`)
+    expect manager.put("/program/terms/2026-01-01", tiered).status() == 200
+    shop(agent, "bo", "b2", "02-10", spend: 40)
+    expect agent.get("/members/bo/reconciliation").int_at("owed") == 0
+
+    expect agent.put("/members/bo/receipts/b1", receipt("2026-02-03", ["bakery 30"])).status()
+      == 201
+    shown = agent.get("/members/bo/reconciliation")
+    expect shown.int_at("earned") == 90 and shown.int_at("owed") == 50
+    expect items_in(shown) == ["b1 30", "b2 20"]
+    expect shown.text_at("items.1.why")
+      == "Receipt b2 earns 40 points for 40.00 of eligible goods, and 20 points for Silver status "
+        + "(50% of 40), held with 30.00 of recent spend. The tills credited 40 points. "
+        + "So the member is owed 20 points."
+
+    earlier = agent.get("/members/bo/reconciliation?as_of=2026-02-05T12:00:00Z")
+    expect ["earned", "credited", "owed"].map(name => earlier.int_at(name)) == [30, 0, 30]
+  })
+}
+
+test "a credit for a receipt that the member doesn't have is an overpayment" {
+  with_server(() => {
+    ((manager, agent), path) = (open_for_two_visits(), "/members/di/reconciliation")
+    expect agent.put("/members/di/credits/k1", credit("receipt d1", "2026-03-03", 35)).status()
+      == 201
+    shop(agent, "bo", "d1", "03-03")
+
+    shown = agent.get(path)
+    expect shown.int_at("owed") == -35 and items_in(shown) == ["d1 -35"]
+    expect shown.json_at("items.0.credits") == `["k1"]`
+    expect shown.text_at("items.0.why").starts_with("Receipt d1 isn't saved for this member")
+    expect agent.get("{path}?as_of=2026-01-01T00:00:00Z").int_at("owed") == 0
+
+    expect manager.delete("/members/di/credits/k1").status() == 204
+    expect agent.get(path).status() == 404
+  })
+}
+
+test "a reconciliation doesn't call a receipt unsaved as of a time between its credit and itself" {
+  with_server(() => {
+    agent = open_for_two_visits().1
+    submit(agent, "r1", "2026-03-04", ["bakery 20"])
+    expect agent.put("/members/ann/credits/k", credit("receipt r1", "2026-03-03", 20)).status()
+      == 201
+    expect agent.get("/members/ann/reconciliation?as_of=2026-03-04T00:00:00Z")
+      .text_at("items.0.why")
+      .starts_with("Receipt r1 earns nothing until its own time, 2026-03-04T12:00:00.000Z.")
   })
 }
 

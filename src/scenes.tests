@@ -1,7 +1,7 @@
 // Helpers for the tests that run the real server, on a simulated network, disk and clock. It starts
 // on Monday 2027-03-01.
 import json
-import server/scenarios { TestClient, anonymous, as_user }
+import server/scenarios { Reply, TestClient, anonymous, as_user }
 import ./main
 
 pub fn with_server(scene: fn()) {
@@ -87,4 +87,28 @@ fn naming(item: Str) -> json.Writer {
 // The JSON of a credit at one in the afternoon.
 pub fn credit(item: Str, day: Str, points: Int) -> Text {
   naming(item).put("at", "{date(day)}T13:00:00Z").put("points", points).finish()
+}
+
+// Saves terms from the start of 2026, and a `spring` that pays 500 points for two visits. Returns
+// the manager who did, and an agent.
+pub fn open_for_two_visits() -> (TestClient, TestClient) {
+  manager = open_for_spring()
+  two_visits = spring().replace(`"visits":1`, `"visits":2`)
+  expect manager.put("/program/challenges/spring", two_visits).status() == 200
+  (manager, hire("al", "agent"))
+}
+
+// Submits a receipt from a day in 2026, and a credit of a point for each 1.00 of it.
+pub fn shop(agent: TestClient, member: Str, id: Str, day: Str, spend: Int = 20) {
+  bought = receipt("2026-{day}", ["bakery {spend}"])
+  expect agent.put("/members/{member}/receipts/{id}", bought).status() == 201
+  posted = credit("receipt {id}", "2026-{day}", spend)
+  expect agent.put("/members/{member}/credits/for-{id}", posted).status() == 201
+}
+
+// A reconciliation's items, each as its id and what it's owed.
+pub fn items_in(shown: Reply) -> List<Text> {
+  json.parse(shown.body).at("items").items().map(item => {
+    "{item.at("receipt").opt_text() else item.at("challenge").text()} {item.at("owed").int()}"
+  })
 }

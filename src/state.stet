@@ -4,7 +4,7 @@ import time { Date }
 import server/saved_state { Tx }
 import server/store
 import ./challenges { Challenge, most_at_once }
-import ./payments { Credit }
+import ./payments { Credit, Payments }
 import ./program { Program, ZoneName, zone_named }
 import ./records { Activation, History, Receipt, Return }
 import ./returns { refusal }
@@ -116,6 +116,10 @@ pub fn State.history_of(self, member: Code) -> History {
     returns: by_id(member, @returns.all().under(member).to_map()),
     activations: by_id(member, @activations.all().under(member).to_map()),
   }
+}
+
+pub fn State.payments_to(self, member: Code) -> Payments {
+  Payments { credits: by_id(member, @credits.all().under(member).to_map()) }
 }
 
 fn by_id<T: Copy + Owned + Equal>(member: Code, rows: Map<RecordKey, Entered<T>>) -> Map<Code, T> {

@@ -2,6 +2,7 @@
 import time { Date }
 import ./attempts { Obstacle }
 import ./awards { Award }
+import ./books { Tally }
 import ./challenges { Challenge, Goal }
 import ./changes { Change, Move }
 import ./program { Program }
@@ -142,4 +143,31 @@ pub fn nothing_new(aim: Goal) -> Text {
     :departments(_) => "Its departments had already counted."
     :spend(_) => panic("all eligible spend is new")
   }
+}
+
+pub fn receipt_not_saved(id: Code) -> Text {
+  "Receipt {id} isn't saved for this member, so it earns nothing."
+}
+
+pub fn receipt_still_to_come(id: Code, at: Instant) -> Text {
+  "Receipt {id} earns nothing until its own time, {at}."
+}
+
+pub fn receipt_earns(id: Code, earned: [Award], has_returns: Bool) -> Text {
+  subject = if has_returns { "After returns, receipt {id}" } else { "Receipt {id}" }
+  "{subject} earns {earned.map(award).join(", and ")}."
+}
+
+pub fn challenge_not_saved(id: Code) -> Text {
+  "The challenge {id} isn't saved any more, so it earns nothing."
+}
+
+pub fn challenge_earns(id: Code, bonus: read Award?) -> Text {
+  won = bonus else return "The challenge {id} isn't won, so it earns nothing."
+  "The challenge {id} is won by receipt {won.receipt}, and earns {award(won)}."
+}
+
+pub fn tally(its: Tally) -> Text {
+  outcome = if its.owed < 0 { "overpaid by" } else { "owed" }
+  "The tills credited {points(its.credited)}. So the member is {outcome} {points(its.owed.abs())}."
 }
