@@ -92,5 +92,6 @@ These stay as they were built. README.md gives the limits.
   already saved, then for its id (409), an unknown challenge for goodwill (404) and its size (409).
   One that isn't goodwill never gets 404.
 - A correction is weighed against every saved record, even if the server's clock has been set back.
+  A reconciliation without `as_of` is then as of the member's last correction, so that it shows it.
 - Corrections from the same millisecond are listed in the order that they were entered. An item's
   `credits` are in order of id, and ids are ordered as text, so r10 comes before r2.

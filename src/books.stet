@@ -1,19 +1,20 @@
 // What each of a member's items earns, beside what was paid for it.
 import ./awards { Award }
 import ./count { Count }
-import ./payments { Credit, Item, Payments }
+import ./payments { Correction, Credit, Item, Payments }
 import ./program { Program }
 import ./records { History }
 import ./values { Code }
 
 // A negative `owed` is an overpayment.
-pub data Tally { earned: Int, credited: Int, owed: Int }
+pub data Tally { earned: Int, credited: Int, corrected: Int, owed: Int }
 
 // An item that has no awards or no payments is left out of that map.
 pub type Books {
   pub readonly balance: Int,
   awards: Map<Item, List<Award>>,
   credits: Map<Item, List<MapEntry<Code, Credit>>>,
+  corrections: Map<Item, List<Correction>>,
 }
 
 // A bonus belongs to its challenge, whichever receipt won it.
@@ -27,12 +28,14 @@ pub fn Books.of(program: Program, history: History, paid: Payments) -> Books {
     balance: count.points(),
     awards: count.earned.flat_map(earned => earned).group_by(item_of),
     credits: paid.credits.entry_list().group_by(credit => credit.value.item()),
+    corrections: paid.corrections.map((_, row) => row.record).group_by(sent => sent.item()),
   }
 }
 
 // Receipts come first and then challenges, each in order of id.
 pub fn Books.items(self) -> List<Item> {
-  Set.of(@awards.keys() + @credits.keys()).keys().sorted_by(item => item.rank())
+  all = Set.of(@awards.keys() + @credits.keys() + @corrections.keys())
+  all.keys().sorted_by(item => item.rank())
 }
 
 pub fn Books.awards_for(self, item: Item) -> List<Award> { @awards.get(item) else [] }
@@ -44,5 +47,6 @@ pub fn Books.credit_ids(self, item: Item) -> List<Code> {
 pub fn Books.tally(self, item: Item) -> Tally {
   earned = @awards_for(item).sum(award => award.points)
   credited = (@credits.get(item) else []).sum(credit => Int(credit.value.points))
-  Tally { earned, credited, owed: earned - credited }
+  corrected = (@corrections.get(item) else []).sum(correction => Int(correction.points))
+  Tally { earned, credited, corrected, owed: earned - credited - corrected }
 }

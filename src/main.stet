@@ -10,6 +10,7 @@ import server/http
 import server/members
 import server/saved_state
 import ./accounts
+import ./correction_routes
 import ./guarantees  // so that a release proves them
 import ./program_routes
 import ./record_routes
@@ -25,6 +26,7 @@ fn add_routes(edit router: http.Router<Text>) {
   }
 
   accounts.add_routes(edit router)
+  correction_routes.add_routes(edit router)
   program_routes.add_routes(edit router)
   record_routes.add_routes(edit router)
   recount_routes.add_routes(edit router)

@@ -3,7 +3,9 @@ import server/access_test { Customer }
 import server/request_search
 import server/scenarios { anonymous }
 import server/two_worlds
-import ./scenes { activation, challenge, credit, hire, receipt, returned, terms, with_server }
+import ./scenes {
+  activation, challenge, correction, credit, hire, receipt, returned, terms, with_server,
+}
 
 with scenarios
 
@@ -34,6 +36,8 @@ fn set_up_staff(name: Str) -> Customer {
   _ = agent.put("/members/{name}/returns/{name}-2", returned("{name}-1", "01-06", line: 1))
   _ = agent.put("/members/{name}/credits/{name}-3", credit("receipt {name}-1", "01-05", 5))
   _ = agent.put("/members/{name}/credits/{name}-4", credit("challenge {name}", "01-05", 498))
+  _ = agent.put("/members/{name}/corrections/{name}-5", correction("challenge {name}", 1))
+  _ = manager.put("/members/{name}/corrections/{name}-6", correction("receipt {name}-1", -1))
 
   Customer {
     people: [manager, agent],

@@ -1,6 +1,7 @@
 // What has reached a member's card. None of it affects the points that they earn.
+import format { Flat }
 import json { Json }
-import ./values { Code, Instant }
+import ./values { Code, Instant, Title }
 
 // A receipt earns its base and tier points, and a challenge earns its bonus.
 pub type Item = receipt(Code) | challenge(Code)
@@ -30,12 +31,46 @@ pub Credit is Json
 
 pub fn Credit.item(self) -> Item { item_named(@receipt, @challenge) }
 
+// What support pays, or takes back if it's negative.
+pub data Correction { points: Points, receipt: Code?, challenge: Code?, reason: Title }
+  where (receipt is none) != (challenge is none), "must name exactly one receipt or challenge"
+
+pub Correction is Json
+
+pub fn Correction.item(self) -> Item { item_named(@receipt, @challenge) }
+
+// A correction dates from `entered_at`. `number` is how many had been saved before it, for all
+// members, which puts those from the same millisecond in order.
+pub data EnteredCorrection {
+  record: Correction,
+  entered_at: Moment,
+  entered_by: Text,
+  number: Size,
+}
+
+pub fn EnteredCorrection.age_order(self) -> (Moment, Int) { (@entered_at, @number) }
+
+pub data ShownCorrection is Json {
+  id: Code,
+  record: Flat<Correction>,
+  entered_at: Moment,
+  entered_by: Text,
+}
+
+pub fn EnteredCorrection.shown(self, id: Code) -> ShownCorrection {
+  ShownCorrection { id, record: Flat(@record), entered_at: @entered_at, entered_by: @entered_by }
+}
+
 // All of one member's payments, by id.
-pub data Payments { credits: Map<Code, Credit> = Map() }
+pub data Payments {
+  credits: Map<Code, Credit> = Map(),
+  corrections: Map<Code, EnteredCorrection> = Map(),
+}
 
 // Returns the payments from `end` or earlier.
 pub fn Payments.until(self, end: Moment) -> Payments {
   var earlier = copy self
   earlier.credits.retain((_, credit) => credit.at <= end)
+  earlier.corrections.retain((_, correction) => correction.entered_at <= end)
   earlier
 }

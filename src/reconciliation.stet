@@ -3,14 +3,19 @@ import format { Flat }
 import json { Json }
 import ./awards { Award }
 import ./books { Books, Tally }
-import ./payments { Item, Payments }
+import ./payments { Item, Payments, ShownCorrection }
 import ./program { Program }
 import ./records { History }
 import ./values { Code }
 import ./wording
 
 // `totals` also cover the items that are settled, which `items` leaves out.
-pub data Reconciliation is Json { as_of: Moment, totals: Flat<Tally>, items: List<OpenItem> }
+pub data Reconciliation is Json {
+  as_of: Moment,
+  totals: Flat<Tally>,
+  items: List<OpenItem>,
+  corrections: List<ShownCorrection>,
+}
 
 pub data OpenItem {
   receipt: Code?,
@@ -38,10 +43,13 @@ pub fn Reconciliation.of(
   totals = Tally {
     earned: books.balance,
     credited: paid.credits.values().sum(credit => Int(credit.points)),
+    corrected: paid.corrections.values().sum(row => Int(row.record.points)),
     owed: items.sum(item => item.tally.value.owed),
   }
 
-  Reconciliation { as_of, totals: Flat(totals), items }
+  oldest_first = paid.corrections.entry_list().sorted_by(entry => entry.value.age_order())
+  corrections = oldest_first.map(entry => entry.value.shown(entry.key))
+  Reconciliation { as_of, totals: Flat(totals), items, corrections }
 }
 
 fn open_item(books: Books, item: Item, earning: Str) -> OpenItem {

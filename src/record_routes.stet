@@ -55,7 +55,7 @@ fn refuse_future(at: Moment, tx: Tx) {
   }
 }
 
-fn id_in_use() -> error.Error {
+pub fn id_in_use() -> error.Error {
   error.conflict("a different record already has this id", code: "id_in_use")
 }
 

@@ -10,11 +10,13 @@ import ./state { database }
 import ./statement { Statement }
 import ./values { Code, Instant }
 
+// A member who is at every quota can take far more than a request usually may. test/wordiest.stet
+// has the one who needs the most memory. `cpu` only limits a step that can't be interrupted, and
+// the longest is copying that member's reply.
+pub const limits = http.Options { time_limit: 120s, memory: 2 << 30, cpu: 10s }
+
 pub fn add_routes(edit router: http.Router<Text>) {
-  // A member who is at every quota can take far more than a request usually may. test/wordiest.stet
-  // has the one who needs the most memory. `cpu` only limits a step that can't be interrupted, and
-  // the longest is copying that member's reply.
-  router.with(http.Options { time_limit: 120s, memory: 2 << 30, cpu: 10s }, group => {
+  router.with(limits, group => {
     group.read("GET /members/:member/statement", show_statement)
     group.read("GET /members/:member/reconciliation", show_reconciliation)
     group.read("GET /members/:member/receipts/:id/comparison", compare_receipt)
@@ -48,13 +50,16 @@ fn show_reconciliation(
   member: Code,
   wanted: Wanted,
 ) -> Response {
-  as_of = wanted.moment()
+  asked = wanted.moment()
   database.read(request, state => {
     (history, paid) = (state.history_of(member), state.payments_to(member))
     if history == History {} and paid == Payments {} {
       fail error.not_found("this member has no records")
     }
 
+    // If the clock has been set back, what was just paid mustn't look as if it's still owed.
+    last_paid = paid.corrections.map((_, row) => row.entered_at).max()
+    as_of = if wanted.as_of is none and last_paid is some(at) { max(asked, at) } else { asked }
     http.json_of(200, Reconciliation.of(state.program(), history, paid, as_of))
   })
 }

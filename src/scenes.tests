@@ -89,6 +89,10 @@ pub fn credit(item: Str, day: Str, points: Int) -> Text {
   naming(item).put("at", "{date(day)}T13:00:00Z").put("points", points).finish()
 }
 
+pub fn correction(item: Str, points: Int) -> Text {
+  naming(item).put("points", points).put("reason", "Ann called").finish()
+}
+
 // Saves terms from the start of 2026, and a `spring` that pays 500 points for two visits. Returns
 // the manager who did, and an agent.
 pub fn open_for_two_visits() -> (TestClient, TestClient) {

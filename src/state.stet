@@ -4,7 +4,7 @@ import time { Date }
 import server/saved_state { Tx }
 import server/store
 import ./challenges { Challenge, most_at_once }
-import ./payments { Credit, Payments }
+import ./payments { Credit, EnteredCorrection, Payments }
 import ./program { Program, ZoneName, zone_named }
 import ./records { Activation, History, Receipt, Return }
 import ./returns { refusal }
@@ -28,6 +28,7 @@ const max_receipts = 5_000
 const max_lines = 100_000
 const max_returns = 500
 const max_credits = 20_000
+const max_corrections = 1_000
 
 // A record, with when it was entered and the id of the account that did so. Neither affects points.
 pub data Entered<T> { record: T, entered_at: Moment, entered_by: Text }
@@ -59,6 +60,7 @@ pub type State {
   pub returns: store.Table<RecordKey, Entered<Return>> = store.Table(),
   pub activations: store.Table<RecordKey, Entered<Activation>> = store.Table(),
   pub credits: store.Table<RecordKey, Entered<Credit>> = store.Table(),
+  pub corrections: store.Table<RecordKey, EnteredCorrection> = store.Table(),
 }
 
 pub State is store.Tables
@@ -119,7 +121,10 @@ pub fn State.history_of(self, member: Code) -> History {
 }
 
 pub fn State.payments_to(self, member: Code) -> Payments {
-  Payments { credits: by_id(member, @credits.all().under(member).to_map()) }
+  Payments {
+    credits: by_id(member, @credits.all().under(member).to_map()),
+    corrections: Map.of(@corrections.all().under(member).to_list(), (((_, id), row)) => (id, row)),
+  }
 }
 
 fn by_id<T: Copy + Owned + Equal>(member: Code, rows: Map<RecordKey, Entered<T>>) -> Map<Code, T> {
@@ -164,7 +169,8 @@ pub State is saved_state.Stored {
   // This runs after every change, whichever route made it. If a rule is broken, nothing is saved.
   fn rules(before: State, after: State, edit tx: Tx) {
     // A new table won't compile until it's listed here.
-    State { time_zone, terms, challenges, receipts, returns, activations, credits } = after
+    State { time_zone, terms, challenges, receipts, returns, activations, credits, corrections } =
+      after
 
     is_manager = tx.role >= Role.manager.rank
     only_managers = (is_manager or time_zone == before.time_zone)
@@ -191,6 +197,17 @@ pub State is saved_state.Stored {
       and credits.all_changes(before.credits, (_, saved, new) => saved is none or new is none)
     kept_never_edited = tx.keeps_rule("a saved record doesn't change", never_edited)
     proved require kept_never_edited
+
+    are_final = corrections.all_old_rows(before.corrections, _ => false)
+    kept_are_final = tx.keeps_rule("a correction is never edited or withdrawn", are_final)
+    proved require kept_are_final
+
+    agents_only_pay = corrections.all_changes(before.corrections, (_, _, new) => {
+      is_manager or (new is some(row) and row.record.points > 0)
+    })
+
+    kept_agents_only_pay = tx.keeps_rule("only a manager takes points back", agents_only_pay)
+    proved require kept_agents_only_pay
 
     only_earlier = activations.all_changes(
       before.activations,
@@ -242,6 +259,10 @@ pub State is saved_state.Stored {
       and credits.all_changes(
         before.credits,
         ((member, _), _, _) => credits.count_under(member) <= max_credits,
+      )
+      and corrections.all_changes(
+        before.corrections,
+        ((member, _), _, _) => corrections.count_under(member) <= max_corrections,
       )
 
     tx.guard_rule(

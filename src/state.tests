@@ -1,6 +1,7 @@
 // These tests break each rule in `State.rules` on purpose. The routes never do, so nothing else
 // would notice if a rule were weakened or removed.
 import ./model { balance_at }
+import ./payments { Correction }
 import ./random_members { any_member, fixed_seeds }
 import ./seasons { local_day }
 import ./records { Line, ReturnedItem }
@@ -149,6 +150,32 @@ test "a credit doesn't change, and only a manager withdraws it" {
   role = each(Role.agent, Role.manager)
   expect not is_allowed(role, before, state => add_credits(edit state, 1, points: 2))
   expect is_allowed(role, before, state => state.credits.remove(key(0))) == (role is :manager)
+}
+
+fn add_corrections(edit state: State, count: Size, points: Int = 1) {
+  record = Correction { points, receipt: none, challenge: ann, reason: "Ann called" }
+  for number in 0..count {
+    row = EnteredCorrection { record, entered_at: noon, entered_by: "staff", number }
+    state.corrections.put(key(number), row)
+  }
+}
+
+test "a member has at most 1,000 corrections" {
+  expect is_allowed(:agent, State {}, state => add_corrections(edit state, 1_000))
+  expect not is_allowed(:agent, State {}, state => add_corrections(edit state, 1_001))
+}
+
+test "a correction is never edited or withdrawn" {
+  var before = State {}
+  add_corrections(edit before, 1)
+  expect not is_allowed(:admin, before, state => add_corrections(edit state, 1, points: 2))
+  expect not is_allowed(:admin, before, state => state.corrections.remove(key(0)))
+}
+
+test "only a manager takes points back" {
+  role = each(Role.agent, Role.manager)
+  expect is_allowed(role, State {}, state => add_corrections(edit state, 1, points: -1))
+    == (role is :manager)
 }
 
 // Ann has the first few of a random member's receipts, so that some of the program is still to

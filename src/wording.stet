@@ -168,6 +168,11 @@ pub fn challenge_earns(id: Code, bonus: read Award?) -> Text {
 }
 
 pub fn tally(its: Tally) -> Text {
+  var paid = "The tills credited {points(its.credited)}"
+  if its.corrected != 0 {
+    paid += ", and support's corrections come to {its.corrected}"
+  }
+
   outcome = if its.owed < 0 { "overpaid by" } else { "owed" }
-  "The tills credited {points(its.credited)}. So the member is {outcome} {points(its.owed.abs())}."
+  "{paid}. So the member is {outcome} {points(its.owed.abs())}."
 }

@@ -1,0 +1,76 @@
+// The routes by which support settles what a member is owed.
+import error
+import server/http { Request, Response, SignedIn }
+import server/verbs { Verbs }
+import ./books { Books }
+import ./payments { Correction, EnteredCorrection, ShownCorrection }
+import ./record_routes { id_in_use }
+import ./recount_routes
+import ./state { database, Role, State }
+import ./values { Code }
+
+pub fn add_routes(edit router: http.Router<Text>) {
+  router.read("GET /members/:member/corrections/:id", show_correction)
+
+  // A correction recounts its member, so it gets the same limits as a statement.
+  router.with(recount_routes.limits, group => {
+    // allow(mass-assignment): an agent sets every field of a correction.
+    group.write("PUT /members/:member/corrections/:id", put_correction)
+  })
+}
+
+fn put_correction(
+  agent: SignedIn<Text>,
+  request: Request,
+  member: Code,
+  id: Code,
+  correction: Correction,
+) -> Response {
+  database.write(request, agent, (state, tx) => {
+    if correction.points < 0 and tx.role < Role.manager.rank {
+      fail error.forbidden("only a manager may take points back")
+    }
+
+    if state.corrections.get((member, id)) is some(saved) {
+      if saved.record != correction { fail id_in_use() }
+      return http.json_of(200, saved.shown(id))
+    }
+
+    // This is in the change that saves it, so that two agents can't both pay what's owed.
+    refuse_excess(state, member, correction)
+
+    row = EnteredCorrection {
+      record: correction,
+      entered_at: tx.now,
+      entered_by: tx.user_id,
+      number: state.corrections.size(),
+    }
+
+    state.corrections.insert((member, id), row)
+    http.json_of(201, row.shown(id))
+  })
+}
+
+// This counts every saved record, and not just those up to now. Otherwise a clock that was set back
+// would hide the last correction, and it could be paid again.
+fn refuse_excess(state: State, member: Code, correction: Correction) {
+  books = Books.of(state.program(), state.history_of(member), state.payments_to(member))
+  owed = books.tally(correction.item()).owed
+
+  (most, action): (Int, Literal) = if correction.points > 0 {
+    (max(owed, 0), "paid")
+  } else {
+    (max(-owed, 0), "taken back")
+  }
+
+  if correction.points.abs() > most {
+    fail error.conflict(
+      "the most that can be {action} for this item is {most}",
+      code: "more_than_owed",
+    )
+  }
+}
+
+fn show_correction(_: SignedIn<Text>, member: Code, id: Code) -> ShownCorrection {
+  error.found(database.state().corrections.get((member, id))).shown(id)
+}

@@ -1,0 +1,214 @@
+import tasks
+import server/scenarios { Reply, TestClient, kill, move_clock, start }
+import ./scenes {
+  correction, credit, hire, items_in, open_for_two_visits, receipt, returned, shop, terms,
+  with_server,
+}
+
+with scenarios
+
+// Ann has won `spring`, and has been credited for everything else. Returns a manager and an agent.
+fn with_unpaid_bonus() -> (TestClient, TestClient) {
+  (manager, agent) = open_for_two_visits()
+  shop(agent, "ann", "r1", "03-03")
+  shop(agent, "ann", "r2", "03-05")
+  (manager, agent)
+}
+
+// Sends one of Ann's corrections for `spring`.
+fn correct(sender: TestClient, id: Str, points: Int) -> Reply {
+  sender.put("/members/ann/corrections/{id}", correction("challenge spring", points))
+}
+
+fn with_corrected_bonus() -> (TestClient, TestClient) {
+  (manager, agent) = with_unpaid_bonus()
+  expect correct(agent, "c1", 500).status() == 201
+  (manager, agent)
+}
+
+fn return_all(agent: TestClient, member: Str, id: Str, day: Str) {
+  expect agent.put("/members/{member}/returns/{id}", returned(id, "2026-{day}", 1)).status() == 201
+}
+
+fn expect_most(reply: Reply, most: Int) {
+  expect reply.status() == 409 and reply.text_at("error") == "more_than_owed"
+  expect reply.text_at("message").ends_with(" is {most}")
+}
+
+// `totals` are written as "earned 540, owed 0", and `items` as `items_in` gives them.
+fn expect_books(agent: TestClient, member: Str, totals: Str, items: [Str]) {
+  shown = agent.get("/members/{member}/reconciliation")
+  names = totals.split_text(", ").map(total => total.cut(' ').0)
+  expect names.map(name => "{name} {shown.int_at(name)}").join(", ") == totals
+  expect items_in(shown).join(", ") == items.join(", ")
+}
+
+test "an agent pays what's owed, and only once" {
+  with_server(() => {
+    agent = with_unpaid_bonus().1
+    statement = agent.get("/members/ann/statement?as_of=2028-01-01T00:00:00Z")
+    expect_books(agent, "ann", "earned 540, credited 40, corrected 0, owed 500", ["spring 500"])
+
+    expect_most(correct(agent, "c1", 501), 500)
+    paid = correct(agent, "c1", 500)
+    again = correct(hire("bo", "agent"), "C1", 500)
+    expect paid.status() == 201 and again.status() == 200 and again.body == paid.body
+    expect correct(agent, "c1", 400).text_at("error") == "id_in_use"
+    expect_most(correct(agent, "c2", 1), 0)
+
+    expect_books(agent, "ann", "corrected 500, owed 0", [])
+    expect agent.get("/members/ann/reconciliation").json_at("corrections") == "[{paid.body}]"
+    expect agent.get("/members/ann/statement?as_of=2028-01-01T00:00:00Z").body == statement.body
+    expect statement.int_at("balance") == 540
+
+    earlier = agent.get("/members/ann/reconciliation?as_of=2026-04-01T12:00:00Z")
+    expect earlier.int_at("owed") == 500 and earlier.int_at("corrections.size") == 0
+  })
+}
+
+test "a correction shows who entered it and when, and can't be withdrawn" {
+  with_server(() => {
+    ((manager, agent), path) = (with_corrected_bonus(), "/members/ann/corrections/c1")
+    (shown, by_agent) = (manager.get(path), manager.get("/members/ann/receipts/r1"))
+    expect shown.text_at("entered_by") == by_agent.text_at("entered_by")
+    expect shown.text_at("entered_at").starts_with("2027-03-01T09:")
+    expect shown.text_at("challenge") == "spring" and shown.text_at("reason") == "Ann called"
+
+    expect manager.delete(path).status() == 405
+    expect agent.get("/members/bo/corrections/c1").status() == 404
+  })
+}
+
+test "only a manager takes points back, and no more than were overpaid" {
+  with_server(() => {
+    (manager, agent) = with_corrected_bonus()
+    expect_most(correct(manager, "c2", -1), 0)
+    return_all(agent, "ann", "r2", "03-06")
+    expect_books(agent, "ann", "earned 20, owed -520", ["r2 -20", "spring -500"])
+
+    expect_most(correct(agent, "c2", 1), 0)
+    expect correct(agent, "c2", -500).status() == 403
+    expect_most(correct(manager, "c2", -501), 500)
+    expect correct(manager, "c2", -500).status() == 201
+    expect correct(agent, "c2", -500).status() == 403
+
+    expect agent.put("/members/ann/credits/k", credit("receipt r2", "2026-03-06", -20)).status()
+      == 201
+    expect_books(agent, "ann", "credited 20, corrected 0, owed 0", [])
+  })
+}
+
+test "a bonus that moves to another receipt isn't owed again, and a till can still overpay it" {
+  with_server(() => {
+    agent = with_corrected_bonus().1
+    shop(agent, "ann", "r3", "03-07")
+    return_all(agent, "ann", "r2", "03-08")
+    expect_books(agent, "ann", "owed -20", ["r2 -20"])
+
+    late = credit("challenge spring", "2026-03-30", 500)
+    expect agent.put("/members/ann/credits/late", late).status() == 201
+    totals = "earned 540, credited 560, corrected 500, owed -520"
+    expect_books(agent, "ann", totals, ["r2 -20", "spring -500"])
+  })
+}
+
+test "what one receipt is owed can't be paid on another" {
+  with_server(() => {
+    ((manager, agent), path) = (open_for_two_visits(), "/members/bo/corrections/c1")
+    tiered = terms(`"rate":1,"tiers":[{"name":"Silver","spend":30,"bonus_percent":50}]`)
+    expect manager.put("/program/terms/2026-01-01", tiered).status() == 200
+    shop(agent, "bo", "b2", "02-10", spend: 40)
+    expect agent.put("/members/bo/receipts/b1", receipt("2026-02-03", ["bakery 30"])).status()
+      == 201
+
+    expect_most(agent.put(path, correction("receipt b1", 50)), 30)
+    expect_most(agent.put(path, correction("challenge b1", 30)), 0)
+    expect_most(agent.put("/members/cy/corrections/c1", correction("receipt b1", 30)), 0)
+    expect agent.put(path, correction("receipt b1", 30)).status() == 201
+    expect_books(agent, "bo", "owed 20", ["b2 20"])
+  })
+}
+
+test "a correction needs exactly one item, whole points and a reason" {
+  with_server(() => {
+    (manager, path) = (with_unpaid_bonus().0, "/members/ann/corrections/c1")
+    valid = correction("challenge spring", 35)
+    for body in [
+      valid.replace(`"spring"`, `"spring","receipt":"r1"`),
+      valid.replace(`"challenge":"spring",`, ""),
+      valid.replace("35", "0"),
+      valid.replace("35", "1.5"),
+      valid.replace("35", "1000000001"),
+      valid.replace("Ann called", ""),
+      valid.replace("Ann called", ` \t\u00a0`),
+      valid.replace("Ann called", "é".repeat(101)),
+      valid.replace("35", `35,"at":"2026-04-01T00:00:00Z"`),
+    ] {
+      expect manager.put(path, body).status() == 400
+    }
+
+    expect manager.put(path, valid.replace("Ann called", "é".repeat(100))).status() == 201
+  })
+}
+
+test "a challenge or a receipt that's gone earns nothing, so what was paid for it can be taken back" {
+  with_server(() => {
+    (manager, agent) = with_corrected_bonus()
+    expect manager.delete("/program/challenges/spring?backdate=true").status() == 204
+    expect_books(agent, "ann", "earned 40", ["spring -500"])
+    expect agent.get("/members/ann/reconciliation").json_at("items.0")
+      == `{"challenge":"spring","earned":0,"credited":0,"corrected":500,"owed":-500,"credits":[],`
+        + `"why":"The challenge spring isn't saved any more, so it earns nothing. The tills credited 0 `
+        + `points, and support's corrections come to 500. So the member is overpaid by 500 points."}`
+
+    expect correct(agent, "c1", 500).status() == 200
+    expect correct(manager, "c2", -500).status() == 201
+
+    for id in ["r1", "r2"] {
+      expect manager.delete("/members/ann/receipts/{id}").status() == 204
+      expect manager.delete("/members/ann/credits/for-{id}").status() == 204
+    }
+
+    expect agent.get("/members/ann/statement").status() == 404
+    expect agent.get("/members/ann/reconciliation").int_at("corrections.size") == 2
+  })
+}
+
+test "when ten agents pay one bonus at once, it's paid once" {
+  with_server(() => {
+    agent = with_unpaid_bonus().1
+    replies = simulate(only: [], () => tasks.map_index(10, i => correct(agent, "c{i}", 500)))
+    expect replies.count(reply => reply.status() == 201) == 1
+    for reply in replies {
+      if reply.status() != 201 { expect_most(reply, 0) }
+    }
+
+    kill()
+    start([])
+    expect_books(agent, "ann", "corrected 500", [])
+  })
+}
+
+test "a correction still counts once the clock has been set back to before it" {
+  with_server(() => {
+    agent = with_corrected_bonus().1
+    move_clock(-each(1s, 1h))
+    expect_most(correct(agent, "c2", 500), 0)
+    expect_books(agent, "ann", "corrected 500, owed 0", [])
+  })
+}
+
+// This runs many times, each with a different crash, power loss or disk fault.
+test "whatever fails, an acknowledged correction is kept and a retry doesn't pay twice" {
+  with_server(() => {
+    agent = with_unpaid_bonus().1
+    replies = simulate(() => tasks.map_index(2, i => correct(agent, "c{i}", 500)))
+    retried = List.filled_by(2, i => correct(agent, "c{i}", 500).status())
+    for i, reply in replies {
+      if reply.end is :status(201) { expect retried[i] == 200 }
+    }
+
+    expect retried.count(status => status == 409) == 1
+    expect_books(agent, "ann", "corrected 500", [])
+  })
+}
