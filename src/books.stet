@@ -1,13 +1,13 @@
 // What each of a member's items earns, beside what was paid for it.
 import ./awards { Award }
 import ./count { Count }
-import ./payments { Correction, Credit, Item, Payments }
+import ./payments { Correction, Credit, Item, Payments, corrected_by, goodwill_in }
 import ./program { Program }
 import ./records { History }
 import ./values { Code }
 
 // A negative `owed` is an overpayment.
-pub data Tally { earned: Int, credited: Int, corrected: Int, owed: Int }
+pub data Tally { earned: Int, credited: Int, corrected: Int, goodwill: Int, owed: Int }
 
 // An item that has no awards or no payments is left out of that map.
 pub type Books {
@@ -47,6 +47,11 @@ pub fn Books.credit_ids(self, item: Item) -> List<Code> {
 pub fn Books.tally(self, item: Item) -> Tally {
   earned = @awards_for(item).sum(award => award.points)
   credited = (@credits.get(item) else []).sum(credit => Int(credit.value.points))
-  corrected = (@corrections.get(item) else []).sum(correction => Int(correction.points))
-  Tally { earned, credited, corrected, owed: earned - credited - corrected }
+  corrections = @corrections.get(item) else []
+  (corrected, goodwill) = (corrected_by(corrections), goodwill_in(corrections))
+
+  // Goodwill is never owed back, but it does count toward a bonus that's won later.
+  unpaid = earned - credited - corrected
+  owed = if unpaid > 0 { max(unpaid - goodwill, 0) } else { unpaid }
+  Tally { earned, credited, corrected, goodwill, owed }
 }

@@ -27,8 +27,8 @@ fn put_correction(
   correction: Correction,
 ) -> Response {
   database.write(request, agent, (state, tx) => {
-    if correction.points < 0 and tx.role < Role.manager.rank {
-      fail error.forbidden("only a manager may take points back")
+    if correction.needs_manager() and tx.role < Role.manager.rank {
+      fail error.forbidden("only a manager may take points back or give goodwill")
     }
 
     if state.corrections.get((member, id)) is some(saved) {
@@ -55,12 +55,18 @@ fn put_correction(
 // would hide the last correction, and it could be paid again.
 fn refuse_excess(state: State, member: Code, correction: Correction) {
   books = Books.of(state.program(), state.history_of(member), state.payments_to(member))
-  owed = books.tally(correction.item()).owed
+  tally = books.tally(correction.item())
 
-  (most, action): (Int, Literal) = if correction.points > 0 {
-    (max(owed, 0), "paid")
+  (most, action): (Int, Literal) = if correction.goodwill and correction.challenge is some(id) {
+    challenge = state.challenges.get(id) else fail error.not_found("there's no such challenge")
+    (
+      max(challenge.bonus - tally.credited - tally.corrected - tally.goodwill, 0),
+      "given as goodwill",
+    )
+  } else if correction.points > 0 {
+    (max(tally.owed, 0), "paid")
   } else {
-    (max(-owed, 0), "taken back")
+    (max(-tally.owed, 0), "taken back")
   }
 
   if correction.points.abs() > most {

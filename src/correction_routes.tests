@@ -1,7 +1,7 @@
 import tasks
 import server/scenarios { Reply, TestClient, kill, move_clock, start }
 import ./scenes {
-  correction, credit, hire, items_in, open_for_two_visits, receipt, returned, shop, terms,
+  correction, credit, goodwill, hire, items_in, open_for_two_visits, receipt, returned, shop, terms,
   with_server,
 }
 
@@ -18,6 +18,11 @@ fn with_unpaid_bonus() -> (TestClient, TestClient) {
 // Sends one of Ann's corrections for `spring`.
 fn correct(sender: TestClient, id: Str, points: Int) -> Reply {
   sender.put("/members/ann/corrections/{id}", correction("challenge spring", points))
+}
+
+// Sends goodwill for `spring`.
+fn give(sender: TestClient, member: Str, id: Str, points: Int) -> Reply {
+  sender.put("/members/{member}/corrections/{id}", goodwill("challenge spring", points))
 }
 
 fn with_corrected_bonus() -> (TestClient, TestClient) {
@@ -47,7 +52,8 @@ test "an agent pays what's owed, and only once" {
   with_server(() => {
     agent = with_unpaid_bonus().1
     statement = agent.get("/members/ann/statement?as_of=2028-01-01T00:00:00Z")
-    expect_books(agent, "ann", "earned 540, credited 40, corrected 0, owed 500", ["spring 500"])
+    totals = "earned 540, credited 40, corrected 0, goodwill 0, owed 500"
+    expect_books(agent, "ann", totals, ["spring 500"])
 
     expect_most(correct(agent, "c1", 501), 500)
     paid = correct(agent, "c1", 500)
@@ -129,6 +135,55 @@ test "what one receipt is owed can't be paid on another" {
   })
 }
 
+test "goodwill counts toward a bonus that's won later, and is never owed back" {
+  with_server(() => {
+    ((manager, agent), path) = (open_for_two_visits(), "/members/cy/corrections/c1")
+    shop(agent, "cy", "y1", "03-03")
+    expect give(agent, "cy", "g1", 200).status() == 403
+    expect_most(give(manager, "cy", "g1", 501), 500)
+    expect give(manager, "cy", "g1", 200).status() == 201
+    expect_books(agent, "cy", "goodwill 200, corrected 0, owed 0", [])
+    expect_most(manager.put(path, correction("challenge spring", -1)), 0)
+
+    shop(agent, "cy", "y2", "03-10")
+    expect_books(agent, "cy", "owed 300", ["spring 300"])
+    expect agent.get("/members/cy/reconciliation")
+      .text_at("items.0.why")
+      .ends_with(
+        "Goodwill of 200 points counts toward the bonus. So the member is owed 300 points."
+      )
+
+    expect_most(agent.put(path, correction("challenge spring", 301)), 300)
+    expect agent.put(path, correction("challenge spring", 300)).status() == 201
+    expect_most(give(manager, "cy", "g2", 1), 0)
+
+    return_all(agent, "cy", "y2", "03-11")
+    expect_books(agent, "cy", "owed -320", ["y2 -20", "spring -300"])
+    expect agent.get("/members/cy/reconciliation")
+      .text_at("items.1.why")
+      .ends_with("Goodwill of 200 points isn't owed back. So the member is overpaid by 300 points.")
+  })
+}
+
+test "goodwill only fills what the tills left of a bonus, and its id isn't a plain correction's" {
+  with_server(() => {
+    manager = open_for_two_visits().0
+    for (id, most) in [("k1", 200), ("k2", 0)] {
+      posted = credit("challenge spring", "2026-03-30", 300)
+      expect manager.put("/members/cy/credits/{id}", posted).status() == 201
+      expect_most(give(manager, "cy", "g1", 201), most)
+    }
+
+    expect give(manager, "di", "g1", 500).status() == 201
+    plain = goodwill("challenge spring", 500).replace("true", "false")
+    expect manager.put("/members/di/corrections/g1", plain).text_at("error") == "id_in_use"
+
+    expect manager.delete("/program/challenges/spring").status() == 204
+    expect give(manager, "di", "g1", 500).status() == 200
+    expect_books(manager, "di", "goodwill 500, owed 0", [])
+  })
+}
+
 test "a correction needs exactly one item, whole points and a reason" {
   with_server(() => {
     (manager, path) = (with_unpaid_bonus().0, "/members/ann/corrections/c1")
@@ -143,6 +198,8 @@ test "a correction needs exactly one item, whole points and a reason" {
       valid.replace("Ann called", ` \t\u00a0`),
       valid.replace("Ann called", "é".repeat(101)),
       valid.replace("35", `35,"at":"2026-04-01T00:00:00Z"`),
+      goodwill("receipt r1", 35),
+      goodwill("challenge spring", -35),
     ] {
       expect manager.put(path, body).status() == 400
     }
@@ -157,11 +214,13 @@ test "a challenge or a receipt that's gone earns nothing, so what was paid for i
     expect manager.delete("/program/challenges/spring?backdate=true").status() == 204
     expect_books(agent, "ann", "earned 40", ["spring -500"])
     expect agent.get("/members/ann/reconciliation").json_at("items.0")
-      == `{"challenge":"spring","earned":0,"credited":0,"corrected":500,"owed":-500,"credits":[],`
+      == `{"challenge":"spring","earned":0,"credited":0,"corrected":500,"goodwill":0,"owed":-500,`
+        + `"credits":[],`
         + `"why":"The challenge spring isn't saved any more, so it earns nothing. The tills credited 0 `
         + `points, and support's corrections come to 500. So the member is overpaid by 500 points."}`
 
     expect correct(agent, "c1", 500).status() == 200
+    expect give(manager, "ann", "c2", 1).status() == 404
     expect correct(manager, "c2", -500).status() == 201
 
     for id in ["r1", "r2"] {
@@ -186,6 +245,19 @@ test "when ten agents pay one bonus at once, it's paid once" {
     kill()
     start([])
     expect_books(agent, "ann", "corrected 500", [])
+  })
+}
+
+test "when goodwill and a correction arrive at once, they don't come to more than the bonus" {
+  with_server(() => {
+    (manager, agent) = with_unpaid_bonus()
+    statuses = simulate(only: [], () => tasks.map_index(3, i => {
+      reply = if i == 0 { correct(agent, "c", 300) } else { give(manager, "ann", "g{i}", 300) }
+      reply.status()
+    }))
+
+    expect statuses.sorted() == [201, 409, 409]
+    expect_books(agent, "ann", "owed 200", ["spring 200"])
   })
 }
 

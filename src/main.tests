@@ -4,7 +4,7 @@ import server/request_search
 import server/scenarios { anonymous }
 import server/two_worlds
 import ./scenes {
-  activation, challenge, correction, credit, hire, receipt, returned, terms, with_server,
+  activation, challenge, correction, credit, goodwill, hire, receipt, returned, terms, with_server,
 }
 
 with scenarios
@@ -38,6 +38,7 @@ fn set_up_staff(name: Str) -> Customer {
   _ = agent.put("/members/{name}/credits/{name}-4", credit("challenge {name}", "01-05", 498))
   _ = agent.put("/members/{name}/corrections/{name}-5", correction("challenge {name}", 1))
   _ = manager.put("/members/{name}/corrections/{name}-6", correction("receipt {name}-1", -1))
+  _ = manager.put("/members/{name}/corrections/{name}-7", goodwill("challenge {name}-1", 2))
 
   Customer {
     people: [manager, agent],

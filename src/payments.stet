@@ -31,13 +31,32 @@ pub Credit is Json
 
 pub fn Credit.item(self) -> Item { item_named(@receipt, @challenge) }
 
-// What support pays, or takes back if it's negative.
-pub data Correction { points: Points, receipt: Code?, challenge: Code?, reason: Title }
-  where (receipt is none) != (challenge is none), "must name exactly one receipt or challenge"
+// What support pays, or takes back if it's negative. `goodwill` pays for a near miss.
+pub data Correction {
+  points: Points,
+  receipt: Code?,
+  challenge: Code?,
+  reason: Title,
+  goodwill: Bool = false,
+}
+  where (receipt is none) != (challenge is none)
+      and (not goodwill or (points > 0 and challenge is not none)),
+    "must name exactly one receipt or challenge, and goodwill must be positive and for a challenge"
 
 pub Correction is Json
 
 pub fn Correction.item(self) -> Item { item_named(@receipt, @challenge) }
+
+pub fn Correction.needs_manager(self) -> Bool { @points < 0 or @goodwill }
+
+// Each correction counts toward just one of these totals.
+pub fn corrected_by(corrections: [Correction]) -> Int {
+  corrections.sum(correction => if correction.goodwill { 0 } else { Int(correction.points) })
+}
+
+pub fn goodwill_in(corrections: [Correction]) -> Int {
+  corrections.sum(correction => if correction.goodwill { Int(correction.points) } else { 0 })
+}
 
 // A correction dates from `entered_at`. `number` is how many had been saved before it, for all
 // members, which puts those from the same millisecond in order.

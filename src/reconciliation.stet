@@ -3,7 +3,7 @@ import format { Flat }
 import json { Json }
 import ./awards { Award }
 import ./books { Books, Tally }
-import ./payments { Item, Payments, ShownCorrection }
+import ./payments { Item, Payments, ShownCorrection, corrected_by, goodwill_in }
 import ./program { Program }
 import ./records { History }
 import ./values { Code }
@@ -40,10 +40,12 @@ pub fn Reconciliation.of(
     open_item(books, item, earning)
   })
 
+  sent = paid.corrections.map((_, row) => row.record)
   totals = Tally {
     earned: books.balance,
     credited: paid.credits.values().sum(credit => Int(credit.points)),
-    corrected: paid.corrections.values().sum(row => Int(row.record.points)),
+    corrected: corrected_by(sent),
+    goodwill: goodwill_in(sent),
     owed: items.sum(item => item.tally.value.owed),
   }
 

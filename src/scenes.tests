@@ -93,6 +93,10 @@ pub fn correction(item: Str, points: Int) -> Text {
   naming(item).put("points", points).put("reason", "Ann called").finish()
 }
 
+pub fn goodwill(item: Str, points: Int) -> Text {
+  naming(item).put("points", points).put("reason", "So near").put("goodwill", true).finish()
+}
+
 // Saves terms from the start of 2026, and a `spring` that pays 500 points for two visits. Returns
 // the manager who did, and an agent.
 pub fn open_for_two_visits() -> (TestClient, TestClient) {

@@ -203,10 +203,11 @@ pub State is saved_state.Stored {
     proved require kept_are_final
 
     agents_only_pay = corrections.all_changes(before.corrections, (_, _, new) => {
-      is_manager or (new is some(row) and row.record.points > 0)
+      is_manager or (new is some(row) and row.record.points > 0 and not row.record.goodwill)
     })
 
-    kept_agents_only_pay = tx.keeps_rule("only a manager takes points back", agents_only_pay)
+    kept_agents_only_pay =
+      tx.keeps_rule("only a manager takes points back or gives goodwill", agents_only_pay)
     proved require kept_agents_only_pay
 
     only_earlier = activations.all_changes(

@@ -152,8 +152,8 @@ test "a credit doesn't change, and only a manager withdraws it" {
   expect is_allowed(role, before, state => state.credits.remove(key(0))) == (role is :manager)
 }
 
-fn add_corrections(edit state: State, count: Size, points: Int = 1) {
-  record = Correction { points, receipt: none, challenge: ann, reason: "Ann called" }
+fn add_corrections(edit state: State, count: Size, points: Int = 1, goodwill: Bool = false) {
+  record = Correction { points, receipt: none, challenge: ann, reason: "Ann called", goodwill }
   for number in 0..count {
     row = EnteredCorrection { record, entered_at: noon, entered_by: "staff", number }
     state.corrections.put(key(number), row)
@@ -172,9 +172,11 @@ test "a correction is never edited or withdrawn" {
   expect not is_allowed(:admin, before, state => state.corrections.remove(key(0)))
 }
 
-test "only a manager takes points back" {
+test "only a manager takes points back or gives goodwill" {
   role = each(Role.agent, Role.manager)
   expect is_allowed(role, State {}, state => add_corrections(edit state, 1, points: -1))
+    == (role is :manager)
+  expect is_allowed(role, State {}, state => add_corrections(edit state, 1, goodwill: true))
     == (role is :manager)
 }
 

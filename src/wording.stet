@@ -173,6 +173,11 @@ pub fn tally(its: Tally) -> Text {
     paid += ", and support's corrections come to {its.corrected}"
   }
 
+  if its.goodwill > 0 {
+    use = if its.owed < 0 { "isn't owed back" } else { "counts toward the bonus" }
+    paid += ". Goodwill of {points(its.goodwill)} {use}"
+  }
+
   outcome = if its.owed < 0 { "overpaid by" } else { "owed" }
   "{paid}. So the member is {outcome} {points(its.owed.abs())}."
 }
