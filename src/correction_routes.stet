@@ -1,6 +1,8 @@
 // The routes by which support settles what a member is owed.
 import error
-import server/http { Request, Response, SignedIn }
+import json { Json }
+import time { Date }
+import server/http { Request, Response, SignedIn, Staff }
 import server/verbs { Verbs }
 import ./books { Books }
 import ./payments { Correction, EnteredCorrection, ShownCorrection }
@@ -12,8 +14,11 @@ import ./values { Code }
 pub fn add_routes(edit router: http.Router<Text>) {
   router.read("GET /members/:member/corrections/:id", show_correction)
 
-  // A correction recounts its member, so it gets the same limits as a statement.
+  // A correction recounts its member, and a day may have any number of them. So these get the same
+  // limits as a statement.
   router.with(recount_routes.limits, group => {
+    group.read("GET /corrections", list_corrections)
+
     // allow(mass-assignment): an agent sets every field of a correction.
     group.write("PUT /members/:member/corrections/:id", put_correction)
   })
@@ -79,4 +84,14 @@ fn refuse_excess(state: State, member: Code, correction: Correction) {
 
 fn show_correction(_: SignedIn<Text>, member: Code, id: Code) -> ShownCorrection {
   error.found(database.state().corrections.get((member, id))).shown(id)
+}
+
+data OnDay is http.Query { day: Date }
+data Corrections is Json { corrections: List<ShownCorrection> }
+
+// Managers post these to the members' cards.
+fn list_corrections(_: Staff<Text>, request: Request, wanted: OnDay) -> Response {
+  database.read(request, state => {
+    http.json_of(200, Corrections { corrections: state.corrections_on(wanted.day) })
+  })
 }

@@ -1,3 +1,4 @@
+import json
 import tasks
 import server/scenarios { Reply, TestClient, kill, move_clock, start }
 import ./scenes {
@@ -46,6 +47,12 @@ fn expect_books(agent: TestClient, member: Str, totals: Str, items: [Str]) {
   names = totals.split_text(", ").map(total => total.cut(' ').0)
   expect names.map(name => "{name} {shown.int_at(name)}").join(", ") == totals
   expect items_in(shown).join(", ") == items.join(", ")
+}
+
+// Each of a day's corrections, as its member and its id.
+fn listed_on(manager: TestClient, day: Str) -> List<Text> {
+  listed = json.parse(manager.get("/corrections?day={day}").body)
+  listed.at("corrections").items().map(one => "{one.at("member").text()} {one.at("id").text()}")
 }
 
 test "an agent pays what's owed, and only once" {
@@ -235,7 +242,7 @@ test "a challenge or a receipt that's gone earns nothing, so what was paid for i
 
 test "when ten agents pay one bonus at once, it's paid once" {
   with_server(() => {
-    agent = with_unpaid_bonus().1
+    (manager, agent) = with_unpaid_bonus()
     replies = simulate(only: [], () => tasks.map_index(10, i => correct(agent, "c{i}", 500)))
     expect replies.count(reply => reply.status() == 201) == 1
     for reply in replies {
@@ -245,6 +252,34 @@ test "when ten agents pay one bonus at once, it's paid once" {
     kill()
     start([])
     expect_books(agent, "ann", "corrected 500", [])
+
+    paid = replies.first_where(reply => reply.status() == 201) else panic("one was")
+    expect listed_on(manager, "2027-03-01") == ["ann {paid.text_at("id")}"]
+    expect listed_on(manager, "2027-02-28").is_empty()
+    expect agent.get("/corrections?day=2027-03-01").status() == 403
+  })
+}
+
+test "a day's list has each member's corrections, oldest first, by the program's zone" {
+  with_server(() => {
+    manager = open_for_two_visits().0
+    for (member, id) in [("zoe", "g2"), ("ann", "g3"), ("zoe", "g1")] {
+      expect give(manager, member, id, 1).status() == 201
+    }
+
+    // This is the next day in Tokyo.
+    move_clock(6h)
+    expect give(manager, "ann", "g0", 1).status() == 201
+    expect listed_on(manager, "2027-03-01") == ["zoe g2", "ann g3", "zoe g1", "ann g0"]
+    expect manager.get("/members/zoe/reconciliation").text_at("corrections.0.id") == "g2"
+
+    expect manager.put("/program/time-zone", `{"name":"Asia/Tokyo"}`).status() == 200
+    expect listed_on(manager, "2027-03-01") == ["zoe g2", "ann g3", "zoe g1"]
+    expect listed_on(manager, "2027-03-02") == ["ann g0"]
+    for day in ["0001-01-01", "9999-12-31"] { expect listed_on(manager, day).is_empty() }
+    for query in ["", "?day=", "?day=today", "?day=2027-02-30", "?day=2027-03-01T00:00:00Z"] {
+      expect manager.get("/corrections{query}").status() == 400
+    }
   })
 }
 

@@ -39,12 +39,14 @@ fn set_up_staff(name: Str) -> Customer {
   _ = agent.put("/members/{name}/corrections/{name}-5", correction("challenge {name}", 1))
   _ = manager.put("/members/{name}/corrections/{name}-6", correction("receipt {name}-1", -1))
   _ = manager.put("/members/{name}/corrections/{name}-7", goodwill("challenge {name}-1", 2))
+  _ = manager.get("/corrections?day=2027-03-01")
 
   Customer {
     people: [manager, agent],
     refused: [
       (agent, "PUT POST DELETE /program/*"),
       (agent, "/staff/*"),
+      (agent, "/corrections"),
       (agent, "DELETE /members/*"),
     ],
   }
@@ -71,6 +73,11 @@ test "a guest, or an agent who has logged out, can't tell that a member has shop
       outsiders: [former, anonymous()],
       () => agent.put("/members/ann/receipts/r1", receipt("01-05", ["bakery 2.50"])),
     )
+
+    // An agent could tell from this, by whether the receipt is owed anything.
+    for outsider in [former, anonymous()] {
+      _ = outsider.put("/members/ann/corrections/c1", correction("receipt r1", 1))
+    }
 
     worlds.also_get([
       "/members/ann/statement", "/members/ann/receipts/r1", "/members/ann/receipts/r1/comparison",

@@ -69,15 +69,23 @@ pub data EnteredCorrection {
 
 pub fn EnteredCorrection.age_order(self) -> (Moment, Int) { (@entered_at, @number) }
 
+// Only a day's list, which has many members' corrections, has `member`.
 pub data ShownCorrection is Json {
+  member: Code?,
   id: Code,
   record: Flat<Correction>,
   entered_at: Moment,
   entered_by: Text,
 }
 
-pub fn EnteredCorrection.shown(self, id: Code) -> ShownCorrection {
-  ShownCorrection { id, record: Flat(@record), entered_at: @entered_at, entered_by: @entered_by }
+pub fn EnteredCorrection.shown(self, id: Code, member: Code? = none) -> ShownCorrection {
+  ShownCorrection {
+    member,
+    id,
+    record: Flat(@record),
+    entered_at: @entered_at,
+    entered_by: @entered_by,
+  }
 }
 
 // All of one member's payments, by id.

@@ -4,7 +4,7 @@ import time { Date }
 import server/saved_state { Tx }
 import server/store
 import ./challenges { Challenge, most_at_once }
-import ./payments { Credit, EnteredCorrection, Payments }
+import ./payments { Credit, EnteredCorrection, Payments, ShownCorrection }
 import ./program { Program, ZoneName, zone_named }
 import ./records { Activation, History, Receipt, Return }
 import ./returns { refusal }
@@ -51,6 +51,14 @@ pub ReceiptIndexes is store.Indexes<RecordKey, Entered<Receipt>> {
   }
 }
 
+pub data CorrectionIndexes { entered: store.Index<(Moment, Int)> }
+
+pub CorrectionIndexes is store.Indexes<RecordKey, EnteredCorrection> {
+  fn add_keys(edit self, _key: RecordKey, row: EnteredCorrection) {
+    @entered.add((row.entered_at, row.number))
+  }
+}
+
 pub type State {
   pub time_zone: ZoneName = "UTC",
   pub terms: store.Table<Date, Terms> = store.Table(),  // by their first day
@@ -60,7 +68,8 @@ pub type State {
   pub returns: store.Table<RecordKey, Entered<Return>> = store.Table(),
   pub activations: store.Table<RecordKey, Entered<Activation>> = store.Table(),
   pub credits: store.Table<RecordKey, Entered<Credit>> = store.Table(),
-  pub corrections: store.Table<RecordKey, EnteredCorrection> = store.Table(),
+  pub corrections: store.Table<RecordKey, EnteredCorrection, store.InMemory, CorrectionIndexes> =
+    store.Table(),
 }
 
 pub State is store.Tables
@@ -125,6 +134,20 @@ pub fn State.payments_to(self, member: Code) -> Payments {
     credits: by_id(member, @credits.all().under(member).to_map()),
     corrections: Map.of(@corrections.all().under(member).to_list(), (((_, id), row)) => (id, row)),
   }
+}
+
+// Every member's corrections from a day in the program's zone, oldest first.
+pub fn State.corrections_on(self, day: Date) -> List<ShownCorrection> {
+  zone = zone_named(@time_zone)
+
+  var shown = List<ShownCorrection>()
+  for found in @corrections.all_by(it => it.entered).from(zone.start_of_day(day)) {
+    ((member, id), row) = (found.key(), found.value())
+    if zone.to_local(row.entered_at).date > day { break }
+    shown.push(row.shown(id, member))
+  }
+
+  shown
 }
 
 fn by_id<T: Copy + Owned + Equal>(member: Code, rows: Map<RecordKey, Entered<T>>) -> Map<Code, T> {

@@ -3,7 +3,7 @@
 import ./model { balance_at }
 import ./payments { Correction }
 import ./random_members { any_member, fixed_seeds }
-import ./seasons { local_day }
+import ./seasons { local_day, season_days, seasons }
 import ./records { Line, ReturnedItem }
 import ./samples { plain_terms }
 
@@ -178,6 +178,28 @@ test "only a manager takes points back or gives goodwill" {
     == (role is :manager)
   expect is_allowed(role, State {}, state => add_corrections(edit state, 1, goodwill: true))
     == (role is :manager)
+}
+
+test "a correction is listed on its own day alone, and ties are in the order they were entered" {
+  season = seasons[each(0..seasons.size)]
+  record = Correction { points: 1, receipt: ann, challenge: none, reason: "Ann called" }
+
+  // There's one just before each half hour and two on it, whose ids are out of order.
+  var state = State { time_zone: season.time_zone }, expected = Map<Date, List<Code>>()
+  for half_hour in 0..48 * season_days {
+    for early in [1ms, 0ms, 0ms] {
+      entered_at = season.first_day.start_of_day() + 30m * half_hour - early
+      number = state.corrections.size()
+      row = EnteredCorrection { record, entered_at, entered_by: "staff", number }
+      state.corrections.insert(key(9_999 - number), row)
+      expected.get_or_insert(local_day(season.time_zone, entered_at), [])
+        .push(key(9_999 - number).1)
+    }
+  }
+
+  for day, ids in expected {
+    expect state.corrections_on(day).map(shown => shown.id) == ids
+  }
 }
 
 // Ann has the first few of a random member's receipts, so that some of the program is still to
