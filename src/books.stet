@@ -55,3 +55,23 @@ pub fn Books.tally(self, item: Item) -> Tally {
   owed = if unpaid > 0 { max(unpaid - goodwill, 0) } else { unpaid }
   Tally { earned, credited, corrected, goodwill, owed }
 }
+
+// The most that a correction of this kind could pay for its item, or take back. It's none if that's
+// goodwill for a challenge that isn't saved.
+pub fn most_allowed(
+  program: Program,
+  history: History,
+  paid: Payments,
+  correction: Correction,
+) -> Int? {
+  tally = Books.of(program, history, paid).tally(correction.item())
+  room = if correction.goodwill and correction.challenge is some(id) {
+    (try program.challenges.get(id)).bonus - tally.credited - tally.corrected - tally.goodwill
+  } else if correction.points > 0 {
+    tally.owed
+  } else {
+    -tally.owed
+  }
+
+  max(room, 0)
+}

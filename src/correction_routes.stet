@@ -4,7 +4,7 @@ import json { Json }
 import time { Date }
 import server/http { Request, Response, SignedIn, Staff }
 import server/verbs { Verbs }
-import ./books { Books }
+import ./books { most_allowed }
 import ./payments { Correction, EnteredCorrection, ShownCorrection }
 import ./record_routes { id_in_use }
 import ./recount_routes
@@ -59,22 +59,12 @@ fn put_correction(
 // This counts every saved record, and not just those up to now. Otherwise a clock that was set back
 // would hide the last correction, and it could be paid again.
 fn refuse_excess(state: State, member: Code, correction: Correction) {
-  books = Books.of(state.program(), state.history_of(member), state.payments_to(member))
-  tally = books.tally(correction.item())
-
-  (most, action): (Int, Literal) = if correction.goodwill and correction.challenge is some(id) {
-    challenge = state.challenges.get(id) else fail error.not_found("there's no such challenge")
-    (
-      max(challenge.bonus - tally.credited - tally.corrected - tally.goodwill, 0),
-      "given as goodwill",
-    )
-  } else if correction.points > 0 {
-    (max(tally.owed, 0), "paid")
-  } else {
-    (max(-tally.owed, 0), "taken back")
-  }
+  (history, paid) = (state.history_of(member), state.payments_to(member))
+  most = most_allowed(state.program(), history, paid, correction)
+    else fail error.not_found("there's no such challenge")
 
   if correction.points.abs() > most {
+    action: Literal = if correction.points > 0 { "paid" } else { "taken back" }
     fail error.conflict(
       "the most that can be {action} for this item is {most}",
       code: "more_than_owed",

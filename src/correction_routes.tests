@@ -224,7 +224,8 @@ test "a challenge or a receipt that's gone earns nothing, so what was paid for i
       == `{"challenge":"spring","earned":0,"credited":0,"corrected":500,"goodwill":0,"owed":-500,`
         + `"credits":[],`
         + `"why":"The challenge spring isn't saved any more, so it earns nothing. The tills credited 0 `
-        + `points, and support's corrections come to 500. So the member is overpaid by 500 points."}`
+        + `points, and support's corrections come to 500 points. `
+        + `So the member is overpaid by 500 points."}`
 
     expect correct(agent, "c1", 500).status() == 200
     expect give(manager, "ann", "c2", 1).status() == 404

@@ -1,7 +1,9 @@
 // A slow, plain count of a member's points. It's written from the rules in README.md, and calls
 // none of the code that it checks.
 import time { Date }
+import ./books { Tally }
 import ./challenges { Challenge, Goal }
+import ./payments { Payments }
 import ./program { Program }
 import ./records { Activation, History }
 import ./seasons { local_day }
@@ -157,4 +159,47 @@ pub fn never_had(history: History, id: Code) -> History {
   }
 
   rest
+}
+
+// An item is written as "receipt r1" or "challenge c1".
+pub fn item_name(receipt: Code?, challenge: Code?) -> Text {
+  if receipt is some(id) { "receipt {id}" } else { "challenge {challenge else panic("no item")}" }
+}
+
+// Each item that has earned or been paid anything by `end`.
+pub fn tallies_at(
+  program: Program,
+  history: History,
+  paid: Payments,
+  end: Moment,
+) -> Map<Text, Tally> {
+  nothing = Tally { earned: 0, credited: 0, corrected: 0, goodwill: 0, owed: 0 }
+  var tallies = Map<Text, Tally>()
+  for award, points in awards_at(program, history, end) {
+    item = award.replace("purchase ", "receipt ").replace("tier_bonus ", "receipt ")
+    tallies.get_or_insert(item, nothing).earned += points
+  }
+
+  for _, credit in paid.credits {
+    if credit.at > end { continue }
+    tallies.get_or_insert(
+      item_name(credit.receipt, credit.challenge),
+      nothing,
+    ).credited += credit.points
+  }
+
+  for _, row in paid.corrections {
+    if row.entered_at > end { continue }
+    sent = row.record
+    edit tally = tallies.get_or_insert(item_name(sent.receipt, sent.challenge), nothing)
+    if sent.goodwill { tally.goodwill += sent.points } else { tally.corrected += sent.points }
+  }
+
+  for item in tallies.keys() {
+    edit tally = tallies[item]
+    tally.owed = tally.earned - tally.credited - tally.corrected
+    if tally.owed > 0 { tally.owed -= min(tally.goodwill, tally.owed) }
+  }
+
+  tallies
 }

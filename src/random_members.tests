@@ -2,6 +2,7 @@
 // goals are often close.
 import random { Rng }
 import ./challenges { Challenge, Goal }
+import ./payments { Correction, Credit, EnteredCorrection, Payments }
 import ./program { Program }
 import ./records { Activation, History, Line, Receipt, Return, ReturnedItem }
 import ./samples { code }
@@ -151,4 +152,47 @@ fn any_history(edit rng: Rng, season: Season) -> History {
   }
 
   history
+}
+
+// Some of these aren't saved, and some receipts and challenges share an id.
+fn any_item(edit rng: Rng) -> (Code?, Code?) {
+  match rng.below(8) {
+    0 => (code("c{rng.below(2)}"), none)
+    1..=3 => (code("r{[0, 1, 2, 3, 10][rng.below(5)]}"), none)
+    else => (none, code("c{rng.below(6)}"))
+  }
+}
+
+fn any_points(edit rng: Rng) -> Int { 1 + rng.below([2, 30, 2_000][rng.below(3)]) }
+
+pub fn any_correction(edit rng: Rng) -> Correction {
+  (receipt, challenge) = any_item(edit rng)
+  points = any_points(edit rng) * [1, 1, -1][rng.below(3)]
+  goodwill = points > 0 and challenge is not none and rng.below(2) == 0
+  Correction { points, receipt, challenge, reason: "Ann called", goodwill }
+}
+
+// The corrections needn't be owed, since returns and changes to the program may have come later.
+pub fn any_payments(edit rng: Rng, member: Member) -> Payments {
+  var times: List<Moment> = [member.midway, member.midway + 1ms]
+  for _, receipt in member.history.receipts { times.push(receipt.at) }
+
+  var paid = Payments {}
+  for _ in 0..rng.below(20) {
+    (receipt, challenge) = any_item(edit rng)
+    (at, points) = (times[rng.below(times.size)], any_points(edit rng) * [1, 1, -1][rng.below(3)])
+    paid.credits[code("k{rng.below(100)}")] = Credit { at, points, receipt, challenge }
+  }
+
+  for number in 0..rng.below(12) {
+    (record, entered_at) = (any_correction(edit rng), times[rng.below(times.size)])
+    paid.corrections[code("p{rng.below(100)}")] = EnteredCorrection {
+      record,
+      entered_at,
+      entered_by: "al",
+      number,
+    }
+  }
+
+  paid
 }

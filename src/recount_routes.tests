@@ -2,7 +2,7 @@ import json
 import random
 import server/scenarios { Reply, TestClient, kill, start }
 import ./model { balance_at, never_had }
-import ./random_members { any_member }
+import ./random_members { any_member, any_payments }
 import ./samples { code }
 import ./scenes {
   activation, challenge, challenge_between, credit, hire, items_in, open_for_spring,
@@ -429,8 +429,21 @@ test "the routes recount a random member's own saved records" (seed: u64) {
     }
 
     submit_all(manager, "ann", history, seed)
+
+    var rng = random.new(~seed)
+    var credits = any_payments(edit rng, member).credits
+    credits.retain((_, sent) => sent.challenge is not some(id) or program.challenges.has(id))
+    for name in ["an", "ann", "ann-2"] {
+      for id, sent in credits {
+        expect manager.put("/members/{name}/credits/{id}", json.encode(sent)).status() == 201
+      }
+    }
+
     kill()
     start([])
+
+    expect manager.get("/members/ann/reconciliation?as_of={as_of}").body
+      == json.encode(Reconciliation.of(program, history, Payments { credits }, as_of))
 
     shown = manager.get("/members/ann/statement?as_of={as_of}")
     expect shown.int_at("balance") == balance_at(program, history, as_of)

@@ -170,7 +170,7 @@ pub fn challenge_earns(id: Code, bonus: read Award?) -> Text {
 pub fn tally(its: Tally) -> Text {
   var paid = "The tills credited {points(its.credited)}"
   if its.corrected != 0 {
-    paid += ", and support's corrections come to {its.corrected}"
+    paid += ", and support's corrections come to {points(its.corrected)}"
   }
 
   if its.goodwill > 0 {
