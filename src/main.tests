@@ -41,6 +41,16 @@ fn set_up_staff(name: Str) -> Customer {
   _ = manager.put("/members/{name}/corrections/{name}-7", goodwill("challenge {name}-1", 2))
   _ = manager.get("/corrections?day=2027-03-01")
 
+  // With this many routes, the search seldom finds a withdrawal by itself.
+  for (path, body) in [
+    ("credits/{name}-8", credit("receipt {name}-1", "01-05", 1)),
+    ("receipts/{name}-9", receipt("01-07", ["fish 1"])),
+    ("returns/{name}-10", returned("{name}-1", "01-07", line: 1)),
+  ] {
+    _ = agent.put("/members/{name}/{path}", body)
+    _ = manager.delete("/members/{name}/{path}")
+  }
+
   Customer {
     people: [manager, agent],
     refused: [
