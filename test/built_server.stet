@@ -12,9 +12,15 @@ data Login is Json { token: Text }
 pub data Program { time_zone: Text }
 pub data Statement { balance: Int }
 pub data Comparison { difference: Int }
+pub data Reconciliation { credited: Int, corrected: Int, owed: Int }
+pub data Correction { entered_at: Moment }
+pub data Corrections { corrections: List<Correction> }
 pub Program is Json
 pub Statement is Json
 pub Comparison is Json
+pub Reconciliation is Json
+pub Correction is Json
+pub Corrections is Json
 
 // Starts the server, and waits until it says that it's ready.
 pub fn start() -> exec.Child {
@@ -62,6 +68,12 @@ pub fn timed_get<T: Json + Owned>(api: web.Client, path: Url) -> T {
 pub fn timed_post<T: Json + Owned>(api: web.Client, path: Url, body: Str) -> T {
   sent = body.replace("'", "\"")
   timed<T>(api, path, web.Request { method: "POST", body: :bytes("application/json", sent) })
+}
+
+// The same for a PUT.
+pub fn timed_put<T: Json + Owned>(api: web.Client, path: Url, body: Str) -> T {
+  sent = body.replace("'", "\"")
+  timed<T>(api, path, web.Request { method: "PUT", body: :bytes("application/json", sent) })
 }
 
 fn timed<T: Json + Owned>(api: web.Client, path: Url, request: web.Request) -> T {

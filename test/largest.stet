@@ -1,7 +1,10 @@
 // Fills the built server to its quotas, kills it, and recounts its largest member.
 import exec
 import web
-import ./built_server { Comparison, Program, Statement, day, log_in, put, start, timed_get }
+import ./built_server {
+  Comparison, Correction, Program, Reconciliation, Statement, day, log_in, put, start, timed_get,
+  timed_put,
+}
 
 const receipts = 5_000
 const lines_each = 20
@@ -89,6 +92,16 @@ pub fn fill_and_recount(won_challenges: Int) {
   of_return = timed_get<Comparison>(api, "/members/ann/returns/t100/comparison")
   if of_receipt.difference != 2 * lines_each or of_return.difference != -2 {
     panic("wrong comparison")
+  }
+
+  // Other writes wait while this recounts her.
+  _ = timed_put<Correction>(
+    api,
+    "/members/ann/corrections/c",
+    "\{'challenge':'c0','points':1,'reason':'Won'}",
+  )
+  if timed_get<Reconciliation>(api, "/members/ann/reconciliation").owed != expected - 1 {
+    panic("wrong reconciliation")
   }
 
   if exec.stop(server, :term, 10s) is not :exited(0) { panic("the server didn't stop cleanly") }

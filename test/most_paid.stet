@@ -1,0 +1,52 @@
+// Fills one member's quotas of credits and corrections with the longest text, kills the built
+// server, and reconciles her. test/largest.stet has the member whose recount is the largest.
+import exec
+import time
+import web
+import ./built_server {
+  Correction, Corrections, Reconciliation, day, log_in, long_id, put, start, timed_get, timed_put,
+}
+
+const credits = 20_000
+const corrections = 1_000
+
+// JSON takes six bytes for each character of the reason.
+fn correction_for(number: Int) -> Text {
+  "\{'receipt':'{long_id(number)}','points':1,'reason':'{`\u0001`.repeat(200)}'}"
+}
+
+// The tills took 2 points from each of 20,000 items, and support gives 1 back for the first few.
+fn add_payments(api: web.Client) {
+  for number in 0..credits {
+    credit = "\{'receipt':'{long_id(number)}','points':-2,'at':'{day(0)}T12:00:00Z'}"
+    put(api, "/members/ann/credits/{long_id(number)}", credit)
+    if number < corrections - 1 {
+      put(api, "/members/ann/corrections/{long_id(number)}", correction_for(number))
+    }
+  }
+}
+
+fn main() {
+  var server = start()
+  api = log_in()
+  add_payments(api)
+  last = timed_put<Correction>(api, "/members/ann/corrections/last", correction_for(corrections))
+
+  // Everything is really on the disk.
+  _ = exec.stop(server, :kill, 0s)
+  server = start()
+
+  shown = timed_get<Reconciliation>(api, "/members/ann/reconciliation")
+  if [shown.credited, shown.corrected, shown.owed]
+      != [-2 * credits, corrections, 2 * credits - corrections] {
+    panic("wrong reconciliation")
+  }
+
+  // The script may have run past midnight.
+  listed = [last.entered_at - 24h, last.entered_at].map(at => {
+    timed_get<Corrections>(api, "/corrections?day={time.date(at)}").corrections.size
+  })
+
+  if listed.sum() != corrections { panic("wrong list of corrections") }
+  if exec.stop(server, :term, 10s) is not :exited(0) { panic("the server didn't stop cleanly") }
+}
