@@ -1,7 +1,8 @@
 // Everything that a list of visits earns.
 import ./attempts { Attempt }
 import ./challenges { Goal }
-import ./due { receipt_points }
+import ./due { points_of_receipt, receipt_points }
+import ./payments { Item }
 import ./program { Program }
 import ./status { Spending }
 import ./terms { Tier }
@@ -27,6 +28,19 @@ pub fn source_of(award: Award) -> Source {
     :tier_bonus(_, _, _) => :tier_bonus(award.receipt)
     :challenge(id, _, _) => :challenge(id)
   }
+}
+
+// A bonus belongs to its challenge, whichever receipt won it.
+pub fn item_of(award: Award) -> Item {
+  if award.basis is :challenge(id, _, _) { :challenge(id) } else { :receipt(award.receipt) }
+}
+
+pub spec fn share_of(awards: [Award], item: Item) -> Int {
+  awards.sum(award => if item_of(award) == item { award.points } else { 0 })
+}
+
+pub spec fn points_on(earned: [List<Award>], item: Item) -> Int {
+  earned.sum(awards => share_of(awards, item))
 }
 
 // Whether nothing is awarded twice.
@@ -68,6 +82,19 @@ pub fn earned_by(
         + bonuses_by(program, attempts.entry_list(), end)
   }
 
+  claim every id: Code {
+    points_on(result, :receipt(id)) == points_of_receipt(program, visits, id)
+  }
+
+  claim every id: Code {
+    points_on(result, :challenge(id))
+      == if attempts.get(id) is some(attempt) {
+        bonus_by(program, id, attempt, visits.size)
+      } else {
+        0
+      }
+  }
+
   spending = Spending.of(visits)
   var earned = List<List<Award>>()
   for position, visit in visits {
@@ -80,6 +107,16 @@ pub fn earned_by(
 
     invariant every at in 0..position {
       earned[at].sum(award => award.points) == receipt_points(program, visits, visits[at])
+    }
+
+    invariant every id: Code {
+      points_on(earned, :challenge(id)) == 0
+        and points_on(earned, :receipt(id))
+          == visits[..position].sum(done => if done.receipt == id {
+            receipt_points(program, visits, done)
+          } else {
+            0
+          })
     }
 
     earned.push([base_award(visit)])
@@ -98,6 +135,19 @@ pub fn earned_by(
       points_in(earned[..end]) + bonuses_by(program, _rest.entry_list(), end)
         == visits[..end].sum(visit => receipt_points(program, visits, visit))
           + bonuses_by(program, attempts.entry_list(), end)
+    }
+
+    invariant every other: Code {
+      points_on(earned, :receipt(other)) == points_of_receipt(program, visits, other)
+    }
+
+    invariant every other: Code {
+      points_on(earned, :challenge(other))
+        == if attempts.get(other) is some(its) and not _rest.has(other) {
+          bonus_by(program, other, its, visits.size)
+        } else {
+          0
+        }
     }
 
     winner = attempt.won_by else continue
@@ -123,6 +173,11 @@ fn add_award(edit earned: List<List<Award>>, position: Size, take award: Award) 
   claim every end in 0..=earned.size {
     points_in(earned[..end])
       == points_in((old earned)[..end]) + if position < end { award.points } else { 0 }
+  }
+
+  claim every item: Item {
+    points_on(earned, item)
+      == points_on(old earned, item) + if item_of(award) == item { award.points } else { 0 }
   }
 
   earned[position].push(award)

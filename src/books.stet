@@ -1,6 +1,10 @@
 // What each of a member's items earns, beside what was paid for it.
-import ./awards { Award }
+part proofs/books
+
+import ./awards { Award, item_of, points_on, share_of }
 import ./count { Count }
+import ./due { Visits, is_due }
+import ./owed { corrected_for, credited_for, earns, is_fair, names, owed_for }
 import ./payments { Correction, Credit, Item, Payments, corrected_by, goodwill_in }
 import ./program { Program }
 import ./records { History }
@@ -8,6 +12,20 @@ import ./values { Code }
 
 // A negative `owed` is an overpayment.
 pub data Tally { earned: Int, credited: Int, corrected: Int, goodwill: Int, owed: Int }
+
+pub spec fn Tally.is_of(
+  self,
+  program: Program,
+  history: History,
+  paid: Payments,
+  item: Item,
+) -> Bool {
+  earns(program, history, item, @earned)
+    and @credited == credited_for(paid, item)
+    and @corrected == corrected_for(paid, item, goodwill: false)
+    and @goodwill == corrected_for(paid, item, goodwill: true)
+    and @owed == owed_for(paid, item, @earned)
+}
 
 // An item that has no awards or no payments is left out of that map.
 pub type Books {
@@ -17,19 +35,76 @@ pub type Books {
   corrections: Map<Item, List<Correction>>,
 }
 
-// A bonus belongs to its challenge, whichever receipt won it.
-fn item_of(award: Award) -> Item {
-  if award.basis is :challenge(id, _, _) { :challenge(id) } else { :receipt(award.receipt) }
+pub spec fn Books.are_right(
+  self,
+  program: Program,
+  history: History,
+  paid: Payments,
+  item: Item,
+) -> Bool {
+  its = @corrections.get(item) else []
+  earns(program, history, item, (@awards.get(item) else []).sum(award => award.points))
+    and (@credits.get(item) else []).sum(credit => credit.value.points) == credited_for(paid, item)
+    and every goodwill: Bool {
+      its.sum(sent => if sent.goodwill == goodwill { sent.points } else { 0 })
+        == corrected_for(paid, item, goodwill)
+    }
 }
 
 pub fn Books.of(program: Program, history: History, paid: Payments) -> Books {
+  claim is_due(program, history, result.balance)
+  claim every item: Item { result.are_right(program, history, paid, item) }
+
   count = Count.of_kept_goods(program, history)
-  Books {
+  all_sent = paid.corrections.entry_list().map(entry => entry.value.record)
+  books = Books {
     balance: count.points(),
     awards: count.earned.flat_map(earned => earned).group_by(item_of),
     credits: paid.credits.entry_list().group_by(credit => credit.value.item()),
-    corrections: paid.corrections.map((_, row) => row.record).group_by(sent => sent.item()),
+    corrections: all_sent.group_by(sent => sent.item()),
   }
+
+  prove every item: Item {
+    earns(program, history, item, (books.awards.get(item) else []).sum(award => award.points))
+  } by {
+    awards_by_item(program, history, count, books.awards.get(item) else [], item)
+  }
+
+  prove every item: Item {
+    (books.credits.get(item) else []).sum(credit => credit.value.points) == credited_for(paid, item)
+  } by {
+    sum_of_group(
+      paid.credits.entry_list(),
+      credit => credit.value.item(),
+      books.credits.get(item) else [],
+      item,
+      credit => credit.value.points,
+    )
+  }
+
+  prove every item: Item {
+    identical(books.corrections.get(item) else [], all_sent.filter(sent => sent.item() == item))
+  }
+
+  prove every item: Item {
+    every goodwill: Bool {
+      (books.corrections.get(item) else []).sum(sent => if sent.goodwill == goodwill {
+        sent.points
+      } else {
+        0
+      }) == corrected_for(paid, item, goodwill)
+    }
+  } by {
+    sum_of_group(
+      all_sent,
+      sent => sent.item(),
+      books.corrections.get(item) else [],
+      item,
+      sent => if sent.goodwill == goodwill { sent.points } else { 0 },
+    )
+  }
+
+  books
 }
 
 // Receipts come first and then challenges, each in order of id.
@@ -64,6 +139,13 @@ pub fn most_allowed(
   paid: Payments,
   correction: Correction,
 ) -> Int? {
+  // Whatever is allowed is fair, and whatever is fair is allowed.
+  claim any earned: Int {
+    earns(program, history, correction.item(), earned)
+      and is_fair(program, paid, correction, correction.item(), earned)
+        == (result is some(most) and -most <= correction.points <= most)
+  }
+
   tally = Books.of(program, history, paid).tally(correction.item())
   room = if correction.goodwill and correction.challenge is some(id) {
     (try program.challenges.get(id)).bonus - tally.credited - tally.corrected - tally.goodwill

@@ -2,9 +2,11 @@
 part proofs/count
 
 import ./attempts { Attempt }
-import ./awards { Award, bonus_by, has_no_repeats, points_in }
+import ./awards { Award, bonus_by, has_no_repeats, points_in, points_on }
 import ./due { Visits, challenge_points, is_due, points_for }
 import ./goals { is_won }
+import ./owed { item_points }
+import ./payments { Item }
 import ./program { Program }
 import ./records { History, Line, Return }
 import ./returns { kept_lines }
@@ -46,6 +48,13 @@ pub spec fn Count.has_right_awards(self, program: Program, history: History) -> 
   }
 }
 
+// Whether each item has the awards that are due for it.
+pub spec fn Count.has_right_items(self, program: Program, history: History) -> Bool {
+  every item: Item {
+    points_on(@earned, item) == item_points(program, history, @visits, item)
+  }
+}
+
 pub spec fn Count.is_right(self, program: Program, history: History) -> Bool {
   @has_right_goods(program, history)
     and @has_right_awards(program, history)
@@ -55,6 +64,7 @@ pub spec fn Count.is_right(self, program: Program, history: History) -> Bool {
 // Counts with only these of the member's returns.
 pub fn Count.of(program: Program, history: History, taken_back: [Return]) -> Count {
   claim result.taken_back == taken_back and result.is_right(program, history)
+  claim result.has_right_items(program, history)
 
   as_bought = visits.as_bought(program, history)
   var count = Count { as_bought, visits: as_bought }
@@ -70,6 +80,7 @@ pub fn Count.of(program: Program, history: History, taken_back: [Return]) -> Cou
 pub fn Count.of_kept_goods(program: Program, history: History) -> Count {
   claim result.is_right(program, history) and result.taken_back == history.returns.values()
   claim is_due(program, history, points_in(result.earned))
+  claim result.has_right_items(program, history)
 
   count = Count.of(program, history, history.returns.values())
   proof due.shown_by(program, history, Visits { all: count.visits })
@@ -146,6 +157,7 @@ fn Count.recount(edit self, program: Program, history: History, challenges: [Cod
   proved require every id: Code { challenges.has(id) or @knows(program, history, id) }
   claim every id: Code { @knows(program, history, id) }
   claim @has_right_awards(program, history)
+  claim @has_right_items(program, history)
 
   for done, id in challenges {
     invariant every other: Code {

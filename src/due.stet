@@ -20,6 +20,11 @@ pub spec fn receipt_points(program: Program, visits: [Visit], visit: Visit) -> I
   base + base * terms.percent_for(cents_before(visits, visit, terms)) / 100
 }
 
+// The same by its receipt's id, or 0 if no visit has that id.
+pub spec fn points_of_receipt(program: Program, visits: [Visit], id: Code) -> Int {
+  visits.sum(visit => if visit.receipt == id { receipt_points(program, visits, visit) } else { 0 })
+}
+
 pub spec fn challenge_points(
   history: History,
   visits: [Visit],

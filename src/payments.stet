@@ -1,6 +1,7 @@
 // What has reached a member's card. None of it affects the points that they earn.
 import format { Flat }
 import json { Json }
+import ./owed { names }
 import ./values { Code, Instant, Title }
 
 // A receipt earns its base and tier points, and a challenge earns its bonus.
@@ -29,7 +30,11 @@ pub data Credit { at: Instant, points: Points, receipt: Code?, challenge: Code? 
 
 pub Credit is Json
 
-pub fn Credit.item(self) -> Item { item_named(@receipt, @challenge) }
+pub fn Credit.item(self) -> Item {
+  claim names(@receipt, @challenge, result)
+
+  item_named(@receipt, @challenge)
+}
 
 // What support pays, or takes back if it's negative. `goodwill` pays for a near miss.
 pub data Correction {
@@ -45,7 +50,11 @@ pub data Correction {
 
 pub Correction is Json
 
-pub fn Correction.item(self) -> Item { item_named(@receipt, @challenge) }
+pub fn Correction.item(self) -> Item {
+  claim names(@receipt, @challenge, result)
+
+  item_named(@receipt, @challenge)
+}
 
 pub fn Correction.needs_manager(self) -> Bool { @points < 0 or @goodwill }
 

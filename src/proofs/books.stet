@@ -1,0 +1,44 @@
+part of books
+
+proof fn sum_of_group<T: Exact>(
+  all: [T],
+  key: fn(T) -> Item,
+  group: [T],
+  item: Item,
+  amount: fn(T) -> Int,
+) {
+  require identical(group, all.filter(one => key(one) == item))
+  claim group.sum(amount) == all.sum(one => if key(one) == item { amount(one) } else { 0 })
+}
+
+proof fn awards_by_item(
+  program: Program,
+  history: History,
+  count: Count,
+  group: [Award],
+  item: Item,
+) {
+  require count.is_right(program, history) and count.taken_back == history.returns.values()
+  require count.has_right_items(program, history)
+
+  spec all = count.earned.flat_map(earned => earned)
+
+  require identical(group, all.filter(award => item_of(award) == item))
+
+  claim earns(program, history, item, group.sum(award => award.points))
+
+  all_shares(count.earned, item)
+  sum_of_group(all, award => item_of(award), group, item, award => award.points)
+  owed.shown_by(program, history, Visits { all: count.visits }, item)
+}
+
+proof fn all_shares(earned: [List<Award>], item: Item) {
+  claim share_of(earned.flat_map(awards => awards), item) == points_on(earned, item)
+  decreases earned.size
+
+  if earned.last() is some(last) {
+    spec rest = earned[..earned.size - 1]
+    all_shares(rest, item)
+    prove earned.flat_map(awards => awards) == rest.flat_map(awards => awards) + last
+  }
+}
