@@ -107,8 +107,15 @@ pub fn Books.of(program: Program, history: History, paid: Payments) -> Books {
   books
 }
 
+pub spec fn Books.has_nothing_for(self, item: Item) -> Bool {
+  not @awards.has(item) and not @credits.has(item) and not @corrections.has(item)
+}
+
 // Receipts come first and then challenges, each in order of id.
 pub fn Books.items(self) -> List<Item> {
+  claim result.all_distinct(item => item)
+  claim every item: Item { result.has(item) or @has_nothing_for(item) }
+
   all = Set.of(@awards.keys() + @credits.keys() + @corrections.keys())
   all.keys().sorted_by(item => item.rank())
 }

@@ -59,6 +59,8 @@ fn put_correction(
 // This counts every saved record, and not just those up to now. Otherwise a clock that was set back
 // would hide the last correction, and it could be paid again.
 fn refuse_excess(state: State, member: Code, correction: Correction) {
+  claim if succeeds { state.may_correct(member, correction) }
+
   (history, paid) = (state.history_of(member), state.payments_to(member))
   most = most_allowed(state.program(), history, paid, correction)
     else fail error.not_found("there's no such challenge")

@@ -4,7 +4,9 @@ part proofs/guarantees
 import time { Date }
 import ./basket { Basket, is_part_of }
 import ./due { Visits, is_due, points_for }
+import ./payments { Payments }
 import ./program { Program }
+import ./reconciliation { Reconciliation }
 import ./records { History, Line }
 import ./returns { kept_lines, units_returned }
 import ./statement { Statement }
@@ -115,4 +117,25 @@ pub proof fn a_change_that_keeps_the_past_lowers_no_balance(
   }
 
   the_same_past_earns_no_less(before, after, last_day, history.until(as_of))
+}
+
+pub proof fn a_reconciliation_earns_the_statements_balance(
+  program: Program,
+  history: History,
+  paid: Payments,
+  as_of: Moment,
+) {
+  claim if Statement.of(program, history, as_of) returns shown
+      and Reconciliation.of(program, history, paid, as_of) returns reconciled {
+    reconciled.totals.value.earned == shown.balance
+  }
+
+  same_records_earn_the_same(
+    program,
+    history,
+    history,
+    history.until(as_of),
+    history.until(as_of),
+    as_of,
+  )
 }

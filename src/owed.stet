@@ -59,6 +59,12 @@ pub spec fn owed_for(paid: Payments, item: Item, earned: Int) -> Int {
   }
 }
 
+pub spec fn is_settled(program: Program, history: History, paid: Payments, item: Item) -> Bool {
+  any earned: Int {
+    earns(program, history, item, earned) and owed_for(paid, item, earned) == 0
+  }
+}
+
 // Whether a member who has this correction as well is paid no more than the item earns, or for
 // goodwill its bonus, and loses nothing that they earned.
 pub spec fn is_fair(

@@ -105,6 +105,13 @@ pub data Payments {
 
 // Returns the payments from `end` or earlier.
 pub fn Payments.until(self, end: Moment) -> Payments {
+  claim every id: Code {
+    (credit, row) = (@credits.get(id), @corrections.get(id))
+    result.credits.get(id) == (if credit?.at is some(at) and at <= end { credit } else { none })
+      and result.corrections.get(id)
+        == (if row?.entered_at is some(at) and at <= end { row } else { none })
+  }
+
   var earlier = copy self
   earlier.credits.retain((_, credit) => credit.at <= end)
   earlier.corrections.retain((_, correction) => correction.entered_at <= end)

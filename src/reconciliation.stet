@@ -3,6 +3,8 @@ import format { Flat }
 import json { Json }
 import ./awards { Award }
 import ./books { Books, Tally }
+import ./due { is_due }
+import ./owed { earns, is_settled, names, owed_for }
 import ./payments { Item, Payments, ShownCorrection, corrected_by, goodwill_in }
 import ./program { Program }
 import ./records { History }
@@ -25,20 +27,69 @@ pub data OpenItem {
   why: Text,
 }
 
+// Whether these are just the items that aren't settled, each once and with the right numbers.
+spec fn are_open_items(
+  items: [OpenItem],
+  program: Program,
+  history: History,
+  paid: Payments,
+) -> Bool {
+  items.all_distinct(shown => (shown.receipt, shown.challenge))
+    and (every shown in items {
+      shown.tally.value.owed != 0 and any item: Item {
+        names(shown.receipt, shown.challenge, item)
+          and shown.tally.value.is_of(program, history, paid, item)
+      }
+    })
+    and every item: Item {
+      items.any(shown => names(shown.receipt, shown.challenge, item))
+        or is_settled(program, history, paid, item)
+    }
+}
+
 pub fn Reconciliation.of(
   program: Program,
   all_records: History,
   all_payments: Payments,
   as_of: Moment,
 ) -> Reconciliation {
+  claim is_due(program, all_records.until(as_of), result.totals.value.earned)
+  claim result.totals.value.owed == result.items.sum(shown => shown.tally.value.owed)
+  claim are_open_items(result.items, program, all_records.until(as_of), all_payments.until(as_of))
+
   (history, paid) = (all_records.until(as_of), all_payments.until(as_of))
   books = Books.of(program, history, paid)
   with_returns = Set.of(history.returns.map((_, returned) => returned.receipt))
 
-  items = books.items().filter(item => books.tally(item).owed != 0).map(item => {
+  prove every item: Item {
+    if books.has_nothing_for(item) {
+      earns(program, history, item, 0) and owed_for(paid, item, 0) == 0
+    }
+  }
+
+  all = books.items()
+  var items = List<OpenItem>()
+  for done, item in all {
+    invariant items.all_distinct(shown => (shown.receipt, shown.challenge))
+    invariant every shown in items {
+      shown.tally.value.owed != 0 and any other in all[..done] {
+        names(shown.receipt, shown.challenge, other)
+          and shown.tally.value.is_of(program, history, paid, other)
+      }
+    }
+
+    invariant every other in all[..done] {
+      items.any(shown => names(shown.receipt, shown.challenge, other))
+        or is_settled(program, history, paid, other)
+    }
+
+    tally = books.tally(item)
+    prove tally.is_of(program, history, paid, item)
+    if tally.owed == 0 { continue }
+
     earning = explain_earning(item, books.awards_for(item), program, all_records, with_returns)
-    open_item(books, item, earning)
-  })
+    items.push(open_item(item, tally, books.credit_ids(item), earning))
+  }
 
   sent = paid.corrections.map((_, row) => row.record)
   totals = Tally {
@@ -54,13 +105,14 @@ pub fn Reconciliation.of(
   Reconciliation { as_of, totals: Flat(totals), items, corrections }
 }
 
-fn open_item(books: Books, item: Item, earning: Str) -> OpenItem {
-  tally = books.tally(item)
+fn open_item(item: Item, tally: Tally, take credits: List<Code>, earning: Str) -> OpenItem {
+  claim names(result.receipt, result.challenge, item) and result.tally.value == tally
+
   OpenItem {
     receipt: if item is :receipt(id) { id } else { none },
     challenge: if item is :challenge(id) { id } else { none },
     tally: Flat(tally),
-    credits: books.credit_ids(item),
+    credits,
     why: "{earning} {wording.tally(tally)}",
   }
 }

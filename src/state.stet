@@ -4,7 +4,8 @@ import time { Date }
 import server/saved_state { Tx }
 import server/store
 import ./challenges { Challenge, most_at_once }
-import ./payments { Credit, EnteredCorrection, Payments, ShownCorrection }
+import ./owed { earns, is_fair }
+import ./payments { Correction, Credit, EnteredCorrection, Payments, ShownCorrection }
 import ./program { Program, ZoneName, zone_named }
 import ./records { Activation, History, Receipt, Return }
 import ./returns { refusal }
@@ -123,16 +124,19 @@ pub fn State.history_of(self, member: Code) -> History {
   }
 
   History {
-    receipts: by_id(member, @receipts.all().under(member).to_map()),
-    returns: by_id(member, @returns.all().under(member).to_map()),
-    activations: by_id(member, @activations.all().under(member).to_map()),
+    receipts: by_id(member, @receipts.all().under(member).to_map(), row => row.record),
+    returns: by_id(member, @returns.all().under(member).to_map(), row => row.record),
+    activations: by_id(member, @activations.all().under(member).to_map(), row => row.record),
   }
 }
 
 pub fn State.payments_to(self, member: Code) -> Payments {
+  claim every id: Code { result.credits.get(id) == @credits.row((member, id))?.record }
+  claim every id: Code { result.corrections.get(id) == @corrections.row((member, id)) }
+
   Payments {
-    credits: by_id(member, @credits.all().under(member).to_map()),
-    corrections: Map.of(@corrections.all().under(member).to_list(), (((_, id), row)) => (id, row)),
+    credits: by_id(member, @credits.all().under(member).to_map(), row => row.record),
+    corrections: by_id(member, @corrections.all().under(member).to_map(), row => row),
   }
 }
 
@@ -150,18 +154,28 @@ pub fn State.corrections_on(self, day: Date) -> List<ShownCorrection> {
   shown
 }
 
-fn by_id<T: Copy + Owned + Equal>(member: Code, rows: Map<RecordKey, Entered<T>>) -> Map<Code, T> {
+fn by_id<Row, T: Copy + Owned + Equal>(
+  member: Code,
+  rows: Map<RecordKey, Row>,
+  part: pure fn(Row) -> T,
+) -> Map<Code, T> {
   proved require every key, _ in rows { key.0 == member }
-  claim every id: Code { result.get(id) == rows.get((member, id))?.record }
+  claim every id: Code {
+    result.get(id) == rows.get((member, id)).map(row => part(row))
+  }
 
   var records = Map<Code, T>()
   for (_, id), row in rows {
     invariant every other: Code {
       records.get(other)
-        == if _rest.has((member, other)) { none } else { rows.get((member, other))?.record }
+        == if _rest.has((member, other)) {
+          none
+        } else {
+          rows.get((member, other)).map(row => part(row))
+        }
     }
 
-    records[id] = row.record
+    records[id] = part(row)
   }
 
   records
@@ -184,6 +198,13 @@ fn State.has_possible_returns(self, member: Code, receipt: Code) -> Bool {
   its_returns = @returns_of(member, receipt)
   row = @receipts.get((member, receipt)) else return its_returns.is_empty()
   refusal(row.record, its_returns) is none
+}
+
+pub spec fn State.may_correct(self, member: Code, sent: Correction) -> Bool {
+  any earned: Int {
+    earns(@program(), @history_of(member), sent.item(), earned)
+      and is_fair(@program(), @payments_to(member), sent, sent.item(), earned)
+  }
 }
 
 pub State is saved_state.Stored {
@@ -232,6 +253,15 @@ pub State is saved_state.Stored {
     kept_agents_only_pay =
       tx.keeps_rule("only a manager takes points back or gives goodwill", agents_only_pay)
     proved require kept_agents_only_pay
+
+    // This one is only proved, since testing it would recount the member a second time.
+    if not tx.skips_proof {
+      proved require every key: RecordKey {
+        if before.corrections.row(key) is none and corrections.row(key) is some(row) {
+          before.may_correct(key.0, row.record)
+        }
+      }
+    }
 
     only_earlier = activations.all_changes(
       before.activations,
