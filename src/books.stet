@@ -3,7 +3,7 @@ part proofs/books
 
 import ./awards { Award, item_of, points_on, share_of }
 import ./count { Count }
-import ./due { Visits, is_due }
+import ./due { is_due }
 import ./owed { corrected_for, credited_for, earns, is_fair, names, owed_for }
 import ./payments { Correction, Credit, Item, Payments, corrected_by, goodwill_in }
 import ./program { Program }

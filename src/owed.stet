@@ -82,8 +82,3 @@ pub spec fn is_fair(
   if not sent.goodwill { return in_all <= earned }
   item is :challenge(id) and program.challenges.get(id) is some(offer) and in_all <= offer.bonus
 }
-
-pub proof fn shown_by(program: Program, history: History, visits: Visits, item: Item) {
-  require are_visits_of(program, history, history.returns.values(), visits.all)
-  claim earns(program, history, item, item_points(program, history, visits.all, item))
-}

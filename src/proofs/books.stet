@@ -29,7 +29,6 @@ proof fn awards_by_item(
 
   all_shares(count.earned, item)
   sum_of_group(all, award => item_of(award), group, item, award => award.points)
-  owed.shown_by(program, history, Visits { all: count.visits }, item)
 }
 
 proof fn all_shares(earned: [List<Award>], item: Item) {
@@ -39,6 +38,5 @@ proof fn all_shares(earned: [List<Award>], item: Item) {
   if earned.last() is some(last) {
     spec rest = earned[..earned.size - 1]
     all_shares(rest, item)
-    prove earned.flat_map(awards => awards) == rest.flat_map(awards => awards) + last
   }
 }
