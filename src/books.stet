@@ -71,37 +71,12 @@ pub fn Books.of(program: Program, history: History, paid: Payments) -> Books {
   }
 
   prove every item: Item {
-    (books.credits.get(item) else []).sum(credit => credit.value.points) == credited_for(paid, item)
-  } by {
-    sum_of_group(
-      paid.credits.entry_list(),
-      credit => credit.value.item(),
-      books.credits.get(item) else [],
-      item,
-      credit => credit.value.points,
-    )
-  }
-
-  prove every item: Item {
     identical(books.corrections.get(item) else [], all_sent.filter(sent => sent.item() == item))
   }
 
-  prove every item: Item {
-    every goodwill: Bool {
-      (books.corrections.get(item) else []).sum(sent => if sent.goodwill == goodwill {
-        sent.points
-      } else {
-        0
-      }) == corrected_for(paid, item, goodwill)
-    }
-  } by {
-    sum_of_group(
-      all_sent,
-      sent => sent.item(),
-      books.corrections.get(item) else [],
-      item,
-      sent => if sent.goodwill == goodwill { sent.points } else { 0 },
-    )
+  prove every item: Item { books.are_right(program, history, paid, item) } by {
+    credits_by_item(paid, books.credits.get(item) else [], item)
+    corrections_by_item(paid, all_sent, books.corrections.get(item) else [], item)
   }
 
   books

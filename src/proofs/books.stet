@@ -40,3 +40,28 @@ proof fn all_shares(earned: [List<Award>], item: Item) {
     all_shares(rest, item)
   }
 }
+
+proof fn credits_by_item(paid: Payments, group: [MapEntry<Code, Credit>], item: Item) {
+  spec all = paid.credits.entry_list()
+
+  require identical(group, all.filter(credit => credit.value.item() == item))
+
+  claim group.sum(credit => credit.value.points) == credited_for(paid, item)
+
+  sum_of_group(all, credit => credit.value.item(), group, item, credit => credit.value.points)
+}
+
+proof fn corrections_by_item(paid: Payments, all: [Correction], group: [Correction], item: Item) {
+  require identical(all, paid.corrections.entry_list().map(entry => entry.value.record))
+  require identical(group, all.filter(sent => sent.item() == item))
+  claim every goodwill: Bool {
+    group.sum(sent => if sent.goodwill == goodwill { sent.points } else { 0 })
+      == corrected_for(paid, item, goodwill)
+  } by {
+    sum_of_group(all, sent => sent.item(), group, item, sent => if sent.goodwill == goodwill {
+      sent.points
+    } else {
+      0
+    })
+  }
+}
