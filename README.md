@@ -4,7 +4,8 @@ An HTTP service that works out a supermarket's points from earning rates, status
 multi-visit challenges. Managers store the program, and support agents submit a member's receipts,
 offer activations and returns. The service replays them in time order, explains every award, shows
 how near the member came to each missed bonus, and compares the result with and without a disputed
-receipt or return.
+receipt or return. It also sets what a member earned beside what reached their card, and lets support
+pay the difference once.
 
 ## Running it
 
@@ -50,6 +51,13 @@ api PUT /members/ann/receipts/r17 "$LATE"
 api PUT /members/ann/returns/t1 '{"at": "2026-12-01T12:00:00Z", "receipt": "r17",
   "items": [{"line": 1, "quantity": 1}]}'
 api GET /members/ann/returns/t1/comparison
+
+# The till only posted 40 points for r17. Her reconciliation lists each item that's still owed, and
+# an agent pays the bonus. A second correction for it would get 409.
+api PUT /members/ann/credits/k17 '{"at": "2026-11-17T12:00:00Z", "receipt": "r17", "points": 40}'
+api GET /members/ann/reconciliation
+api PUT /members/ann/corrections/c1 '{"challenge": "november", "points": 500,
+  "reason": "She found the receipt for the third week"}'
 ```
 
 ## Routes
@@ -66,16 +74,21 @@ api GET /members/ann/returns/t1/comparison
 | `PUT`, `GET /members/:member/receipts/:id` | agent | A receipt. Sending it again gets 200, and a different one with its id gets 409 |
 | `PUT`, `GET /members/:member/returns/:id` | agent | A return, likewise. A receipt's first line is line 1 |
 | `PUT /members/:member/activations/:challenge` | agent | An activation. The earliest counts |
-| `DELETE` on any of those three | manager | Withdraws a record that was entered by mistake |
+| `PUT`, `GET /members/:member/credits/:id` | agent | What a till posted or took back: `at`, `points`, and a `receipt` or a `challenge`. It's resent as a return is |
+| `DELETE` on any of those four | manager | Withdraws a record that was entered by mistake |
 | `GET /members/:member/statement` | agent | The `balance`, the `status`, where the member stands in the `challenges`, and a `timeline` of explained awards |
 | `GET /members/:member/receipts/:id/comparison` | agent | The result `with` and `without` a receipt, the `changes` between them, and `verdicts` on whether it counted toward each nearby challenge, and why |
 | `POST` to the same path | agent | The same for a receipt in the body, which isn't saved |
 | `GET /members/:member/returns/:id/comparison` | agent | The same for a return, without `verdicts` |
+| `GET /members/:member/reconciliation` | agent | The totals of `earned`, `credited`, `corrected`, `goodwill` and `owed`, the `items` that aren't settled, and the member's `corrections` |
+| `PUT`, `GET /members/:member/corrections/:id` | agent | What support pays: `points`, a `reason`, and a `receipt` or a `challenge`. Only a manager may send negative points or `"goodwill": true`. It's resent as a return is, and never withdrawn |
+| `GET /corrections?day=2027-01-07` | manager | The `corrections` that were entered that day in the program's zone, oldest first, each with its `member` |
 | `GET /healthz` | anyone | A readiness check |
 
 The roles are `agent`, `manager` and `admin`, and each can do all that the one before it can. A
-statement or a comparison takes `?as_of=2026-11-20T00:00:00Z`, and is otherwise as of now. An error
-is `{"error": code, "message": text}`.
+statement, a comparison or a reconciliation takes `?as_of=2026-11-20T00:00:00Z`, and is otherwise as
+of now. A saved record shows its `entered_at`, and an account's id as `entered_by`. An error is
+`{"error": code, "message": text}`.
 
 A change to the program that could take points from a saved receipt gets 409 `changes_the_past`, and
 saves nothing. To put a mistake right, repeat it with `?backdate=true`, and every statement is
@@ -95,16 +108,32 @@ recounted. Terms from after the latest receipt's day never need that, and nor do
   member loses the difference. That can include a bonus, or a tier on later receipts. A bonus that's
   lost can be won again within its dates.
 
+## What's owed
+
+- **Items.** A receipt earns its base and tier points after returns. A challenge earns its bonus if
+  it's won, by whichever receipt. One that isn't saved earns 0.
+- **`owed`** is an item's `earned` less `credited` less `corrected`, which leaves out goodwill. If
+  that's positive, its `goodwill` reduces it, but not below 0. A negative `owed` is an overpayment.
+- **A credit** is never refused for overpaying. Its receipt needn't be saved, but its challenge must.
+- **A correction** may pay up to what the item is owed, or take back up to what it's overpaid.
+  Goodwill is positive and for a saved challenge. It needn't be owed, but mustn't bring the
+  challenge's credits, corrections and goodwill above its bonus. Past any of these bounds the answer
+  is 409 `more_than_owed`, and the message gives the most that's allowed.
+
+The service only knows of the credits that were entered. So enter a member's credits before
+correcting them, or what a till has already paid will look owed.
+
 ## Limits
 
 - Quotas, past which a write gets 409: 200 terms, 2,000 challenges, 50 challenges on any one day, and
-  for each member 5,000 receipts, 100,000 lines and 500 returns.
+  for each member 5,000 receipts, 100,000 lines, 500 returns, 20,000 credits and 1,000 corrections.
 - The quotas are for all time. So a member's 501st return takes back no points, and the only way past
   2,000 challenges is to delete old ones, along with their bonuses.
 - Sizes: a receipt has up to 500 lines, each of up to 1,000 units at up to 100,000.00. Terms have up
   to 200 department rates, 200 excluded departments, 5,000 excluded SKUs and 20 tiers. A rate is at
   most 100, a tier's bonus 1,000%, `status_days` 3,660, a goal's count 366, and a challenge's bonus a
-  billion. An amount in a tier or a challenge is at most 100,000,000.00.
+  billion. An amount in a tier or a challenge is at most 100,000,000.00. A credit or a
+  correction is at most a billion points either way, and a reason is at most 200 bytes.
 - A receipt is known by its id alone, across all members. The same shop under two ids counts twice,
   so a chain whose tills reuse numbers has to put the store and the till in the id. A receipt that
   was withdrawn can be submitted again.
@@ -114,6 +143,8 @@ recounted. Terms from after the latest receipt's day never need that, and nor do
   it takes about 30 (slow/costliest.stet), or a minute with long department names. With the longest
   ids, titles and explanations, the server needs about 1.2 GB (test/wordiest.stet). A recount is
   stopped at 2 minutes or 2 GiB.
+- A correction recounts its member while other writes wait. For the largest member, that or a
+  reconciliation takes under half a second (test/largest.stet, test/most_paid.stet).
 
 ## What's proved, checked and tested
 
@@ -140,13 +171,26 @@ src/goals.stet spell out the points that are due, and src/guarantees.stet compar
   without `backdate=true` is only tested.
 - The `status` has the right spend, tier and next tier, and how far off that is.
 
+**Proved,** of every reconciliation and correction. src/owed.stet spells out what's owed and fair.
+- A reconciliation's `earned` is the statement's balance as of the same time, and its items add up to
+  its `owed`.
+- Its `items` are just those whose `owed` isn't 0, each once. Each has the five numbers that the rules
+  above give, from the records up to `as_of`.
+- No route saves a correction that brings what was paid above what the item earns, or for goodwill
+  above the bonus, or that takes back points that were earned. That's judged by what was saved just
+  before it, and the store makes its changes one at a time. A later credit, return, withdrawal or
+  change to the program can still leave an item overpaid.
+- The test of a correction's size passes every one that keeps to those bounds.
+
 **Proved** of the server:
 - A recount is given all of the saved program and of that member's saved records, and nobody else's.
 - The test of a receipt's returns refuses them just when one is earlier than the receipt or for a
   line that isn't there, or together they're for more than was bought.
 - Every route that we add needs a login, apart from `POST /login` and `GET /healthz`.
-- Only a manager or an admin changes the program or withdraws a record. A saved receipt or return is
-  never edited, and an activation is only replaced by an earlier one.
+- Only a manager or an admin changes the program or withdraws a record. A saved receipt, return or
+  credit is never edited, and an activation is only replaced by an earlier one.
+- Only a manager or an admin takes points back or gives goodwill. A correction is never edited or
+  withdrawn.
 
 The proofs take the time zone library's word for which day a moment is in, and the store's for its
 rows. They stop short of the JSON, and don't say that a recount never panics or runs out of time or
@@ -166,11 +210,16 @@ clock change:
   or has a verdict for.
 - Which bonuses a return moves to another receipt.
 - Which edits to terms and challenges need `backdate=true`.
+- A reconciliation's totals of `credited`, `corrected` and `goodwill`, its `corrections`, the order
+  of its items and their `credits`.
+- The number that a refused correction is told, and which day a correction is listed on.
 - That each route hands the recount the right member, record and `as_of`.
 
 **Only tested** in other ways:
 - The wording. Most of the numbers in it are also checked against the model.
 - That valid records are accepted, and that guests and agents who have logged out learn nothing.
 - That the routes ask for `backdate=true`, and that terms state their exclusions.
+- That credits and corrections change no statement, and stop no return, withdrawal or change to the
+  program.
 - Who may remove whom, that a removed admin stays out, and that one admin remains.
 - Agents working at once, and recovery from crashes and disk faults.
