@@ -47,8 +47,6 @@ proof fn credits_by_item(paid: Payments, group: [MapEntry<Code, Credit>], item: 
   require identical(group, all.filter(credit => credit.value.item() == item))
 
   claim group.sum(credit => credit.value.points) == credited_for(paid, item)
-
-  sum_of_group(all, credit => credit.value.item(), group, item, credit => credit.value.points)
 }
 
 proof fn corrections_by_item(paid: Payments, all: [Correction], group: [Correction], item: Item) {
