@@ -1,15 +1,14 @@
 # Notes
 
 ## Open questions about the spec
-- **May a credit be from before its receipt?** A return can't be, and a credit's times "work as for
-  returns". Here it may, since its receipt needn't be saved yet, and refusing it would make the order
-  of entry matter.
-- **How is a till's reversal entered once its challenge is deleted?** A new credit for that challenge
-  gets 404, like any unknown one. A manager can take the points back with a correction, or save the
-  challenge again for long enough to enter the credit.
-- **Should a change of time zone move corrections between days?** `GET /corrections` uses the zone as
-  it is now. So a manager who changes it has to check the days on each side for corrections that would
-  be posted twice, or not at all.
+- **Should excluded goods take a share of a coupon?** The ticket shares it among all of a receipt's
+  lines, but that breaks rule 2. Bread for 22.00 with a coupon of 5.00 misses a minimum of 20.00, and
+  adding tobacco for 88.00 would leave 21.00 of the bread and reach it. So here the eligible lines
+  share the whole coupon. If the tills share it with excluded goods too, they'll credit more for such
+  a receipt than it earns, and it will look overpaid.
+- **Does part of a coupon go back with returned goods?** The ticket doesn't say. By rule 3 it doesn't:
+  the goods that were kept share all of it. So returning half of a shop of 40.00 with a coupon of
+  10.00 leaves a spend of 10.00 and not 15.00, even if the till only refunded 15.00.
 
 ### Settled by the owner
 These stay as they were built. README.md gives the limits.
@@ -25,6 +24,10 @@ These stay as they were built. README.md gives the limits.
 - An unsaved receipt's comparison as of a time before it gets 400.
 - The accounts that an admin added stay when that admin is removed. Whoever adds an account chooses
   its first password, so look through `GET /staff` after removing someone.
+- A credit may be from before its receipt, though a return may not.
+- A new credit for a deleted challenge gets 404, even if it's a till's reversal. A manager can take
+  the points back with a correction.
+- A change of time zone moves corrections between days' lists.
 
 ## Rules that must always hold
 1. A receipt counts once, for one member, and the order in which records are entered changes nothing.
@@ -43,6 +46,8 @@ These stay as they were built. README.md gives the limits.
 13. Only a manager takes points back or gives goodwill, and a correction is never edited or withdrawn.
 14. Credits and corrections change no statement or comparison, and never stop a return, a withdrawal
     or a change to the program.
+15. A bigger coupon never gives me more points, and no receipt earns or spends less than 0.
+16. A receipt without a coupon counts as it did before there were coupons, whenever it was saved.
 
 ## Other rules
 - One server has one program, in one currency with two decimal places.
@@ -53,7 +58,13 @@ These stay as they were built. README.md gives the limits.
   its `as_of`.
 - A record can't be from the future or from before 2012, and a challenge can't begin before 2012.
 - A receipt from before the first terms earns nothing and counts toward nothing.
-- Goods that cost nothing make no visit and add no department. Goods whose rate is 0 still do.
+- Goods that cost nothing make no visit and add no department. Goods whose rate is 0 still do, and
+  take their share of a coupon.
+- A `coupon` of null is no coupon. A receipt's purchase award gives its coupon's whole amount, even
+  if the goods came to less. So does its reason in a challenge, if it's short of `min_spend` or has no
+  spend.
+- The amounts that are given for returned goods, and for each rate in a receipt's summary, are from
+  before its coupon.
 - At one moment, activations are replayed first, then receipts, then returns, each by id. Receipts
   from the same moment don't raise each other's tier.
 - A return needs its receipt to be saved first, and can't be earlier than it. There's no deadline.

@@ -94,6 +94,10 @@ A change to the program that could take points from a saved receipt gets 409 `ch
 saves nothing. To put a mistake right, repeat it with `?backdate=true`, and every statement is
 recounted. Terms from after the latest receipt's day never need that, and nor does a new challenge.
 
+**A change of time zone moves corrections between days' lists,** since `GET /corrections` uses the
+zone as it is now. After one, check the days on each side for a correction that would be posted
+twice, or not at all.
+
 ## How points are counted
 
 - **Base points.** Each eligible line earns its department's rate, or else the usual `rate`, for
