@@ -1,7 +1,8 @@
 import tasks
 import server/scenarios { anonymous, kill, start }
 import ./scenes {
-  activation, challenge, credit, hire, open_for_spring, receipt, returned, terms, with_server,
+  activation, challenge, credit, hire, open_for_spring, receipt, returned, terms, with_coupon,
+  with_data, with_server,
 }
 
 with scenarios
@@ -35,6 +36,55 @@ test "a receipt that can't be real is refused" {
     ] {
       expect agent.put("/members/ann/receipts/r1", body).status() == 400
     }
+  })
+}
+
+test "a receipt keeps its coupon, and can only be sent again with the same one" {
+  with_server(() => {
+    (agent, path) = (hire("al", "agent"), "/members/ann/receipts/r1")
+    bread = receipt("2026-02-03", ["bakery 40.00"])
+    expect agent.put(path, with_coupon(bread, "5.00")).status() == 201
+
+    kill()
+    start([])
+    expect agent.get(path).json_at("coupon") == "5.00"
+    expect agent.put(path, with_coupon(bread, each("5.00", "5"))).status() == 200
+    for other in [with_coupon(bread, "4.00"), with_coupon(bread, "null"), bread] {
+      refused = agent.put(path, other)
+      expect refused.status() == 409 and refused.text_at("error") == "id_in_use"
+    }
+  })
+}
+
+test "a coupon is from 0.01 to 100,000.00, in whole cents" {
+  with_server(() => {
+    (agent, bread) = (hire("al", "agent"), receipt("2026-02-03", ["bakery 40.00"]))
+    for coupon in ["0", "-1.00", "1.005", "100000.01"] {
+      sent = with_coupon(bread, coupon)
+      expect agent.put("/members/ann/receipts/r1", sent).status() == 400
+      expect agent.post("/members/ann/receipts/r1/comparison", sent).status() == 400
+      expect agent.get("/members/ann/receipts/r1").status() == 404
+    }
+
+    expect agent.put("/members/ann/receipts/r1", with_coupon(bread, "0.01")).status() == 201
+    expect agent.put("/members/ann/receipts/r2", with_coupon(bread, "100000.00")).status() == 201
+  })
+}
+
+// The last build without coupons wrote this data folder, apart from its files' padding. It has
+// terms with a rate of 1, and Gus's receipt g1.
+const before_coupons = embed "before_coupons/"
+
+test "a receipt that was saved before there were coupons has none, and counts as it did" {
+  with_data(before_coupons, () => {
+    (agent, path) = (hire("al", "agent"), "/members/gus/receipts/g1")
+    shown = agent.get(path)
+    expect shown.status() == 200 and not shown.contains("coupon")
+    expect agent.get("/members/gus/statement").int_at("balance") == 40
+
+    bread = receipt("2026-02-03", ["bakery 40.00"])
+    expect agent.put(path, bread).status() == 200
+    expect agent.put(path, with_coupon(bread, "5.00")).text_at("error") == "id_in_use"
   })
 }
 

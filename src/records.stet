@@ -5,7 +5,7 @@ import ./values { Code, Instant, Money }
 pub type Price = Money where 0 <= it <= 100_000
 pub type Quantity = Int where 0 <= it <= 1_000
 
-// `price` is what was paid for one unit, after any discount.
+// `price` is what one unit cost, after any discount of its own and before the receipt's coupon.
 pub data Line { sku: Code, department: Code, price: Price, quantity: Quantity = 1 }
 
 pub fn Line.amount(self) -> Money { @price * @quantity }
@@ -14,7 +14,10 @@ pub type Lines = List<Line>
   where 1 <= it.size <= 500 and it.all(line => line.quantity > 0),
     "must be 1 to 500 lines, each with a quantity of at least 1"
 
-pub data Receipt is Json { at: Instant, lines: Lines }
+// An amount off a whole receipt. It may be more than the goods cost.
+pub type Coupon = Money where 0 < it <= 100_000, "must be from 0.01 to 100,000.00"
+
+pub data Receipt is Json { at: Instant, lines: Lines, coupon: Coupon? = none }
 
 pub type LineNumber = Int where 1 <= it <= 500
 pub type ReturnedQuantity = Quantity where it >= 1

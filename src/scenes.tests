@@ -4,8 +4,14 @@ import json
 import server/scenarios { Reply, TestClient, anonymous, as_user }
 import ./main
 
-pub fn with_server(scene: fn()) {
-  scenarios.run(main.main, settings: ["ADMIN_NAME=admin", "ADMIN_PASSWORD=admin password"], scene)
+pub fn with_server(scene: fn()) { with_data([], scene) }
+
+// The same, with these files in its data folder.
+pub fn with_data(files: [(Str, [u8])], scene: fn()) {
+  admin = ["ADMIN_NAME=admin", "ADMIN_PASSWORD=admin password"]
+  paths = files.map(file => "data/{file.0}")
+  in_folder = List.filled_by(files.size, at => (paths[at][..], files[at].1))
+  scenarios.run(main.main, settings: admin, files: in_folder, scene)
 }
 
 pub fn logged_in(name: Str) -> TestClient {
@@ -38,6 +44,11 @@ pub fn receipt(day: Str, lines: [Str]) -> Text {
   })
 
   "\{\"at\":\"{date(day)}T12:00:00Z\",\"lines\":[{objects.join(",")}]}"
+}
+
+// Adds a coupon to the JSON of a receipt.
+pub fn with_coupon(sent: Str, coupon: Str) -> Text {
+  sent.replace(`"lines"`, "\"coupon\":{coupon},\"lines\"")
 }
 
 // The JSON of terms that exclude tobacco. `members` has their rate, and any other fields.

@@ -1,0 +1,2 @@
+
+1713006281 5953 10 2 4689
