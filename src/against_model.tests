@@ -106,7 +106,7 @@ fn expect_sentences(shown: Standing, kept: [Shop], as_bought: [Shop]) {
 
   for verdict in shown.receipts {
     at = kept.find_where(shop => shop.id == verdict.receipt) else panic("that's one of them")
-    returned = Money.units(as_bought[at].cents() - kept[at].cents())
+    returned = Money.units(as_bought[at].cents_before_coupon() - kept[at].cents_before_coupon())
     expect verdict.why.contains(" {returned} of its eligible goods went back") == (returned > 0)
   }
 }

@@ -1,21 +1,32 @@
 // The part of a receipt that counts. Points, tiers and challenges see goods only as a Basket, so
 // this is the one place that has to leave out the excluded ones.
-import ./records { Line }
+import ./records { Coupon, Line }
 import ./terms { Terms }
 import ./values { Code, Money }
 
 // A Money's units times a Rate's are ten-thousandths of a point.
 const parts_per_point = 10_000
 
-pub data Basket { spend: Money = 0, base_points: Int = 0, departments: List<Code> = [] }
+// `before_coupon` is what the eligible goods came to, and `spend` is what a coupon leaves of that.
+pub data Basket {
+  before_coupon: Money = 0,
+  spend: Money = 0,
+  base_points: Int = 0,
+  departments: List<Code> = [],
+}
 
-pub spec fn Basket.is_of(self, terms: Terms, lines: [Line]) -> Bool {
-  @spend.units == lines.sum(line => eligible_cents(terms, line))
-    and @base_points == lines.sum(line => exact_parts(terms, line)) / 10_000
+pub spec fn Basket.is_of(self, terms: Terms, lines: [Line], coupon: Coupon?) -> Bool {
+  cents = lines.sum(line => eligible_cents(terms, line))
+  parts = lines.sum(line => exact_parts(terms, line))
+
+  @before_coupon.units == cents
+    and @spend.units == max(cents - cents_off(coupon), 0)
+    and @base_points == points_left(parts, cents, cents_off(coupon))
     and every department: Code {
-      @departments.has(department) == any line in lines {
-        line.department == department and eligible_cents(terms, line) > 0
-      }
+      @departments.has(department)
+        == (cents_off(coupon) < cents and any line in lines {
+          line.department == department and eligible_cents(terms, line) > 0
+        })
     }
 }
 
@@ -25,18 +36,33 @@ pub spec fn Basket.is_within(self, other: Basket) -> Bool {
     and every department in @departments { other.departments.has(department) }
 }
 
-pub fn Basket.of(terms: Terms, lines: [Line]) -> Basket {
-  claim result.is_of(terms, lines)
+pub fn Basket.of(terms: Terms, lines: [Line], coupon: Coupon? = none) -> Basket {
+  claim result.is_of(terms, lines, coupon)
 
   // Goods that were free, or have all been returned, weren't bought from their department.
   eligible = lines.filter(line => line.amount() > 0 and not terms.excludes(line))
-  parts = eligible.sum(line => line.amount().units * terms.rate_for(line).units)
 
-  Basket {
-    spend: eligible.sum(line => line.amount()),
-    base_points: parts / parts_per_point,  // A receipt is rounded down once, and not line by line.
-    departments: eligible.map(line => line.department),
-  }
+  // Excluded goods take no share of the coupon. If they did, buying them would leave more of the
+  // other goods to count.
+  before_coupon = eligible.sum(line => line.amount())
+  spend = before_coupon - (coupon else 0)
+  if spend <= 0 { return Basket { before_coupon } }
+
+  // The coupon leaves the same fraction of each line, and so of their points. A receipt is rounded
+  // down once, and not line by line.
+  parts = eligible.sum(line => line.amount().units * terms.rate_for(line).units)
+  base_points = parts.mul_div(spend.units, before_coupon.units * parts_per_point, :floor)
+    else panic("a fraction of the parts is no more than all of them")
+
+  Basket { before_coupon, spend, base_points, departments: eligible.map(line => line.department) }
+}
+
+pub spec fn cents_off(coupon: Coupon?) -> Int { coupon?.units else 0 }
+
+// The whole points for goods that cost `cents` and would earn `parts`, once `off` is taken off
+// them.
+spec fn points_left(parts: Int, cents: Int, off: Int) -> Int {
+  if 0 <= off < cents { parts * (cents - off) / (cents * 10_000) } else { 0 }
 }
 
 spec fn eligible_cents(terms: Terms, line: Line) -> Int {
@@ -64,9 +90,14 @@ pub spec fn is_among(kept: [Line], bought: [Line]) -> Bool {
     or kept.filter(line => line.quantity > 0) == bought.filter(line => line.quantity > 0)
 }
 
-proof fn empty_lines_count_for_nothing(terms: Terms, lines: [Line], basket: Basket) {
-  require basket.is_of(terms, lines)
-  claim basket.is_of(terms, lines.filter(line => line.quantity > 0))
+proof fn empty_lines_count_for_nothing(
+  terms: Terms,
+  lines: [Line],
+  coupon: Coupon?,
+  basket: Basket,
+) {
+  require basket.is_of(terms, lines, coupon)
+  claim basket.is_of(terms, lines.filter(line => line.quantity > 0), coupon)
 }
 
 // Returning goods never makes a receipt count for more, or for less than nothing.
@@ -74,10 +105,12 @@ pub proof fn fewer_goods_never_count_for_more(
   terms: Terms,
   bought: [Line],
   kept: [Line],
+  coupon: Coupon?,
   before: Basket,
   after: Basket,
 ) {
-  require is_among(kept, bought) and before.is_of(terms, bought) and after.is_of(terms, kept)
+  require is_among(kept, bought)
+  require before.is_of(terms, bought, coupon) and after.is_of(terms, kept, coupon)
 
   claim after.is_within(before)
 
@@ -90,7 +123,7 @@ pub proof fn fewer_goods_never_count_for_more(
       exact_parts(terms, kept[at]) <= exact_parts(terms, bought[at])
     }
   } else {
-    empty_lines_count_for_nothing(terms, kept, after)
-    empty_lines_count_for_nothing(terms, bought, before)
+    empty_lines_count_for_nothing(terms, kept, coupon, after)
+    empty_lines_count_for_nothing(terms, bought, coupon, before)
   }
 }

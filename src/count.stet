@@ -124,7 +124,8 @@ fn Count.remove_goods(edit self, program: Program, history: History, returned: R
 
   position = @visits.find_where(visit => visit.receipt == returned.receipt)
     else panic("each receipt has a visit")
-  @visits[position].basket = visits.basket_under(program, @visits[position].terms_from, lines)
+  (terms_from, coupon) = (@visits[position].terms_from, @visits[position].coupon)
+  @visits[position].basket = visits.basket_under(program, terms_from, lines, coupon)
 
   spec earlier = @taken_back
   spec was = (old @visits)[position]
@@ -145,6 +146,7 @@ fn Count.remove_goods(edit self, program: Program, history: History, returned: R
     was.terms_from,
     had,
     lines,
+    coupon,
     was.basket,
     @visits[position].basket,
   )

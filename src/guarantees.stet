@@ -7,19 +7,22 @@ import ./due { Visits, is_due, points_for }
 import ./payments { Payments }
 import ./program { Program }
 import ./reconciliation { Reconciliation }
-import ./records { History, Line }
+import ./records { Coupon, History, Line }
 import ./returns { kept_lines, units_returned }
 import ./statement { Statement }
 import ./terms { Terms }
 import ./values { Code }
 import ./visits { Visit, are_visits_of, has_all_of }
 
-// Whether `plain` is a member who returned nothing, and only ever bought what `history` has kept.
+// Whether `plain` is a member who returned nothing, and only ever bought what `history` has kept,
+// with the same coupons.
 spec fn never_bought_them(plain: History, history: History) -> Bool {
   plain.returns.is_empty() and plain.activations == history.activations and every id: Code {
     kept = kept_from(history, id).filter(line => line.quantity > 0)
     if plain.receipts.get(id) is some(theirs) {
-      theirs.lines == kept and theirs.at == history.receipts.get(id)?.at
+      history.receipts.get(id) is some(mine)
+        and theirs.lines == kept
+        and (theirs.at, theirs.coupon) == (mine.at, mine.coupon)
     } else {
       kept.is_empty()
     }

@@ -82,3 +82,12 @@ test "a return takes back the tier bonuses that its goods made possible on later
   history.returns[code("t")] = return_of("r1", "01-06", [(1, 1)])
   expect points_by_entry(with_tiers(), history) == [200, 80, -130, 50]
 }
+
+test "after a return, the goods that were kept bear all of the coupon" {
+  var history = history_of([("01-04", "deli 20 2, tobacco 60")])
+  history.receipts[code("r1")].coupon = 10
+  history.returns[code("t1")] = return_of("r1", "01-05", [(2, 1)])
+  history.returns[code("t2")] = return_of("r1", "01-06", [(1, 1)])
+  history.returns[code("t3")] = return_of("r1", "01-07", [(1, 1)])
+  expect points_by_entry(program_with(plain_terms()), history) == [30, 0, -20, -10]
+}

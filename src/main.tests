@@ -4,7 +4,8 @@ import server/request_search
 import server/scenarios { anonymous }
 import server/two_worlds
 import ./scenes {
-  activation, challenge, correction, credit, goodwill, hire, receipt, returned, terms, with_server,
+  activation, challenge, correction, credit, goodwill, hire, receipt, returned, terms, with_coupon,
+  with_server,
 }
 
 with scenarios
@@ -33,6 +34,9 @@ fn set_up_staff(name: Str) -> Customer {
   _ = agent.put("/members/{name}/activations/{name}", activation("01-04"))
   _ = agent.put("/members/{name}/receipts/{name}-1", receipt("01-05", ["bakery 2.50 2"]))
   _ = agent.post("/members/{name}/receipts/unsaved/comparison", receipt("01-06", ["fish 4"]))
+  couponed = with_coupon(receipt("01-08", ["deli 3 2", "tobacco 9"]), "1.50")
+  _ = agent.post("/members/{name}/receipts/unsaved/comparison", couponed)
+  _ = agent.put("/members/{name}-other/receipts/{name}-11", couponed)
   _ = agent.put("/members/{name}/returns/{name}-2", returned("{name}-1", "01-06", line: 1))
   _ = agent.put("/members/{name}/credits/{name}-3", credit("receipt {name}-1", "01-05", 5))
   _ = agent.put("/members/{name}/credits/{name}-4", credit("challenge {name}", "01-05", 498))

@@ -11,11 +11,26 @@ import ./statement { Status }
 import ./terms { Terms, Tier }
 import ./values { Code, Money }
 
-// One unit that's eligible, was paid for and hasn't been returned.
+// One unit that's eligible, had a price and hasn't been returned. `cents` is before any coupon.
 pub data Good { department: Code, cents: Int, rate_in_hundredths: Int }
-pub data Shop { id: Code, at: Moment, day: Date, goods: List<Good> }
+pub data Shop { id: Code, at: Moment, day: Date, goods: List<Good>, cents_off: Int }
 
-pub fn Shop.cents(self) -> Int { @goods.sum(good => good.cents) }
+pub fn Shop.cents_before_coupon(self) -> Int { @goods.sum(good => good.cents) }
+
+// What's left of a good after its share of the coupon. To keep it exact, it's multiplied by what
+// all of the goods came to.
+fn Shop.left_of(self, good: Good) -> Int {
+  share = @cents_off * good.cents
+  max(good.cents * @cents_before_coupon() - share, 0)
+}
+
+// Adds up what's left of each good times its weight, and then rounds down.
+fn Shop.total_left(self, weight: fn(Good) -> Int) -> Int {
+  if @goods.is_empty() { return 0 }
+  @goods.sum(good => @left_of(good) * weight(good)) / @cents_before_coupon()
+}
+
+pub fn Shop.cents(self) -> Int { @total_left(_ => 1) }
 
 pub fn terms_on(program: Program, day: Date) -> Terms? {
   program.terms[try program.terms.keys().sorted().last_where(from => from <= day)]
@@ -49,7 +64,7 @@ pub fn shops_until(program: Program, history: History, end: Moment) -> List<Shop
       }
     }
 
-    shops.push(Shop { id, at: receipt.at, day, goods })
+    shops.push(Shop { id, at: receipt.at, day, goods, cents_off: receipt.coupon?.units else 0 })
   }
 
   shops.sorted_by(shop => (shop.at, shop.id.spelling))
@@ -58,7 +73,7 @@ pub fn shops_until(program: Program, history: History, end: Moment) -> List<Shop
 pub fn qualifying(challenge: Challenge, activation: Activation?, shops: [Shop]) -> List<Shop> {
   shops.filter(shop => {
     challenge.from <= shop.day <= challenge.through
-      and not shop.goods.is_empty()
+      and shop.goods.any(good => shop.left_of(good) > 0)
       and shop.cents() >= challenge.min_spend.units
       and (not challenge.needs_activation or (activation is some(first) and first.at <= shop.at))
   })
@@ -128,7 +143,7 @@ pub fn awards_at(program: Program, history: History, end: Moment) -> Map<Text, I
   var awards = Map<Text, Int>()
   for shop in shops {
     terms = terms_on(program, shop.day) else continue
-    base = shop.goods.sum(good => good.cents * good.rate_in_hundredths) / 100 / 100
+    base = shop.total_left(good => good.rate_in_hundredths) / 100 / 100
     recent = cents_for_tier(shops, shop, terms)
     awards["purchase {shop.id}"] = base
     awards["tier_bonus {shop.id}"] = base * (tier_held(terms, recent)?.bonus_percent else 0) / 100

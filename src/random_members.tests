@@ -4,7 +4,7 @@ import random { Rng }
 import ./challenges { Challenge, Goal }
 import ./payments { Correction, Credit, EnteredCorrection, Payments }
 import ./program { Program }
-import ./records { Activation, History, Line, Receipt, Return, ReturnedItem }
+import ./records { Activation, Coupon, History, Line, Receipt, Return, ReturnedItem }
 import ./samples { code }
 import ./seasons { Season, season_days, seasons }
 import ./terms { Rate, Terms, Tier }
@@ -112,6 +112,13 @@ fn any_line(edit rng: Rng) -> Line {
   }
 }
 
+// Most receipts have none. Some have one that's worth just their first line, or a cent less.
+fn any_coupon(edit rng: Rng, lines: [Line]) -> Coupon? {
+  if rng.below(3) > 0 { return none }
+  first = lines[0].amount().units
+  Coupon.of(Money.units([1, 500, first - 1, first, rng.below(2_000)][rng.below(5)]))
+}
+
 // Picks some of what's left of each line, and takes it off `left`. A line may be listed twice.
 fn any_items(edit rng: Rng, edit left: List<Int>) -> List<ReturnedItem> {
   var items = List<ReturnedItem>()
@@ -132,7 +139,7 @@ fn any_history(edit rng: Rng, season: Season) -> History {
   for number in 0..rng.below(16) {
     at = any_time_among(edit rng, season, history)
     lines = List.filled_by(1 + rng.below(4), _ => any_line(edit rng))
-    history.receipts[code("r{number}")] = Receipt { at, lines }
+    history.receipts[code("r{number}")] = Receipt { at, lines, coupon: any_coupon(edit rng, lines) }
   }
 
   for id in history.receipts.keys() {

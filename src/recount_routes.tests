@@ -5,8 +5,8 @@ import ./model { balance_at, never_had }
 import ./random_members { any_member, any_payments }
 import ./samples { code }
 import ./scenes {
-  activation, challenge, challenge_between, credit, hire, items_in, open_for_spring,
-  open_for_two_visits, receipt, returned, shop, terms, with_server,
+  activation, challenge, challenge_between, correction, credit, hire, items_in, open_for_spring,
+  open_for_two_visits, receipt, returned, shop, terms, with_coupon, with_server,
 }
 
 with scenarios
@@ -386,6 +386,128 @@ test "a reconciliation doesn't call a receipt unsaved as of a time between its c
     expect agent.get("/members/ann/reconciliation?as_of=2026-03-04T00:00:00Z")
       .text_at("items.0.why")
       .starts_with("Receipt r1 earns nothing until its own time, 2026-03-04T12:00:00.000Z.")
+  })
+}
+
+// Adds a challenge with the dates of `spring`.
+fn offer_in_spring(manager: TestClient, id: Str, bonus: Int, members: Str) {
+  sent = challenge_between("2026-03-02", "2026-03-29", members).replace(":500,", ":{bonus},")
+  expect manager.put("/program/challenges/{id}", sent).status() == 201
+}
+
+// Saves terms from the start of 2026, and a `spring` that pays 500 points for two visits of 20.00.
+// Returns the manager who did.
+fn open_for_coupons(tiers: Str = "[]") -> TestClient {
+  manager = hire("meg", "manager")
+  sent = terms(`"rate":1,"department_rates":{"deli":4},"tiers":` + tiers)
+  expect manager.put("/program/terms/2026-01-01", sent).status() == 201
+  offer_in_spring(manager, "spring", 500, `"goal":{"visits":2},"min_spend":20`)
+  manager
+}
+
+// Submits one of Ann's receipts, from a day in 2026.
+fn use_coupon(agent: TestClient, id: Str, day: Str, lines: [Str], coupon: Str) {
+  sent = with_coupon(receipt("2026-{day}", lines), coupon)
+  expect agent.put("/members/ann/receipts/{id}", sent).status() == 201
+}
+
+fn points_by_entry(shown: Reply) -> List<Int> {
+  json.parse(shown.body).at("timeline").items().map(entry => entry.at("points").int())
+}
+
+test "a receipt earns on what's left after its coupon" {
+  with_server(() => {
+    agent = open_for_coupons()
+    use_coupon(agent, "r1", "02-03", ["bakery 40.00"], "5.00")
+    shown = statement_on(agent, "2026-02-04")
+    expect shown.int_at("balance") == 35 and shown.json_at("status.spend") == "35.00"
+
+    kill()
+    start([])
+    expect statement_on(agent, "2026-02-04").body == shown.body
+
+    use_coupon(agent, "r2", "02-04", ["bakery 40.00"], "100000.00")
+    expect points_by_entry(statement_on(agent, "2026-02-04")) == [35, 0]
+  })
+}
+
+test "a coupon is shared among lines with different rates" {
+  with_server(() => {
+    agent = open_for_coupons()
+    use_coupon(agent, "b1", "02-03", ["bakery 30.00", "deli 10.00"], "10.00")
+    use_coupon(agent, "b2", "02-04", ["bakery 10.00", "dairy 10.00", "deli 10.00"], "10.00")
+    shown = agent.get("/members/ann/statement")
+    expect points_by_entry(shown) == [52, 40] and shown.int_at("balance") == 92
+  })
+}
+
+test "a coupon can leave a receipt short of a minimum, whether or not it's saved" {
+  with_server(() => {
+    agent = open_for_coupons()
+    use_coupon(agent, "y1", "03-03", ["bakery 25.00"], "5.00")
+    use_coupon(agent, "y2", "03-05", ["bakery 22.00"], "2.01")
+    shown = agent.get("/members/ann/statement")
+    expect shown.int_at("balance") == 39 and shown.text_at("challenges.0.outcome") == "missed"
+    expect shown.int_at("challenges.0.short_by.days") == 1
+    expect shown.json_at("challenges.0.receipts.0.counted") == "true"
+    expect shown.json_at("challenges.0.receipts.1.counted") == "false"
+
+    for (coupon, difference) in [("2.00", 520), ("3.00", 19)] {
+      unsaved = with_coupon(receipt("2026-03-07", ["bakery 22.00"]), coupon)
+      compared = agent.post("/members/ann/receipts/y3/comparison", unsaved)
+      expect compared.int_at("difference") == difference
+    }
+  })
+}
+
+test "a tier is reached by what's left after coupons, and adds to what that earns" {
+  with_server(() => {
+    agent = open_for_coupons(tiers: `[{"name":"Silver","spend":30,"bonus_percent":50}]`)
+    use_coupon(agent, "d1", "02-03", ["bakery 32.00"], "3.00")
+    submit(agent, "d2", "2026-02-04", ["bakery 10.00"])
+    use_coupon(agent, "d3", "02-05", ["bakery 24.00"], "4.00")
+
+    shown = statement_on(agent, "2026-02-06")
+    expect points_by_entry(shown) == [29, 10, 30]
+      and shown.int_at("timeline.2.awards.1.points") == 10
+    expect shown.int_at("balance") == 69 and shown.json_at("status.spend") == "59.00"
+  })
+}
+
+test "goods that a coupon pays for count toward nothing, and a cent of them is enough" {
+  with_server(() => {
+    (manager, lines) = (open_for_coupons(), ["bakery 3.00", "deli 3.00"])
+    offer_in_spring(manager, "range", 100, `"goal":{"departments":2}`)
+    offer_in_spring(manager, "five", 50, `"goal":{"spend":5}`)
+    use_coupon(manager, "e1", "03-03", lines, "7.00")
+    use_coupon(manager, "e2", "03-04", lines, "5.99")
+
+    shown = manager.get("/members/ann/statement")
+    expect points_by_entry(shown) == [0, 100] and shown.int_at("timeline.1.awards.0.points") == 0
+    expect shown.int_at("balance") == 100 and shown.text_at("challenges.1.won_by") == "e2"
+    expect shown.text_at("challenges.0.outcome") == "missed"
+    expect shown.json_at("challenges.0.short_by.spend") == "4.99"
+    for at in 0..3 {
+      expect shown.json_at("challenges.{at}.receipts.0.counted") == "false"
+    }
+  })
+}
+
+test "nothing is owed where the tills credited what was left after coupons" {
+  with_server(() => {
+    agent = open_for_coupons()
+    for (id, day) in [("f1", "03-03"), ("f2", "03-05")] {
+      use_coupon(agent, id, day, ["bakery 22.00"], "5.00")
+      posted = credit("receipt {id}", "2026-{day}", 17)
+      expect agent.put("/members/ann/credits/for-{id}", posted).status() == 201
+    }
+
+    shown = agent.get("/members/ann/reconciliation")
+    expect shown.int_at("earned") == 34 and shown.int_at("owed") == 0 and items_in(shown).is_empty()
+    for item in ["receipt f1", "challenge spring"] {
+      refused = agent.put("/members/ann/corrections/c1", correction(item, 1))
+      expect refused.status() == 409 and refused.text_at("error") == "more_than_owed"
+    }
   })
 }
 

@@ -3,7 +3,7 @@ import random { Rng }
 import ./against_model { expect_changes, expect_moves, expect_reasons, expect_standing }
 import ./model { awards_at, balance_at, status_at }
 import ./random_members { Member, any_member, fixed_seeds }
-import ./records { Receipt }
+import ./records { Coupon, Receipt }
 import ./samples { challenge, code, line, noon, plain_terms, program_with }
 import ./seasons { local_day }
 
@@ -159,6 +159,23 @@ test "a late receipt never costs points" (seed: u64) {
     earlier.history.receipts.retain((id, _) => id != late)
     earlier.history.returns.retain((_, returned) => returned.receipt != late)
     expect earlier.statement().balance <= balance
+  }
+}
+
+test "a bigger coupon never gains points, and no receipt earns or spends less than 0" (seed: u64) {
+  member = any_member(seed)
+  for id in member.history.receipts.keys() {
+    var couponed = copy member, balances = List<Int>()
+    rising: List<Coupon?> = [none, 0.01, 0.99, 5, 10, 30, 100_000]
+    for coupon in rising {
+      couponed.history.receipts[id].coupon = coupon
+      shown = Statement.of(couponed.program, couponed.history, couponed.midway)
+      expect shown.timeline.all(entry => entry.record is not :receipt or entry.points >= 0)
+      expect (shown.status?.spend else 0) >= 0
+      balances.push(shown.balance)
+    }
+
+    expect balances.reversed().is_sorted()
   }
 }
 

@@ -58,7 +58,7 @@ pub fn of_receipts(
       }
     }
 
-    returned = count.as_bought[position].basket.spend - visit.basket.spend
+    returned = count.as_bought[position].basket.before_coupon - visit.basket.before_coupon
     if returned > 0 { why.add(" {returned} of its eligible goods went back.") }
     verdicts.push(Verdict { receipt: visit.receipt, day: visit.day, counted, why })
     if counted and challenge.goal is :departments(_) {

@@ -5,12 +5,19 @@ import time { Date }
 import zone { Zone }
 import ./basket { Basket, is_among }
 import ./program { Program }
-import ./records { History, Line, Receipt, Return }
+import ./records { Coupon, History, Line, Receipt, Return }
 import ./returns { kept_lines }
 import ./values { Code, Instant }
 
 // `terms_from` names the terms that were in force. If there were none, the basket is empty.
-pub data Visit { receipt: Code, at: Instant, day: Date, terms_from: Date?, basket: Basket }
+pub data Visit {
+  receipt: Code,
+  at: Instant,
+  day: Date,
+  terms_from: Date?,
+  coupon: Coupon?,
+  basket: Basket,
+}
 
 pub spec fn are_in_order(visits: [Visit]) -> Bool {
   every later in 0..visits.size {
@@ -24,13 +31,15 @@ pub spec fn is_basket_under(
   program: Program,
   terms_from: Date?,
   lines: [Line],
+  coupon: Coupon?,
   basket: Basket,
 ) -> Bool {
   from = terms_from else return basket == Basket {}
-  program.terms.get(from) is some(terms) and basket.is_of(terms, lines)
+  program.terms.get(from) is some(terms) and basket.is_of(terms, lines, coupon)
 }
 
-// Whether this is one of the member's receipts, with just the goods that they kept.
+// Whether this is one of the member's receipts, with just the goods that they kept. Those bear all
+// of its coupon, as they would if the rest had never been bought.
 pub spec fn Visit.is_of(self, program: Program, history: History, taken_back: [Return]) -> Bool {
   receipt = history.receipts.get(@receipt) else return false
   kept = kept_lines(@receipt, receipt.lines, taken_back)
@@ -38,7 +47,8 @@ pub spec fn Visit.is_of(self, program: Program, history: History, taken_back: [R
   @at == receipt.at
     and @day == program.day_of(receipt.at)
     and program.is_in_force(@terms_from, @day)
-    and is_basket_under(program, @terms_from, kept, @basket)
+    and @coupon == receipt.coupon
+    and is_basket_under(program, @terms_from, kept, @coupon, @basket)
 }
 
 // Whether these are all of the member's receipts, each just once.
@@ -102,18 +112,19 @@ pub fn as_bought(program: Program, history: History) -> List<Visit> {
 fn visit_for(program: Program, zone: Zone, id: Code, receipt: Receipt) -> Visit {
   claim result.receipt == id
     and result.at == receipt.at
+    and result.coupon == receipt.coupon
     and result.day == zone.to_local(receipt.at).date
   claim program.is_in_force(result.terms_from, result.day)
-  claim is_basket_under(program, result.terms_from, receipt.lines, result.basket)
+  claim is_basket_under(program, result.terms_from, receipt.lines, receipt.coupon, result.basket)
 
   day = zone.to_local(receipt.at).date
   terms_from = program.start_of_terms_on(day)
-  basket = basket_under(program, terms_from, receipt.lines)
-  Visit { receipt: id, at: receipt.at, day, terms_from, basket }
+  basket = basket_under(program, terms_from, receipt.lines, receipt.coupon)
+  Visit { receipt: id, at: receipt.at, day, terms_from, coupon: receipt.coupon, basket }
 }
 
-pub fn basket_under(program: Program, terms_from: Date?, lines: [Line]) -> Basket {
-  claim is_basket_under(program, terms_from, lines, result)
+pub fn basket_under(program: Program, terms_from: Date?, lines: [Line], coupon: Coupon?) -> Basket {
+  claim is_basket_under(program, terms_from, lines, coupon, result)
 
-  if terms_from is some(from) { Basket.of(program.terms[from], lines) } else { Basket {} }
+  if terms_from is some(from) { Basket.of(program.terms[from], lines, coupon) } else { Basket {} }
 }

@@ -8,7 +8,9 @@ spec fn has_goods_of(more: History, less: History) -> Bool {
   (every id: Code { less.activations.get(id) == more.activations.get(id) })
     and every id, receipt in less.receipts {
       if more.receipts.get(id) is some(other) {
-        other.at == receipt.at and basket.is_among(kept_from(less, id), kept_from(more, id))
+        other.at == receipt.at
+          and other.coupon == receipt.coupon
+          and basket.is_among(kept_from(less, id), kept_from(more, id))
       } else {
         every line in kept_from(less, id) { line.quantity == 0 }
       }
@@ -65,6 +67,7 @@ proof fn visits_are_within(
         visit.terms_from,
         kept_from(more, id),
         kept_from(less, id),
+        visit.coupon,
         other.basket,
         visit.basket,
       )
@@ -76,6 +79,7 @@ proof fn visits_are_within(
         visit.terms_from,
         [],
         kept_from(less, id),
+        visit.coupon,
         Basket {},
         visit.basket,
       )
@@ -245,20 +249,32 @@ proof fn the_same_terms_apply(
 ) {
   require after.keeps_past_of(before, last_day) and visit.day <= last_day
   require before.is_in_force(visit.terms_from, visit.day)
-  require visits.is_basket_under(before, visit.terms_from, kept, visit.basket)
+  require visits.is_basket_under(before, visit.terms_from, kept, visit.coupon, visit.basket)
   claim after.is_in_force(visit.terms_from, visit.day)
-  claim visits.is_basket_under(after, visit.terms_from, kept, visit.basket)
+  claim visits.is_basket_under(after, visit.terms_from, kept, visit.coupon, visit.basket)
 
   prove every from, _ in after.terms { from > last_day or before.terms.has(from) }
 
   if visit.terms_from is some(from) {
-    equal_terms_make_the_same_basket(before.terms[from], after.terms[from], kept, visit.basket)
+    equal_terms_make_the_same_basket(
+      before.terms[from],
+      after.terms[from],
+      kept,
+      visit.coupon,
+      visit.basket,
+    )
   }
 }
 
-proof fn equal_terms_make_the_same_basket(one: Terms, other: Terms, lines: [Line], made: Basket) {
-  require one == other and made.is_of(one, lines)
-  claim made.is_of(other, lines)
+proof fn equal_terms_make_the_same_basket(
+  one: Terms,
+  other: Terms,
+  lines: [Line],
+  coupon: Coupon?,
+  made: Basket,
+) {
+  require one == other and made.is_of(one, lines, coupon)
+  claim made.is_of(other, lines, coupon)
 }
 
 proof fn the_same_visits_earn_no_less(

@@ -5,16 +5,24 @@ pub proof fn fewer_goods(
   terms_from: Date?,
   bought: [Line],
   kept: [Line],
+  coupon: Coupon?,
   before: Basket,
   after: Basket,
 ) {
   require is_among(kept, bought)
-  require is_basket_under(program, terms_from, bought, before)
-    and is_basket_under(program, terms_from, kept, after)
+  require is_basket_under(program, terms_from, bought, coupon, before)
+    and is_basket_under(program, terms_from, kept, coupon, after)
   claim after.is_within(before)
 
   if terms_from is some(from) {
-    basket.fewer_goods_never_count_for_more(program.terms[from], bought, kept, before, after)
+    basket.fewer_goods_never_count_for_more(
+      program.terms[from],
+      bought,
+      kept,
+      coupon,
+      before,
+      after,
+    )
   }
 }
 
@@ -27,6 +35,6 @@ pub proof fn none_is_negative(
   require are_visits_of(program, history, taken_back, visits)
   claim every visit in visits { visit.is_within(visit) } by {
     spec kept = kept_lines(visit.receipt, history.receipts[visit.receipt].lines, taken_back)
-    fewer_goods(program, visit.terms_from, kept, kept, visit.basket, visit.basket)
+    fewer_goods(program, visit.terms_from, kept, kept, visit.coupon, visit.basket, visit.basket)
   }
 }
