@@ -61,8 +61,8 @@ These stay as they were built. README.md gives the limits.
 - Goods that cost nothing make no visit and add no department. Goods whose rate is 0 still do, and
   take their share of a coupon.
 - A `coupon` of null is no coupon. A receipt's purchase award gives its coupon's whole amount, even
-  if the goods came to less. So does its reason in a challenge, if it's short of `min_spend` or has no
-  spend.
+  if the goods came to less. So does its reason in a challenge, if that's too little spend or none.
+  The dates and a missing activation come first as reasons.
 - The amounts that are given for returned goods, and for each rate in a receipt's summary, are from
   before its coupon.
 - At one moment, activations are replayed first, then receipts, then returns, each by id. Receipts

@@ -42,11 +42,19 @@ pub fn expect_moves(summary: Str, program: Program, so_far: History, id: Code) {
   expect named[1..].sorted() == expected.sorted()
 }
 
+fn expect_coupon(why: Str, shop: Shop) {
+  expect why.contains("coupon") == (shop.cents_off > 0)
+  if shop.cents_off > 0 {
+    expect why.contains("coupon of {Money.units(shop.cents_off)}")
+  }
+}
+
 // `so_far` has the records up to this receipt, whose awards are `shown`.
 pub fn expect_reasons(shown: [Explanation], program: Program, so_far: History, id: Code) {
   shops = shops_until(program, so_far, so_far.receipts[id].at)
   shop = shops.first_where(each_shop => each_shop.id == id) else panic("that's one of them")
   expect shown[0].why.contains(" for {Money.units(shop.cents())} of eligible goods")
+  expect_coupon(shown[0].why, shop)
 
   terms = terms_on(program, shop.day) else return
   cents = cents_for_tier(shops, shop, terms)
@@ -84,6 +92,7 @@ pub fn expect_standing(shown: Standing, program: Program, history: History, end:
   expect shown.would_have_won_if
     == if won_by is none { fewest_conditions(challenge, activation, shops, as_bought) } else { [] }
   expect_sentences(shown, shops, as_bought)
+  expect_short_receipts(shown, challenge, activation, shops)
 }
 
 // The sentences have the same numbers as the fields, and say how much of each receipt went back.
@@ -108,6 +117,23 @@ fn expect_sentences(shown: Standing, kept: [Shop], as_bought: [Shop]) {
     at = kept.find_where(shop => shop.id == verdict.receipt) else panic("that's one of them")
     returned = Money.units(as_bought[at].cents_before_coupon() - kept[at].cents_before_coupon())
     expect verdict.why.contains(" {returned} of its eligible goods went back") == (returned > 0)
+  }
+}
+
+// A receipt that only its spend keeps from counting is told of its coupon.
+fn expect_short_receipts(
+  shown: Standing,
+  challenge: Challenge,
+  activation: Activation?,
+  shops: [Shop],
+) {
+  for shop in shops {
+    verdict = shown.receipts.first_where(its => its.receipt == shop.id) else continue
+    is_in_time = challenge.from <= shop.day <= challenge.through
+      and (not challenge.needs_activation or (activation is some(first) and first.at <= shop.at))
+    if is_in_time and shop.cents() < max(challenge.min_spend.units, 1) {
+      expect_coupon(verdict.why, shop)
+    }
   }
 }
 

@@ -4,6 +4,7 @@ import ./challenges { Goal }
 import ./due { points_of_receipt, receipt_points }
 import ./payments { Item }
 import ./program { Program }
+import ./records { Coupon }
 import ./status { Spending }
 import ./terms { Tier }
 import ./values { Code, Money, Title }
@@ -11,7 +12,7 @@ import ./visits { Visit, are_in_order }
 
 // What an award is for, with the facts that explain it.
 pub type Basis =
-  | purchase(spend: Money)
+  | purchase(spend: Money, coupon: Coupon?)
   | tier_bonus(tier: Tier, base_points: Int, status_spend: Money)
   | challenge(id: Code, title: Title, goal: Goal)
 
@@ -24,7 +25,7 @@ pub type Source = purchase(receipt: Code) | tier_bonus(receipt: Code) | challeng
 
 pub fn source_of(award: Award) -> Source {
   match award.basis {
-    :purchase(_) => :purchase(award.receipt)
+    :purchase(_, _) => :purchase(award.receipt)
     :tier_bonus(_, _, _) => :tier_bonus(award.receipt)
     :challenge(id, _, _) => :challenge(id)
   }
@@ -184,8 +185,8 @@ fn add_award(edit earned: List<List<Award>>, position: Size, take award: Award) 
 }
 
 fn base_award(visit: Visit) -> Award {
-  basket = visit.basket
-  Award { receipt: visit.receipt, points: basket.base_points, basis: :purchase(basket.spend) }
+  basis = Basis.purchase(visit.basket.spend, visit.coupon)
+  Award { receipt: visit.receipt, points: visit.basket.base_points, basis }
 }
 
 fn tier_award(program: Program, spending: Spending, visit: Visit) -> Award? {

@@ -421,6 +421,8 @@ test "a receipt earns on what's left after its coupon" {
     use_coupon(agent, "r1", "02-03", ["bakery 40.00"], "5.00")
     shown = statement_on(agent, "2026-02-04")
     expect shown.int_at("balance") == 35 and shown.json_at("status.spend") == "35.00"
+    expect shown.text_at("timeline.0.awards.0.why")
+      == "35 points for 35.00 of eligible goods after a coupon of 5.00."
 
     kill()
     start([])
@@ -438,6 +440,9 @@ test "a coupon is shared among lines with different rates" {
     use_coupon(agent, "b2", "02-04", ["bakery 10.00", "dairy 10.00", "deli 10.00"], "10.00")
     shown = agent.get("/members/ann/statement")
     expect points_by_entry(shown) == [52, 40] and shown.int_at("balance") == 92
+    expect shown.text_at("timeline.0.summary")
+      == "By the terms of 2026-01-01, 30.00 at 1 per 1.00 and 10.00 at 4 per 1.00, "
+        + "with a coupon of 10.00 shared among those goods, rounded down."
   })
 }
 
@@ -451,6 +456,11 @@ test "a coupon can leave a receipt short of a minimum, whether or not it's saved
     expect shown.int_at("challenges.0.short_by.days") == 1
     expect shown.json_at("challenges.0.receipts.0.counted") == "true"
     expect shown.json_at("challenges.0.receipts.1.counted") == "false"
+
+    why =
+      "Its 19.99 of eligible goods after a coupon of 2.01 is 0.01 short of the minimum of 20.00."
+    expect shown.text_at("challenges.0.receipts.1.why") == why
+    expect agent.get("/members/ann/receipts/y2/comparison").text_at("verdicts.0.why") == why
 
     for (coupon, difference) in [("2.00", 520), ("3.00", 19)] {
       unsaved = with_coupon(receipt("2026-03-07", ["bakery 22.00"]), coupon)

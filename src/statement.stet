@@ -98,7 +98,7 @@ fn explain_award(award: Award) -> Explanation {
   claim result.points == award.points
 
   (kind, challenge): (AwardKind, Code?) = match award.basis {
-    :purchase(_) => (:purchase, none)
+    :purchase(_, _) => (:purchase, none)
     :tier_bonus(_, _, _) => (:tier_bonus, none)
     :challenge(id, _, _) => (:challenge, id)
   }

@@ -38,6 +38,18 @@ test "each receipt from near a challenge's dates has a reason" {
   expect reasons(offer, none, history)[2] == "The member hasn't activated the offer."
 }
 
+test "a receipt that's short of a minimum is told of its coupon, and of all that went back" {
+  var history = history_of([("01-05", "deli 6"), ("01-06", "tobacco 30"), ("01-07", "deli 5 2")])
+  for id in history.receipts.keys() { history.receipts[id].coupon = 7 }
+  history.returns[code("t")] = return_of("r3", "01-08", [(1, 1)])
+
+  expect reasons(Challenge { ..challenge(:visits(1)), min_spend: 20 }, none, history) == [
+    "Its coupon of 7.00 covers all 6.00 of its eligible goods.",
+    "It has no eligible goods, with or without its coupon of 7.00.",
+    "Its coupon of 7.00 covers all 5.00 of its eligible goods. 5.00 of its eligible goods went back.",
+  ]
+}
+
 test "outside a challenge's dates, only the nearest receipt within a week has a reason" {
   offer = challenge(:visits(1))
   expect reasons(offer, none, history_of([("03-01", "deli 1"), ("03-02", "deli 1")])).size == 1

@@ -6,12 +6,17 @@ import ./books { Tally }
 import ./challenges { Challenge, Goal }
 import ./changes { Change, Move }
 import ./program { Program }
-import ./records { Line, Return }
+import ./records { Coupon, Line, Return }
 import ./terms { Rate }
 import ./values { Code, Instant, Money }
 import ./visits { Visit }
 
 fn points(count: Int) -> Text { count.with_noun("point", "points") }
+
+fn eligible_goods(spend: Money, coupon: Coupon?) -> Text {
+  off = coupon else return "{spend} of eligible goods"
+  "{spend} of eligible goods after a coupon of {off}"
+}
 
 fn goal(aim: Goal) -> Text {
   match aim {
@@ -42,7 +47,7 @@ pub fn past_weeks(mondays: [Date]) -> Text {
 
 pub fn award(earned: Award) -> Text {
   match earned.basis {
-    :purchase(spend) => "{points(earned.points)} for {spend} of eligible goods"
+    :purchase(spend, coupon) => "{points(earned.points)} for {eligible_goods(spend, coupon)}"
     :tier_bonus(tier, base_points, status_spend) => {
       share = "{tier.bonus_percent}% of {base_points}"
       "{points(earned.points)} for {tier.name} status ({share}), held with {status_spend} of recent spend"
@@ -79,7 +84,18 @@ pub fn purchase(program: Program, visit: Visit, lines: [Line]) -> Text {
 
   rates =
     spend_by_rate.map((rate, spend) => "{spend} at {rate.text().without_trailing_zeros()} per 1.00")
-  counted = if rates.is_empty() { "nothing counts" } else { "{rates.join(" and ")}, rounded down" }
+  shared = if visit.coupon is some(off) {
+    ", with a coupon of {off} shared among those goods"
+  } else {
+    ""
+  }
+
+  counted = if rates.is_empty() {
+    "nothing counts"
+  } else {
+    "{rates.join(" and ")}{shared}, rounded down"
+  }
+
   left_out = if excluded.is_empty() { "" } else { " Excluded: {excluded.join(", ")}." }
   "By the terms of {from}, {counted}.{left_out}"
 }
@@ -109,7 +125,7 @@ pub fn obstacle(
   activated_at: Instant?,
   visit: Visit,
 ) -> Text {
-  (spend, minimum) = (visit.basket.spend, challenge.min_spend)
+  (goods, spend, minimum) = (visit.basket.before_coupon, visit.basket.spend, challenge.min_spend)
   match reason {
     :before_start => before_start(challenge)
     :after_end => after_end(challenge)
@@ -117,9 +133,12 @@ pub fn obstacle(
       some(at) => "It's from before the member activated the offer, at {at}."
       none => "The member hasn't activated the offer."
     }
-    :nothing_eligible => "It has no eligible goods."
-    :below_minimum =>
-      "Its {spend} of eligible goods is {minimum - spend} short of the minimum of {minimum}."
+    :nothing_eligible => match visit.coupon {
+      none => "It has no eligible goods."
+      some(off) if goods == 0 => "It has no eligible goods, with or without its coupon of {off}."
+      some(off) => "Its coupon of {off} covers all {goods} of its eligible goods."
+    }
+    :below_minimum => "Its {eligible_goods(spend, visit.coupon)} is {minimum - spend} short of the minimum of {minimum}."
   }
 }
 
