@@ -1,5 +1,7 @@
 // The part of a receipt that counts. Points, tiers and challenges see goods only as a Basket, so
 // this is the one place that has to leave out the excluded ones.
+part proofs/basket
+
 import ./records { Coupon, Line }
 import ./terms { Terms }
 import ./values { Code, Money }
@@ -100,17 +102,19 @@ proof fn empty_lines_count_for_nothing(
   claim basket.is_of(terms, lines.filter(line => line.quantity > 0), coupon)
 }
 
-// Returning goods never makes a receipt count for more, or for less than nothing.
+// Returning goods, or a bigger coupon, never makes a receipt count for more, or for less than
+// nothing.
 pub proof fn fewer_goods_never_count_for_more(
   terms: Terms,
   bought: [Line],
   kept: [Line],
   coupon: Coupon?,
+  bigger: Coupon?,
   before: Basket,
   after: Basket,
 ) {
-  require is_among(kept, bought)
-  require before.is_of(terms, bought, coupon) and after.is_of(terms, kept, coupon)
+  require is_among(kept, bought) and cents_off(coupon) <= cents_off(bigger)
+  require before.is_of(terms, bought, coupon) and after.is_of(terms, kept, bigger)
 
   claim after.is_within(before)
 
@@ -123,7 +127,55 @@ pub proof fn fewer_goods_never_count_for_more(
       exact_parts(terms, kept[at]) <= exact_parts(terms, bought[at])
     }
   } else {
-    empty_lines_count_for_nothing(terms, kept, coupon, after)
+    empty_lines_count_for_nothing(terms, kept, bigger, after)
     empty_lines_count_for_nothing(terms, bought, coupon, before)
+  }
+
+  spec parts = kept.sum(line => exact_parts(terms, line))
+  spec more_parts = bought.sum(line => exact_parts(terms, line))
+  prove 0 <= parts <= more_parts and 0 <= after.before_coupon <= before.before_coupon
+  less_is_left(
+    parts,
+    after.before_coupon.units,
+    cents_off(bigger),
+    more_parts,
+    before.before_coupon.units,
+    cents_off(coupon),
+  )
+}
+
+// Excluded goods can't help the rest of a receipt, as they would by taking some of its coupon.
+pub proof fn excluded_goods_change_nothing(
+  terms: Terms,
+  lines: [Line],
+  coupon: Coupon?,
+  basket: Basket,
+) {
+  spec allowed = lines.filter(line => not terms.excludes(line))
+  claim basket.is_of(terms, lines, coupon) == basket.is_of(terms, allowed, coupon)
+}
+
+// The claim is how a receipt counted before there were coupons.
+pub proof fn a_receipt_without_a_coupon_counts_in_full(
+  terms: Terms,
+  lines: [Line],
+  basket: Basket,
+) {
+  require basket.is_of(terms, lines, none)
+
+  spec parts = lines.sum(line => exact_parts(terms, line))
+  claim basket.spend.units == lines.sum(line => eligible_cents(terms, line))
+  claim basket.base_points == parts / 10_000
+  claim every department: Code {
+    basket.departments.has(department) == any line in lines {
+      line.department == department and eligible_cents(terms, line) > 0
+    }
+  }
+
+  if basket.spend > 0 {
+    nothing_off_leaves_all(parts, basket.spend.units)
+  } else {
+    prove every line in lines { eligible_cents(terms, line) == 0 }
+    prove every line in lines { exact_parts(terms, line) == 0 }
   }
 }

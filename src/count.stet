@@ -147,6 +147,7 @@ fn Count.remove_goods(edit self, program: Program, history: History, returned: R
     had,
     lines,
     coupon,
+    coupon,
     was.basket,
     @visits[position].basket,
   )

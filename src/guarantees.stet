@@ -2,12 +2,12 @@
 part proofs/guarantees
 
 import time { Date }
-import ./basket { Basket, is_part_of }
+import ./basket { Basket, cents_off, is_part_of }
 import ./due { Visits, is_due, points_for }
 import ./payments { Payments }
 import ./program { Program }
 import ./reconciliation { Reconciliation }
-import ./records { Coupon, History, Line }
+import ./records { Coupon, History, Line, Receipt, Return }
 import ./returns { kept_lines, units_returned }
 import ./statement { Statement }
 import ./terms { Terms }
@@ -85,6 +85,51 @@ pub proof fn a_late_receipt_never_costs_points(
   }
 
   fewer_purchases_never_earn_more(program, rest.until(as_of), history.until(as_of))
+}
+
+// Whether the receipts are the same, except that the first may have a bigger coupon.
+spec fn has_no_less_off(receipt: Receipt, other: Receipt) -> Bool {
+  receipt == Receipt { ..other, coupon: receipt.coupon }
+    and cents_off(receipt.coupon) >= cents_off(other.coupon)
+}
+
+pub proof fn a_bigger_coupon_never_gains_points(
+  program: Program,
+  smaller: History,
+  bigger: History,
+  as_of: Moment,
+) {
+  require bigger.returns == smaller.returns and bigger.activations == smaller.activations
+  require every id, receipt in bigger.receipts {
+    smaller.receipts.get(id) is some(other) and has_no_less_off(receipt, other)
+  }
+
+  require every id, _ in smaller.receipts { bigger.receipts.has(id) }
+
+  claim if Statement.of(program, smaller, as_of) returns before
+      and Statement.of(program, bigger, as_of) returns after {
+    after.balance <= before.balance
+  }
+
+  prove every id: Code { bigger.returns.get(id) == smaller.returns.get(id) }
+  prove every id: Code { bigger.activations.get(id) == smaller.activations.get(id) }
+
+  fewer_purchases_never_earn_more(program, bigger.until(as_of), smaller.until(as_of))
+}
+
+// A recount's visits are these, whichever returns it has taken back so far.
+pub proof fn no_receipt_earns_or_spends_less_than_nothing(
+  program: Program,
+  history: History,
+  taken_back: [Return],
+  shopped: [Visit],
+) {
+  require are_visits_of(program, history, taken_back, shopped)
+  claim every visit in shopped {
+    visit.basket.spend >= 0 and due.receipt_points(program, shopped, visit) >= 0
+  }
+
+  visits.none_is_negative(program, history, taken_back, shopped)
 }
 
 pub proof fn the_order_of_entry_changes_no_balance(

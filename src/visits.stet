@@ -3,7 +3,7 @@ part proofs/visits
 
 import time { Date }
 import zone { Zone }
-import ./basket { Basket, is_among }
+import ./basket { Basket, cents_off, is_among }
 import ./program { Program }
 import ./records { Coupon, History, Line, Receipt, Return }
 import ./returns { kept_lines }

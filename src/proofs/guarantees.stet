@@ -3,13 +3,14 @@ part of guarantees
 import ../goals
 import ../sums
 
-// Whether `less` has kept nothing that `more` hasn't, and activated the same offers.
+// Whether `less` has kept nothing that `more` hasn't, had no less off, and activated the same
+// offers.
 spec fn has_goods_of(more: History, less: History) -> Bool {
   (every id: Code { less.activations.get(id) == more.activations.get(id) })
     and every id, receipt in less.receipts {
       if more.receipts.get(id) is some(other) {
         other.at == receipt.at
-          and other.coupon == receipt.coupon
+          and cents_off(other.coupon) <= cents_off(receipt.coupon)
           and basket.is_among(kept_from(less, id), kept_from(more, id))
       } else {
         every line in kept_from(less, id) { line.quantity == 0 }
@@ -67,6 +68,7 @@ proof fn visits_are_within(
         visit.terms_from,
         kept_from(more, id),
         kept_from(less, id),
+        other.coupon,
         visit.coupon,
         other.basket,
         visit.basket,
@@ -80,6 +82,7 @@ proof fn visits_are_within(
         [],
         kept_from(less, id),
         visit.coupon,
+        visit.coupon,
         Basket {},
         visit.basket,
       )
@@ -87,10 +90,14 @@ proof fn visits_are_within(
   }
 }
 
-// `less` may lack some of the receipts that `more` has, and have more returns from the rest.
+// `less` may lack some of the receipts that `more` has, and have more returns from the rest, or
+// bigger coupons on them.
 proof fn fewer_purchases_never_earn_more(program: Program, less: History, more: History) {
   require every id: Code { less.activations.get(id) == more.activations.get(id) }
-  require every id, receipt in less.receipts { more.receipts.get(id) == receipt }
+  require every id, receipt in less.receipts {
+    more.receipts.get(id) is some(other) and has_no_less_off(receipt, other)
+  }
+
   require every id, back in more.returns {
     less.returns.get(id) == back or not less.receipts.has(back.receipt)
   }
@@ -142,7 +149,8 @@ proof fn same_goods_as_of(
 
   prove every id: Code { early.activations.get(id) == early_plain.activations.get(id) }
   prove every id, theirs in early_plain.receipts {
-    early.receipts.get(id)?.at == theirs.at
+    early.receipts.get(id) is some(mine)
+      and (mine.at, mine.coupon) == (theirs.at, theirs.coupon)
       and kept_from(early_plain, id) == kept_from(early, id).filter(line => line.quantity > 0)
   }
 

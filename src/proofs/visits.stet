@@ -6,12 +6,13 @@ pub proof fn fewer_goods(
   bought: [Line],
   kept: [Line],
   coupon: Coupon?,
+  bigger: Coupon?,
   before: Basket,
   after: Basket,
 ) {
-  require is_among(kept, bought)
+  require is_among(kept, bought) and cents_off(coupon) <= cents_off(bigger)
   require is_basket_under(program, terms_from, bought, coupon, before)
-    and is_basket_under(program, terms_from, kept, coupon, after)
+    and is_basket_under(program, terms_from, kept, bigger, after)
   claim after.is_within(before)
 
   if terms_from is some(from) {
@@ -20,6 +21,7 @@ pub proof fn fewer_goods(
       bought,
       kept,
       coupon,
+      bigger,
       before,
       after,
     )
@@ -35,6 +37,8 @@ pub proof fn none_is_negative(
   require are_visits_of(program, history, taken_back, visits)
   claim every visit in visits { visit.is_within(visit) } by {
     spec kept = kept_lines(visit.receipt, history.receipts[visit.receipt].lines, taken_back)
-    fewer_goods(program, visit.terms_from, kept, kept, visit.coupon, visit.basket, visit.basket)
+    fewer_goods(
+      program, visit.terms_from, kept, kept, visit.coupon, visit.coupon, visit.basket, visit.basket,
+    )
   }
 }

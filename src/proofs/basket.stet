@@ -1,0 +1,52 @@
+part of basket
+
+proof fn a_smaller_fraction_rounds_no_higher(
+  top: Int,
+  bottom: Int,
+  other_top: Int,
+  other_bottom: Int,
+) {
+  require top >= 0 and other_top >= 0 and bottom > 0 and other_bottom > 0
+  require top * other_bottom <= other_top * bottom
+  claim 0 <= top / bottom <= other_top / other_bottom
+
+  spec whole = top / bottom
+  prove whole * bottom <= top
+  prove whole * bottom * other_bottom <= other_top * bottom
+  prove whole * other_bottom <= other_top
+}
+
+proof fn nothing_off_leaves_all(parts: Int, cents: Int) {
+  require parts >= 0 and cents > 0
+  claim points_left(parts, cents, 0) == parts / 10_000
+
+  a_smaller_fraction_rounds_no_higher(parts * cents, cents * 10_000, parts, 10_000)
+  a_smaller_fraction_rounds_no_higher(parts, 10_000, parts * cents, cents * 10_000)
+}
+
+// Fewer goods earn less to begin with, and a coupon takes a larger fraction of them.
+proof fn less_is_left(
+  parts: Int,
+  cents: Int,
+  off: Int,
+  more_parts: Int,
+  more_cents: Int,
+  less_off: Int,
+) {
+  require 0 <= parts <= more_parts and cents <= more_cents and 0 <= less_off <= off
+  claim 0 <= points_left(parts, cents, off) <= points_left(more_parts, more_cents, less_off)
+
+  if off < cents {
+    spec left = cents - off
+    spec more_left = more_cents - less_off
+    prove less_off * cents <= off * more_cents
+    prove left * more_cents <= more_left * cents
+    prove parts * (left * more_cents) <= more_parts * (more_left * cents)
+    a_smaller_fraction_rounds_no_higher(
+      parts * left,
+      cents * 10_000,
+      more_parts * more_left,
+      more_cents * 10_000,
+    )
+  }
+}
