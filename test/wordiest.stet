@@ -60,15 +60,19 @@ fn line(department: Int, price: Int, quantity: Int = 1) -> Text {
 
 fn receipt(on: Int, lines: Str) -> Text { "\{'at':'{day(on)}T12:00:00Z','lines':[{lines}]}" }
 
-// Ann's first receipt gives her the top tier. The others are each short of the minimum, and the
-// statement lists all of their excluded goods.
+fn with_largest_coupon(sent: Str) -> Text { sent.replace("'lines'", "'coupon':100000,'lines'") }
+
+// Ann's first receipt gives her the top tier. A coupon leaves 10.00 of each of the others, which is
+// short of the minimum, and the statement lists all of their excluded goods.
 fn add_anns_receipts(api: web.Client) {
   first = "{line(0, min_spend)},{line(0, tier_step, quantity: tiers)}"
   put(api, "/members/ann/receipts/{long_id(0)}", receipt(0, first))
 
-  others = line(0, 10) + "," + list_of(lines_each - 1, _ => line(1_000, 100_000, quantity: 500))
+  excluded = list_of(lines_each - 1, _ => line(1_000, 100_000, quantity: 500))
+  others = "{line(0, 50_005, quantity: 2)},{excluded}"
   for number in 1..receipts {
-    put(api, "/members/ann/receipts/{long_id(number)}", receipt(1 + number / 3, others))
+    sent = with_largest_coupon(receipt(1 + number / 3, others))
+    put(api, "/members/ann/receipts/{long_id(number)}", sent)
   }
 }
 
@@ -123,6 +127,23 @@ fn recount_bo(api: web.Client) {
   }
 }
 
+// Cy has as many of the dearest receipts as a member can, and each shares a coupon among its lines.
+// They're from one moment, so none has a tier.
+fn recount_cy(api: web.Client) {
+  lines = list_of(500, _ => line(0, 100_000, quantity: 1_000))
+  (dearest, points_each) = (with_largest_coupon(receipt(0, lines)), 500 * 100_000_000 - 100_000)
+  for number in 0..200 { put(api, "/members/cy/receipts/c{number}", dearest) }
+
+  if timed_get<Statement>(api, "/members/cy/statement").balance != 200 * points_each {
+    panic("wrong balance")
+  }
+
+  if timed_post<Comparison>(api, "/members/cy/receipts/new/comparison", dearest).difference
+      != points_each {
+    panic("wrong comparison")
+  }
+}
+
 fn main() {
   server = start()
   api = log_in()
@@ -133,6 +154,7 @@ fn main() {
 
   recount_ann(api)
   recount_bo(api)
+  recount_cy(api)
   _ = timed_get<Program>(api, "/program")
   if exec.stop(server, :term, 10s) is not :exited(0) { panic("the server didn't stop cleanly") }
 }
