@@ -171,11 +171,4 @@ pub proof fn a_receipt_without_a_coupon_counts_in_full(
       line.department == department and eligible_cents(terms, line) > 0
     }
   }
-
-  if basket.spend > 0 {
-    nothing_off_leaves_all(parts, basket.spend.units)
-  } else {
-    prove every line in lines { eligible_cents(terms, line) == 0 }
-    prove every line in lines { exact_parts(terms, line) == 0 }
-  }
 }

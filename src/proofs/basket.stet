@@ -12,16 +12,6 @@ proof fn a_smaller_fraction_rounds_no_higher(
 
   spec whole = top / bottom
   prove whole * bottom <= top
-  prove whole * bottom * other_bottom <= other_top * bottom
-  prove whole * other_bottom <= other_top
-}
-
-proof fn nothing_off_leaves_all(parts: Int, cents: Int) {
-  require parts >= 0 and cents > 0
-  claim points_left(parts, cents, 0) == parts / 10_000
-
-  a_smaller_fraction_rounds_no_higher(parts * cents, cents * 10_000, parts, 10_000)
-  a_smaller_fraction_rounds_no_higher(parts, 10_000, parts * cents, cents * 10_000)
 }
 
 // Fewer goods earn less to begin with, and a coupon takes a larger fraction of them.
@@ -39,9 +29,9 @@ proof fn less_is_left(
   if off < cents {
     spec left = cents - off
     spec more_left = more_cents - less_off
-    prove less_off * cents <= off * more_cents
+
+    // That is, left / cents is no more than more_left / more_cents.
     prove left * more_cents <= more_left * cents
-    prove parts * (left * more_cents) <= more_parts * (more_left * cents)
     a_smaller_fraction_rounds_no_higher(
       parts * left,
       cents * 10_000,
