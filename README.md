@@ -71,7 +71,7 @@ api PUT /members/ann/corrections/c1 '{"challenge": "november", "points": 500,
 | `PUT /program/time-zone` | manager | Sets the zone that days and weeks are in, which starts as UTC |
 | `PUT`, `DELETE /program/terms/:from` | manager | Rates, exclusions and tiers, in force from that date until the next terms. They must have `excluded_departments` and `excluded_skus` |
 | `PUT`, `DELETE /program/challenges/:id` | manager | A challenge |
-| `PUT`, `GET /members/:member/receipts/:id` | agent | A receipt. Sending it again gets 200, and a different one with its id gets 409 |
+| `PUT`, `GET /members/:member/receipts/:id` | agent | A receipt: `at`, `lines` and perhaps a `coupon`. Sending it again gets 200, and a different one with its id gets 409 |
 | `PUT`, `GET /members/:member/returns/:id` | agent | A return, likewise. A receipt's first line is line 1 |
 | `PUT /members/:member/activations/:challenge` | agent | An activation. The earliest counts |
 | `PUT`, `GET /members/:member/credits/:id` | agent | What a till posted or took back: `at`, `points`, and a `receipt` or a `challenge`. It's resent as a return is |
@@ -101,7 +101,12 @@ twice, or not at all.
 ## How points are counted
 
 - **Base points.** Each eligible line earns its department's rate, or else the usual `rate`, for
-  each 1.00. A receipt's total is rounded down. `price` is what was paid for one unit.
+  each 1.00. A receipt's total is rounded down. `price` is what one unit cost before any coupon.
+- **Coupons.** A receipt may have a `coupon`, such as 5.00 off the shop. Its eligible lines share it
+  exactly, in proportion to their amounts, and each earns its rate on what's left. Excluded goods
+  take no share, since that would let them add points. Spend is also what's left, for tiers,
+  `min_spend` and a spend goal. If the coupon is worth as much as the eligible goods, they cost
+  nothing, and make no visit and add no department.
 - **Tiers.** A receipt gets the highest tier that the member's earlier eligible spend reaches, over
   the `status_days` that end on its day. The tier adds a percentage of its base points, rounded down.
 - **Challenges.** A `goal` is one of `{"visits": 3}` (different days), `{"weeks_running": 4}` (Monday
@@ -110,7 +115,7 @@ twice, or not at all.
   The bonus is paid once, on the receipt that reaches the goal.
 - **Returns.** The receipts so far are counted again as if the goods had never been bought, and the
   member loses the difference. That can include a bonus, or a tier on later receipts. A bonus that's
-  lost can be won again within its dates.
+  lost can be won again within its dates. The goods that were kept share all of the receipt's coupon.
 
 ## What's owed
 
@@ -133,11 +138,12 @@ correcting them, or what a till has already paid will look owed.
   for each member 5,000 receipts, 100,000 lines, 500 returns, 20,000 credits and 1,000 corrections.
 - The quotas are for all time. So a member's 501st return takes back no points, and the only way past
   2,000 challenges is to delete old ones, along with their bonuses.
-- Sizes: a receipt has up to 500 lines, each of up to 1,000 units at up to 100,000.00. Terms have up
-  to 200 department rates, 200 excluded departments, 5,000 excluded SKUs and 20 tiers. A rate is at
-  most 100, a tier's bonus 1,000%, `status_days` 3,660, a goal's count 366, and a challenge's bonus a
-  billion. An amount in a tier or a challenge is at most 100,000,000.00. A credit or a
-  correction is at most a billion points either way, and a reason is at most 200 bytes.
+- Sizes: a receipt has up to 500 lines, each of up to 1,000 units at up to 100,000.00, and a coupon
+  of 0.01 to 100,000.00. Terms have up to 200 department rates, 200 excluded departments, 5,000
+  excluded SKUs and 20 tiers. A rate is at most 100, a tier's bonus 1,000%, `status_days` 3,660, a
+  goal's count 366, and a challenge's bonus a billion. An amount in a tier or a challenge is at most
+  100,000,000.00. A credit or a correction is at most a billion points either way, and a reason is at
+  most 200 bytes.
 - A receipt is known by its id alone, across all members. The same shop under two ids counts twice,
   so a chain whose tills reuse numbers has to put the store and the till in the id. A receipt that
   was withdrawn can be submitted again.
@@ -152,12 +158,18 @@ correcting them, or what a till has already paid will look owed.
 
 ## What's proved, checked and tested
 
-**Proved,** of every statement and comparison that the recount finishes. src/due.stet and
-src/goals.stet spell out the points that are due, and src/guarantees.stet compares statements.
+**Proved,** of every statement and comparison that the recount finishes. src/basket.stet,
+src/due.stet and src/goals.stet spell out the points that are due, and src/guarantees.stet compares
+statements.
 - A balance is exactly what the rules above give for the goods that the member kept, with each
-  receipt counted once and nothing for excluded goods. That covers which terms apply, the spend that
-  sets a tier, and when a goal is reached.
-- After returns, a member has the same balance as one who never bought those goods.
+  receipt counted once and nothing for excluded goods. That covers which terms apply, what a coupon
+  leaves, the spend that sets a tier, and when a goal is reached.
+- After returns, a member has the same balance as one who never bought those goods, and used the same
+  coupons.
+- Adding a coupon, or making one bigger, never raises a balance. No receipt earns or spends less
+  than 0.
+- A receipt without a coupon has the spend, base points and departments that it had before there were
+  coupons. Excluded goods change none of the three, with a coupon or without.
 - A return never raises a balance, a late receipt never lowers one, and the order of entry changes
   none.
 - Each balance along a timeline is what's due for the receipts and returns listed so far. An entry's
@@ -222,6 +234,7 @@ clock change:
 **Only tested** in other ways:
 - The wording. Most of the numbers in it are also checked against the model.
 - That valid records are accepted, and that guests and agents who have logged out learn nothing.
+- That receipts which were saved before there were coupons open, and have none.
 - That the routes ask for `backdate=true`, and that terms state their exclusions.
 - That credits and corrections change no statement, and stop no return, withdrawal or change to the
   program.
