@@ -44,3 +44,41 @@ where it should have answered. With 64-character ids, either of these did it:
 
 **The owner's answer.** 1, 2, 6, 7 and 8 have been mended, and so has the part of 4 about new terms.
 The rest stay as they are, and NOTES.md lists them as settled.
+
+## 2027-01-07: second review, after corrections and coupons
+
+**Tried,** on the built server: 1,200 statements, 1,200 reconciliations, 13,394 comparisons and 9,600
+corrections of random members with coupons, against a new model in exact fractions, in seven zones
+and across kills; data from the build before coupons, including 30,000 receipts and kills as they
+were opened; 24 callers racing for one receipt, one bonus and one line's returns; kills among 4,868
+acknowledged corrections; a log cut short, and two servers on one folder; odd coupons, times, days,
+zones and reasons; strangers and removed admins; and the largest member and program, with coupons.
+There a correction took 0.4 seconds at most, and the slowest statement 71.
+
+**No bug was found.**
+
+**For the owner to decide,** worst first. Each of these was seen, and is left as it is.
+1. **Excluded goods take no share of a coupon, though the ticket gives every line one.** NOTES.md has
+   this as an open question. Bread for 22.00 and tobacco for 88.00, with a coupon of 5.00, earns 17
+   where the ticket's rule gives 21. Two such shops miss `spring`, for a balance of 34 in place of
+   542. After a till's credit of 21, the receipt showed as overpaid, and a manager could take 4 points
+   back. The alternative is the ticket's rule, under which tobacco can help to reach a minimum.
+2. **An agent can make any amount look owed.** One entered a credit of -1,000,000,000 for a receipt
+   that was never saved or credited, and then paid a correction of 1,000,000,000 for it. Both got 201.
+   The correction went on the day's list to be posted, and the member's reconciliation showed no open
+   item. A mistyped minus sign would also make points look owed. The alternatives are to have a
+   manager enter a credit that takes an item's credits below 0, or never to pay more than it earns.
+3. **Goods that were kept bear all of a coupon.** This is the other open question. Returning half of
+   a shop of 40.00 with a coupon of 10.00 took its points from 30 to 10, and not to 15. If the till
+   only refunded 15.00, the shopper has paid for 5 points that they don't get. The alternative is to
+   send a share of the coupon back with the goods.
+4. **Removing an account hides who entered its corrections.** `entered_by` is only an id, and
+   `GET /staff` no longer lists that id, so no route gives the name. The alternative is to save the
+   name too, or to go on listing removed accounts.
+5. **Goodwill and a till's late bonus can both be kept.** Goodwill of 500, then a late receipt that
+   won the challenge, and the till's credit of 500, paid 1,000 for a bonus of 500. No item showed it,
+   since goodwill is never owed back. The alternative is to list such an item, with nothing owed.
+6. **A receipt from before the first terms is given a misleading reason.** For 25.00 of bread with a
+   coupon of 2.00, a challenge's verdict was "It has no eligible goods, with or without its coupon of
+   2.00." Only the statement's timeline says that no terms were in force. The alternative is to say so
+   in the verdict too.
