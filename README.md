@@ -169,14 +169,15 @@ statements.
 - Adding a coupon, or making one bigger, never raises a balance. No receipt earns or spends less
   than 0.
 - A receipt without a coupon has the spend, base points and departments that it had before there were
-  coupons. Excluded goods change none of the three, with a coupon or without.
+  coupons.
+- Excluded goods never change a receipt's spend, base points or departments, even with a coupon.
 - A return never raises a balance, a late receipt never lowers one, and the order of entry changes
   none.
 - Each balance along a timeline is what's due for the receipts and returns listed so far. An entry's
   awards add up to its points, and a comparison's changes add up to its difference.
 - A statement has each challenge that has begun. One is shown as won just when its goal is reached,
   and by the first receipt that reaches it. Its `outcome`, `reached`, `short_by` and
-  `would_have_won_if` are right. The same goes for the challenges that a comparison lists.
+  `would_have_won_if` are right, in a comparison too.
 - A streak's `weeks_needed` are the fewest that the member can still shop in to complete it. If it
   can no longer be won, they're the fewest that would have completed it.
 - An open streak's `past_weeks_needed` are the weeks that are missing from the nearest run whose weeks
@@ -192,25 +193,32 @@ statements.
   its `owed`.
 - Its `items` are just those whose `owed` isn't 0, each once. Each has the five numbers that the rules
   above give, from the records up to `as_of`.
-- No route saves a correction that brings what was paid above what the item earns, or for goodwill
-  above the bonus, or that takes back points that were earned. That's judged by what was saved just
-  before it, and the store makes its changes one at a time. A later credit, return, withdrawal or
-  change to the program can still leave an item overpaid.
-- The test of a correction's size passes every one that keeps to those bounds.
+- No correction is saved that overpays its item, or that takes back points that were earned. Goodwill
+  can go above what a challenge earns, but never brings what was paid above its bonus.
+- Each correction is judged by all that was saved before it. A later credit, return, withdrawal or
+  change to the program can still leave its item overpaid.
+- The limit on a correction is no lower than those rules need. That one within the limit is then
+  accepted is only tested.
 
 **Proved** of the server:
-- A recount is given all of the saved program and of that member's saved records, and nobody else's.
-- The test of a receipt's returns refuses them just when one is earlier than the receipt or for a
-  line that isn't there, or together they're for more than was bought.
+- Looking up a member finds all of their saved records, and nobody else's. Looking up the program
+  finds all of it.
+- A receipt's returns are judged impossible just when one is earlier than the receipt or for a line
+  that isn't there, or together they're for more than was bought. That each saved return is counted
+  just once toward that is only tested.
 - Every route that we add needs a login, apart from `POST /login` and `GET /healthz`.
 - Only a manager or an admin changes the program or withdraws a record. A saved receipt, return or
   credit is never edited, and an activation is only replaced by an earlier one.
-- Only a manager or an admin takes points back or gives goodwill. A correction is never edited or
-  withdrawn.
+- Only a manager or an admin saves a correction that takes points back or gives goodwill. A
+  correction is never edited or withdrawn.
 
-The proofs take the time zone library's word for which day a moment is in, and the store's for its
-rows. They stop short of the JSON, and don't say that a recount never panics or runs out of time or
-memory. A manager who sends `backdate=true`, or withdraws a record, can still lower a balance.
+The proofs take the agents' word for what was bought, returned and credited. Any agent can enter a
+false receipt or a false negative credit, and then pay a correction for what seems to be owed.
+
+They also take the time zone library's word for which day a moment is in, and the store's for its
+rows and for making one change at a time. They don't cover reading or writing JSON, and don't say
+that a recount never panics or runs out of time or memory. A manager who sends `backdate=true`, or
+withdraws a record, can still lower a balance.
 
 **Checked as it runs:**
 - Each change is refused if it would give a receipt to two members, leave a receipt with returns of
