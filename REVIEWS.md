@@ -82,3 +82,53 @@ There a correction took 0.4 seconds at most, and the slowest statement 71.
    coupon of 2.00, a challenge's verdict was "It has no eligible goods, with or without its coupon of
    2.00." Only the statement's timeline says that no terms were in force. The alternative is to say so
    in the verdict too.
+
+## 2027-01-07: third review, of what the second left out
+
+**Tried,** on the built server: README.md's example; the wording of one member's statement,
+comparisons and reconciliation, read by eye; repeated, unknown and null fields; odd numbers and
+queries; dates in the years 0, 2999 and 9999; records stamped with the present time; idempotency
+keys; an agent's name given as `ADMIN_NAME`; data from the first build, and that build started on
+today's data; a flipped bit in the store's data files, and each one emptied or missing; the folder
+linked, deleted and replaced while in use; a limit on file size; full memory; and a million receipts
+for 50,000 members, with kills under load. No balance was wrong, and no record was lost. I couldn't
+set the built server's clock, so a clock that's set back is still covered only by the project's
+tests.
+
+**One small bug.** A record from a moment that has just passed is refused as being in the future.
+- **Input.** On the server's machine, save a challenge `spring`. Over an open connection, send
+  `PUT /members/ann/activations/spring` with the present time in microseconds, as Python's
+  `datetime.now(timezone.utc).isoformat()` gives it: `{"at": "2027-01-07T17:48:33.342014+00:00"}`.
+  Repeat it for 200 members.
+- **Right answer.** 201 each time. NOTES.md only refuses a record from the future, and this time was
+  read from the server's own clock before the request was sent.
+- **What it did.** 141 of the 200 got 400 `in_the_future`, "`at` is in the future", and weren't saved.
+  So did 139 receipts, 139 credits and 133 returns, of 200 each. Each got 201 when it was sent again
+  a millisecond later. Unsaved receipts' comparisons took all such times, and 1,000 receipts stamped
+  in whole milliseconds were all saved. So it takes a fast caller, such as a feed that stamps an
+  activation as it arrives, but such a caller has no reason to retry a 400.
+
+**For the owner to decide,** worst first. Each of these was seen, and is left as it is.
+1. **A bonus that a till posted with its receipt can be paid again.** Two receipts of 10.00 won a
+   bonus of 30, and were credited 10 and 40. The reconciliation's total `owed` was 0, but the
+   challenge's item said "the member is owed 30 points", and an agent's correction of 30 got 201. The
+   receipt did show as overpaid by 30. The alternative is to need a manager for a correction that's
+   more than the member is owed in all.
+2. **Goodwill for a mistyped member can't be undone.** A manager gave 500 to a member who had no
+   records, for a challenge that hadn't begun, and got 201. A correction of -500 then got 409, and the
+   reconciliation showed no open item. The alternatives are 404 for a member with no records, as a
+   statement gives, and letting a manager reverse goodwill.
+3. **An unsaved receipt's comparison accepts a mistyped member.** A receipt that completed Cy's streak
+   made a `difference` of 545 for `cy`, and of 30 for `cyy`, with 200 both times. The only hint is a
+   balance of 0 without it. The alternative is to say that the member has no records.
+4. **A comparison can hide that a late receipt brought an open streak nearer.** With four weeks
+   running from 09-07 through 11-29, receipts on 09-08 and 09-29, and as of 09-30, one from 09-15
+   leaves the member one lost receipt from the bonus. Its verdict says that it counted, but both
+   sides' `challenges` are empty. The alternative is to list a streak whose `past_weeks_needed` change.
+5. **A misspelled or empty `as_of` means now.** `?asof=2026-01-01T00:00:00Z` and `?as_of=` both gave
+   today's statement, though a misspelled field in a body gets 400. The reply does show its `as_of`.
+   The alternative is 400.
+6. **README.md's limits don't say that all records have to fit in memory.** With `STET_MEMORY` at
+   256 MiB, receipts of ten lines got 507 after about 460,000, and then so did corrections, new terms
+   and new challenges. Reads went on, and nothing was lost. The alternatives are to give that limit,
+   or to keep receipts on disk.
