@@ -2,8 +2,8 @@ import json
 import tasks
 import server/scenarios { Reply, TestClient, kill, move_clock, start }
 import ./scenes {
-  correction, credit, goodwill, hire, items_in, open_for_two_visits, receipt, returned, shop, terms,
-  with_server,
+  correction, credit, goodwill, hire, items_in, logged_in, open_for_two_visits, receipt, returned,
+  shop, terms, with_server,
 }
 
 with scenarios
@@ -39,6 +39,12 @@ fn return_all(agent: TestClient, member: Str, id: Str, day: Str) {
 fn expect_most(reply: Reply, most: Int) {
   expect reply.status() == 409 and reply.text_at("error") == "more_than_owed"
   expect reply.text_at("message").ends_with(" is {most}")
+}
+
+// The message has to say `why`.
+fn expect_needs_manager(reply: Reply, why: Str, most: Int) {
+  expect reply.status() == 409 and reply.text_at("error") == "needs_manager"
+  expect reply.text_at("message").contains(why) and reply.text_at("message").ends_with(" is {most}")
 }
 
 // `totals` are written as "earned 540, owed 0", and `items` as `items_in` gives them.
@@ -139,6 +145,63 @@ test "what one receipt is owed can't be paid on another" {
     expect_most(agent.put("/members/cy/corrections/c1", correction("receipt b1", 30)), 0)
     expect agent.put(path, correction("receipt b1", 30)).status() == 201
     expect_books(agent, "bo", "owed 20", ["b2 20"])
+  })
+}
+
+test "only a manager can pay a bonus that the till posted with its receipt" {
+  with_server(() => {
+    (manager, agent) = open_for_two_visits()
+    shop(agent, "ann", "r1", "03-03")
+    shop(agent, "ann", "r2", "03-05", credited: 520)
+    expect_books(agent, "ann", "owed 0", ["r2 -500", "spring 500"])
+
+    for points in [500, 1] {
+      expect_needs_manager(correct(agent, "c1", points), "in all", 0)
+    }
+
+    expect_most(correct(agent, "c1", 501), 500)
+    expect agent.get("/members/ann/reconciliation").int_at("corrections.size") == 0
+
+    expect correct(each(manager, logged_in("admin")), "c1", 500).status() == 201
+    expect_books(agent, "ann", "owed -500", ["r2 -500"])
+    expect correct(agent, "c1", 500).status() == 200
+  })
+}
+
+test "an agent pays no more than the member is owed in all" {
+  with_server(() => {
+    (agent, path) = (open_for_two_visits().1, "/members/bo/corrections/c1")
+    shop(agent, "bo", "b1", "03-03")
+    shop(agent, "bo", "b2", "03-05", credited: 50)
+    expect_books(agent, "bo", "owed 470", ["b2 -30", "spring 500"])
+
+    expect_needs_manager(agent.put(path, correction("challenge spring", 471)), "in all", 470)
+    expect agent.put(path, correction("challenge spring", 470)).status() == 201
+    expect agent.put(path, correction("challenge spring", 470)).status() == 200
+    expect_books(agent, "bo", "owed 0", ["b2 -30", "spring 30"])
+  })
+}
+
+test "when ten agents pay different items at once, they pay no more than is owed in all" {
+  with_server(() => {
+    agent = open_for_two_visits().1
+    for (id, day) in [("y1", "2026-02-03"), ("y2", "2026-02-04")] {
+      expect agent.put("/members/cy/receipts/{id}", receipt(day, ["bakery 20"])).status() == 201
+    }
+
+    shop(agent, "cy", "y3", "02-05", credited: 40)
+    expect_books(agent, "cy", "owed 20", ["y1 20", "y2 20", "y3 -20"])
+
+    statuses = simulate(only: [], () => tasks.map_index(10, i => {
+      agent.put("/members/cy/corrections/c{i}", correction("receipt y{1 + i % 2}", 20)).status()
+    }))
+
+    expect statuses.sorted() == [201] + List.filled(9, 409)
+
+    kill()
+    start([])
+    shown = agent.get("/members/cy/reconciliation")
+    expect shown.int_at("corrected") == 20 and shown.int_at("owed") == 0
   })
 }
 
