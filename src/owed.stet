@@ -65,6 +65,31 @@ pub spec fn is_settled(program: Program, history: History, paid: Payments, item:
   }
 }
 
+// Items, each with the points that it earns. The list may be of any size, for `any` to range over.
+pub spec data Earnings { all: [(Item, Int)] }
+
+// Whether these have each item that isn't settled, and none twice.
+pub spec fn Earnings.are_complete(
+  self,
+  program: Program,
+  history: History,
+  paid: Payments,
+) -> Bool {
+  @all.all_distinct(earning => earning.0)
+    and (every earning in @all { earns(program, history, earning.0, earning.1) })
+    and every item: Item {
+      @all.any(earning => earning.0 == item) or is_settled(program, history, paid, item)
+    }
+}
+
+// Whether this is the total of what every item is owed, where an overpayment counts against it.
+pub spec fn is_owed_in_all(program: Program, history: History, paid: Payments, total: Int) -> Bool {
+  any earnings: Earnings {
+    earnings.are_complete(program, history, paid)
+      and total == earnings.all.sum(earning => owed_for(paid, earning.0, earning.1))
+  }
+}
+
 // Whether a member who has this correction as well is paid no more than the item earns, or for
 // goodwill its bonus, and loses nothing that they earned.
 pub spec fn is_fair(

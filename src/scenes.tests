@@ -119,7 +119,14 @@ pub fn open_for_two_visits() -> (TestClient, TestClient) {
 
 // Submits a receipt from a day in 2026, and a credit for it. That's a point for each 1.00, unless
 // `credited` says otherwise.
-pub fn shop(agent: TestClient, member: Str, id: Str, day: Str, spend: Int = 20, credited: Int? = none) {
+pub fn shop(
+  agent: TestClient,
+  member: Str,
+  id: Str,
+  day: Str,
+  spend: Int = 20,
+  credited: Int? = none,
+) {
   bought = receipt("2026-{day}", ["bakery {spend}"])
   expect agent.put("/members/{member}/receipts/{id}", bought).status() == 201
   posted = credit("receipt {id}", "2026-{day}", credited else spend)

@@ -4,7 +4,7 @@ import time { Date }
 import server/saved_state { Tx }
 import server/store
 import ./challenges { Challenge, most_at_once }
-import ./owed { earns, is_fair }
+import ./owed { earns, is_fair, is_owed_in_all }
 import ./payments { Correction, Credit, EnteredCorrection, Payments, ShownCorrection }
 import ./program { Program, ZoneName, zone_named }
 import ./records { Activation, History, Receipt, Return }
@@ -207,6 +207,14 @@ pub spec fn State.may_correct(self, member: Code, sent: Correction) -> Bool {
   }
 }
 
+// Whether this leaves the member's total `owed` at 0 or more.
+pub spec fn State.agent_may_pay(self, member: Code, sent: Correction) -> Bool {
+  any total: Int {
+    is_owed_in_all(@program(), @history_of(member), @payments_to(member), total)
+      and total - sent.points >= 0
+  }
+}
+
 pub State is saved_state.Stored {
   keeps_members = true  // The library's "members" are our staff, and not the shoppers.
 
@@ -254,11 +262,17 @@ pub State is saved_state.Stored {
       tx.keeps_rule("only a manager takes points back or gives goodwill", agents_only_pay)
     proved require kept_agents_only_pay
 
-    // This one is only proved, since testing it would recount the member a second time.
+    // These are only proved, since testing them would recount the member a second time.
     if not tx.skips_proof {
       proved require every key: RecordKey {
         if before.corrections.row(key) is none and corrections.row(key) is some(row) {
           before.may_correct(key.0, row.record)
+        }
+      }
+
+      proved require every key: RecordKey {
+        if before.corrections.row(key) is none and corrections.row(key) is some(row) {
+          is_manager or before.agent_may_pay(key.0, row.record)
         }
       }
     }
