@@ -4,7 +4,9 @@ part proofs/books
 import ./awards { Award, item_of, points_on, share_of }
 import ./count { Count }
 import ./due { is_due }
-import ./owed { corrected_for, credited_for, earns, is_fair, names, owed_for }
+import ./owed {
+  Earnings, corrected_for, credited_for, earns, is_fair, is_owed_in_all, names, owed_for,
+}
 import ./payments { Correction, Credit, Item, Payments, corrected_by, goodwill_in }
 import ./program { Program }
 import ./records { History }
@@ -51,9 +53,13 @@ pub spec fn Books.are_right(
     }
 }
 
+pub spec fn Books.are_of(self, program: Program, history: History, paid: Payments) -> Bool {
+  every item: Item { @are_right(program, history, paid, item) }
+}
+
 pub fn Books.of(program: Program, history: History, paid: Payments) -> Books {
   claim is_due(program, history, result.balance)
-  claim every item: Item { result.are_right(program, history, paid, item) }
+  claim result.are_of(program, history, paid)
 
   count = Count.of_kept_goods(program, history)
   all_sent = paid.corrections.entry_list().map(entry => entry.value.record)
@@ -113,22 +119,38 @@ pub fn Books.tally(self, item: Item) -> Tally {
   Tally { earned, credited, corrected, goodwill, owed }
 }
 
-// The most that a correction of this kind could pay for its item, or take back. It's none if that's
-// goodwill for a challenge that isn't saved.
-pub fn most_allowed(
-  program: Program,
-  history: History,
-  paid: Payments,
-  correction: Correction,
-) -> Int? {
-  // Whatever is allowed is fair, and whatever is fair is allowed.
-  claim any earned: Int {
-    earns(program, history, correction.item(), earned)
-      and is_fair(program, paid, correction, correction.item(), earned)
-        == (result is some(most) and -most <= correction.points <= most)
+// An item that's overpaid counts against those that are owed.
+pub fn Books.owed_in_all(self) -> Int {
+  claim every program: Program, history: History, paid: Payments {
+    if @are_of(program, history, paid) { is_owed_in_all(program, history, paid, result) }
   }
 
-  tally = Books.of(program, history, paid).tally(correction.item())
+  items = @items()
+  owed = items.map(item => @tally(item).owed)
+  prove every program: Program, history: History, paid: Payments {
+    if @are_of(program, history, paid) { is_owed_in_all(program, history, paid, owed.sum()) }
+  } by {
+    items_add_up(program, history, paid, self, items, owed)
+  }
+
+  owed.sum()
+}
+
+// The most that a correction of this kind could pay for its item, or take back. It's none if that's
+// goodwill for a challenge that isn't saved.
+pub fn Books.most_allowed(self, program: Program, correction: Correction) -> Int? {
+  // Whatever is allowed is fair, and whatever is fair is allowed.
+  claim every history: History, paid: Payments {
+    if @are_of(program, history, paid) {
+      any earned: Int {
+        earns(program, history, correction.item(), earned)
+          and is_fair(program, paid, correction, correction.item(), earned)
+            == (result is some(most) and -most <= correction.points <= most)
+      }
+    }
+  }
+
+  tally = @tally(correction.item())
   room = if correction.goodwill and correction.challenge is some(id) {
     (try program.challenges.get(id)).bonus - tally.credited - tally.corrected - tally.goodwill
   } else if correction.points > 0 {
@@ -138,4 +160,10 @@ pub fn most_allowed(
   }
 
   max(room, 0)
+}
+
+// The most that an agent could pay for this item without a manager. A till may have posted its
+// points with another item's, so that's no more than the member is owed in all.
+pub fn Books.most_by_agent(self, item: Item) -> Int {
+  max(min(@tally(item).owed, @owed_in_all()), 0)
 }

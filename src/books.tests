@@ -1,5 +1,7 @@
 import random
 import ./model { item_name, tallies_at }
+import ./payments { EnteredCorrection }
+import ./samples { code }
 import ./random_members { Member, any_correction, any_member, any_payments, fixed_seeds }
 
 // Whether the model finds that this correction would overpay, or take back points that were earned.
@@ -26,10 +28,11 @@ test "the most that's allowed does no harm, and one point more would" {
     var rng = random.new(~u64(seed))
     member = any_member(u64(seed))
     paid = any_payments(edit rng, member)
+    books = Books.of(member.program, member.history, paid)
 
     for _ in 0..8 {
       correction = any_correction(edit rng)
-      most = most_allowed(member.program, member.history, paid, correction)
+      most = books.most_allowed(member.program, correction)
       is_unknown = correction.challenge is some(id) and not member.program.challenges.has(id)
       expect (most is none) == (correction.goodwill and is_unknown)
 
@@ -45,4 +48,45 @@ test "the most that's allowed does no harm, and one point more would" {
 
   // Paying and taking back, for each kind of item, and goodwill.
   expect allowed.size == 5 and allowed.all((_, count) => count >= 50)
+}
+
+// Whether the model finds that the member's total `owed` is below 0 once this is paid as well.
+fn is_beyond_agents(member: Member, paid: Payments, record: Correction) -> Bool {
+  var after = copy paid
+  after.corrections[code("new")] = EnteredCorrection {
+    record,
+    entered_at: member.end,
+    entered_by: "al",
+    number: 99,
+  }
+
+  tallies = tallies_at(member.program, member.history, after, member.end)
+  tallies.values().sum(tally => tally.owed) < 0
+}
+
+test "the most that an agent may pay does no harm, and one point more would" {
+  var limits = Map<Text, Int>()
+  for seed in 0..fixed_seeds {
+    var rng = random.new(~u64(seed))
+    member = any_member(u64(seed))
+    paid = any_payments(edit rng, member)
+    books = Books.of(member.program, member.history, paid)
+
+    for _ in 0..8 {
+      sent = any_correction(edit rng)
+      most = books.most_by_agent(sent.item())
+      too_much = Correction { ..sent, points: most + 1, goodwill: false }
+      is_over_item = does_harm(member, paid, too_much, most + 1)
+      expect is_over_item or is_beyond_agents(member, paid, too_much)
+      limits.increment("{is_over_item} {most > 0}")
+      if most == 0 { continue }
+
+      allowed = Correction { ..too_much, points: most }
+      expect not does_harm(member, paid, allowed, most)
+        and not is_beyond_agents(member, paid, allowed)
+    }
+  }
+
+  // The item's own limit and an agent's, each of 0 and of more.
+  expect limits.size == 4 and limits.all((_, count) => count >= 20)
 }

@@ -4,7 +4,7 @@ import json { Json }
 import time { Date }
 import server/http { Request, Response, SignedIn, Staff }
 import server/verbs { Verbs }
-import ./books { most_allowed }
+import ./books { Books }
 import ./payments { Correction, EnteredCorrection, ShownCorrection }
 import ./record_routes { id_in_use }
 import ./recount_routes
@@ -32,7 +32,8 @@ fn put_correction(
   correction: Correction,
 ) -> Response {
   database.write(request, agent, (state, tx) => {
-    if correction.needs_manager() and tx.role < Role.manager.rank {
+    is_manager = tx.role >= Role.manager.rank
+    if correction.is_for_managers() and not is_manager {
       fail error.forbidden("only a manager may take points back or give goodwill")
     }
 
@@ -42,7 +43,7 @@ fn put_correction(
     }
 
     // This is in the change that saves it, so that two agents can't both pay what's owed.
-    refuse_excess(state, member, correction)
+    refuse_excess(state, member, correction, is_manager)
 
     row = EnteredCorrection {
       record: correction,
@@ -58,18 +59,30 @@ fn put_correction(
 
 // This counts every saved record, and not just those up to now. Otherwise a clock that was set back
 // would hide the last correction, and it could be paid again.
-fn refuse_excess(state: State, member: Code, correction: Correction) {
+fn refuse_excess(state: State, member: Code, correction: Correction, is_manager: Bool) {
+  proved require is_manager or correction.points > 0
   claim if succeeds { state.may_correct(member, correction) }
+  claim if succeeds { is_manager or state.agent_may_pay(member, correction) }
 
-  (history, paid) = (state.history_of(member), state.payments_to(member))
-  most = most_allowed(state.program(), history, paid, correction)
-    else fail error.not_found("there's no such challenge")
+  program = state.program()
+  books = Books.of(program, state.history_of(member), state.payments_to(member))
+  most =
+    books.most_allowed(program, correction) else fail error.not_found("there's no such challenge")
 
   if correction.points.abs() > most {
     action: Literal = if correction.points > 0 { "paid" } else { "taken back" }
     fail error.conflict(
       "the most that can be {action} for this item is {most}",
       code: "more_than_owed",
+    )
+  }
+
+  if is_manager { return }
+  most_by_agent = books.most_by_agent(correction.item())
+  if correction.points > most_by_agent {
+    fail error.conflict(
+      "that's more than the member is owed in all, so it needs a manager, and the most that an agent may pay for this item is {most_by_agent}",
+      code: "needs_manager",
     )
   }
 }

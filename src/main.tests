@@ -39,7 +39,7 @@ fn set_up_staff(name: Str) -> Customer {
   _ = agent.put("/members/{name}-other/receipts/{name}-11", couponed)
   _ = agent.put("/members/{name}/returns/{name}-2", returned("{name}-1", "01-06", line: 1))
   _ = agent.put("/members/{name}/credits/{name}-3", credit("receipt {name}-1", "01-05", 5))
-  _ = agent.put("/members/{name}/credits/{name}-4", credit("challenge {name}", "01-05", 498))
+  _ = agent.put("/members/{name}/credits/{name}-4", credit("challenge {name}", "01-05", 490))
   _ = agent.put("/members/{name}/corrections/{name}-5", correction("challenge {name}", 1))
   _ = manager.put("/members/{name}/corrections/{name}-6", correction("receipt {name}-1", -1))
   _ = manager.put("/members/{name}/corrections/{name}-7", goodwill("challenge {name}-1", 2))

@@ -1,10 +1,12 @@
 // What a member is owed or was overpaid, item by item.
+part proofs/reconciliation
+
 import format { Flat }
 import json { Json }
 import ./awards { Award }
 import ./books { Books, Tally }
 import ./due { is_due }
-import ./owed { earns, is_settled, names, owed_for }
+import ./owed { Earnings, earns, is_owed_in_all, is_settled, names, owed_for }
 import ./payments { Item, Payments, ShownCorrection, corrected_by, goodwill_in }
 import ./program { Program }
 import ./records { History }
@@ -57,6 +59,14 @@ pub fn Reconciliation.of(
   claim result.totals.value.owed == result.items.sum(shown => shown.tally.value.owed)
   claim are_open_items(result.items, program, all_records.until(as_of), all_payments.until(as_of))
 
+  // This is the same total that limits an agent's correction.
+  claim is_owed_in_all(
+    program,
+    all_records.until(as_of),
+    all_payments.until(as_of),
+    result.totals.value.owed,
+  )
+
   (history, paid) = (all_records.until(as_of), all_payments.until(as_of))
   books = Books.of(program, history, paid)
   with_returns = Set.of(history.returns.map((_, returned) => returned.receipt))
@@ -90,6 +100,8 @@ pub fn Reconciliation.of(
     earning = explain_earning(item, books.awards_for(item), program, all_records, with_returns)
     items.push(open_item(item, tally, books.credit_ids(item), earning))
   }
+
+  proof open_items_add_up(items, program, history, paid)
 
   sent = paid.corrections.map((_, row) => row.record)
   totals = Tally {

@@ -63,3 +63,31 @@ proof fn corrections_by_item(paid: Payments, all: [Correction], group: [Correcti
     })
   }
 }
+
+spec fn Books.points_for(self, item: Item) -> Int {
+  (@awards.get(item) else []).sum(award => award.points)
+}
+
+proof fn items_add_up(
+  program: Program,
+  history: History,
+  paid: Payments,
+  books: Books,
+  items: [Item],
+  owed: [Int],
+) {
+  require books.are_of(program, history, paid) and items.all_distinct(item => item)
+  require every item: Item { items.has(item) or books.has_nothing_for(item) }
+  require owed == items.map(item => owed_for(paid, item, books.points_for(item)))
+  claim is_owed_in_all(program, history, paid, owed.sum())
+
+  spec earnings = Earnings { all: items.map(item => (item, books.points_for(item))) }
+  prove every item: Item {
+    if books.has_nothing_for(item) {
+      earns(program, history, item, 0) and owed_for(paid, item, 0) == 0
+    }
+  }
+
+  prove earnings.are_complete(program, history, paid)
+  prove owed.sum() == earnings.all.sum(earning => owed_for(paid, earning.0, earning.1))
+}
