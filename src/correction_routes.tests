@@ -205,6 +205,37 @@ test "when ten agents pay different items at once, they pay no more than is owed
   })
 }
 
+test "only a manager can pay what a negative credit makes an unsaved receipt look owed" {
+  with_server(() => {
+    ((manager, agent), path) = (open_for_two_visits(), "/members/di/corrections/c1")
+    slip = credit("receipt d1", "2026-02-03", -1_000_000_000)
+    expect agent.put("/members/di/credits/k1", slip).status() == 201
+
+    for points in [1_000_000_000, 1] {
+      expect_needs_manager(agent.put(path, correction("receipt d1", points)), "negative", 0)
+    }
+
+    expect_books(agent, "di", "corrected 0", ["d1 1000000000"])
+    expect manager.put(path, correction("receipt d1", 1_000_000_000)).status() == 201
+    expect agent.put(path, correction("receipt d1", 1_000_000_000)).status() == 200
+  })
+}
+
+test "an agent can pay for a receipt once its credits are no longer negative" {
+  with_server(() => {
+    (agent, path) = (open_for_two_visits().1, "/members/ed/corrections/c1")
+    shop(agent, "ed", "e1", "02-03", spend: 40, credited: -40)
+    expect_books(agent, "ed", "owed 80", ["e1 80"])
+    expect_most(agent.put(path, correction("receipt e1", 81)), 80)
+    expect_needs_manager(agent.put(path, correction("receipt e1", 40)), "negative", 0)
+
+    expect agent.put("/members/ed/credits/k2", credit("receipt e1", "2026-02-03", 40)).status()
+      == 201
+    expect agent.put(path, correction("receipt e1", 40)).status() == 201
+    expect_books(agent, "ed", "owed 0", [])
+  })
+}
+
 test "goodwill counts toward a bonus that's won later, and is never owed back" {
   with_server(() => {
     ((manager, agent), path) = (open_for_two_visits(), "/members/cy/corrections/c1")
