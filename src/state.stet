@@ -4,7 +4,7 @@ import time { Date }
 import server/saved_state { Tx }
 import server/store
 import ./challenges { Challenge, most_at_once }
-import ./owed { earns, is_fair, is_owed_in_all }
+import ./owed { corrected_for, earns, is_fair, is_owed_in_all }
 import ./payments { Correction, Credit, EnteredCorrection, Payments, ShownCorrection }
 import ./program { Program, ZoneName, zone_named }
 import ./records { Activation, History, Receipt, Return }
@@ -207,12 +207,17 @@ pub spec fn State.may_correct(self, member: Code, sent: Correction) -> Bool {
   }
 }
 
-// Whether this leaves the member's total `owed` at 0 or more.
+// Whether this leaves the member's total `owed` at 0 or more, and its item's `corrected` within
+// what that earns, whatever was credited.
 pub spec fn State.agent_may_pay(self, member: Code, sent: Correction) -> Bool {
-  any total: Int {
-    is_owed_in_all(@program(), @history_of(member), @payments_to(member), total)
-      and total - sent.points >= 0
-  }
+  (program, history, paid) = (@program(), @history_of(member), @payments_to(member))
+  corrected = corrected_for(paid, sent.item(), goodwill: false) + sent.points
+  (any total: Int {
+    is_owed_in_all(program, history, paid, total) and total - sent.points >= 0
+  })
+    and any earned: Int {
+      earns(program, history, sent.item(), earned) and corrected <= earned
+    }
 }
 
 pub State is saved_state.Stored {
