@@ -48,8 +48,8 @@ These stay as they were built. README.md gives the limits.
     or a change to the program.
 15. A bigger coupon never gives me more points, and no receipt earns or spends less than 0.
 16. A receipt without a coupon counts as it did before there were coupons, whenever it was saved.
-17. No agent's correction leaves my total `owed` below 0, whatever credits were entered, and even when
-    agents act at once.
+17. No agent's correction leaves my total `owed` below 0, or brings an item's `corrected` above what
+    it earns, whatever credits were entered, and even when agents act at once.
 
 ## Other rules
 - One server has one program, in one currency with two decimal places.
@@ -104,6 +104,7 @@ These stay as they were built. README.md gives the limits.
 - A correction is refused first for its form (400), then for the sender's role (403), even if it's
   already saved, then for its id (409), an unknown challenge for goodwill (404), its item's limit
   (409) and an agent's limit (409). One that isn't goodwill never gets 404.
+- If a correction needs a manager for both reasons, its message gives the negative credits.
 - A correction is weighed against every saved record, even if the server's clock has been set back.
   A reconciliation without `as_of` is then as of the member's last correction, so that it shows it.
 - Corrections from the same millisecond are listed in the order that they were entered. An item's

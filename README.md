@@ -129,8 +129,9 @@ twice, or not at all.
   challenge's credits, corrections and goodwill above its bonus. Past any of these bounds the answer
   is 409 `more_than_owed`, and the message gives the most that's allowed.
 - **An agent's correction** that's within those bounds still gets 409 `needs_manager` if it's for
-  more than the member's total `owed`. The message says why, and gives the most that an agent may pay
-  for the item now. A manager or an admin may pay up to what the item is owed.
+  more than the member's total `owed`, or if its item's `credited` is below 0. The message says why,
+  and gives the most that an agent may pay for the item now. A manager or an admin may pay up to what
+  the item is owed.
 
 The service only knows of the credits that were entered. So enter a member's credits before
 correcting them, or what a till has already paid will look owed.

@@ -5,7 +5,8 @@ import ./awards { Award, item_of, points_on, share_of }
 import ./count { Count }
 import ./due { is_due }
 import ./owed {
-  Earnings, corrected_for, credited_for, earns, is_fair, is_owed_in_all, names, owed_for,
+  Earnings, corrected_for, credited_for, earns, is_fair, is_owed_in_all, is_safe_to_pay, names,
+  owed_for,
 }
 import ./payments { Correction, Credit, Item, Payments, corrected_by, goodwill_in }
 import ./program { Program }
@@ -162,8 +163,16 @@ pub fn Books.most_allowed(self, program: Program, correction: Correction) -> Int
   max(room, 0)
 }
 
-// The most that an agent could pay for this item without a manager. A till may have posted its
-// points with another item's, so that's no more than the member is owed in all.
+// The most that an agent could pay for this item without a manager. Credits that come to less than
+// 0 may be a slip. And a till may have posted this item's points with another's, so it's no more
+// than the member is owed in all.
 pub fn Books.most_by_agent(self, item: Item) -> Int {
-  max(min(@tally(item).owed, @owed_in_all()), 0)
+  claim every program: Program, history: History, paid: Payments {
+    if result > 0 and @are_of(program, history, paid) {
+      is_safe_to_pay(program, history, paid, item, result)
+    }
+  }
+
+  tally = @tally(item)
+  if tally.credited < 0 { 0 } else { max(min(tally.owed, @owed_in_all()), 0) }
 }

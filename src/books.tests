@@ -50,7 +50,8 @@ test "the most that's allowed does no harm, and one point more would" {
   expect allowed.size == 5 and allowed.all((_, count) => count >= 50)
 }
 
-// Whether the model finds that the member's total `owed` is below 0 once this is paid as well.
+// Whether the model finds, once this is paid as well, that the member's total `owed` is below 0, or
+// that its item has negative credits or is corrected by more than it earns.
 fn is_beyond_agents(member: Member, paid: Payments, record: Correction) -> Bool {
   var after = copy paid
   after.corrections[code("new")] = EnteredCorrection {
@@ -61,7 +62,8 @@ fn is_beyond_agents(member: Member, paid: Payments, record: Correction) -> Bool 
   }
 
   tallies = tallies_at(member.program, member.history, after, member.end)
-  tallies.values().sum(tally => tally.owed) < 0
+  its = tallies[item_name(record.receipt, record.challenge)]
+  tallies.values().sum(tally => tally.owed) < 0 or its.credited < 0 or its.corrected > its.earned
 }
 
 test "the most that an agent may pay does no harm, and one point more would" {

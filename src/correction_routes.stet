@@ -80,8 +80,14 @@ fn refuse_excess(state: State, member: Code, correction: Correction, is_manager:
   if is_manager { return }
   most_by_agent = books.most_by_agent(correction.item())
   if correction.points > most_by_agent {
+    why: Literal = if books.tally(correction.item()).credited < 0 {
+      "the item's credits come to a negative amount"
+    } else {
+      "that's more than the member is owed in all"
+    }
+
     fail error.conflict(
-      "that's more than the member is owed in all, so it needs a manager, and the most that an agent may pay for this item is {most_by_agent}",
+      "{why}, so it needs a manager, and the most that an agent may pay for this item is {most_by_agent}",
       code: "needs_manager",
     )
   }

@@ -107,3 +107,21 @@ pub spec fn is_fair(
   if not sent.goodwill { return in_all <= earned }
   item is :challenge(id) and program.challenges.get(id) is some(offer) and in_all <= offer.bonus
 }
+
+// Whether paying this many points more for the item leaves the member's total `owed` at 0 or more,
+// and the item's `corrected` within what it earns, whatever was credited.
+pub spec fn is_safe_to_pay(
+  program: Program,
+  history: History,
+  paid: Payments,
+  item: Item,
+  points: Int,
+) -> Bool {
+  corrected = corrected_for(paid, item, goodwill: false) + points
+  (any total: Int {
+    is_owed_in_all(program, history, paid, total) and total - points >= 0
+  })
+    and any earned: Int {
+      earns(program, history, item, earned) and corrected <= earned
+    }
+}

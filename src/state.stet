@@ -4,7 +4,7 @@ import time { Date }
 import server/saved_state { Tx }
 import server/store
 import ./challenges { Challenge, most_at_once }
-import ./owed { corrected_for, earns, is_fair, is_owed_in_all }
+import ./owed { earns, is_fair, is_safe_to_pay }
 import ./payments { Correction, Credit, EnteredCorrection, Payments, ShownCorrection }
 import ./program { Program, ZoneName, zone_named }
 import ./records { Activation, History, Receipt, Return }
@@ -207,17 +207,8 @@ pub spec fn State.may_correct(self, member: Code, sent: Correction) -> Bool {
   }
 }
 
-// Whether this leaves the member's total `owed` at 0 or more, and its item's `corrected` within
-// what that earns, whatever was credited.
 pub spec fn State.agent_may_pay(self, member: Code, sent: Correction) -> Bool {
-  (program, history, paid) = (@program(), @history_of(member), @payments_to(member))
-  corrected = corrected_for(paid, sent.item(), goodwill: false) + sent.points
-  (any total: Int {
-    is_owed_in_all(program, history, paid, total) and total - sent.points >= 0
-  })
-    and any earned: Int {
-      earns(program, history, sent.item(), earned) and corrected <= earned
-    }
+  is_safe_to_pay(@program(), @history_of(member), @payments_to(member), sent.item(), sent.points)
 }
 
 pub State is saved_state.Stored {
