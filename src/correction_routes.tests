@@ -266,6 +266,48 @@ test "goodwill counts toward a bonus that's won later, and is never owed back" {
   })
 }
 
+test "goodwill and the till's late bonus show as an overpayment, which a manager takes back" {
+  with_server(() => {
+    ((manager, agent), path) = (open_for_two_visits(), "/members/flo/corrections/c1")
+    shop(agent, "flo", "f1", "03-03")
+    expect give(manager, "flo", "g1", 500).status() == 201
+    expect_books(agent, "flo", "owed 0", [])
+    expect_most(manager.put(path, correction("challenge spring", -1)), 0)
+
+    shop(agent, "flo", "f2", "03-05")
+    expect_books(agent, "flo", "owed 0", [])
+
+    late = credit("challenge spring", "2026-03-06", 500)
+    expect agent.put("/members/flo/credits/late", late).status() == 201
+    expect_books(agent, "flo", "owed -500", ["spring -500"])
+
+    shown = agent.get("/members/flo/reconciliation")
+    for name in ["earned", "credited", "goodwill"] { expect shown.int_at("items.0.{name}") == 500 }
+    expect shown.text_at("items.0.why").ends_with(
+      "Goodwill of 500 points counts toward the bonus. So the member is overpaid by 500 points."
+    )
+
+    expect_most(manager.put(path, correction("challenge spring", -501)), 500)
+    expect manager.put(path, correction("challenge spring", -500)).status() == 201
+    expect_books(agent, "flo", "owed 0", [])
+  })
+}
+
+test "goodwill only counts toward an overpayment while the challenge is won" {
+  with_server(() => {
+    (manager, agent) = open_for_two_visits()
+    shop(agent, "gus", "g1", "03-03")
+    expect give(manager, "gus", "c1", 200).status() == 201
+    shop(agent, "gus", "g2", "03-05")
+    late = credit("challenge spring", "2026-03-06", 400)
+    expect agent.put("/members/gus/credits/late", late).status() == 201
+    expect_books(agent, "gus", "owed -100", ["spring -100"])
+
+    return_all(agent, "gus", "g2", "03-07")
+    expect_books(agent, "gus", "owed -420", ["g2 -20", "spring -400"])
+  })
+}
+
 test "goodwill only fills what the tills left of a bonus, and its id isn't a plain correction's" {
   with_server(() => {
     manager = open_for_two_visits().0
