@@ -213,7 +213,11 @@ pub fn tallies_at(
   for item in tallies.keys() {
     edit tally = tallies[item]
     tally.owed = tally.earned - tally.credited - tally.corrected
-    if tally.owed > 0 { tally.owed -= min(tally.goodwill, tally.owed) }
+    if tally.earned > 0 {
+      tally.owed -= tally.goodwill
+    } else if tally.owed > 0 {
+      tally.owed -= min(tally.goodwill, tally.owed)
+    }
   }
 
   tallies

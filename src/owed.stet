@@ -50,6 +50,11 @@ pub spec fn corrected_for(paid: Payments, item: Item, goodwill: Bool) -> Int {
   })
 }
 
+// All that has been paid for the item, by any means.
+pub spec fn paid_for(paid: Payments, item: Item) -> Int {
+  credited_for(paid, item) + corrected_for(paid, item, goodwill: false) + corrected_for(paid, item, goodwill: true)
+}
+
 pub spec fn owed_for(paid: Payments, item: Item, earned: Int) -> Int {
   unpaid = earned - credited_for(paid, item) - corrected_for(paid, item, goodwill: false)
   if unpaid <= 0 {

@@ -6,7 +6,7 @@ import json { Json }
 import ./awards { Award }
 import ./books { Books, Tally }
 import ./due { is_due }
-import ./owed { Earnings, earns, is_owed_in_all, is_settled, names, owed_for }
+import ./owed { Earnings, earns, is_owed_in_all, is_settled, names, owed_for, paid_for }
 import ./payments { Item, Payments, ShownCorrection, corrected_by, goodwill_in }
 import ./program { Program }
 import ./records { History }
@@ -49,6 +49,27 @@ spec fn are_open_items(
     }
 }
 
+// Whether each item that earns points, and was paid more than those, is shown with all of the
+// excess.
+spec fn show_each_excess(
+  items: [OpenItem],
+  program: Program,
+  history: History,
+  paid: Payments,
+) -> Bool {
+  every item: Item {
+    any earned: Int {
+      earns(program, history, item, earned)
+        and if 0 < earned < paid_for(paid, item) {
+          items.any(
+            shown => names(shown.receipt, shown.challenge, item)
+              and shown.tally.value.owed == earned - paid_for(paid, item)
+          )
+        }
+    }
+  }
+}
+
 pub fn Reconciliation.of(
   program: Program,
   all_records: History,
@@ -58,6 +79,7 @@ pub fn Reconciliation.of(
   claim is_due(program, all_records.until(as_of), result.totals.value.earned)
   claim result.totals.value.owed == result.items.sum(shown => shown.tally.value.owed)
   claim are_open_items(result.items, program, all_records.until(as_of), all_payments.until(as_of))
+  claim show_each_excess(result.items, program, all_records.until(as_of), all_payments.until(as_of))
 
   // This is the same total that limits an agent's correction.
   claim is_owed_in_all(
@@ -102,6 +124,7 @@ pub fn Reconciliation.of(
   }
 
   proof open_items_add_up(items, program, history, paid)
+  proof open_items_hide_no_excess(items, program, history, paid)
 
   sent = paid.corrections.map((_, row) => row.record)
   totals = Tally {

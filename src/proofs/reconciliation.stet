@@ -20,3 +20,13 @@ proof fn open_items_add_up(items: [OpenItem], program: Program, history: History
   prove items.sum(shown => shown.tally.value.owed)
     == earnings.all.sum(earning => owed_for(paid, earning.0, earning.1))
 }
+
+proof fn open_items_hide_no_excess(
+  items: [OpenItem],
+  program: Program,
+  history: History,
+  paid: Payments,
+) {
+  require are_open_items(items, program, history, paid)
+  claim show_each_excess(items, program, history, paid)
+}
