@@ -50,6 +50,8 @@ These stay as they were built. README.md gives the limits.
 16. A receipt without a coupon counts as it did before there were coupons, whenever it was saved.
 17. No agent's correction leaves my total `owed` below 0, or brings an item's `corrected` above what
     it earns, whatever credits were entered, and even when agents act at once.
+18. If I've been paid more for a won challenge than its bonus, by any means, my reconciliation shows
+    it. Taking that back never leaves me with less than the bonus.
 
 ## Other rules
 - One server has one program, in one currency with two decimal places.

@@ -121,8 +121,10 @@ twice, or not at all.
 
 - **Items.** A receipt earns its base and tier points after returns. A challenge earns its bonus if
   it's won, by whichever receipt. One that isn't saved earns 0.
-- **`owed`** is an item's `earned` less `credited` less `corrected`, which leaves out goodwill. If
-  that's positive, its `goodwill` reduces it, but not below 0. A negative `owed` is an overpayment.
+- **`owed`** is an item's `earned` less `credited` less `corrected`, which leaves out goodwill. A
+  negative `owed` is an overpayment. While a challenge earns its bonus, all of its `goodwill` comes
+  off too, even below 0. While it earns nothing, goodwill only reduces a positive `owed`, and not
+  below 0, so goodwill for a near miss is never owed back.
 - **A credit** is never refused for overpaying. Its receipt needn't be saved, but its challenge must.
 - **A correction** may pay up to what the item is owed, or take back up to what it's overpaid.
   Goodwill is positive and for a saved challenge. It needn't be owed, but mustn't bring the

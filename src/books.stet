@@ -114,9 +114,16 @@ pub fn Books.tally(self, item: Item) -> Tally {
   corrections = @corrections.get(item) else []
   (corrected, goodwill) = (corrected_by(corrections), goodwill_in(corrections))
 
-  // Goodwill is never owed back, but it does count toward a bonus that's won later.
+  // Goodwill counts in full toward a bonus that's won, but is never owed back for a near miss.
   unpaid = earned - credited - corrected
-  owed = if unpaid > 0 { max(unpaid - goodwill, 0) } else { unpaid }
+  owed = if earned > 0 {
+    unpaid - goodwill
+  } else if unpaid > 0 {
+    max(unpaid - goodwill, 0)
+  } else {
+    unpaid
+  }
+
   Tally { earned, credited, corrected, goodwill, owed }
 }
 

@@ -11,7 +11,10 @@ fn does_harm(member: Member, paid: Payments, correction: Correction, points: Int
     else Tally { earned: 0, credited: 0, corrected: 0, goodwill: 0, owed: 0 }
 
   on_card = tally.credited + tally.corrected
-  if correction.points < 0 { return on_card - points < tally.earned }
+  if correction.points < 0 {
+    toward_bonus = if tally.earned > 0 { tally.goodwill } else { 0 }
+    return on_card + toward_bonus - points < tally.earned
+  }
 
   limit = if correction.goodwill and correction.challenge is some(id) {
     Int(member.program.challenges[id].bonus)

@@ -236,7 +236,7 @@ test "an agent can pay for a receipt once its credits are no longer negative" {
   })
 }
 
-test "goodwill counts toward a bonus that's won later, and is never owed back" {
+test "goodwill counts toward a bonus that's won later, and isn't owed back if it's lost" {
   with_server(() => {
     ((manager, agent), path) = (open_for_two_visits(), "/members/cy/corrections/c1")
     shop(agent, "cy", "y1", "03-03")

@@ -52,10 +52,14 @@ pub spec fn corrected_for(paid: Payments, item: Item, goodwill: Bool) -> Int {
 
 // All that has been paid for the item, by any means.
 pub spec fn paid_for(paid: Payments, item: Item) -> Int {
-  credited_for(paid, item) + corrected_for(paid, item, goodwill: false) + corrected_for(paid, item, goodwill: true)
+  credited_for(paid, item)
+    + corrected_for(paid, item, goodwill: false)
+    + corrected_for(paid, item, goodwill: true)
 }
 
 pub spec fn owed_for(paid: Payments, item: Item, earned: Int) -> Int {
+  if earned > 0 { return earned - paid_for(paid, item) }
+
   unpaid = earned - credited_for(paid, item) - corrected_for(paid, item, goodwill: false)
   if unpaid <= 0 {
     unpaid
@@ -96,7 +100,7 @@ pub spec fn is_owed_in_all(program: Program, history: History, paid: Payments, t
 }
 
 // Whether a member who has this correction as well is paid no more than the item earns, or for
-// goodwill its bonus, and loses nothing that they earned.
+// goodwill its bonus, and loses nothing that they earned, nor goodwill for a near miss.
 pub spec fn is_fair(
   program: Program,
   paid: Payments,
@@ -108,7 +112,10 @@ pub spec fn is_fair(
     credited_for(paid, item) + corrected_for(paid, item, goodwill: false) + sent.points
   in_all = without_goodwill + corrected_for(paid, item, goodwill: true)
 
-  if sent.points < 0 { return without_goodwill >= earned }
+  if sent.points < 0 {
+    return in_all >= earned and (earned > 0 or without_goodwill >= earned)
+  }
+
   if not sent.goodwill { return in_all <= earned }
   item is :challenge(id) and program.challenges.get(id) is some(offer) and in_all <= offer.bonus
 }

@@ -59,6 +59,8 @@ fn expect_explained(
     == (tally.corrected != 0)
   expect item.why.contains("Goodwill of {tally.goodwill.with_commas()} point")
     == (tally.goodwill != 0)
+  if tally.earned > 0 { expect not item.why.contains("isn't owed back") }
+
   outcome = if tally.owed > 0 { "is owed" } else { "is overpaid by" }
   expect item.why.contains("{outcome} {tally.owed.abs().with_commas()} point")
 }

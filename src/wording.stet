@@ -193,7 +193,12 @@ pub fn tally(its: Tally) -> Text {
   }
 
   if its.goodwill > 0 {
-    use = if its.owed < 0 { "isn't owed back" } else { "counts toward the bonus" }
+    use = if its.owed < 0 and its.earned == 0 {
+      "isn't owed back"
+    } else {
+      "counts toward the bonus"
+    }
+
     paid += ". Goodwill of {points(its.goodwill)} {use}"
   }
 
