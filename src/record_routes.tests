@@ -1,8 +1,10 @@
+import json
 import tasks
-import server/scenarios { anonymous, kill, start }
+import time
+import server/scenarios { anonymous, kill, move_clock, start, wait }
 import ./scenes {
-  activation, challenge, credit, hire, open_for_spring, receipt, returned, terms, with_coupon,
-  with_data, with_server,
+  activation, challenge, credit, hire, open_for_spring, open_for_two_visits, receipt, returned,
+  terms, with_coupon, with_data, with_server,
 }
 
 with scenarios
@@ -251,5 +253,46 @@ test "a credit can be sent again after its challenge is deleted" {
     expect manager.delete("/program/challenges/spring").status() == 204
     expect manager.put("/members/di/credits/k1", bonus).status() == 200
     expect manager.put("/members/di/credits/k2", bonus).status() == 404
+  })
+}
+
+// Gives the JSON of a record this time, to the microsecond.
+fn stamped(sent: Str, at: Moment) -> Text {
+  sent.replace(json.parse(sent).at("at").text(), time.format(at))
+}
+
+test "a record from the present moment is saved and counts at once, and a later one is refused" {
+  with_server(() => {
+    agent = open_for_two_visits().1
+    for number in 0..20 {
+      (member, id) = ("/members/m{number}", "r{number}")
+      for (path, sent, total, points) in [
+        ("activations/spring", activation("01-05"), "statement balance", 0),
+        ("receipts/{id}", receipt("01-05", ["bakery 20"]), "statement balance", 20),
+        ("returns/t", returned(id, "01-05", line: 1), "statement balance", 0),
+        ("credits/k", credit("receipt {id}", "01-05", 20), "reconciliation owed", -20),
+      ] {
+        for ahead in [1m, 100ms] {
+          refused = agent.put("{member}/{path}", stamped(sent, Clock.now() + ahead))
+          expect refused.status() == 400 and refused.text_at("error") == "in_the_future"
+        }
+
+        expect agent.put("{member}/{path}", stamped(sent, Clock.now())).status() == 201
+        words = total.words().list()
+        expect agent.get("{member}/{words[0]}").int_at(words[1]) == points
+      }
+    }
+  })
+}
+
+test "a moment that has passed isn't in the future once the clock has slipped back a little" {
+  with_server(() => {
+    (agent, bread) = (hire("al", "agent"), receipt("01-05", ["bakery 20"]))
+    passed = Clock.now()
+    wait(1s)
+    expect agent.put("/members/ann/receipts/r1", bread).status() == 201
+
+    move_clock(-30s)
+    expect agent.put("/members/ann/receipts/r2", stamped(bread, passed)).status() == 201
   })
 }
