@@ -52,6 +52,7 @@ These stay as they were built. README.md gives the limits.
     it earns, whatever credits were entered, and even when agents act at once.
 18. If I've been paid more for a won challenge than its bonus, by any means, my reconciliation shows
     it. Taking that back never leaves me with less than the bonus.
+19. A record from a moment that has passed is never refused as being in the future.
 
 ## Other rules
 - One server has one program, in one currency with two decimal places.
@@ -61,6 +62,9 @@ These stay as they were built. README.md gives the limits.
   statement. A reconciliation only gets 404 if they have no credits or corrections either, whatever
   its `as_of`.
 - A record can't be from the future or from before 2012, and a challenge can't begin before 2012.
+- The future is judged by the server's clock, to the microsecond. `entered_at` is in whole
+  milliseconds, so it can be just before a record's `at`. If the clock slips back by up to a minute,
+  times up to the last write are still accepted, and count once the clock reaches them again.
 - A receipt from before the first terms earns nothing and counts toward nothing.
 - Goods that cost nothing make no visit and add no department. Goods whose rate is 0 still do, and
   take their share of a coupon.

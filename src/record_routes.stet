@@ -49,8 +49,10 @@ fn entered_now<T>(take record: T, tx: Tx) -> Entered<T> {
   Entered { record, entered_at: tx.now, entered_by: tx.user_id }
 }
 
+// `tx.now` drops the microseconds, so it's usually behind the clock. It's ahead if the clock has
+// just slipped back, and then the moments in between have passed too.
 fn refuse_future(at: Moment, tx: Tx) {
-  if at > tx.now {
+  if at > max(Clock.now(), tx.now) {
     fail error.bad_request("`at` is in the future", code: "in_the_future")
   }
 }
