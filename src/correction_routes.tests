@@ -2,8 +2,8 @@ import json
 import tasks
 import server/scenarios { Reply, TestClient, kill, move_clock, start }
 import ./scenes {
-  correction, credit, goodwill, hire, items_in, logged_in, open_for_two_visits, receipt, returned,
-  shop, terms, with_server,
+  activation, correction, credit, goodwill, hire, items_in, logged_in, open_for_two_visits, receipt,
+  returned, shop, terms, with_server,
 }
 
 with scenarios
@@ -30,6 +30,10 @@ fn with_corrected_bonus() -> (TestClient, TestClient) {
   (manager, agent) = with_unpaid_bonus()
   expect correct(agent, "c1", 500).status() == 201
   (manager, agent)
+}
+
+fn activate(agent: TestClient, member: Str) {
+  expect agent.put("/members/{member}/activations/spring", activation("2026-03-02")).status() == 201
 }
 
 fn return_all(agent: TestClient, member: Str, id: Str, day: Str) {
@@ -324,6 +328,28 @@ test "goodwill only fills what the tills left of a bonus, and its id isn't a pla
     expect manager.delete("/program/challenges/spring").status() == 204
     expect give(manager, "di", "g1", 500).status() == 200
     expect_books(manager, "di", "goodwill 500, owed 0", [])
+  })
+}
+
+test "new goodwill is only for a member who has records, and what's saved outlasts them" {
+  with_server(() => {
+    (manager, agent) = open_for_two_visits()
+    for points in [500, 501] { expect give(manager, "hal", "h1", points).status() == 404 }
+    expect agent.get("/members/hal/reconciliation").status() == 404
+    expect listed_on(manager, "2027-03-01").is_empty()
+    expect give(agent, "hal", "h1", 500).status() == 403
+
+    expect agent.put("/members/hal/credits/k", credit("receipt x1", "2026-03-03", 20)).status()
+      == 201
+    expect give(manager, "hal", "h1", 500).status() == 404
+    activate(agent, "hal")
+    expect give(manager, "hal", "h1", 500).status() == 201
+
+    expect manager.delete("/members/hal/activations/spring").status() == 204
+    expect give(manager, "hal", "h1", 500).status() == 200
+    expect give(manager, "hal", "h1", 499).text_at("error") == "id_in_use"
+    expect give(manager, "hal", "h2", 1).status() == 404
+    expect_books(agent, "hal", "goodwill 500", ["x1 -20"])
   })
 }
 
