@@ -211,6 +211,15 @@ pub spec fn State.agent_may_pay(self, member: Code, sent: Correction) -> Bool {
   is_safe_to_pay(@program(), @history_of(member), @payments_to(member), sent.item(), sent.points)
 }
 
+// Credits and corrections don't count, since a mistyped member can have those.
+pub spec fn State.has_records(self, member: Code) -> Bool {
+  any id: Code {
+    @receipts.row((member, id)) is not none
+      or @returns.row((member, id)) is not none
+      or @activations.row((member, id)) is not none
+  }
+}
+
 pub State is saved_state.Stored {
   keeps_members = true  // The library's "members" are our staff, and not the shoppers.
 
@@ -258,7 +267,7 @@ pub State is saved_state.Stored {
       tx.keeps_rule("only a manager takes points back or gives goodwill", agents_only_pay)
     proved require kept_agents_only_pay
 
-    // These are only proved, since testing them would recount the member a second time.
+    // These are only proved, since testing them would look up and recount the member a second time.
     if not tx.skips_proof {
       proved require every key: RecordKey {
         if before.corrections.row(key) is none and corrections.row(key) is some(row) {
@@ -269,6 +278,12 @@ pub State is saved_state.Stored {
       proved require every key: RecordKey {
         if before.corrections.row(key) is none and corrections.row(key) is some(row) {
           is_manager or before.agent_may_pay(key.0, row.record)
+        }
+      }
+
+      proved require every key: RecordKey {
+        if before.corrections.row(key) is none and corrections.row(key) is some(row) {
+          not row.record.goodwill or before.has_records(key.0)
         }
       }
     }
