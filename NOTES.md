@@ -108,8 +108,9 @@ These stay as they were built. README.md gives the limits.
 - Credits and corrections outlast their item's withdrawal or deletion, and apply again if its id is
   used again.
 - A correction is refused first for its form (400), then for the sender's role (403), even if it's
-  already saved, then for its id (409), an unknown challenge for goodwill (404), its item's limit
-  (409) and an agent's limit (409). One that isn't goodwill never gets 404.
+  already saved, then for its id (409), a member with no records or an unknown challenge for
+  goodwill (404), its item's limit (409) and an agent's limit (409). One that isn't goodwill never gets
+  404.
 - If a correction needs a manager for both reasons, its message gives the negative credits.
 - A correction is weighed against every saved record, even if the server's clock has been set back.
   A reconciliation without `as_of` is then as of the member's last correction, so that it shows it.

@@ -127,9 +127,10 @@ twice, or not at all.
   below 0, so goodwill for a near miss is never owed back.
 - **A credit** is never refused for overpaying. Its receipt needn't be saved, but its challenge must.
 - **A correction** may pay up to what the item is owed, or take back up to what it's overpaid.
-  Goodwill is positive and for a saved challenge. It needn't be owed, but mustn't bring the
-  challenge's credits, corrections and goodwill above its bonus. Past any of these bounds the answer
-  is 409 `more_than_owed`, and the message gives the most that's allowed.
+  Goodwill is positive, and gets 404 unless its challenge is saved and its member has a receipt, a
+  return or an activation. It needn't be owed, but mustn't bring the challenge's credits, corrections
+  and goodwill above its bonus. Past any of these bounds the answer is 409 `more_than_owed`, and the
+  message gives the most that's allowed.
 - **An agent's correction** that's within those bounds still gets 409 `needs_manager` if it's for
   more than the member's total `owed`, or if its item's `credited` is below 0. The message says why,
   and gives the most that an agent may pay for the item now. A manager or an admin may pay up to what

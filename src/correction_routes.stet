@@ -7,6 +7,7 @@ import server/verbs { Verbs }
 import ./books { Books }
 import ./payments { Correction, EnteredCorrection, ShownCorrection }
 import ./record_routes { id_in_use }
+import ./records { History }
 import ./recount_routes
 import ./state { database, Role, State }
 import ./values { Code }
@@ -42,6 +43,9 @@ fn put_correction(
       return http.json_of(200, saved.shown(id))
     }
 
+    // Goodwill needn't be owed, so nothing else would stop it going to a mistyped member.
+    if correction.goodwill { refuse_unknown(state, member) }
+
     // This is in the change that saves it, so that two agents can't both pay what's owed.
     refuse_excess(state, member, correction, is_manager)
 
@@ -55,6 +59,12 @@ fn put_correction(
     state.corrections.insert((member, id), row)
     http.json_of(201, row.shown(id))
   })
+}
+
+fn refuse_unknown(state: State, member: Code) {
+  claim succeeds == state.has_records(member)
+
+  if state.history_of(member) == History {} { fail error.not_found("this member has no records") }
 }
 
 // This counts every saved record, and not just those up to now. Otherwise a clock that was set back

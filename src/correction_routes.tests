@@ -315,6 +315,7 @@ test "goodwill only counts toward an overpayment while the challenge is won" {
 test "goodwill only fills what the tills left of a bonus, and its id isn't a plain correction's" {
   with_server(() => {
     manager = open_for_two_visits().0
+    for member in ["cy", "di"] { activate(manager, member) }
     for (id, most) in [("k1", 200), ("k2", 0)] {
       posted = credit("challenge spring", "2026-03-30", 300)
       expect manager.put("/members/cy/credits/{id}", posted).status() == 201
@@ -426,6 +427,7 @@ test "when ten agents pay one bonus at once, it's paid once" {
 test "a day's list has each member's corrections, oldest first, by the program's zone" {
   with_server(() => {
     manager = open_for_two_visits().0
+    for member in ["zoe", "ann"] { activate(manager, member) }
     for (member, id) in [("zoe", "g2"), ("ann", "g3"), ("zoe", "g1")] {
       expect give(manager, member, id, 1).status() == 201
     }
