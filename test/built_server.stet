@@ -39,13 +39,20 @@ pub fn start() -> exec.Child {
   server
 }
 
-// Returns a client for the admin.
-pub fn log_in() -> web.Client {
+// Returns a client for the admin, or for an account that has the same password.
+pub fn log_in(name: Str = "admin") -> web.Client {
   url = settings.url("URL") else panic("URL isn't set")
   var api = web.Client { site: web.site(url) }
-  login = json.object().put("name", "admin").put("password", "a long password").finish()
+  login = json.object().put("name", name).put("password", "a long password").finish()
   api.auth = web.bearer_from_secret(api.post_json<Login>("/login", login).token, url)
   api
+}
+
+// Has the admin add an agent, and returns a client for them.
+pub fn hire_agent(admin: web.Client) -> web.Client {
+  account = json.object().put("name", "al").put("password", "a long password").put("role", "agent")
+  _ = admin.post("/staff", :bytes("application/json", account.finish()))
+  log_in("al")
 }
 
 // Sends JSON that's written with single quotes.

@@ -2,8 +2,8 @@
 import exec
 import web
 import ./built_server {
-  Comparison, Correction, Program, Reconciliation, Statement, day, log_in, put, start, timed_get,
-  timed_put,
+  Comparison, Correction, Program, Reconciliation, Statement, day, hire_agent, log_in, put, start,
+  timed_get, timed_put,
 }
 
 const receipts = 5_000
@@ -94,9 +94,9 @@ pub fn fill_and_recount(won_challenges: Int) {
     panic("wrong comparison")
   }
 
-  // Other writes wait while this recounts her.
+  // Other writes wait while this recounts her, and for an agent adds up all that she's owed.
   _ = timed_put<Correction>(
-    api,
+    hire_agent(api),
     "/members/ann/corrections/c",
     "\{'challenge':'c0','points':1,'reason':'Won'}",
   )

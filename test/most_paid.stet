@@ -4,7 +4,8 @@ import exec
 import time
 import web
 import ./built_server {
-  Correction, Corrections, Reconciliation, day, log_in, long_id, put, start, timed_get, timed_put,
+  Correction, Corrections, Reconciliation, day, hire_agent, log_in, long_id, put, start, timed_get,
+  timed_put,
 }
 
 const credits = 20_000
@@ -26,11 +27,24 @@ fn add_payments(api: web.Client) {
   }
 }
 
+// An agent's correction also adds up what every item is owed. It's for a receipt that earns 1
+// point.
+fn pay_last(api: web.Client) -> Correction {
+  put(api, "/program/terms/{day(0)}", "\{'rate':1,'excluded_departments':[],'excluded_skus':[]}")
+  lines = "[\{'sku':'s','department':'d','price':1}]"
+  put(
+    api,
+    "/members/ann/receipts/{long_id(credits)}",
+    "\{'at':'{day(0)}T12:00:00Z','lines':{lines}}",
+  )
+  timed_put<Correction>(hire_agent(api), "/members/ann/corrections/last", correction_for(credits))
+}
+
 fn main() {
   var server = start()
   api = log_in()
   add_payments(api)
-  last = timed_put<Correction>(api, "/members/ann/corrections/last", correction_for(corrections))
+  last = pay_last(api)
 
   // Everything is really on the disk.
   _ = exec.stop(server, :kill, 0s)
@@ -38,7 +52,7 @@ fn main() {
 
   shown = timed_get<Reconciliation>(api, "/members/ann/reconciliation")
   if [shown.credited, shown.corrected, shown.owed]
-      != [-2 * credits, corrections, 2 * credits - corrections] {
+      != [-2 * credits, corrections, 2 * credits + 1 - corrections] {
     panic("wrong reconciliation")
   }
 
