@@ -1,14 +1,11 @@
 # Notes
 
 ## Open questions about the spec
-- **Should excluded goods take a share of a coupon?** The ticket shares it among all of a receipt's
-  lines, but that breaks rule 2. Bread for 22.00 with a coupon of 5.00 misses a minimum of 20.00, and
-  adding tobacco for 88.00 would leave 21.00 of the bread and reach it. So here the eligible lines
-  share the whole coupon. If the tills share it with excluded goods too, they'll credit more for such
-  a receipt than it earns, and it will look overpaid.
-- **Does part of a coupon go back with returned goods?** The ticket doesn't say. By rule 3 it doesn't:
-  the goods that were kept share all of it. So returning half of a shop of 40.00 with a coupon of
-  10.00 leaves a spend of 10.00 and not 15.00, even if the till only refunded 15.00.
+- **Should a negative credit on one item let an agent pay another?** An agent's limit is the total
+  `owed`, as the ticket says, and that includes items whose `credited` is below 0. So if a till posted
+  a bonus of 500 with its receipt, a stray credit of -500 for any other receipt lets an agent pay the
+  bonus again. Both receipts stay open items. The alternative is to leave what negative credits add
+  out of an agent's limit.
 
 ### Settled by the owner
 These stay as they were built. README.md gives the limits.
@@ -28,6 +25,7 @@ These stay as they were built. README.md gives the limits.
 - A new credit for a deleted challenge gets 404, even if it's a till's reversal. A manager can take
   the points back with a correction.
 - A change of time zone moves corrections between days' lists.
+- Excluded goods take no share of a coupon, and none of a coupon goes back with returned goods.
 
 ## Rules that must always hold
 1. A receipt counts once, for one member, and the order in which records are entered changes nothing.

@@ -139,6 +139,11 @@ twice, or not at all.
 The service only knows of the credits that were entered. So enter a member's credits before
 correcting them, or what a till has already paid will look owed.
 
+**If a till shares a coupon in another way, such a receipt can look overpaid.** Here excluded goods
+take no share, and none of a coupon goes back with returned goods. Bread for 22.00 and tobacco for
+88.00, with a coupon of 5.00, earns 17 points, but a till that shares it among all lines credits 21.
+So check for a coupon before taking points back.
+
 ## Limits
 
 - Quotas, past which a write gets 409: 200 terms, 2,000 challenges, 50 challenges on any one day, and
@@ -202,10 +207,16 @@ statements.
   above give, from the records up to `as_of`.
 - No correction is saved that overpays its item, or that takes back points that were earned. Goodwill
   can go above what a challenge earns, but never brings what was paid above its bonus.
+- No agent's correction is for more than the member's total `owed`, or brings its item's `corrected`
+  above what that earns, whatever credits were entered.
+- If a won challenge's credits, corrections and goodwill come to more than its bonus, it's an open
+  item that's overpaid by all of the excess. Taking points back for it never leaves less than the
+  bonus. A bonus that a till posted with a receipt counts toward that receipt's item instead.
+- No new goodwill is saved for a member who has no receipts, returns or activations.
 - Each correction is judged by all that was saved before it. A later credit, return, withdrawal or
   change to the program can still leave its item overpaid.
-- The limit on a correction is no lower than those rules need. That one within the limit is then
-  accepted is only tested.
+- An item's own limit on a correction is no lower than those rules need. That one within the limit is
+  then accepted is only tested.
 
 **Proved** of the server:
 - Looking up a member finds all of their saved records, and nobody else's. Looking up the program
@@ -220,7 +231,8 @@ statements.
   correction is never edited or withdrawn.
 
 The proofs take the agents' word for what was bought, returned and credited. Any agent can enter a
-false receipt or a false negative credit, and then pay a correction for what seems to be owed.
+false receipt, or a false negative credit that cancels a till's or raises the total `owed`. They can
+then pay a correction for what seems to be owed, up to what its item earns.
 
 They also take the time zone library's word for which day a moment is in, and the store's for its
 rows and for making one change at a time. They don't cover reading or writing JSON, and don't say
@@ -243,12 +255,16 @@ clock change:
 - Which edits to terms and challenges need `backdate=true`.
 - A reconciliation's totals of `credited`, `corrected` and `goodwill`, its `corrections`, the order
   of its items and their `credits`.
+- That an agent may pay nothing for an item whose `credited` is below 0, and otherwise all that leaves
+  both the item's `owed` and the total at 0 or more.
 - The number that a refused correction is told, and which day a correction is listed on.
 - That each route hands the recount the right member, record and `as_of`.
 
 **Only tested** in other ways:
 - The wording. Most of the numbers in it are also checked against the model.
 - That valid records are accepted, and that guests and agents who have logged out learn nothing.
+- That a record from the present moment is accepted and counts at once, on the real clock too
+  (test/present_moment.stet), and that a later one is refused.
 - That receipts which were saved before there were coupons open, and have none.
 - That the routes ask for `backdate=true`, and that terms state their exclusions.
 - That credits and corrections change no statement, and stop no return, withdrawal or change to the

@@ -83,6 +83,9 @@ There a correction took 0.4 seconds at most, and the slowest statement 71.
    2.00." Only the statement's timeline says that no terms were in force. The alternative is to say so
    in the verdict too.
 
+**The owner's answer.** 2 and 5 have been mended. 1 and 3 are settled as built, and the rest stay as
+they are.
+
 ## 2027-01-07: third review, of what the second left out
 
 **Tried,** on the built server: README.md's example; the wording of one member's statement,
@@ -95,7 +98,7 @@ for 50,000 members, with kills under load. No balance was wrong, and no record w
 set the built server's clock, so a clock that's set back is still covered only by the project's
 tests.
 
-**One small bug.** A record from a moment that has just passed is refused as being in the future.
+**One small bug, now fixed.** A record from a moment that has just passed is refused as being in the future.
 - **Input.** On the server's machine, save a challenge `spring`. Over an open connection, send
   `PUT /members/ann/activations/spring` with the present time in microseconds, as Python's
   `datetime.now(timezone.utc).isoformat()` gives it: `{"at": "2027-01-07T17:48:33.342014+00:00"}`.
@@ -132,3 +135,5 @@ tests.
    256 MiB, receipts of ten lines got 507 after about 460,000, and then so did corrections, new terms
    and new challenges. Reads went on, and nothing was lost. The alternatives are to give that limit,
    or to keep receipts on disk.
+
+**The owner's answer.** 1 and 2 have been mended. The rest stay as they are.
