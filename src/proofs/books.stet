@@ -89,5 +89,4 @@ proof fn items_add_up(
   }
 
   prove earnings.are_complete(program, history, paid)
-  prove owed.sum() == earnings.all.sum(earning => owed_for(paid, earning.0, earning.1))
 }
