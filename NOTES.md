@@ -2,10 +2,10 @@
 
 ## Open questions about the spec
 - **Should a negative credit on one item let an agent pay another?** An agent's limit is the total
-  `owed`, as the ticket says, and that includes items whose `credited` is below 0. So if a till posted
-  a bonus of 500 with its receipt, a stray credit of -500 for any other receipt lets an agent pay the
-  bonus again. Both receipts stay open items. The alternative is to leave what negative credits add
-  out of an agent's limit.
+  `owed`, as the ticket says, and that includes items whose `credited` is below 0. So if a till
+  posted a bonus of 500 with its receipt, a stray credit of -500 for any other receipt lets an agent
+  pay the bonus again. Both receipts stay open items. The alternative is to leave what negative
+  credits add out of an agent's limit.
 
 ### Settled by the owner
 These stay as they were built. README.md gives the limits.
@@ -107,8 +107,8 @@ These stay as they were built. README.md gives the limits.
   used again.
 - A correction is refused first for its form (400), then for the sender's role (403), even if it's
   already saved, then for its id (409), a member with no records or an unknown challenge for
-  goodwill (404), its item's limit (409) and an agent's limit (409). One that isn't goodwill never gets
-  404.
+  goodwill (404), its item's limit (409) and an agent's limit (409). One that isn't goodwill never
+  gets 404.
 - If a correction needs a manager for both reasons, its message gives the negative credits.
 - A correction is weighed against every saved record, even if the server's clock has been set back.
   A reconciliation without `as_of` is then as of the member's last correction, so that it shows it.

@@ -128,13 +128,13 @@ twice, or not at all.
 - **A credit** is never refused for overpaying. Its receipt needn't be saved, but its challenge must.
 - **A correction** may pay up to what the item is owed, or take back up to what it's overpaid.
   Goodwill is positive, and gets 404 unless its challenge is saved and its member has a receipt, a
-  return or an activation. It needn't be owed, but mustn't bring the challenge's credits, corrections
-  and goodwill above its bonus. Past any of these bounds the answer is 409 `more_than_owed`, and the
-  message gives the most that's allowed.
+  return or an activation. It needn't be owed, but mustn't bring the challenge's credits,
+  corrections and goodwill above its bonus. Past any of these bounds the answer is 409
+  `more_than_owed`, and the message gives the most that's allowed.
 - **An agent's correction** that's within those bounds still gets 409 `needs_manager` if it's for
   more than the member's total `owed`, or if its item's `credited` is below 0. The message says why,
-  and gives the most that an agent may pay for the item now. A manager or an admin may pay up to what
-  the item is owed.
+  and gives the most that an agent may pay for the item now. A manager or an admin may pay up to
+  what the item is owed.
 
 The service only knows of the credits that were entered. So enter a member's credits before
 correcting them, or what a till has already paid will look owed.
@@ -215,8 +215,8 @@ statements.
 - No new goodwill is saved for a member who has no receipts, returns or activations.
 - Each correction is judged by all that was saved before it. A later credit, return, withdrawal or
   change to the program can still leave its item overpaid.
-- An item's own limit on a correction is no lower than those rules need. That one within the limit is
-  then accepted is only tested.
+- An item's own limit on a correction is no lower than those rules need. That one within the limit
+  is then accepted is only tested.
 
 **Proved** of the server:
 - Looking up a member finds all of their saved records, and nobody else's. Looking up the program
@@ -255,8 +255,8 @@ clock change:
 - Which edits to terms and challenges need `backdate=true`.
 - A reconciliation's totals of `credited`, `corrected` and `goodwill`, its `corrections`, the order
   of its items and their `credits`.
-- That an agent may pay nothing for an item whose `credited` is below 0, and otherwise all that leaves
-  both the item's `owed` and the total at 0 or more.
+- That an agent may pay nothing for an item whose `credited` is below 0, and otherwise all that
+  leaves both the item's `owed` and the total at 0 or more.
 - The number that a refused correction is told, and which day a correction is listed on.
 - That each route hands the recount the right member, record and `as_of`.
 

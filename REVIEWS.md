@@ -98,7 +98,8 @@ for 50,000 members, with kills under load. No balance was wrong, and no record w
 set the built server's clock, so a clock that's set back is still covered only by the project's
 tests.
 
-**One small bug, now fixed.** A record from a moment that has just passed is refused as being in the future.
+**One small bug, now fixed.** A record from a moment that has just passed is refused as being in the
+future.
 - **Input.** On the server's machine, save a challenge `spring`. Over an open connection, send
   `PUT /members/ann/activations/spring` with the present time in microseconds, as Python's
   `datetime.now(timezone.utc).isoformat()` gives it: `{"at": "2027-01-07T17:48:33.342014+00:00"}`.
