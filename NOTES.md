@@ -101,7 +101,7 @@ These stay as they were built. README.md gives the limits.
 - A challenge explains each receipt within its dates, up to the one that won it, and the nearest on
   each side if that's within a week. A department is named only for the first receipt that had it.
 - The ids of credits and corrections are each member's own, as those of returns are. A saved one can
-  be sent again even after its challenge is deleted.
+  be sent again even after its challenge is deleted, or its member's records are withdrawn.
 - A receipt that's saved for another member isn't saved for this one, and earns them 0.
 - Credits and corrections outlast their item's withdrawal or deletion, and apply again if its id is
   used again.
