@@ -1,32 +1,5 @@
 # Notes
 
-## Open questions about the spec
-- **Should a negative credit on one item let an agent pay another?** An agent's limit is the total
-  `owed`, as the ticket says, and that includes items whose `credited` is below 0. So if a till
-  posted a bonus of 500 with its receipt, a stray credit of -500 for any other receipt lets an agent
-  pay the bonus again. Both receipts stay open items. The alternative is to leave what negative
-  credits add out of an agent's limit.
-
-### Settled by the owner
-These stay as they were built. README.md gives the limits.
-- The quotas are for all time, and a write past one is refused.
-- A receipt is known by its id alone.
-- There's no list of departments, so a misspelled one is a new one.
-- The slowest statement may take about a minute.
-- Excluded goods count for nothing at all: no base points, no status and no challenge.
-- A tier is won by eligible spend in a rolling window of days, and adds a percentage to a receipt's
-  base points.
-- A challenge is won at most once. A monthly offer is a challenge for each month.
-- Points aren't spent and don't expire, so a balance is all that was earned.
-- An unsaved receipt's comparison as of a time before it gets 400.
-- The accounts that an admin added stay when that admin is removed. Whoever adds an account chooses
-  its first password, so look through `GET /staff` after removing someone.
-- A credit may be from before its receipt, though a return may not.
-- A new credit for a deleted challenge gets 404, even if it's a till's reversal. A manager can take
-  the points back with a correction.
-- A change of time zone moves corrections between days' lists.
-- Excluded goods take no share of a coupon, and none of a coupon goes back with returned goods.
-
 ## Rules that must always hold
 1. A receipt counts once, for one member, and the order in which records are entered changes nothing.
 2. Excluded goods never advance a challenge, earn a point or raise a tier.
@@ -76,7 +49,8 @@ These stay as they were built. README.md gives the limits.
 - A return needs its receipt to be saved first, and can't be earlier than it. There's no deadline.
 - A receipt can only be withdrawn once its returns have been. Comparing without a receipt leaves out
   its returns too.
-- As of a time before a saved record, its comparison shows no difference.
+- As of a time before a saved record, its comparison shows no difference. As of a time before an
+  unsaved receipt, its comparison gets 400.
 - Without `?backdate=true`, these get 409 `changes_the_past`: replacing or deleting a challenge once
   any member has a receipt on or after its saved first day, saving or deleting terms once any has one
   on or after theirs, and changing the time zone once any receipt is saved. A new challenge, or just
@@ -103,6 +77,8 @@ These stay as they were built. README.md gives the limits.
 - The ids of credits and corrections are each member's own, as those of returns are. A saved one can
   be sent again even after its challenge is deleted, or its member's records are withdrawn.
 - A receipt that's saved for another member isn't saved for this one, and earns them 0.
+- A credit may be from before its receipt. A new one for a deleted challenge gets 404, even if it's a
+  till's reversal, and a manager can take the points back with a correction instead.
 - Credits and corrections outlast their item's withdrawal or deletion, and apply again if its id is
   used again.
 - A correction is refused first for its form (400), then for the sender's role (403), even if it's

@@ -100,6 +100,8 @@ twice, or not at all.
 
 ## How points are counted
 
+Points aren't spent and don't expire, so a balance is all that the member has earned.
+
 - **Base points.** Each eligible line earns its department's rate, or else the usual `rate`, for
   each 1.00. A receipt's total is rounded down. `price` is what one unit cost before any coupon.
 - **Coupons.** A receipt may have a `coupon`, such as 5.00 off the shop. Its eligible lines share it
@@ -112,7 +114,8 @@ twice, or not at all.
 - **Challenges.** A `goal` is one of `{"visits": 3}` (different days), `{"weeks_running": 4}` (Monday
   to Sunday), `{"departments": 5}` and `{"spend": 100.00}`. A receipt counts if it's within the
   dates, has eligible goods that come to any `min_spend`, and isn't from before a needed activation.
-  The bonus is paid once, on the receipt that reaches the goal.
+  The bonus is paid once, on the receipt that reaches the goal, so a monthly offer is a challenge
+  for each month.
 - **Returns.** The receipts so far are counted again as if the goods had never been bought, and the
   member loses the difference. That can include a bonus, or a tier on later receipts. A bonus that's
   lost can be won again within its dates. The goods that were kept share all of the receipt's coupon.
@@ -146,27 +149,59 @@ So check for a coupon before taking points back.
 
 ## Limits
 
-- Quotas, past which a write gets 409: 200 terms, 2,000 challenges, 50 challenges on any one day, and
-  for each member 5,000 receipts, 100,000 lines, 500 returns, 20,000 credits and 1,000 corrections.
+### Quotas and sizes
+
+- A write gets 409 if it would go past a quota. The program may have 200 terms and 2,000 challenges,
+  with 50 challenges on any one day. Each member may have 5,000 receipts, 100,000 lines, 500 returns,
+  20,000 credits and 1,000 corrections.
 - The quotas are for all time. So a member's 501st return takes back no points, and the only way past
   2,000 challenges is to delete old ones, along with their bonuses.
-- Sizes: a receipt has up to 500 lines, each of up to 1,000 units at up to 100,000.00, and a coupon
-  of 0.01 to 100,000.00. Terms have up to 200 department rates, 200 excluded departments, 5,000
-  excluded SKUs and 20 tiers. A rate is at most 100, a tier's bonus 1,000%, `status_days` 3,660, a
-  goal's count 366, and a challenge's bonus a billion. An amount in a tier or a challenge is at most
+- A receipt has up to 500 lines, each of up to 1,000 units at up to 100,000.00, and a coupon of 0.01
+  to 100,000.00. Terms have up to 200 department rates, 200 excluded departments, 5,000 excluded SKUs
+  and 20 tiers. A rate is at most 100, a tier's bonus 1,000%, `status_days` 3,660, a goal's count
+  366, and a challenge's bonus a billion. An amount in a tier or a challenge is at most
   100,000,000.00. A credit or a correction is at most a billion points either way, and a reason is at
   most 200 bytes.
-- A receipt is known by its id alone, across all members. The same shop under two ids counts twice,
-  so a chain whose tills reuse numbers has to put the store and the till in the id. A receipt that
-  was withdrawn can be submitted again.
-- There's no list of departments, so a misspelled one is a new one. It isn't excluded, and it counts
-  toward a challenge.
+
+### Memory and time
+
+- All records have to fit in memory. With `STET_MEMORY` at 256 MiB, that's about 460,000 receipts of
+  ten lines. After that, new records, terms and challenges get 507, but reads go on and nothing is
+  lost.
 - The statement of a member who is at every quota takes about 4 seconds (test/largest.stet). At worst
   it takes about 30 (slow/costliest.stet), or a minute with long department names. With the longest
   ids, titles and explanations, the server needs about 1.2 GB (test/wordiest.stet). A recount is
   stopped at 2 minutes or 2 GiB.
 - A correction recounts its member while other writes wait. For the largest member, that or a
   reconciliation takes under half a second (test/largest.stet, test/most_paid.stet).
+
+### Mistakes that aren't caught
+
+- A receipt is known by its id alone, across all members. The same shop under two ids counts twice,
+  so a chain whose tills reuse numbers has to put the store and the till in the id. A receipt that
+  was withdrawn can be submitted again.
+- There's no list of departments, so a misspelled one is a new one. It isn't excluded, and it counts
+  toward a challenge.
+- An unsaved receipt's comparison accepts a mistyped member. The only hint is a balance of 0
+  `without` the receipt.
+- A misspelled or empty `as_of`, such as `?asof=…` or `?as_of=`, means now. The reply shows the
+  `as_of` that was used.
+- Goodwill for a near miss can't be undone, since it's never owed back and a correction is never
+  withdrawn.
+- A negative credit on one item raises the total `owed` that limits an agent. So if a till posted a
+  bonus of 500 with its receipt, a stray credit of -500 for any other receipt lets an agent pay the
+  bonus again. Both receipts stay open items.
+
+### What the answers leave out
+
+- A receipt from before the first terms earns nothing and counts toward nothing. A challenge says
+  that it has "no eligible goods", and only the statement's timeline says that no terms were in force.
+- A comparison leaves a streak out of its `challenges` if only the streak's `past_weeks_needed`
+  changes. The receipt's verdict still says that it counted.
+- No route gives the name of a removed account from its `entered_by`, so note an account's id and
+  name before you remove it.
+- The accounts that an admin added stay when that admin is removed. Whoever adds an account chooses
+  its first password, so look through `GET /staff` after removing someone.
 
 ## What's proved, checked and tested
 
