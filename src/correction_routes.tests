@@ -11,8 +11,8 @@ with scenarios
 // Ann has won `spring`, and has been credited for everything else. Returns a manager and an agent.
 fn with_unpaid_bonus() -> (TestClient, TestClient) {
   (manager, agent) = open_for_two_visits()
-  shop(agent, "ann", "r1", "03-03")
-  shop(agent, "ann", "r2", "03-05")
+  shop(agent, "ann", "r1", "2026-03-03", credited: 20)
+  shop(agent, "ann", "r2", "2026-03-05", credited: 20)
   (manager, agent)
 }
 
@@ -37,7 +37,7 @@ fn activate(agent: TestClient, member: Str) {
 }
 
 fn return_all(agent: TestClient, member: Str, id: Str, day: Str) {
-  expect agent.put("/members/{member}/returns/{id}", returned(id, "2026-{day}", 1)).status() == 201
+  expect agent.put("/members/{member}/returns/{id}", returned(id, day, 1)).status() == 201
 }
 
 fn expect_most(reply: Reply, most: Int) {
@@ -106,7 +106,7 @@ test "only a manager takes points back, and no more than were overpaid" {
   with_server(() => {
     (manager, agent) = with_corrected_bonus()
     expect_most(correct(manager, "c2", -1), 0)
-    return_all(agent, "ann", "r2", "03-06")
+    return_all(agent, "ann", "r2", "2026-03-06")
     expect_books(agent, "ann", "earned 20, owed -520", ["r2 -20", "spring -500"])
 
     expect_most(correct(agent, "c2", 1), 0)
@@ -124,8 +124,8 @@ test "only a manager takes points back, and no more than were overpaid" {
 test "a bonus that moves to another receipt isn't owed again, and a till can still overpay it" {
   with_server(() => {
     agent = with_corrected_bonus().1
-    shop(agent, "ann", "r3", "03-07")
-    return_all(agent, "ann", "r2", "03-08")
+    shop(agent, "ann", "r3", "2026-03-07", credited: 20)
+    return_all(agent, "ann", "r2", "2026-03-08")
     expect_books(agent, "ann", "owed -20", ["r2 -20"])
 
     late = credit("challenge spring", "2026-03-30", 500)
@@ -140,9 +140,8 @@ test "what one receipt is owed can't be paid on another" {
     ((manager, agent), path) = (open_for_two_visits(), "/members/bo/corrections/c1")
     tiered = terms(`"rate":1,"tiers":[{"name":"Silver","spend":30,"bonus_percent":50}]`)
     expect manager.put("/program/terms/2026-01-01", tiered).status() == 200
-    shop(agent, "bo", "b2", "02-10", spend: 40)
-    expect agent.put("/members/bo/receipts/b1", receipt("2026-02-03", ["bakery 30"])).status()
-      == 201
+    shop(agent, "bo", "b2", "2026-02-10", ["bakery 40"], credited: 40)
+    shop(agent, "bo", "b1", "2026-02-03", ["bakery 30"])
 
     expect_most(agent.put(path, correction("receipt b1", 50)), 30)
     expect_most(agent.put(path, correction("challenge b1", 30)), 0)
@@ -155,8 +154,8 @@ test "what one receipt is owed can't be paid on another" {
 test "only a manager can pay a bonus that the till posted with its receipt" {
   with_server(() => {
     (manager, agent) = open_for_two_visits()
-    shop(agent, "ann", "r1", "03-03")
-    shop(agent, "ann", "r2", "03-05", credited: 520)
+    shop(agent, "ann", "r1", "2026-03-03", credited: 20)
+    shop(agent, "ann", "r2", "2026-03-05", credited: 520)
     expect_books(agent, "ann", "owed 0", ["r2 -500", "spring 500"])
 
     for points in [500, 1] {
@@ -175,8 +174,8 @@ test "only a manager can pay a bonus that the till posted with its receipt" {
 test "an agent pays no more than the member is owed in all" {
   with_server(() => {
     (agent, path) = (open_for_two_visits().1, "/members/bo/corrections/c1")
-    shop(agent, "bo", "b1", "03-03")
-    shop(agent, "bo", "b2", "03-05", credited: 50)
+    shop(agent, "bo", "b1", "2026-03-03", credited: 20)
+    shop(agent, "bo", "b2", "2026-03-05", credited: 50)
     expect_books(agent, "bo", "owed 470", ["b2 -30", "spring 500"])
 
     expect_needs_manager(agent.put(path, correction("challenge spring", 471)), "in all", 470)
@@ -189,11 +188,9 @@ test "an agent pays no more than the member is owed in all" {
 test "when ten agents pay different items at once, they pay no more than is owed in all" {
   with_server(() => {
     agent = open_for_two_visits().1
-    for (id, day) in [("y1", "2026-02-03"), ("y2", "2026-02-04")] {
-      expect agent.put("/members/cy/receipts/{id}", receipt(day, ["bakery 20"])).status() == 201
-    }
+    for (id, day) in [("y1", "2026-02-03"), ("y2", "2026-02-04")] { shop(agent, "cy", id, day) }
 
-    shop(agent, "cy", "y3", "02-05", credited: 40)
+    shop(agent, "cy", "y3", "2026-02-05", credited: 40)
     expect_books(agent, "cy", "owed 20", ["y1 20", "y2 20", "y3 -20"])
 
     statuses = simulate(only: [], () => tasks.map_index(10, i => {
@@ -228,7 +225,7 @@ test "only a manager can pay what a negative credit makes an unsaved receipt loo
 test "an agent can pay for a receipt once its credits are no longer negative" {
   with_server(() => {
     (agent, path) = (open_for_two_visits().1, "/members/ed/corrections/c1")
-    shop(agent, "ed", "e1", "02-03", spend: 40, credited: -40)
+    shop(agent, "ed", "e1", "2026-02-03", ["bakery 40"], credited: -40)
     expect_books(agent, "ed", "owed 80", ["e1 80"])
     expect_most(agent.put(path, correction("receipt e1", 81)), 80)
     expect_needs_manager(agent.put(path, correction("receipt e1", 40)), "negative", 0)
@@ -243,14 +240,14 @@ test "an agent can pay for a receipt once its credits are no longer negative" {
 test "goodwill counts toward a bonus that's won later, and isn't owed back if it's lost" {
   with_server(() => {
     ((manager, agent), path) = (open_for_two_visits(), "/members/cy/corrections/c1")
-    shop(agent, "cy", "y1", "03-03")
+    shop(agent, "cy", "y1", "2026-03-03", credited: 20)
     expect give(agent, "cy", "g1", 200).status() == 403
     expect_most(give(manager, "cy", "g1", 501), 500)
     expect give(manager, "cy", "g1", 200).status() == 201
     expect_books(agent, "cy", "goodwill 200, corrected 0, owed 0", [])
     expect_most(manager.put(path, correction("challenge spring", -1)), 0)
 
-    shop(agent, "cy", "y2", "03-10")
+    shop(agent, "cy", "y2", "2026-03-10", credited: 20)
     expect_books(agent, "cy", "owed 300", ["spring 300"])
     expect agent.get("/members/cy/reconciliation")
       .text_at("items.0.why")
@@ -262,7 +259,7 @@ test "goodwill counts toward a bonus that's won later, and isn't owed back if it
     expect agent.put(path, correction("challenge spring", 300)).status() == 201
     expect_most(give(manager, "cy", "g2", 1), 0)
 
-    return_all(agent, "cy", "y2", "03-11")
+    return_all(agent, "cy", "y2", "2026-03-11")
     expect_books(agent, "cy", "owed -320", ["y2 -20", "spring -300"])
     expect agent.get("/members/cy/reconciliation")
       .text_at("items.1.why")
@@ -273,12 +270,12 @@ test "goodwill counts toward a bonus that's won later, and isn't owed back if it
 test "goodwill and the till's late bonus show as an overpayment, which a manager takes back" {
   with_server(() => {
     ((manager, agent), path) = (open_for_two_visits(), "/members/flo/corrections/c1")
-    shop(agent, "flo", "f1", "03-03")
+    shop(agent, "flo", "f1", "2026-03-03", credited: 20)
     expect give(manager, "flo", "g1", 500).status() == 201
     expect_books(agent, "flo", "owed 0", [])
     expect_most(manager.put(path, correction("challenge spring", -1)), 0)
 
-    shop(agent, "flo", "f2", "03-05")
+    shop(agent, "flo", "f2", "2026-03-05", credited: 20)
     expect_books(agent, "flo", "owed 0", [])
 
     late = credit("challenge spring", "2026-03-06", 500)
@@ -300,14 +297,14 @@ test "goodwill and the till's late bonus show as an overpayment, which a manager
 test "goodwill only counts toward an overpayment while the challenge is won" {
   with_server(() => {
     (manager, agent) = open_for_two_visits()
-    shop(agent, "gus", "g1", "03-03")
+    shop(agent, "gus", "g1", "2026-03-03", credited: 20)
     expect give(manager, "gus", "c1", 200).status() == 201
-    shop(agent, "gus", "g2", "03-05")
+    shop(agent, "gus", "g2", "2026-03-05", credited: 20)
     late = credit("challenge spring", "2026-03-06", 400)
     expect agent.put("/members/gus/credits/late", late).status() == 201
     expect_books(agent, "gus", "owed -100", ["spring -100"])
 
-    return_all(agent, "gus", "g2", "03-07")
+    return_all(agent, "gus", "g2", "2026-03-07")
     expect_books(agent, "gus", "owed -420", ["g2 -20", "spring -400"])
   })
 }

@@ -4,8 +4,7 @@ import server/request_search
 import server/scenarios { anonymous }
 import server/two_worlds
 import ./scenes {
-  activation, challenge, correction, credit, goodwill, hire, receipt, returned, terms, with_coupon,
-  with_server,
+  activation, challenge, correction, credit, goodwill, hire, receipt, returned, terms, with_server,
 }
 
 with scenarios
@@ -31,15 +30,15 @@ fn set_up_staff(name: Str) -> Customer {
   _ = manager.put("/program/terms/2027-02-01", terms(`"rate":2`))
   _ = manager.delete("/program/terms/2027-02-01")
   _ = manager.put("/program/challenges/{name}?backdate=true", challenge(`"goal":{"visits":1}`))
-  _ = agent.put("/members/{name}/activations/{name}", activation("01-04"))
-  _ = agent.put("/members/{name}/receipts/{name}-1", receipt("01-05", ["bakery 2.50 2"]))
-  _ = agent.post("/members/{name}/receipts/unsaved/comparison", receipt("01-06", ["fish 4"]))
-  couponed = with_coupon(receipt("01-08", ["deli 3 2", "tobacco 9"]), "1.50")
+  _ = agent.put("/members/{name}/activations/{name}", activation("2027-01-04"))
+  _ = agent.put("/members/{name}/receipts/{name}-1", receipt("2027-01-05", ["bakery 2.50 2"]))
+  _ = agent.post("/members/{name}/receipts/unsaved/comparison", receipt("2027-01-06", ["fish 4"]))
+  couponed = receipt("2027-01-08", ["deli 3 2", "tobacco 9"], coupon: "1.50")
   _ = agent.post("/members/{name}/receipts/unsaved/comparison", couponed)
   _ = agent.put("/members/{name}-other/receipts/{name}-11", couponed)
-  _ = agent.put("/members/{name}/returns/{name}-2", returned("{name}-1", "01-06", line: 1))
-  _ = agent.put("/members/{name}/credits/{name}-3", credit("receipt {name}-1", "01-05", 5))
-  _ = agent.put("/members/{name}/credits/{name}-4", credit("challenge {name}", "01-05", 490))
+  _ = agent.put("/members/{name}/returns/{name}-2", returned("{name}-1", "2027-01-06", line: 1))
+  _ = agent.put("/members/{name}/credits/{name}-3", credit("receipt {name}-1", "2027-01-05", 5))
+  _ = agent.put("/members/{name}/credits/{name}-4", credit("challenge {name}", "2027-01-05", 490))
   _ = agent.put("/members/{name}/corrections/{name}-5", correction("challenge {name}", 1))
   _ = manager.put("/members/{name}/corrections/{name}-6", correction("receipt {name}-1", -1))
   _ = manager.put("/members/{name}/corrections/{name}-7", goodwill("challenge {name}-1", 2))
@@ -47,9 +46,9 @@ fn set_up_staff(name: Str) -> Customer {
 
   // With this many routes, the search seldom finds a withdrawal by itself.
   for (path, body) in [
-    ("credits/{name}-8", credit("receipt {name}-1", "01-05", 1)),
-    ("receipts/{name}-9", receipt("01-07", ["fish 1"])),
-    ("returns/{name}-10", returned("{name}-1", "01-07", line: 1)),
+    ("credits/{name}-8", credit("receipt {name}-1", "2027-01-05", 1)),
+    ("receipts/{name}-9", receipt("2027-01-07", ["fish 1"])),
+    ("returns/{name}-10", returned("{name}-1", "2027-01-07", line: 1)),
   ] {
     _ = agent.put("/members/{name}/{path}", body)
     _ = manager.delete("/members/{name}/{path}")
@@ -85,7 +84,7 @@ test "a guest, or an agent who has logged out, can't tell that a member has shop
     _ = worlds.secretly(
       owner: agent,
       outsiders: [former, anonymous()],
-      () => agent.put("/members/ann/receipts/r1", receipt("01-05", ["bakery 2.50"])),
+      () => agent.put("/members/ann/receipts/r1", receipt("2027-01-05", ["bakery 2.50"])),
     )
 
     // An agent could tell from this, by whether the receipt is owed anything.

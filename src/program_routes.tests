@@ -1,7 +1,7 @@
 import tasks
 import server/scenarios { TestClient, anonymous, kill, start }
 import ./scenes {
-  challenge, challenge_between, hire, logged_in, open_for_spring, receipt, spring, terms,
+  challenge, challenge_between, hire, logged_in, open_for_spring, receipt, shop, spring, terms,
   with_server,
 }
 
@@ -77,8 +77,7 @@ test "a challenge is only saved if it can be won" with scenarios {
 // Ann wins `spring` on 2026-03-03, and has 520 points.
 fn open_with_a_winner() -> TestClient {
   manager = open_for_spring()
-  bread = receipt("2026-03-03", ["bakery 20"])
-  expect manager.put("/members/ann/receipts/r1", bread).status() == 201
+  shop(manager, "ann", "r1", "2026-03-03")
   manager
 }
 
@@ -146,8 +145,7 @@ test "the past ends on the local day of the latest receipt that anyone has" with
 
     // Noon in UTC is the next day there. Bo's receipt is neither the first nor the last entered.
     for (member, day) in [("ann", "2026-02-27"), ("bo", "2026-03-01"), ("cy", "2026-02-28")] {
-      bread = receipt(day, ["bakery 20"])
-      expect manager.put("/members/{member}/receipts/{member}", bread).status() == 201
+      shop(manager, member, member, day)
     }
 
     kill()
@@ -172,7 +170,7 @@ test "when a challenge is deleted as its winning receipt arrives, no bonus is ta
         return Int(manager.delete("/program/challenges/spring").status())
       }
 
-      _ = manager.put("/members/ann/receipts/r1", receipt("2026-03-03", ["bakery 20"]))
+      _ = manager.put("/members/ann/receipts/r1", receipt("2026-03-03"))
       anns_balance(manager)
     }))
 

@@ -6,7 +6,7 @@ import ./random_members { any_member, any_payments }
 import ./samples { code }
 import ./scenes {
   activation, challenge, challenge_between, correction, credit, hire, items_in, open_for_spring,
-  open_for_two_visits, receipt, returned, shop, terms, with_coupon, with_server,
+  open_for_two_visits, receipt, returned, shop, terms, with_server,
 }
 
 with scenarios
@@ -23,11 +23,6 @@ fn offer(manager: TestClient, id: Str, members: Str) {
   expect manager.put("/program/challenges/{id}", challenge(members)).status() == 201
 }
 
-// Submits one of Ann's receipts.
-fn submit(agent: TestClient, id: Str, day: Str, lines: [Str]) {
-  expect agent.put("/members/ann/receipts/{id}", receipt(day, lines)).status() == 201
-}
-
 // Ann's statement as of noon.
 fn statement_on(agent: TestClient, day: Str) -> Reply {
   agent.get("/members/ann/statement?as_of={day}T12:00:00Z")
@@ -37,8 +32,8 @@ test "a statement replays receipts in time order, and explains each" {
   with_server(() => {
     agent = open_program()
     expect agent.get("/members/ann/statement").status() == 404
-    submit(agent, "a", "01-12", ["tobacco 12"])
-    submit(agent, "b", "01-05", ["bakery 1.25 2", "tobacco 12", "deli 4"])
+    shop(agent, "ann", "a", "2027-01-12", ["tobacco 12"])
+    shop(agent, "ann", "b", "2027-01-05", ["bakery 1.25 2", "tobacco 12", "deli 4"])
 
     shown = agent.get("/members/ann/statement")
     expect shown.int_at("balance") == 12 and shown.text_at("timeline.0.id") == "b"
@@ -54,7 +49,7 @@ test "a statement replays receipts in time order, and explains each" {
 test "a statement as of an earlier time leaves out what came later" {
   with_server(() => {
     agent = open_program()
-    submit(agent, "a", "01-05", ["bakery 10"])
+    shop(agent, "ann", "a", "2027-01-05", ["bakery 10"])
     expect agent.get("/members/ann/statement?as_of=2027-01-05T11:59:59Z").int_at("balance") == 0
     expect agent.get("/members/ann/statement?as_of=2027-01-05T12:00:00Z").int_at("balance") == 10
     expect agent.get("/members/ann/statement?as_of=yesterday").status() == 400
@@ -72,8 +67,8 @@ test "a statement explains a tier's bonus, and how far off the next tier is" {
     expect manager.put("/program/terms/2027-01-01", tiered.replace(":50}", ":10}")).status() == 400
     expect manager.put("/program/terms/2027-01-01", tiered.replace("500", "100")).status() == 400
     expect manager.put("/program/terms/2027-01-01", tiered).status() == 200
-    submit(manager, "a", "01-05", ["bakery 120"])
-    submit(manager, "b", "01-12", ["bakery 42"])
+    shop(manager, "ann", "a", "2027-01-05", ["bakery 120"])
+    shop(manager, "ann", "b", "2027-01-12", ["bakery 42"])
 
     shown = manager.get("/members/ann/statement")
     expect shown.text_at("timeline.1.awards.1.why")
@@ -91,10 +86,13 @@ test "a late receipt completes a streak, which is paid on its last week's receip
   with_server(() => {
     manager = open_program()
     offer(manager, "streak", `"goal":{"weeks_running":4}`)
-    for day in ["01-05", "01-12", "01-26"] { submit(manager, day, day, ["bakery 10"]) }
+    for day in ["01-05", "01-12", "01-26"] {
+      shop(manager, "ann", day, "2027-{day}", ["bakery 10"])
+    }
+
     expect manager.get("/members/ann/statement").int_at("balance") == 30
 
-    submit(manager, "late", "01-19", ["bakery 10"])
+    shop(manager, "ann", "late", "2027-01-19", ["bakery 10"])
     shown = manager.get("/members/ann/statement")
     expect shown.int_at("balance") == 540
     expect shown.json_at("timeline.3.awards.1")
@@ -106,19 +104,19 @@ test "a late receipt completes a streak, which is paid on its last week's receip
 test "the earliest activation counts, whichever is entered first" {
   with_server(() => {
     (manager, path) = (open_program(), "/members/ann/activations/offer")
-    expect manager.put(path, activation("01-06")).status() == 404
+    expect manager.put(path, activation("2027-01-06")).status() == 404
     offer(manager, "offer", `"goal":{"visits":1},"needs_activation":true`)
-    submit(manager, "a", "01-05", ["bakery 10"])
+    shop(manager, "ann", "a", "2027-01-05", ["bakery 10"])
 
-    expect manager.put(path, activation("03-02")).status() == 400
-    expect manager.put(path, activation("01-06")).status() == 201
+    expect manager.put(path, activation("2027-03-02")).status() == 400
+    expect manager.put(path, activation("2027-01-06")).status() == 201
     too_late = manager.get("/members/ann/statement")
     expect too_late.int_at("balance") == 10
     expect too_late.json_at("challenges.0.would_have_won_if") == `["activated_in_time"]`
     expect too_late.json_at("challenges.0.receipts.0.counted") == "false"
 
-    expect manager.put(path, activation("01-05")).status() == 200
-    expect manager.put(path, activation("01-07")).text_at("at").starts_with("2027-01-05")
+    expect manager.put(path, activation("2027-01-05")).status() == 200
+    expect manager.put(path, activation("2027-01-07")).text_at("at").starts_with("2027-01-05")
     shown = manager.get("/members/ann/statement")
     expect shown.int_at("balance") == 510 and shown.text_at("timeline.0.record") == "activation"
   })
@@ -128,8 +126,9 @@ test "a statement explains each award that a return takes back" {
   with_server(() => {
     manager = open_program()
     offer(manager, "variety", `"goal":{"departments":2}`)
-    submit(manager, "a", "01-05", ["bakery 10", "fish 4"])
-    expect manager.put("/members/ann/returns/t", returned("a", "01-06", line: 2)).status() == 201
+    shop(manager, "ann", "a", "2027-01-05", ["bakery 10", "fish 4"])
+    expect manager.put("/members/ann/returns/t", returned("a", "2027-01-06", line: 2)).status()
+      == 201
 
     shown = manager.get("/members/ann/statement")
     expect shown.int_at("balance") == 10 and shown.int_at("timeline.1.points") == -504
@@ -149,8 +148,8 @@ test "a statement explains each award that a return takes back" {
 test "a return's summary says when a bonus moves to another receipt" {
   with_server(() => {
     agent = open_for_spring()
-    submit(agent, "r1", "2026-03-03", ["bakery 20"])
-    submit(agent, "r2", "2026-03-05", ["bakery 20"])
+    shop(agent, "ann", "r1", "2026-03-03")
+    shop(agent, "ann", "r2", "2026-03-05")
     for (id, day) in [("r1", "2026-03-06"), ("r2", "2026-03-07")] {
       expect agent.put("/members/ann/returns/{id}", returned(id, day, line: 1)).status() == 201
     }
@@ -175,7 +174,9 @@ test "a statement shows how near the member came to each bonus" {
     offer(manager, "b-spend", `"goal":{"spend":31.50}`)
     offer(manager, "c-variety", `"goal":{"departments":5}`)
     offer(manager, "d-visits", `"goal":{"visits":2}`)
-    for day in ["01-05", "01-19", "01-26"] { submit(manager, day, day, ["bakery 10", "tobacco 9"]) }
+    for day in ["01-05", "01-19", "01-26"] {
+      shop(manager, "ann", day, "2027-{day}", ["bakery 10", "tobacco 9"])
+    }
 
     shown = manager.get("/members/ann/statement")
     expect List.filled_by(4, index => shown.text_at("challenges.{index}.summary")) == [
@@ -202,7 +203,7 @@ test "an open streak shows the past weeks that would win it" {
     manager = open_for_spring()
     autumn = challenge_between("2026-09-07", "2026-11-01", `"goal":{"weeks_running":4}`)
     expect manager.put("/program/challenges/autumn", autumn).status() == 201
-    for day in ["09-08", "09-15", "09-29"] { submit(manager, day, "2026-{day}", ["bakery 20"]) }
+    for day in ["09-08", "09-15", "09-29"] { shop(manager, "ann", day, "2026-{day}") }
 
     expect not statement_on(manager, "2026-09-27").contains("past_weeks_needed")
     expect statement_on(manager, "2026-09-28").json_at("challenges.0.past_weeks_needed")
@@ -229,9 +230,11 @@ test "a disputed receipt is compared in the same way before and after it's saved
       (open_program(), "/members/ann/receipts/late/comparison?as_of=2027-02-01T00:00:00Z")
     offer(manager, "streak", `"goal":{"weeks_running":4}`)
     offer(manager, "unmoved", `"goal":{"departments":2}`)
-    for day in ["01-05", "01-12", "01-26"] { submit(manager, day, day, ["bakery 10"]) }
+    for day in ["01-05", "01-12", "01-26"] {
+      shop(manager, "ann", day, "2027-{day}", ["bakery 10"])
+    }
 
-    preview = manager.post(path, receipt("01-19", ["bakery 7"]))
+    preview = manager.post(path, receipt("2027-01-19", ["bakery 7"]))
     expect preview.int_at("without.balance") == 30 and preview.int_at("with.balance") == 537
     expect preview.int_at("difference") == 507
     expect preview.text_at("changes.1.why")
@@ -241,12 +244,13 @@ test "a disputed receipt is compared in the same way before and after it's saved
     expect preview.text_at("with.challenges.0.won_by") == "01-26"
 
     expect manager.get(path).status() == 404
-    expect manager.post(path, receipt("02-02", ["bakery 7"])).status() == 400
+    expect manager.post(path, receipt("2027-02-02", ["bakery 7"])).status() == 400
 
-    submit(manager, "late", "01-19", ["bakery 7"])
+    shop(manager, "ann", "late", "2027-01-19", ["bakery 7"])
     expect manager.get(path).body == preview.body
-    expect manager.post(path, receipt("01-19", ["bakery 7"])).status() == 409
-    expect manager.post(path.replace("ann", "bo"), receipt("01-19", ["bakery 7"])).status() == 409
+    expect manager.post(path, receipt("2027-01-19", ["bakery 7"])).status() == 409
+    expect manager.post(path.replace("ann", "bo"), receipt("2027-01-19", ["bakery 7"])).status()
+      == 409
   })
 }
 
@@ -255,7 +259,7 @@ fn open_for_july() -> TestClient {
   manager = open_for_spring()
   july = challenge_between("2026-07-01", "2026-07-31", `"goal":{"visits":2},"min_spend":25`)
   expect manager.put("/program/challenges/july", july.replace("500", "300")).status() == 201
-  submit(manager, "d1", "2026-07-03", ["bakery 30"])
+  shop(manager, "ann", "d1", "2026-07-03", ["bakery 30"])
   manager
 }
 
@@ -283,8 +287,8 @@ test "a comparison explains a receipt from just outside the dates, or after the 
         + `"why":"It's from after the challenge ended on 2026-07-31."}]`
     expect agent.post(path, receipt("2026-08-08", ["bakery 30"])).json_at("verdicts") == "[]"
 
-    submit(agent, "d2", "2026-07-10", ["bakery 30"])
-    submit(agent, "d3", "2026-07-20", ["bakery 30"])
+    shop(agent, "ann", "d2", "2026-07-10", ["bakery 30"])
+    shop(agent, "ann", "d3", "2026-07-20", ["bakery 30"])
     too_late = agent.get(path)
     expect too_late.int_at("difference") == 30
     expect too_late.json_at("verdicts")
@@ -297,13 +301,14 @@ test "a return's comparison leaves out a bonus that has since been won again" {
   with_server(() => {
     (manager, path) = (open_program(), "/members/ann/returns/t/comparison")
     offer(manager, "variety", `"goal":{"departments":2}`)
-    submit(manager, "a", "01-05", ["bakery 10", "fish 4"])
+    shop(manager, "ann", "a", "2027-01-05", ["bakery 10", "fish 4"])
     expect manager.get(path).status() == 404
-    expect manager.put("/members/ann/returns/t", returned("a", "01-06", line: 2)).status() == 201
+    expect manager.put("/members/ann/returns/t", returned("a", "2027-01-06", line: 2)).status()
+      == 201
     expect manager.get(path).int_at("difference") == -504
     expect not manager.get(path).contains("verdicts")
 
-    submit(manager, "b", "01-07", ["dairy 1"])
+    shop(manager, "ann", "b", "2027-01-07", ["dairy 1"])
     expect manager.get(path).int_at("difference") == -4
     expect manager.get("/members/ann/receipts/a/comparison").int_at("difference") == 510
   })
@@ -312,8 +317,8 @@ test "a return's comparison leaves out a bonus that has since been won again" {
 test "a reconciliation shows a bonus that never reached the card, and points that are owed back" {
   with_server(() => {
     (agent, path) = (open_for_two_visits().1, "/members/ann/reconciliation")
-    shop(agent, "ann", "r1", "03-03")
-    shop(agent, "ann", "r2", "03-05")
+    shop(agent, "ann", "r1", "2026-03-03", credited: 20)
+    shop(agent, "ann", "r2", "2026-03-05", credited: 20)
 
     shown = agent.get(path)
     expect ["earned", "credited", "owed"].map(name => shown.int_at(name)) == [540, 40, 500]
@@ -341,11 +346,10 @@ test "a late receipt is owed its own points, and a later one is owed the tier th
     (manager, agent) = open_for_two_visits()
     tiered = terms(`"rate":1,"tiers":[{"name":"Silver","spend":30,"bonus_percent":50}]`)
     expect manager.put("/program/terms/2026-01-01", tiered).status() == 200
-    shop(agent, "bo", "b2", "02-10", spend: 40)
+    shop(agent, "bo", "b2", "2026-02-10", ["bakery 40"], credited: 40)
     expect agent.get("/members/bo/reconciliation").int_at("owed") == 0
 
-    expect agent.put("/members/bo/receipts/b1", receipt("2026-02-03", ["bakery 30"])).status()
-      == 201
+    shop(agent, "bo", "b1", "2026-02-03", ["bakery 30"])
     shown = agent.get("/members/bo/reconciliation")
     expect shown.int_at("earned") == 90 and shown.int_at("owed") == 50
     expect items_in(shown) == ["b1 30", "b2 20"]
@@ -364,7 +368,7 @@ test "a credit for a receipt that the member doesn't have is an overpayment" {
     ((manager, agent), path) = (open_for_two_visits(), "/members/di/reconciliation")
     expect agent.put("/members/di/credits/k1", credit("receipt d1", "2026-03-03", 35)).status()
       == 201
-    shop(agent, "bo", "d1", "03-03")
+    shop(agent, "bo", "d1", "2026-03-03", credited: 20)
 
     shown = agent.get(path)
     expect shown.int_at("owed") == -35 and items_in(shown) == ["d1 -35"]
@@ -380,7 +384,7 @@ test "a credit for a receipt that the member doesn't have is an overpayment" {
 test "a reconciliation doesn't call a receipt unsaved as of a time between its credit and itself" {
   with_server(() => {
     agent = open_for_two_visits().1
-    submit(agent, "r1", "2026-03-04", ["bakery 20"])
+    shop(agent, "ann", "r1", "2026-03-04")
     expect agent.put("/members/ann/credits/k", credit("receipt r1", "2026-03-03", 20)).status()
       == 201
     expect agent.get("/members/ann/reconciliation?as_of=2026-03-04T00:00:00Z")
@@ -405,12 +409,6 @@ fn open_for_coupons(tiers: Str = "[]") -> TestClient {
   manager
 }
 
-// Submits one of Ann's receipts, from a day in 2026.
-fn use_coupon(agent: TestClient, id: Str, day: Str, lines: [Str], coupon: Str) {
-  sent = with_coupon(receipt("2026-{day}", lines), coupon)
-  expect agent.put("/members/ann/receipts/{id}", sent).status() == 201
-}
-
 fn points_by_entry(shown: Reply) -> List<Int> {
   json.parse(shown.body).at("timeline").items().map(entry => entry.at("points").int())
 }
@@ -418,7 +416,7 @@ fn points_by_entry(shown: Reply) -> List<Int> {
 test "a receipt earns on what's left after its coupon" {
   with_server(() => {
     agent = open_for_coupons()
-    use_coupon(agent, "r1", "02-03", ["bakery 40.00"], "5.00")
+    shop(agent, "ann", "r1", "2026-02-03", ["bakery 40.00"], coupon: "5.00")
     shown = statement_on(agent, "2026-02-04")
     expect shown.int_at("balance") == 35 and shown.json_at("status.spend") == "35.00"
     expect shown.text_at("timeline.0.awards.0.why")
@@ -428,7 +426,7 @@ test "a receipt earns on what's left after its coupon" {
     start([])
     expect statement_on(agent, "2026-02-04").body == shown.body
 
-    use_coupon(agent, "r2", "02-04", ["bakery 40.00"], "100000.00")
+    shop(agent, "ann", "r2", "2026-02-04", ["bakery 40.00"], coupon: "100000.00")
     expect points_by_entry(statement_on(agent, "2026-02-04")) == [35, 0]
   })
 }
@@ -436,8 +434,15 @@ test "a receipt earns on what's left after its coupon" {
 test "a coupon is shared among lines with different rates" {
   with_server(() => {
     agent = open_for_coupons()
-    use_coupon(agent, "b1", "02-03", ["bakery 30.00", "deli 10.00"], "10.00")
-    use_coupon(agent, "b2", "02-04", ["bakery 10.00", "dairy 10.00", "deli 10.00"], "10.00")
+    shop(agent, "ann", "b1", "2026-02-03", ["bakery 30.00", "deli 10.00"], coupon: "10.00")
+    shop(
+      agent,
+      "ann",
+      "b2",
+      "2026-02-04",
+      ["bakery 10.00", "dairy 10.00", "deli 10.00"],
+      coupon: "10.00",
+    )
     shown = agent.get("/members/ann/statement")
     expect points_by_entry(shown) == [52, 40] and shown.int_at("balance") == 92
     expect shown.text_at("timeline.0.summary")
@@ -449,8 +454,8 @@ test "a coupon is shared among lines with different rates" {
 test "a coupon can leave a receipt short of a minimum, whether or not it's saved" {
   with_server(() => {
     agent = open_for_coupons()
-    use_coupon(agent, "y1", "03-03", ["bakery 25.00"], "5.00")
-    use_coupon(agent, "y2", "03-05", ["bakery 22.00"], "2.01")
+    shop(agent, "ann", "y1", "2026-03-03", ["bakery 25.00"], coupon: "5.00")
+    shop(agent, "ann", "y2", "2026-03-05", ["bakery 22.00"], coupon: "2.01")
     shown = agent.get("/members/ann/statement")
     expect shown.int_at("balance") == 39 and shown.text_at("challenges.0.outcome") == "missed"
     expect shown.int_at("challenges.0.short_by.days") == 1
@@ -463,7 +468,7 @@ test "a coupon can leave a receipt short of a minimum, whether or not it's saved
     expect agent.get("/members/ann/receipts/y2/comparison").text_at("verdicts.0.why") == why
 
     for (coupon, difference) in [("2.00", 520), ("3.00", 19)] {
-      unsaved = with_coupon(receipt("2026-03-07", ["bakery 22.00"]), coupon)
+      unsaved = receipt("2026-03-07", ["bakery 22.00"], coupon)
       compared = agent.post("/members/ann/receipts/y3/comparison", unsaved)
       expect compared.int_at("difference") == difference
     }
@@ -473,9 +478,9 @@ test "a coupon can leave a receipt short of a minimum, whether or not it's saved
 test "a tier is reached by what's left after coupons, and adds to what that earns" {
   with_server(() => {
     agent = open_for_coupons(tiers: `[{"name":"Silver","spend":30,"bonus_percent":50}]`)
-    use_coupon(agent, "d1", "02-03", ["bakery 32.00"], "3.00")
-    submit(agent, "d2", "2026-02-04", ["bakery 10.00"])
-    use_coupon(agent, "d3", "02-05", ["bakery 24.00"], "4.00")
+    shop(agent, "ann", "d1", "2026-02-03", ["bakery 32.00"], coupon: "3.00")
+    shop(agent, "ann", "d2", "2026-02-04", ["bakery 10.00"])
+    shop(agent, "ann", "d3", "2026-02-05", ["bakery 24.00"], coupon: "4.00")
 
     shown = statement_on(agent, "2026-02-06")
     expect points_by_entry(shown) == [29, 10, 30]
@@ -489,8 +494,8 @@ test "goods that a coupon pays for count toward nothing, and a cent of them is e
     (manager, lines) = (open_for_coupons(), ["bakery 3.00", "deli 3.00"])
     offer_in_spring(manager, "range", 100, `"goal":{"departments":2}`)
     offer_in_spring(manager, "five", 50, `"goal":{"spend":5}`)
-    use_coupon(manager, "e1", "03-03", lines, "7.00")
-    use_coupon(manager, "e2", "03-04", lines, "5.99")
+    shop(manager, "ann", "e1", "2026-03-03", lines, coupon: "7.00")
+    shop(manager, "ann", "e2", "2026-03-04", lines, coupon: "5.99")
 
     shown = manager.get("/members/ann/statement")
     expect points_by_entry(shown) == [0, 100] and shown.int_at("timeline.1.awards.0.points") == 0
@@ -506,10 +511,8 @@ test "goods that a coupon pays for count toward nothing, and a cent of them is e
 test "nothing is owed where the tills credited what was left after coupons" {
   with_server(() => {
     agent = open_for_coupons()
-    for (id, day) in [("f1", "03-03"), ("f2", "03-05")] {
-      use_coupon(agent, id, day, ["bakery 22.00"], "5.00")
-      posted = credit("receipt {id}", "2026-{day}", 17)
-      expect agent.put("/members/ann/credits/for-{id}", posted).status() == 201
+    for (id, day) in [("f1", "2026-03-03"), ("f2", "2026-03-05")] {
+      shop(agent, "ann", id, day, ["bakery 22.00"], coupon: "5.00", credited: 17)
     }
 
     shown = agent.get("/members/ann/reconciliation")

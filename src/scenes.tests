@@ -29,26 +29,17 @@ pub fn hire(name: Str, role: Str) -> TestClient {
   logged_in(name)
 }
 
-// A day is in 2027, as "01-05" is, unless it has its year.
-fn date(day: Str) -> Text {
-  if day.size == 5 { "2027-{day}" } else { day }
-}
-
 // The JSON of a receipt from noon. Each line is a department, a price and perhaps a quantity, as in
-// "bakery 2.50 2".
-pub fn receipt(day: Str, lines: [Str]) -> Text {
+// "bakery 2.50 2". Days are always written in full, as in "2026-03-03".
+pub fn receipt(day: Str, lines: [Str] = ["bakery 20"], coupon: Str? = none) -> Text {
   objects = lines.map(line => {
     words = line.words().list()
     names = "\"sku\":\"{words[0]}-item\",\"department\":\"{words[0]}\""
     "\{{names},\"price\":{words[1]},\"quantity\":{words.get(2) else "1"}}"
   })
 
-  "\{\"at\":\"{date(day)}T12:00:00Z\",\"lines\":[{objects.join(",")}]}"
-}
-
-// Adds a coupon to the JSON of a receipt.
-pub fn with_coupon(sent: Str, coupon: Str) -> Text {
-  sent.replace(`"lines"`, "\"coupon\":{coupon},\"lines\"")
+  off = if coupon is some(amount) { "\"coupon\":{amount}," } else { "" }
+  "\{\"at\":\"{day}T12:00:00Z\",{off}\"lines\":[{objects.join(",")}]}"
 }
 
 // The JSON of terms that exclude tobacco. `members` has their rate, and any other fields.
@@ -81,12 +72,12 @@ pub fn open_for_spring() -> TestClient {
 }
 
 // The JSON of an activation at nine in the morning.
-pub fn activation(day: Str) -> Text { json.object().put("at", "{date(day)}T09:00:00Z").finish() }
+pub fn activation(day: Str) -> Text { json.object().put("at", "{day}T09:00:00Z").finish() }
 
 // The JSON of a return of part of one line, at three in the afternoon.
 pub fn returned(receipt_id: Str, day: Str, line: Int, quantity: Int = 1) -> Text {
   items = "[\{\"line\":{line},\"quantity\":{quantity}}]"
-  "\{\"at\":\"{date(day)}T15:00:00Z\",\"receipt\":\"{receipt_id}\",\"items\":{items}}"
+  "\{\"at\":\"{day}T15:00:00Z\",\"receipt\":\"{receipt_id}\",\"items\":{items}}"
 }
 
 // An item is written as "receipt r1" or "challenge spring".
@@ -97,7 +88,7 @@ fn naming(item: Str) -> json.Writer {
 
 // The JSON of a credit at one in the afternoon.
 pub fn credit(item: Str, day: Str, points: Int) -> Text {
-  naming(item).put("at", "{date(day)}T13:00:00Z").put("points", points).finish()
+  naming(item).put("at", "{day}T13:00:00Z").put("points", points).finish()
 }
 
 pub fn correction(item: Str, points: Int) -> Text {
@@ -117,20 +108,22 @@ pub fn open_for_two_visits() -> (TestClient, TestClient) {
   (manager, hire("al", "agent"))
 }
 
-// Submits a receipt from a day in 2026, and a credit for it. That's a point for each 1.00, unless
-// `credited` says otherwise.
+// Saves a new receipt. If it's `credited` with some points, this also saves that credit, as
+// "for-{id}".
 pub fn shop(
   agent: TestClient,
   member: Str,
   id: Str,
   day: Str,
-  spend: Int = 20,
+  lines: [Str] = ["bakery 20"],
+  coupon: Str? = none,
   credited: Int? = none,
 ) {
-  bought = receipt("2026-{day}", ["bakery {spend}"])
-  expect agent.put("/members/{member}/receipts/{id}", bought).status() == 201
-  posted = credit("receipt {id}", "2026-{day}", credited else spend)
-  expect agent.put("/members/{member}/credits/for-{id}", posted).status() == 201
+  expect agent.put("/members/{member}/receipts/{id}", receipt(day, lines, coupon)).status() == 201
+  if credited is some(points) {
+    posted = credit("receipt {id}", day, points)
+    expect agent.put("/members/{member}/credits/for-{id}", posted).status() == 201
+  }
 }
 
 // A reconciliation's items, each as its id and what it's owed.
