@@ -2,18 +2,18 @@ import json
 import tasks
 import server/scenarios { Reply, TestClient, kill, move_clock, start }
 import ./scenes {
-  activation, correction, credit, goodwill, hire, items_in, logged_in, open_for_two_visits, receipt,
-  returned, shop, terms, with_server,
+  Team, activation, correction, credit, goodwill, hire, items_in, logged_in, open_program, receipt,
+  returned, shop, spring, with_server,
 }
 
 with scenarios
 
-// Ann has won `spring`, and has been credited for everything else. Returns a manager and an agent.
-fn with_unpaid_bonus() -> (TestClient, TestClient) {
-  (manager, agent) = open_for_two_visits()
-  shop(agent, "ann", "r1", "2026-03-03", credited: 20)
-  shop(agent, "ann", "r2", "2026-03-05", credited: 20)
-  (manager, agent)
+// Ann has won `spring`, and has been credited for everything else.
+fn with_unpaid_bonus() -> Team {
+  team = open_program([spring])
+  shop(team.agent, "ann", "r1", "2026-03-03", credited: 20)
+  shop(team.agent, "ann", "r2", "2026-03-05", credited: 20)
+  team
 }
 
 // Sends one of Ann's corrections for `spring`.
@@ -26,10 +26,10 @@ fn give(sender: TestClient, member: Str, id: Str, points: Int) -> Reply {
   sender.put("/members/{member}/corrections/{id}", goodwill("challenge spring", points))
 }
 
-fn with_corrected_bonus() -> (TestClient, TestClient) {
-  (manager, agent) = with_unpaid_bonus()
-  expect correct(agent, "c1", 500).status() == 201
-  (manager, agent)
+fn with_corrected_bonus() -> Team {
+  team = with_unpaid_bonus()
+  expect correct(team.agent, "c1", 500).status() == 201
+  team
 }
 
 fn activate(agent: TestClient, member: Str) {
@@ -67,7 +67,7 @@ fn listed_on(manager: TestClient, day: Str) -> List<Text> {
 
 test "an agent pays what's owed, and only once" {
   with_server(() => {
-    agent = with_unpaid_bonus().1
+    agent = with_unpaid_bonus().agent
     statement = agent.get("/members/ann/statement?as_of=2028-01-01T00:00:00Z")
     totals = "earned 540, credited 40, corrected 0, goodwill 0, owed 500"
     expect_books(agent, "ann", totals, ["spring 500"])
@@ -91,7 +91,8 @@ test "an agent pays what's owed, and only once" {
 
 test "a correction shows who entered it and when, and can't be withdrawn" {
   with_server(() => {
-    ((manager, agent), path) = (with_corrected_bonus(), "/members/ann/corrections/c1")
+    Team { manager, agent } = with_corrected_bonus()
+    path = "/members/ann/corrections/c1"
     (shown, by_agent) = (manager.get(path), manager.get("/members/ann/receipts/r1"))
     expect shown.text_at("entered_by") == by_agent.text_at("entered_by")
     expect shown.text_at("entered_at").starts_with("2027-03-01T09:")
@@ -104,7 +105,7 @@ test "a correction shows who entered it and when, and can't be withdrawn" {
 
 test "only a manager takes points back, and no more than were overpaid" {
   with_server(() => {
-    (manager, agent) = with_corrected_bonus()
+    Team { manager, agent } = with_corrected_bonus()
     expect_most(correct(manager, "c2", -1), 0)
     return_all(agent, "ann", "r2", "2026-03-06")
     expect_books(agent, "ann", "earned 20, owed -520", ["r2 -20", "spring -500"])
@@ -123,7 +124,7 @@ test "only a manager takes points back, and no more than were overpaid" {
 
 test "a bonus that moves to another receipt isn't owed again, and a till can still overpay it" {
   with_server(() => {
-    agent = with_corrected_bonus().1
+    agent = with_corrected_bonus().agent
     shop(agent, "ann", "r3", "2026-03-07", credited: 20)
     return_all(agent, "ann", "r2", "2026-03-08")
     expect_books(agent, "ann", "owed -20", ["r2 -20"])
@@ -137,9 +138,8 @@ test "a bonus that moves to another receipt isn't owed again, and a till can sti
 
 test "what one receipt is owed can't be paid on another" {
   with_server(() => {
-    ((manager, agent), path) = (open_for_two_visits(), "/members/bo/corrections/c1")
-    tiered = terms(`"rate":1,"tiers":[{"name":"Silver","spend":30,"bonus_percent":50}]`)
-    expect manager.put("/program/terms/2026-01-01", tiered).status() == 200
+    tiered = `"rate":1,"tiers":[{"name":"Silver","spend":30,"bonus_percent":50}]`
+    (agent, path) = (open_program([spring], earning: tiered).agent, "/members/bo/corrections/c1")
     shop(agent, "bo", "b2", "2026-02-10", ["bakery 40"], credited: 40)
     shop(agent, "bo", "b1", "2026-02-03", ["bakery 30"])
 
@@ -153,7 +153,7 @@ test "what one receipt is owed can't be paid on another" {
 
 test "only a manager can pay a bonus that the till posted with its receipt" {
   with_server(() => {
-    (manager, agent) = open_for_two_visits()
+    Team { manager, agent } = open_program([spring])
     shop(agent, "ann", "r1", "2026-03-03", credited: 20)
     shop(agent, "ann", "r2", "2026-03-05", credited: 520)
     expect_books(agent, "ann", "owed 0", ["r2 -500", "spring 500"])
@@ -173,7 +173,7 @@ test "only a manager can pay a bonus that the till posted with its receipt" {
 
 test "an agent pays no more than the member is owed in all" {
   with_server(() => {
-    (agent, path) = (open_for_two_visits().1, "/members/bo/corrections/c1")
+    (agent, path) = (open_program([spring]).agent, "/members/bo/corrections/c1")
     shop(agent, "bo", "b1", "2026-03-03", credited: 20)
     shop(agent, "bo", "b2", "2026-03-05", credited: 50)
     expect_books(agent, "bo", "owed 470", ["b2 -30", "spring 500"])
@@ -187,7 +187,7 @@ test "an agent pays no more than the member is owed in all" {
 
 test "when ten agents pay different items at once, they pay no more than is owed in all" {
   with_server(() => {
-    agent = open_for_two_visits().1
+    agent = open_program([spring]).agent
     for (id, day) in [("y1", "2026-02-03"), ("y2", "2026-02-04")] { shop(agent, "cy", id, day) }
 
     shop(agent, "cy", "y3", "2026-02-05", credited: 40)
@@ -208,7 +208,8 @@ test "when ten agents pay different items at once, they pay no more than is owed
 
 test "only a manager can pay what a negative credit makes an unsaved receipt look owed" {
   with_server(() => {
-    ((manager, agent), path) = (open_for_two_visits(), "/members/di/corrections/c1")
+    Team { manager, agent } = open_program([spring])
+    path = "/members/di/corrections/c1"
     slip = credit("receipt d1", "2026-02-03", -1_000_000_000)
     expect agent.put("/members/di/credits/k1", slip).status() == 201
 
@@ -224,7 +225,7 @@ test "only a manager can pay what a negative credit makes an unsaved receipt loo
 
 test "an agent can pay for a receipt once its credits are no longer negative" {
   with_server(() => {
-    (agent, path) = (open_for_two_visits().1, "/members/ed/corrections/c1")
+    (agent, path) = (open_program([spring]).agent, "/members/ed/corrections/c1")
     shop(agent, "ed", "e1", "2026-02-03", ["bakery 40"], credited: -40)
     expect_books(agent, "ed", "owed 80", ["e1 80"])
     expect_most(agent.put(path, correction("receipt e1", 81)), 80)
@@ -239,7 +240,8 @@ test "an agent can pay for a receipt once its credits are no longer negative" {
 
 test "goodwill counts toward a bonus that's won later, and isn't owed back if it's lost" {
   with_server(() => {
-    ((manager, agent), path) = (open_for_two_visits(), "/members/cy/corrections/c1")
+    Team { manager, agent } = open_program([spring])
+    path = "/members/cy/corrections/c1"
     shop(agent, "cy", "y1", "2026-03-03", credited: 20)
     expect give(agent, "cy", "g1", 200).status() == 403
     expect_most(give(manager, "cy", "g1", 501), 500)
@@ -269,7 +271,8 @@ test "goodwill counts toward a bonus that's won later, and isn't owed back if it
 
 test "goodwill and the till's late bonus show as an overpayment, which a manager takes back" {
   with_server(() => {
-    ((manager, agent), path) = (open_for_two_visits(), "/members/flo/corrections/c1")
+    Team { manager, agent } = open_program([spring])
+    path = "/members/flo/corrections/c1"
     shop(agent, "flo", "f1", "2026-03-03", credited: 20)
     expect give(manager, "flo", "g1", 500).status() == 201
     expect_books(agent, "flo", "owed 0", [])
@@ -296,7 +299,7 @@ test "goodwill and the till's late bonus show as an overpayment, which a manager
 
 test "goodwill only counts toward an overpayment while the challenge is won" {
   with_server(() => {
-    (manager, agent) = open_for_two_visits()
+    Team { manager, agent } = open_program([spring])
     shop(agent, "gus", "g1", "2026-03-03", credited: 20)
     expect give(manager, "gus", "c1", 200).status() == 201
     shop(agent, "gus", "g2", "2026-03-05", credited: 20)
@@ -311,7 +314,7 @@ test "goodwill only counts toward an overpayment while the challenge is won" {
 
 test "goodwill only fills what the tills left of a bonus, and its id isn't a plain correction's" {
   with_server(() => {
-    manager = open_for_two_visits().0
+    manager = open_program([spring]).manager
     for member in ["cy", "di"] { activate(manager, member) }
     for (id, most) in [("k1", 200), ("k2", 0)] {
       posted = credit("challenge spring", "2026-03-30", 300)
@@ -331,7 +334,7 @@ test "goodwill only fills what the tills left of a bonus, and its id isn't a pla
 
 test "new goodwill is only for a member who has records, and what's saved outlasts them" {
   with_server(() => {
-    (manager, agent) = open_for_two_visits()
+    Team { manager, agent } = open_program([spring])
     for points in [500, 501] { expect give(manager, "hal", "h1", points).status() == 404 }
     expect agent.get("/members/hal/reconciliation").status() == 404
     expect listed_on(manager, "2027-03-01").is_empty()
@@ -353,7 +356,7 @@ test "new goodwill is only for a member who has records, and what's saved outlas
 
 test "a correction needs exactly one item, whole points and a reason" {
   with_server(() => {
-    (manager, path) = (with_unpaid_bonus().0, "/members/ann/corrections/c1")
+    (manager, path) = (with_unpaid_bonus().manager, "/members/ann/corrections/c1")
     valid = correction("challenge spring", 35)
     for body in [
       valid.replace(`"spring"`, `"spring","receipt":"r1"`),
@@ -377,7 +380,7 @@ test "a correction needs exactly one item, whole points and a reason" {
 
 test "a challenge or a receipt that's gone earns nothing, so what was paid for it can be taken back" {
   with_server(() => {
-    (manager, agent) = with_corrected_bonus()
+    Team { manager, agent } = with_corrected_bonus()
     expect manager.delete("/program/challenges/spring?backdate=true").status() == 204
     expect_books(agent, "ann", "earned 40", ["spring -500"])
     expect agent.get("/members/ann/reconciliation").json_at("items.0")
@@ -403,7 +406,7 @@ test "a challenge or a receipt that's gone earns nothing, so what was paid for i
 
 test "when ten agents pay one bonus at once, it's paid once" {
   with_server(() => {
-    (manager, agent) = with_unpaid_bonus()
+    Team { manager, agent } = with_unpaid_bonus()
     replies = simulate(only: [], () => tasks.map_index(10, i => correct(agent, "c{i}", 500)))
     expect replies.count(reply => reply.status() == 201) == 1
     for reply in replies {
@@ -423,7 +426,7 @@ test "when ten agents pay one bonus at once, it's paid once" {
 
 test "a day's list has each member's corrections, oldest first, by the program's zone" {
   with_server(() => {
-    manager = open_for_two_visits().0
+    manager = open_program([spring]).manager
     for member in ["zoe", "ann"] { activate(manager, member) }
     for (member, id) in [("zoe", "g2"), ("ann", "g3"), ("zoe", "g1")] {
       expect give(manager, member, id, 1).status() == 201
@@ -447,7 +450,7 @@ test "a day's list has each member's corrections, oldest first, by the program's
 
 test "when goodwill and a correction arrive at once, they don't come to more than the bonus" {
   with_server(() => {
-    (manager, agent) = with_unpaid_bonus()
+    Team { manager, agent } = with_unpaid_bonus()
     statuses = simulate(only: [], () => tasks.map_index(3, i => {
       reply = if i == 0 { correct(agent, "c", 300) } else { give(manager, "ann", "g{i}", 300) }
       reply.status()
@@ -460,7 +463,7 @@ test "when goodwill and a correction arrive at once, they don't come to more tha
 
 test "a correction still counts once the clock has been set back to before it" {
   with_server(() => {
-    agent = with_corrected_bonus().1
+    agent = with_corrected_bonus().agent
     move_clock(-each(1s, 1h))
     expect_most(correct(agent, "c2", 500), 0)
     expect_books(agent, "ann", "corrected 500, owed 0", [])
@@ -470,7 +473,7 @@ test "a correction still counts once the clock has been set back to before it" {
 // This runs many times, each with a different crash, power loss or disk fault.
 test "whatever fails, an acknowledged correction is kept and a retry doesn't pay twice" {
   with_server(() => {
-    agent = with_unpaid_bonus().1
+    agent = with_unpaid_bonus().agent
     replies = simulate(() => tasks.map_index(2, i => correct(agent, "c{i}", 500)))
     retried = List.filled_by(2, i => correct(agent, "c{i}", 500).status())
     for i, reply in replies {

@@ -4,7 +4,8 @@ import server/request_search
 import server/scenarios { anonymous }
 import server/two_worlds
 import ./scenes {
-  activation, challenge, correction, credit, goodwill, hire, receipt, returned, terms, with_server,
+  Offer, activation, correction, credit, goodwill, hire, in_january, offer, receipt, returned,
+  terms, with_server,
 }
 
 with scenarios
@@ -18,18 +19,13 @@ fn set_up_staff(name: Str) -> Customer {
   earning = `{"rate":1,"department_rates":{"deli":2,"fish":3},"status_days":30,"tiers":` + tiers
   excluded = `,"excluded_departments":["tobacco","fuel"],"excluded_skus":["gift","stamp"]}`
   _ = manager.put("/program/terms/2027-01-05?backdate=true", earning + excluded)
-  for number, goal in [
-    `{"spend":5},"needs_activation":true`,
-    `{"departments":2},"min_spend":1`,
-    `{"weeks_running":2}`,
-  ] {
-    _ = manager.put("/program/challenges/{name}-{number}", challenge(`"goal":` + goal))
-  }
-
+  _ = offer(manager, Offer { ..in_january("{name}-0", :spend(5)), needs_activation: true })
+  _ = offer(manager, Offer { ..in_january("{name}-1", :departments(2)), min_spend: 1 })
+  _ = offer(manager, in_january("{name}-2", :weeks_running(2)))
   _ = manager.delete("/program/challenges/{name}-0?backdate=true")
   _ = manager.put("/program/terms/2027-02-01", terms(`"rate":2`))
   _ = manager.delete("/program/terms/2027-02-01")
-  _ = manager.put("/program/challenges/{name}?backdate=true", challenge(`"goal":{"visits":1}`))
+  _ = offer(manager, in_january(name, :visits(1)), query: "?backdate=true")
   _ = agent.put("/members/{name}/activations/{name}", activation("2027-01-04"))
   _ = agent.put("/members/{name}/receipts/{name}-1", receipt("2027-01-05", ["bakery 2.50 2"]))
   _ = agent.post("/members/{name}/receipts/unsaved/comparison", receipt("2027-01-06", ["fish 4"]))

@@ -1,7 +1,8 @@
+import json
 import tasks
 import server/scenarios { TestClient, anonymous, kill, start }
 import ./scenes {
-  challenge, challenge_between, hire, logged_in, open_for_spring, receipt, shop, spring, terms,
+  Goal, Offer, hire, in_january, in_march, logged_in, offer, open_program, receipt, shop, terms,
   with_server,
 }
 
@@ -13,7 +14,7 @@ test "terms are checked, and survive a crash" with scenarios {
     expect admin.put(path, terms(`"rate":1,"excluded":["tobacco"]`)).status() == 400
     expect admin.put(path, terms(`"rate":1,"department_rates":{"Deli":2,"deli":3}`)).status() == 400
 
-    saved = admin.put(path, terms(`"rate":1`).replace("tobacco", "Tobacco"))
+    saved = admin.put(path, `{"rate":1,"excluded_departments":["Tobacco"],"excluded_skus":[]}`)
     expect saved.status() == 201 and saved.text_at("excluded_departments.0") == "tobacco"
 
     kill()
@@ -36,7 +37,8 @@ test "terms have to state both kinds of exclusion, though either may be empty" w
     }
 
     expect manager.put(path, terms(`"rate":2`)).status() == 201
-    expect manager.put(path, terms(`"rate":2`).replace(`"tobacco"`, "")).status() == 200
+    nothing_excluded = `{"rate":2,"excluded_departments":[],"excluded_skus":[]}`
+    expect manager.put(path, nothing_excluded).status() == 200
   })
 }
 
@@ -59,34 +61,31 @@ test "an agent reads the program as the manager left it" with scenarios {
 test "a challenge is only saved if it can be won" with scenarios {
   with_server(() => {
     (manager, path) = (hire("meg", "manager"), "/program/challenges/january")
-    for goal in [`{"weeks_running":5}`, `{"visits":29}`, `{"departments":0}`, `{"spend":0}`] {
-      expect manager.put(path, challenge(`"goal":` + goal)).status() == 400
+    for goal in [Goal.weeks_running(5), :visits(29), :departments(0), :spend(0)] {
+      expect offer(manager, in_january("january", goal)).status() == 400
     }
 
-    backward = challenge(`"goal":{"spend":50}`).replace("01-31", "01-03")
-    expect manager.put(path, backward).status() == 400
+    backward = Offer { ..in_january("january", :spend(50)), through: "2027-01-03" }
+    expect offer(manager, backward).status() == 400
 
-    expect manager.put(path, challenge(`"goal":{"visits":28}`)).status() == 201
-    expect manager.put(path, challenge(`"goal":{"weeks_running":4}`)).status() == 200
+    expect offer(manager, in_january("january", :visits(28))).status() == 201
+    expect offer(manager, in_january("january", :weeks_running(4))).status() == 200
     expect manager.get("/program").int_at("challenges.january.goal.weeks_running") == 4
     expect manager.delete(path).status() == 204
     expect manager.delete(path).status() == 404
   })
 }
 
-// Ann wins `spring` on 2026-03-03, and has 520 points.
-fn open_with_a_winner() -> TestClient {
-  manager = open_for_spring()
-  shop(manager, "ann", "r1", "2026-03-03")
-  manager
-}
+// Ann's receipt on 2026-03-03 wins this, and leaves her with 520 points.
+const welcome = in_march("welcome", :visits(1))
 
 fn anns_balance(agent: TestClient) -> Int { agent.get("/members/ann/statement").int_at("balance") }
 
 test "a change to the past is refused, until the manager confirms it" with scenarios {
+  next_year = Offer { ..welcome, from: "2027-03-02", through: "2027-03-29" }
   (method, path, body, status, balance) = each(
-    ("PUT", "challenges/spring", spring().replace("2026", "2027"), 200, 20),
-    ("DELETE", "challenges/spring", "", 204, 20),
+    ("PUT", "challenges/welcome", json.encode(next_year), 200, 20),
+    ("DELETE", "challenges/welcome", "", 204, 20),
     ("PUT", "terms/2026-03-03", terms(`"rate":0.5`), 201, 510),
     ("PUT", "terms/2026-01-01", terms(`"rate":0.5`), 200, 510),
     ("DELETE", "terms/2026-01-01", "", 204, 0),
@@ -94,7 +93,8 @@ test "a change to the past is refused, until the manager confirms it" with scena
   )
 
   with_server(() => {
-    manager = open_with_a_winner()
+    manager = open_program([welcome]).manager
+    shop(manager, "ann", "r1", "2026-03-03")
     program = manager.get("/program").body
     for query in ["", "?backdate=false"] {
       refused = manager.call(method, "/program/{path}{query}", body)
@@ -114,25 +114,28 @@ test "a change to the past is refused, until the manager confirms it" with scena
 
 test "what's already saved, later terms and a new challenge need no confirming" with scenarios {
   with_server(() => {
-    manager = open_with_a_winner()
-    expect manager.put("/program/challenges/spring", spring()).status() == 200
+    manager = open_program([welcome]).manager
+    shop(manager, "ann", "r1", "2026-03-03")
+    expect offer(manager, welcome).status() == 200
     expect manager.put("/program/time-zone", `{"name":"UTC"}`).status() == 200
     expect manager.put("/program/terms/2026-01-01", terms(`"rate":1.00`)).status() == 200
     expect manager.put("/program/terms/2026-03-04", terms(`"rate":2`)).status() == 201
     expect manager.delete("/program/terms/2026-03-04").status() == 204
     expect manager.delete("/program/terms/2026-02-01").status() == 404
 
-    march = challenge_between("2026-03-01", "2026-03-31", `"goal":{"visits":1}`)
-    expect manager.put("/program/challenges/march", march.replace("500", "100")).status() == 201
+    march = Offer { ..welcome, id: "march", from: "2026-03-01", through: "2026-03-31", bonus: 100 }
+    expect offer(manager, march).status() == 201
     expect anns_balance(manager) == 620
   })
 }
 
 test "the same terms in another order are what's already saved" with scenarios {
   with_server(() => {
-    (manager, path) = (open_with_a_winner(), "/program/terms/2026-01-01")
-    first = terms(`"rate":1,"department_rates":{"a":2,"b":3}`).replace("[]", `["x","y"]`)
-    second = terms(`"department_rates":{"b":3,"A":2},"rate":1`).replace("[]", `["Y","x"]`)
+    (manager, path) = (open_program([welcome]).manager, "/program/terms/2026-01-01")
+    shop(manager, "ann", "r1", "2026-03-03")
+    excluded = `{"excluded_departments":["tobacco"],"excluded_skus":`
+    first = excluded + `["x","y"],"rate":1,"department_rates":{"a":2,"b":3}}`
+    second = excluded + `["Y","x"],"department_rates":{"b":3,"A":2},"rate":1}`
     expect manager.put("{path}?backdate=true", first).status() == 200
     expect manager.put(path, second).status() == 200
   })
@@ -140,7 +143,7 @@ test "the same terms in another order are what's already saved" with scenarios {
 
 test "the past ends on the local day of the latest receipt that anyone has" with scenarios {
   with_server(() => {
-    (manager, path) = (open_for_spring(), "/program/challenges/spring")
+    (manager, path) = (open_program([welcome]).manager, "/program/challenges/welcome")
     expect manager.put("/program/time-zone", `{"name":"Pacific/Auckland"}`).status() == 200
 
     // Noon in UTC is the next day there. Bo's receipt is neither the first nor the last entered.
@@ -156,18 +159,18 @@ test "the past ends on the local day of the latest receipt that anyone has" with
 
     // Only the saved challenge's first day matters.
     expect manager.delete("/members/bo/receipts/bo").status() == 204
-    expect manager.put(path, spring().replace("03-02", "02-01")).status() == 200
-    expect manager.put(path, spring()).status() == 409
+    expect offer(manager, Offer { ..welcome, from: "2026-02-01" }).status() == 200
+    expect offer(manager, welcome).status() == 409
   })
 }
 
 test "when a challenge is deleted as its winning receipt arrives, no bonus is taken back"
     with scenarios {
   with_server(() => {
-    manager = open_for_spring()
+    manager = open_program([welcome]).manager
     seen = simulate(only: [], () => tasks.map_index(2, i => {
       if i == 0 {
-        return Int(manager.delete("/program/challenges/spring").status())
+        return Int(manager.delete("/program/challenges/welcome").status())
       }
 
       _ = manager.put("/members/ann/receipts/r1", receipt("2026-03-03"))

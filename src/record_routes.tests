@@ -3,8 +3,8 @@ import tasks
 import time
 import server/scenarios { anonymous, kill, move_clock, start, wait }
 import ./scenes {
-  activation, challenge, credit, hire, open_for_spring, open_for_two_visits, receipt, returned,
-  shop, terms, with_data, with_server,
+  Team, activation, credit, hire, in_january, open_program, receipt, returned, shop, spring,
+  with_data, with_server,
 }
 
 with scenarios
@@ -142,8 +142,7 @@ test "when three agents return from a line of two at once, one is refused" {
 
 test "a manager withdraws records that were entered by mistake, a receipt after its returns" {
   with_server(() => {
-    (manager, agent) = (hire("meg", "manager"), hire("al", "agent"))
-    expect manager.put("/program/challenges/c", challenge(`"goal":{"visits":1}`)).status() == 201
+    Team { manager, agent } = open_program([in_january("c", :visits(1))])
     expect agent.put("/members/ann/activations/c", activation("2027-01-04")).status() == 201
     shop(agent, "ann", "r", "2027-01-05", ["deli 4"])
     expect agent.put("/members/ann/returns/t", returned("r", "2027-01-06", line: 1)).status() == 201
@@ -176,8 +175,7 @@ test "when a receipt is withdrawn as a return from it arrives, only one of them 
 // This runs many times, each with a different crash, power loss or disk fault.
 test "whatever fails, an acknowledged record is kept and a retry doesn't count it twice" {
   with_server(() => {
-    manager = hire("meg", "manager")
-    expect manager.put("/program/terms/2027-01-01", terms(`"rate":1`)).status() == 201
+    manager = open_program().manager
     shop(manager, "ann", "r1", "2027-01-05", ["deli 4 3"])
     records = [
       ("/members/ann/receipts/r2", receipt("2027-01-06", ["deli 100"])),
@@ -210,7 +208,8 @@ test "a receipt with a very exact time is still recognized after a restart" {
 
 test "a credit is saved once for its member, and only a manager withdraws it" {
   with_server(() => {
-    (manager, agent, path) = (open_for_spring(), hire("al", "agent"), "/members/di/credits/k1")
+    Team { manager, agent } = open_program([spring])
+    path = "/members/di/credits/k1"
     unsaved = credit("receipt d1", "2027-01-05", 35)
     expect agent.get(path).status() == 404
     expect agent.put(path, unsaved).status() == 201
@@ -230,7 +229,7 @@ test "a credit is saved once for its member, and only a manager withdraws it" {
 
 test "a credit needs exactly one item, whole points and a time that has come" {
   with_server(() => {
-    (agent, path) = (open_for_spring(), "/members/di/credits/k1")
+    (agent, path) = (open_program([spring]).agent, "/members/di/credits/k1")
     valid = credit("receipt d1", "2027-01-05", 35)
     for body in [
       valid.replace(`"d1"`, `"d1","challenge":"spring"`),
@@ -252,7 +251,8 @@ test "a credit needs exactly one item, whole points and a time that has come" {
 
 test "a credit can be sent again after its challenge is deleted" {
   with_server(() => {
-    (manager, bonus) = (open_for_spring(), credit("challenge spring", "2027-01-05", 500))
+    manager = open_program([spring]).manager
+    bonus = credit("challenge spring", "2027-01-05", 500)
     expect manager.put("/members/di/credits/k1", bonus).status() == 201
     expect manager.delete("/program/challenges/spring").status() == 204
     expect manager.put("/members/di/credits/k1", bonus).status() == 200
@@ -267,7 +267,7 @@ fn stamped(sent: Str, at: Moment) -> Text {
 
 test "a record from the present moment is saved and counts at once, and a later one is refused" {
   with_server(() => {
-    agent = open_for_two_visits().1
+    agent = open_program([spring]).agent
     for number in 0..20 {
       (member, id) = ("/members/m{number}", "r{number}")
       for (path, sent, total, points) in [

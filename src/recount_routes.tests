@@ -5,23 +5,11 @@ import ./model { balance_at, never_had }
 import ./random_members { any_member, any_payments }
 import ./samples { code }
 import ./scenes {
-  activation, challenge, challenge_between, correction, credit, hire, items_in, open_for_spring,
-  open_for_two_visits, receipt, returned, shop, terms, with_server,
+  Offer, Team, activation, correction, credit, hire, in_january, in_march, items_in, offer,
+  open_program, receipt, returned, shop, spring, terms, with_server,
 }
 
 with scenarios
-
-// Sets up a program, and returns the manager who did.
-fn open_program() -> TestClient {
-  manager = hire("meg", "manager")
-  sent = terms(`"rate":1,"department_rates":{"deli":2.5}`)
-  expect manager.put("/program/terms/2027-01-01", sent).status() == 201
-  manager
-}
-
-fn offer(manager: TestClient, id: Str, members: Str) {
-  expect manager.put("/program/challenges/{id}", challenge(members)).status() == 201
-}
 
 // Ann's statement as of noon.
 fn statement_on(agent: TestClient, day: Str) -> Reply {
@@ -30,7 +18,7 @@ fn statement_on(agent: TestClient, day: Str) -> Reply {
 
 test "a statement replays receipts in time order, and explains each" {
   with_server(() => {
-    agent = open_program()
+    agent = open_program(earning: `"rate":1,"department_rates":{"deli":2.5}`).agent
     expect agent.get("/members/ann/statement").status() == 404
     shop(agent, "ann", "a", "2027-01-12", ["tobacco 12"])
     shop(agent, "ann", "b", "2027-01-05", ["bakery 1.25 2", "tobacco 12", "deli 4"])
@@ -39,7 +27,7 @@ test "a statement replays receipts in time order, and explains each" {
     expect shown.int_at("balance") == 12 and shown.text_at("timeline.0.id") == "b"
     expect shown.text_at("timeline.0.awards.0.why") == "12 points for 6.50 of eligible goods."
     expect shown.text_at("timeline.0.summary")
-      == "By the terms of 2027-01-01, 2.50 at 1 per 1.00 and 4.00 at 2.5 per 1.00, rounded down. "
+      == "By the terms of 2026-01-01, 2.50 at 1 per 1.00 and 4.00 at 2.5 per 1.00, rounded down. "
         + "Excluded: line 2 (tobacco-item, 12.00)."
 
     expect shown.int_at("timeline.1.points") == 0 and shown.int_at("timeline.1.balance") == 12
@@ -48,7 +36,7 @@ test "a statement replays receipts in time order, and explains each" {
 
 test "a statement as of an earlier time leaves out what came later" {
   with_server(() => {
-    agent = open_program()
+    agent = open_program().agent
     shop(agent, "ann", "a", "2027-01-05", ["bakery 10"])
     expect agent.get("/members/ann/statement?as_of=2027-01-05T11:59:59Z").int_at("balance") == 0
     expect agent.get("/members/ann/statement?as_of=2027-01-05T12:00:00Z").int_at("balance") == 10
@@ -56,17 +44,20 @@ test "a statement as of an earlier time leaves out what came later" {
   })
 }
 
+fn silver_and_gold(gold_spend: Int, gold_percent: Int) -> Text {
+  terms("""
+    "rate":1,"tiers":[
+      \{"name":"Silver","spend":100,"bonus_percent":25},
+      \{"name":"Gold","spend":{gold_spend},"bonus_percent":{gold_percent}}]
+    """)
+}
+
 test "a statement explains a tier's bonus, and how far off the next tier is" {
   with_server(() => {
-    manager = open_program()
-    tiered = terms("""
-      "rate":1,"tiers":[
-        \{"name":"Silver","spend":100,"bonus_percent":25},
-        \{"name":"Gold","spend":500,"bonus_percent":50}]
-      """)
-    expect manager.put("/program/terms/2027-01-01", tiered.replace(":50}", ":10}")).status() == 400
-    expect manager.put("/program/terms/2027-01-01", tiered.replace("500", "100")).status() == 400
-    expect manager.put("/program/terms/2027-01-01", tiered).status() == 200
+    (manager, path) = (open_program().manager, "/program/terms/2026-01-01")
+    expect manager.put(path, silver_and_gold(gold_spend: 500, gold_percent: 10)).status() == 400
+    expect manager.put(path, silver_and_gold(gold_spend: 100, gold_percent: 50)).status() == 400
+    expect manager.put(path, silver_and_gold(gold_spend: 500, gold_percent: 50)).status() == 200
     shop(manager, "ann", "a", "2027-01-05", ["bakery 120"])
     shop(manager, "ann", "b", "2027-01-12", ["bakery 42"])
 
@@ -84,8 +75,7 @@ test "a statement explains a tier's bonus, and how far off the next tier is" {
 
 test "a late receipt completes a streak, which is paid on its last week's receipt" {
   with_server(() => {
-    manager = open_program()
-    offer(manager, "streak", `"goal":{"weeks_running":4}`)
+    manager = open_program([in_january("streak", :weeks_running(4))]).manager
     for day in ["01-05", "01-12", "01-26"] {
       shop(manager, "ann", day, "2027-{day}", ["bakery 10"])
     }
@@ -103,9 +93,10 @@ test "a late receipt completes a streak, which is paid on its last week's receip
 
 test "the earliest activation counts, whichever is entered first" {
   with_server(() => {
-    (manager, path) = (open_program(), "/members/ann/activations/offer")
+    (manager, path) = (open_program().manager, "/members/ann/activations/offer")
     expect manager.put(path, activation("2027-01-06")).status() == 404
-    offer(manager, "offer", `"goal":{"visits":1},"needs_activation":true`)
+    offered = Offer { ..in_january("offer", :visits(1)), needs_activation: true }
+    expect offer(manager, offered).status() == 201
     shop(manager, "ann", "a", "2027-01-05", ["bakery 10"])
 
     expect manager.put(path, activation("2027-03-02")).status() == 400
@@ -124,8 +115,7 @@ test "the earliest activation counts, whichever is entered first" {
 
 test "a statement explains each award that a return takes back" {
   with_server(() => {
-    manager = open_program()
-    offer(manager, "variety", `"goal":{"departments":2}`)
+    manager = open_program([in_january("variety", :departments(2))]).manager
     shop(manager, "ann", "a", "2027-01-05", ["bakery 10", "fish 4"])
     expect manager.put("/members/ann/returns/t", returned("a", "2027-01-06", line: 2)).status()
       == 201
@@ -147,7 +137,7 @@ test "a statement explains each award that a return takes back" {
 
 test "a return's summary says when a bonus moves to another receipt" {
   with_server(() => {
-    agent = open_for_spring()
+    agent = open_program([in_march("welcome", :visits(1))]).agent
     shop(agent, "ann", "r1", "2026-03-03")
     shop(agent, "ann", "r2", "2026-03-05")
     for (id, day) in [("r1", "2026-03-06"), ("r2", "2026-03-07")] {
@@ -159,7 +149,7 @@ test "a return's summary says when a bonus moves to another receipt" {
     expect shown.int_at("timeline.2.awards.size") == 1
     expect shown.text_at("timeline.2.summary")
       == "Returned from receipt r1: 1 of line 1 (bakery-item, 20.00). "
-        + "The challenge spring is now won by r2 in place of r1."
+        + "The challenge welcome is now won by r2 in place of r1."
 
     expect shown.int_at("timeline.3.points") == -520
     expect shown.text_at("timeline.3.summary")
@@ -169,11 +159,14 @@ test "a return's summary says when a bonus moves to another receipt" {
 
 test "a statement shows how near the member came to each bonus" {
   with_server(() => {
-    manager = open_program()
-    offer(manager, "a-streak", `"goal":{"weeks_running":4}`)
-    offer(manager, "b-spend", `"goal":{"spend":31.50}`)
-    offer(manager, "c-variety", `"goal":{"departments":5}`)
-    offer(manager, "d-visits", `"goal":{"visits":2}`)
+    challenges = [
+      in_january("a-streak", :weeks_running(4)),
+      in_january("b-spend", :spend(31.50)),
+      in_january("c-variety", :departments(5)),
+      in_january("d-visits", :visits(2)),
+    ]
+
+    manager = open_program(challenges).manager
     for day in ["01-05", "01-19", "01-26"] {
       shop(manager, "ann", day, "2027-{day}", ["bakery 10", "tobacco 9"])
     }
@@ -198,11 +191,17 @@ test "a statement shows how near the member came to each bonus" {
   })
 }
 
+const autumn = Offer {
+  id: "autumn",
+  title: "Autumn",
+  from: "2026-09-07",
+  through: "2026-11-01",
+  goal: :weeks_running(4),
+}
+
 test "an open streak shows the past weeks that would win it" {
   with_server(() => {
-    manager = open_for_spring()
-    autumn = challenge_between("2026-09-07", "2026-11-01", `"goal":{"weeks_running":4}`)
-    expect manager.put("/program/challenges/autumn", autumn).status() == 201
+    manager = open_program([spring, autumn]).manager
     for day in ["09-08", "09-15", "09-29"] { shop(manager, "ann", day, "2026-{day}") }
 
     expect not statement_on(manager, "2026-09-27").contains("past_weeks_needed")
@@ -226,10 +225,9 @@ test "an open streak shows the past weeks that would win it" {
 
 test "a disputed receipt is compared in the same way before and after it's saved" {
   with_server(() => {
-    (manager, path) =
-      (open_program(), "/members/ann/receipts/late/comparison?as_of=2027-02-01T00:00:00Z")
-    offer(manager, "streak", `"goal":{"weeks_running":4}`)
-    offer(manager, "unmoved", `"goal":{"departments":2}`)
+    challenges = [in_january("streak", :weeks_running(4)), in_january("unmoved", :departments(2))]
+    manager = open_program(challenges).manager
+    path = "/members/ann/receipts/late/comparison?as_of=2027-02-01T00:00:00Z"
     for day in ["01-05", "01-12", "01-26"] {
       shop(manager, "ann", day, "2027-{day}", ["bakery 10"])
     }
@@ -254,18 +252,20 @@ test "a disputed receipt is compared in the same way before and after it's saved
   })
 }
 
-// Ann has the first of two visits of 25.00 that would pay 300 points in July 2026.
-fn open_for_july() -> TestClient {
-  manager = open_for_spring()
-  july = challenge_between("2026-07-01", "2026-07-31", `"goal":{"visits":2},"min_spend":25`)
-  expect manager.put("/program/challenges/july", july.replace("500", "300")).status() == 201
-  shop(manager, "ann", "d1", "2026-07-03", ["bakery 30"])
-  manager
+const july = Offer {
+  id: "july",
+  title: "July",
+  from: "2026-07-01",
+  through: "2026-07-31",
+  goal: :visits(2),
+  bonus: 300,
+  min_spend: 25,
 }
 
 test "a comparison says why a receipt did or didn't count" {
   with_server(() => {
-    (agent, path) = (open_for_july(), "/members/ann/receipts/d2/comparison")
+    (agent, path) = (open_program([spring, july]).agent, "/members/ann/receipts/d2/comparison")
+    shop(agent, "ann", "d1", "2026-07-03", ["bakery 30"])
     too_small = agent.post(path, receipt("2026-07-10", ["bakery 20", "tobacco 15"]))
     expect too_small.int_at("difference") == 20
     expect too_small.json_at("verdicts")
@@ -281,7 +281,8 @@ test "a comparison says why a receipt did or didn't count" {
 
 test "a comparison explains a receipt from just outside the dates, or after the winner" {
   with_server(() => {
-    (agent, path) = (open_for_july(), "/members/ann/receipts/d3/comparison")
+    (agent, path) = (open_program([spring, july]).agent, "/members/ann/receipts/d3/comparison")
+    shop(agent, "ann", "d1", "2026-07-03", ["bakery 30"])
     expect agent.post(path, receipt("2026-08-07", ["bakery 30"])).json_at("verdicts")
       == `[{"challenge":"july","counted":false,`
         + `"why":"It's from after the challenge ended on 2026-07-31."}]`
@@ -299,8 +300,8 @@ test "a comparison explains a receipt from just outside the dates, or after the 
 
 test "a return's comparison leaves out a bonus that has since been won again" {
   with_server(() => {
-    (manager, path) = (open_program(), "/members/ann/returns/t/comparison")
-    offer(manager, "variety", `"goal":{"departments":2}`)
+    manager = open_program([in_january("variety", :departments(2))]).manager
+    path = "/members/ann/returns/t/comparison"
     shop(manager, "ann", "a", "2027-01-05", ["bakery 10", "fish 4"])
     expect manager.get(path).status() == 404
     expect manager.put("/members/ann/returns/t", returned("a", "2027-01-06", line: 2)).status()
@@ -316,7 +317,7 @@ test "a return's comparison leaves out a bonus that has since been won again" {
 
 test "a reconciliation shows a bonus that never reached the card, and points that are owed back" {
   with_server(() => {
-    (agent, path) = (open_for_two_visits().1, "/members/ann/reconciliation")
+    (agent, path) = (open_program([spring]).agent, "/members/ann/reconciliation")
     shop(agent, "ann", "r1", "2026-03-03", credited: 20)
     shop(agent, "ann", "r2", "2026-03-05", credited: 20)
 
@@ -324,7 +325,7 @@ test "a reconciliation shows a bonus that never reached the card, and points tha
     expect ["earned", "credited", "owed"].map(name => shown.int_at(name)) == [540, 40, 500]
     expect items_in(shown) == ["spring 500"]
     expect shown.text_at("items.0.why")
-      == "The challenge spring is won by receipt r2, and earns 500 points for January (shop on 2 "
+      == "The challenge spring is won by receipt r2, and earns 500 points for March (shop on 2 "
         + "days). The tills credited 0 points. So the member is owed 500 points."
 
     bonus = credit("challenge spring", "2026-03-05", 500)
@@ -343,9 +344,8 @@ test "a reconciliation shows a bonus that never reached the card, and points tha
 
 test "a late receipt is owed its own points, and a later one is owed the tier that it brings" {
   with_server(() => {
-    (manager, agent) = open_for_two_visits()
-    tiered = terms(`"rate":1,"tiers":[{"name":"Silver","spend":30,"bonus_percent":50}]`)
-    expect manager.put("/program/terms/2026-01-01", tiered).status() == 200
+    tiered = `"rate":1,"tiers":[{"name":"Silver","spend":30,"bonus_percent":50}]`
+    agent = open_program([spring], earning: tiered).agent
     shop(agent, "bo", "b2", "2026-02-10", ["bakery 40"], credited: 40)
     expect agent.get("/members/bo/reconciliation").int_at("owed") == 0
 
@@ -365,7 +365,8 @@ test "a late receipt is owed its own points, and a later one is owed the tier th
 
 test "a credit for a receipt that the member doesn't have is an overpayment" {
   with_server(() => {
-    ((manager, agent), path) = (open_for_two_visits(), "/members/di/reconciliation")
+    Team { manager, agent } = open_program([spring])
+    path = "/members/di/reconciliation"
     expect agent.put("/members/di/credits/k1", credit("receipt d1", "2026-03-03", 35)).status()
       == 201
     shop(agent, "bo", "d1", "2026-03-03", credited: 20)
@@ -383,7 +384,7 @@ test "a credit for a receipt that the member doesn't have is an overpayment" {
 
 test "a reconciliation doesn't call a receipt unsaved as of a time between its credit and itself" {
   with_server(() => {
-    agent = open_for_two_visits().1
+    agent = open_program([spring]).agent
     shop(agent, "ann", "r1", "2026-03-04")
     expect agent.put("/members/ann/credits/k", credit("receipt r1", "2026-03-03", 20)).status()
       == 201
@@ -393,21 +394,9 @@ test "a reconciliation doesn't call a receipt unsaved as of a time between its c
   })
 }
 
-// Adds a challenge with the dates of `spring`.
-fn offer_in_spring(manager: TestClient, id: Str, bonus: Int, members: Str) {
-  sent = challenge_between("2026-03-02", "2026-03-29", members).replace(":500,", ":{bonus},")
-  expect manager.put("/program/challenges/{id}", sent).status() == 201
-}
-
-// Saves terms from the start of 2026, and a `spring` that pays 500 points for two visits of 20.00.
-// Returns the manager who did.
-fn open_for_coupons(tiers: Str = "[]") -> TestClient {
-  manager = hire("meg", "manager")
-  sent = terms(`"rate":1,"department_rates":{"deli":4},"tiers":` + tiers)
-  expect manager.put("/program/terms/2026-01-01", sent).status() == 201
-  offer_in_spring(manager, "spring", 500, `"goal":{"visits":2},"min_spend":20`)
-  manager
-}
+// The coupons' tests have a rate that's higher than the usual one, and a challenge with a minimum.
+const deli_at_4 = `"rate":1,"department_rates":{"deli":4}`
+const twenties = Offer { ..in_march("twenties", :visits(2)), min_spend: 20 }
 
 fn points_by_entry(shown: Reply) -> List<Int> {
   json.parse(shown.body).at("timeline").items().map(entry => entry.at("points").int())
@@ -415,7 +404,7 @@ fn points_by_entry(shown: Reply) -> List<Int> {
 
 test "a receipt earns on what's left after its coupon" {
   with_server(() => {
-    agent = open_for_coupons()
+    agent = open_program([twenties], earning: deli_at_4).agent
     shop(agent, "ann", "r1", "2026-02-03", ["bakery 40.00"], coupon: "5.00")
     shown = statement_on(agent, "2026-02-04")
     expect shown.int_at("balance") == 35 and shown.json_at("status.spend") == "35.00"
@@ -433,16 +422,10 @@ test "a receipt earns on what's left after its coupon" {
 
 test "a coupon is shared among lines with different rates" {
   with_server(() => {
-    agent = open_for_coupons()
+    agent = open_program([twenties], earning: deli_at_4).agent
     shop(agent, "ann", "b1", "2026-02-03", ["bakery 30.00", "deli 10.00"], coupon: "10.00")
-    shop(
-      agent,
-      "ann",
-      "b2",
-      "2026-02-04",
-      ["bakery 10.00", "dairy 10.00", "deli 10.00"],
-      coupon: "10.00",
-    )
+    thirds = ["bakery 10.00", "dairy 10.00", "deli 10.00"]
+    shop(agent, "ann", "b2", "2026-02-04", thirds, coupon: "10.00")
     shown = agent.get("/members/ann/statement")
     expect points_by_entry(shown) == [52, 40] and shown.int_at("balance") == 92
     expect shown.text_at("timeline.0.summary")
@@ -453,7 +436,7 @@ test "a coupon is shared among lines with different rates" {
 
 test "a coupon can leave a receipt short of a minimum, whether or not it's saved" {
   with_server(() => {
-    agent = open_for_coupons()
+    agent = open_program([twenties], earning: deli_at_4).agent
     shop(agent, "ann", "y1", "2026-03-03", ["bakery 25.00"], coupon: "5.00")
     shop(agent, "ann", "y2", "2026-03-05", ["bakery 22.00"], coupon: "2.01")
     shown = agent.get("/members/ann/statement")
@@ -477,7 +460,8 @@ test "a coupon can leave a receipt short of a minimum, whether or not it's saved
 
 test "a tier is reached by what's left after coupons, and adds to what that earns" {
   with_server(() => {
-    agent = open_for_coupons(tiers: `[{"name":"Silver","spend":30,"bonus_percent":50}]`)
+    tiered = deli_at_4 + `,"tiers":[{"name":"Silver","spend":30,"bonus_percent":50}]`
+    agent = open_program([twenties], earning: tiered).agent
     shop(agent, "ann", "d1", "2026-02-03", ["bakery 32.00"], coupon: "3.00")
     shop(agent, "ann", "d2", "2026-02-04", ["bakery 10.00"])
     shop(agent, "ann", "d3", "2026-02-05", ["bakery 24.00"], coupon: "4.00")
@@ -491,9 +475,10 @@ test "a tier is reached by what's left after coupons, and adds to what that earn
 
 test "goods that a coupon pays for count toward nothing, and a cent of them is enough" {
   with_server(() => {
-    (manager, lines) = (open_for_coupons(), ["bakery 3.00", "deli 3.00"])
-    offer_in_spring(manager, "range", 100, `"goal":{"departments":2}`)
-    offer_in_spring(manager, "five", 50, `"goal":{"spend":5}`)
+    five = Offer { ..in_march("five", :spend(5)), bonus: 50 }
+    range = Offer { ..in_march("range", :departments(2)), bonus: 100 }
+    manager = open_program([twenties, range, five], earning: deli_at_4).manager
+    lines = ["bakery 3.00", "deli 3.00"]
     shop(manager, "ann", "e1", "2026-03-03", lines, coupon: "7.00")
     shop(manager, "ann", "e2", "2026-03-04", lines, coupon: "5.99")
 
@@ -510,14 +495,14 @@ test "goods that a coupon pays for count toward nothing, and a cent of them is e
 
 test "nothing is owed where the tills credited what was left after coupons" {
   with_server(() => {
-    agent = open_for_coupons()
+    agent = open_program([twenties], earning: deli_at_4).agent
     for (id, day) in [("f1", "2026-03-03"), ("f2", "2026-03-05")] {
       shop(agent, "ann", id, day, ["bakery 22.00"], coupon: "5.00", credited: 17)
     }
 
     shown = agent.get("/members/ann/reconciliation")
     expect shown.int_at("earned") == 34 and shown.int_at("owed") == 0 and items_in(shown).is_empty()
-    for item in ["receipt f1", "challenge spring"] {
+    for item in ["receipt f1", "challenge twenties"] {
       refused = agent.put("/members/ann/corrections/c1", correction(item, 1))
       expect refused.status() == 409 and refused.text_at("error") == "more_than_owed"
     }

@@ -1,8 +1,9 @@
 // Helpers for the tests that run the real server, on a simulated network, disk and clock. It starts
 // on Monday 2027-03-01.
-import json
+import json { Json }
 import server/scenarios { Reply, TestClient, anonymous, as_user }
 import ./main
+import ./values { Money }
 
 pub fn with_server(scene: fn()) { with_data([], scene) }
 
@@ -29,6 +30,53 @@ pub fn hire(name: Str, role: Str) -> TestClient {
   logged_in(name)
 }
 
+// The JSON of terms that exclude tobacco. `fields` has their rate and anything else, as JSON.
+pub fn terms(fields: Str) -> Text {
+  `{"excluded_departments":["tobacco"],"excluded_skus":[],` + fields + `}`
+}
+
+// A challenge as a manager sends it. Unlike the server's own types, these can hold an invalid one.
+pub type Goal = visits(Int) | weeks_running(Int) | departments(Int) | spend(Money)
+
+pub data Offer {
+  id: Text = "",
+  title: Text,
+  from: Text,
+  through: Text,
+  goal: Goal,
+  bonus: Int = 500,
+  min_spend: Int? = none,
+  needs_activation: Bool? = none,
+}
+
+pub Offer is Json { skip id }
+
+// Each of these runs for four weeks from a Monday.
+pub fn in_march(id: Str, goal: Goal) -> Offer {
+  Offer { id, title: "March", from: "2026-03-02", through: "2026-03-29", goal }
+}
+
+pub fn in_january(id: Str, goal: Goal) -> Offer {
+  Offer { id, title: "January", from: "2027-01-04", through: "2027-01-31", goal }
+}
+
+pub const spring = in_march("spring", :visits(2))
+
+pub fn offer(manager: TestClient, offered: Offer, query: Str = "") -> Reply {
+  manager.put("/program/challenges/{offered.id}{query}", json.encode(offered))
+}
+
+pub data Team { manager: TestClient, agent: TestClient }
+
+// Hires a team, whose manager saves these challenges, and terms from 2026-01-01. `earning` has the
+// terms' fields, as for `terms`.
+pub fn open_program(challenges: [Offer] = [], earning: Str = `"rate":1`) -> Team {
+  manager = hire("meg", "manager")
+  expect manager.put("/program/terms/2026-01-01", terms(earning)).status() == 201
+  for offered in challenges { expect offer(manager, offered).status() == 201 }
+  Team { manager, agent: hire("al", "agent") }
+}
+
 // The JSON of a receipt from noon. Each line is a department, a price and perhaps a quantity, as in
 // "bakery 2.50 2". Days are always written in full, as in "2026-03-03".
 pub fn receipt(day: Str, lines: [Str] = ["bakery 20"], coupon: Str? = none) -> Text {
@@ -40,35 +88,6 @@ pub fn receipt(day: Str, lines: [Str] = ["bakery 20"], coupon: Str? = none) -> T
 
   off = if coupon is some(amount) { "\"coupon\":{amount}," } else { "" }
   "\{\"at\":\"{day}T12:00:00Z\",{off}\"lines\":[{objects.join(",")}]}"
-}
-
-// The JSON of terms that exclude tobacco. `members` has their rate, and any other fields.
-pub fn terms(members: Str) -> Text {
-  `{"excluded_departments":["tobacco"],"excluded_skus":[],` + members + `}`
-}
-
-// The JSON of a challenge that pays 500 points in the four weeks from Monday 2027-01-04. `members`
-// has its goal, and any other fields.
-pub fn challenge(members: Str) -> Text {
-  `{"title":"January","from":"2027-01-04","through":"2027-01-31","bonus":500,` + members + `}`
-}
-
-// The same between other dates.
-pub fn challenge_between(from: Str, through: Str, members: Str) -> Text {
-  challenge(members).replace("2027-01-04", from).replace("2027-01-31", through)
-}
-
-// The JSON of a challenge that pays 500 points for one visit in March 2026.
-pub fn spring() -> Text {
-  challenge_between("2026-03-02", "2026-03-29", `"goal":{"visits":1}`)
-}
-
-// Saves terms from the start of 2026 and the challenge `spring`, and returns the manager who did.
-pub fn open_for_spring() -> TestClient {
-  manager = hire("meg", "manager")
-  expect manager.put("/program/terms/2026-01-01", terms(`"rate":1`)).status() == 201
-  expect manager.put("/program/challenges/spring", spring()).status() == 201
-  manager
 }
 
 // The JSON of an activation at nine in the morning.
@@ -97,15 +116,6 @@ pub fn correction(item: Str, points: Int) -> Text {
 
 pub fn goodwill(item: Str, points: Int) -> Text {
   naming(item).put("points", points).put("reason", "So near").put("goodwill", true).finish()
-}
-
-// Saves terms from the start of 2026, and a `spring` that pays 500 points for two visits. Returns
-// the manager who did, and an agent.
-pub fn open_for_two_visits() -> (TestClient, TestClient) {
-  manager = open_for_spring()
-  two_visits = spring().replace(`"visits":1`, `"visits":2`)
-  expect manager.put("/program/challenges/spring", two_visits).status() == 200
-  (manager, hire("al", "agent"))
 }
 
 // Saves a new receipt. If it's `credited` with some points, this also saves that credit, as
