@@ -39,6 +39,16 @@ pub fn start() -> exec.Child {
   server
 }
 
+// What the new server shows was really on the disk.
+pub fn kill_and_restart(take server: exec.Child) -> exec.Child {
+  _ = exec.stop(server, :kill, 0s)
+  start()
+}
+
+pub fn stop(take server: exec.Child) {
+  if exec.stop(server, :term, 10s) is not :exited(0) { panic("the server didn't stop cleanly") }
+}
+
 // Returns a client for the admin, or for an account that has the same password.
 pub fn log_in(name: Str = "admin") -> web.Client {
   url = settings.url("URL") else panic("URL isn't set")

@@ -1,17 +1,10 @@
 // Fills the built server to its quotas, kills it, and recounts its largest member.
-import exec
 import web
 import ./built_server {
-  Comparison, Correction, Program, Reconciliation, Statement, day, hire_agent, log_in, put, start,
-  timed_get, timed_put,
+  Comparison, Correction, Program, Reconciliation, Statement, day, hire_agent, kill_and_restart,
+  log_in, put, start, stop, timed_get, timed_put,
 }
-
-const receipts = 5_000
-const lines_each = 20
-const returns = 500
-const challenges_at_once = 50
-const challenges = 2_000
-const terms = 200
+import ./quotas { challenges, challenges_at_once, lines_each, receipts, returns, terms }
 
 // The last terms, which the receipts earn by, pay a point for each 1.00 and double that for a tier.
 fn add_terms(api: web.Client) {
@@ -76,9 +69,7 @@ pub fn fill_and_recount(won_challenges: Int) {
   add_challenges(api, won_challenges)
   add_records(api)
 
-  // Everything is really on the disk.
-  _ = exec.stop(server, :kill, 0s)
-  server = start()
+  server = kill_and_restart(server)
 
   _ = timed_get<Program>(api, "/program")
 
@@ -104,7 +95,7 @@ pub fn fill_and_recount(won_challenges: Int) {
     panic("wrong reconciliation")
   }
 
-  if exec.stop(server, :term, 10s) is not :exited(0) { panic("the server didn't stop cleanly") }
+  stop(server)
 }
 
 fn main() { fill_and_recount(won_challenges: 2) }

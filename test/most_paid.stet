@@ -1,15 +1,12 @@
 // Fills one member's quotas of credits and corrections with the longest text, kills the built
 // server, and reconciles her. test/largest.stet has the member whose recount is the largest.
-import exec
 import time
 import web
 import ./built_server {
-  Correction, Corrections, Reconciliation, day, hire_agent, log_in, long_id, put, start, timed_get,
-  timed_put,
+  Correction, Corrections, Reconciliation, day, hire_agent, kill_and_restart, log_in, long_id, put,
+  start, stop, timed_get, timed_put,
 }
-
-const credits = 20_000
-const corrections = 1_000
+import ./quotas { corrections, credits }
 
 // JSON takes six bytes for each character of the reason.
 fn correction_for(number: Int) -> Text {
@@ -46,9 +43,7 @@ fn main() {
   add_payments(api)
   last = pay_last(api)
 
-  // Everything is really on the disk.
-  _ = exec.stop(server, :kill, 0s)
-  server = start()
+  server = kill_and_restart(server)
 
   shown = timed_get<Reconciliation>(api, "/members/ann/reconciliation")
   if [shown.credited, shown.corrected, shown.owed]
@@ -62,5 +57,5 @@ fn main() {
   })
 
   if listed.sum() != corrections { panic("wrong list of corrections") }
-  if exec.stop(server, :term, 10s) is not :exited(0) { panic("the server didn't stop cleanly") }
+  stop(server)
 }

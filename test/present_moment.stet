@@ -1,8 +1,7 @@
 // Sends the built server records that are stamped with the present time in microseconds, as a feed
 // on its own machine would. Only this shows that the real clock is read finely enough.
-import exec
 import web
-import ./built_server { Reconciliation, Statement, log_in, put, start }
+import ./built_server { Reconciliation, Statement, log_in, put, start, stop }
 
 // `fields` has the rest of the record.
 fn put_now(api: web.Client, path: Url, fields: Str) {
@@ -42,5 +41,5 @@ fn main() {
     }
   }
 
-  if exec.stop(server, :term, 10s) is not :exited(0) { panic("the server didn't stop cleanly") }
+  stop(server)
 }

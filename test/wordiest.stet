@@ -1,17 +1,11 @@
 // Whatever the quotas let in, each read has to fit in its request's memory. So this gives the
 // built server the most of everything that a recount holds or explains, with the longest text.
-import exec
 import web
 import ./built_server {
-  Comparison, Program, Statement, day, log_in, long_id, put, start, timed_get, timed_post,
+  Comparison, Program, Statement, day, log_in, long_id, put, start, stop, timed_get, timed_post,
 }
+import ./quotas { challenges, challenges_at_once, lines_each, receipts, returns, terms }
 
-const receipts = 5_000
-const lines_each = 20
-const returns = 500
-const challenges_at_once = 50
-const challenges = 2_000
-const terms = 200
 const tiers = 20
 
 // The spend between one tier and the next. Each tier adds another 10%.
@@ -156,5 +150,5 @@ fn main() {
   recount_bo(api)
   recount_cy(api)
   _ = timed_get<Program>(api, "/program")
-  if exec.stop(server, :term, 10s) is not :exited(0) { panic("the server didn't stop cleanly") }
+  stop(server)
 }
