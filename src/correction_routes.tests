@@ -2,8 +2,8 @@ import json
 import tasks
 import server/scenarios { Reply, TestClient, kill, move_clock, start }
 import ./scenes {
-  Team, activation, correction, credit, goodwill, hire, items_in, logged_in, open_program, receipt,
-  returned, shop, spring, with_server,
+  Team, activation, correction, credit, expect_error, goodwill, hire, items_in, logged_in,
+  open_program, receipt, returned, shop, spring, with_server,
 }
 
 with scenarios
@@ -351,6 +351,89 @@ test "new goodwill is only for a member who has records, and what's saved outlas
     expect give(manager, "hal", "h1", 499).text_at("error") == "id_in_use"
     expect give(manager, "hal", "h2", 1).status() == 404
     expect_books(agent, "hal", "goodwill 500", ["x1 -20"])
+  })
+}
+
+test "a member with no records is refused before an unknown challenge, which only goodwill needs" {
+  with_server(() => {
+    Team { manager, agent } = open_program([spring])
+    (path, mistyped) = ("/members/ann/corrections/c1", goodwill("challenge sprng", 5))
+    for reply in [
+      agent.get("/members/ann/statement"),
+      agent.get("/members/ann/reconciliation"),
+      manager.put(path, mistyped),
+    ] {
+      expect_error(reply, 404, "not_found", "this member has no records")
+    }
+
+    plain = agent.put(path, correction("challenge sprng", 5))
+    expect_error(plain, 409, "more_than_owed", "the most that can be paid for this item is 0")
+
+    shop(agent, "ann", "r1", "2026-03-03")
+    expect_error(manager.put(path, mistyped), 404, "not_found", "there's no such challenge")
+  })
+}
+
+test "a correction that needs a manager for both reasons is told of the negative credits" {
+  with_server(() => {
+    Team { manager, agent } = open_program([spring])
+    path = "/members/bo/corrections/c1"
+    shop(agent, "bo", "b1", "2026-02-03", credited: -10)
+    shop(agent, "bo", "b2", "2026-02-04", credited: 50)
+    expect_books(agent, "bo", "owed 0", ["b1 30", "b2 -30"])
+
+    too_much = agent.put(path, correction("receipt b1", 31))
+    expect_error(too_much, 409, "more_than_owed", "the most that can be paid for this item is 30")
+
+    why = "the item's credits come to a negative amount, so it needs a manager, "
+      + "and the most that an agent may pay for this item is 0"
+    expect_error(agent.put(path, correction("receipt b1", 30)), 409, "needs_manager", why)
+    expect manager.put(path, correction("receipt b1", 30)).status() == 201
+  })
+}
+
+// Cy's till posted her bonus with a receipt, and an agent has paid it again as c1.
+fn with_stray_credit() -> Team {
+  team = open_program([spring])
+  shop(team.agent, "cy", "y1", "2026-03-03", credited: 20)
+  shop(team.agent, "cy", "y2", "2026-03-05", credited: 520)
+  for (path, body) in [
+    ("credits/x", credit("receipt y9", "2026-03-06", -500)),
+    ("corrections/c1", correction("challenge spring", 500)),
+  ] {
+    expect team.agent.put("/members/cy/{path}", body).status() == 201
+  }
+
+  team
+}
+
+test "a negative credit on one item raises the total that limits an agent" {
+  with_server(() => expect_books(with_stray_credit().agent, "cy", "owed 0", ["y2 -500", "y9 500"]))
+}
+
+// The JSON of a reply's last two fields.
+fn entered_fields(shown: Reply) -> Text {
+  "\"entered_at\":{shown.json_at("entered_at")},\"entered_by\":{shown.json_at("entered_by")}"
+}
+
+test "a payment shows just its own fields, in order, and a day's list puts the member first" {
+  with_server(() => {
+    Team { manager, agent } = with_stray_credit()
+    paid = agent.get("/members/cy/corrections/c1")
+    fields = `"id":"c1","points":500,"challenge":"spring","reason":"Ann called","goodwill":false,`
+      + entered_fields(paid)
+    expect paid.body == `{` + fields + `}`
+    expect manager.get("/corrections?day=2027-03-01").body
+      == `{"corrections":[{"member":"cy",` + fields + `}]}`
+
+    posted = agent.get("/members/cy/credits/x")
+    expect posted.body
+      == `{"id":"x","at":"2026-03-06T13:00:00.000Z","points":-500,"receipt":"y9",`
+        + entered_fields(posted)
+        + `}`
+
+    blank = agent.put("/members/cy/corrections/c2", `{"receipt":"y9","points":1,"reason":" "}`)
+    expect blank.status() == 400 and blank.text_at("message") == "reason: must be 1 to 200 bytes"
   })
 }
 

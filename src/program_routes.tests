@@ -2,8 +2,8 @@ import json
 import tasks
 import server/scenarios { TestClient, anonymous, kill, start }
 import ./scenes {
-  Goal, Offer, hire, in_january, in_march, logged_in, offer, open_program, receipt, shop, terms,
-  with_server,
+  Goal, Offer, expect_error, hire, in_january, in_march, logged_in, offer, open_program, receipt,
+  shop, spring, terms, with_server,
 }
 
 test "terms are checked, and survive a crash" with scenarios {
@@ -73,6 +73,24 @@ test "a challenge is only saved if it can be won" with scenarios {
     expect manager.get("/program").int_at("challenges.january.goal.weeks_running") == 4
     expect manager.delete(path).status() == 204
     expect manager.delete(path).status() == 404
+  })
+}
+
+fn on_one_day(id: Str, day: Str) -> Offer {
+  Offer { ..in_march(id, :visits(1)), from: day, through: day }
+}
+
+test "a challenge is refused if 50 others run on one of its days" with scenarios {
+  with_server(() => {
+    manager = open_program([spring]).manager
+    for number in 1..=49 {
+      expect offer(manager, on_one_day("c{number}", "2026-03-29")).status() == 201
+    }
+
+    refused = offer(manager, on_one_day("c50", "2026-03-29"))
+    why = "The program has too many challenges, in all or on one day."
+    expect_error(refused, 409, "conflict", why)
+    expect offer(manager, on_one_day("c50", "2026-03-30")).status() == 201
   })
 }
 

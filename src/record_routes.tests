@@ -3,8 +3,8 @@ import tasks
 import time
 import server/scenarios { anonymous, kill, move_clock, start, wait }
 import ./scenes {
-  Team, activation, credit, hire, in_january, open_program, receipt, returned, shop, spring,
-  with_data, with_server,
+  Team, activation, credit, expect_error, hire, in_january, open_program, receipt, returned, shop,
+  spring, with_data, with_server,
 }
 
 with scenarios
@@ -257,6 +257,40 @@ test "a credit can be sent again after its challenge is deleted" {
     expect manager.delete("/program/challenges/spring").status() == 204
     expect manager.put("/members/di/credits/k1", bonus).status() == 200
     expect manager.put("/members/di/credits/k2", bonus).status() == 404
+  })
+}
+
+test "an activation is refused first for its challenge, and a credit first for its time" {
+  with_server(() => {
+    (agent, path) = (open_program([spring]).agent, "/members/ann/credits/k")
+    activated = agent.put("/members/ann/activations/sprng", activation("2099-01-01"))
+    expect_error(activated, 404, "not_found", "there's no such challenge")
+
+    future = agent.put(path, credit("challenge sprng", "2099-01-01", 5))
+    expect_error(future, 400, "in_the_future", "`at` is in the future")
+    past = agent.put(path, credit("challenge sprng", "2026-03-03", 5))
+    expect_error(past, 404, "not_found", "there's no such challenge")
+  })
+}
+
+test "a return past the quota is refused, and takes back no points" {
+  set_time_limit(120s)
+  with_server(() => {
+    (agent, loaf) = (open_program([spring]).agent, returned("f1", "2026-02-04", line: 1))
+    shop(agent, "flo", "f1", "2026-02-03", ["bakery 1.00 1000"])
+    for number in 1..=500 {
+      expect agent.put("/members/flo/returns/t{number}", loaf).status() == 201
+    }
+
+    refused = agent.put("/members/flo/returns/t501", loaf)
+    expect_error(refused, 409, "conflict", "This member has too many records.")
+    expect agent.get("/members/flo/returns/t501").status() == 404
+    expect agent.put("/members/flo/returns/t1", loaf).status() == 200
+
+    // A misspelled or empty `as_of` means now.
+    for query in ["", "?asof=2026-01-01T00:00:00Z", "?as_of="] {
+      expect agent.get("/members/flo/statement{query}").int_at("balance") == 500
+    }
   })
 }
 

@@ -223,6 +223,42 @@ test "an open streak shows the past weeks that would win it" {
   })
 }
 
+test "a challenge that isn't won has a summary of how far short it is" {
+  with_server(() => {
+    agent = open_program([spring, autumn]).agent
+    shop(agent, "di", "d1", "2026-09-08")
+    shop(agent, "di", "d2", "2026-09-29")
+    shown = agent.get("/members/di/statement?as_of=2026-09-30T12:00:00Z")
+    expect shown.text_at("challenges.0.summary")
+      == "Runs through 2026-11-01, and is 3 weeks short of 4 running: nothing counts in the week "
+        + "of 2026-10-05 or 2026-10-12 or 2026-10-19. It would already be won if a receipt "
+        + "counted in the week of 2026-09-14 and of 2026-09-21."
+    expect shown.text_at("challenges.1.summary") == "Ended on 2026-03-29, 2 days short of 2."
+
+    shop(agent, "ann", "r1", "2026-03-03")
+    expect statement_on(agent, "2026-03-04").text_at("challenges.0.summary")
+      == "Runs through 2026-03-29, and is 1 day short of 2."
+  })
+}
+
+test "before the first terms, a statement has no status and a receipt earns nothing" {
+  with_server(() => {
+    agent = open_program([spring]).agent
+    shop(agent, "ed", "e1", "2025-12-31")
+    at_noon = `{"at":"2025-12-31T12:00:00Z"}`
+    expect agent.put("/members/ed/activations/spring", at_noon).status() == 201
+
+    shown = agent.get("/members/ed/statement?as_of=2025-12-31T13:00:00Z")
+    expect shown.int_at("balance") == 0 and not shown.body.contains(`"status"`)
+    expect shown.int_at("challenges.size") == 0 and shown.int_at("timeline.size") == 2
+    expect shown.text_at("timeline.0.summary") == "The member activated spring."
+    expect shown.text_at("timeline.1.summary")
+      == "No terms were in force on 2025-12-31, so nothing counts."
+    expect shown.int_at("timeline.1.awards.size") == 1
+    expect shown.text_at("timeline.1.awards.0.why") == "0 points for 0.00 of eligible goods."
+  })
+}
+
 test "a disputed receipt is compared in the same way before and after it's saved" {
   with_server(() => {
     challenges = [in_january("streak", :weeks_running(4)), in_january("unmoved", :departments(2))]

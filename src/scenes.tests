@@ -142,3 +142,8 @@ pub fn items_in(shown: Reply) -> List<Text> {
     "{item.at("receipt").opt_text() else item.at("challenge").text()} {item.at("owed").int()}"
   })
 }
+
+pub fn expect_error(reply: Reply, status: Int, code: Str, message: Str) {
+  expect reply.status() == status and reply.text_at("error") == code
+  expect reply.text_at("message") == message
+}
