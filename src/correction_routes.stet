@@ -5,7 +5,8 @@ import time { Date }
 import server/http { Request, Response, SignedIn, Staff }
 import server/verbs { Verbs }
 import ./books { Books }
-import ./payments { Correction, EnteredCorrection, ShownCorrection }
+import ./entered { ShownRecord }
+import ./payments { Correction, EnteredCorrection }
 import ./record_routes { id_in_use }
 import ./records { History }
 import ./recount_routes
@@ -40,7 +41,7 @@ fn put_correction(
 
     if state.corrections.get((member, id)) is some(saved) {
       if saved.record != correction { fail id_in_use() }
-      return http.json_of(200, saved.shown(id))
+      return http.json_of(200, saved.without_number().shown(id))
     }
 
     // Goodwill needn't be owed, so nothing else would stop it going to a mistyped member.
@@ -57,7 +58,7 @@ fn put_correction(
     }
 
     state.corrections.insert((member, id), row)
-    http.json_of(201, row.shown(id))
+    http.json_of(201, row.without_number().shown(id))
   })
 }
 
@@ -103,12 +104,12 @@ fn refuse_excess(state: State, member: Code, correction: Correction, is_manager:
   }
 }
 
-fn show_correction(_: SignedIn<Text>, member: Code, id: Code) -> ShownCorrection {
-  error.found(database.state().corrections.get((member, id))).shown(id)
+fn show_correction(_: SignedIn<Text>, member: Code, id: Code) -> ShownRecord<Correction> {
+  error.found(database.state().corrections.get((member, id))).without_number().shown(id)
 }
 
 data OnDay is http.Query { day: Date }
-data Corrections is Json { corrections: List<ShownCorrection> }
+data Corrections is Json { corrections: List<ShownRecord<Correction>> }
 
 // Managers post these to the members' cards.
 fn list_corrections(_: Staff<Text>, request: Request, wanted: OnDay) -> Response {

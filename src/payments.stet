@@ -1,6 +1,6 @@
 // What has reached a member's card. None of it affects the points that they earn.
-import format { Flat }
 import json { Json }
+import ./entered { Entered }
 import ./owed { names }
 import ./values { Code, Instant, Title }
 
@@ -68,7 +68,8 @@ pub fn goodwill_in(corrections: [Correction]) -> Int {
 }
 
 // A correction dates from `entered_at`. `number` is how many had been saved before it, for all
-// members, which puts those from the same millisecond in order.
+// members, which puts those from the same millisecond in order. This is an Entered<Correction> with
+// that one field more, but it can't hold one, since saved rows have the four fields side by side.
 pub data EnteredCorrection {
   record: Correction,
   entered_at: Moment,
@@ -78,23 +79,8 @@ pub data EnteredCorrection {
 
 pub fn EnteredCorrection.age_order(self) -> (Moment, Int) { (@entered_at, @number) }
 
-// Only a day's list, which has many members' corrections, has `member`.
-pub data ShownCorrection is Json {
-  member: Code?,
-  id: Code,
-  record: Flat<Correction>,
-  entered_at: Moment,
-  entered_by: Text,
-}
-
-pub fn EnteredCorrection.shown(self, id: Code, member: Code? = none) -> ShownCorrection {
-  ShownCorrection {
-    member,
-    id,
-    record: Flat(@record),
-    entered_at: @entered_at,
-    entered_by: @entered_by,
-  }
+pub fn EnteredCorrection.without_number(self) -> Entered<Correction> {
+  Entered { record: @record, entered_at: @entered_at, entered_by: @entered_by }
 }
 
 // All of one member's payments, by id.

@@ -6,8 +6,9 @@ import json { Json }
 import ./awards { Award }
 import ./books { Books, Tally }
 import ./due { is_due }
+import ./entered { ShownRecord }
 import ./owed { Earnings, earns, is_owed_in_all, is_settled, names, owed_for, paid_for }
-import ./payments { Item, Payments, ShownCorrection, corrected_by, goodwill_in }
+import ./payments { Correction, Item, Payments, corrected_by, goodwill_in }
 import ./program { Program }
 import ./records { History }
 import ./values { Code }
@@ -18,7 +19,7 @@ pub data Reconciliation is Json {
   as_of: Moment,
   totals: Flat<Tally>,
   items: List<OpenItem>,
-  corrections: List<ShownCorrection>,
+  corrections: List<ShownRecord<Correction>>,
 }
 
 pub data OpenItem {
@@ -136,7 +137,7 @@ pub fn Reconciliation.of(
   }
 
   oldest_first = paid.corrections.entry_list().sorted_by(entry => entry.value.age_order())
-  corrections = oldest_first.map(entry => entry.value.shown(entry.key))
+  corrections = oldest_first.map(entry => entry.value.without_number().shown(entry.key))
   Reconciliation { as_of, totals: Flat(totals), items, corrections }
 }
 

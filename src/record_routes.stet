@@ -1,15 +1,14 @@
 // The routes by which agents submit a member's records. A record has the id that's printed on it,
 // so sending it again is harmless.
 import error
-import format { Flat }
-import json { Json }
 import server/http { Request, Response, SignedIn, Staff }
 import server/saved_state { Tx }
 import server/verbs { Verbs }
+import ./entered { Entered, ShownRecord }
 import ./payments { Credit }
 import ./records { Activation, Receipt, Return }
 import ./returns { Refusal }
-import ./state { database, Entered }
+import ./state { database }
 import ./values { Code }
 
 pub fn add_routes(edit router: http.Router<Text>) {
@@ -31,18 +30,6 @@ pub fn add_routes(edit router: http.Router<Text>) {
   router.write("PUT /members/:member/credits/:id", put_credit)
   router.read("GET /members/:member/credits/:id", show_credit)
   router.write("DELETE /members/:member/credits/:id", withdraw_credit)
-}
-
-data RecordReply<T> { id: Code, record: Flat<T>, entered_at: Moment, entered_by: Text }
-RecordReply<T: Json> is Json
-
-fn reply_for<T: Copy + Owned>(id: Code, row: Entered<T>) -> RecordReply<T> {
-  RecordReply {
-    id,
-    record: Flat(row.record),
-    entered_at: row.entered_at,
-    entered_by: row.entered_by,
-  }
 }
 
 fn entered_now<T>(take record: T, tx: Tx) -> Entered<T> {
@@ -71,7 +58,7 @@ fn put_receipt(
   database.write(request, agent, (state, tx) => {
     if state.receipts.get((member, id)) is some(saved) {
       if saved.record != receipt { fail id_in_use() }
-      return http.json_of(200, reply_for(id, saved))
+      return http.json_of(200, saved.shown(id))
     }
 
     refuse_future(receipt.at, tx)
@@ -81,12 +68,12 @@ fn put_receipt(
     }
 
     state.receipts.insert((member, id), row)
-    http.json_of(201, reply_for(id, row))
+    http.json_of(201, row.shown(id))
   })
 }
 
-fn show_receipt(_: SignedIn<Text>, member: Code, id: Code) -> RecordReply<Receipt> {
-  reply_for(id, error.found(database.state().receipts.get((member, id))))
+fn show_receipt(_: SignedIn<Text>, member: Code, id: Code) -> ShownRecord<Receipt> {
+  error.found(database.state().receipts.get((member, id))).shown(id)
 }
 
 fn withdraw_receipt(manager: Staff<Text>, request: Request, member: Code, id: Code) -> Response {
@@ -111,7 +98,7 @@ fn put_return(
   database.write(request, agent, (state, tx) => {
     if state.returns.get((member, id)) is some(saved) {
       if saved.record != returned { fail id_in_use() }
-      return http.json_of(200, reply_for(id, saved))
+      return http.json_of(200, saved.shown(id))
     }
 
     refuse_future(returned.at, tx)
@@ -123,7 +110,7 @@ fn put_return(
 
     row = entered_now(returned, tx)
     state.returns.insert((member, id), row)
-    http.json_of(201, reply_for(id, row))
+    http.json_of(201, row.shown(id))
   })
 }
 
@@ -137,8 +124,8 @@ fn error_for(why: Refusal) -> error.Error {
   }
 }
 
-fn show_return(_: SignedIn<Text>, member: Code, id: Code) -> RecordReply<Return> {
-  reply_for(id, error.found(database.state().returns.get((member, id))))
+fn show_return(_: SignedIn<Text>, member: Code, id: Code) -> ShownRecord<Return> {
+  error.found(database.state().returns.get((member, id))).shown(id)
 }
 
 fn withdraw_return(manager: Staff<Text>, request: Request, member: Code, id: Code) -> Response {
@@ -164,12 +151,12 @@ fn put_activation(
 
     saved = state.activations.get((member, challenge))
     if saved is some(first) and first.record.at <= activation.at {
-      return http.json_of(200, reply_for(challenge, first))
+      return http.json_of(200, first.shown(challenge))
     }
 
     row = entered_now(activation, tx)
     state.activations.put((member, challenge), row)
-    http.json_of(if saved is none { 201 } else { 200 }, reply_for(challenge, row))
+    http.json_of(if saved is none { 201 } else { 200 }, row.shown(challenge))
   })
 }
 
@@ -197,7 +184,7 @@ fn put_credit(
   database.write(request, agent, (state, tx) => {
     if state.credits.get((member, id)) is some(saved) {
       if saved.record != credit { fail id_in_use() }
-      return http.json_of(200, reply_for(id, saved))
+      return http.json_of(200, saved.shown(id))
     }
 
     refuse_future(credit.at, tx)
@@ -207,12 +194,12 @@ fn put_credit(
 
     row = entered_now(credit, tx)
     state.credits.insert((member, id), row)
-    http.json_of(201, reply_for(id, row))
+    http.json_of(201, row.shown(id))
   })
 }
 
-fn show_credit(_: SignedIn<Text>, member: Code, id: Code) -> RecordReply<Credit> {
-  reply_for(id, error.found(database.state().credits.get((member, id))))
+fn show_credit(_: SignedIn<Text>, member: Code, id: Code) -> ShownRecord<Credit> {
+  error.found(database.state().credits.get((member, id))).shown(id)
 }
 
 fn withdraw_credit(manager: Staff<Text>, request: Request, member: Code, id: Code) -> Response {

@@ -4,8 +4,9 @@ import time { Date }
 import server/saved_state { Tx }
 import server/store
 import ./challenges { Challenge, most_at_once }
+import ./entered { Entered, ShownRecord }
 import ./owed { earns, is_fair, is_safe_to_pay }
-import ./payments { Correction, Credit, EnteredCorrection, Payments, ShownCorrection }
+import ./payments { Correction, Credit, EnteredCorrection, Payments }
 import ./program { Program, ZoneName, zone_named }
 import ./records { Activation, History, Receipt, Return }
 import ./returns { refusal }
@@ -30,9 +31,6 @@ const max_lines = 100_000
 const max_returns = 500
 const max_credits = 20_000
 const max_corrections = 1_000
-
-// A record, with when it was entered and the id of the account that did so. Neither affects points.
-pub data Entered<T> { record: T, entered_at: Moment, entered_by: Text }
 
 // A member, and the id of one of their records.
 pub type RecordKey = (Code, Code)
@@ -141,14 +139,14 @@ pub fn State.payments_to(self, member: Code) -> Payments {
 }
 
 // Every member's corrections from a day in the program's zone, oldest first.
-pub fn State.corrections_on(self, day: Date) -> List<ShownCorrection> {
+pub fn State.corrections_on(self, day: Date) -> List<ShownRecord<Correction>> {
   zone = zone_named(@time_zone)
 
-  var shown = List<ShownCorrection>()
+  var shown = List<ShownRecord<Correction>>()
   for found in @corrections.all_by(it => it.entered).from(zone.start_of_day(day)) {
     ((member, id), row) = (found.key(), found.value())
     if zone.to_local(row.entered_at).date > day { break }
-    shown.push(row.shown(id, member))
+    shown.push(row.without_number().shown(id, member))
   }
 
   shown
