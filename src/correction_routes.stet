@@ -7,9 +7,7 @@ import server/verbs { Verbs }
 import ./books { Books }
 import ./entered { ShownRecord }
 import ./payments { Correction, EnteredCorrection }
-import ./record_routes { id_in_use }
-import ./records { History }
-import ./recount_routes
+import ./routes { no_records, no_such_challenge, recount_limits, reply_to_resend }
 import ./state { database, Role, State }
 import ./values { Code }
 
@@ -18,7 +16,7 @@ pub fn add_routes(edit router: http.Router<Text>) {
 
   // A correction recounts its member, and a day may have any number of them. So these get the same
   // limits as a statement.
-  router.with(recount_routes.limits, group => {
+  router.with(recount_limits, group => {
     group.read("GET /corrections", list_corrections)
 
     // allow(mass-assignment): an agent sets every field of a correction.
@@ -40,8 +38,7 @@ fn put_correction(
     }
 
     if state.corrections.get((member, id)) is some(saved) {
-      if saved.record != correction { fail id_in_use() }
-      return http.json_of(200, saved.without_number().shown(id))
+      return reply_to_resend(id, saved.without_number(), correction)
     }
 
     // Goodwill needn't be owed, so nothing else would stop it going to a mistyped member.
@@ -65,7 +62,7 @@ fn put_correction(
 fn refuse_unknown(state: State, member: Code) {
   claim succeeds == state.has_records(member)
 
-  if state.history_of(member) == History {} { fail error.not_found("this member has no records") }
+  if state.history_of(member).is_empty() { fail no_records() }
 }
 
 // This counts every saved record, and not just those up to now. Otherwise a clock that was set back
@@ -77,8 +74,7 @@ fn refuse_excess(state: State, member: Code, correction: Correction, is_manager:
 
   program = state.program()
   books = Books.of(program, state.history_of(member), state.payments_to(member))
-  most =
-    books.most_allowed(program, correction) else fail error.not_found("there's no such challenge")
+  most = books.most_allowed(program, correction) else fail no_such_challenge()
 
   if correction.points.abs() > most {
     action: Literal = if correction.points > 0 { "paid" } else { "taken back" }

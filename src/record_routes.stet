@@ -8,6 +8,7 @@ import ./entered { Entered, ShownRecord }
 import ./payments { Credit }
 import ./records { Activation, Receipt, Return }
 import ./returns { Refusal }
+import ./routes { no_such_challenge, reply_to_resend }
 import ./state { database }
 import ./values { Code }
 
@@ -44,10 +45,6 @@ fn refuse_future(at: Moment, tx: Tx) {
   }
 }
 
-pub fn id_in_use() -> error.Error {
-  error.conflict("a different record already has this id", code: "id_in_use")
-}
-
 fn put_receipt(
   agent: SignedIn<Text>,
   request: Request,
@@ -57,8 +54,7 @@ fn put_receipt(
 ) -> Response {
   database.write(request, agent, (state, tx) => {
     if state.receipts.get((member, id)) is some(saved) {
-      if saved.record != receipt { fail id_in_use() }
-      return http.json_of(200, saved.shown(id))
+      return reply_to_resend(id, saved, receipt)
     }
 
     refuse_future(receipt.at, tx)
@@ -97,8 +93,7 @@ fn put_return(
 ) -> Response {
   database.write(request, agent, (state, tx) => {
     if state.returns.get((member, id)) is some(saved) {
-      if saved.record != returned { fail id_in_use() }
-      return http.json_of(200, saved.shown(id))
+      return reply_to_resend(id, saved, returned)
     }
 
     refuse_future(returned.at, tx)
@@ -146,7 +141,7 @@ fn put_activation(
   activation: Activation,
 ) -> Response {
   database.write(request, agent, (state, tx) => {
-    if not state.challenges.has(challenge) { fail error.not_found("there's no such challenge") }
+    if not state.challenges.has(challenge) { fail no_such_challenge() }
     refuse_future(activation.at, tx)
 
     saved = state.activations.get((member, challenge))
@@ -182,14 +177,11 @@ fn put_credit(
   credit: Credit,
 ) -> Response {
   database.write(request, agent, (state, tx) => {
-    if state.credits.get((member, id)) is some(saved) {
-      if saved.record != credit { fail id_in_use() }
-      return http.json_of(200, saved.shown(id))
-    }
+    if state.credits.get((member, id)) is some(saved) { return reply_to_resend(id, saved, credit) }
 
     refuse_future(credit.at, tx)
     if credit.challenge is some(challenge) and not state.challenges.has(challenge) {
-      fail error.not_found("there's no such challenge")
+      fail no_such_challenge()
     }
 
     row = entered_now(credit, tx)

@@ -38,6 +38,8 @@ pub data History {
   activations: Map<Code, Activation> = Map(),
 }
 
+pub fn History.is_empty(self) -> Bool { self == History {} }
+
 pub fn History.activated_at(self, challenge: Code) -> Instant? { @activations.get(challenge)?.at }
 
 pub spec fn History.is_until(self, all: History, end: Moment) -> Bool {

@@ -5,18 +5,14 @@ import server/verbs { Verbs }
 import ./comparison { Comparison }
 import ./payments { Payments }
 import ./reconciliation { Reconciliation }
-import ./records { History, Receipt }
+import ./records { Receipt }
+import ./routes { no_records, recount_limits }
 import ./state { database }
 import ./statement { Statement }
 import ./values { Code, Instant }
 
-// A member who is at every quota can take far more than a request usually may. test/wordiest.stet
-// has the one who needs the most memory. `cpu` only limits a step that can't be interrupted, and
-// the longest is copying that member's reply.
-pub const limits = http.Options { time_limit: 120s, memory: 2 << 30, cpu: 10s }
-
 pub fn add_routes(edit router: http.Router<Text>) {
-  router.with(limits, group => {
+  router.with(recount_limits, group => {
     group.read("GET /members/:member/statement", show_statement)
     group.read("GET /members/:member/reconciliation", show_reconciliation)
     group.read("GET /members/:member/receipts/:id/comparison", compare_receipt)
@@ -37,9 +33,7 @@ fn show_statement(_: SignedIn<Text>, request: Request, member: Code, wanted: Wan
   as_of = wanted.moment()
   database.read(request, state => {
     history = state.history_of(member)
-
-    // A mistyped number mustn't look like a member who has no points.
-    if history == History {} { fail error.not_found("this member has no records") }
+    if history.is_empty() { fail no_records() }
     http.json_of(200, Statement.of(state.program(), history, as_of))
   })
 }
@@ -53,9 +47,7 @@ fn show_reconciliation(
   asked = wanted.moment()
   database.read(request, state => {
     (history, paid) = (state.history_of(member), state.payments_to(member))
-    if history == History {} and paid == Payments {} {
-      fail error.not_found("this member has no records")
-    }
+    if history.is_empty() and paid == Payments {} { fail no_records() }
 
     // If the clock has been set back, what was just paid mustn't look as if it's still owed.
     last_paid = paid.corrections.map((_, row) => row.entered_at).max()

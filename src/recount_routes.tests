@@ -3,6 +3,7 @@ import random
 import server/scenarios { Reply, TestClient, kill, start }
 import ./model { balance_at, never_had }
 import ./random_members { any_member, any_payments }
+import ./records { History }
 import ./samples { code }
 import ./scenes {
   Offer, Team, activation, correction, credit, hire, in_january, in_march, items_in, offer,
