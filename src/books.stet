@@ -4,10 +4,7 @@ part proofs/books
 import ./awards { Award, item_of, points_on, share_of }
 import ./count { Count }
 import ./due { is_due }
-import ./owed {
-  Earnings, corrected_for, credited_for, earns, is_fair, is_owed_in_all, is_safe_to_pay, names,
-  owed_for,
-}
+import ./owed { Earnings, corrected_for, credited_for, earns, is_owed_in_all, owed_for }
 import ./payments { Correction, Credit, Item, Payments, corrected_by, goodwill_in }
 import ./program { Program }
 import ./records { History }
@@ -142,44 +139,4 @@ pub fn Books.owed_in_all(self) -> Int {
   }
 
   owed.sum()
-}
-
-// The most that a correction of this kind could pay for its item, or take back. It's none if that's
-// goodwill for a challenge that isn't saved.
-pub fn Books.most_allowed(self, program: Program, correction: Correction) -> Int? {
-  // Whatever is allowed is fair, and whatever is fair is allowed.
-  claim every history: History, paid: Payments {
-    if @are_of(program, history, paid) {
-      any earned: Int {
-        earns(program, history, correction.item(), earned)
-          and is_fair(program, paid, correction, correction.item(), earned)
-            == (result is some(most) and -most <= correction.points <= most)
-      }
-    }
-  }
-
-  tally = @tally(correction.item())
-  room = if correction.goodwill and correction.challenge is some(id) {
-    (try program.challenges.get(id)).bonus - tally.credited - tally.corrected - tally.goodwill
-  } else if correction.points > 0 {
-    tally.owed
-  } else {
-    -tally.owed
-  }
-
-  max(room, 0)
-}
-
-// The most that an agent could pay for this item without a manager. Credits that come to less than
-// 0 may be a slip. And a till may have posted this item's points with another's, so it's no more
-// than the member is owed in all.
-pub fn Books.most_by_agent(self, item: Item) -> Int {
-  claim every program: Program, history: History, paid: Payments {
-    if result > 0 and @are_of(program, history, paid) {
-      is_safe_to_pay(program, history, paid, item, result)
-    }
-  }
-
-  tally = @tally(item)
-  if tally.credited < 0 { 0 } else { max(min(tally.owed, @owed_in_all()), 0) }
 }

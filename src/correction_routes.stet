@@ -4,11 +4,11 @@ import json { Json }
 import time { Date }
 import server/http { Request, Response, SignedIn, Staff }
 import server/verbs { Verbs }
-import ./books { Books }
+import ./corrections { Refusal }
 import ./entered { ShownRecord }
 import ./payments { Correction, EnteredCorrection }
 import ./routes { no_records, no_such_challenge, recount_limits, reply_to_resend }
-import ./state { database, Role, State }
+import ./state { database, Role }
 import ./values { Code }
 
 pub fn add_routes(edit router: http.Router<Text>) {
@@ -33,7 +33,7 @@ fn put_correction(
 ) -> Response {
   database.write(request, agent, (state, tx) => {
     is_manager = tx.role >= Role.manager.rank
-    if correction.is_for_managers() and not is_manager {
+    if corrections.is_for_managers(correction) and not is_manager {
       fail error.forbidden("only a manager may take points back or give goodwill")
     }
 
@@ -41,11 +41,10 @@ fn put_correction(
       return reply_to_resend(id, saved.without_number(), correction)
     }
 
-    // Goodwill needn't be owed, so nothing else would stop it going to a mistyped member.
-    if correction.goodwill { refuse_unknown(state, member) }
-
     // This is in the change that saves it, so that two agents can't both pay what's owed.
-    refuse_excess(state, member, correction, is_manager)
+    if corrections.refusal(state, member, correction, is_manager) is some(why) {
+      fail error_for(why, correction)
+    }
 
     row = EnteredCorrection {
       record: correction,
@@ -59,45 +58,27 @@ fn put_correction(
   })
 }
 
-fn refuse_unknown(state: State, member: Code) {
-  claim succeeds == state.has_records(member)
-
-  if state.history_of(member).is_empty() { fail no_records() }
+fn error_for(why: Refusal, correction: Correction) -> error.Error {
+  match why {
+    :no_records => no_records()
+    :no_such_challenge => no_such_challenge()
+    :over_items_limit(most) => {
+      action: Literal = if correction.points > 0 { "paid" } else { "taken back" }
+      error.conflict(
+        "the most that can be {action} for this item is {most}",
+        code: "more_than_owed",
+      )
+    }
+    :negative_credits => needs_manager("the item's credits come to a negative amount", most: 0)
+    :over_total_owed(most) => needs_manager("that's more than the member is owed in all", most)
+  }
 }
 
-// This counts every saved record, and not just those up to now. Otherwise a clock that was set back
-// would hide the last correction, and it could be paid again.
-fn refuse_excess(state: State, member: Code, correction: Correction, is_manager: Bool) {
-  proved require is_manager or correction.points > 0
-  claim if succeeds { state.may_correct(member, correction) }
-  claim if succeeds { is_manager or state.agent_may_pay(member, correction) }
-
-  program = state.program()
-  books = Books.of(program, state.history_of(member), state.payments_to(member))
-  most = books.most_allowed(program, correction) else fail no_such_challenge()
-
-  if correction.points.abs() > most {
-    action: Literal = if correction.points > 0 { "paid" } else { "taken back" }
-    fail error.conflict(
-      "the most that can be {action} for this item is {most}",
-      code: "more_than_owed",
-    )
-  }
-
-  if is_manager { return }
-  most_by_agent = books.most_by_agent(correction.item())
-  if correction.points > most_by_agent {
-    why: Literal = if books.tally(correction.item()).credited < 0 {
-      "the item's credits come to a negative amount"
-    } else {
-      "that's more than the member is owed in all"
-    }
-
-    fail error.conflict(
-      "{why}, so it needs a manager, and the most that an agent may pay for this item is {most_by_agent}",
-      code: "needs_manager",
-    )
-  }
+fn needs_manager(why: Literal, most: Int) -> error.Error {
+  error.conflict(
+    "{why}, so it needs a manager, and the most that an agent may pay for this item is {most}",
+    code: "needs_manager",
+  )
 }
 
 fn show_correction(_: SignedIn<Text>, member: Code, id: Code) -> ShownRecord<Correction> {

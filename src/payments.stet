@@ -56,8 +56,6 @@ pub fn Correction.item(self) -> Item {
   item_named(@receipt, @challenge)
 }
 
-pub fn Correction.is_for_managers(self) -> Bool { @points < 0 or @goodwill }
-
 // Each correction counts toward just one of these totals.
 pub fn corrected_by(corrections: [Correction]) -> Int {
   corrections.sum(correction => if correction.goodwill { 0 } else { Int(correction.points) })

@@ -1,4 +1,5 @@
 import random
+import ./books { Tally }
 import ./model { item_name, tallies_at }
 import ./payments { EnteredCorrection }
 import ./samples { code }
@@ -25,6 +26,22 @@ fn does_harm(member: Member, paid: Payments, correction: Correction, points: Int
   on_card + tally.goodwill + points > limit
 }
 
+// The item's limit that a far larger correction of the same kind is told, or none if it's told that
+// there's no such challenge. The limit itself has to be allowed, and one point more refused.
+fn most_allowed(books: Books, program: Program, sent: Correction) -> Int? {
+  sign = sent.points.sign()
+  refused = item_refusal(books, program, Correction { ..sent, points: sign * 1_000_000_000 })
+  if refused is some(:no_such_challenge) { return none }
+
+  some(:over_items_limit(most)) = refused else panic("no random member is owed a billion")
+  expect item_refusal(books, program, Correction { ..sent, points: sign * (most + 1) }) == refused
+  if most > 0 {
+    expect item_refusal(books, program, Correction { ..sent, points: sign * most }) is none
+  }
+
+  most
+}
+
 test "the most that's allowed does no harm, and one point more would" {
   var allowed = Map<Text, Int>()
   for seed in 0..fixed_seeds {
@@ -35,7 +52,7 @@ test "the most that's allowed does no harm, and one point more would" {
 
     for _ in 0..8 {
       correction = any_correction(edit rng)
-      most = books.most_allowed(member.program, correction)
+      most = most_allowed(books, member.program, correction)
       is_unknown = correction.challenge is some(id) and not member.program.challenges.has(id)
       expect (most is none) == (correction.goodwill and is_unknown)
 
@@ -69,6 +86,29 @@ fn is_beyond_agents(member: Member, paid: Payments, record: Correction) -> Bool 
   tallies.values().sum(tally => tally.owed) < 0 or its.credited < 0 or its.corrected > its.earned
 }
 
+// The most that an agent may pay for this correction's item, going by what they're told if they
+// send the item's whole limit. That much has to be allowed, and one point more refused.
+fn most_by_agent(books: Books, program: Program, sent: Correction) -> Int {
+  payment = Correction { ..sent, points: 1, goodwill: false }
+  limit = most_allowed(books, program, payment) else panic("only goodwill needs its challenge")
+  if limit == 0 { return 0 }
+
+  refused = agent_refusal(books, Correction { ..payment, points: limit })
+  most = match refused {
+    none => return limit
+    some(:negative_credits) => 0
+    some(:over_total_owed(total)) => total
+    else => panic("that isn't a reason for an agent alone")
+  }
+
+  expect agent_refusal(books, Correction { ..payment, points: most + 1 }) == refused
+  if most > 0 {
+    expect agent_refusal(books, Correction { ..payment, points: most }) is none
+  }
+
+  most
+}
+
 test "the most that an agent may pay does no harm, and one point more would" {
   var limits = Map<Text, Int>()
   for seed in 0..fixed_seeds {
@@ -79,7 +119,7 @@ test "the most that an agent may pay does no harm, and one point more would" {
 
     for _ in 0..8 {
       sent = any_correction(edit rng)
-      most = books.most_by_agent(sent.item())
+      most = most_by_agent(books, member.program, sent)
       too_much = Correction { ..sent, points: most + 1, goodwill: false }
       is_over_item = does_harm(member, paid, too_much, most + 1)
       expect is_over_item or is_beyond_agents(member, paid, too_much)
