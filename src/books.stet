@@ -35,7 +35,9 @@ pub type Books {
   corrections: Map<Item, List<Correction>>,
 }
 
-pub spec fn Books.are_right(
+// Whether the item's awards add up to what it earns, and its payments to what was credited and
+// corrected for it.
+pub spec fn Books.sums_match_for(
   self,
   program: Program,
   history: History,
@@ -51,13 +53,13 @@ pub spec fn Books.are_right(
     }
 }
 
-pub spec fn Books.are_of(self, program: Program, history: History, paid: Payments) -> Bool {
-  every item: Item { @are_right(program, history, paid, item) }
+pub spec fn Books.all_sums_match(self, program: Program, history: History, paid: Payments) -> Bool {
+  every item: Item { @sums_match_for(program, history, paid, item) }
 }
 
 pub fn Books.of(program: Program, history: History, paid: Payments) -> Books {
   claim is_due(program, history, result.balance)
-  claim result.are_of(program, history, paid)
+  claim result.all_sums_match(program, history, paid)
 
   count = Count.of_kept_goods(program, history)
   all_sent = paid.corrections.entry_list().map(entry => entry.value.record)
@@ -78,7 +80,7 @@ pub fn Books.of(program: Program, history: History, paid: Payments) -> Books {
     identical(books.corrections.get(item) else [], all_sent.filter(sent => sent.item() == item))
   }
 
-  prove every item: Item { books.are_right(program, history, paid, item) } by {
+  prove every item: Item { books.sums_match_for(program, history, paid, item) } by {
     credits_by_item(paid, books.credits.get(item) else [], item)
     corrections_by_item(paid, all_sent, books.corrections.get(item) else [], item)
   }
@@ -127,13 +129,15 @@ pub fn Books.tally(self, item: Item) -> Tally {
 // An item that's overpaid counts against those that are owed.
 pub fn Books.owed_in_all(self) -> Int {
   claim every program: Program, history: History, paid: Payments {
-    if @are_of(program, history, paid) { is_owed_in_all(program, history, paid, result) }
+    if @all_sums_match(program, history, paid) { is_owed_in_all(program, history, paid, result) }
   }
 
   items = @items()
   owed = items.map(item => @tally(item).owed)
   prove every program: Program, history: History, paid: Payments {
-    if @are_of(program, history, paid) { is_owed_in_all(program, history, paid, owed.sum()) }
+    if @all_sums_match(program, history, paid) {
+      is_owed_in_all(program, history, paid, owed.sum())
+    }
   } by {
     items_add_up(program, history, paid, self, items, owed)
   }

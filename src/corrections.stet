@@ -41,7 +41,7 @@ pub fn refusal(state: State, member: Code, sent: Correction, is_manager: Bool) -
 fn item_refusal(books: Books, program: Program, sent: Correction) -> Refusal? {
   // Whatever is allowed is fair, and whatever is fair is allowed.
   claim every history: History, paid: Payments {
-    if books.are_of(program, history, paid) {
+    if books.all_sums_match(program, history, paid) {
       any earned: Int {
         earns(program, history, sent.item(), earned)
           and is_fair(program, paid, sent, sent.item(), earned) == (result is none)
@@ -72,7 +72,7 @@ fn agent_refusal(books: Books, sent: Correction) -> Refusal? {
 
   // It's safe to pay what's allowed, or else the most that the agent is told.
   claim every program: Program, history: History, paid: Payments {
-    if books.are_of(program, history, paid) {
+    if books.all_sums_match(program, history, paid) {
       match result {
         none => is_safe_to_pay(program, history, paid, sent.item(), sent.points)
         some(:over_total_owed(most)) =>
@@ -84,7 +84,9 @@ fn agent_refusal(books: Books, sent: Correction) -> Refusal? {
 
   tally = books.tally(sent.item())
   prove every program: Program, history: History, paid: Payments {
-    if books.are_of(program, history, paid) { tally.is_of(program, history, paid, sent.item()) }
+    if books.all_sums_match(program, history, paid) {
+      tally.is_of(program, history, paid, sent.item())
+    }
   }
 
   // Credits that come to less than 0 may be a slip.

@@ -2,7 +2,7 @@
 import json { Json }
 import ./entered { Entered }
 import ./owed { names }
-import ./values { Code, Instant, Title }
+import ./values { Code, Instant }
 
 // A receipt earns its base and tier points, and a challenge earns its bonus.
 pub type Item = receipt(Code) | challenge(Code)
@@ -15,9 +15,20 @@ pub fn Item.rank(self) -> (Int, Code) {
   }
 }
 
+// JSON and saved rows name an item by two optional fields, `receipt` and `challenge`, of which just
+// one is set. These two functions convert, and all other code works with an Item.
 fn item_named(receipt: Code?, challenge: Code?) -> Item {
   if receipt is some(id) { return :receipt(id) }
   :challenge(challenge else panic("a payment names one item"))
+}
+
+pub fn Item.as_fields(self) -> (Code?, Code?) {
+  claim names(result.0, result.1, self)
+
+  match self {
+    :receipt(id) => (id, none)
+    :challenge(id) => (none, id)
+  }
 }
 
 pub type Points = Int
@@ -36,12 +47,14 @@ pub fn Credit.item(self) -> Item {
   item_named(@receipt, @challenge)
 }
 
+pub type Reason = Text where not it.is_blank() and it.size <= 200, "must be 1 to 200 bytes"
+
 // What support pays, or takes back if it's negative. `goodwill` pays for a near miss.
 pub data Correction {
   points: Points,
   receipt: Code?,
   challenge: Code?,
-  reason: Title,
+  reason: Reason,
   goodwill: Bool = false,
 }
   where (receipt is none) != (challenge is none)

@@ -52,7 +52,7 @@ spec fn are_open_items(
 
 // Whether each item that earns points, and was paid more than those, is shown with all of the
 // excess.
-spec fn show_each_excess(
+spec fn show_overpayments_in_full(
   items: [OpenItem],
   program: Program,
   history: History,
@@ -80,7 +80,12 @@ pub fn Reconciliation.of(
   claim is_due(program, all_records.until(as_of), result.totals.value.earned)
   claim result.totals.value.owed == result.items.sum(shown => shown.tally.value.owed)
   claim are_open_items(result.items, program, all_records.until(as_of), all_payments.until(as_of))
-  claim show_each_excess(result.items, program, all_records.until(as_of), all_payments.until(as_of))
+  claim show_overpayments_in_full(
+    result.items,
+    program,
+    all_records.until(as_of),
+    all_payments.until(as_of),
+  )
 
   // This is the same total that limits an agent's correction.
   claim is_owed_in_all(
@@ -144,13 +149,9 @@ pub fn Reconciliation.of(
 fn open_item(item: Item, tally: Tally, take credits: List<Code>, earning: Str) -> OpenItem {
   claim names(result.receipt, result.challenge, item) and result.tally.value == tally
 
-  OpenItem {
-    receipt: if item is :receipt(id) { id } else { none },
-    challenge: if item is :challenge(id) { id } else { none },
-    tally: Flat(tally),
-    credits,
-    why: "{earning} {wording.tally(tally)}",
-  }
+  (receipt, challenge) = item.as_fields()
+  why = "{earning} {wording.tally(tally)}"
+  OpenItem { receipt, challenge, tally: Flat(tally), credits, why }
 }
 
 fn explain_earning(

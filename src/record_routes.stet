@@ -180,7 +180,7 @@ fn put_credit(
     if state.credits.get((member, id)) is some(saved) { return reply_to_resend(id, saved, credit) }
 
     refuse_future(credit.at, tx)
-    if credit.challenge is some(challenge) and not state.challenges.has(challenge) {
+    if credit.item() is :challenge(challenge) and not state.challenges.has(challenge) {
       fail no_such_challenge()
     }
 

@@ -76,7 +76,7 @@ proof fn items_add_up(
   items: [Item],
   owed: [Int],
 ) {
-  require books.are_of(program, history, paid) and items.all_distinct(item => item)
+  require books.all_sums_match(program, history, paid) and items.all_distinct(item => item)
   require every item: Item { items.has(item) or books.has_nothing_for(item) }
   require owed == items.map(item => owed_for(paid, item, books.points_for(item)))
   claim is_owed_in_all(program, history, paid, owed.sum())

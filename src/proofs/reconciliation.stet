@@ -28,5 +28,5 @@ proof fn open_items_hide_no_excess(
   paid: Payments,
 ) {
   require are_open_items(items, program, history, paid)
-  claim show_each_excess(items, program, history, paid)
+  claim show_overpayments_in_full(items, program, history, paid)
 }
