@@ -4,7 +4,7 @@ part proofs/books
 import ./awards { Award, item_of, points_on, share_of }
 import ./count { Count }
 import ./due { is_due }
-import ./owed { Earnings, corrected_for, credited_for, earns, is_owed_in_all, owed_for }
+import ./owed { Earnings, corrected_for, credited_for, earns, is_owed_in_all, is_settled, owed_for }
 import ./payments { Correction, Credit, Item, Payments, corrected_by, goodwill_in }
 import ./program { Program }
 import ./records { History }
@@ -88,12 +88,12 @@ pub fn Books.of(program: Program, history: History, paid: Payments) -> Books {
   books
 }
 
-pub spec fn Books.has_nothing_for(self, item: Item) -> Bool {
+spec fn Books.has_nothing_for(self, item: Item) -> Bool {
   not @awards.has(item) and not @credits.has(item) and not @corrections.has(item)
 }
 
 // Receipts come first and then challenges, each in order of id.
-pub fn Books.items(self) -> List<Item> {
+fn Books.items(self) -> List<Item> {
   claim result.all_distinct(item => item)
   claim every item: Item { result.has(item) or @has_nothing_for(item) }
 
@@ -126,21 +126,53 @@ pub fn Books.tally(self, item: Item) -> Tally {
   Tally { earned, credited, corrected, goodwill, owed }
 }
 
-// An item that's overpaid counts against those that are owed.
-pub fn Books.owed_in_all(self) -> Int {
+pub data ItemTally { item: Item, tally: Tally }
+
+// The items whose `owed` isn't 0, in order, and the total that the member is owed. An item that's
+// overpaid counts against those that are owed.
+pub data Unsettled { tallies: List<ItemTally>, owed: Int }
+
+// Whether these are just the items that aren't settled, each once and with the right numbers.
+pub spec fn are_unsettled(
+  tallies: [ItemTally],
+  program: Program,
+  history: History,
+  paid: Payments,
+) -> Bool {
+  tallies.all_distinct(its => its.item)
+    and (every its in tallies {
+      its.tally.owed != 0 and its.tally.is_of(program, history, paid, its.item)
+    })
+    and every item: Item {
+      tallies.any(its => its.item == item) or is_settled(program, history, paid, item)
+    }
+}
+
+// A reconciliation shows this, and an agent's correction is limited by it.
+pub fn Books.unsettled(self) -> Unsettled {
+  claim result.owed == result.tallies.sum(its => its.tally.owed)
   claim every program: Program, history: History, paid: Payments {
-    if @all_sums_match(program, history, paid) { is_owed_in_all(program, history, paid, result) }
+    if @all_sums_match(program, history, paid) {
+      are_unsettled(result.tallies, program, history, paid)
+        and is_owed_in_all(program, history, paid, result.owed)
+    }
   }
 
   items = @items()
-  owed = items.map(item => @tally(item).owed)
+  all = items.map(item => ItemTally { item, tally: @tally(item) })
+  tallies = all.filter(its => its.tally.owed != 0)
+  owed = tallies.sum(its => its.tally.owed)
   prove every program: Program, history: History, paid: Payments {
     if @all_sums_match(program, history, paid) {
-      is_owed_in_all(program, history, paid, owed.sum())
+      are_unsettled(tallies, program, history, paid)
+        and is_owed_in_all(program, history, paid, owed)
     }
   } by {
-    items_add_up(program, history, paid, self, items, owed)
+    prove every its in all { its.tally.is_of(program, history, paid, its.item) }
+    prove every item in items { all.any(its => its.item == item) }
+    the_rest_are_settled(program, history, paid, self, all, tallies)
+    tallies_add_up(program, history, paid, tallies)
   }
 
-  owed.sum()
+  Unsettled { tallies, owed }
 }

@@ -93,6 +93,6 @@ fn agent_refusal(books: Books, sent: Correction) -> Refusal? {
   if tally.credited < 0 { return :negative_credits }
 
   // A till may have posted this item's points with another's.
-  most = max(min(tally.owed, books.owed_in_all()), 0)
+  most = max(min(tally.owed, books.unsettled().owed), 0)
   if sent.points > most { :over_total_owed(most) } else { none }
 }

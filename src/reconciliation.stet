@@ -4,10 +4,10 @@ part proofs/reconciliation
 import format { Flat }
 import json { Json }
 import ./awards { Award }
-import ./books { Books, Tally }
+import ./books { ItemTally, Books, Tally, are_unsettled }
 import ./due { is_due }
 import ./entered { ShownRecord }
-import ./owed { Earnings, earns, is_owed_in_all, is_settled, names, owed_for, paid_for }
+import ./owed { earns, is_owed_in_all, is_settled, names, paid_for }
 import ./payments { Correction, Item, Payments, corrected_by, goodwill_in }
 import ./program { Program }
 import ./records { History }
@@ -99,37 +99,14 @@ pub fn Reconciliation.of(
   books = Books.of(program, history, paid)
   with_returns = Set.of(history.returns.map((_, returned) => returned.receipt))
 
-  prove every item: Item {
-    if books.has_nothing_for(item) {
-      earns(program, history, item, 0) and owed_for(paid, item, 0) == 0
-    }
-  }
-
-  all = books.items()
-  var items = List<OpenItem>()
-  for done, item in all {
-    invariant items.all_distinct(shown => (shown.receipt, shown.challenge))
-    invariant every shown in items {
-      shown.tally.value.owed != 0 and any other in all[..done] {
-        names(shown.receipt, shown.challenge, other)
-          and shown.tally.value.is_of(program, history, paid, other)
-      }
-    }
-
-    invariant every other in all[..done] {
-      items.any(shown => names(shown.receipt, shown.challenge, other))
-        or is_settled(program, history, paid, other)
-    }
-
-    tally = books.tally(item)
-    prove tally.is_of(program, history, paid, item)
-    if tally.owed == 0 { continue }
-
+  unsettled = books.unsettled()
+  items = unsettled.tallies.map(its => {
+    item = its.item
     earning = explain_earning(item, books.awards_for(item), program, all_records, with_returns)
-    items.push(open_item(item, tally, books.credit_ids(item), earning))
-  }
+    open_item(item, its.tally, books.credit_ids(item), earning)
+  })
 
-  proof open_items_add_up(items, program, history, paid)
+  proof items_show_tallies(items, unsettled.tallies, program, history, paid)
   proof open_items_hide_no_excess(items, program, history, paid)
 
   sent = paid.corrections.map((_, row) => row.record)
@@ -138,7 +115,7 @@ pub fn Reconciliation.of(
     credited: paid.credits.values().sum(credit => Int(credit.points)),
     corrected: corrected_by(sent),
     goodwill: goodwill_in(sent),
-    owed: items.sum(item => item.tally.value.owed),
+    owed: unsettled.owed,
   }
 
   oldest_first = paid.corrections.entry_list().sorted_by(entry => entry.value.age_order())

@@ -64,29 +64,37 @@ proof fn corrections_by_item(paid: Payments, all: [Correction], group: [Correcti
   }
 }
 
-spec fn Books.points_for(self, item: Item) -> Int {
-  (@awards.get(item) else []).sum(award => award.points)
-}
-
-proof fn items_add_up(
+proof fn the_rest_are_settled(
   program: Program,
   history: History,
   paid: Payments,
   books: Books,
-  items: [Item],
-  owed: [Int],
+  all: [ItemTally],
+  tallies: [ItemTally],
 ) {
-  require books.all_sums_match(program, history, paid) and items.all_distinct(item => item)
-  require every item: Item { items.has(item) or books.has_nothing_for(item) }
-  require owed == items.map(item => owed_for(paid, item, books.points_for(item)))
-  claim is_owed_in_all(program, history, paid, owed.sum())
+  require books.all_sums_match(program, history, paid)
+  require all.all_distinct(its => its.item)
+  require every its in all { its.tally.is_of(program, history, paid, its.item) }
+  require every item: Item {
+    all.any(its => its.item == item) or books.has_nothing_for(item)
+  }
 
-  spec earnings = Earnings { all: items.map(item => (item, books.points_for(item))) }
+  require tallies == all.filter(its => its.tally.owed != 0)
+  claim are_unsettled(tallies, program, history, paid)
+
   prove every item: Item {
     if books.has_nothing_for(item) {
       earns(program, history, item, 0) and owed_for(paid, item, 0) == 0
     }
   }
+}
 
+proof fn tallies_add_up(program: Program, history: History, paid: Payments, tallies: [ItemTally]) {
+  require are_unsettled(tallies, program, history, paid)
+  claim is_owed_in_all(program, history, paid, tallies.sum(its => its.tally.owed))
+
+  spec earnings = Earnings { all: tallies.map(its => (its.item, its.tally.earned)) }
   prove earnings.are_complete(program, history, paid)
+  prove tallies.sum(its => its.tally.owed)
+    == earnings.all.sum(earning => owed_for(paid, earning.0, earning.1))
 }

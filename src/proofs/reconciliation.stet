@@ -1,24 +1,20 @@
 part of reconciliation
 
-spec fn OpenItem.earning(self) -> (Item, Int)? {
-  item: Item = if @receipt is some(id) { :receipt(id) } else { :challenge(try @challenge) }
-  (item, @tally.value.earned)
-}
-
-proof fn open_items_add_up(items: [OpenItem], program: Program, history: History, paid: Payments) {
-  require are_open_items(items, program, history, paid)
-  claim is_owed_in_all(program, history, paid, items.sum(shown => shown.tally.value.owed))
-
-  spec earnings = Earnings { all: items.filter_map(shown => shown.earning()) }
-  prove every shown in items {
-    shown.earning() is some(earning)
-      and names(shown.receipt, shown.challenge, earning.0)
-      and shown.tally.value.is_of(program, history, paid, earning.0)
+proof fn items_show_tallies(
+  items: [OpenItem],
+  tallies: [ItemTally],
+  program: Program,
+  history: History,
+  paid: Payments,
+) {
+  require are_unsettled(tallies, program, history, paid) and items.size == tallies.size
+  require every at, shown in items {
+    names(shown.receipt, shown.challenge, tallies[at].item)
+      and shown.tally.value == tallies[at].tally
   }
 
-  prove earnings.are_complete(program, history, paid)
-  prove items.sum(shown => shown.tally.value.owed)
-    == earnings.all.sum(earning => owed_for(paid, earning.0, earning.1))
+  claim are_open_items(items, program, history, paid)
+  claim items.sum(shown => shown.tally.value.owed) == tallies.sum(its => its.tally.owed)
 }
 
 proof fn open_items_hide_no_excess(
