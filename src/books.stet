@@ -44,13 +44,16 @@ pub spec fn Books.sums_match_for(
   paid: Payments,
   item: Item,
 ) -> Bool {
-  its = @corrections.get(item) else []
   earns(program, history, item, (@awards.get(item) else []).sum(award => award.points))
     and (@credits.get(item) else []).sum(credit => credit.value.points) == credited_for(paid, item)
-    and every goodwill: Bool {
-      its.sum(sent => if sent.goodwill == goodwill { sent.points } else { 0 })
-        == corrected_for(paid, item, goodwill)
-    }
+    and add_up_to_corrected(@corrections.get(item) else [], paid, item)
+}
+
+spec fn add_up_to_corrected(corrections: [Correction], paid: Payments, item: Item) -> Bool {
+  every goodwill: Bool {
+    corrections.sum(sent => if sent.goodwill == goodwill { sent.points } else { 0 })
+      == corrected_for(paid, item, goodwill)
+  }
 }
 
 pub spec fn Books.all_sums_match(self, program: Program, history: History, paid: Payments) -> Bool {
@@ -62,12 +65,11 @@ pub fn Books.of(program: Program, history: History, paid: Payments) -> Books {
   claim result.all_sums_match(program, history, paid)
 
   count = Count.of_kept_goods(program, history)
-  all_sent = paid.corrections.entry_list().map(entry => entry.value.record)
   books = Books {
     balance: count.points(),
     awards: count.earned.flat_map(earned => earned).group_by(item_of),
     credits: paid.credits.entry_list().group_by(credit => credit.value.item()),
-    corrections: all_sent.group_by(sent => sent.item()),
+    corrections: group_corrections(paid),
   }
 
   prove every item: Item {
@@ -76,16 +78,24 @@ pub fn Books.of(program: Program, history: History, paid: Payments) -> Books {
     awards_by_item(program, history, count, books.awards.get(item) else [], item)
   }
 
-  prove every item: Item {
-    identical(books.corrections.get(item) else [], all_sent.filter(sent => sent.item() == item))
-  }
-
   prove every item: Item { books.sums_match_for(program, history, paid, item) } by {
     credits_by_item(paid, books.credits.get(item) else [], item)
-    corrections_by_item(paid, all_sent, books.corrections.get(item) else [], item)
   }
 
   books
+}
+
+// This has its own claim, since the proof is slow among all that `Books.of` knows about the count.
+fn group_corrections(paid: Payments) -> Map<Item, List<Correction>> {
+  claim every item: Item { add_up_to_corrected(result.get(item) else [], paid, item) }
+
+  all = paid.corrections.entry_list().map(entry => entry.value.record)
+  groups = all.group_by(sent => sent.item())
+  prove every item: Item { add_up_to_corrected(groups.get(item) else [], paid, item) } by {
+    corrections_by_item(paid, all, groups.get(item) else [], item)
+  }
+
+  groups
 }
 
 spec fn Books.has_nothing_for(self, item: Item) -> Bool {
