@@ -175,51 +175,16 @@ fn standing(
   proved require challenge.from <= today
   claim result.challenge == id and result.is_for(challenge, history.activated_at(id), count, today)
 
-  (goal, visits, activated_at) = (challenge.goal, count.visits, history.activated_at(id))
-  attempt = Attempt.of(challenge, activated_at, visits)
-  won_by = attempt.won_by.map(position => visits[position].receipt)
-
-  var weeks_needed: List<Date>? = none, past_weeks_needed: List<Date>? = none
-  var reached = attempt.reached
-  if goal is :weeks_running(length) and won_by is none {
-    days_shopped = attempt.counted.map(position => visits[position].day)
-    gaps = streaks.weeks_needed(challenge, length, days_shopped, today)
-    proof counted_weeks(attempt, challenge, activated_at, visits)
-    proof streaks.same_weeks(
-      gaps.map(week_of),
-      challenge,
-      length,
-      days_shopped.map(week_of),
-      weeks_of(qualifying(challenge, activated_at, visits)),
-      today,
-    )
-    reached = length - gaps.size
-    weeks_needed = gaps
-    if today <= challenge.through {
-      past_weeks_needed = streaks.past_weeks_needed(challenge, length, days_shopped, today)
-      proof streaks.same_past_weeks(
-        past_weeks_needed,
-        challenge,
-        length,
-        days_shopped.map(week_of),
-        weeks_of(qualifying(challenge, activated_at, visits)),
-        today,
-      )
-    }
-  }
-
-  short_by = if won_by is none { goal.target() - reached } else { 0 }
-  (outcome, summary): (Outcome, Text) = if won_by is some(receipt) {
-    (:won, "Won with receipt {receipt}.")
+  (goal, activated_at) = (challenge.goal, history.activated_at(id))
+  attempt = Attempt.of(challenge, activated_at, count.visits)
+  won_by = attempt.won_by.map(position => count.visits[position].receipt)
+  nearness = nearness_of(attempt, challenge, activated_at, count.visits, today)
+  outcome: Outcome = if won_by is not none {
+    :won
+  } else if today <= challenge.through {
+    :open
   } else {
-    shortfall = wording.shortfall(goal, short_by, weeks_needed else [])
-    if today > challenge.through {
-      (:missed, "Ended on {challenge.through}, {shortfall}.")
-    } else if past_weeks_needed is some(mondays) and mondays.size < short_by {
-      (:open, "Runs through {challenge.through}, and is {shortfall}. {wording.past_weeks(mondays)}")
-    } else {
-      (:open, "Runs through {challenge.through}, and is {shortfall}.")
-    }
+    :missed
   }
 
   Standing {
@@ -228,11 +193,11 @@ fn standing(
     bonus: challenge.bonus,
     outcome,
     won_by,
-    reached: measure(goal, reached),
-    short_by: measure(goal, short_by),
-    weeks_needed,
-    past_weeks_needed,
-    summary,
+    reached: measure(goal, nearness.reached),
+    short_by: measure(goal, nearness.short_by),
+    weeks_needed: nearness.weeks_needed,
+    past_weeks_needed: nearness.past_weeks_needed,
+    summary: summary(challenge, outcome, won_by, nearness),
     would_have_won_if: if won_by is none {
       verdicts.would_have_won_if(challenge, activated_at, count)
     } else {
@@ -240,4 +205,58 @@ fn standing(
     },
     receipts: verdicts.of_receipts(challenge, activated_at, count, attempt),
   }
+}
+
+// How near an attempt came to its goal, in the units of the goal's target.
+data Nearness {
+  reached: Int,
+  short_by: Int,
+  weeks_needed: List<Date>? = none,
+  past_weeks_needed: List<Date>? = none,
+}
+
+fn nearness_of(
+  attempt: Attempt,
+  challenge: Challenge,
+  activated_at: Instant?,
+  visits: [Visit],
+  today: Date,
+) -> Nearness {
+  proved require challenge.from <= today and attempt.is_of(challenge, activated_at, visits)
+
+  reached = attempt.reached
+  if attempt.won_by is not none { return Nearness { reached, short_by: 0 } }
+  :weeks_running(length) = challenge.goal
+    else return Nearness { reached, short_by: challenge.goal.target() - reached }
+
+  // A streak is as near as its fewest missing weeks, and not as its latest run.
+  days = attempt.counted.map(position => visits[position].day)
+  gaps = streaks.weeks_needed(challenge, length, days, today)
+  past_gaps = if today <= challenge.through {
+    streaks.past_weeks_needed(challenge, length, days, today)
+  } else {
+    none
+  }
+
+  spec shopped = weeks_of(qualifying(challenge, activated_at, visits))
+  proof counted_weeks(attempt, challenge, activated_at, visits)
+  proof streaks.same_weeks(gaps.map(week_of), challenge, length, days.map(week_of), shopped, today)
+  if today <= challenge.through {
+    proof streaks.same_past_weeks(past_gaps, challenge, length, days.map(week_of), shopped, today)
+  }
+
+  Nearness {
+    reached: length - gaps.size,
+    short_by: gaps.size,
+    weeks_needed: gaps,
+    past_weeks_needed: past_gaps,
+  }
+}
+
+fn summary(challenge: Challenge, outcome: Outcome, won_by: Code?, nearness: Nearness) -> Text {
+  if won_by is some(receipt) { return wording.won_with(receipt) }
+
+  (short_by, weeks) = (nearness.short_by, nearness.weeks_needed else [])
+  if outcome is :missed { return wording.missed(challenge, short_by, weeks) }
+  wording.still_open(challenge, short_by, weeks, nearness.past_weeks_needed)
 }

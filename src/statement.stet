@@ -133,7 +133,7 @@ fn explain_entry(program: Program, history: History, entry: Entry, balance: Int)
   (at, points) = (entry.at, entry.points())
   match entry.event {
     :activation(id) => {
-      summary = "The member activated {id}."
+      summary = wording.activation(id)
       TimelineEntry { at, record: :activation, id, summary, points, balance, awards: [] }
     }
     :purchase(visit, earned) => {

@@ -23,14 +23,8 @@ pub fn is_near(challenge: Challenge, day: Date) -> Bool {
 fn around(challenge: Challenge, visits: [Visit]) -> (Size, Size) {
   var start: Size = visits.partition_point(visit => visit.day < challenge.from)
   var end: Size = visits.partition_point(visit => visit.day <= challenge.through)
-  if start > 0 and time.days_between(visits[start - 1].day, challenge.from) <= nearby_days {
-    start -= 1
-  }
-
-  if end < visits.size and time.days_between(challenge.through, visits[end].day) <= nearby_days {
-    end += 1
-  }
-
+  if start > 0 and is_near(challenge, visits[start - 1].day) { start -= 1 }
+  if end < visits.size and is_near(challenge, visits[end].day) { end += 1 }
   (start, end)
 }
 
@@ -59,7 +53,7 @@ pub fn of_receipts(
     }
 
     returned = count.as_bought[position].basket.before_coupon - visit.basket.before_coupon
-    if returned > 0 { why.add(" {returned} of its eligible goods went back.") }
+    if returned > 0 { why.add(" {wording.went_back(returned)}") }
     verdicts.push(Verdict { receipt: visit.receipt, day: visit.day, counted, why })
     if counted and challenge.goal is :departments(_) {
       departments.extend(visit.basket.departments)

@@ -28,7 +28,7 @@ fn goal(aim: Goal) -> Text {
 }
 
 // `short_by` is in the units of the goal's target.
-pub fn shortfall(aim: Goal, short_by: Int, weeks_needed: [Date]) -> Text {
+fn shortfall(aim: Goal, short_by: Int, weeks_needed: [Date]) -> Text {
   match aim {
     :visits(days) => "{short_by.with_noun("day", "days")} short of {days}"
     :weeks_running(weeks) => {
@@ -40,10 +40,30 @@ pub fn shortfall(aim: Goal, short_by: Int, weeks_needed: [Date]) -> Text {
   }
 }
 
-pub fn past_weeks(mondays: [Date]) -> Text {
-  gaps = mondays.map(monday => "{monday}").join(" and of ")
-  "It would already be won if a receipt counted in the week of {gaps}."
+pub fn won_with(receipt: Code) -> Text { "Won with receipt {receipt}." }
+
+pub fn missed(challenge: Challenge, short_by: Int, weeks_needed: [Date]) -> Text {
+  "Ended on {challenge.through}, {shortfall(challenge.goal, short_by, weeks_needed)}."
 }
+
+// A streak's past weeks are only worth naming if fewer of those would win it.
+pub fn still_open(
+  challenge: Challenge,
+  short_by: Int,
+  weeks_needed: [Date],
+  past_weeks_needed: List<Date>?,
+) -> Text {
+  short = shortfall(challenge.goal, short_by, weeks_needed)
+  summary = "Runs through {challenge.through}, and is {short}."
+  if past_weeks_needed is some(mondays) and mondays.size < short_by {
+    gaps = mondays.map(monday => "{monday}").join(" and of ")
+    return "{summary} It would already be won if a receipt counted in the week of {gaps}."
+  }
+
+  summary
+}
+
+pub fn activation(challenge: Code) -> Text { "The member activated {challenge}." }
 
 pub fn award(earned: Award) -> Text {
   match earned.basis {
@@ -163,6 +183,8 @@ pub fn nothing_new(aim: Goal) -> Text {
     :spend(_) => panic("all eligible spend is new")
   }
 }
+
+pub fn went_back(goods: Money) -> Text { "{goods} of its eligible goods went back." }
 
 pub fn receipt_not_saved(id: Code) -> Text {
   "Receipt {id} isn't saved for this member, so it earns nothing."
