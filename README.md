@@ -1,22 +1,29 @@
 # Loyalty Points Recount
 
-An HTTP service that works out a supermarket's points from earning rates, status tiers and
-multi-visit challenges. Managers store the program, and support agents submit a member's receipts,
-offer activations and returns. The service replays them in time order, explains every award, shows
-how near the member came to each missed bonus, and compares the result with and without a disputed
-receipt or return. It also sets what a member earned beside what reached their card, and lets support
-pay the difference once.
+Shoppers call a supermarket when a bonus that they were promised doesn't appear. This HTTP service
+tells support what happened. It works out a member's points from their receipts, explains every
+award, and shows how near they came to each bonus that they missed.
+
+Managers store the program, which is its earning rates, status tiers and multi-visit challenges.
+Support agents submit a member's receipts, offer activations and returns, in any order, and the
+service replays them in time order. An agent can compare the result with and without a disputed
+receipt or return, see what the member earned beside what reached their card, and pay the difference
+once.
 
 ## Running it
+
+Build the server, and start it with a name and a password for its first account.
 
     stet build
     ADMIN_NAME=admin ADMIN_PASSWORD='a long password' tmp/main
 
 It listens on `HOST` and `PORT` (127.0.0.1:8080), and keeps its data in the folder `DATA` (data/).
-The two `ADMIN_` settings make the first account, and a start with a new name adds another admin. To
-build it for shipping, use `stet release`.
+Starting it with a new `ADMIN_NAME` adds another admin. To build it for shipping, use `stet release`.
 
 ## An example: a missing bonus
+
+Ann says that she shopped four weeks running, and never got her 500 points. With a new server
+running as above, paste this into another shell. It needs curl 7.82 or later.
 
 ```sh
 URL=http://127.0.0.1:8080
@@ -62,6 +69,8 @@ api PUT /members/ann/corrections/c1 '{"challenge": "november", "points": 500,
 
 ## Routes
 
+The roles are `agent`, `manager` and `admin`, and each can do all that the one before it can.
+
 | Route | Who | What it does |
 |-|-|-|
 | `POST /login` | anyone | Takes `name` and `password`, and gives a bearer `token` |
@@ -85,9 +94,8 @@ api PUT /members/ann/corrections/c1 '{"challenge": "november", "points": 500,
 | `GET /corrections?day=2027-01-07` | manager | The `corrections` that were entered that day in the program's zone, oldest first, each with its `member` |
 | `GET /healthz` | anyone | A readiness check |
 
-The roles are `agent`, `manager` and `admin`, and each can do all that the one before it can. A
-statement, a comparison or a reconciliation takes `?as_of=2026-11-20T00:00:00Z`, and is otherwise as
-of now. A saved record shows its `entered_at`, and an account's id as `entered_by`. An error is
+A statement, a comparison or a reconciliation takes `?as_of=2026-11-20T00:00:00Z`, and is otherwise
+as of now. A saved record shows its `entered_at`, and an account's id as `entered_by`. An error is
 `{"error": code, "message": text}`.
 
 A change to the program that could take points from a saved receipt gets 409 `changes_the_past`, and
@@ -203,106 +211,127 @@ So check for a coupon before taking points back.
 - The accounts that an admin added stay when that admin is removed. Whoever adds an account chooses
   its first password, so look through `GET /staff` after removing someone.
 
-## What's proved, checked and tested
+## What's proved, and what's only tested
 
-**Proved,** of every statement and comparison that the recount finishes. src/basket.stet,
-src/due.stet and src/goals.stet spell out the points that are due, and src/guarantees.stet compares
-statements.
-- A balance is exactly what the rules above give for the goods that the member kept, with each
-  receipt counted once and nothing for excluded goods. That covers which terms apply, what a coupon
-  leaves, the spend that sets a tier, and when a goal is reached.
-- After returns, a member has the same balance as one who never bought those goods, and used the same
-  coupons.
-- Adding a coupon, or making one bigger, never raises a balance. No receipt earns or spends less
-  than 0.
-- A receipt without a coupon has the spend, base points and departments that it had before there were
-  coupons.
+`stet prove` checks the proofs, which hold for every input. `stet test --scripts` runs the tests,
+many of which compare the service with a plain model (src/model.tests). They use random members in
+six time zones, five of them across a clock change. A few rules are instead checked as the server
+runs, so that a request that would break one fails.
+
+### What no proof covers
+
+- The proofs take the agents' word for what was bought, returned and credited. Any agent can enter a
+  false receipt, or a false negative credit that cancels a till's or raises the total `owed`. They can
+  then pay a correction for what seems to be owed, up to what its item earns.
+- They take the time zone library's word for which day a moment is in, and the store's for its rows
+  and for making one change at a time. Days, agents working at once, and recovery from crashes and
+  disk faults are only tested.
+- They hold for each recount that finishes, and don't say that one never panics or runs out of time
+  or memory.
+- They don't cover reading or writing JSON. The wording is only tested, and most of the numbers in it
+  are compared with the model. That each route hands the recount the right member, record and `as_of`
+  is only tested too.
+
+### A balance is what the kept goods earn
+
+It's proved that a balance is exactly what the rules above give for the goods that the member kept,
+with each receipt counted once. That covers which terms apply, what a coupon leaves, the spend that
+sets a tier, and when a goal is reached. src/basket.stet, src/due.stet and src/goals.stet spell out
+the points that are due, and src/guarantees.stet compares statements. These are proved too:
+- The order of entry changes no balance, and a late receipt never lowers one.
+- A return never raises a balance. It leaves the balance of a member who never bought those goods,
+  and used the same coupons.
 - Excluded goods never change a receipt's spend, base points or departments, even with a coupon.
-- A return never raises a balance, a late receipt never lowers one, and the order of entry changes
-  none.
-- Each balance along a timeline is what's due for the receipts and returns listed so far. An entry's
-  awards add up to its points, and a comparison's changes add up to its difference.
+- Adding a coupon, or making one bigger, never raises a balance. A receipt without one counts all of
+  its eligible goods in full, and no receipt earns or spends less than 0.
+
+Each recount checks that the days of a member's receipts never run backward.
+
+### Every point is explained
+
+It's proved that each balance along a timeline is what's due for the receipts and returns listed so
+far. An entry's awards add up to its points, and a comparison's changes add up to its difference. The
+`status` has the right spend, tier and next tier, and how far off that is. Each statement also checks
+that its timeline adds up to a fresh count of the goods that were kept.
+
+The order of a timeline, how an entry's points or a comparison's difference is split among its
+awards, and which bonuses a return moves to another receipt are only tested.
+
+### A member is told how near they came
+
+These are proved:
 - A statement has each challenge that has begun. One is shown as won just when its goal is reached,
   and by the first receipt that reaches it. Its `outcome`, `reached`, `short_by` and
   `would_have_won_if` are right, in a comparison too.
 - A streak's `weeks_needed` are the fewest that the member can still shop in to complete it. If it
   can no longer be won, they're the fewest that would have completed it.
 - An open streak's `past_weeks_needed` are the weeks that are missing from the nearest run whose weeks
-  have all begun, and the earliest on a tie. It's left out just when it should be.
+  have all begun, and the earliest on a tie. The field is left out just when it should be.
 - Each of a comparison's `verdicts` says that the receipt `counted` just when the statement does.
-- A change to the program lowers none of a member's balances if it keeps the time zone, and the terms
-  and challenges that begin by the day of their last receipt. That only such changes get through
-  without `backdate=true` is only tested.
-- The `status` has the right spend, tier and next tier, and how far off that is.
 
-**Proved,** of every reconciliation and correction. src/owed.stet spells out what's owed and fair.
-- A reconciliation's `earned` is the statement's balance as of the same time, and its items add up to
-  its `owed`.
-- Its `items` are just those whose `owed` isn't 0, each once. Each has the five numbers that the rules
-  above give, from the records up to `as_of`.
-- No correction is saved that overpays its item, or that takes back points that were earned. Goodwill
-  can go above what a challenge earns, but never brings what was paid above its bonus.
-- No agent's correction is for more than the member's total `owed`, or brings its item's `corrected`
+Which receipts a challenge explains and marks as `counted`, and which challenges a comparison lists
+or has a verdict for, are only tested.
+
+### A reconciliation shows what's owed
+
+src/owed.stet spells out what's owed. It's proved that a reconciliation's `earned` is the statement's
+balance as of the same time, and that its items add up to its `owed`. Its `items` are just those
+whose `owed` isn't 0, each once and with the five numbers that the rules above give for the records
+up to `as_of`. So a won challenge whose credits, corrections and goodwill come to more than its bonus
+shows as overpaid by all of the excess. A bonus that a till posted with a receipt counts toward that
+receipt's item instead.
+
+The totals of `credited`, `corrected` and `goodwill`, the list of `corrections`, the order of the
+items and their `credits`, and which day a correction is listed on are only tested.
+
+### A correction does no harm
+
+These are proved of each correction, by all that was saved before it. A later credit, return,
+withdrawal or change to the program can still leave its item overpaid.
+- It doesn't overpay its item, or take back points that were earned, so a won challenge keeps its
+  bonus. Goodwill can go above what a challenge earns, but never brings what was paid above its bonus.
+- An agent's is for no more than the member's total `owed`, and doesn't bring its item's `corrected`
   above what that earns, whatever credits were entered.
-- If a won challenge's credits, corrections and goodwill come to more than its bonus, it's an open
-  item that's overpaid by all of the excess. Taking points back for it never leaves less than the
-  bonus. A bonus that a till posted with a receipt counts toward that receipt's item instead.
-- No new goodwill is saved for a member who has no receipts, returns or activations.
-- Each correction is judged by all that was saved before it. A later credit, return, withdrawal or
-  change to the program can still leave its item overpaid.
-- An item's own limit on a correction is no lower than those rules need. That one within the limit
-  is then accepted is only tested.
+- New goodwill is only saved for a member who has a receipt, a return or an activation.
+- An item's own limit is no lower than the first of these rules needs.
 
-**Proved** of the server:
-- Looking up a member finds all of their saved records, and nobody else's. Looking up the program
-  finds all of it.
-- A receipt's returns are judged impossible just when one is earlier than the receipt or for a line
-  that isn't there, or together they're for more than was bought. That each saved return is counted
-  just once toward that is only tested.
-- Every route that we add needs a login, apart from `POST /login` and `GET /healthz`.
-- Only a manager or an admin changes the program or withdraws a record. A saved receipt, return or
-  credit is never edited, and an activation is only replaced by an earlier one.
-- Only a manager or an admin saves a correction that takes points back or gives goodwill. A
-  correction is never edited or withdrawn.
-
-The proofs take the agents' word for what was bought, returned and credited. Any agent can enter a
-false receipt, or a false negative credit that cancels a till's or raises the total `owed`. They can
-then pay a correction for what seems to be owed, up to what its item earns.
-
-They also take the time zone library's word for which day a moment is in, and the store's for its
-rows and for making one change at a time. They don't cover reading or writing JSON, and don't say
-that a recount never panics or runs out of time or memory. A manager who sends `backdate=true`, or
-withdraws a record, can still lower a balance.
-
-**Checked as it runs:**
-- Each change is refused if it would give a receipt to two members, leave a receipt with returns of
-  more than was bought, or go over a quota.
-- Each recount checks that the days of a member's receipts never run backward, and each statement
-  that its timeline adds up to a fresh count of the goods that were kept.
-
-**Only tested,** against a plain model of random members in six time zones, five of them across a
-clock change:
-- Which day a moment is in, and the order of a timeline.
-- How an entry's points or a comparison's difference is split among its awards.
-- Which receipts a challenge explains and marks as `counted`, and which challenges a comparison lists
-  or has a verdict for.
-- Which bonuses a return moves to another receipt.
-- Which edits to terms and challenges need `backdate=true`.
-- A reconciliation's totals of `credited`, `corrected` and `goodwill`, its `corrections`, the order
-  of its items and their `credits`.
-- That an agent may pay nothing for an item whose `credited` is below 0, and otherwise all that
-  leaves both the item's `owed` and the total at 0 or more.
-- The number that a refused correction is told, and which day a correction is listed on.
-- That each route hands the recount the right member, record and `as_of`.
-
-**Only tested** in other ways:
-- The wording. Most of the numbers in it are also checked against the model.
-- That valid records are accepted, and that guests and agents who have logged out learn nothing.
-- That a record from the present moment is accepted and counts at once, on the real clock too
-  (test/present_moment.stet), and that a later one is refused.
-- That receipts which were saved before there were coupons open, and have none.
-- That the routes ask for `backdate=true`, and that terms state their exclusions.
-- That credits and corrections change no statement, and stop no return, withdrawal or change to the
+These are only tested:
+- A correction that's within its limits is accepted, and one that's refused is told the right number.
+- An agent may pay nothing for an item whose `credited` is below 0, and otherwise all that leaves
+  both the item's `owed` and the total at 0 or more.
+- Credits and corrections change no statement, and stop no return, withdrawal or change to the
   program.
-- Who may remove whom, that a removed admin stays out, and that one admin remains.
-- Agents working at once, and recovery from crashes and disk faults.
+
+### A change to the program keeps the past
+
+It's proved that a change lowers none of a member's balances if it keeps the time zone, and the terms
+and challenges that begin by the day of their last receipt. That only such changes get through without
+`backdate=true` is only tested, and so is that terms state their exclusions. A manager who sends
+`backdate=true`, or withdraws a record, can still lower a balance.
+
+### Records are kept as they were entered
+
+It's proved that a saved receipt, return or credit is never edited, that a correction is never edited
+or withdrawn, and that an activation is only replaced by an earlier one. Looking up a member finds all
+of their saved records and nobody else's, and looking up the program finds all of it.
+
+Each change is checked, and refused if it would give a receipt to two members, leave a receipt with
+returns of more than was bought, or go over a quota. It's proved that a receipt's returns are judged
+impossible just when one is earlier than the receipt or for a line that isn't there, or together
+they're for more than was bought. That each saved return is counted just once toward that is only
+tested.
+
+These are also only tested:
+- Valid records are accepted.
+- A record from the present moment is accepted and counts at once, on the real clock too
+  (test/present_moment.stet), and a later one is refused.
+- A data folder whose receipts were saved without the `coupon` field opens, and they have no coupon.
+
+### Only the right staff get in
+
+It's proved that every route that we add needs a login, apart from `POST /login` and `GET /healthz`.
+Only a manager or an admin changes the program, withdraws a record, or saves a correction that takes
+points back or gives goodwill.
+
+It's only tested that guests and agents who have logged out learn nothing. So is who may remove whom,
+that a removed admin stays out, and that one admin remains.

@@ -155,7 +155,6 @@ pub proof fn excluded_goods_change_nothing(
   claim basket.is_of(terms, lines, coupon) == basket.is_of(terms, allowed, coupon)
 }
 
-// The claim is how a receipt counted before there were coupons.
 pub proof fn a_receipt_without_a_coupon_counts_in_full(
   terms: Terms,
   lines: [Line],
