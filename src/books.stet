@@ -107,14 +107,17 @@ fn Books.items(self) -> List<Item> {
   claim result.all_distinct(item => item)
   claim every item: Item { result.has(item) or @has_nothing_for(item) }
 
-  all = Set.of(@awards.keys() + @credits.keys() + @corrections.keys())
-  all.keys().sorted_by(item => item.rank())
+  var items = Set.of(@awards.keys() + @credits.keys() + @corrections.keys()).into_list()
+  items.sort_by(item => item.rank())
+  items
 }
 
 pub fn Books.awards_for(self, item: Item) -> List<Award> { @awards.get(item) else [] }
 
 pub fn Books.credit_ids(self, item: Item) -> List<Code> {
-  (@credits.get(item) else []).map(credit => credit.key).sorted()
+  var ids = (@credits.get(item) else []).map(credit => credit.key)
+  ids.sort()
+  ids
 }
 
 pub fn Books.tally(self, item: Item) -> Tally {
@@ -169,8 +172,11 @@ pub fn Books.unsettled(self) -> Unsettled {
   }
 
   items = @items()
-  all = items.map(item => ItemTally { item, tally: @tally(item) })
-  tallies = all.filter(its => its.tally.owed != 0)
+  var tallies = items.map(item => ItemTally { item, tally: @tally(item) })
+  spec all = tallies
+  prove all.all_distinct(its => its.item)
+  prove every item: Item { all.any(its => its.item == item) or @has_nothing_for(item) }
+  tallies.retain(its => its.tally.owed != 0)
   owed = tallies.sum(its => its.tally.owed)
   prove every program: Program, history: History, paid: Payments {
     if @all_sums_match(program, history, paid) {
@@ -179,7 +185,6 @@ pub fn Books.unsettled(self) -> Unsettled {
     }
   } by {
     prove every its in all { its.tally.is_of(program, history, paid, its.item) }
-    prove every item in items { all.any(its => its.item == item) }
     the_rest_are_settled(program, history, paid, self, all, tallies)
     tallies_add_up(program, history, paid, tallies)
   }

@@ -112,7 +112,7 @@ pub fn Reconciliation.of(
   sent = paid.corrections.map((_, row) => row.record)
   totals = Tally {
     earned: books.balance,
-    credited: paid.credits.values().sum(credit => Int(credit.points)),
+    credited: paid.credits.map((_, credit) => Int(credit.points)).sum(),
     corrected: corrected_by(sent),
     goodwill: goodwill_in(sent),
     owed: unsettled.owed,
