@@ -83,12 +83,13 @@ pub fn Count.of_kept_goods(program: Program, history: History) -> Count {
   claim result.has_right_items(program, history)
 
   count = Count.of(program, history, history.returns.values())
+
+  // These visits are the ones that `is_due` says exist.
   proof due.shown_by(program, history, Visits { all: count.visits })
 
   // This is `has_right_awards` for all of the visits. Without it, the proof takes a long search.
   prove points_in(count.earned) == points_for(program, history, count.visits) by {
     prove count.earned[..count.visits.size] == count.earned
-    prove count.visits[..count.visits.size] == count.visits
   }
 
   count

@@ -45,6 +45,8 @@ pub proof fn reordered_parts<T: Exact, U: Exact + Equal>(
     items.flat_map(part).count_of(piece) == reordered.flat_map(part).count_of(piece)
   } by {
     count_in_parts(items, part, piece)
+
+    // The reordered items have the same sum.
     count_in_parts(reordered, part, piece)
     permutation_sum(items, reordered, item => part(item).count_of(piece))
   }
