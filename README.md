@@ -160,26 +160,26 @@ So check for a coupon before taking points back.
 ### Quotas and sizes
 
 - A write gets 409 if it would go past a quota. The program may have 200 terms and 2,000 challenges,
-  with 50 challenges on any one day. Each member may have 5,000 receipts, 100,000 lines, 500 returns,
-  20,000 credits and 1,000 corrections.
-- The quotas are for all time. So a member's 501st return takes back no points, and the only way past
-  2,000 challenges is to delete old ones, along with their bonuses.
+  with 50 challenges on any one day. Each member may have 5,000 receipts, 100,000 lines, 500
+  returns, 20,000 credits and 1,000 corrections.
+- The quotas are for all time. So a member's 501st return takes back no points, and the only way
+  past 2,000 challenges is to delete old ones, along with their bonuses.
 - A receipt has up to 500 lines, each of up to 1,000 units at up to 100,000.00, and a coupon of 0.01
-  to 100,000.00. Terms have up to 200 department rates, 200 excluded departments, 5,000 excluded SKUs
-  and 20 tiers. A rate is at most 100, a tier's bonus 1,000%, `status_days` 3,660, a goal's count
-  366, and a challenge's bonus a billion. An amount in a tier or a challenge is at most
-  100,000,000.00. A credit or a correction is at most a billion points either way, and a reason is at
-  most 200 bytes.
+  to 100,000.00. Terms have up to 200 department rates, 200 excluded departments, 5,000 excluded
+  SKUs and 20 tiers. A rate is at most 100, a tier's bonus 1,000%, `status_days` 3,660, a goal's
+  count 366, and a challenge's bonus a billion. An amount in a tier or a challenge is at most
+  100,000,000.00. A credit or a correction is at most a billion points either way, and a reason is
+  at most 200 bytes.
 
 ### Memory and time
 
 - All records have to fit in memory. With `STET_MEMORY` at 256 MiB, that's about 460,000 receipts of
   ten lines. After that, new records, terms and challenges get 507, but reads go on and nothing is
   lost.
-- The statement of a member who is at every quota takes about 4 seconds (test/largest.stet). At worst
-  it takes about 30 (slow/costliest.stet), or a minute with long department names. With the longest
-  ids, titles and explanations, the server needs about 1.2 GB (test/wordiest.stet). A recount is
-  stopped at 2 minutes or 2 GiB.
+- The statement of a member who is at every quota takes about 4 seconds (test/largest.stet). At
+  worst it takes about 30 (slow/costliest.stet), or a minute with long department names. With the
+  longest ids, titles and explanations, the server needs about 1.2 GB (test/wordiest.stet). A
+  recount is stopped at 2 minutes or 2 GiB.
 - A correction recounts its member while other writes wait. For the largest member, that or a
   reconciliation takes under half a second (test/largest.stet, test/most_paid.stet).
 
@@ -203,7 +203,8 @@ So check for a coupon before taking points back.
 ### What the answers leave out
 
 - A receipt from before the first terms earns nothing and counts toward nothing. A challenge says
-  that it has "no eligible goods", and only the statement's timeline says that no terms were in force.
+  that it has "no eligible goods", and only the statement's timeline says that no terms were in
+  force.
 - A comparison leaves a streak out of its `challenges` if only the streak's `past_weeks_needed`
   changes. The receipt's verdict still says that it counted.
 - No route gives the name of a removed account from its `entered_by`, so note an account's id and
@@ -221,16 +222,16 @@ runs, so that a request that would break one fails.
 ### What no proof covers
 
 - The proofs take the agents' word for what was bought, returned and credited. Any agent can enter a
-  false receipt, or a false negative credit that cancels a till's or raises the total `owed`. They can
-  then pay a correction for what seems to be owed, up to what its item earns.
+  false receipt, or a false negative credit that cancels a till's or raises the total `owed`. They
+  can then pay a correction for what seems to be owed, up to what its item earns.
 - They take the time zone library's word for which day a moment is in, and the store's for its rows
   and for making one change at a time. Days, agents working at once, and recovery from crashes and
   disk faults are only tested.
 - They hold for each recount that finishes, and don't say that one never panics or runs out of time
   or memory.
-- They don't cover reading or writing JSON. The wording is only tested, and most of the numbers in it
-  are compared with the model. That each route hands the recount the right member, record and `as_of`
-  is only tested too.
+- They don't cover reading or writing JSON. The wording is only tested, and most of the numbers in
+  it are compared with the model. That each route hands the recount the right member, record and
+  `as_of` is only tested too.
 
 ### A balance is what the kept goods earn
 
@@ -250,9 +251,9 @@ Each recount checks that the days of a member's receipts never run backward.
 ### Every point is explained
 
 It's proved that each balance along a timeline is what's due for the receipts and returns listed so
-far. An entry's awards add up to its points, and a comparison's changes add up to its difference. The
-`status` has the right spend, tier and next tier, and how far off that is. Each statement also checks
-that its timeline adds up to a fresh count of the goods that were kept.
+far. An entry's awards add up to its points, and a comparison's changes add up to its difference.
+The `status` has the right spend, tier and next tier, and how far off that is. Each statement also
+checks that its timeline adds up to a fresh count of the goods that were kept.
 
 The order of a timeline, how an entry's points or a comparison's difference is split among its
 awards, and which bonuses a return moves to another receipt are only tested.
@@ -265,8 +266,8 @@ These are proved:
   `would_have_won_if` are right, in a comparison too.
 - A streak's `weeks_needed` are the fewest that the member can still shop in to complete it. If it
   can no longer be won, they're the fewest that would have completed it.
-- An open streak's `past_weeks_needed` are the weeks that are missing from the nearest run whose weeks
-  have all begun, and the earliest on a tie. The field is left out just when it should be.
+- An open streak's `past_weeks_needed` are the weeks that are missing from the nearest run whose
+  weeks have all begun, and the earliest on a tie. The field is left out just when it should be.
 - Each of a comparison's `verdicts` says that the receipt `counted` just when the statement does.
 
 Which receipts a challenge explains and marks as `counted`, and which challenges a comparison lists
@@ -274,12 +275,12 @@ or has a verdict for, are only tested.
 
 ### A reconciliation shows what's owed
 
-src/owed.stet spells out what's owed. It's proved that a reconciliation's `earned` is the statement's
-balance as of the same time, and that its items add up to its `owed`. Its `items` are just those
-whose `owed` isn't 0, each once and with the five numbers that the rules above give for the records
-up to `as_of`. So a won challenge whose credits, corrections and goodwill come to more than its bonus
-shows as overpaid by all of the excess. A bonus that a till posted with a receipt counts toward that
-receipt's item instead.
+src/owed.stet spells out what's owed. It's proved that a reconciliation's `earned` is the
+statement's balance as of the same time, and that its items add up to its `owed`. Its `items` are
+just those whose `owed` isn't 0, each once and with the five numbers that the rules above give for
+the records up to `as_of`. So a won challenge whose credits, corrections and goodwill come to more
+than its bonus shows as overpaid by all of the excess. A bonus that a till posted with a receipt
+counts toward that receipt's item instead.
 
 The totals of `credited`, `corrected` and `goodwill`, the list of `corrections`, the order of the
 items and their `credits`, and which day a correction is listed on are only tested.
@@ -289,14 +290,16 @@ items and their `credits`, and which day a correction is listed on are only test
 These are proved of each correction, by all that was saved before it. A later credit, return,
 withdrawal or change to the program can still leave its item overpaid.
 - It doesn't overpay its item, or take back points that were earned, so a won challenge keeps its
-  bonus. Goodwill can go above what a challenge earns, but never brings what was paid above its bonus.
+  bonus. Goodwill can go above what a challenge earns, but never brings what was paid above its
+  bonus.
 - An agent's is for no more than the member's total `owed`, and doesn't bring its item's `corrected`
   above what that earns, whatever credits were entered.
 - New goodwill is only saved for a member who has a receipt, a return or an activation.
 - An item's own limit is no lower than the first of these rules needs.
 
 These are only tested:
-- A correction that's within its limits is accepted, and one that's refused is told the right number.
+- A correction that's within its limits is accepted, and one that's refused is told the right
+  number.
 - An agent may pay nothing for an item whose `credited` is below 0, and otherwise all that leaves
   both the item's `owed` and the total at 0 or more.
 - Credits and corrections change no statement, and stop no return, withdrawal or change to the
@@ -304,16 +307,16 @@ These are only tested:
 
 ### A change to the program keeps the past
 
-It's proved that a change lowers none of a member's balances if it keeps the time zone, and the terms
-and challenges that begin by the day of their last receipt. That only such changes get through without
-`backdate=true` is only tested, and so is that terms state their exclusions. A manager who sends
-`backdate=true`, or withdraws a record, can still lower a balance.
+It's proved that a change lowers none of a member's balances if it keeps the time zone, and the
+terms and challenges that begin by the day of their last receipt. That only such changes get through
+without `backdate=true` is only tested, and so is that terms state their exclusions. A manager who
+sends `backdate=true`, or withdraws a record, can still lower a balance.
 
 ### Records are kept as they were entered
 
-It's proved that a saved receipt, return or credit is never edited, that a correction is never edited
-or withdrawn, and that an activation is only replaced by an earlier one. Looking up a member finds all
-of their saved records and nobody else's, and looking up the program finds all of it.
+It's proved that a saved receipt, return or credit is never edited, that a correction is never
+edited or withdrawn, and that an activation is only replaced by an earlier one. Looking up a member
+finds all of their saved records and nobody else's, and looking up the program finds all of it.
 
 Each change is checked, and refused if it would give a receipt to two members, leave a receipt with
 returns of more than was bought, or go over a quota. It's proved that a receipt's returns are judged
@@ -333,5 +336,5 @@ It's proved that every route that we add needs a login, apart from `POST /login`
 Only a manager or an admin changes the program, withdraws a record, or saves a correction that takes
 points back or gives goodwill.
 
-It's only tested that guests and agents who have logged out learn nothing. So is who may remove whom,
-that a removed admin stays out, and that one admin remains.
+It's only tested that guests and agents who have logged out learn nothing. So is who may remove
+whom, that a removed admin stays out, and that one admin remains.
